@@ -1,0 +1,46 @@
+// What a sentence of a notice means, once its words have been read.
+import json { Json }
+import ./hours { Hours, Minute, includes, subtract }
+
+// One kind of gear at one place. At any minute it's either open or closed.
+pub data Fishery { place: Text, gear: Text }
+
+// These are the names of single places and kinds of gear, and never of groups, so that changing a
+// group can't change what an issued notice means.
+pub data Scope { places: List<Text>, gear: List<Text>, hours: Hours }
+
+pub fn Scope.names(self, fishery: Fishery) -> Bool {
+  @places.has(fishery.place) and @gear.has(fishery.gear)
+}
+
+pub spec fn Scope.has(self, fishery: Fishery, minute: Minute) -> Bool {
+  @places.has(fishery.place) and @gear.has(fishery.gear) and @hours.has(minute)
+}
+
+pub fn Scope.fisheries(self) -> List<Fishery> {
+  claim every fishery: Fishery { result.has(fishery) == @names(fishery) }
+
+  @places.flat_map(place => @gear.map(gear => Fishery { place, gear }))
+}
+
+pub type Effect = opens | closes
+
+// Notices and their sentences are both numbered from 1.
+pub data Source { notice: Size, sentence: Size }
+
+pub data Sentence { source: Source, effect: Effect, scope: Scope, exceptions: List<Scope> = [] }
+
+pub Sentence is Json
+
+pub spec fn Sentence.covers(self, fishery: Fishery, minute: Minute) -> Bool {
+  @scope.has(fishery, minute)
+    and not any exception in @exceptions { exception.has(fishery, minute) }
+}
+
+pub fn Sentence.hours_for(self, fishery: Fishery) -> List<Hours> {
+  claim every minute: Minute { includes(result, minute) == @covers(fishery, minute) }
+
+  if not @scope.names(fishery) { return [] }
+  excepted = @exceptions.filter(exception => exception.names(fishery))
+  subtract([@scope.hours], excepted.map(exception => exception.hours))
+}

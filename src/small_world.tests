@@ -1,0 +1,90 @@
+// Sentences for generated tests. With two places, two kinds of gear and four days, they often meet.
+import ./hours { Hours, Minute, Window, hour }
+import ./sentences { Effect, Fishery, Scope, Sentence, Source }
+
+// The small world's clock moves in steps of four hours.
+const step = 4 * hour
+const step_count = 24
+
+pub type Step = Int where 0 <= it < step_count
+pub type StepOfDay = Int where 0 <= it < 6
+pub type Choice = first | second | both
+
+pub data SampleScope {
+  places: Choice,
+  gear: Choice,
+  from: Step,
+  to: Step,
+  daily: (StepOfDay, StepOfDay)?,
+}
+
+pub data Sample { effect: Effect, scope: SampleScope, exception: SampleScope? }
+
+fn Choice.among(self, first: Str, second: Str) -> List<Text> {
+  match self {
+    :first => [first]
+    :second => [second]
+    :both => [first, second]
+  }
+}
+
+fn SampleScope.scope(self) -> Scope? {
+  (opens, closes) = @daily else (0, 0)
+  daily = Window { opens: opens * step, closes: closes * step }
+  Scope {
+    places: @places.among("Upper", "Lower"),
+    gear: @gear.among("nets", "hooks"),
+    hours: try Hours.of(min(@from, @to) * step, (max(@from, @to) + 1) * step, daily),
+  }
+}
+
+pub fn notice_of(samples: [Sample], notice: Size) -> List<Sentence> {
+  var made = List<Sentence>()
+  for sample in samples {
+    scope = sample.scope.scope() else continue
+    var exceptions = List<Scope>()
+    if sample.exception is some(drawn) and drawn.scope() is some(found) { exceptions.push(found) }
+    source = Source { notice, sentence: made.size + 1 }
+    made.push(Sentence { source, effect: sample.effect, scope, exceptions })
+  }
+
+  made
+}
+
+pub fn all_fisheries() -> List<Fishery> {
+  Scope { places: ["Upper", "Lower"], gear: ["nets", "hooks"], hours: all_time() }.fisheries()
+}
+
+pub fn all_time() -> Hours { Hours.of(0, step_count * step) else panic("there's no time") }
+
+// The first and last minute of every step.
+pub fn telling_minutes() -> List<Minute> {
+  var minutes = List<Minute>()
+  for at in 0..step_count {
+    minutes.extend([Minute(at * step), Minute(at * step + step - 1)])
+  }
+
+  minutes
+}
+
+// What follows is a slow model of the spec, which asks about one minute at a time.
+pub fn model_has(span: Hours, minute: Minute) -> Bool {
+  length = (span.daily.closes - span.daily.opens - 1).floor_mod(1440) + 1
+  span.from <= minute < span.until and (minute - span.daily.opens).floor_mod(1440) < length
+}
+
+pub fn model_covers(sentence: Sentence, fishery: Fishery, minute: Minute) -> Bool {
+  model_names(sentence.scope, fishery, minute)
+    and sentence.exceptions.all(exception => not model_names(exception, fishery, minute))
+}
+
+fn model_names(scope: Scope, fishery: Fishery, minute: Minute) -> Bool {
+  scope.places.has(fishery.place)
+    and scope.gear.has(fishery.gear)
+    and model_has(scope.hours, minute)
+}
+
+pub fn model_opener(issued: [Sentence], fishery: Fishery, minute: Minute) -> Source? {
+  last = try issued.last_where(sentence => model_covers(sentence, fishery, minute))
+  if last.effect is :opens { last.source } else { none }
+}
