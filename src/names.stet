@@ -1,0 +1,112 @@
+// The manager's own list of places and gear, and of the groups that she puts them in.
+import unicode
+import ./words { Reader, keys_of }
+
+pub const example_list: Str = embed "example_list.txt"
+
+pub table Kind | heading: Str | everything: Str {
+  place        | "Places:"    | "all places"
+  gear         | "Gear:"      | "all gear"
+}
+
+// The members of a single place or kind of gear are just itself.
+pub data Entry { name: Text, keys: List<Text>, kind: Kind, members: List<Text>, is_group: Bool }
+
+// `line` counts from 0.
+pub data ListMistake { line: Size, message: Text }
+
+// A line that has a mistake is left out of `entries`.
+pub type Names {
+  pub readonly entries: List<Entry> = [],
+  pub readonly mistakes: List<ListMistake> = [],
+}
+
+// A name that began with one of these could be taken for the next part of a sentence.
+const reserved_words = ["and", "daily", "except", "from", "in", "is", "are", "note:", "on"]
+
+type BadLine { message: Text }
+
+pub fn Names.parse(list: Str) -> Names {
+  var names = Names {}, section: Kind? = none
+  for line, text in list.split('\n').list() {
+    content = unicode.trim(text)
+    if content.is_empty() or content.starts_with("#") { continue }
+    if Kind.all.first_where(kind => keys_of(kind.heading) == keys_of(content)) is some(kind) {
+      section = kind
+      continue
+    }
+
+    entry = names.read_entry(content, section) catch bad {
+      names.mistakes.push(ListMistake { line, message: bad.message })
+      continue
+    }
+
+    names.entries.push(entry)
+  }
+
+  for kind in Kind.all {
+    members = names.singles(kind)
+    if members.is_empty() { continue }
+    name = kind.everything
+    names.entries.push(Entry { name, keys: name_keys(name), kind, members, is_group: true })
+  }
+
+  names
+}
+
+// "The" is optional before any name, so it's no part of one.
+fn name_keys(name: Str) -> List<Text> {
+  keys = keys_of(name)
+  if keys.first() == "the" { copy keys[1..] } else { keys }
+}
+
+fn Names.read_entry(self, line: Str, section: Kind?) -> Entry {
+  kind = section else fail BadLine { message: "Put this below “Places:” or “Gear:”." }
+  (before, group) = line.cut('=')
+  name = unicode.trim(before)
+  keys = name_keys(name)
+  first = keys.first() else fail BadLine { message: "This line needs a name." }
+  if name.has(',') or name.has(';') { fail BadLine { message: "Give each name its own line." } }
+  if reserved_words.has(first) {
+    fail BadLine { message: "A name can't begin with “{first}”." }
+  }
+
+  is_built_in = Kind.all.any(each => name_keys(each.everything) == keys)
+  if is_built_in or @entries.any(entry => entry.keys == keys) {
+    fail BadLine { message: "“{name}” is already a name." }
+  }
+
+  members: List<Text> = if group is some(parts) { @read_members(parts, kind) } else { [name] }
+  Entry { name, keys, kind, members, is_group: group is not none }
+}
+
+fn Names.read_members(self, parts: Str, kind: Kind) -> List<Text> {
+  var members = List<Text>()
+  for part in parts.split(',') {
+    keys = name_keys(part)
+    entry = @entries.first_where(each => each.keys == keys and each.kind == kind)
+      else fail BadLine { message: "“{part.trim()}” isn't listed above, under “{kind.heading}”" }
+    for member in entry.members { members.push_unique(member) }
+  }
+
+  members
+}
+
+// The single places or kinds of gear, in the list's order.
+pub fn Names.singles(self, kind: Kind) -> List<Text> {
+  @entries.filter(entry => entry.kind == kind and not entry.is_group).map(entry => entry.name)
+}
+
+// Reads the longest name that comes next, if it's of this kind, and returns its members.
+pub fn Names.accept(self, edit reader: Reader, kind: Kind) -> List<Text>? {
+  start = reader.position
+  _ = reader.accept("the")
+  matching = @entries.filter(entry => reader.is_at(entry.keys))
+  if matching.max_by(entry => entry.keys.size) is some(entry) and entry.kind == kind {
+    reader.advance(entry.keys.size)
+    return entry.members
+  }
+
+  reader.go_back_to(start)
+  none
+}
