@@ -82,14 +82,14 @@ pub fn Hours.of(from: Minute, until: Minute, daily: Window = all_day) -> Hours? 
   first = if daily.has(from % day) { from } else { from + wait(from % day, daily.opens) }
   if first >= until { return none }
 
-  ends_inside = daily.has((until - 1) % day)
-  end = if ends_inside { until } else { until - wait(daily.closes, until % day) }
+  // An open end stays where it is, or cutting these hours would leave scraps in the year 9999.
+  keeps_end = until == end_of_time or daily.has((until - 1) % day)
+  end = if keeps_end { until } else { until - wait(daily.closes, until % day) }
   is_unbroken = daily.is_all_day() or end - first <= wait(first % day, daily.closes)
   Hours { from: first, until: end, daily: if is_unbroken { all_day } else { daily } }
 }
 
-// A daily window draws the end in by less than a day.
-pub fn Hours.is_until_further_notice(self) -> Bool { @until > end_of_time - day }
+pub fn Hours.is_until_further_notice(self) -> Bool { @until == end_of_time }
 
 pub spec fn includes(pieces: [Hours], minute: Minute) -> Bool {
   any piece in pieces { piece.has(minute) }

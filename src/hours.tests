@@ -31,6 +31,12 @@ test "daily hours can run until further notice" {
   expect not hours(0, 240).is_until_further_notice()
 }
 
+test "cutting one open end from another leaves nothing at the end of time" {
+  always = Hours.of(0, end_of_time) else panic("there's no time")
+  days = Hours.of(0, end_of_time, daylight) else panic("there are no days")
+  expect always.without(days).map(piece => piece.from) == [0, 18 * hour]
+}
+
 type HourOfWeek = Int where 0 <= it <= 7 * 24
 type HourOfDay = Int where 0 <= it < 24
 data Sample { from: HourOfWeek, until: HourOfWeek, opens: HourOfDay, closes: HourOfDay }
