@@ -1,0 +1,107 @@
+// Dates and clock times in English, both read and written.
+import time { Date }
+import ./hours { ClockTime, Minute, date_of, day, hour }
+import ./words { Reader }
+
+const weekday_names = ["Monday", "Tuesday", "Wednesday", "Thursday", "Friday", "Saturday", "Sunday"]
+
+pub fn weekday_name(date: Date) -> Str { weekday_names[date.weekday() - 1] }
+
+pub fn month_and_day(date: Date) -> Text { "{time.month_names[date.month - 1][..3]} {date.day}" }
+
+pub fn full_date_text(date: Date) -> Text {
+  "{weekday_name(date)}, {time.month_names[date.month - 1]} {date.day}, {date.year.zero_pad(4)}"
+}
+
+// The year is left out if it's this one, as it may be in a sentence.
+pub fn date_text(date: Date, now: Minute) -> Text {
+  year = if date.year == date_of(now).year { "" } else { ", {date.year.zero_pad(4)}" }
+  "{weekday_name(date)[..3]} {month_and_day(date)}{year}"
+}
+
+pub fn clock_text(clock: ClockTime) -> Text {
+  if clock == 12 * hour { return "noon" }
+  minutes = if clock % hour == 0 { "" } else { ":{(clock % hour).zero_pad(2)}" }
+  "{(clock / hour + 11) % 12 + 1}{minutes} {if clock < 12 * hour { "am" } else { "pm" }}"
+}
+
+// Minutes into a day. "Midnight" is the day's end, and "12 am" is its start.
+pub type TimeInDay = Int where 0 <= it <= day
+
+// Returns none, and reads nothing, if no time comes next.
+pub fn accept_time(edit reader: Reader) -> TimeInDay? {
+  if reader.accept_any(["noon", "12 noon"]) { return 12 * hour }
+  if reader.accept_any(["midnight", "12 midnight"]) { return day }
+
+  start = reader.position
+  key = copy (try reader.peek()).key
+  if not key[0].is_digit() { return none }
+  reader.advance()
+
+  // The "am" may be a word of its own.
+  digits_end = key.bytes.find_where(byte => not byte.is_digit() and byte != ':') else key.size
+  var half = copy key[digits_end..]
+  if half.is_empty() and reader.peek() is some(next) {
+    half = next.key
+    reader.advance()
+  }
+
+  clock_time(key[..digits_end], half)
+    else fail reader.mistake_since(start, "Write a time as in “6 am”, “6:30 pm” or “noon”.")
+}
+
+fn clock_time(digits: Str, half: Str) -> TimeInDay? {
+  (hour_digits, minute_digits) = digits.cut(':')
+  if minute_digits is some(typed) and typed.size != 2 { return none }
+  hour_number = try hour_digits.to_int()
+  minutes = try (minute_digits else "00").to_int()
+  if not (1 <= hour_number <= 12 and 0 <= minutes < hour) { return none }
+
+  match half {
+    "am" | "a.m" => hour_number % 12 * hour + minutes
+    "pm" | "p.m" => (hour_number % 12 + 12) * hour + minutes
+    else => none
+  }
+}
+
+// Reads one of the names, or its first three letters or more, and returns its position.
+fn accept_name(edit reader: Reader, names: [Str]) -> Size? {
+  key = (try reader.peek()).key
+  found = try names.find_where(name => key.size >= 3 and name.lower_ascii().starts_with(key))
+  reader.advance()
+  found
+}
+
+// Reads a date such as "Monday, June 14, 2027". The weekday and the year can be left out.
+pub fn read_date(edit reader: Reader, now: Minute) -> Date {
+  start = reader.position
+  weekday = accept_name(edit reader, weekday_names)
+  month =
+    accept_name(edit reader, time.month_names) else fail reader.expected("a date, as in “June 14”")
+  day_number = accept_day_number(edit reader) else fail reader.expected("the day of the month")
+  year = accept_year(edit reader) else Int(date_of(now).year)
+
+  date = Date.of(year, month + 1, day_number)
+    else fail reader.mistake_since(start, "There's no such date in {year}.")
+  if weekday is some(typed) and typed + 1 != date.weekday() {
+    fail reader.mistake_since(start, "Check the weekday: that date is {full_date_text(date)}.")
+  }
+
+  date
+}
+
+fn accept_day_number(edit reader: Reader) -> Int? {
+  key = (try reader.peek()).key
+  has_ending = ["st", "nd", "rd", "th"].any(ending => key.ends_with(ending))
+  number = try (if has_ending { key[..key.size - 2] } else { key[..] }).to_int()
+  reader.advance()
+  number
+}
+
+fn accept_year(edit reader: Reader) -> Int? {
+  key = (try reader.peek()).key
+  if key.size != 4 or not key.bytes.all(byte => byte.is_digit()) { return none }
+  year = try key.to_int()
+  reader.advance()
+  year
+}

@@ -1,0 +1,17 @@
+// Times for tests.
+import time { Date }
+import ./hours { Hours, Minute, hour, start_of }
+
+// An hour of a day in June 2027, when the 14th is a Monday.
+pub fn june(day_of_month: Int, hour_of_day: Int = 0) -> Minute {
+  date = Date.of(2027, 6, day_of_month) else panic("June has no such day")
+  start_of(date) + hour_of_day * hour
+}
+
+// The tests are set at 9 am on Thursday, June 10.
+pub fn test_now() -> Minute { june(10, 9) }
+
+pub fn between(from: Minute, until: Minute, daily: (Int, Int) = (0, 0)) -> Hours {
+  window = hours.Window { opens: daily.0 * hour, closes: daily.1 * hour }
+  Hours.of(from, until, window) else panic("those hours are empty")
+}
