@@ -22,7 +22,9 @@ pub type Names {
 }
 
 // A name that began with one of these could be taken for the next part of a sentence.
-const reserved_words = ["and", "daily", "except", "from", "in", "is", "are", "note:", "on"]
+const reserved_words = [
+  "and", "daily", "each", "except", "from", "in", "is", "are", "nightly", "note:", "on", "until",
+]
 
 type BadLine { message: Text }
 

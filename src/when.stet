@@ -1,0 +1,166 @@
+// Hours in English, both read and written. Whatever is written here reads back as the same hours.
+import ./dates { TimeInDay, accept_time, clock_text, date_text, read_date }
+import ./hours { ClockTime, Hours, Minute, Window, all_day, date_of, day, end_of_time, start_of }
+import ./words { Reader }
+
+// One end of a stretch of time. A whole date takes in the daily hours that begin on that date.
+type Bound = exactly(Minute) | whole_date(Minute)
+
+const daily_words = ["daily", "nightly", "each day"]
+
+pub fn hours_come_next(reader: Reader) -> Bool {
+  reader.peek() is some(word) and word.key is "from" | "on" | "until" | "daily" | "nightly" | "each"
+}
+
+// An exception may give daily hours with no dates, and they're then on every day.
+pub fn read_hours(edit reader: Reader, now: Minute, needs_dates: Bool = true) -> Hours {
+  start = reader.position
+  window = if reader.accept_any(daily_words) { read_window(edit reader) } else { all_day }
+  has_no_dates = not needs_dates and not window.is_all_day() and not hours_come_next(reader)
+  (first, last): (Bound, Bound) = if has_no_dates {
+    (:exactly(0), :exactly(end_of_time))
+  } else {
+    read_bounds(edit reader, now)
+  }
+
+  from = match first {
+    :exactly(minute) => Int(minute)
+    :whole_date(date_start) => date_start + window.opens
+  }
+
+  until = match last {
+    :exactly(minute) => Int(minute)
+    :whole_date(date_start) => date_start
+      + window.closes
+      + if is_within_a_day(window) { 0 } else { day }
+  }
+
+  if until > end_of_time {
+    fail reader.mistake_since(start, "That's after the year 9999.")
+  }
+
+  if until <= from {
+    fail reader.mistake_since(
+      start,
+      "This ends before it begins. A date with no year is in this year.",
+    )
+  }
+
+  Hours.of(from, until, window)
+    else fail reader.mistake_since(start, "Those daily hours don't fall between those times.")
+}
+
+fn is_within_a_day(window: Window) -> Bool { window.opens < window.closes }
+
+fn read_time(edit reader: Reader) -> TimeInDay {
+  accept_time(edit reader) else fail reader.expected("a time, as in “6 am”")
+}
+
+fn read_window(edit reader: Reader) -> Window {
+  start = reader.position
+  _ = reader.accept("from")
+  opens = read_time(edit reader)
+  if not reader.accept("until") { reader.demand("to") }
+  window = Window { opens: opens % day, closes: read_time(edit reader) % day }
+  if window.is_all_day() {
+    fail reader.mistake_since(start, "These two times are the same.")
+  }
+
+  window
+}
+
+fn read_bounds(edit reader: Reader, now: Minute) -> (Bound, Bound) {
+  if reader.accept("until further notice") { return (:exactly(now), :exactly(end_of_time)) }
+  if reader.accept("on") {
+    date_start = start_of(read_date(edit reader, now))
+    return (:whole_date(date_start), :whole_date(date_start))
+  }
+
+  if not reader.accept("from") {
+    fail reader.expected("the hours: “from”, “on”, “daily” or “until further notice”")
+  }
+
+  if reader.accept("now") { return (:exactly(now), read_end(edit reader, now)) }
+
+  start = reader.position
+  opens = accept_time(edit reader) else {
+    date_start = start_of(read_date(edit reader, now))
+    return (:whole_date(date_start), read_end(edit reader, now))
+  }
+
+  if reader.accept_any(["to", "until"]) {
+    return read_rest_of_one_day(edit reader, opens % day, now)
+  }
+
+  if opens == day {
+    fail reader.mistake_since(start, "Which midnight? Write “12 am” for the start of a date.")
+  }
+
+  first = read_day_start(edit reader, now) + opens
+  (:exactly(first), read_end(edit reader, now))
+}
+
+fn read_day_start(edit reader: Reader, now: Minute) -> Minute {
+  _ = reader.accept("on")
+  start_of(read_date(edit reader, now))
+}
+
+// Reads what follows "from 6 am to", as in "6 pm on June 14".
+fn read_rest_of_one_day(edit reader: Reader, opens: ClockTime, now: Minute) -> (Bound, Bound) {
+  start = reader.position
+  closes = read_time(edit reader)
+  if closes <= opens {
+    fail reader.mistake_since(start, "This isn't later the same day, so give each time its date.")
+  }
+
+  date_start = read_day_start(edit reader, now)
+  (:exactly(date_start + opens), :exactly(date_start + closes))
+}
+
+fn read_end(edit reader: Reader, now: Minute) -> Bound {
+  if reader.accept("until further notice") { return :exactly(end_of_time) }
+
+  is_inclusive = reader.accept("through")
+  if not is_inclusive and not reader.accept_any(["to", "until"]) {
+    fail reader.expected("“to”, “through” or “until further notice”")
+  }
+
+  if accept_time(edit reader) is some(closes) {
+    return :exactly(read_day_start(edit reader, now) + closes)
+  }
+
+  // Readers disagree about whether "to June 17" takes in the 17th.
+  if not is_inclusive {
+    fail reader.expected("a time (or use “through” for a whole last day)")
+  }
+
+  :whole_date(start_of(read_date(edit reader, now)))
+}
+
+pub fn hours_text(span: Hours, now: Minute) -> Text {
+  if span.daily.is_all_day() { return bounds_text(span, now) }
+  "daily from {clock_text(span.daily.opens)} to {closing_text(span.daily.closes)}, {bounds_text(span, now)}"
+}
+
+fn closing_text(clock: ClockTime) -> Text {
+  if clock == 0 { "midnight" } else { clock_text(clock) }
+}
+
+fn bounds_text(span: Hours, now: Minute) -> Text {
+  // Overnight hours always get their times, so that nobody has to guess about the last night.
+  is_overnight = span.daily.closes != 0 and not is_within_a_day(span.daily)
+  begins_with_date = not is_overnight and span.from % day == span.daily.opens
+  ends_with_date = not is_overnight and span.until % day == span.daily.closes
+  (first_date, last_date) = (date_of(span.from), date_of(span.until - 1))
+  (first, last) = (date_text(first_date, now), date_text(last_date, now))
+  (opens, closes) = (clock_text(span.from % day), closing_text(span.until % day))
+
+  if first_date == last_date and not span.is_until_further_notice() {
+    if begins_with_date and ends_with_date { return "on {first}" }
+    return "from {opens} to {closes} on {first}"
+  }
+
+  beginning = if begins_with_date { "from {first}" } else { "from {opens} {first}" }
+  if span.is_until_further_notice() { return "{beginning} until further notice" }
+  if ends_with_date { "{beginning} through {last}" } else { "{beginning} to {closes} {last}" }
+}

@@ -1,0 +1,89 @@
+import ./hours { hour }
+import ./moments { between, june, test_now }
+
+fn hours_in(phrase: Str) -> Hours {
+  var reader = Reader.new(phrase)
+  found = read_hours(edit reader, test_now())
+  expect reader.is_done()
+  found
+}
+
+fn complaint(phrase: Str) -> Text {
+  _ = hours_in(phrase) catch mistake { return mistake.message }
+  "none"
+}
+
+test "a stretch of time" {
+  expect hours_in("from 6 am Monday, June 14 to 6 pm Thursday, June 17")
+    == between(june(14, 6), june(17, 18))
+  expect hours_in("from 6 am to 6 pm on June 14") == between(june(14, 6), june(14, 18))
+  expect hours_in("from now until noon on June 11") == between(test_now(), june(11, 12))
+}
+
+test "whole dates take in their last day" {
+  expect hours_in("on June 14") == between(june(14), june(15))
+  expect hours_in("from June 14 through June 17") == between(june(14), june(18))
+}
+
+test "until further notice" {
+  expect hours_in("from 6 am June 14 until further notice") == between(june(14, 6), end_of_time)
+  expect hours_in("until further notice") == between(test_now(), end_of_time)
+}
+
+test "midnight ends a date, and 12 am begins one" {
+  expect hours_in("from 12 am June 14 to midnight June 15") == between(june(14), june(16))
+  expect hours_in("from midnight to midnight on June 14") == between(june(14), june(15))
+  expect complaint("from midnight June 14 through June 15").starts_with("Which midnight?")
+}
+
+test "daily hours" {
+  expect hours_in("daily from 6 am to 6 pm, from June 14 through June 17")
+    == between(june(14, 6), june(17, 18), (6, 18))
+  expect hours_in("daily from 6 pm to midnight on June 14") == between(june(14, 18), june(15))
+}
+
+test "a night belongs to the date on which it begins" {
+  nights = hours_in("nightly from 6 pm to 6 am, from June 14 through June 16")
+  expect nights == between(june(14, 18), june(17, 6), (18, 6))
+  expect hours_text(nights, test_now())
+    == "daily from 6 pm to 6 am, from 6 pm Mon Jun 14 to 6 am Thu Jun 17"
+}
+
+test "hours that are unclear or empty are refused" {
+  expect complaint("from June 14 to June 17").contains("“through”")
+  expect complaint("from June 17 through June 14").starts_with("This ends before it begins")
+  expect complaint("from 6 am June 14 to 6 am June 14").starts_with("This ends before it begins")
+  expect complaint("from 6 pm to 6 am on June 14").contains("give each time its date")
+  expect complaint("daily from 6 am to 6 am on June 14") == "These two times are the same."
+  expect complaint("daily from 6 am to 6 pm").starts_with("Go on with the hours")
+  expect complaint("daily from 6 am to 8 am, from 9 am to noon on June 14").contains("don't fall")
+  expect complaint("daily from 6 pm to 6 am on December 31, 9999") == "That's after the year 9999."
+}
+
+test "hours are put in few words" {
+  phrase = each(
+    "on Mon Jun 14",
+    "from 6 am to noon on Mon Jun 14",
+    "from 6:30 pm Mon Jun 14 through Sat Jan 1, 2028",
+    "from Mon Jun 14 until further notice",
+    "daily from 6 am to 6 pm, from Mon Jun 14 through Thu Jun 17",
+    "daily from 6 am to 6 pm, from 9 am Mon Jun 14 to noon Thu Jun 17",
+  )
+  expect hours_text(hours_in(phrase), test_now()) == phrase
+}
+
+test "any hours read back as they were" (from: Minute, until: Minute, window: Window) {
+  span = Hours.of(from, until, window) else return
+  expect hours_in(hours_text(span, test_now())) == span
+}
+
+test "hours whose ends meet midnight or their window read back as they were" {
+  marks = [0, 6, 12, 18]
+  window = Window { opens: marks[each(0..4)] * hour, closes: marks[each(0..4)] * hour }
+  for first in 0..4 {
+    for last in first + 1..12 {
+      span = Hours.of(june(14, first * 6), june(14, last * 6), window) else continue
+      expect hours_in(hours_text(span, test_now())) == span
+    }
+  }
+}
