@@ -1,0 +1,125 @@
+// The sentence patterns:
+//
+//     PLACES is open to GEAR HOURS             GEAR is allowed in PLACES HOURS
+//     PLACES is closed [to GEAR] HOURS         GEAR is prohibited in PLACES HOURS
+//
+// Each can end with any number of exceptions:
+//
+//     except PLACES [to GEAR] [HOURS]          except GEAR [in PLACES] [HOURS]          except HOURS
+import ./hours { Minute }
+import ./names { Kind, Names }
+import ./sentences { Effect, Scope, Sentence, Source }
+import ./when { hours_come_next, read_hours }
+import ./words { Reader }
+
+const before_places = ["in", "at"]
+const before_gear = ["to", "for"]
+
+// Every word of the line has to be understood. Nothing is skipped or guessed.
+pub fn read_sentence(line: Str, source: Source, list: Names, now: Minute) -> Sentence {
+  var reader = Reader.new(line)
+  (effect, places, gear) = read_subject(edit reader, list)
+
+  hours_start = reader.position
+  scope = Scope { places, gear, hours: read_hours(edit reader, now) }
+  if scope.hours.until <= now {
+    fail reader.mistake_since(
+      hours_start,
+      "These hours are over. A date with no year is in this year.",
+    )
+  }
+
+  var sentence = Sentence { source, effect, scope }
+  while not reader.is_done() {
+    if not reader.accept_any(["except", "and except"]) {
+      fail reader.expected("“except”, or begin a new line for a new sentence")
+    }
+
+    exception = read_exception(edit reader, sentence.scope, list, now)
+    sentence.exceptions.push(exception)
+  }
+
+  if sentence.scope.fisheries().all(fishery => sentence.hours_for(fishery).is_empty()) {
+    fail reader.mistake_since(0, "The exceptions leave nothing of this sentence.")
+  }
+
+  sentence
+}
+
+// Reads everything up to the hours, and returns the effect, the places and the gear.
+fn read_subject(edit reader: Reader, list: Names) -> (Effect, List<Text>, List<Text>) {
+  if accept_names(edit reader, list, :gear) is some(gear) {
+    effect = read_verb(edit reader, "allowed", "prohibited")
+    if not reader.accept_any(before_places) { fail reader.expected("“in” and a place") }
+    return (effect, read_names(edit reader, list, :place), gear)
+  }
+
+  places = accept_names(edit reader, list, :place)
+    else fail reader.expected("a place or gear from your list")
+  effect = read_verb(edit reader, "open", "closed")
+  if reader.accept_any(before_gear) {
+    return (effect, places, read_names(edit reader, list, :gear))
+  }
+
+  // A closure can leave the gear unsaid, but an opening never allows gear by default.
+  if effect is :opens { fail reader.expected("“to” and the gear that's allowed") }
+  (effect, places, list.singles(:gear))
+}
+
+fn read_verb(edit reader: Reader, opening: Str, closing: Str) -> Effect {
+  if not reader.accept_any(["is", "are", "will be"]) {
+    fail reader.expected("“is {opening}”, “is {closing}” or another name from your list")
+  }
+
+  if reader.accept(opening) { return :opens }
+  if reader.accept(closing) { return :closes }
+  fail reader.expected("“{opening}” or “{closing}”")
+}
+
+// Reads names that are joined by commas or "and", and returns all of their members.
+fn accept_names(edit reader: Reader, list: Names, kind: Kind) -> List<Text>? {
+  var members = try list.accept(edit reader, kind)
+  loop {
+    end = reader.position
+    is_joined = reader.accept("and") or reader.peek()?.follows_comma == true
+    if is_joined and list.accept(edit reader, kind) is some(more) {
+      for member in more { members.push_unique(member) }
+    } else {
+      reader.go_back_to(end)
+      return members
+    }
+  }
+}
+
+fn read_names(edit reader: Reader, list: Names, kind: Kind) -> List<Text> {
+  wanted = if kind is :place { "a place from your list" } else { "gear from your list" }
+  accept_names(edit reader, list, kind) else fail reader.expected(wanted)
+}
+
+// What an exception leaves unsaid is the same as in its sentence.
+fn read_exception(edit reader: Reader, whole: Scope, list: Names, now: Minute) -> Scope {
+  start = reader.position
+  var exception = copy whole
+  _ = reader.accept_any(before_places) or reader.accept_any(before_gear)
+  if accept_names(edit reader, list, :place) is some(places) {
+    exception.places = places
+    if reader.accept_any(before_gear) { exception.gear = read_names(edit reader, list, :gear) }
+  } else if accept_names(edit reader, list, :gear) is some(gear) {
+    exception.gear = gear
+    if reader.accept_any(before_places) { exception.places = read_names(edit reader, list, :place) }
+  } else if not hours_come_next(reader) {
+    fail reader.expected("a place or gear from your list, or hours")
+  }
+
+  if hours_come_next(reader) {
+    exception.hours = read_hours(edit reader, now, needs_dates: false)
+  }
+
+  // This is nearly always a slip, such as a wrong date, which would leave the right one uncovered.
+  shares_a_fishery = exception.fisheries().any(fishery => whole.names(fishery))
+  if not shares_a_fishery or exception.hours.overlap(whole.hours).is_empty() {
+    fail reader.mistake_since(start, "This exception is outside what the sentence covers.")
+  }
+
+  exception
+}

@@ -1,0 +1,142 @@
+import ./hours { end_of_time }
+import ./moments { between, june, test_now }
+import ./words { Mistake }
+
+const zone_6: List<Text> = [
+  "Bonneville Pool",
+  "Spring Creek Sanctuary",
+  "The Dalles Pool",
+  "John Day Pool",
+]
+
+const gillnets: List<Text> = ["set gillnets", "drift gillnets"]
+const example = Names.parse(names.example_list)
+
+fn sentence_in(line: Str) -> Sentence {
+  read_sentence(line, Source { notice: 1, sentence: 1 }, example, test_now())
+}
+
+// The words at fault, and what's said about them.
+fn complaint(line: Str) -> Text {
+  _ = sentence_in(line) catch Mistake(mistake) {
+    return "[{line[mistake.start..mistake.end]}] {mistake.message}"
+  }
+
+  "none"
+}
+
+fn exceptions_in(ending: Str) -> List<Scope> {
+  sentence_in("Zone 6 is open to gillnets from June 14 through June 17, {ending}.").exceptions
+}
+
+test "an opening can begin with its places or its gear" {
+  sentence = sentence_in(
+    each(
+      "Zone 6 is open to gillnets on June 14.",
+      "zone 6 will be open for set gillnets and drift gillnets on june 14",
+      "Gillnets are allowed in Zone 6 on June 14.",
+    )
+  )
+  expect sentence.effect is :opens and sentence.exceptions.is_empty()
+  expect sentence.scope
+    == Scope { places: zone_6, gear: gillnets, hours: between(june(14), june(15)) }
+}
+
+test "a closure is of all gear unless it names some" {
+  closure = sentence_in("The Klickitat River is closed until further notice.")
+  expect closure.effect is :closes and closure.scope.gear == example.singles(:gear)
+  ban = sentence_in("Gillnets are prohibited at Klickitat River on June 14.")
+  expect ban.effect is :closes and ban.scope.gear == gillnets
+}
+
+test "names are joined by commas and “and”, even if they have an “and” of their own" {
+  scope = sentence_in(
+    "Bonneville Pool, The Dalles Pool, and John Day Pool are open to hook and line and dip nets on June 14"
+  ).scope
+  expect scope.places == ["Bonneville Pool", "The Dalles Pool", "John Day Pool"]
+  expect scope.gear == ["hook and line", "dip nets"]
+}
+
+test "an exception narrows just what it names" {
+  whole = Scope { places: zone_6, gear: gillnets, hours: between(june(14), june(18)) }
+  expect exceptions_in("except John Day Pool") == [Scope { ..whole, places: ["John Day Pool"] }]
+  expect exceptions_in("except for set gillnets") == [Scope { ..whole, gear: ["set gillnets"] }]
+  expect exceptions_in("except on June 15")
+    == [Scope { ..whole, hours: between(june(15), june(16)) }]
+  expect exceptions_in("except nightly from 10 pm to 4 am")
+    == [Scope { ..whole, hours: between(0, end_of_time, (22, 4)) }]
+}
+
+test "one exception can name a place, gear and hours together" {
+  together = Scope {
+    places: ["John Day Pool"],
+    gear: ["set gillnets"],
+    hours: between(june(15), june(16)),
+  }
+
+  expect exceptions_in("except set gillnets in John Day Pool on June 15") == [together]
+  expect exceptions_in("except in John Day Pool to set gillnets on June 15") == [together]
+  expect exceptions_in("except John Day Pool, and except on June 15").size == 2
+}
+
+test "a mistake points at its words" {
+  expect complaint("Zone 7 is open")
+    == "[Zone] In place of “Zone”, write a place or gear from your list."
+  expect complaint("Zone 6 is open") == "[] Go on with “to” and the gear that's allowed."
+  expect complaint("Zone 6 is not open") == "[not] In place of “not”, write “open” or “closed”."
+  expect complaint("Zone 6 is open to spears on June 14").starts_with("[spears]")
+  expect complaint("Zone 6 is closed on June 9").starts_with("[on June 9] These hours are over")
+}
+
+test "nothing at the end of a line is ignored" {
+  expect complaint("Zone 6 is closed on June 14 and 15").starts_with("[and]")
+  expect complaint("Zone 6 is closed on June 14. Zone 6 is closed on June 15.")
+    .starts_with("[Zone]")
+  expect complaint("Zone 6 is closed on June 14, except John Day Pool and dip nets")
+    .starts_with("[and]")
+}
+
+test "an exception has to take something, and leave something" {
+  expect complaint("Zone 6 is closed on June 14, except Klickitat River")
+    == "[Klickitat River] This exception is outside what the sentence covers."
+  expect complaint("Zone 6 is closed on June 14, except on July 14").starts_with("[on July 14]")
+  expect complaint("Zone 6 is closed on June 14, except all gear").contains("leave nothing")
+}
+
+const vocabulary = [
+  "Zone 6",
+  "gillnets",
+  "is",
+  "open",
+  "closed",
+  "to",
+  "in",
+  "and",
+  "except",
+  "from",
+  "through",
+  "on",
+  "daily",
+  "now",
+  "6",
+  "6 am",
+  "midnight",
+  "June 14",
+  "December 31 9999",
+  "January 1 0000",
+  "until further notice",
+  ",",
+  "é.",
+]
+
+test "any change to a sentence is read or refused, and never cuts a character" (
+  edits: [(u8, u8)],
+  cut: u8,
+) {
+  var parts: List<Str> = [
+    "Zone 6", "is", "open", "to", "gillnets", "daily", "from", "6 am", "to", "midnight", "from",
+    "6 am", "June 14", "through", "June 17", "except", "on", "June 15",
+  ]
+  for (at, word) in edits { parts[at % parts.size] = vocabulary[word % vocabulary.size] }
+  expect complaint(parts.first_items(cut).join(" ")) succeeds
+}
