@@ -1,0 +1,61 @@
+// The notices that have been issued, and the rule for issuing another.
+import json { Json }
+import ./contradictions { is_consistent }
+import ./drafts { Draft }
+import ./hours { Minute }
+import ./sentences { Sentence }
+
+// A notice's words. Its number is its position in the ledger, counting from 1.
+pub data Notice { issued_at: Minute, lines: List<Text> }
+
+// `sentences` is what all of the notices mean, oldest first. It's kept beside their words, and not
+// read from them again, since the list of places and gear may have changed.
+pub type Ledger {
+  pub readonly notices: List<Notice> = [],
+  pub readonly sentences: List<Sentence> = [],
+}
+
+pub Ledger is Json
+
+pub fn Ledger.new() -> Ledger { Ledger {} }
+
+pub fn Ledger.next_number(self) -> Size { @notices.size + 1 }
+
+// `unread` has a sentence's number, and `contradictory` has those of an opening and a closure.
+pub type Refusal = unread(Size) | contradictory(Size, Size) | empty
+
+spec fn is_fit_to_issue(draft: Draft) -> Bool {
+  draft.sentences.size > 0
+    and is_consistent(draft.sentences)
+    and every line in draft.lines { line.meaning is not :unread(..) }
+}
+
+pub fn refusal(draft: Draft) -> Refusal? {
+  claim (result is none) == is_fit_to_issue(draft)
+
+  for line in draft.lines {
+    if line.meaning is :unread(source, _) { return :unread(source.sentence) }
+  }
+
+  if draft.contradictions.first() is some(found) {
+    return :contradictory(found.opening.sentence, found.closing.sentence)
+  }
+
+  if draft.sentences.is_empty() { :empty } else { none }
+}
+
+// This is the only way in which a ledger changes.
+pub fn Ledger.issue(edit self, draft: Draft) {
+  require draft.number == @next_number()
+  claim succeeds == is_fit_to_issue(draft)
+  claim if fails { identical(self, old self) }
+  claim if succeeds {
+    @sentences == old @sentences + draft.sentences
+      and @notices.size == (old @notices).size + 1
+      and @notices[..@notices.size - 1] == old @notices
+  }
+
+  if refusal(draft) is some(reason) { fail reason }
+  @notices.push(Notice { issued_at: draft.read_at, lines: draft.numbered_lines() })
+  @sentences.extend(draft.sentences)
+}
