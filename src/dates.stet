@@ -25,6 +25,10 @@ pub fn clock_text(clock: ClockTime) -> Text {
   "{(clock / hour + 11) % 12 + 1}{minutes} {if clock < 12 * hour { "am" } else { "pm" }}"
 }
 
+pub fn moment_text(minute: Minute) -> Text {
+  "{clock_text(minute % day)} {full_date_text(date_of(minute))}"
+}
+
 // Minutes into a day. "Midnight" is the day's end, and "12 am" is its start.
 pub type TimeInDay = Int where 0 <= it <= day
 

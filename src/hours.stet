@@ -155,3 +155,7 @@ pub fn subtract(pieces: [Hours], cuts: [Hours]) -> List<Hours> {
 
   left
 }
+
+pub fn from_now_on(now: Minute) -> Hours {
+  Hours.of(now, end_of_time) else panic("the clock is past the year 9999")
+}

@@ -66,6 +66,29 @@ pub fn open_periods(sentences: [Sentence], fishery: Fishery, range: Hours) -> Li
   periods
 }
 
+// Leaves out the sentences that can't matter in `range`, as most of an office's old ones can't.
+pub fn in_force(sentences: [Sentence], range: Hours) -> List<Sentence> {
+  claim every fishery: Fishery, minute: Minute {
+    if range.has(minute) {
+      opened_by(result, fishery, minute) == opened_by(sentences, fishery, minute)
+    }
+  }
+
+  var kept = List<Sentence>()
+  for at, sentence in sentences {
+    invariant every fishery: Fishery, minute: Minute {
+      if range.has(minute) {
+        opened_by(kept, fishery, minute) == opened_by(sentences[..at], fishery, minute)
+      }
+    }
+
+    span = sentence.scope.hours
+    if span.from < range.until and range.from < span.until { kept.push(sentence) }
+  }
+
+  kept
+}
+
 // A later notice leaves alone whatever it doesn't cover.
 pub proof fn overrides_only_what_it_covers(
   earlier: [Sentence],

@@ -28,6 +28,8 @@ pub type Effect = opens | closes
 // Notices and their sentences are both numbered from 1.
 pub data Source { notice: Size, sentence: Size }
 
+pub fn Source.citation(self) -> Text { "notice {@notice}, sentence {@sentence}" }
+
 pub data Sentence { source: Source, effect: Effect, scope: Scope, exceptions: List<Scope> = [] }
 
 pub Sentence is Json

@@ -28,6 +28,12 @@ pub fn split(line: Str) -> List<Word> {
 
 pub fn keys_of(phrase: Str) -> List<Text> { split(phrase).map(word => word.key) }
 
+// Lists things as in "a, b and c".
+pub fn joined(items: [Text]) -> Text {
+  if items.size <= 1 { return items.join("") }
+  "{items[..items.size - 1].join(", ")} and {items[items.size - 1]}"
+}
+
 pub type Reader { line: Str, words: List<Word>, pub readonly position: Size = 0 }
 
 pub fn Reader.new(line: Str) -> Reader { Reader { line, words: split(line) } }

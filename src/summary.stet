@@ -1,0 +1,90 @@
+// The plain summary of what's open, in which each period names its sentence.
+import ./dates { moment_text }
+import ./hours { Hours, Minute, from_now_on }
+import ./names { Kind, Names }
+import ./overlay { Period, cites, every_opening_stands, in_force, open_periods, opened_by }
+import ./sentences { Fishery, Sentence, Source }
+import ./when { hours_text }
+import ./words { joined }
+
+pub data Entry { fishery: Fishery, periods: List<Period> }
+
+spec fn lists(entries: [Entry], fishery: Fishery, minute: Minute, source: Source) -> Bool {
+  any entry in entries {
+    entry.fishery == fishery and cites(entry.periods, minute, source)
+  }
+}
+
+// Everything that's open at some time in `range`. This goes by the sentences alone, so an opening
+// can't drop out of it by being taken off the manager's list.
+pub fn whats_open(issued: [Sentence], range: Hours) -> List<Entry> {
+  claim every fishery: Fishery, minute: Minute, source: Source {
+    lists(result, fishery, minute, source)
+      == (range.has(minute) and opened_by(issued, fishery, minute) == source)
+  }
+
+  current = in_force(issued, range)
+  named = fisheries_named(current)
+  prove every fishery: Fishery, minute: Minute {
+    if opened_by(current, fishery, minute) is not none { named.has(fishery) }
+  } by {
+    every_opening_stands(current, fishery, minute)
+  }
+
+  entries = named.map(fishery => Entry { fishery, periods: open_periods(current, fishery, range) })
+  entries.filter(entry => not entry.periods.is_empty())
+}
+
+fn fisheries_named(issued: [Sentence]) -> List<Fishery> {
+  claim every sentence in issued {
+    every fishery: Fishery {
+      if sentence.scope.names(fishery) { result.has(fishery) }
+    }
+  }
+
+  var named = Set<Fishery>()
+  for sentence in issued { named.extend(sentence.scope.fisheries()) }
+  named.keys()
+}
+
+// `latest` is the number of the last notice in `issued`.
+pub fn summary_text(issued: [Sentence], latest: Size, list: Names, now: Minute) -> Text {
+  entries = whats_open(issued, from_now_on(now))
+  var text = """
+    WHAT IS OPEN
+    As of {moment_text(now)}, counting notices up to number {latest}.
+    Anything that is not listed is closed.
+
+    """
+  for place in in_list_order(list, :place, entries.map(entry => entry.fishery.place)) {
+    text.add("\n{place}\n")
+    text.add(place_text(entries.filter(entry => entry.fishery.place == place), list, now))
+  }
+
+  text
+}
+
+// All of the list's names, and then any of `used` that it lacks.
+fn in_list_order(list: Names, kind: Kind, used: [Text]) -> List<Text> {
+  Set.of(list.singles(kind) + copy used).keys()
+}
+
+// Gear that has just the same periods shares a heading.
+fn place_text(entries: [Entry], list: Names, now: Minute) -> Text {
+  if entries.is_empty() { return "  Closed to all gear.\n" }
+
+  var gear_by_periods = Map<Text, List<Text>>()
+  for gear in in_list_order(list, :gear, entries.map(entry => entry.fishery.gear)) {
+    entry = entries.first_where(each => each.fishery.gear == gear) else continue
+    gear_by_periods.get_or_insert(periods_text(entry.periods, now), []).push(gear)
+  }
+
+  gear_by_periods.map((periods, gear) => "  Open to {joined(gear)}:\n{periods}").join("")
+}
+
+fn periods_text(periods: [Period], now: Minute) -> Text {
+  in_order = periods.sorted_by(period => period.hours.from)
+  in_order
+    .map(period => "    {hours_text(period.hours, now)} ({period.source.citation()})\n")
+    .join("")
+}
