@@ -1,41 +1,75 @@
-// notices
+// notices FOLDER
 //
-// An editor for fishery notices.
+// An editor for fishery notices. The office's list, draft and notices are kept in FOLDER.
 import cli
 import io
 import screen_io { ScreenIo }
 import terminal
 import extra/term_ui as ui
 import ./app { App }
+import ./offices { Office }
+import ./storage { Trouble }
 import ./view
 
-// Writes fishery notices.
-data Options is cli.Cli {}
+// Writes fishery notices, and keeps them in FOLDER.
+data Options { folder: cli.File }
+
+Options is cli.Cli { folder as "FOLDER" }
+
+const save_interval = 500ms
 
 // How long the program has to finish after a signal such as SIGTERM.
 const time_to_stop = 5s
 
-// Takes over the terminal, runs the view until it ends, and then puts the terminal back.
-fn run_on_screen(edit app: App) -> ui.Ending {
+// `saved` is what the folder is known to hold.
+type State { app: App, saved: Office? }
+
+// After a failure she can go on working, and the save is tried again.
+fn save_changes(folder: Path, edit state: State) {
+  if state.saved == state.app.office { return }
+
+  // A save that fails may still have replaced the file.
+  state.saved = none
+  storage.save(folder, state.app.office) catch e {
+    state.app.save_failure = "{e}"
+    return
+  }
+
+  state.saved = state.app.office
+  state.app.save_failure = none
+}
+
+fn run(folder: Path) -> ui.Ending {
+  _lock = storage.lock(folder)
+  saved = storage.load(folder)
+  var state = State { app: App.new(saved else Office.new()), saved }
   (ending, received) = terminal.full_screen(time_to_stop, screen => with ScreenIo = screen.io() {
-    ui.run(edit app, (edit draft, edit provider) => with ui.View = edit provider {
-      view.show(edit draft)
+    ui.run(edit state, (edit draft, edit provider) => with ui.View = edit provider {
+      view.show(edit draft.app)
+      if ui.every("save", save_interval) { save_changes(folder, edit draft) }
     })
-  })
+  }) catch e {
+    fail Trouble { message: "can't use the terminal: {e}" }
+  }
 
   // If a signal stopped the program, it exits by that signal once main has returned.
   if received is some(signal) { Signals.exit_with_signal(signal) }
+
+  save_changes(folder, edit state)
+  if state.app.save_failure is some(failure) {
+    Console.print(state.app.office.draft_text)
+    fail Trouble { message: "can't save, so the draft is printed above: {failure}" }
+  }
+
   ending
 }
 
 fn main() -> u8 {
-  _ = cli.read<Options>("notices") catch e { return cli.report(e) }
-  var app = App.new()
-  ending = run_on_screen(edit app) catch e {
-    return io.report(1, "notices: can't use the terminal: {e}")
+  options = cli.read<Options>("notices") catch e { return cli.report(e) }
+  ending = run(options.folder.path()) catch trouble {
+    return io.report(1, "notices: {trouble.message}")
   }
 
-  // Save the user's work however it ended, but act on what they chose only after a quit.
   match ending {
     :quit => 0
     :interrupted => 130  // as a shell reports Ctrl-C

@@ -1,9 +1,11 @@
+import ./offices { Office }
+
 const up = "\x1b[A"
 const undo = "\x1a"
 
 // Returns the text on the screen after these keys are typed.
 fn screen_after(keys: Str) -> Text {
-  var app = App.new(), session = ui.Session.new((40, 10))
+  var app = App.new(Office.new()), session = ui.Session.new((40, 10))
   session.send_keys(keys)
   frame = session.render((edit provider) => with ui.View = edit provider { show(edit app) })
   frame.text()
