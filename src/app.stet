@@ -2,16 +2,33 @@
 import extra/tui { Editor }
 import ./offices { Office }
 
+pub type Page = draft | list
+
 pub data App {
   office: Office,
+  page: Page = :draft,
   draft_editor: Editor,
+  list_editor: Editor,
   // Why the last save failed, if it did.
   save_failure: Text? = none,
 }
 
 pub fn App.new(take office: Office) -> App {
-  App { draft_editor: Editor.with_text(office.draft_text, []), office }
+  var list_editor = Editor.with_text(office.list_text, [])
+  list_editor.set_cursor(0)
+  App { draft_editor: Editor.with_text(office.draft_text, []), list_editor, office }
 }
 
-// The editor holds the caret and the undo history, and the office holds what's saved.
-pub fn App.take_in_typing(edit self) { @office.draft_text = @draft_editor.text() }
+// The editors hold the carets and the undo history, and the office holds what's saved.
+pub fn App.take_in_typing(edit self) {
+  @office.draft_text = @draft_editor.text()
+  @office.list_text = @list_editor.text()
+}
+
+// The line of the draft that has the caret, counting from 0.
+pub fn App.caret_line(self) -> Size { @draft_editor.before_cursor.count("\n") }
+
+// A page's key also leads back from it.
+pub fn App.toggle(edit self, page: Page) {
+  @page = if @page == page { :draft } else { page }
+}

@@ -4,9 +4,12 @@
 import cli
 import io
 import screen_io { ScreenIo }
+import system
 import terminal
+import zone { Zone }
 import extra/term_ui as ui
 import ./app { App }
+import ./hours { Minute }
 import ./offices { Office }
 import ./storage { Trouble }
 import ./view
@@ -24,6 +27,11 @@ const time_to_stop = 5s
 // `saved` is what the folder is known to hold.
 type State { app: App, saved: Office? }
 
+fn clock_reading(local: Zone) -> Minute {
+  now = local.to_local(Clock.now())
+  hours.start_of(now.date) + now.time.hour * hours.hour + now.time.minute
+}
+
 // After a failure she can go on working, and the save is tried again.
 fn save_changes(folder: Path, edit state: State) {
   if state.saved == state.app.office { return }
@@ -40,12 +48,13 @@ fn save_changes(folder: Path, edit state: State) {
 }
 
 fn run(folder: Path) -> ui.Ending {
+  local = zone.local(system.time_zone()) catch e { fail Trouble { message: "{e}" } }
   _lock = storage.lock(folder)
   saved = storage.load(folder)
   var state = State { app: App.new(saved else Office.new()), saved }
   (ending, received) = terminal.full_screen(time_to_stop, screen => with ScreenIo = screen.io() {
     ui.run(edit state, (edit draft, edit provider) => with ui.View = edit provider {
-      view.show(edit draft.app)
+      view.show(edit draft.app, clock_reading(local))
       if ui.every("save", save_interval) { save_changes(folder, edit draft) }
     })
   }) catch e {

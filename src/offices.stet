@@ -1,7 +1,10 @@
 // All that the office keeps from one day to the next.
 import json { Json }
+import ./drafts { Draft }
+import ./hours { Minute, from_now_on }
 import ./ledgers { Ledger }
-import ./names
+import ./names { Names }
+import ./summary
 
 pub data Office {
   list_text: Text,
@@ -14,4 +17,33 @@ pub Office is Json { is_saved = true }
 
 pub fn Office.new() -> Office {
   Office { list_text: names.example_list, draft_text: "", ledger: Frozen.of(Ledger.new()) }
+}
+
+pub fn Office.list(self) -> Names { Names.parse(@list_text) }
+
+pub fn Office.draft(self, list: Names, now: Minute) -> Draft {
+  Draft.read(@draft_text, @ledger.next_number(), list, now)
+}
+
+// What has to be mended in the list before a notice can be exported.
+pub fn Office.list_problems(self, list: Names, now: Minute) -> List<Text> {
+  mistakes = list.mistakes.map(mistake => "Line {mistake.line + 1}: {mistake.message}")
+  mistakes + @dropped_names(list, now).map(
+    (name, notice) => "Put “{name}” back on a line of its own. Notice {notice} still has it open."
+  )
+}
+
+// No sentence can name what isn't on the list, so if that were open, even a closure of all places
+// and all gear would miss it. Each name comes with the number of a notice that opens it.
+fn Office.dropped_names(self, list: Names, now: Minute) -> Map<Text, Size> {
+  (places, gear) = (Set.of(list.singles(:place)), Set.of(list.singles(:gear)))
+  var dropped = Map<Text, Size>()
+  for entry in summary.whats_open(@ledger.sentences, from_now_on(now)) {
+    for period in entry.periods {
+      if not places.has(entry.fishery.place) { dropped[entry.fishery.place] = period.source.notice }
+      if not gear.has(entry.fishery.gear) { dropped[entry.fishery.gear] = period.source.notice }
+    }
+  }
+
+  dropped
 }

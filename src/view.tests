@@ -1,14 +1,10 @@
-import ./offices { Office }
+import ./screens { Desk, escape, f2, up }
 
-const up = "\x1b[A"
 const undo = "\x1a"
 
-// Returns the text on the screen after these keys are typed.
 fn screen_after(keys: Str) -> Text {
-  var app = App.new(Office.new()), session = ui.Session.new((40, 10))
-  session.send_keys(keys)
-  frame = session.render((edit provider) => with ui.View = edit provider { show(edit app) })
-  frame.text()
+  var desk = Desk()
+  desk.press(keys)
 }
 
 test "Enter starts a line, and the arrows move between lines" {
@@ -21,4 +17,28 @@ test "Ctrl-Z undoes typing" { expect not screen_after("oops{undo}").contains("oo
 test "a long draft scrolls to the caret" {
   screen = screen_after("first" + "\r".repeat(30) + "last")
   expect screen.contains("last") and not screen.contains("first")
+}
+
+test "the margin marks sentences that are unread or contradicted" {
+  var desk = Desk()
+  screen = desk.paste("""
+    Zone 6 is open to dip nets on June 14
+    Klickitat River is closed on June 14
+    John Day Pool is closed on June 14
+    Zone 6 is ajar
+    """)
+  for marked in ["1! Zone 6", "2. Klickitat", "3! John Day", "4? Zone 6"] {
+    expect screen.contains(marked)
+  }
+
+  expect screen.contains("In place of “ajar”, write “open” or “closed”.")
+}
+
+test "a name that's added to the list can be used at once" {
+  var desk = Desk()
+  expect desk.paste("Wind River is closed on June 14").contains("1? Wind")
+  expect desk.press(f2).contains("Places and gear")
+  expect desk.paste("Wind River\n").contains("Line 1: Put this below")
+  expect not desk.press("{up}Places:\r").contains("To mend")
+  expect desk.press(escape).contains("1. Wind")
 }

@@ -1,0 +1,38 @@
+// Runs the view with no terminal, for the tests of each page.
+import extra/term_ui as ui
+import extra/tui { Frame }
+import ./app { App }
+import ./example_office { ledger_of }
+import ./moments { test_now }
+import ./offices { Office }
+import ./view
+
+pub const up = "\x1b[A"
+pub const escape = "\x1b"
+pub const f2 = "\x1bOQ"
+
+pub data Desk { app: App, session: ui.Session }
+
+// An office that has issued these notices.
+pub fn Desk.new(notices: [Str] = [], size: (Int, Int) = (80, 24)) -> Desk {
+  office = Office { ..Office.new(), ledger: Frozen.of(ledger_of(notices)) }
+  Desk { app: App.new(office), session: ui.Session.new(size) }
+}
+
+pub fn Desk.render(edit self) -> Frame {
+  @session.render((edit provider) => with ui.View = edit provider {
+    view.show(edit @app, test_now())
+  })
+}
+
+// Returns the text on the screen after these keys.
+pub fn Desk.press(edit self, keys: Str) -> Text {
+  @session.send_keys(keys)
+  @render().text()
+}
+
+// This is much quicker than pressing each key.
+pub fn Desk.paste(edit self, text: Str) -> Text {
+  @session.send_event(:paste(text))
+  @render().text()
+}
