@@ -4,6 +4,10 @@ import ./sentences { Fishery, Sentence, Source }
 
 pub data Contradiction { opening: Source, closing: Source, fishery: Fishery, hours: Hours }
 
+pub fn Contradiction.involves(self, source: Source) -> Bool {
+  @opening == source or @closing == source
+}
+
 // Nobody who reads the notice could find both that they may fish and that they may not.
 pub spec fn is_consistent(notice: [Sentence]) -> Bool {
   every one in notice {

@@ -1,9 +1,11 @@
 // The main page: the draft, and what its sentences do.
 import extra/term_ui as ui
-import extra/tui { Run, StyledRange }
+import extra/tui { Run, Style, StyledRange }
 import ./app { App }
 import ./drafts { Draft, Line }
 import ./hours { Minute }
+import ./names { Names }
+import ./remarks { Remark, Setting, Topic }
 import ./styles
 import ./text_box
 
@@ -15,11 +17,13 @@ pub fn show(edit app: App, now: Minute) {
   caret_line = app.caret_line()
 
   ui.panel("Draft of notice {draft.number}", height: :fill, () => {
-    marks = draft.lines.map(line => margin_mark(draft, line))
+    marks = draft.lines.map(each => margin_mark(draft, each))
     text_box.show("draft", edit app.draft_editor, marks, text_styles(draft, caret_line))
   })
 
-  remarks_panel(draft.lines[caret_line])
+  line = draft.lines[caret_line]
+  setting = line.sentence().map(each => Setting.new(app.office.ledger.sentences, draft, each))
+  remarks_panel(line, setting, list)
 }
 
 fn margin_mark(draft: Draft, line: Line) -> Run {
@@ -28,7 +32,7 @@ fn margin_mark(draft: Draft, line: Line) -> Run {
     return Run { text: "{source.sentence}?", style: styles.alarm }
   }
 
-  if draft.contradictions_of(source).is_empty() {
+  if not draft.contradictions.any(found => found.involves(source)) {
     Run { text: "{source.sentence}.", style: styles.muted }
   } else {
     Run { text: "{source.sentence}!", style: styles.disputed }
@@ -55,12 +59,36 @@ fn text_styles(draft: Draft, caret_line: Size) -> List<StyledRange> {
   ranges
 }
 
-fn remarks_panel(line: Line) {
+// `setting` is that of the line's sentence, if it was understood.
+fn remarks_panel(line: Line, setting: Setting?, list: Names) {
   title = if line.source() is some(source) { "Sentence {source.sentence}" } else { "This line" }
-  ui.panel(title, height: :fixed(remarks_height), () => match line.meaning {
-    :blank => ui.text("Write one sentence to a line.", style: styles.muted)
-    :note => ui.text("A note is printed with the notice. It opens and closes nothing.")
-    :unread(_, mistake) => ui.text(mistake.message, style: styles.warning)
-    :sentence(_) => ui.text("Understood.")
+  ui.panel(title, height: :fixed(remarks_height), () => {
+    if line.meaning is :blank {
+      ui.text("Write one sentence to a line.", style: styles.muted)
+    }
+
+    if line.meaning is :note {
+      ui.text("A note is printed with the notice. It opens and closes nothing.")
+    }
+
+    if line.meaning is :unread(_, mistake) { ui.text(mistake.message, style: styles.warning) }
+    if setting is some(found) {
+      for remark in found.remarks(list) { show_remark(remark) }
+    }
   })
+}
+
+pub fn show_remark(remark: Remark) {
+  ui.row(gap: 1, () => {
+    ui.label(remark.topic.mark, style: topic_style(remark.topic), width: :fixed(1))
+    ui.text(remark.text, style: Style { ..topic_style(remark.topic), bold: false }, width: :fill)
+  })
+}
+
+table topic_style(topic: Topic) -> Style {
+  :contradiction                   => styles.disputed
+  :still_open or :still_closed     => styles.warning
+  :opens                           => styles.opened
+  :closes                          => styles.closed
+  :already_open or :already_closed => styles.muted
 }

@@ -21,7 +21,7 @@ pub fn Line.source(self) -> Source? {
   }
 }
 
-fn Line.sentence(self) -> Sentence? {
+pub fn Line.sentence(self) -> Sentence? {
   if @meaning is :sentence(sentence) { sentence } else { none }
 }
 
@@ -65,10 +65,6 @@ fn meaning_of(line: Str, source: Source, list: Names, now: Minute) -> Meaning {
   }
 
   :sentence(sentence)
-}
-
-pub fn Draft.contradictions_of(self, source: Source) -> List<Contradiction> {
-  @contradictions.filter(found => found.opening == source or found.closing == source)
 }
 
 // The draft as it's published, with each sentence's number before it.

@@ -112,3 +112,16 @@ pub fn Names.accept(self, edit reader: Reader, kind: Kind) -> List<Text>? {
   reader.go_back_to(start)
   none
 }
+
+// Names exactly these members in few words, by using the largest groups that fit.
+pub fn Names.abbreviate(self, kind: Kind, members: [Text]) -> List<Entry> {
+  var left = Set.of(members), chosen = List<Entry>()
+  candidates = @entries.filter(entry => entry.kind == kind)
+  for entry in candidates.sorted_by(each => -each.members.size) {
+    if not entry.members.all(member => left.has(member)) { continue }
+    for member in entry.members { _ = left.swap_remove(member) }
+    chosen.push(entry)
+  }
+
+  chosen.sorted_by(entry => members.find(entry.members[0]) else panic("it's one of the members"))
+}

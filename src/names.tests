@@ -47,3 +47,11 @@ test "whatever is typed, a group holds only single names of its own kind" (lines
       and entry.members.all(member => names.singles(entry.kind).has(member))
   }
 }
+
+test "a group's name is used only if all of it is meant" {
+  list = Names.parse(example_list)
+  expect list.abbreviate(:gear, ["set gillnets", "drift gillnets", "dip nets"])
+      .map(each => each.name)
+    == ["gillnets", "dip nets"]
+  expect list.abbreviate(:gear, list.singles(:gear)).map(each => each.name) == ["all gear"]
+}

@@ -8,3 +8,5 @@ pub const alarm = Style { color: :red, bold: true }
 pub const warning = Style { color: :yellow }
 pub const faulty_words = Style { color: :red, underline: true }
 pub const disputed = Style { color: :magenta, bold: true }
+pub const opened = Style { color: :green, bold: true }
+pub const closed = Style { color: :red, bold: true }

@@ -42,3 +42,10 @@ test "a name that's added to the list can be used at once" {
   expect not desk.press("{up}Places:\r").contains("To mend")
   expect desk.press(escape).contains("1. Wind")
 }
+
+test "the remarks follow the caret" {
+  var desk = Desk(["Klickitat River is open to dip nets until further notice"])
+  expect desk.paste("Zone 6 is open to gillnets on June 14\nKlickitat River is closed on June 15")
+    .contains("× Closes Klickitat River for dip nets on Tue Jun 15")
+  expect desk.press(up + up).contains("+ Opens Zone 6 for gillnets on Mon Jun 14")
+}

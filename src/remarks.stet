@@ -1,0 +1,125 @@
+// Tells the manager in words what a sentence of her draft does, once it's laid over the others.
+import ./changes { Change }
+import ./drafts { Draft }
+import ./hours { Hours, from_now_on, intersect, subtract }
+import ./names { Kind, Names }
+import ./overlay { in_force, open_periods }
+import ./sentences { Fishery, Sentence }
+import ./when { hours_text }
+import ./words { joined }
+
+pub table Topic  | mark: Str | lead: Str {
+  contradiction  | "!"       | "Contradiction over"
+  still_open     | "?"       | "Excepted, but open anyway:"
+  still_closed   | "?"       | "Excepted, but closed anyway:"
+  opens          | "+"       | "Opens"
+  closes         | "×"       | "Closes"
+  already_open   | "="       | "Already open:"
+  already_closed | "="       | "Already closed:"
+}
+
+pub data Remark { topic: Topic, text: Text }
+
+// `detail` has the hours, and sometimes the other sentence that's concerned.
+data Fact { topic: Topic, fishery: Fishery, detail: Text }
+
+// A sentence of a draft, set among the sentences that it meets.
+pub type Setting {
+  pub readonly sentence: Sentence,
+  pub readonly changes: List<(Fishery, Change)>,
+  draft: read Draft,
+  // The issued sentences that are in force during this one, and then the whole draft.
+  laid: List<Sentence>,
+}
+
+pub fn Setting.new(issued: [Sentence], draft: Draft, sentence: Sentence) -> Setting {
+  laid = in_force(issued, sentence.scope.hours) + draft.sentences
+  at = laid.find_last_where(each => each.source == sentence.source) else panic("it's in the draft")
+  Setting { sentence, changes: changes.made_by(laid, at), draft, laid }
+}
+
+// The ones that need her attention come first.
+pub fn Setting.remarks(self, list: Names) -> List<Remark> {
+  facts = @changes.flat_map(((fishery, change)) => @effects(fishery, change) + @surprises(fishery))
+  Topic.all.flat_map(topic => in_words(topic, facts.filter(fact => fact.topic == topic), list))
+}
+
+fn Setting.facts(
+  self,
+  topic: Topic,
+  fishery: Fishery,
+  spans: [Hours],
+  aside: Str = "",
+) -> List<Fact> {
+  spans.sorted_by(span => span.from).map(span => {
+    Fact { topic, fishery, detail: "{hours_text(span, @draft.read_at)}{aside}" }
+  })
+}
+
+// Disputed hours have no effect to speak of until they're settled.
+fn Setting.effects(self, fishery: Fishery, change: Change) -> List<Fact> {
+  is_opening = @sentence.effect is :opens
+  disputes = @draft.contradictions.filter(
+    found => found.fishery == fishery and found.involves(@sentence.source)
+  )
+  disputed = disputes.map(found => found.hours)
+  changed = subtract(change.opened + change.closed, disputed)
+  unchanged = subtract(@sentence.hours_for(fishery), changed + disputed)
+
+  contradictions = disputes.flat_map(found => {
+    aside = if is_opening {
+      " (sentence {found.closing.sentence} closes it)"
+    } else {
+      " (sentence {found.opening.sentence} opens it)"
+    }
+
+    @facts(:contradiction, fishery, [found.hours], aside)
+  })
+
+  contradictions
+    + @facts(if is_opening { :opens } else { :closes }, fishery, changed)
+    + @facts(if is_opening { :already_open } else { :already_closed }, fishery, unchanged)
+}
+
+// An exception only leaves things as they were, but a reader expects the opposite of its sentence.
+// What the draft decides elsewhere is no surprise, since the reader sees that too.
+fn Setting.surprises(self, fishery: Fishery) -> List<Fact> {
+  if not @sentence.exceptions.any(exception => exception.names(fishery)) { return [] }
+
+  decided = @draft.sentences.flat_map(each => each.hours_for(fishery))
+  left_alone = subtract(@sentence.scope.hours.overlap(from_now_on(@draft.read_at)), decided)
+  open = open_periods(@laid, fishery, @sentence.scope.hours)
+  match @sentence.effect {
+    :opens => open.flat_map(period => {
+      @facts(
+        :still_open,
+        fishery,
+        intersect([period.hours], left_alone),
+        " ({period.source.citation()})",
+      )
+    })
+    :closes =>
+      @facts(:still_closed, fishery, subtract(left_alone, open.map(period => period.hours)))
+  }
+}
+
+// Places that have the same gear and hours share a remark.
+fn in_words(topic: Topic, facts: [Fact], list: Names) -> List<Remark> {
+  var gear_at = Map<(Text, Text), List<Text>>()
+  for fact in facts {
+    gear_at.get_or_insert((fact.detail, fact.fishery.place), []).push(fact.fishery.gear)
+  }
+
+  var places_with = Map<(Text, Text), List<Text>>()
+  for (detail, place), gear in gear_at {
+    places_with.get_or_insert((detail, named(list, :gear, gear)), []).push(place)
+  }
+
+  places_with.map(((detail, gear), places) => {
+    Remark { topic, text: "{topic.lead} {named(list, :place, places)} for {gear} {detail}" }
+  })
+}
+
+fn named(list: Names, kind: Kind, members: [Text]) -> Text {
+  joined(list.abbreviate(kind, members).map(entry => entry.name))
+}
