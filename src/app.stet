@@ -1,5 +1,6 @@
 // The state of the interface, and what the manager can do to it.
 import extra/tui { Editor }
+import ./calendar_pane { Viewpoint }
 import ./offices { Office }
 
 pub type Page = draft | list
@@ -9,6 +10,7 @@ pub data App {
   page: Page = :draft,
   draft_editor: Editor,
   list_editor: Editor,
+  viewpoint: Viewpoint = Viewpoint.new(),
   // Why the last save failed, if it did.
   save_failure: Text? = none,
 }

@@ -2,6 +2,8 @@
 import extra/term_ui as ui
 import extra/tui { Run, Style, StyledRange }
 import ./app { App }
+import ./calendar
+import ./calendar_pane
 import ./drafts { Draft, Line }
 import ./hours { Minute }
 import ./names { Names }
@@ -15,14 +17,25 @@ pub fn show(edit app: App, now: Minute) {
   list = app.office.list()
   draft = app.office.draft(list, now)
   caret_line = app.caret_line()
+  line = draft.lines[caret_line]
+  ledger = app.office.ledger
+  setting = line.sentence().map(each => Setting.new(ledger.sentences, draft, each))
+  if setting is some(found) { app.viewpoint.follow(found.focus()) }
 
-  ui.panel("Draft of notice {draft.number}", height: :fill, () => {
-    marks = draft.lines.map(each => margin_mark(draft, each))
-    text_box.show("draft", edit app.draft_editor, marks, text_styles(draft, caret_line))
+  ui.row(height: :fill, () => {
+    ui.panel("Draft of notice {draft.number}", width: :weighted(2), height: :fill, () => {
+      marks = draft.lines.map(each => margin_mark(draft, each))
+      text_box.show("draft", edit app.draft_editor, marks, text_styles(draft, caret_line))
+    })
+
+    by_caret = setting?.changes else []
+    calendar_pane.show(
+      edit app.viewpoint,
+      now,
+      grid => calendar.rows(ledger.sentences, draft, by_caret, list, grid),
+    )
   })
 
-  line = draft.lines[caret_line]
-  setting = line.sentence().map(each => Setting.new(app.office.ledger.sentences, draft, each))
   remarks_panel(line, setting, list)
 }
 

@@ -1,7 +1,7 @@
 // Tells the manager in words what a sentence of her draft does, once it's laid over the others.
 import ./changes { Change }
 import ./drafts { Draft }
-import ./hours { Hours, from_now_on, intersect, subtract }
+import ./hours { Hours, Minute, from_now_on, intersect, subtract }
 import ./names { Kind, Names }
 import ./overlay { in_force, open_periods }
 import ./sentences { Fishery, Sentence }
@@ -36,6 +36,17 @@ pub fn Setting.new(issued: [Sentence], draft: Draft, sentence: Sentence) -> Sett
   laid = in_force(issued, sentence.scope.hours) + draft.sentences
   at = laid.find_last_where(each => each.source == sentence.source) else panic("it's in the draft")
   Setting { sentence, changes: changes.made_by(laid, at), draft, laid }
+}
+
+// The minute that she most needs to see: the first that's disputed, or else changed, or else
+// covered.
+pub fn Setting.focus(self) -> Minute {
+  disputes = @draft.contradictions.filter(found => found.involves(@sentence.source))
+  changed = @changes.flat_map(((_, change)) => change.opened + change.closed)
+  first = disputes.map(found => found.hours.from).min()
+    else changed.map(span => span.from).min()
+    else @sentence.scope.hours.from
+  max(first, @draft.read_at)
 }
 
 // The ones that need her attention come first.

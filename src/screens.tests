@@ -9,7 +9,11 @@ import ./view
 
 pub const up = "\x1b[A"
 pub const escape = "\x1b"
+pub const page_down = "\x1b[6~"
 pub const f2 = "\x1bOQ"
+pub const f6 = "\x1b[17~"
+pub const f7 = "\x1b[18~"
+pub const f8 = "\x1b[19~"
 
 pub data Desk { app: App, session: ui.Session }
 

@@ -1,4 +1,4 @@
-// What the colors mean. Nothing is told by color alone.
+// What the colors mean.
 import extra/tui { Style }
 
 pub const plain = Style {}

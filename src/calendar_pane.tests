@@ -1,0 +1,46 @@
+import ./screens { Desk, f6, f7, f8, page_down, up }
+
+const season = "Klickitat River is open to all gear from June 14 through June 17"
+
+test "the calendar goes to the caret's sentence, and highlights what it changes" {
+  var desk = Desk([season])
+  expect desk.press("").contains("Th10│Fr11")
+  expect desk.paste(
+    "Zone 6 is open to all gear on July 1\nKlickitat River is closed from 6 am to 6 pm on June 15"
+  ).contains("Klickitat River   │█××█│████│████│····")
+
+  screen = desk.press(up.repeat(3))
+  expect screen.contains("Thu Jul 1") and screen.contains("Bonneville Pool   │++++│····")
+}
+
+test "it stays where she moves it, until the sentence's day changes" {
+  var desk = Desk()
+  _ = desk.paste(season)
+  expect desk.press(f7).contains("│Sa19│")
+  expect desk.press(".").contains("│Sa19│")
+  expect desk.press(f6 + f6).contains("│We9 │")
+}
+
+test "zooming in shows the hours" {
+  var desk = Desk()
+  _ = desk.paste("Klickitat River is open to all gear from 9 am to 2 pm on June 14")
+  screen = desk.press(f8)
+  expect screen.contains("│12 am 6 am  noon  6 pm") and screen.contains("│·········+++++··········")
+}
+
+test "rows that don't fit can be scrolled to, and a change brings its own into sight" {
+  var desk = Desk(["Zone 6 is open to dip nets and set gillnets until further notice"])
+  expect not desk.press("").contains("Klickitat")
+  expect desk.paste("klickitat river is open to all gear on June 14")
+    .contains("Klickitat River   │++++")
+
+  var by_hand = Desk(["Zone 6 is open to dip nets and set gillnets until further notice"])
+  _ = by_hand.press("")
+  expect by_hand.press(page_down).contains("Klickitat")
+}
+
+test "a screen of any size can be drawn" {
+  var desk = Desk([season], (each(0, 1, 9, 30, 250), each(0, 1, 12, 60)))
+  _ = desk.paste("Zone 6 is open to gillnets on December 31, 9999")
+  expect desk.press(f7 + f8 + f7) succeeds
+}
