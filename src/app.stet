@@ -1,9 +1,10 @@
 // The state of the interface, and what the manager can do to it.
 import extra/tui { Editor }
 import ./calendar_pane { Viewpoint }
+import ./hours { Minute }
 import ./offices { Office }
 
-pub type Page = draft | list
+pub type Page = draft | list | export
 
 pub data App {
   office: Office,
@@ -11,6 +12,8 @@ pub data App {
   draft_editor: Editor,
   list_editor: Editor,
   viewpoint: Viewpoint = Viewpoint.new(),
+  // The files that were last written.
+  exported: List<Text> = [],
   // Why the last save failed, if it did.
   save_failure: Text? = none,
 }
@@ -33,4 +36,12 @@ pub fn App.caret_line(self) -> Size { @draft_editor.before_cursor.count("\n") }
 // A page's key also leads back from it.
 pub fn App.toggle(edit self, page: Page) {
   @page = if @page == page { :draft } else { page }
+}
+
+// If the export is blocked, its page stays up and says why.
+pub fn App.export(edit self, now: Minute) {
+  @office.export(now) catch offices.Blocked(_) { return }
+  @draft_editor = Editor.with_text(@office.draft_text, [])
+  @exported.clear()
+  @page = :draft
 }

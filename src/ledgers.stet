@@ -1,12 +1,25 @@
 // The notices that have been issued, and the rule for issuing another.
 import json { Json }
 import ./contradictions { is_consistent }
+import ./dates { moment_text }
 import ./drafts { Draft }
 import ./hours { Minute }
 import ./sentences { Sentence }
 
 // A notice's words. Its number is its position in the ledger, counting from 1.
 pub data Notice { issued_at: Minute, lines: List<Text> }
+
+pub fn Notice.text(self, number: Size) -> Text {
+  """
+    FISHERY NOTICE {number}
+    Issued at {moment_text(@issued_at)}.
+
+    {@lines.join("\n")}
+
+    Earlier notices stay in force for any places, gear and hours that this one does not cover.
+
+    """
+}
 
 // `sentences` is what all of the notices mean, oldest first. It's kept beside their words, and not
 // read from them again, since the list of places and gear may have changed.
@@ -24,7 +37,16 @@ pub fn Ledger.next_number(self) -> Size { @notices.size + 1 }
 // `unread` has a sentence's number, and `contradictory` has those of an opening and a closure.
 pub type Refusal = unread(Size) | contradictory(Size, Size) | empty
 
-spec fn is_fit_to_issue(draft: Draft) -> Bool {
+pub fn Refusal.message(self) -> Text {
+  match self {
+    :unread(number) => "Sentence {number} isn't understood. Mend it, or begin it with “Note:”."
+    :contradictory(opening, closing) =>
+      "Sentence {opening} opens what sentence {closing} closes. Change one, or add an exception."
+    :empty => "The draft doesn't open or close anything."
+  }
+}
+
+pub spec fn is_fit_to_issue(draft: Draft) -> Bool {
   draft.sentences.size > 0
     and is_consistent(draft.sentences)
     and every line in draft.lines { line.meaning is not :unread(..) }

@@ -34,17 +34,19 @@ fn clock_reading(local: Zone) -> Minute {
 
 // After a failure she can go on working, and the save is tried again.
 fn save_changes(folder: Path, edit state: State) {
-  if state.saved == state.app.office { return }
+  if state.saved == state.app.office and state.app.office.unwritten.is_empty() { return }
 
   // A save that fails may still have replaced the file.
   state.saved = none
-  storage.save(folder, state.app.office) catch e {
-    state.app.save_failure = "{e}"
+  exports = state.app.office.unwritten.map(document => document.name)
+  storage.save(folder, edit state.app.office) catch trouble {
+    state.app.save_failure = "{trouble.message}"
     return
   }
 
   state.saved = state.app.office
   state.app.save_failure = none
+  if not exports.is_empty() { state.app.exported = exports }
 }
 
 fn run(folder: Path) -> ui.Ending {
@@ -66,8 +68,9 @@ fn run(folder: Path) -> ui.Ending {
 
   save_changes(folder, edit state)
   if state.app.save_failure is some(failure) {
+    for document in state.app.office.unwritten { Console.print(document.text) }
     Console.print(state.app.office.draft_text)
-    fail Trouble { message: "can't save, so the draft is printed above: {failure}" }
+    fail Trouble { message: "{system.unquoted_line(failure)}. Your work is printed above." }
   }
 
   ending

@@ -6,6 +6,8 @@ import server/scenarios {
 }
 
 const quit = "\x11"
+const opening = "Zone 6 is open to gillnets until further notice"
+const export_keys = "\x18\x19"
 
 fn screen(program: HostProcess) -> Text {
   var pane = tui.Pane.new(80, 24, 0)
@@ -68,9 +70,9 @@ test "a full disk is reported until there's room" with scenarios {
   scenarios.run(main, autostart: false, () => {
     program = start()
     set_free_bytes(0)
-    press(program, "Zone 6", "Not saved")
+    press(program, "Zone 6", "aren't saved")
     set_free_bytes(1_000_000)
-    expect becomes_true(5s, () => not screen(program).contains("Not saved"))
+    expect becomes_true(5s, () => not screen(program).contains("aren't saved"))
     expect read_file("office/office.json") is some(saved) and saved.contains("Zone 6\"")
   })
 }
@@ -97,5 +99,35 @@ test "it says so if there's no terminal" with scenarios {
   scenarios.run(main, autostart: false, () => {
     result = run_command("office")
     expect result.exit_code == 1 and result.stderr.contains("can't use the terminal")
+  })
+}
+
+test "an exported notice is in force the next time" with scenarios {
+  scenarios.run(main, autostart: false, () => {
+    first = start()
+    first.type_text("{opening}{export_keys}{quit}")
+    expect first.wait_for_exit(5s) == 0
+    expect read_file("office/notice-001.txt") is some(notice) and notice.contains("1. {opening}")
+
+    press(
+      start(),
+      "John Day Pool is closed until further notice{export_keys}",
+      "Exported notice-002.txt",
+    )
+    summary = read_file("office/summary-002.txt") else panic("there's no summary")
+    expect summary.count("(notice 1, sentence 1)") == 3
+      and summary.contains("John Day Pool\n  Closed")
+  })
+}
+
+test "a file that's in an export's way is kept, and the export waits for it to go" with scenarios {
+  scenarios.run(main, autostart: false, () => {
+    write_file("office/notice-001.txt", "last year's")
+    program = start()
+    press(program, "{opening}{export_keys}", "in force, but its files aren't written")
+    expect read_file("office/notice-001.txt") == "last year's"
+
+    main_host().edit_disk(disk => _ = disk.files.swap_remove("office/notice-001.txt"))
+    press(program, "", "Exported notice-001.txt")
   })
 }

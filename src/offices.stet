@@ -2,15 +2,21 @@
 import json { Json }
 import ./drafts { Draft }
 import ./hours { Minute, from_now_on }
-import ./ledgers { Ledger }
+import ./ledgers { Ledger, is_fit_to_issue }
 import ./names { Names }
 import ./summary
+
+// A file for the office to send out.
+pub data Document { name: Text, text: Text }
 
 pub data Office {
   list_text: Text,
   draft_text: Text,
   // The interface copies its state at every key, and this is the one part that grows.
   ledger: Frozen<Ledger>,
+  // Exports that aren't known to be in their files yet. They're saved along with their notice, so
+  // that a crash can only delay them.
+  unwritten: List<Document> = [],
 }
 
 pub Office is Json { is_saved = true }
@@ -23,6 +29,37 @@ pub fn Office.list(self) -> Names { Names.parse(@list_text) }
 
 pub fn Office.draft(self, list: Names, now: Minute) -> Draft {
   Draft.read(@draft_text, @ledger.next_number(), list, now)
+}
+
+pub data Blocked { reason: Text }
+
+// Puts the draft in force, and adds the notice and its summary to `unwritten`.
+pub fn Office.export(edit self, now: Minute) {
+  claim if fails { identical(self, old self) }
+  claim if succeeds { is_fit_to_issue((old self).draft((old self).list(), now)) }
+
+  list = @list()
+  if @list_problems(list, now).first() is some(problem) {
+    fail Blocked { reason: "The list of places and gear needs mending. {problem}" }
+  }
+
+  draft = @draft(list, now)
+  var ledger = copy @ledger.value
+  ledger.issue(draft) catch refusal { fail Blocked { reason: refusal.message() } }
+
+  number = draft.number
+  @unwritten.push(Document {
+    name: "notice-{number.zero_pad(3)}.txt",
+    text: ledger.notices[number - 1].text(number),
+  })
+
+  @unwritten.push(Document {
+    name: "summary-{number.zero_pad(3)}.txt",
+    text: summary.summary_text(ledger.sentences, number, list, now),
+  })
+
+  @ledger = Frozen.of(ledger)
+  @draft_text.clear()
 }
 
 // What has to be mended in the list before a notice can be exported.

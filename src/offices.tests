@@ -33,3 +33,30 @@ test "adding to a group opens nothing" {
   expect summary.summary_text(office.ledger.sentences, 1, office.list(), test_now())
     .contains("Klickitat River\n  Closed to all gear.")
 }
+
+test "an export puts the draft in force, and makes its two files" {
+  var office = office_with([opening], names.example_list)
+  office.draft_text =
+    "John Day Pool is closed from now until further notice.\n\nNote: The run is low."
+  office.export(test_now())
+  expect office.draft_text.is_empty() and office.ledger.notices.size == 2
+  expect office.unwritten.map(file => file.name) == ["notice-002.txt", "summary-002.txt"]
+  expect office.unwritten[0].text == """
+    FISHERY NOTICE 2
+    Issued at 9 am Thursday, June 10, 2027.
+
+    1. John Day Pool is closed from now until further notice.
+    Note: The run is low.
+
+    Earlier notices stay in force for any places, gear and hours that this one does not cover.
+
+    """
+  expect office.unwritten[1].text.contains("John Day Pool\n  Closed to all gear.")
+}
+
+test "nothing is exported while the list needs mending" {
+  var office =
+    office_with([opening], each("Gear:\nspears\nPlaces:\nWind River", "oops\n{names.example_list}"))
+  office.draft_text = "All places are closed until further notice"
+  expect office.export(test_now()) fails Blocked { .. }
+}

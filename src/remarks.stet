@@ -18,6 +18,8 @@ pub table Topic  | mark: Str | lead: Str {
   already_closed | "="       | "Already closed:"
 }
 
+pub fn Topic.is_warning(self) -> Bool { self is :still_open | :still_closed }
+
 pub data Remark { topic: Topic, text: Text }
 
 // `detail` has the hours, and sometimes the other sentence that's concerned.

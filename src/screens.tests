@@ -10,6 +10,8 @@ import ./view
 pub const up = "\x1b[A"
 pub const escape = "\x1b"
 pub const page_down = "\x1b[6~"
+pub const export_key = "\x18"
+pub const confirm_key = "\x19"
 pub const f2 = "\x1bOQ"
 pub const f6 = "\x1b[17~"
 pub const f7 = "\x1b[18~"

@@ -1,7 +1,7 @@
 // The office's folder. Everything is in one file, so that each save is all or nothing.
 import io
 import json
-import ./offices { Office }
+import ./offices { Document, Office }
 
 const file_name = "office.json"
 
@@ -31,4 +31,35 @@ pub fn load(folder: Path) -> Office? {
   }
 }
 
-pub fn save(folder: Path, office: Office) { io.save("{folder}/{file_name}", json.encode(office)) }
+// Saves the office, and then writes out its exports.
+pub fn save(folder: Path, edit office: Office) {
+  // No file announces a notice that the records might lose.
+  claim before io.save_new(_, _) { io.save returned _ }
+
+  save_records(folder, office)
+  if office.unwritten.is_empty() { return }
+
+  for document in office.unwritten {
+    write_once(folder, document) catch e {
+      fail Trouble { message: "the notice is in force, but its files aren't written yet: {e}" }
+    }
+  }
+
+  office.unwritten.clear()
+  save_records(folder, office)
+}
+
+fn save_records(folder: Path, office: Office) {
+  io.save("{folder}/{file_name}", json.encode(office)) catch e {
+    fail Trouble { message: "your latest changes aren't saved: {e}" }
+  }
+}
+
+// The file may be there from before a crash. But one that says anything else is never replaced.
+fn write_once(folder: Path, document: Document) {
+  path: Path = "{folder}/{document.name}"
+  io.save_new(path, document.text) catch e {
+    if e.reason is not :exists or io.read(path) != document.text { fail e }
+    io.sync_parent(path)
+  }
+}

@@ -1,4 +1,4 @@
-import ./screens { Desk, escape, f2, up }
+import ./screens { Desk, confirm_key, escape, export_key, f2, up }
 
 const undo = "\x1a"
 
@@ -48,4 +48,26 @@ test "the remarks follow the caret" {
   expect desk.paste("Zone 6 is open to gillnets on June 14\nKlickitat River is closed on June 15")
     .contains("× Closes Klickitat River for dip nets on Tue Jun 15")
   expect desk.press(up + up).contains("+ Opens Zone 6 for gillnets on Mon Jun 14")
+}
+
+test "a contradiction has to be settled before export" {
+  var desk = Desk()
+  _ = desk.paste("John Day Pool is closed on June 14\nZone 6 is open to dip nets on June 14")
+  expect desk.press(export_key).contains("Sentence 2 opens what sentence 1 closes.")
+  expect desk.press(confirm_key).contains("can't be exported")
+    and desk.app.office.unwritten.is_empty()
+
+  _ = desk.press(escape)
+  _ = desk.paste(", except John Day Pool")
+  expect desk.press(export_key)
+    .contains("2. Zone 6 is open to dip nets on June 14, except John Day")
+  expect desk.press("y\r").contains("Ready to export")
+  expect desk.press(confirm_key).contains("Draft of notice 2")
+    and desk.app.office.draft_text.is_empty()
+}
+
+test "a warning about an exception is repeated before export" {
+  var desk = Desk(["John Day Pool is open to dip nets until further notice"])
+  _ = desk.paste("Zone 6 is open to dip nets on June 14, except John Day Pool")
+  expect desk.press(export_key).contains("Sentence 1: Excepted, but open anyway: John Day Pool")
 }
