@@ -4,7 +4,7 @@ import ./calendar_pane { Viewpoint }
 import ./hours { Minute }
 import ./offices { Office }
 
-pub type Page = draft | list | export
+pub type Page = draft | help | list | summary | changes | issued | export
 
 pub data App {
   office: Office,

@@ -74,10 +74,18 @@ fn text_styles(draft: Draft, caret_line: Size) -> List<StyledRange> {
 
 // `setting` is that of the line's sentence, if it was understood.
 fn remarks_panel(line: Line, setting: Setting?, list: Names) {
-  title = if line.source() is some(source) { "Sentence {source.sentence}" } else { "This line" }
+  title = if line.source() is some(source) {
+    "Sentence {source.sentence} · F4 for all"
+  } else {
+    "This line"
+  }
+
   ui.panel(title, height: :fixed(remarks_height), () => {
     if line.meaning is :blank {
-      ui.text("Write one sentence to a line.", style: styles.muted)
+      ui.text(
+        "Write one sentence to a line, such as “PLACE is open to GEAR from 6 am June 14 to 6 pm June 17”. F1 shows the patterns.",
+        style: styles.muted,
+      )
     }
 
     if line.meaning is :note {

@@ -12,7 +12,11 @@ pub const escape = "\x1b"
 pub const page_down = "\x1b[6~"
 pub const export_key = "\x18"
 pub const confirm_key = "\x19"
+pub const f1 = "\x1bOP"
 pub const f2 = "\x1bOQ"
+pub const f3 = "\x1bOR"
+pub const f4 = "\x1bOS"
+pub const f5 = "\x1b[15~"
 pub const f6 = "\x1b[17~"
 pub const f7 = "\x1b[18~"
 pub const f8 = "\x1b[19~"

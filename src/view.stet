@@ -1,25 +1,39 @@
 // The pages, and the keys that lead between them.
 import extra/term_ui as ui
 import extra/tui { Run }
-import ./app { App }
+import ./app { App, Page }
 import ./draft_page
 import ./hours { Minute }
+import ./ledgers
 import ./remarks { Setting }
 import ./styles
+import ./summary
 import ./text_box
 import ./words
+
+const help_text: Str = embed "help.txt"
+
+// F1 leads to the first of these, F2 to the second, and so on.
+const function_key_pages: List<Page> = [:help, :list, :summary, :changes, :issued]
 
 pub fn show(edit app: App, now: Minute) {
   match app.page {
     :draft => draft_page.show(edit app, now)
+    :help => ui.panel("Help", height: :fill, () => ui.scroll("help", () => ui.text(help_text)))
     :list => list_page(edit app, now)
+    :summary => summary_page(app, now)
+    :changes => changes_page(app, now)
+    :issued => issued_page(app)
     :export => export_page(edit app, now)
   }
 
   app.take_in_typing()
 
-  if app.page is not :draft and ui.is_pressed(:escape, help: "back") { app.page = :draft }
-  if ui.is_pressed(:function(2), help: "list") { app.toggle(:list) }
+  if ui.is_pressed(:escape) { app.page = :draft }
+  for index, page in function_key_pages {
+    if ui.is_pressed(:function(index + 1), help: page.name) { app.toggle(page) }
+  }
+
   if ui.is_pressed(:char('x'), mods: :ctrl, help: "export") { app.toggle(:export) }
   if ui.is_pressed(:char('q'), mods: :ctrl, help: "quit") { ui.quit() }
 
@@ -48,6 +62,65 @@ fn list_page(edit app: App, now: Minute) {
   if problems.is_empty() { return }
   ui.panel("To mend before you export", height: :at_most(8), () => {
     for problem in problems { ui.text(problem, style: styles.warning) }
+  })
+}
+
+fn summary_page(app: App, now: Minute) {
+  list = app.office.list()
+  draft = app.office.draft(list, now)
+  is_blank = draft.lines.all(line => line.source() is none)
+  refusal = ledgers.refusal(draft)
+
+  // A draft that contradicts itself has no one meaning, so it's left out rather than guessed at.
+  ledger = app.office.ledger
+  text = if refusal is none {
+    summary.summary_text(ledger.sentences + draft.sentences, draft.number, list, now)
+  } else {
+    summary.summary_text(ledger.sentences, ledger.notices.size, list, now)
+  }
+
+  title = if refusal is none { "Summary, with the draft" } else { "Summary, without the draft" }
+  ui.panel(title, height: :fill, () => {
+    if refusal is some(reason) and not is_blank { ui.text(reason.message(), style: styles.warning) }
+    lines = text.lines()
+    ui.scroll_list("summary", lines.size, index => ui.text(lines[index]))
+  })
+}
+
+// The draft page has room for only the first few remarks on a sentence.
+fn changes_page(app: App, now: Minute) {
+  list = app.office.list()
+  draft = app.office.draft(list, now)
+  lines = draft.lines.filter(line => line.source() is not none)
+  ui.panel(
+    "What each sentence changes",
+    height: :fill,
+    () => ui.scroll_list("changes", lines.size, index => {
+      line = lines[index]
+      ui.text("{index + 1}. {line.text}", style: styles.heading)
+      if line.meaning is :unread(_, mistake) { ui.text(mistake.message, style: styles.warning) }
+      if line.meaning is :sentence(sentence) {
+        setting = Setting.new(app.office.ledger.sentences, draft, sentence)
+        for remark in setting.remarks(list) { draft_page.show_remark(remark) }
+      }
+
+      ui.label("")
+    }),
+  )
+}
+
+fn issued_page(app: App) {
+  notices = app.office.ledger.notices
+  ui.panel("Issued notices, the newest first", height: :fill, () => {
+    if notices.is_empty() {
+      ui.text("No notice has been exported yet.", style: styles.muted)
+    }
+
+    ui.scroll_list("issued", notices.size, index => {
+      number = notices.size - index
+      ui.text(notices[number - 1].text(number))
+      ui.separator()
+    })
   })
 }
 

@@ -1,4 +1,5 @@
-import ./screens { Desk, confirm_key, escape, export_key, f2, up }
+import ./example_office { ledger_of }
+import ./screens { Desk, confirm_key, escape, export_key, f1, f2, f3, f4, f5, up }
 
 const undo = "\x1a"
 
@@ -70,4 +71,46 @@ test "a warning about an exception is repeated before export" {
   var desk = Desk(["John Day Pool is open to dip nets until further notice"])
   _ = desk.paste("Zone 6 is open to dip nets on June 14, except John Day Pool")
   expect desk.press(export_key).contains("Sentence 1: Excepted, but open anyway: John Day Pool")
+}
+
+test "the summary counts the draft only once it could be exported" {
+  var desk = Desk(["Bonneville Pool is open to dip nets until further notice"])
+  _ = desk.paste("Zone 6 is open to dip nets on June 14")
+  expect desk.press(f3).contains("on Mon Jun 14 (notice 2, sentence 1)")
+
+  _ = desk.press(f3)
+  _ = desk.paste("\nJohn Day Pool is closed on June 14")
+  screen = desk.press(f3)
+  expect screen.contains("without the draft") and not screen.contains("notice 2")
+}
+
+test "one page has what every sentence changes" {
+  var desk = Desk()
+  _ = desk.paste(
+    "Note: Hello\nZone 6 is open to dip nets on June 14\nKlickitat River is closed on June 14"
+  )
+  screen = desk.press(f4)
+  expect screen.contains("+ Opens Zone 6")
+    and screen.contains("2. Klickitat")
+    and screen.contains("= Already closed")
+}
+
+test "a citation can be looked up among the issued notices" {
+  var desk = Desk(["Zone 6 is open to dip nets on June 14", "Zone 6 is closed on June 15"])
+  expect desk.press(f5).contains("1. Zone 6 is open to dip nets on June 14")
+}
+
+test "every example in the help can be issued" {
+  var desk = Desk()
+  expect desk.press(f1).contains("SENTENCES")
+
+  paragraphs = help_text.split_text("\n\n").list()
+  for line in paragraphs[1].lines().filter(each => not each.contains("Note:")) {
+    expect ledger_of([line]) succeeds
+  }
+
+  for line in paragraphs[3].lines() { expect ledger_of(["Zone 6 is closed {line}"]) succeeds }
+  expect ledger_of([
+    "Zone 6 is closed until further notice {paragraphs[5].replace("\n", ",")}",
+  ]) succeeds
 }

@@ -1,0 +1,47 @@
+SENTENCES  Write one to a line, with names from your list (F2).
+
+  Zone 6 is open to gillnets on June 14.
+  The Dalles Pool and John Day Pool are closed to dip nets on June 14.
+  Klickitat River is closed on June 14.
+  Dip nets are allowed in Zone 6 on June 14.
+  All gear is prohibited in all places on June 14.
+  Note: This is printed with the notice, and opens and closes nothing.
+
+HOURS  Any of these can stand for "on June 14". A date with no year is in this year.
+
+  from 6 am Monday, June 14 to 6:30 pm Thursday, June 17
+  from 6 am to noon on June 14
+  from June 14 through June 17
+  from 6 am June 14 until further notice
+  from now to midnight June 17
+  until further notice
+  daily from 6 am to 6 pm, from June 14 through June 17
+  nightly from 8 pm to 4 am, from June 14 until further notice
+
+EXCEPTIONS  End a sentence with as many as you need. They neither open nor close: what's excepted stays as it was.
+
+  except Spring Creek Sanctuary
+  except drift gillnets
+  except on June 15
+  except nightly from 10 pm to 4 am
+  except set gillnets in John Day Pool from noon to 6 pm on June 16
+
+THE CALENDAR  It shows your draft laid over the notices in force.
+
+  █ ▒ ·   Open, open for part of the time, closed
+  + ×     The caret's sentence opens or closes some of this time
+  █ -     The rest of the draft opens it (green) or closes it (red)
+  !       Two sentences of the draft contradict each other
+
+KEYS  Everything is saved as you type.
+
+  Ctrl-Z, Ctrl-R   Undo, redo
+  F2               Edit your list of places and gear
+  F3               What will be open, with the draft
+  F4               What every sentence of the draft changes
+  F5               The notices that you have issued
+  F6, F7, F8       Calendar: earlier, later, days or hours
+  PgUp, PgDn       Scroll the calendar, or this page
+  Ctrl-X           Export, which puts the notice in force
+  Esc              Back to the draft
+  Ctrl-Q           Quit
