@@ -1,6 +1,7 @@
 // The state of the interface, and what the manager can do to it.
 import extra/tui { Editor }
 import ./calendar_pane { Viewpoint }
+import ./completion { Completion }
 import ./hours { Minute }
 import ./offices { Office }
 
@@ -32,6 +33,21 @@ pub fn App.take_in_typing(edit self) {
 
 // The line of the draft that has the caret, counting from 0.
 pub fn App.caret_line(self) -> Size { @draft_editor.before_cursor.count("\n") }
+
+// The ways to finish the name before the caret.
+pub fn App.completion(self) -> Completion? {
+  (earlier, last_line) = @draft_editor.before_cursor.cut_last('\n')
+  line_start = if last_line is none { 0 } else { earlier.size + 1 }
+  found = try completion.complete(last_line else earlier, @office.list())
+  Completion { ..found, start: line_start + found.start }
+}
+
+pub fn App.finish_name(edit self) {
+  found = @completion() else return
+  @draft_editor.end_undo_step()
+  _ = @draft_editor.replace(found.start, @draft_editor.before_cursor.size, found.names[0])
+  @draft_editor.end_undo_step()
+}
 
 // A page's key also leads back from it.
 pub fn App.toggle(edit self, page: Page) {

@@ -4,6 +4,7 @@ import extra/tui { Run, Style, StyledRange }
 import ./app { App }
 import ./calendar
 import ./calendar_pane
+import ./completion { Completion }
 import ./drafts { Draft, Line }
 import ./hours { Minute }
 import ./names { Names }
@@ -36,7 +37,12 @@ pub fn show(edit app: App, now: Minute) {
     )
   })
 
-  remarks_panel(line, setting, list)
+  remarks_panel(line, setting, list, app.completion())
+  ui.intercept_keys(event => {
+    is_tab = event is :key(:tab, :plain)
+    if is_tab { app.finish_name() }
+    is_tab
+  })
 }
 
 fn margin_mark(draft: Draft, line: Line) -> Run {
@@ -73,7 +79,7 @@ fn text_styles(draft: Draft, caret_line: Size) -> List<StyledRange> {
 }
 
 // `setting` is that of the line's sentence, if it was understood.
-fn remarks_panel(line: Line, setting: Setting?, list: Names) {
+fn remarks_panel(line: Line, setting: Setting?, list: Names, offer: Completion?) {
   title = if line.source() is some(source) {
     "Sentence {source.sentence} · F4 for all"
   } else {
@@ -93,6 +99,16 @@ fn remarks_panel(line: Line, setting: Setting?, list: Names) {
     }
 
     if line.meaning is :unread(_, mistake) { ui.text(mistake.message, style: styles.warning) }
+    if line.meaning is :unread(..) and offer is some(found) {
+      others = if found.names.size > 1 {
+        " (or type on for {found.names[1..].join(", ")})"
+      } else {
+        ""
+      }
+
+      ui.text("Tab: {found.names[0]}{others}")
+    }
+
     if setting is some(found) {
       for remark in found.remarks(list) { show_remark(remark) }
     }

@@ -35,6 +35,7 @@ THE CALENDAR  It shows your draft laid over the notices in force.
 
 KEYS  Everything is saved as you type.
 
+  Tab              Finish a name from your list
   Ctrl-Z, Ctrl-R   Undo, redo
   F2               Edit your list of places and gear
   F3               What will be open, with the draft

@@ -114,3 +114,10 @@ test "every example in the help can be issued" {
     "Zone 6 is closed until further notice {paragraphs[5].replace("\n", ",")}",
   ]) succeeds
 }
+
+test "Tab finishes a name" {
+  var desk = Desk()
+  expect desk.press("\rkl").contains("Tab: Klickitat River")
+  _ = desk.press("\t is open to \tdr\t")
+  expect desk.app.office.draft_text == "\nKlickitat River is open to drift gillnets"
+}
