@@ -13,9 +13,16 @@ pub fn full_date_text(date: Date) -> Text {
   "{weekday_name(date)}, {time.month_names[date.month - 1]} {date.day}, {date.year.zero_pad(4)}"
 }
 
-// The year is left out if it's this one, as it may be in a sentence.
+// Around New Year, taking a date to be in this year could be wrong by a whole one: in December,
+// "from January 3 until further notice" would open the river at once. So a date that's over a month
+// ago, or within a month of a year ahead, has to have its year.
+fn goes_without_year(date: Date, now: Minute) -> Bool {
+  today = date_of(now)
+  date.year == today.year and -31 <= time.days_between(today, date) <= 365 - 31
+}
+
 pub fn date_text(date: Date, now: Minute) -> Text {
-  year = if date.year == date_of(now).year { "" } else { ", {date.year.zero_pad(4)}" }
+  year = if goes_without_year(date, now) { "" } else { ", {date.year.zero_pad(4)}" }
   "{weekday_name(date)[..3]} {month_and_day(date)}{year}"
 }
 
@@ -83,10 +90,15 @@ pub fn read_date(edit reader: Reader, now: Minute) -> Date {
   month =
     accept_name(edit reader, time.month_names) else fail reader.expected("a date, as in “June 14”")
   day_number = accept_day_number(edit reader) else fail reader.expected("the day of the month")
-  year = accept_year(edit reader) else Int(date_of(now).year)
+  typed_year = accept_year(edit reader)
+  year = typed_year else Int(date_of(now).year)
 
   date = Date.of(year, month + 1, day_number)
     else fail reader.mistake_since(start, "There's no such date in {year}.")
+  if typed_year is none and not goes_without_year(date, now) {
+    fail reader.mistake_since(start, "Add the year, since this date is far from today.")
+  }
+
   if weekday is some(typed) and typed + 1 != date.weekday() {
     fail reader.mistake_since(start, "Check the weekday: that date is {full_date_text(date)}.")
   }

@@ -26,8 +26,20 @@ test "dates can be written in the usual ways" {
   expect date_in("Sept 1 2028") == Date.of(2028, 9, 1)
 }
 
-test "a date with no year is in this one, even if it has passed" {
-  expect date_in("January 3") == Date.of(2027, 1, 3)
+fn date_typed_on(today: Date?, text: Str) -> Date {
+  var reader = Reader.new(text)
+  read_date(edit reader, hours.start_of(today else panic("there's no such day")))
+}
+
+test "a date with no year is in this one, even if it has just passed" {
+  expect date_in("June 3") == Date.of(2027, 6, 3)
+    and date_in("December 31") == Date.of(2027, 12, 31)
+}
+
+test "a date on the other side of New Year needs its year" {
+  expect date_typed_on(Date.of(2027, 12, 20), "January 3") fails Mistake { .. }
+  expect date_typed_on(Date.of(2028, 1, 2), "December 31") fails Mistake { .. }
+  expect date_typed_on(Date.of(2027, 12, 20), "January 3, 2028") == Date.of(2028, 1, 3)
 }
 
 test "a wrong weekday or an impossible date is refused" {

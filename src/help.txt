@@ -7,7 +7,7 @@ SENTENCES  Write one to a line, with names from your list (F2).
   All gear is prohibited in all places on June 14.
   Note: This is printed with the notice, and opens and closes nothing.
 
-HOURS  Any of these can stand for "on June 14". A date with no year is in this year.
+HOURS  Any of these can stand for "on June 14". Add the year if it isn't this one.
 
   from 6 am Monday, June 14 to 6:30 pm Thursday, June 17
   from 6 am to noon on June 14
@@ -26,7 +26,7 @@ EXCEPTIONS  End a sentence with as many as you need. They neither open nor close
   except nightly from 10 pm to 4 am
   except set gillnets in John Day Pool from noon to 6 pm on June 16
 
-THE CALENDAR  It shows your draft laid over the notices in force.
+THE CALENDAR  It shows your draft laid over the notices in force. Gear that has no row under a place is closed there on all of those days.
 
   █ ▒ ·   Open, open for part of the time, closed
   + ×     The caret's sentence opens or closes some of this time
