@@ -21,11 +21,16 @@ Options is cli.Cli { folder as "FOLDER" }
 
 const save_interval = 500ms
 
+// With nothing to save, the screen is only redrawn to keep up with the clock.
+const idle_interval = 15s
+
 // How long the program has to finish after a signal such as SIGTERM.
 const time_to_stop = 5s
 
 // `saved` is what the folder is known to hold.
 type State { app: App, saved: Office? }
+
+fn State.is_saved(self) -> Bool { @saved == @app.office and @app.office.unwritten.is_empty() }
 
 fn clock_reading(local: Zone) -> Minute {
   now = local.to_local(Clock.now())
@@ -34,7 +39,7 @@ fn clock_reading(local: Zone) -> Minute {
 
 // After a failure she can go on working, and the save is tried again.
 fn save_changes(folder: Path, edit state: State) {
-  if state.saved == state.app.office and state.app.office.unwritten.is_empty() { return }
+  if state.is_saved() { return }
 
   // A save that fails may still have replaced the file.
   state.saved = none
@@ -55,9 +60,13 @@ fn run(folder: Path) -> ui.Ending {
   saved = storage.load(folder)
   var state = State { app: App.new(saved else Office.new()), saved }
   (ending, received) = terminal.full_screen(time_to_stop, screen => with ScreenIo = screen.io() {
-    ui.run(edit state, (edit draft, edit provider) => with ui.View = edit provider {
-      view.show(edit draft.app, clock_reading(local))
-      if ui.every("save", save_interval) { save_changes(folder, edit draft) }
+    ui.run(edit state, (edit current, edit provider) => with ui.View = edit provider {
+      view.show(edit current.app, clock_reading(local))
+      if current.is_saved() {
+        _ = ui.every("clock", idle_interval)
+      } else if ui.every("save", save_interval) {
+        save_changes(folder, edit current)
+      }
     })
   }) catch e {
     fail Trouble { message: "can't use the terminal: {e}" }
