@@ -1,5 +1,5 @@
 import ./example_office { ledger_of }
-import ./screens { Desk, confirm_key, escape, export_key, f1, f2, f3, f4, f5, up }
+import ./screens { Desk, confirm_key, escape, export_key, f1, f2, f3, f4, f5, f7, f8, up }
 
 const undo = "\x1a"
 
@@ -120,4 +120,48 @@ test "Tab finishes a name" {
   expect desk.press("\rkl").contains("Tab: Klickitat River")
   _ = desk.press("\t is open to \tdr\t")
   expect desk.app.office.draft_text == "\nKlickitat River is open to drift gillnets"
+}
+
+const phrases = [
+  "Zone 6 is open to gillnets on June 14\n",
+  "\nJohn Day Pool is closed until further notice",
+  " except nightly from 10 pm to 4 am",
+  "Gear:\n",
+  "é\u{301}漢\t\u{2028}",
+]
+
+const special_keys = [
+  f1,
+  f2,
+  f3,
+  f4,
+  f5,
+  f7,
+  f8,
+  export_key,
+  confirm_key,
+  up,
+  undo,
+  "\t",
+  "\r",
+  "\x7f",
+  "\x01",
+  "\x0b",
+]
+
+test "whatever is pressed, an issued notice is never changed" (choices: [u8]) {
+  var desk = Desk(["Zone 6 is open to dip nets until further notice"], (60, 16))
+  for choice in choices.first_items(12) {
+    before = copy desk.app.office.ledger.value
+    step = choice % (phrases.size + special_keys.size)
+    _ = if step < phrases.size {
+      desk.paste(phrases[step])
+    } else {
+      desk.press(special_keys[step - phrases.size])
+    }
+
+    after = desk.app.office.ledger
+    expect after.sentences.first_items(before.sentences.size) == before.sentences
+    expect after.notices.first_items(before.notices.size) == before.notices
+  }
 }

@@ -1,0 +1,104 @@
+#!/usr/bin/env python3
+"""Issues two years of weekly notices through the built program, $PROGRAM, on a pseudo-terminal.
+
+It's the hard case: all of them are still in force, over a long list. The last summary is compared
+with a plain day-by-day model, and the time that a key takes is printed.
+"""
+import datetime
+import fcntl
+import os
+import pty
+import random
+import re
+import select
+import struct
+import subprocess
+import termios
+import time
+
+NOTICES = 100
+PLACES = [f"Reach {n}" for n in range(1, 31)]
+GEAR = [f"net {n}" for n in range(1, 9)]
+FIRST_DAY = datetime.date(datetime.date.today().year + 2, 1, 1)
+F2, EXPORT, QUIT = "\x1bOQ", "\x18\x19", "\x11"
+
+keyboard, terminal = pty.openpty()
+fcntl.ioctl(terminal, termios.TIOCSWINSZ, struct.pack("4H", 45, 160, 0, 0))
+program = subprocess.Popen([os.environ["PROGRAM"], "office"], stdin=terminal, stdout=terminal)
+os.close(terminal)
+
+
+def press(keys, expected):
+    os.write(keyboard, keys.encode())
+    drawn = b""
+    while expected.encode() not in drawn:
+        assert select.select([keyboard], [], [], 60)[0], f"it didn't show {expected}"
+        drawn += os.read(keyboard, 65536)
+
+
+def pasted(text):
+    return f"\x1b[200~{text}\x1b[201~"
+
+
+def written(day):
+    return (FIRST_DAY + datetime.timedelta(day)).strftime("%B %d, %Y")
+
+
+def day_of(text):
+    return (datetime.datetime.strptime(text, "%a %b %d, %Y").date() - FIRST_DAY).days
+
+
+press("", "Draft of notice 1")
+press(F2, "Places and gear")
+press(pasted("\n".join(["Places:", *PLACES, "Gear:", *GEAR, ""])) + F2, "Draft of notice 1")
+
+# The model: for each place, gear and day that's open, the notice and sentence that say so.
+model = {}
+rng = random.Random(1)
+for notice in range(1, NOTICES + 1):
+    lines = []
+    places = rng.sample(PLACES, 20)
+    for sentence in range(1, 5):
+        mine, gear = places[sentence - 1 :: 4], rng.sample(GEAR, 4)
+        first = notice * 7 + rng.randrange(14)
+        last = first + rng.randrange(1, 30)
+        opens = rng.random() < 0.7
+        lines.append(
+            f"{', '.join(mine)} are {'open' if opens else 'closed'} to {' and '.join(gear)}"
+            f" from {written(first)} through {written(last)}, except {mine[0]} on {written(last)}."
+        )
+        for key in [(p, g, d) for p in mine for g in gear for d in range(first, last + 1)]:
+            if (key[0], key[2]) != (mine[0], last):
+                model[key] = (notice, sentence) if opens else None
+    press(pasted("\n".join(lines)) + EXPORT, f"Draft of notice {notice + 1} ")
+
+press(pasted("All places are closed until further notice"), "Closes")
+started = time.monotonic()
+for _ in range(5):
+    press("\r", "This line")
+    press("\x7f", "Sentence 1")
+print(f"a key takes {(time.monotonic() - started) * 100:.0f} ms")
+
+os.write(keyboard, QUIT.encode())
+try:
+    while os.read(keyboard, 65536):
+        pass
+except OSError:
+    pass  # On Linux, this is how a read says that the program has closed the terminal.
+assert program.wait() == 0
+assert len(os.listdir("office")) == 2 * NOTICES + 1
+
+listed = {}
+with open(f"office/summary-{NOTICES:03}.txt") as summary:
+    for line in summary.read().splitlines():
+        period = re.fullmatch(r" +(?:on|from) (.*) \(notice (\d+), sentence (\d+)\)", line)
+        if period:
+            ends = [day_of(end) for end in period[1].split(" through ")]
+            for key in [(place, g, d) for g in gear for d in range(ends[0], ends[-1] + 1)]:
+                assert key not in listed, key
+                listed[key] = (int(period[2]), int(period[3]))
+        elif line.startswith("  Open to "):
+            gear = re.findall(r"net \d", line)
+        else:
+            place = line
+assert listed == {key: source for key, source in model.items() if source}
