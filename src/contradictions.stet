@@ -72,13 +72,20 @@ fn between(opening: Sentence, closing: Sentence) -> List<Contradiction> {
   }
 
   if opening.effect is not :opens or closing.effect is not :closes { return [] }
-  opening.scope.fisheries().flat_map(fishery => {
-    intersect(opening.hours_for(fishery), closing.hours_for(fishery))
-      .map(disputed => Contradiction {
-        opening: opening.source,
-        closing: closing.source,
-        fishery,
-        hours: disputed,
-      })
+  opening.scope.fisheries().flat_map(fishery => over(fishery, opening, closing))
+}
+
+fn over(fishery: Fishery, opening: Sentence, closing: Sentence) -> List<Contradiction> {
+  claim every other: Fishery, minute: Minute {
+    shows(result, other, minute)
+      == (other == fishery and opening.covers(fishery, minute) and closing.covers(fishery, minute))
+  }
+
+  disputed = intersect(opening.hours_for(fishery), closing.hours_for(fishery))
+  disputed.map(span => Contradiction {
+    opening: opening.source,
+    closing: closing.source,
+    fishery,
+    hours: span,
   })
 }

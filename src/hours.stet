@@ -36,6 +36,14 @@ pub fn Window.has(self, time: Int) -> Bool {
   if @opens < @closes { @opens <= time < @closes } else { time >= @opens or time < @closes }
 }
 
+// Every claim about hours rests on `has`, so here it is a second way: counting from when the window
+// opens, the time comes before it closes.
+pub proof fn window_runs_from_opening_to_closing(window: Window, time: ClockTime) {
+  claim window.has(time)
+    == (window.opens == window.closes
+      or (time - window.opens).floor_mod(day) < (window.closes - window.opens).floor_mod(day))
+}
+
 // How long it is from one reading of the clock until it next shows another.
 pub fn wait(from: ClockTime, to: ClockTime) -> ClockTime {
   if from <= to { to - from } else { to - from + day }
