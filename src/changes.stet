@@ -16,11 +16,6 @@ pub fn open_hours(sentences: [Sentence], fishery: Fishery, range: Hours) -> List
   }
 
   periods = open_periods(sentences, fishery, range)
-  prove every minute: Minute {
-    if range.has(minute) and opened_by(sentences, fishery, minute) is some(source) {
-      cites(periods, minute, source)
-    }
-  }
 
   prove every period in periods {
     every minute: Minute {

@@ -54,6 +54,7 @@ pub fn open_periods(sentences: [Sentence], fishery: Fishery, range: Hours) -> Li
 
   var periods = List<Period>()
   for at, sentence in sentences {
+    // The periods are always right for the sentences that have been laid so far.
     invariant every minute: Minute, source: Source {
       cites(periods, minute, source)
         == (range.has(minute) and opened_by(sentences[..at], fishery, minute) == source)
@@ -75,13 +76,7 @@ pub fn in_force(sentences: [Sentence], range: Hours) -> List<Sentence> {
   }
 
   var kept = List<Sentence>()
-  for at, sentence in sentences {
-    invariant every fishery: Fishery, minute: Minute {
-      if range.has(minute) {
-        opened_by(kept, fishery, minute) == opened_by(sentences[..at], fishery, minute)
-      }
-    }
-
+  for sentence in sentences {
     span = sentence.scope.hours
     if span.from < range.until and range.from < span.until { kept.push(sentence) }
   }

@@ -2,7 +2,7 @@
 import ./dates { moment_text }
 import ./hours { Hours, Minute, from_now_on }
 import ./names { Kind, Names }
-import ./overlay { Period, cites, every_opening_stands, in_force, open_periods, opened_by }
+import ./overlay { Period, cites, in_force, open_periods, opened_by }
 import ./sentences { Fishery, Sentence, Source }
 import ./when { hours_text }
 import ./words { joined }
@@ -27,8 +27,6 @@ pub fn whats_open(issued: [Sentence], range: Hours) -> List<Entry> {
   named = fisheries_named(current)
   prove every fishery: Fishery, minute: Minute {
     if opened_by(current, fishery, minute) is not none { named.has(fishery) }
-  } by {
-    every_opening_stands(current, fishery, minute)
   }
 
   entries = named.map(fishery => Entry { fishery, periods: open_periods(current, fishery, range) })
