@@ -18,3 +18,30 @@
 4. What's highlighted for the caret's sentence is exactly what would be different without it.
 5. Once I've exported a notice, its meaning never changes, whatever I later do to my list.
 6. A crash or a full disk never loses an exported notice, or leaves one half issued.
+
+## Other rules
+- Times are what the office's clock reads, to the minute. There's no adjustment for daylight saving.
+- A period includes its start and not its end, so "to 6 pm" and "from 6 pm" don't overlap.
+- "Through June 17" includes the 17th. "To June 17" is refused unless it has a time.
+- "Midnight June 17" is the end of the 17th, and can only end a period. "12 am" is a date's start.
+- Daily hours that pass midnight belong to the date on which they begin. Daily hours say nothing of
+  the rest of the day, so they don't close the nights of an earlier opening.
+- A date with no year is in this year. It needs one if it's over 31 days ago or over 334 days ahead.
+  A weekday is optional, and has to match.
+- "From now", or "until further notice" with no start, begins when the notice is exported.
+- A sentence may begin in the past, so that notices already in force can be entered. One whose hours
+  are all over is refused. The summary begins at the time of export.
+- An opening has to name its gear. A closure that names none is of all the gear on the list.
+- An exception that's wholly outside its sentence is refused, and so are exceptions that leave
+  nothing of it.
+- Where two openings overlap, the summary cites the later one.
+- A line that begins with "Note:" is exported, and has no effect, whatever it says. A draft needs at
+  least one other sentence.
+- Single places on the list are taken not to overlap. A group, "all places" and "all gear" mean what
+  was in them when the notice was exported.
+- Nothing is exported while the list has a mistake, or lacks a place or gear that's open or due to
+  open. So a name can be respelled, split or removed only once it's closed.
+- An export never replaces a different file of the same name. The notice is in force, and its files
+  are written once the other has been moved.
+- Only one copy of the program can use a folder at a time.
+- If the last save fails, the draft and any unwritten export are printed, and the exit code is 1.
