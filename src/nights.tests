@@ -4,7 +4,7 @@ import ./hours { Minute }
 import ./ledgers { Ledger }
 import ./moments { june, test_now }
 import ./sentences { Fishery }
-import ./small_world { model_opener }
+import ./small_world { model_covers, model_opener }
 import ./summary { summary_text }
 
 const dalles = "The Dalles Pool"
@@ -85,4 +85,96 @@ test "without daily hours, an excepted date runs from midnight to midnight" {
 
   // These are the same hours as one night's, but they aren't written as a night.
   expect opened_by("{opening} to 4 am June 15, except on June 15.") == [(june(14, 20), june(15))]
+}
+
+// What follows draws sentences of every form with an exception, and reads them by a slow model.
+// Its clock moves in steps of four hours.
+type Clock = Int where 0 <= it < 6
+type DayOfJune = Int where 14 <= it <= 17
+
+data End { date: DayOfJune, clock: Clock? }
+type Dates = on(DayOfJune) | between(End, End) | onward(End)
+data Phrase { daily: (Clock, Clock)?, dates: Dates }
+data Drawn { is_opening: Bool, hours: Phrase, excepted: Phrase, excepts_one_place: Bool }
+
+const clock_words = ["12 am", "4 am", "8 am", "noon", "4 pm", "8 pm"]
+
+fn End.words(self) -> Text {
+  if @clock is some(clock) { "{clock_words[clock]} June {@date}" } else { "June {@date}" }
+}
+
+fn Phrase.window(self) -> (Clock, Clock)? {
+  (opens, closes) = try @daily
+  if opens == closes { none } else { (opens, closes) }
+}
+
+fn Phrase.words(self) -> Text {
+  dates = match @dates {
+    :on(date) => "on June {date}"
+    :between(first, last) =>
+      "from {first.words()} {if last.clock is none { "through" } else { "to" }} {last.words()}"
+    :onward(first) => "from {first.words()} until further notice"
+  }
+
+  (opens, closes) = @window() else return dates
+  "daily from {clock_words[opens]} to {clock_words[closes]}, {dates}"
+}
+
+fn Drawn.words(self) -> Text {
+  effect = if @is_opening { "open" } else { "closed" }
+  place = if @excepts_one_place { dalles } else { "" }
+  "Zone 6 is {effect} to gillnets {@hours.words()}, except {place} {@excepted.words()}."
+}
+
+// `daily` is the hours that the phrase's dates go by. Their small hours belong to the date before.
+fn Phrase.has(self, date: Int, clock: Clock, daily: (Clock, Clock)?) -> Bool {
+  if @window() is some((opens, closes))
+      and (clock - opens).floor_mod(6) >= (closes - opens).floor_mod(6) {
+    return false
+  }
+
+  is_small_hours = daily is some((begins, ends)) and clock < ends < begins
+  own_date = if is_small_hours { date - 1 } else { date }
+  (first, last): (End, End?) = match @dates {
+    :on(only) => return own_date == only
+    :between(from, to) => (from, to)
+    :onward(from) => (from, none)
+  }
+
+  has_begun = match first.clock {
+    some(at) => (date, Int(clock)) >= (Int(first.date), Int(at))
+    none => own_date >= first.date
+  }
+
+  end = last else return has_begun
+  has_begun and match end.clock {
+    some(at) => (date, Int(clock)) < (Int(end.date), Int(at))
+    none => own_date <= end.date
+  }
+}
+
+fn check_against_model(drawn: Drawn) {
+  meaning = draft_after(Ledger.new(), drawn.words()).lines[0].sentence()
+  nights = drawn.hours.window()
+  fishery = Fishery { place: dalles, gear: "set gillnets" }
+  var takes_some = false, leaves_some = drawn.excepts_one_place
+  for date in 13..21 {
+    for clock in 0..6 {
+      is_named = drawn.hours.has(date, clock, nights)
+      is_excepted = drawn.excepted.has(date, clock, drawn.excepted.window() else nights)
+      if is_named and is_excepted { takes_some = true }
+      if is_named and not is_excepted { leaves_some = true }
+
+      sentence = meaning else continue
+      for minute in [june(date, clock * 4), june(date, clock * 4 + 4) - 1] {
+        expect model_covers(sentence, fishery, minute) == (is_named and not is_excepted)
+      }
+    }
+  }
+
+  expect (meaning is not none) == (takes_some and leaves_some)
+}
+
+test "an exception takes out just the hours that its words name, or is refused" (samples: [Drawn]) {
+  for drawn in samples { check_against_model(drawn) }
 }
