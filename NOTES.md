@@ -18,6 +18,7 @@
 4. What's highlighted for the caret's sentence is exactly what would be different without it.
 5. Once I've exported a notice, its meaning never changes, whatever I later do to my list.
 6. A crash or a full disk never loses an exported notice, or leaves one half issued.
+7. Excepting a date from nightly hours takes out just the night that begins on that date, all of it.
 
 ## Other rules
 - Times are what the office's clock reads, to the minute. There's no adjustment for daylight saving.
@@ -26,6 +27,11 @@
 - "Midnight June 17" is the end of the 17th, and can only end a period. "12 am" is a date's start.
 - Daily hours that pass midnight belong to the date on which they begin. Daily hours say nothing of
   the rest of the day, so they don't close the nights of an earlier opening.
+- Where a sentence's daily hours pass midnight, a date with no clock time in its exception is the
+  whole night that begins on that date, after "on", "from" or "through". In any other sentence it
+  runs from midnight to midnight, even in "from 8 pm June 14 to 4 am June 15".
+- A date with a clock time is that exact moment, and each end of a stretch is read by itself. An
+  exception with daily hours of its own goes by those.
 - A date with no year is in this year. It needs one if it's over 31 days ago or over 334 days ahead.
   A weekday is optional, and has to match.
 - "From now", or "until further notice" with no start, begins when the notice is exported.

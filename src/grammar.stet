@@ -6,7 +6,7 @@
 // Each can end with any number of exceptions:
 //
 //     except PLACES [to GEAR] [HOURS]          except GEAR [in PLACES] [HOURS]          except HOURS
-import ./hours { Minute }
+import ./hours { Minute, Window }
 import ./names { Kind, Names }
 import ./sentences { Effect, Scope, Sentence, Source }
 import ./when { hours_come_next, read_hours }
@@ -21,7 +21,8 @@ pub fn read_sentence(line: Str, source: Source, list: Names, now: Minute) -> Sen
   (effect, places, gear) = read_subject(edit reader, list)
 
   hours_start = reader.position
-  scope = Scope { places, gear, hours: read_hours(edit reader, now) }
+  reading = read_hours(edit reader, now)
+  scope = Scope { places, gear, hours: reading.hours }
   if scope.hours.until <= now {
     fail reader.mistake_since(
       hours_start,
@@ -35,7 +36,7 @@ pub fn read_sentence(line: Str, source: Source, list: Names, now: Minute) -> Sen
       fail reader.expected("“except”, or begin a new line for a new sentence")
     }
 
-    exception = read_exception(edit reader, sentence.scope, list, now)
+    exception = read_exception(edit reader, sentence.scope, reading.daily, list, now)
     sentence.exceptions.push(exception)
   }
 
@@ -96,8 +97,15 @@ fn read_names(edit reader: Reader, list: Names, kind: Kind) -> List<Text> {
   accept_names(edit reader, list, kind) else fail reader.expected(wanted)
 }
 
-// What an exception leaves unsaid is the same as in its sentence.
-fn read_exception(edit reader: Reader, whole: Scope, list: Names, now: Minute) -> Scope {
+// What an exception leaves unsaid is the same as in its sentence, whose daily hours were written
+// as `daily`.
+fn read_exception(
+  edit reader: Reader,
+  whole: Scope,
+  daily: Window,
+  list: Names,
+  now: Minute,
+) -> Scope {
   start = reader.position
   var exception = copy whole
   _ = reader.accept_any(before_places) or reader.accept_any(before_gear)
@@ -112,7 +120,7 @@ fn read_exception(edit reader: Reader, whole: Scope, list: Names, now: Minute) -
   }
 
   if hours_come_next(reader) {
-    exception.hours = read_hours(edit reader, now, needs_dates: false)
+    exception.hours = read_hours(edit reader, now, excepted_from: daily).hours
   }
 
   // This is nearly always a slip, such as a wrong date, which would leave the right one uncovered.

@@ -64,6 +64,13 @@ test "a date on which no night begins can't be excepted" {
     == "This exception is outside what the sentence covers."
 }
 
+test "an exception that leaves no night, or falls between two, is refused" {
+  expect complaint("{nightly} on June 15, except on June 15.").contains("leave nothing")
+  expect complaint("{nightly} on June 15, except on June 16.").contains("outside")
+  expect complaint("{nightly}, from June 14 through June 16, except from June 15 to 6 pm June 15.")
+    .starts_with("This ends before it begins")
+}
+
 test "each end of an excepted stretch is read by itself" {
   expect opened_by("{nightly}, from June 14 through June 16, except from June 15 to 2 am June 17.")
     == [(june(14, 20), june(15, 4)), (june(17, 2), june(17, 4))]

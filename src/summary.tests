@@ -58,7 +58,7 @@ fn read_back(summary: Str, now: Minute) -> List<(Fishery, Hours, Text)> {
       gear = heading.trim_suffix(":")
     } else if line.starts_with("    ") and line.cut('(') is (phrase, some(cited)) {
       var reader = Reader.new(phrase)
-      span = when.read_hours(edit reader, now)
+      span = when.read_hours(edit reader, now).hours
       for each in gear.split_text(" and ") {
         found.push((Fishery { place, gear: each }, span, cited.trim_suffix(")")))
       }

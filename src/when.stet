@@ -12,17 +12,43 @@ pub fn hours_come_next(reader: Reader) -> Bool {
   reader.peek() is some(word) and word.key is "from" | "on" | "until" | "daily" | "nightly" | "each"
 }
 
-// An exception may give daily hours with no dates, and they're then on every day.
-pub fn read_hours(edit reader: Reader, now: Minute, needs_dates: Bool = true) -> Hours {
+// `daily` is the window as it was written. The hours of a single night don't keep theirs.
+pub data Reading { hours: Hours, daily: Window }
+
+// For an exception, `excepted_from` is the window that was written in its sentence. An exception
+// may give daily hours with no dates, and they're then on every day.
+pub fn read_hours(edit reader: Reader, now: Minute, excepted_from: Window? = none) -> Reading {
   start = reader.position
   window = if reader.accept_any(daily_words) { read_window(edit reader) } else { all_day }
-  has_no_dates = not needs_dates and not window.is_all_day() and not hours_come_next(reader)
+  has_no_dates =
+    excepted_from is not none and not window.is_all_day() and not hours_come_next(reader)
   (first, last): (Bound, Bound) = if has_no_dates {
     (:exactly(0), :exactly(end_of_time))
   } else {
     read_bounds(edit reader, now)
   }
 
+  (from, until) = stretch(first, last, window, excepted_from else all_day)
+  if until > end_of_time {
+    fail reader.mistake_since(start, "That's after the year 9999.")
+  }
+
+  if until <= from {
+    fail reader.mistake_since(
+      start,
+      "This ends before it begins. A date with no year is in this year.",
+    )
+  }
+
+  found = Hours.of(from, until, window)
+    else fail reader.mistake_since(start, "Those daily hours don't fall between those times.")
+  Reading { hours: found, daily: window }
+}
+
+// Where the bounds begin and end. A whole date goes by its `own` daily hours. If it has none, and
+// is excepted from hours that pass midnight, it's the night that begins on that date.
+fn stretch(first: Bound, last: Bound, own: Window, excepted_from: Window) -> (Int, Int) {
+  window = if own.is_all_day() and passes_midnight(excepted_from) { excepted_from } else { own }
   from = match first {
     :exactly(minute) => Int(minute)
     :whole_date(date_start) => date_start + window.opens
@@ -35,22 +61,12 @@ pub fn read_hours(edit reader: Reader, now: Minute, needs_dates: Bool = true) ->
       + if is_within_a_day(window) { 0 } else { day }
   }
 
-  if until > end_of_time {
-    fail reader.mistake_since(start, "That's after the year 9999.")
-  }
-
-  if until <= from {
-    fail reader.mistake_since(
-      start,
-      "This ends before it begins. A date with no year is in this year.",
-    )
-  }
-
-  Hours.of(from, until, window)
-    else fail reader.mistake_since(start, "Those daily hours don't fall between those times.")
+  (from, until)
 }
 
 fn is_within_a_day(window: Window) -> Bool { window.opens < window.closes }
+
+fn passes_midnight(window: Window) -> Bool { 0 < window.closes < window.opens }
 
 fn read_time(edit reader: Reader) -> TimeInDay {
   accept_time(edit reader) else fail reader.expected("a time, as in “6 am”")
@@ -148,7 +164,7 @@ fn closing_text(clock: ClockTime) -> Text {
 
 fn bounds_text(span: Hours, now: Minute) -> Text {
   // Overnight hours always get their times, so that nobody has to guess about the last night.
-  is_overnight = span.daily.closes != 0 and not is_within_a_day(span.daily)
+  is_overnight = passes_midnight(span.daily)
   begins_with_date = not is_overnight and span.from % day == span.daily.opens
   ends_with_date = not is_overnight and span.until % day == span.daily.closes
   (first_date, last_date) = (date_of(span.from), date_of(span.until - 1))

@@ -3,7 +3,7 @@ import ./moments { between, june, test_now }
 
 fn hours_in(phrase: Str) -> Hours {
   var reader = Reader.new(phrase)
-  found = read_hours(edit reader, test_now())
+  found = read_hours(edit reader, test_now()).hours
   expect reader.is_done()
   found
 }
