@@ -43,8 +43,12 @@ These are about sentences once they've been read, and hold for every place, gear
 - Issuing a notice leaves the earlier ones as they were.
 - An export's files are written only after the office's records have been saved.
 
+One step of reading is proved too: the stretch that's worked out for dates excepted from nightly
+hours has all of each night that begins on those dates, and nothing of any other night.
+
 ## What's only tested
-- Reading English, including dates and the list of names.
+- Reading English, including dates and the list of names, and that an exception is given its own
+  sentence's nightly hours. Drawn sentences with an exception are compared with a plain model.
 - Putting the periods into words. The summary's text is read back and compared with a plain model.
 - The calendar's cells, the remarks below it, and the choice of sentences that both are given.
 - The keys, saving, and finishing an export after a crash or a full disk.

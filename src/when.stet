@@ -4,7 +4,8 @@ import ./hours { ClockTime, Hours, Minute, Window, all_day, date_of, day, end_of
 import ./words { Reader }
 
 // One end of a stretch of time. A whole date takes in the daily hours that begin on that date.
-type Bound = exactly(Minute) | whole_date(Minute)
+type Bound = exactly(Minute) | whole_date(Midnight)
+type Midnight = Minute where it % day == 0
 
 const daily_words = ["daily", "nightly", "each day"]
 
@@ -48,6 +49,16 @@ pub fn read_hours(edit reader: Reader, now: Minute, excepted_from: Window? = non
 // Where the bounds begin and end. A whole date goes by its `own` daily hours. If it has none, and
 // is excepted from hours that pass midnight, it's the night that begins on that date.
 fn stretch(first: Bound, last: Bound, own: Window, excepted_from: Window) -> (Int, Int) {
+  // A night is in the stretch, all of it, just if it begins within the dates.
+  claim if own.is_all_day() and 0 < excepted_from.closes < excepted_from.opens {
+    every minute: Minute {
+      if excepted_from.has(minute % day) {
+        (result.0 <= minute < result.1)
+          == is_between(first, last, minute, minute - (minute - excepted_from.opens).floor_mod(day))
+      }
+    }
+  }
+
   window = if own.is_all_day() and passes_midnight(excepted_from) { excepted_from } else { own }
   from = match first {
     :exactly(minute) => Int(minute)
@@ -62,6 +73,19 @@ fn stretch(first: Bound, last: Bound, own: Window, excepted_from: Window) -> (In
   }
 
   (from, until)
+}
+
+// An exact bound goes by the minute itself, and a whole date by when the minute's night began.
+spec fn is_between(first: Bound, last: Bound, minute: Minute, night_began: Int) -> Bool {
+  has_begun = match first {
+    :exactly(from) => from <= minute
+    :whole_date(date_start) => date_start <= night_began
+  }
+
+  has_begun and match last {
+    :exactly(until) => minute < until
+    :whole_date(date_start) => night_began < date_start + day
+  }
 }
 
 fn is_within_a_day(window: Window) -> Bool { window.opens < window.closes }
