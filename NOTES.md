@@ -16,7 +16,8 @@
    left out. What no sentence opens is closed.
 3. A notice that contradicts itself, or has a sentence that wasn't understood, is never exported.
 4. What's highlighted for the caret's sentence is exactly what would be different without it.
-5. Once I've exported a notice, its meaning never changes, whatever I later do to my list.
+5. Once I've exported a notice, its meaning never changes, whatever I later do to my list, and even
+   if a later version of the program would read its words another way.
 6. A crash or a full disk never loses an exported notice, or leaves one half issued.
 7. Excepting a date from nightly hours takes out just the night that begins on that date, all of it.
 

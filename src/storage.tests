@@ -1,6 +1,7 @@
 import sim
 import system { FakeDisk }
 import ./moments { test_now }
+import ./names
 
 with Fs, Disk, FileInfo, FileControl = FakeDisk.new()
 
@@ -47,4 +48,21 @@ test "whatever fails, a notice is either still a draft or in force with both of 
       expect io.read_text(path) == document.text
     }
   }
+}
+
+// Its notice was exported when an excepted date ran from midnight to midnight, even in a night.
+const older_records: Str = embed "older_office.json"
+
+test "an exported notice keeps its meaning, though its words would now be read another way" {
+  io.make_folders("office")
+  io.save("office/office.json", older_records)
+  var office = load("office") else panic("the records are gone")
+  office.list_text = names.example_list
+  office.draft_text = "Klickitat River is closed on June 15"
+  office.export(test_now())
+  expect office.unwritten[1].text.contains("""
+    Spring Creek Sanctuary
+      Open to set gillnets and drift gillnets:
+        from 12 am to 4 am on Wed Jun 16 (notice 1, sentence 1)
+    """)
 }
