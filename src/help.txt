@@ -26,6 +26,8 @@ EXCEPTIONS  End a sentence with as many as you need. They neither open nor close
   except nightly from 10 pm to 4 am
   except set gillnets in John Day Pool from noon to 6 pm on June 16
 
+If a sentence's daily hours pass midnight, an excepted date is the whole night that begins on it. So with "nightly from 8 pm to 4 am", "except on June 15" takes out 8 pm June 15 to 4 am June 16. Dates after "from" and "through" work the same way. In any other sentence, an excepted date runs from midnight to midnight. A date with a time is that exact moment, and an exception with daily hours of its own goes by those.
+
 THE CALENDAR  It shows your draft laid over the notices in force. Gear that has no row under a place is closed there on all of those days.
 
   █ ▒ ·   Open, open for part of the time, closed

@@ -115,6 +115,11 @@ test "every example in the help can be issued" {
   ]) succeeds
 }
 
+test "the help says what an excepted date means for nightly hours" {
+  var desk = Desk([], (120, 50))
+  expect desk.press(f1).contains("an excepted date is the whole night that begins on it")
+}
+
 test "Tab finishes a name" {
   var desk = Desk()
   expect desk.press("\rkl").contains("Tab: Klickitat River")
