@@ -1,14 +1,7 @@
 # Notes
 
 ## Open questions
-- **Does "except" close what it names?** The spec says that a notice overrides only what it covers,
-  so here it doesn't: what's excepted stays as the other sentences and earlier notices have it. A
-  reader may well take "open, except the sanctuary" to mean that the sanctuary is closed, so the
-  editor warns whenever something that an opening excepts is open anyway.
-- **Is an opening with a narrower closure in the same notice a contradiction?** Here it is. Neither
-  the later nor the narrower sentence wins, and the manager settles it, usually with "except".
-- **Does exporting put a notice in force?** Here it does, for good. A mistake is mended by a later
-  notice.
+None.
 
 ## Rules that must always hold
 1. A later notice overrides an earlier one only for the places, gear and hours it covers.
@@ -22,6 +15,11 @@
 7. Excepting a date from nightly hours takes out just the night that begins on that date, all of it.
 
 ## Other rules
+- An exception closes nothing. What's excepted stays as the other sentences and earlier notices have
+  it, and the editor warns whenever something that an opening excepts is open anyway.
+- An opening with a narrower closure in the same notice is a contradiction. Neither the later nor
+  the narrower sentence wins, and the manager settles it, usually with "except".
+- An export puts a notice in force for good. A mistake is mended by a later notice.
 - Times are what the office's clock reads, to the minute. There's no adjustment for daylight saving.
 - A period includes its start and not its end, so "to 6 pm" and "from 6 pm" don't overlap.
 - "Through June 17" includes the 17th. "To June 17" is refused unless it has a time.
