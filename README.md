@@ -43,8 +43,9 @@ These are about sentences once they've been read, and hold for every place, gear
 - Issuing a notice leaves the earlier ones as they were.
 - An export's files are written only after the office's records have been saved.
 
-One step of reading is proved too: the stretch that's worked out for dates excepted from nightly
-hours has all of each night that begins on those dates, and nothing of any other night.
+One step of reading is proved too. When dates with no times or daily hours of their own are excepted
+from hours that pass midnight, the stretch that's worked out has all of each night that begins on
+those dates, and nothing of any other night. An end that has a clock time is that exact moment.
 
 ## What's only tested
 - Reading English, including dates and the list of names, and that an exception is given its own
