@@ -17,68 +17,98 @@ pub spec fn is_consistent(notice: [Sentence]) -> Bool {
   }
 }
 
-spec fn clash(opening: Sentence, closing: Sentence, fishery: Fishery, minute: Minute) -> Bool {
+pub spec fn clash(opening: Sentence, closing: Sentence, fishery: Fishery, minute: Minute) -> Bool {
   opening.effect is :opens
     and closing.effect is :closes
     and opening.covers(fishery, minute)
     and closing.covers(fishery, minute)
 }
 
-spec fn shows(found: [Contradiction], fishery: Fishery, minute: Minute) -> Bool {
-  any each in found { each.fishery == fishery and each.hours.has(minute) }
+// One minute of a contradiction: the two sentences that are blamed, and what they differ over.
+pub data Charge { opening: Source, closing: Source, fishery: Fishery, minute: Minute }
+
+pub spec fn shows(found: [Contradiction], charge: Charge) -> Bool {
+  any each in found {
+    each.opening == charge.opening
+      and each.closing == charge.closing
+      and each.fishery == charge.fishery
+      and each.hours.has(charge.minute)
+  }
 }
 
-spec fn is_opposed(
-  opening: Sentence,
-  others: [Sentence],
-  fishery: Fishery,
-  minute: Minute,
-) -> Bool {
-  any other in others { clash(opening, other, fishery, minute) }
+pub spec fn Charge.is_true_of(self, opening: Sentence, closing: Sentence) -> Bool {
+  opening.source == @opening
+    and closing.source == @closing
+    and clash(opening, closing, @fishery, @minute)
+}
+
+pub spec fn Charge.is_true_in(self, openings: [Sentence], closings: [Sentence]) -> Bool {
+  any opening in openings {
+    any closing in closings { @is_true_of(opening, closing) }
+  }
 }
 
 pub fn find(notice: [Sentence]) -> List<Contradiction> {
-  claim every fishery: Fishery, minute: Minute {
-    shows(result, fishery, minute) == any one in notice { is_opposed(one, notice, fishery, minute) }
-  }
-
+  claim every charge: Charge { shows(result, charge) == charge.is_true_in(notice, notice) }
   claim result.is_empty() == is_consistent(notice)
 
   var found = List<Contradiction>()
   for at, opening in notice {
-    invariant every fishery: Fishery, minute: Minute {
-      shows(found, fishery, minute)
-        == any one in notice[..at] { is_opposed(one, notice, fishery, minute) }
+    invariant every charge: Charge {
+      shows(found, charge) == charge.is_true_in(notice[..at], notice)
     }
 
     found.append(against(opening, notice))
   }
 
-  prove if found.size > 0 { shows(found, found[0].fishery, found[0].hours.from) }
+  prove if found.size > 0 { shows(found, found[0].first_charge()) }
+  prove every one in notice {
+    every other in notice {
+      every fishery: Fishery, minute: Minute {
+        if clash(one, other, fishery, minute) {
+          shows(found, Charge { opening: one.source, closing: other.source, fishery, minute })
+        }
+      }
+    }
+  }
+
   found
 }
 
+pub spec fn Contradiction.first_charge(self) -> Charge {
+  Charge { opening: @opening, closing: @closing, fishery: @fishery, minute: @hours.from }
+}
+
 fn against(opening: Sentence, others: [Sentence]) -> List<Contradiction> {
-  claim every fishery: Fishery, minute: Minute {
-    shows(result, fishery, minute) == is_opposed(opening, others, fishery, minute)
+  claim every charge: Charge {
+    shows(result, charge) == any other in others { charge.is_true_of(opening, other) }
   }
 
   others.flat_map(other => between(opening, other))
 }
 
 fn between(opening: Sentence, closing: Sentence) -> List<Contradiction> {
-  claim every fishery: Fishery, minute: Minute {
-    shows(result, fishery, minute) == clash(opening, closing, fishery, minute)
-  }
+  claim every charge: Charge { shows(result, charge) == charge.is_true_of(opening, closing) }
 
   if opening.effect is not :opens or closing.effect is not :closes { return [] }
-  opening.scope.fisheries().flat_map(fishery => over(fishery, opening, closing))
+  var found = List<Contradiction>()
+  named = opening.scope.fisheries()
+  for at, fishery in named {
+    invariant every charge: Charge {
+      shows(found, charge)
+        == (named[..at].has(charge.fishery) and charge.is_true_of(opening, closing))
+    }
+
+    found.append(over(fishery, opening, closing))
+  }
+
+  found
 }
 
 fn over(fishery: Fishery, opening: Sentence, closing: Sentence) -> List<Contradiction> {
-  claim every other: Fishery, minute: Minute {
-    shows(result, other, minute)
-      == (other == fishery and opening.covers(fishery, minute) and closing.covers(fishery, minute))
+  require opening.effect is :opens and closing.effect is :closes
+  claim every charge: Charge {
+    shows(result, charge) == (charge.fishery == fishery and charge.is_true_of(opening, closing))
   }
 
   disputed = intersect(opening.hours_for(fishery), closing.hours_for(fishery))

@@ -40,3 +40,19 @@ test "a minute is disputed just when the model both opens and closes it" (sample
     }
   }
 }
+
+test "the two sentences that are named are those that disagree" (samples: [Sample]) {
+  notice = notice_of(samples.first_items(6), 1)
+  found = find(notice)
+  for fishery in all_fisheries() {
+    for minute in telling_minutes() {
+      said = notice.filter(each => model_covers(each, fishery, minute))
+      pairs = said.filter(each => each.effect is :opens).flat_map(opening => {
+        said.filter(each => each.effect is :closes).map(closing => (opening.source, closing.source))
+      })
+
+      shown = found.filter(each => each.fishery == fishery and model_has(each.hours, minute))
+      expect shown.map(each => (each.opening, each.closing)) == pairs
+    }
+  }
+}

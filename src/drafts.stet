@@ -1,6 +1,6 @@
 // A notice that's being written: one sentence or note to a line.
 import unicode
-import ./contradictions { Contradiction, is_consistent }
+import ./contradictions { Charge, Contradiction, is_consistent, shows }
 import ./grammar
 import ./hours { Minute }
 import ./names { Names }
@@ -35,6 +35,9 @@ pub type Draft {
 }
   claim @sentences == @lines.filter_map(line => line.sentence())
   claim @contradictions.is_empty() == is_consistent(@sentences)
+  claim every charge: Charge {
+    shows(@contradictions, charge) == charge.is_true_in(@sentences, @sentences)
+  }
 
 pub fn Draft.read(text: Str, number: Size, list: Names, now: Minute) -> Draft {
   lines = read_lines(text, number, list, now)

@@ -1,10 +1,10 @@
 // The notices that have been issued, and the rule for issuing another.
 import json { Json }
-import ./contradictions { is_consistent }
+import ./contradictions { clash, is_consistent, shows }
 import ./dates { moment_text }
 import ./drafts { Draft }
 import ./hours { Minute }
-import ./sentences { Sentence }
+import ./sentences { Fishery, Sentence }
 
 // A notice's words. Its number is its position in the ledger, counting from 1.
 pub data Notice { issued_at: Minute, lines: List<Text> }
@@ -52,14 +52,33 @@ pub spec fn is_fit_to_issue(draft: Draft) -> Bool {
     and every line in draft.lines { line.meaning is not :unread(..) }
 }
 
+// She's never sent to mend a sentence that isn't at fault.
+spec fn Refusal.is_true_of(self, draft: Draft) -> Bool {
+  match self {
+    :unread(number) => any line in draft.lines {
+      line.meaning is :unread(source, _) and source.sentence == number
+    }
+    :contradictory(opening, closing) => any one in draft.sentences {
+      any other in draft.sentences {
+        one.source.sentence == opening
+          and other.source.sentence == closing
+          and any fishery: Fishery, minute: Minute { clash(one, other, fishery, minute) }
+      }
+    }
+    :empty => draft.sentences.is_empty()
+  }
+}
+
 pub fn refusal(draft: Draft) -> Refusal? {
   claim (result is none) == is_fit_to_issue(draft)
+  claim if result is some(reason) { reason.is_true_of(draft) }
 
   for line in draft.lines {
     if line.meaning is :unread(source, _) { return :unread(source.sentence) }
   }
 
   if draft.contradictions.first() is some(found) {
+    prove shows(draft.contradictions, found.first_charge())
     return :contradictory(found.opening.sentence, found.closing.sentence)
   }
 
