@@ -4,7 +4,7 @@ import ./contradictions { Charge, Contradiction, is_consistent, shows }
 import ./grammar
 import ./hours { Minute }
 import ./names { Names }
-import ./sentences { Sentence, Source }
+import ./sentences { Sentence, Source, are_in_order }
 import ./words { Mistake }
 
 // A note is printed with the notice, and neither opens nor closes anything.
@@ -34,21 +34,54 @@ pub type Draft {
   pub readonly contradictions: List<Contradiction>,
 }
   claim @sentences == @lines.filter_map(line => line.sentence())
+  claim are_numbered(@lines, @number)
+  claim every sentence in @sentences { sentence.source.notice == @number }
+  claim are_in_order(@sentences)
   claim @contradictions.is_empty() == is_consistent(@sentences)
   claim every charge: Charge {
     shows(@contradictions, charge) == charge.is_true_in(@sentences, @sentences)
   }
 
+// Sentences count up from 1, whether or not they were understood. Notes and blank lines don't
+// count.
+pub spec fn are_numbered(lines: [Line], notice: Size) -> Bool {
+  every at, source in lines.filter_map(line => line.source()) {
+    source.notice == notice and source.sentence == at + 1
+  }
+}
+
 pub fn Draft.read(text: Str, number: Size, list: Names, now: Minute) -> Draft {
+  claim result.number == number and result.read_at == now
+  claim result.lines.map(line => line.text) == text.parts('\n')
+
+  // Each sentence is the reading of its own line's words.
+  claim every line in result.lines {
+    if line.source() is some(source) { line.meaning == meaning_of(line.text, source, list, now) }
+  }
+
   lines = read_lines(text, number, list, now)
   understood = lines.filter_map(line => line.sentence())
+  proof numbering_orders_sentences(lines, number)
   found = contradictions.find(understood)
   Draft { number, read_at: now, lines, sentences: understood, contradictions: found }
 }
 
 fn read_lines(text: Str, notice: Size, list: Names, now: Minute) -> List<Line> {
+  claim are_numbered(result, notice)
+  claim result.map(line => line.text) == text.parts('\n')
+  claim every line in result {
+    if line.source() is some(source) { line.meaning == meaning_of(line.text, source, list, now) }
+  }
+
   var lines = List<Line>(), start = 0, sentence_count = 0
   for typed in text.split('\n') {
+    invariant are_numbered(lines, notice)
+    invariant sentence_count == lines.filter_map(line => line.source()).size
+    invariant lines.map(line => line.text) + _rest.remaining() == text.parts('\n')
+    invariant every line in lines {
+      if line.source() is some(source) { line.meaning == meaning_of(line.text, source, list, now) }
+    }
+
     source = Source { notice, sentence: sentence_count + 1 }
     line = Line { text: typed, start, meaning: meaning_of(typed, source, list, now) }
     if line.source() is not none { sentence_count += 1 }
@@ -60,6 +93,12 @@ fn read_lines(text: Str, notice: Size, list: Names, now: Minute) -> List<Line> {
 }
 
 fn meaning_of(line: Str, source: Source, list: Names, now: Minute) -> Meaning {
+  claim match result {
+    :blank | :note => true
+    :sentence(sentence) => sentence.source == source
+    :unread(named, _) => named == source
+  }
+
   content = unicode.trim(line)
   if content.is_empty() { return :blank }
   if content.lower_ascii().starts_with("note:") { return :note }
@@ -76,4 +115,15 @@ pub fn Draft.numbered_lines(self) -> List<Text> {
     content = unicode.trim(line.text)
     if line.source() is some(source) { "{source.sentence}. {content}" } else { copy content }
   })
+}
+
+proof fn numbering_orders_sentences(lines: [Line], notice: Size) {
+  require are_numbered(lines, notice)
+  claim are_in_order(lines.filter_map(line => line.sentence()))
+  claim every sentence in lines.filter_map(line => line.sentence()) {
+    sentence.source.notice == notice
+      and sentence.source.sentence <= lines.filter_map(line => line.source()).size
+  }
+
+  if lines.size > 0 { numbering_orders_sentences(lines[..lines.size - 1], notice) }
 }

@@ -17,6 +17,8 @@ const before_gear = ["to", "for"]
 
 // Every word of the line has to be understood. Nothing is skipped or guessed.
 pub fn read_sentence(line: Str, source: Source, list: Names, now: Minute) -> Sentence {
+  claim if succeeds { result.source == source }
+
   var reader = Reader.new(line)
   (effect, places, gear) = read_subject(edit reader, list)
 

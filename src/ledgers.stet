@@ -4,7 +4,7 @@ import ./contradictions { clash, is_consistent, shows }
 import ./dates { moment_text }
 import ./drafts { Draft }
 import ./hours { Minute }
-import ./sentences { Fishery, Sentence }
+import ./sentences { Fishery, Sentence, are_in_order, order_leaves_no_two_alike }
 
 // A notice's words. Its number is its position in the ledger, counting from 1.
 pub data Notice { issued_at: Minute, lines: List<Text> }
@@ -27,6 +27,9 @@ pub type Ledger {
   pub readonly notices: List<Notice> = [],
   pub readonly sentences: List<Sentence> = [],
 }
+  // These are also checked when the records are loaded.
+  claim are_in_order(@sentences)
+  claim every sentence in @sentences { 1 <= sentence.source.notice <= @notices.size }
 
 pub Ledger is Json
 
@@ -99,4 +102,12 @@ pub fn Ledger.issue(edit self, draft: Draft) {
   if refusal(draft) is some(reason) { fail reason }
   @notices.push(Notice { issued_at: draft.read_at, lines: draft.numbered_lines() })
   @sentences.extend(draft.sentences)
+}
+
+// Whoever looks up a citation finds one sentence, and never two.
+pub proof fn a_citation_names_one_sentence(ledger: Ledger, one: Int, other: Int) {
+  require 0 <= one < other < ledger.sentences.size
+  claim ledger.sentences[one].source != ledger.sentences[other].source
+
+  order_leaves_no_two_alike(ledger.sentences, one, other)
 }

@@ -30,9 +30,25 @@ pub data Source { notice: Size, sentence: Size }
 
 pub fn Source.citation(self) -> Text { "notice {@notice}, sentence {@sentence}" }
 
+pub fn Source.is_before(self, other: Source) -> Bool {
+  @notice < other.notice or (@notice == other.notice and @sentence < other.sentence)
+}
+
 pub data Sentence { source: Source, effect: Effect, scope: Scope, exceptions: List<Scope> = [] }
 
 pub Sentence is Json
+
+// Each is cited by a later number than the one before it.
+pub spec fn are_in_order(sentences: [Sentence]) -> Bool {
+  every at in 1..sentences.size { sentences[at - 1].source.is_before(sentences[at].source) }
+}
+
+pub proof fn order_leaves_no_two_alike(sentences: [Sentence], one: Int, other: Int) {
+  require are_in_order(sentences), 0 <= one < other < sentences.size
+  claim sentences[one].source.is_before(sentences[other].source)
+
+  if one < other - 1 { order_leaves_no_two_alike(sentences, one, other - 1) }
+}
 
 pub spec fn Sentence.covers(self, fishery: Fishery, minute: Minute) -> Bool {
   @scope.has(fishery, minute)

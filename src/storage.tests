@@ -66,3 +66,16 @@ test "an exported notice keeps its meaning, though its words would now be read a
         from 12 am to 4 am on Wed Jun 16 (notice 1, sentence 1)
     """)
 }
+
+test "records in which a citation names two sentences, or no notice, are taken for damaged" {
+  var office = Office { ..Office.new(), draft_text: "{opening}\n{opening}" }
+  office.export(test_now())
+  (sound, damaged) =
+    each((`"sentence":2`, `"sentence":1`), (`"notice":1,"sentence":2`, `"notice":2,"sentence":2`))
+  io.make_folders("office")
+  io.save("office/office.json", json.encode(office))
+  expect load("office") == office
+
+  io.save("office/office.json", json.encode(office).replace(sound, damaged))
+  expect load("office") fails Trouble { .. }
+}
