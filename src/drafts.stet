@@ -35,6 +35,7 @@ pub type Draft {
 }
   claim @sentences == @lines.filter_map(line => line.sentence())
   claim are_numbered(@lines, @number)
+  claim every line in @lines { line.is_marked_if_note() }
   claim every sentence in @sentences { sentence.source.notice == @number }
   claim are_in_order(@sentences)
   claim @contradictions.is_empty() == is_consistent(@sentences)
@@ -68,6 +69,7 @@ pub fn Draft.read(text: Str, number: Size, list: Names, now: Minute) -> Draft {
 
 fn read_lines(text: Str, notice: Size, list: Names, now: Minute) -> List<Line> {
   claim are_numbered(result, notice)
+  claim every line in result { line.is_marked_if_note() }
   claim result.map(line => line.text) == text.parts('\n')
   claim every line in result {
     if line.source() is some(source) { line.meaning == meaning_of(line.text, source, list, now) }
@@ -94,7 +96,8 @@ fn read_lines(text: Str, notice: Size, list: Names, now: Minute) -> List<Line> {
 
 fn meaning_of(line: Str, source: Source, list: Names, now: Minute) -> Meaning {
   claim match result {
-    :blank | :note => true
+    :blank => unicode.trim(line).is_empty()
+    :note => unicode.trim(line).lower_ascii().starts_with("note:")
     :sentence(sentence) => sentence.source == source
     :unread(named, _) => named == source
   }
@@ -109,12 +112,38 @@ fn meaning_of(line: Str, source: Source, list: Names, now: Minute) -> Meaning {
   :sentence(sentence)
 }
 
+// The number that a reader finds at the start of a printed line, before a period.
+pub spec fn number_beside(printed: Str) -> Int? { parsed_int(printed.cut('.').0) }
+
+// Whoever looks for this line's number among the printed lines finds its words, and no others.
+pub spec fn Line.is_found_in(self, printed: [Text], number: Size) -> Bool {
+  (any each in printed { number_beside(each) == number }) and every each in printed {
+    if number_beside(each) == number { each == "{number}. {unicode.trim(@text)}" }
+  }
+}
+
 // The draft as it's published, with each sentence's number before it.
 pub fn Draft.numbered_lines(self) -> List<Text> {
-  @lines.filter(line => line.meaning is not :blank).map(line => {
-    content = unicode.trim(line.text)
-    if line.source() is some(source) { "{source.sentence}. {content}" } else { copy content }
-  })
+  claim every line in @lines {
+    if line.source() is some(source) { line.is_found_in(result, source.sentence) }
+  }
+
+  proof no_two_lines_share_a_number(@lines, @number)
+  @lines.filter(line => line.meaning is not :blank).map(line => line.printed())
+}
+
+fn Line.printed(self) -> Text {
+  proved require @meaning is not :blank and @is_marked_if_note()
+  claim number_beside(result) == @source()?.sentence
+  claim if @source() is some(source) { result == "{source.sentence}. {unicode.trim(@text)}" }
+
+  content = unicode.trim(@text)
+  if @source() is some(source) { "{source.sentence}. {content}" } else { copy content }
+}
+
+// So a note can't be taken for a numbered sentence.
+spec fn Line.is_marked_if_note(self) -> Bool {
+  if @meaning is :note { unicode.trim(@text).lower_ascii().starts_with("note:") } else { true }
 }
 
 proof fn numbering_orders_sentences(lines: [Line], notice: Size) {
@@ -126,4 +155,23 @@ proof fn numbering_orders_sentences(lines: [Line], notice: Size) {
   }
 
   if lines.size > 0 { numbering_orders_sentences(lines[..lines.size - 1], notice) }
+}
+
+proof fn no_two_lines_share_a_number(lines: [Line], notice: Size) {
+  require are_numbered(lines, notice)
+  claim every line in lines {
+    if line.source() is some(source) {
+      source.sentence <= lines.filter_map(each => each.source()).size
+    }
+  }
+
+  claim every at, line in lines {
+    every other_at, other in lines {
+      if line.source() is some(one) and other.source() is some(two) and at != other_at {
+        one.sentence != two.sentence
+      }
+    }
+  }
+
+  if lines.size > 0 { no_two_lines_share_a_number(lines[..lines.size - 1], notice) }
 }

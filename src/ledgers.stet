@@ -10,6 +10,9 @@ import ./sentences { Fishery, Sentence, are_in_order, order_leaves_no_two_alike 
 pub data Notice { issued_at: Minute, lines: List<Text> }
 
 pub fn Notice.text(self, number: Size) -> Text {
+  claim result.starts_with("FISHERY NOTICE {number}\n")
+  claim result.contains("\n\n" + @lines.join("\n") + "\n\n")
+
   """
     FISHERY NOTICE {number}
     Issued at {moment_text(@issued_at)}.
@@ -88,6 +91,16 @@ pub fn refusal(draft: Draft) -> Refusal? {
   if draft.sentences.is_empty() { :empty } else { none }
 }
 
+// Whoever follows the citation of one of the draft's sentences finds that sentence's own words.
+pub spec fn Ledger.prints(self, draft: Draft) -> Bool {
+  every line in draft.lines {
+    if line.source() is some(source) {
+      1 <= source.notice <= @notices.size
+        and line.is_found_in(@notices[source.notice - 1].lines, source.sentence)
+    }
+  }
+}
+
 // This is the only way in which a ledger changes.
 pub fn Ledger.issue(edit self, draft: Draft) {
   require draft.number == @next_number()
@@ -97,6 +110,11 @@ pub fn Ledger.issue(edit self, draft: Draft) {
     @sentences == old @sentences + draft.sentences
       and @notices.size == (old @notices).size + 1
       and @notices[..@notices.size - 1] == old @notices
+  }
+
+  claim if succeeds {
+    @prints(draft)
+      and @notices.last() == Notice { issued_at: draft.read_at, lines: draft.numbered_lines() }
   }
 
   if refusal(draft) is some(reason) { fail reason }

@@ -33,3 +33,10 @@ test "every line of any draft is kept, at its own place" (text: Str) {
   expect lines.map(line => line.text).join("\n") == text
   for line in lines { expect text[line.start..].starts_with(line.text) }
 }
+
+test "a note is never taken for a numbered sentence, whatever it says" {
+  ledger = ledger_of(["Note: 1. {closure}\n{opening}\n note:2. \n{opening}"])
+  expect ledger.notices[0].lines
+    == ["Note: 1. {closure}", "1. {opening}", "note:2.", "2. {opening}"]
+  expect refusal_of("{opening}\n1. Note: the run is low") == :unread(2)
+}
