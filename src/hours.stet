@@ -165,5 +165,7 @@ pub fn subtract(pieces: [Hours], cuts: [Hours]) -> List<Hours> {
 }
 
 pub fn from_now_on(now: Minute) -> Hours {
+  claim every minute: Minute { result.has(minute) == (now <= minute < end_of_time) }
+
   Hours.of(now, end_of_time) else panic("the clock is past the year 9999")
 }

@@ -94,8 +94,16 @@ fn Names.read_members(self, parts: Str, kind: Kind) -> List<Text> {
   members
 }
 
+pub spec fn Names.has_single(self, kind: Kind, name: Str) -> Bool {
+  any entry in @entries {
+    entry.name == name and entry.kind == kind and not entry.is_group
+  }
+}
+
 // The single places or kinds of gear, in the list's order.
 pub fn Names.singles(self, kind: Kind) -> List<Text> {
+  claim every name: Text { result.has(name) == @has_single(kind, name) }
+
   @entries.filter(entry => entry.kind == kind and not entry.is_group).map(entry => entry.name)
 }
 

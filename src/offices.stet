@@ -1,10 +1,12 @@
 // All that the office keeps from one day to the next.
 import json { Json }
 import ./drafts { Draft }
-import ./hours { Minute, from_now_on }
+import ./hours { Minute, end_of_time, from_now_on }
 import ./ledgers { Ledger, is_fit_to_issue }
 import ./names { Names }
-import ./summary
+import ./overlay { cites, opened_by }
+import ./sentences { Fishery, Sentence }
+import ./summary { Entry, lists }
 
 // A file for the office to send out.
 pub data Document { name: Text, text: Text }
@@ -62,8 +64,27 @@ pub fn Office.export(edit self, now: Minute) {
   @draft_text.clear()
 }
 
+// The list has no mistakes, and a sentence could name whatever is open or due to open.
+pub spec fn Office.is_sound(self, list: Names, now: Minute) -> Bool {
+  list.mistakes.is_empty() and names_all_that_is_open(list, @ledger.sentences, now)
+}
+
+spec fn names_all_that_is_open(list: Names, issued: [Sentence], now: Minute) -> Bool {
+  every fishery: Fishery, minute: Minute {
+    if now <= minute < end_of_time and opened_by(issued, fishery, minute) is not none {
+      is_on(list, fishery)
+    }
+  }
+}
+
+spec fn is_on(list: Names, fishery: Fishery) -> Bool {
+  list.has_single(:place, fishery.place) and list.has_single(:gear, fishery.gear)
+}
+
 // What has to be mended in the list before a notice can be exported.
 pub fn Office.list_problems(self, list: Names, now: Minute) -> List<Text> {
+  claim result.is_empty() == @is_sound(list, now)
+
   mistakes = list.mistakes.map(mistake => "Line {mistake.line + 1}: {mistake.message}")
   mistakes + @dropped_names(list, now).map(
     (name, notice) => "Put “{name}” back on a line of its own. Notice {notice} still has it open."
@@ -73,13 +94,26 @@ pub fn Office.list_problems(self, list: Names, now: Minute) -> List<Text> {
 // No sentence can name what isn't on the list, so if that were open, even a closure of all places
 // and all gear would miss it. Each name comes with the number of a notice that opens it.
 fn Office.dropped_names(self, list: Names, now: Minute) -> Map<Text, Size> {
+  claim result.is_empty() == names_all_that_is_open(list, @ledger.sentences, now)
+
   (places, gear) = (Set.of(list.singles(:place)), Set.of(list.singles(:gear)))
   var dropped = Map<Text, Size>()
-  for entry in summary.whats_open(@ledger.sentences, from_now_on(now)) {
-    for period in entry.periods {
+  entries = summary.whats_open(@ledger.sentences, from_now_on(now))
+  for at, entry in entries {
+    invariant dropped.is_empty() == every each in entries[..at] { is_on(list, each.fishery) }
+
+    for index, period in entry.periods {
+      invariant dropped.is_empty()
+        == ((every each in entries[..at] { is_on(list, each.fishery) })
+          and (index == 0 or is_on(list, entry.fishery)))
+
       if not places.has(entry.fishery.place) { dropped[entry.fishery.place] = period.source.notice }
       if not gear.has(entry.fishery.gear) { dropped[entry.fishery.gear] = period.source.notice }
     }
+  }
+
+  prove every entry in entries {
+    lists(entries, entry.fishery, entry.periods[0].hours.from, entry.periods[0].source)
   }
 
   dropped

@@ -9,7 +9,7 @@ import ./words { joined }
 
 pub data Entry { fishery: Fishery, periods: List<Period> }
 
-spec fn lists(entries: [Entry], fishery: Fishery, minute: Minute, source: Source) -> Bool {
+pub spec fn lists(entries: [Entry], fishery: Fishery, minute: Minute, source: Source) -> Bool {
   any entry in entries {
     entry.fishery == fishery and cites(entry.periods, minute, source)
   }
@@ -22,6 +22,8 @@ pub fn whats_open(issued: [Sentence], range: Hours) -> List<Entry> {
     lists(result, fishery, minute, source)
       == (range.has(minute) and opened_by(issued, fishery, minute) == source)
   }
+
+  claim every entry in result { entry.periods.size > 0 }
 
   current = in_force(issued, range)
   named = fisheries_named(current)
