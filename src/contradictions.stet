@@ -1,5 +1,6 @@
 // Finds where one notice both opens and closes the same place, gear and hours.
 import ./hours { Hours, Minute, intersect }
+import ./overlay { opened_by }
 import ./sentences { Fishery, Sentence, Source }
 
 pub data Contradiction { opening: Source, closing: Source, fishery: Fishery, hours: Hours }
@@ -118,4 +119,37 @@ fn over(fishery: Fishery, opening: Sentence, closing: Sentence) -> List<Contradi
     fishery,
     hours: span,
   })
+}
+
+// In `after`, every sentence of the notice has its way, and what none covers is as it was `before`.
+pub spec fn obeys(
+  after: [Sentence],
+  before: [Sentence],
+  notice: [Sentence],
+  fishery: Fishery,
+  minute: Minute,
+) -> Bool {
+  opener = opened_by(after, fishery, minute)
+  if not any sentence in notice { sentence.covers(fishery, minute) } {
+    return opener == opened_by(before, fishery, minute)
+  }
+
+  every sentence in notice {
+    if sentence.covers(fishery, minute) { (opener is not none) == (sentence.effect is :opens) }
+  }
+}
+
+// So the order of a notice's sentences doesn't change what's open.
+pub proof fn a_consistent_notice_is_obeyed(
+  before: [Sentence],
+  notice: [Sentence],
+  fishery: Fishery,
+  minute: Minute,
+) {
+  require is_consistent(notice)
+  claim obeys(before + notice, before, notice, fishery, minute)
+
+  if notice.size > 0 {
+    a_consistent_notice_is_obeyed(before, notice[..notice.size - 1], fishery, minute)
+  }
 }

@@ -101,21 +101,20 @@ pub spec fn Ledger.prints(self, draft: Draft) -> Bool {
   }
 }
 
+pub spec fn Ledger.adds_just(self, draft: Draft, before: Ledger) -> Bool {
+  @sentences == before.sentences + draft.sentences
+    and @notices.size == before.notices.size + 1
+    and @notices[..before.notices.size] == before.notices
+    and @notices[before.notices.size].issued_at == draft.read_at
+}
+
 // This is the only way in which a ledger changes.
 pub fn Ledger.issue(edit self, draft: Draft) {
   require draft.number == @next_number()
   claim succeeds == is_fit_to_issue(draft)
   claim if fails { identical(self, old self) }
-  claim if succeeds {
-    @sentences == old @sentences + draft.sentences
-      and @notices.size == (old @notices).size + 1
-      and @notices[..@notices.size - 1] == old @notices
-  }
-
-  claim if succeeds {
-    @prints(draft)
-      and @notices.last() == Notice { issued_at: draft.read_at, lines: draft.numbered_lines() }
-  }
+  claim if succeeds { @adds_just(draft, old self) and @prints(draft) }
+  claim if succeeds { @notices[draft.number - 1].lines == draft.numbered_lines() }
 
   if refusal(draft) is some(reason) { fail reason }
   @notices.push(Notice { issued_at: draft.read_at, lines: draft.numbered_lines() })

@@ -1,5 +1,6 @@
 // All that the office keeps from one day to the next.
 import json { Json }
+import ./contradictions { a_consistent_notice_is_obeyed, obeys }
 import ./drafts { Draft }
 import ./hours { Minute, end_of_time, from_now_on }
 import ./ledgers { Ledger, is_fit_to_issue }
@@ -30,6 +31,9 @@ pub fn Office.new() -> Office {
 pub fn Office.list(self) -> Names { Names.parse(@list_text) }
 
 pub fn Office.draft(self, list: Names, now: Minute) -> Draft {
+  claim result.number == @ledger.notices.size + 1 and result.read_at == now
+  claim result.lines.map(line => line.text) == @draft_text.parts('\n')
+
   Draft.read(@draft_text, @ledger.next_number(), list, now)
 }
 
@@ -37,8 +41,43 @@ pub data Blocked { reason: Text }
 
 // Puts the draft in force, and adds the notice and its summary to `unwritten`.
 pub fn Office.export(edit self, now: Minute) {
-  claim if fails { identical(self, old self) }
-  claim if succeeds { is_fit_to_issue((old self).draft((old self).list(), now)) }
+  spec was = old self
+  spec drafted = was.draft(was.list(), now)
+  claim succeeds == (was.is_sound(was.list(), now) and is_fit_to_issue(drafted))
+  claim if fails { identical(self, was) }
+  claim if succeeds {
+    @ledger.adds_just(drafted, was.ledger) and @ledger.prints(drafted)
+  }
+
+  claim if succeeds {
+    @ledger.notices[drafted.number - 1].lines == drafted.numbered_lines()
+  }
+
+  claim if succeeds { @draft_text.is_empty() and @list_text == was.list_text }
+
+  // Both files are of the new ledger, and no export that was waiting is lost.
+  claim if succeeds {
+    latest = @ledger.notices.size
+    @unwritten
+      == was.unwritten + [
+        Document {
+          name: "notice-{latest.zero_pad(3)}.txt",
+          text: @ledger.notices[latest - 1].text(latest),
+        },
+        Document {
+          name: "summary-{latest.zero_pad(3)}.txt",
+          text: summary.summary_text(@ledger.sentences, latest, was.list(), now),
+        },
+      ]
+  }
+
+  // Nobody is told that they may fish where the new notice closes the water, or is kept from water
+  // that it opens, or loses or gains anything that it doesn't speak of.
+  claim if succeeds {
+    every fishery: Fishery, minute: Minute {
+      obeys(@ledger.sentences, was.ledger.sentences, drafted.sentences, fishery, minute)
+    }
+  }
 
   list = @list()
   if @list_problems(list, now).first() is some(problem) {
@@ -48,6 +87,12 @@ pub fn Office.export(edit self, now: Minute) {
   draft = @draft(list, now)
   var ledger = copy @ledger.value
   ledger.issue(draft) catch refusal { fail Blocked { reason: refusal.message() } }
+
+  prove every fishery: Fishery, minute: Minute {
+    obeys(ledger.sentences, @ledger.sentences, draft.sentences, fishery, minute)
+  } by {
+    a_consistent_notice_is_obeyed(@ledger.sentences, draft.sentences, fishery, minute)
+  }
 
   number = draft.number
   @unwritten.push(Document {

@@ -60,3 +60,13 @@ test "nothing is exported while the list needs mending" {
   office.draft_text = "All places are closed until further notice"
   expect office.export(test_now()) fails Blocked { .. }
 }
+
+test "an export that's still unwritten stays as it was when another follows it" {
+  var office = Office { ..Office.new(), draft_text: opening }
+  office.export(test_now())
+  waiting = copy office.unwritten
+  office.draft_text = "Zone 6 is closed until further notice"
+  office.export(june(11))
+  expect office.unwritten.size == 4 and office.unwritten[..2] == waiting
+  expect waiting[1].text.contains("Open to") and not office.unwritten[3].text.contains("Open to")
+}
