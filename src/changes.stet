@@ -1,6 +1,6 @@
 // What one sentence really changes: what would be different if it were struck out.
 import ./hours { Hours, Minute, includes, subtract }
-import ./overlay { Period, cites, open_periods, opened_by }
+import ./overlay { Period, cites, open_periods, opened_by, stays_alike_under }
 import ./sentences { Fishery, Sentence }
 
 // `opened` would be closed without the sentence, and `closed` would be open.
@@ -30,20 +30,37 @@ pub spec fn struck_out(sentences: [Sentence], at: Int) -> [Sentence] {
   if 0 <= at < sentences.size { sentences[..at] + sentences[at + 1..] } else { sentences }
 }
 
+pub spec fn marks_opened(found: [(Fishery, Change)], fishery: Fishery, minute: Minute) -> Bool {
+  any each in found { each.0 == fishery and includes(each.1.opened, minute) }
+}
+
+pub spec fn marks_closed(found: [(Fishery, Change)], fishery: Fishery, minute: Minute) -> Bool {
+  any each in found { each.0 == fishery and includes(each.1.closed, minute) }
+}
+
+// It's open with `these`, and would be closed with `those`.
+pub spec fn is_open_only(
+  these: [Sentence],
+  those: [Sentence],
+  fishery: Fishery,
+  minute: Minute,
+) -> Bool {
+  is_open(these, fishery, minute) and not is_open(those, fishery, minute)
+}
+
+// What's marked is exactly what would be different without the sentence at this position.
+pub spec fn are_made_by(found: [(Fishery, Change)], sentences: [Sentence], at: Int) -> Bool {
+  others = struck_out(sentences, at)
+  every fishery: Fishery, minute: Minute {
+    marks_opened(found, fishery, minute) == is_open_only(sentences, others, fishery, minute)
+      and marks_closed(found, fishery, minute) == is_open_only(others, sentences, fishery, minute)
+  }
+}
+
 // Returns a change for each fishery that the sentence at this position names.
 pub fn made_by(sentences: [Sentence], at: Size) -> List<(Fishery, Change)> {
   require at < sentences.size
-  claim every fishery: Fishery, minute: Minute {
-    (any each in result { each.0 == fishery and includes(each.1.opened, minute) })
-      == (is_open(sentences, fishery, minute)
-        and not is_open(struck_out(sentences, at), fishery, minute))
-  }
-
-  claim every fishery: Fishery, minute: Minute {
-    (any each in result { each.0 == fishery and includes(each.1.closed, minute) })
-      == (is_open(struck_out(sentences, at), fishery, minute)
-        and not is_open(sentences, fishery, minute))
-  }
+  claim are_made_by(result, sentences, at)
 
   others = sentences[..at] + sentences[at + 1..]
   scope = sentences[at].scope
@@ -90,5 +107,38 @@ proof fn changes_only_what_it_covers(
 
   if at < sentences.size - 1 {
     changes_only_what_it_covers(sentences[..sentences.size - 1], at, fishery, minute)
+  }
+}
+
+// Earlier sentences can be left out, if that makes no difference during the sentence's own hours.
+pub proof fn only_its_own_hours_matter(
+  found: [(Fishery, Change)],
+  kept: [Sentence],
+  issued: [Sentence],
+  notice: [Sentence],
+  at: Int,
+) {
+  require 0 <= at < notice.size, are_made_by(found, kept + notice, kept.size + at)
+  require every fishery: Fishery, minute: Minute {
+    if notice[at].scope.hours.has(minute) {
+      opened_by(kept, fishery, minute) == opened_by(issued, fishery, minute)
+    }
+  }
+
+  claim are_made_by(found, issued + notice, issued.size + at)
+
+  rest = struck_out(notice, at)
+  prove struck_out(kept + notice, kept.size + at) == kept + rest
+  prove struck_out(issued + notice, issued.size + at) == issued + rest
+  prove every fishery: Fishery, minute: Minute {
+    is_open_only(kept + notice, kept + rest, fishery, minute)
+        == is_open_only(issued + notice, issued + rest, fishery, minute)
+      and is_open_only(kept + rest, kept + notice, fishery, minute)
+        == is_open_only(issued + rest, issued + notice, fishery, minute)
+  } by {
+    stays_alike_under(kept, issued, notice, fishery, minute)
+    stays_alike_under(kept, issued, rest, fishery, minute)
+    changes_only_what_it_covers(kept + notice, kept.size + at, fishery, minute)
+    changes_only_what_it_covers(issued + notice, issued.size + at, fishery, minute)
   }
 }

@@ -84,6 +84,23 @@ pub fn in_force(sentences: [Sentence], range: Hours) -> List<Sentence> {
   kept
 }
 
+// So what `in_force` keeps can stand in for all of them, whatever is laid on top.
+pub proof fn stays_alike_under(
+  kept: [Sentence],
+  issued: [Sentence],
+  later: [Sentence],
+  fishery: Fishery,
+  minute: Minute,
+) {
+  claim if opened_by(kept, fishery, minute) == opened_by(issued, fishery, minute) {
+    opened_by(kept + later, fishery, minute) == opened_by(issued + later, fishery, minute)
+  }
+
+  if later.size > 0 {
+    stays_alike_under(kept, issued, later[..later.size - 1], fishery, minute)
+  }
+}
+
 // A later notice leaves alone whatever it doesn't cover.
 pub proof fn overrides_only_what_it_covers(
   earlier: [Sentence],

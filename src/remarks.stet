@@ -1,10 +1,10 @@
 // Tells the manager in words what a sentence of her draft does, once it's laid over the others.
-import ./changes { Change }
+import ./changes { Change, are_made_by, only_its_own_hours_matter }
 import ./drafts { Draft }
 import ./hours { Hours, Minute, from_now_on, intersect, subtract }
 import ./names { Kind, Names }
 import ./overlay { in_force, open_periods }
-import ./sentences { Fishery, Sentence }
+import ./sentences { Fishery, Sentence, order_leaves_no_two_alike }
 import ./when { hours_text }
 import ./words { joined }
 
@@ -35,9 +35,28 @@ pub type Setting {
 }
 
 pub fn Setting.new(issued: [Sentence], draft: Draft, sentence: Sentence) -> Setting {
-  laid = in_force(issued, sentence.scope.hours) + draft.sentences
-  at = laid.find_last_where(each => each.source == sentence.source) else panic("it's in the draft")
-  Setting { sentence, changes: changes.made_by(laid, at), draft, laid }
+  claim result.sentence == sentence
+  claim every at, each in draft.sentences {
+    if each == sentence {
+      are_made_by(result.changes, issued + draft.sentences, issued.size + at)
+    }
+  }
+
+  kept = in_force(issued, sentence.scope.hours)
+  laid = kept + draft.sentences
+  own = draft.sentences.find_where(each => each.source == sentence.source)
+    else panic("it's in the draft")
+  found = changes.made_by(laid, kept.size + own)
+  prove every at, each in draft.sentences {
+    if each == sentence {
+      are_made_by(found, issued + draft.sentences, issued.size + at)
+    }
+  } by {
+    if own < at { order_leaves_no_two_alike(draft.sentences, own, at) }
+    only_its_own_hours_matter(found, kept, issued, draft.sentences, at)
+  }
+
+  Setting { sentence, changes: found, draft, laid }
 }
 
 // The minute that she most needs to see: the first that's disputed, or else changed, or else

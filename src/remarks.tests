@@ -42,3 +42,14 @@ test "there's a warning if nothing opens what a closure excepts" {
   expect remarks_on([season], "Zone 6 is closed on June 15, except dip nets and set gillnets")[0]
     == "Excepted, but closed anyway: Zone 6 for dip nets on Tue Jun 15"
 }
+
+test "a sentence is set among every notice that reaches its hours, if only by a minute" {
+  earlier = [
+    "John Day Pool is open to dip nets from June 11 to 12:01 am June 14",
+    "John Day Pool is open to dip nets from 11:59 pm June 14 until further notice",
+  ]
+  expect remarks_on(earlier, "John Day Pool is closed to dip nets on June 14").first_items(2) == [
+    "Closes John Day Pool for dip nets from 12 am to 12:01 am on Mon Jun 14",
+    "Closes John Day Pool for dip nets from 11:59 pm to midnight on Mon Jun 14",
+  ]
+}
