@@ -1,9 +1,10 @@
 // The calendar's cells: what's open with the draft laid over the notices, and what changes.
-import ./changes { Change, open_hours }
+import ./changes { Change, is_open, is_open_only, marks_closed, marks_opened, open_hours }
+import ./contradictions { clash }
 import ./drafts { Draft }
-import ./hours { Hours, Minute, day, end_of_time, subtract }
+import ./hours { Hours, Minute, day, end_of_time, has_a_minute, includes, intersect, subtract }
 import ./names { Names }
-import ./overlay { in_force }
+import ./overlay { in_force, stays_alike_under }
 import ./sentences { Fishery, Sentence }
 
 // The days that are shown. A cell is a whole number of minutes.
@@ -28,7 +29,28 @@ pub fn Grid.fit(start: Minute, zoom: Zoom, width: Size) -> Grid {
 
 pub fn Grid.cell_minutes(self) -> Int { day / @cells_per_day }
 
-pub fn Grid.range(self) -> Hours { stretch(@start, @days * day) }
+spec fn Grid.has(self, minute: Minute) -> Bool { @start <= minute < @start + @days * day }
+
+spec fn Grid.cell_has(self, index: Int, minute: Minute) -> Bool {
+  length = day / @cells_per_day
+  @start + index * length <= minute < @start + (index + 1) * length
+}
+
+pub fn Grid.range(self) -> Hours {
+  claim every minute: Minute { result.has(minute) == @has(minute) }
+
+  stretch(@start, @days * day)
+}
+
+fn Grid.cell(self, index: Int) -> Hours {
+  require 0 <= index < @days * @cells_per_day
+  claim every minute: Minute { result.has(minute) == @cell_has(index, minute) }
+  claim every minute: Minute {
+    if result.has(minute) { @has(minute) }
+  }
+
+  stretch(@start + index * @cell_minutes(), @cell_minutes())
+}
 
 fn stretch(from: Minute, length: Int) -> Hours {
   Hours.of(from, from + length) else panic("a grid and its cells are never empty")
@@ -55,47 +77,150 @@ pub fn rows(
   list: Names,
   grid: Grid,
 ) -> List<Row> {
-  before = in_force(issued, grid.range())
-  after = before + draft.sentences
+  scene = Scene.new(issued, draft, caret_changes, grid)
   list.singles(:place).flat_map(place => {
     var gear_by_cells = Map<List<Cell>, List<Text>>()
     for gear in list.singles(:gear) {
-      fishery = Fishery { place, gear }
-      by_draft = changes.between(before, after, fishery, grid.range())
-      by_caret = caret_changes.filter(each => each.0 == fishery).map(each => each.1)
-      disputes = draft.contradictions.filter(found => found.fishery == fishery)
-      highlights: List<(Highlight, List<Hours>)> = [
-        (:disputed, disputes.map(found => found.hours)),
-        (:caret_opens, by_caret.flat_map(change => change.opened)),
-        (:caret_closes, by_caret.flat_map(change => change.closed)),
-        (:draft_opens, by_draft.opened),
-        (:draft_closes, by_draft.closed),
-      ]
-      open = open_hours(after, fishery, grid.range())
-      gear_by_cells.get_or_insert(cells_of(grid, open, highlights), []).push(gear)
+      gear_by_cells.get_or_insert(scene.cells(Fishery { place, gear }), []).push(gear)
     }
 
     place_rows(place, gear_by_cells, list)
   })
 }
 
-fn cells_of(grid: Grid, open: [Hours], highlights: [(Highlight, List<Hours>)]) -> List<Cell> {
-  List.filled_by(grid.days * grid.cells_per_day, index => {
-    cell = stretch(grid.start + index * grid.cell_minutes(), grid.cell_minutes())
-    Cell {
-      openness: openness(cell, open),
-      highlight: highlights.first_where(each => touches(each.1, cell))?.0,
+// All that the cells are drawn from. `before` and `after` leave out the issued sentences that can't
+// matter on the grid, but what's claimed of the cells counts them all.
+type Scene {
+  issued: [Sentence],
+  draft: read Draft,
+  caret_changes: [(Fishery, Change)],
+  grid: Grid,
+  before: List<Sentence>,
+  after: List<Sentence>,
+}
+  claim every fishery: Fishery, minute: Minute {
+    if @grid.has(minute) {
+      is_open(@before, fishery, minute) == is_open(@issued, fishery, minute)
+        and is_open(@after, fishery, minute) == is_open(@issued + @draft.sentences, fishery, minute)
     }
-  })
+  }
+
+fn Scene.new(
+  issued: [Sentence],
+  draft: Draft,
+  caret_changes: [(Fishery, Change)],
+  grid: Grid,
+) -> Scene {
+  claim result.issued == issued and result.draft == draft
+  claim result.caret_changes == caret_changes and result.grid == grid
+
+  before = in_force(issued, grid.range())
+  after = before + draft.sentences
+  prove every fishery: Fishery, minute: Minute {
+    if grid.has(minute) {
+      is_open(after, fishery, minute) == is_open(issued + draft.sentences, fishery, minute)
+    }
+  } by {
+    stays_alike_under(before, issued, draft.sentences, fishery, minute)
+  }
+
+  Scene { issued, draft, caret_changes, grid, before, after }
+}
+
+spec fn Scene.has(self, highlight: Highlight, fishery: Fishery, minute: Minute) -> Bool {
+  drafted = @draft.sentences
+  match highlight {
+    :disputed => any one in drafted {
+      any other in drafted { clash(one, other, fishery, minute) }
+    }
+    :caret_opens => marks_opened(@caret_changes, fishery, minute)
+    :caret_closes => marks_closed(@caret_changes, fishery, minute)
+    :draft_opens => is_open_only(@issued + drafted, @issued, fishery, minute)
+    :draft_closes => is_open_only(@issued, @issued + drafted, fishery, minute)
+  }
+}
+
+spec fn Scene.has_in_cell(self, highlight: Highlight, fishery: Fishery, index: Int) -> Bool {
+  any minute: Minute {
+    @grid.cell_has(index, minute) and @has(highlight, fishery, minute)
+  }
+}
+
+spec fn Scene.is_ever(self, open: Bool, fishery: Fishery, index: Int) -> Bool {
+  any minute: Minute {
+    @grid.cell_has(index, minute) and is_open(@issued + @draft.sentences, fishery, minute) == open
+  }
+}
+
+spec fn Scene.is_shown_by(self, cell: Cell, fishery: Fishery, index: Int) -> Bool {
+  (cell.openness is not :closed) == @is_ever(true, fishery, index)
+    and (cell.openness is not :open) == @is_ever(false, fishery, index)
+    and cell.highlight == Highlight.all.first_where(each => @has_in_cell(each, fishery, index))
+}
+
+fn Scene.cells(self, fishery: Fishery) -> List<Cell> {
+  claim result.size == @grid.days * @grid.cells_per_day
+  claim every index, cell in result { @is_shown_by(cell, fishery, index) }
+
+  layers = @layers(fishery)
+  List.filled_by(@grid.days * @grid.cells_per_day, index => layers.cell(@grid.cell(index)))
+}
+
+// One fishery's hours: those that are open, and those that have each highlight.
+data Layers { open: List<Hours>, disputed: List<Hours>, by_caret: Change, by_draft: Change }
+
+fn Layers.hours(self, highlight: Highlight) -> [Hours] {
+  match highlight {
+    :disputed => @disputed
+    :caret_opens => @by_caret.opened
+    :caret_closes => @by_caret.closed
+    :draft_opens => @by_draft.opened
+    :draft_closes => @by_draft.closed
+  }
+}
+
+fn Scene.layers(self, fishery: Fishery) -> Layers {
+  claim every minute: Minute {
+    if @grid.has(minute) {
+      includes(result.open, minute) == is_open(@issued + @draft.sentences, fishery, minute)
+    }
+  }
+
+  claim every highlight: Highlight, minute: Minute {
+    if @grid.has(minute) {
+      includes(result.hours(highlight), minute) == @has(highlight, fishery, minute)
+    }
+  }
+
+  Layers {
+    open: open_hours(@after, fishery, @grid.range()),
+    disputed: @draft.disputed_hours(fishery),
+    by_caret: changes.to_one(fishery, @caret_changes),
+    by_draft: changes.between(@before, @after, fishery, @grid.range()),
+  }
+}
+
+fn Layers.cell(self, span: Hours) -> Cell {
+  Cell {
+    openness: openness(span, @open),
+    highlight: Highlight.all.first_where(each => touches(@hours(each), span)),
+  }
 }
 
 fn touches(spans: [Hours], cell: Hours) -> Bool {
-  spans.any(span => not span.overlap(cell).is_empty())
+  claim result == any minute: Minute { cell.has(minute) and includes(spans, minute) }
+
+  has_a_minute(intersect(spans, [cell]))
 }
 
 fn openness(cell: Hours, open: [Hours]) -> Openness {
+  claim (result is not :closed)
+    == any minute: Minute { cell.has(minute) and includes(open, minute) }
+  claim (result is not :open)
+    == any minute: Minute { cell.has(minute) and not includes(open, minute) }
+
   if not touches(open, cell) { return :closed }
-  if subtract([cell], open).is_empty() { :open } else { :partly_open }
+  if has_a_minute(subtract([cell], open)) { :partly_open } else { :open }
 }
 
 fn place_rows(place: Str, gear_by_cells: Map<List<Cell>, List<Text>>, list: Names) -> List<Row> {

@@ -75,6 +75,28 @@ pub fn made_by(sentences: [Sentence], at: Size) -> List<(Fishery, Change)> {
   scope.fisheries().map(fishery => (fishery, between(others, sentences, fishery, scope.hours)))
 }
 
+// Picks out what these changes do to one fishery.
+pub fn to_one(fishery: Fishery, found: [(Fishery, Change)]) -> Change {
+  claim every minute: Minute {
+    includes(result.opened, minute) == marks_opened(found, fishery, minute)
+      and includes(result.closed, minute) == marks_closed(found, fishery, minute)
+  }
+
+  var own = Change { opened: [], closed: [] }
+  for at, each in found {
+    invariant every minute: Minute {
+      includes(own.opened, minute) == marks_opened(found[..at], fishery, minute)
+        and includes(own.closed, minute) == marks_closed(found[..at], fishery, minute)
+    }
+
+    if each.0 != fishery { continue }
+    own.opened.extend(each.1.opened)
+    own.closed.extend(each.1.closed)
+  }
+
+  own
+}
+
 pub fn between(before: [Sentence], after: [Sentence], fishery: Fishery, range: Hours) -> Change {
   claim every minute: Minute {
     includes(result.opened, minute)

@@ -1,10 +1,10 @@
 // A notice that's being written: one sentence or note to a line.
 import unicode
-import ./contradictions { Charge, Contradiction, is_consistent, shows }
+import ./contradictions { Charge, Contradiction, clash, is_consistent, shows }
 import ./grammar
-import ./hours { Minute }
+import ./hours { Hours, Minute, includes }
 import ./names { Names }
-import ./sentences { Sentence, Source, are_in_order }
+import ./sentences { Fishery, Sentence, Source, are_in_order }
 import ./words { Mistake }
 
 // A note is printed with the notice, and neither opens nor closes anything.
@@ -110,6 +110,40 @@ fn meaning_of(line: Str, source: Source, list: Names, now: Minute) -> Meaning {
   }
 
   :sentence(sentence)
+}
+
+// The hours in which one sentence opens the fishery and another closes it.
+pub fn Draft.disputed_hours(self, fishery: Fishery) -> List<Hours> {
+  claim every minute: Minute {
+    includes(result, minute) == any one in @sentences {
+      any other in @sentences { clash(one, other, fishery, minute) }
+    }
+  }
+
+  prove every found in @contradictions {
+    every minute: Minute {
+      if found.hours.has(minute) {
+        shows(@contradictions, Charge { ..found.first_charge(), minute })
+      }
+    }
+  }
+
+  prove every one in @sentences {
+    every other in @sentences {
+      every minute: Minute {
+        if clash(one, other, fishery, minute) {
+          shows(@contradictions, Charge {
+            opening: one.source,
+            closing: other.source,
+            fishery,
+            minute,
+          })
+        }
+      }
+    }
+  }
+
+  @contradictions.filter(found => found.fishery == fishery).map(found => found.hours)
 }
 
 // The number that a reader finds at the start of a printed line, before a period.

@@ -103,6 +103,13 @@ pub spec fn includes(pieces: [Hours], minute: Minute) -> Bool {
   any piece in pieces { piece.has(minute) }
 }
 
+pub fn has_a_minute(pieces: [Hours]) -> Bool {
+  claim result == any minute: Minute { includes(pieces, minute) }
+
+  prove if pieces.size > 0 { includes(pieces, pieces[0].from) }
+  not pieces.is_empty()
+}
+
 fn within_both(from: Minute, until: Minute, one: Window, other: Window) -> List<Hours> {
   claim every minute: Minute {
     includes(result, minute)
