@@ -1,5 +1,7 @@
+import ./drawn_hours { Occasion, Phrase, all_ticks }
 import ./hours { hour }
 import ./moments { between, june, test_now }
+import ./small_world { model_has }
 
 fn hours_in(phrase: Str) -> Hours {
   var reader = Reader.new(phrase)
@@ -86,4 +88,28 @@ test "hours whose ends meet midnight or their window read back as they were" {
       expect hours_in(hours_text(span, test_now())) == span
     }
   }
+}
+
+fn check_against_model(phrase: Phrase, occasion: Occasion) {
+  words = phrase.words(occasion.season)
+  var reader = Reader.new(words)
+  found: Hours? = read_hours(edit reader, occasion.first_minute(occasion.now())).hours catch _ {
+    none
+  }
+
+  named = all_ticks().filter(tick => phrase.has(tick, phrase.daily, occasion))
+  is_readable = phrase.is_clear(occasion) and phrase.dates is not :unsaid and named.size > 0
+  expect (words, found is not none) == (words, is_readable)
+
+  span = found else return
+  expect reader.is_done()
+  for tick in all_ticks() {
+    for minute in occasion.both_ends(tick) { expect model_has(span, minute) == named.has(tick) }
+  }
+}
+
+test "drawn hours are just those that their words name, or are refused" (
+  samples: [(Phrase, Occasion)],
+) {
+  for (phrase, occasion) in samples { check_against_model(phrase, occasion) }
 }
