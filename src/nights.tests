@@ -94,7 +94,7 @@ test "without daily hours, an excepted date runs from midnight to midnight" {
   expect opened_by("{opening} to 4 am June 15, except on June 15.") == [(june(14, 20), june(15))]
 }
 
-// What follows draws sentences of every form with an exception, and reads them by a slow model.
+// What follows draws the hours of a sentence and of one exception, and reads them by a slow model.
 // Its clock moves in steps of four hours.
 type Clock = Int where 0 <= it < 6
 type DayOfJune = Int where 14 <= it <= 17

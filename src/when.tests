@@ -99,7 +99,7 @@ fn check_against_model(phrase: Phrase, occasion: Occasion) {
 
   named = all_ticks().filter(tick => phrase.has(tick, phrase.daily, occasion))
   is_readable = phrase.is_clear(occasion) and phrase.dates is not :unsaid and named.size > 0
-  expect (words, found is not none) == (words, is_readable)
+  expect (found is not none) == is_readable
 
   span = found else return
   expect reader.is_done()
