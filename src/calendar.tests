@@ -1,3 +1,6 @@
+import ./drawn_hours { Tick }
+import ./drawn_notices { Sitting, Verdict }
+import ./drawn_sentences { all_spots }
 import ./example_office { draft_after, example, ledger_of }
 import ./moments { june }
 import ./remarks { Setting }
@@ -74,4 +77,56 @@ test "a grid fits any width that has room for a day" (width: u8, zoom: Zoom) {
   grid = Grid.fit(june(14), zoom, width)
   expect grid.days * (grid.cells_per_day + 1) <= max(width, 13)
   expect Grid.fit(end_of_time - day, zoom, width).days == 1
+}
+
+// Finds a fishery's cells as the manager would. Gear that has no row under its place is closed.
+fn cells_in(shown: [Row], fishery: Fishery) -> List<Cell>? {
+  heading = shown.find_where(row => row.label == fishery.place) else panic("a place has no row")
+  if not shown[heading].cells.is_empty() { return shown[heading].cells }
+
+  var found = List<List<Cell>>()
+  for row in shown[heading + 1..] {
+    if not row.is_gear { break }
+    entry = example.entries.first_where(each => each.name == row.label) else panic("it's unlisted")
+    if entry.members.has(fishery.gear) { found.push(row.cells) }
+  }
+
+  expect found.size <= 1
+  found.first()
+}
+
+fn model_cell(halves: [Verdict]) -> Cell {
+  openness: Openness = match halves.count(half => half.is_open) {
+    0 => :closed
+    1 => :partly_open
+    else => :open
+  }
+
+  ranked: List<(Highlight, Bool)> = [
+    (:disputed, halves.any(half => half.is_disputed)),
+    (:caret_opens, halves.any(half => half.is_open and not half.without_caret)),
+    (:caret_closes, halves.any(half => half.without_caret and not half.is_open)),
+    (:draft_opens, halves.any(half => half.is_open and not half.without_draft)),
+    (:draft_closes, halves.any(half => half.without_draft and not half.is_open)),
+  ]
+  Cell { openness, highlight: ranked.first_where(each => each.1)?.0 }
+}
+
+test "the rows show what a model of the drawn words does" (sitting: Sitting, starts_later: Bool) {
+  (desktop, occasion) = (sitting.set_out(), sitting.occasion)
+  (issued, draft) = (desktop.ledger.sentences, desktop.draft)
+  first_date = if starts_later { 2 } else { 0 }
+  start = occasion.first_minute(Tick { date: first_date, clock: 0 })
+  by_caret = Setting.new(issued, draft, draft.sentences[desktop.caret]).changes
+  shown = rows(issued, draft, by_caret, example, Grid { start, days: 2, cells_per_day: 3 })
+
+  for spot in all_spots() {
+    expected = List.filled_by(6, index => model_cell([0, 1].map(half => {
+      tick = Tick { date: first_date + index / 3, clock: index % 3 * 2 + half }
+      desktop.verdict(spot, tick, occasion)
+    })))
+
+    expect (cells_in(shown, spot.fishery()) else List.filled(6, Cell { openness: :closed }))
+      == expected
+  }
 }
