@@ -17,6 +17,8 @@ None.
 ## Other rules
 - An exception closes nothing. What's excepted stays as the other sentences and earlier notices have
   it, and the editor warns whenever something that an opening excepts is open anyway.
+- It also warns if something that a closure excepts is closed anyway, unless the draft closes it.
+  Neither warning is given for hours that are over, and neither stops an export.
 - An opening with a narrower closure in the same notice is a contradiction. Neither the later nor
   the narrower sentence wins, and the manager settles it, usually with "except".
 - An export puts a notice in force for good. A mistake is mended by a later notice.

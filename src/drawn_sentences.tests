@@ -116,6 +116,10 @@ pub fn Drawn.covers(self, spot: Spot, tick: Tick, occasion: Occasion) -> Bool {
     and not @exceptions.any(each => each.takes(spot) and each.has(tick, @hours, occasion))
 }
 
+pub fn Drawn.excepts(self, spot: Spot, tick: Tick, occasion: Occasion) -> Bool {
+  @names(spot) and @has(tick, occasion) and not @covers(spot, tick, occasion)
+}
+
 fn Drawn.allows(self, exception: Exception, occasion: Occasion) -> Bool {
   says_something = exception.names is not none or exception.hours?.is_empty() == false
   says_something

@@ -114,24 +114,27 @@ fn Setting.effects(self, fishery: Fishery, change: Change) -> List<Fact> {
 }
 
 // An exception only leaves things as they were, but a reader expects the opposite of its sentence.
-// What the draft decides elsewhere is no surprise, since the reader sees that too.
+// So she's warned whatever keeps an opening's exception open, even another sentence of the draft.
 fn Setting.surprises(self, fishery: Fishery) -> List<Fact> {
   if not @sentence.exceptions.any(exception => exception.names(fishery)) { return [] }
 
-  decided = @draft.sentences.flat_map(each => each.hours_for(fishery))
-  left_alone = subtract(@sentence.scope.hours.overlap(from_now_on(@draft.read_at)), decided)
+  to_come = @sentence.scope.hours.overlap(from_now_on(@draft.read_at))
+  excepted = subtract(to_come, @sentence.hours_for(fishery))
   open = open_periods(@laid, fishery, @sentence.scope.hours)
   match @sentence.effect {
     :opens => open.flat_map(period => {
       @facts(
         :still_open,
         fishery,
-        intersect([period.hours], left_alone),
+        intersect([period.hours], excepted),
         " ({period.source.citation()})",
       )
     })
-    :closes =>
-      @facts(:still_closed, fishery, subtract(left_alone, open.map(period => period.hours)))
+    :closes => {
+      // What the draft closes elsewhere is no surprise, and nobody is sent out to fish by it.
+      decided = @draft.sentences.flat_map(each => each.hours_for(fishery))
+      @facts(:still_closed, fishery, subtract(excepted, decided + open.map(period => period.hours)))
+    }
   }
 }
 

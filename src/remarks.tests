@@ -1,4 +1,10 @@
+import ./drawn_hours { Occasion, Tick, all_ticks }
+import ./drawn_notices { Desktop, Sitting, opener }
+import ./drawn_sentences { Spot, all_spots }
 import ./example_office { draft_after, example, ledger_of }
+import ./sentences { Scope }
+import ./small_world { model_has }
+import ./words { Reader }
 
 // The remarks on the first sentence of the draft.
 fn remarks_on(notices: [Str], text: Str) -> List<Text> {
@@ -38,6 +44,12 @@ test "there's a warning if an earlier notice keeps open what an opening excepts"
   expect not remarks_on([season], closed_too).any(remark => remark.starts_with("Excepted"))
 }
 
+test "there's a warning if another sentence of the draft opens what an opening excepts" {
+  draft = "{season}, except Spring Creek Sanctuary\nZone 6 is open to all gear on June 15"
+  expect remarks_on([], draft)[0]
+    == "Excepted, but open anyway: Spring Creek Sanctuary for gillnets on Tue Jun 15 (notice 1, sentence 2)"
+}
+
 test "there's a warning if nothing opens what a closure excepts" {
   expect remarks_on([season], "Zone 6 is closed on June 15, except dip nets and set gillnets")[0]
     == "Excepted, but closed anyway: Zone 6 for dip nets on Tue Jun 15"
@@ -52,4 +64,81 @@ test "a sentence is set among every notice that reaches its hours, if only by a 
     "Closes John Day Pool for dip nets from 12 am to 12:01 am on Mon Jun 14",
     "Closes John Day Pool for dip nets from 11:59 pm to midnight on Mon Jun 14",
   ]
+}
+
+// What a reader takes from a remark. `aside` is what it has in parentheses.
+data Heard { topic: Topic, scope: Scope, aside: Text }
+
+fn names_in(edit reader: Reader, kind: Kind) -> List<Text> {
+  var members = List<Text>()
+  while example.accept(edit reader, kind) is some(more) {
+    members.extend(more)
+    _ = reader.accept("and")
+  }
+
+  members
+}
+
+fn read_back(remark: Remark, now: Minute) -> Heard {
+  (statement, aside) = remark.text.cut('(')
+  var reader = Reader.new(statement.strip_prefix(remark.topic.lead) else panic("it has no lead"))
+  places = names_in(edit reader, :place)
+  reader.demand("for")
+  gear = names_in(edit reader, :gear)
+  scope = Scope { places, gear, hours: when.read_hours(edit reader, now).hours }
+  expect reader.is_done()
+  Heard { topic: remark.topic, scope, aside: (aside else "").trim_suffix(")") }
+}
+
+// What she should be told of the caret's sentence, at one place, gear and time.
+fn model_remarks(
+  desktop: Desktop,
+  spot: Spot,
+  tick: Tick,
+  occasion: Occasion,
+) -> List<(Topic, Text)> {
+  own = desktop.drafted[desktop.caret].drawn
+  said = desktop.drafted.filter(each => each.drawn.covers(spot, tick, occasion))
+  if own.excepts(spot, tick, occasion) and not occasion.is_past(tick) {
+    found = opener(desktop.issued + desktop.drafted, spot, tick, occasion)
+    if own.is_opening and found is some(ruling) {
+      return [(:still_open, "notice {ruling.source.notice}, sentence {ruling.source.sentence}")]
+    }
+
+    if not own.is_opening and found is none and said.is_empty() { return [(:still_closed, "")] }
+  }
+
+  if not own.covers(spot, tick, occasion) { return [] }
+  verdict = desktop.verdict(spot, tick, occasion)
+  if verdict.is_disputed {
+    verb = if own.is_opening { "closes" } else { "opens" }
+    opposed = said.filter(each => each.drawn.is_opening != own.is_opening)
+    return opposed.map(each => (Topic.contradiction, "sentence {each.source.sentence} {verb} it"))
+  }
+
+  topic: Topic = match (verdict.without_caret, verdict.is_open) {
+    (false, true) => :opens
+    (true, false) => :closes
+    (true, true) => :already_open
+    (false, false) => :already_closed
+  }
+
+  [(topic, "")]
+}
+
+test "the remarks' words say what a model of the drawn words does" (sitting: Sitting) {
+  (desktop, occasion) = (sitting.set_out(), sitting.occasion)
+  draft = desktop.draft
+  setting = Setting.new(desktop.ledger.sentences, draft, draft.sentences[desktop.caret])
+  heard = setting.remarks(example).map(remark => read_back(remark, draft.read_at))
+  for spot in all_spots() {
+    about = heard.filter(each => each.scope.names(spot.fishery()))
+    for tick in all_ticks() {
+      expected = model_remarks(desktop, spot, tick, occasion)
+      for minute in occasion.both_ends(tick) {
+        told = about.filter(each => model_has(each.scope.hours, minute))
+        expect told.map(each => (each.topic, each.aside)).sorted_by(each => each.1[..]) == expected
+      }
+    }
+  }
 }
