@@ -123,7 +123,7 @@ test "the rows show what a model of the drawn words does" (sitting: Sitting, sta
   for spot in all_spots() {
     expected = List.filled_by(6, index => model_cell([0, 1].map(half => {
       tick = Tick { date: first_date + index / 3, clock: index % 3 * 2 + half }
-      desktop.verdict(spot, tick, occasion)
+      desktop.verdict(spot, tick)
     })))
 
     expect (cells_in(shown, spot.fishery()) else List.filled(6, Cell { openness: :closed }))

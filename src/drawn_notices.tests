@@ -8,23 +8,28 @@ import ./sentences { Source }
 
 pub type Few = List<Drawn> where it.size <= 3
 
-// A sentence that's understood, and the number that it should be cited by.
-pub data Ruling { source: Source, drawn: Drawn }
+// A sentence that's understood, the number that it should be cited by, and when it was typed.
+pub data Ruling { source: Source, drawn: Drawn, occasion: Occasion }
+
+pub fn Ruling.words(self) -> Text { @drawn.words(@occasion) }
+
+pub fn Ruling.covers(self, spot: Spot, tick: Tick) -> Bool { @drawn.covers(spot, tick, @occasion) }
 
 pub fn rulings_of(notice: [Drawn], number: Size, occasion: Occasion) -> List<Ruling> {
   List.filled_by(notice.size, at => Ruling {
     source: Source { notice: number, sentence: at + 1 },
     drawn: notice[at].mended(occasion),
+    occasion,
   })
 }
 
-pub fn opener(rulings: [Ruling], spot: Spot, tick: Tick, occasion: Occasion) -> Ruling? {
-  last = try rulings.last_where(each => each.drawn.covers(spot, tick, occasion))
+pub fn opener(rulings: [Ruling], spot: Spot, tick: Tick) -> Ruling? {
+  last = try rulings.last_where(each => each.covers(spot, tick))
   if last.drawn.is_opening { last } else { none }
 }
 
-pub fn is_disputed(notice: [Ruling], spot: Spot, tick: Tick, occasion: Occasion) -> Bool {
-  said = notice.filter(each => each.drawn.covers(spot, tick, occasion))
+pub fn is_disputed(notice: [Ruling], spot: Spot, tick: Tick) -> Bool {
+  said = notice.filter(each => each.covers(spot, tick))
   said.any(each => each.drawn.is_opening) and said.any(each => not each.drawn.is_opening)
 }
 
@@ -45,13 +50,13 @@ pub fn Sitting.set_out(self) -> Desktop {
   var issued = List<Ruling>(), ledger = Ledger.new()
   for at, drawn in @earlier {
     issued.append(rulings_of([drawn], at + 1, @occasion))
-    words = issued[at].drawn.words(@occasion)
+    words = issued[at].words()
     ledger.issue(Draft.read(words, at + 1, example, now)) catch _ { panic("{words} was refused") }
   }
 
   notice = [@above, some(@caret), @below].filter_map(each => each)
   drafted = rulings_of(notice, issued.size + 1, @occasion)
-  text = drafted.map(each => each.drawn.words(@occasion)).join("\n")
+  text = drafted.map(each => each.words()).join("\n")
   draft = Draft.read(text, ledger.next_number(), example, now)
   Desktop { caret: if @above is none { 0 } else { 1 }, issued, drafted, ledger, draft }
 }
@@ -59,12 +64,12 @@ pub fn Sitting.set_out(self) -> Desktop {
 // What the model says of one place and gear, at one time.
 pub data Verdict { is_open: Bool, without_caret: Bool, without_draft: Bool, is_disputed: Bool }
 
-pub fn Desktop.verdict(self, spot: Spot, tick: Tick, occasion: Occasion) -> Verdict {
+pub fn Desktop.verdict(self, spot: Spot, tick: Tick) -> Verdict {
   others = @drafted.filter(each => each.source != @drafted[@caret].source)
   Verdict {
-    is_open: opener(@issued + @drafted, spot, tick, occasion) is not none,
-    without_caret: opener(@issued + others, spot, tick, occasion) is not none,
-    without_draft: opener(@issued, spot, tick, occasion) is not none,
-    is_disputed: is_disputed(@drafted, spot, tick, occasion),
+    is_open: opener(@issued + @drafted, spot, tick) is not none,
+    without_caret: opener(@issued + others, spot, tick) is not none,
+    without_draft: opener(@issued, spot, tick) is not none,
+    is_disputed: is_disputed(@drafted, spot, tick),
   }
 }

@@ -98,9 +98,9 @@ fn model_remarks(
   occasion: Occasion,
 ) -> List<(Topic, Text)> {
   own = desktop.drafted[desktop.caret].drawn
-  said = desktop.drafted.filter(each => each.drawn.covers(spot, tick, occasion))
+  said = desktop.drafted.filter(each => each.covers(spot, tick))
   if own.excepts(spot, tick, occasion) and not occasion.is_past(tick) {
-    found = opener(desktop.issued + desktop.drafted, spot, tick, occasion)
+    found = opener(desktop.issued + desktop.drafted, spot, tick)
     if own.is_opening and found is some(ruling) {
       return [(:still_open, "notice {ruling.source.notice}, sentence {ruling.source.sentence}")]
     }
@@ -109,7 +109,7 @@ fn model_remarks(
   }
 
   if not own.covers(spot, tick, occasion) { return [] }
-  verdict = desktop.verdict(spot, tick, occasion)
+  verdict = desktop.verdict(spot, tick)
   if verdict.is_disputed {
     verb = if own.is_opening { "closes" } else { "opens" }
     opposed = said.filter(each => each.drawn.is_opening != own.is_opening)
