@@ -14,6 +14,9 @@ import ./offices { Office }
 import ./storage { Trouble }
 import ./view
 
+// Nothing is written in any way that storage's claims don't cover.
+claim never uses files except [files.read, storage.lock, storage.save]
+
 // Writes fishery notices, and keeps them in FOLDER.
 data Options { folder: cli.File }
 

@@ -1,4 +1,5 @@
 // These tests run the real main on a simulated machine, so waiting takes no time.
+import sim
 import tasks
 import extra/tui
 import server/scenarios {
@@ -129,5 +130,64 @@ test "a file that's in an export's way is kept, and the export waits for it to g
 
     main_host().edit_disk(disk => _ = disk.files.swap_remove("office/notice-001.txt"))
     press(program, "", "Exported notice-001.txt")
+  })
+}
+
+test "an export that can't be saved is printed at the end, and is still a draft" with scenarios {
+  scenarios.run(main, autostart: false, () => {
+    program = start()
+    program.type_text(opening)
+    _ = tasks.sleep(2 * save_interval)
+    set_free_bytes(0)
+    press(program, export_keys, "aren't saved")
+    expect not screen(program).contains("Exported")
+    program.type_text(quit)
+    expect program.wait_for_exit(5s) == 1
+    printed = program.terminal_output().replace("\r\n", "\n")
+    expect printed.contains("\n\n1. {opening}\n\nEarlier notices")
+      and printed.contains("WHAT IS OPEN\nAs of")
+    expect read_file("office/notice-001.txt") is none
+
+    set_free_bytes(1_000_000)
+    expect screen(start()).contains("1. Zone 6 is open")
+  })
+}
+
+// Exports the saved draft, and kills the program. Returns whether it had told her of the export.
+fn try_to_export() -> Bool {
+  program = start_command("office", has_terminal: true)
+  program.type_text(export_keys)
+  _ = tasks.sleep(3 * save_interval)
+  program.signal(:kill)
+  _ = program.wait_for_exit(5s)
+  screen(program).contains("Exported notice-002.txt")
+}
+
+test "whatever fails during an export, no notice is lost or half issued" with scenarios {
+  set_time_limit(120s)
+  scenarios.run(main, autostart: false, () => {
+    closure = "John Day Pool is closed until further notice"
+    first = start()
+    first.type_text("{opening}{export_keys}{closure}{quit}")
+    expect first.wait_for_exit(5s) == 0
+    earlier = (read_file("office/notice-001.txt"), read_file("office/summary-001.txt"))
+
+    is_confirmed = simulate(() => try_to_export())
+
+    last = start()
+    is_issued = screen(last).contains("Draft of notice 3")
+    expect is_issued or not is_confirmed
+    expect screen(last).contains("1. John Day Pool is closed") != is_issued
+    last.type_text(quit)
+    expect last.wait_for_exit(5s) == 0
+
+    expect (read_file("office/notice-001.txt"), read_file("office/summary-001.txt")) == earlier
+    (notice, summary) = (read_file("office/notice-002.txt"), read_file("office/summary-002.txt"))
+    if is_issued {
+      expect notice?.contains("1. {closure}\n") == true
+      expect summary?.count("(notice 1, sentence 1)") == 3
+    } else {
+      expect notice is none and summary is none
+    }
   })
 }

@@ -33,8 +33,27 @@ pub fn load(folder: Path) -> Office? {
 
 // Saves the office, and then writes out its exports.
 pub fn save(folder: Path, edit office: Office) {
+  claim never uses files except [save_records, write_once]
+
   // No file announces a notice that the records might lose.
   claim before io.save_new(_, _) { io.save returned _ }
+  claim before write_once(_, document) {
+    last save_records(_, saved) returned _ and saved == old office and saved.unwritten.has(document)
+  }
+
+  // Saving loses nothing, and an export stays in the records until its files have been written.
+  claim before save_records(_, saved) {
+    saved == old office
+      or (saved == Office { ..old office, unwritten: [] }
+        and every document in (old office).unwritten { write_once(_, document) returned _ })
+  }
+
+  claim office == old office
+    or (office == Office { ..old office, unwritten: [] }
+      and every document in (old office).unwritten { write_once(_, document) returned _ })
+  claim if succeeds {
+    office.unwritten.is_empty() and last save_records(_, saved) returned _ and saved == office
+  }
 
   save_records(folder, office)
   if office.unwritten.is_empty() { return }
@@ -50,6 +69,10 @@ pub fn save(folder: Path, edit office: Office) {
 }
 
 fn save_records(folder: Path, office: Office) {
+  claim if succeeds {
+    any io.save(_, bytes, _) returned _ { bytes == json.encode(office).bytes }
+  }
+
   io.save("{folder}/{file_name}", json.encode(office)) catch e {
     fail Trouble { message: "your latest changes aren't saved: {e}" }
   }
@@ -57,6 +80,13 @@ fn save_records(folder: Path, office: Office) {
 
 // The file may be there from before a crash. But one that says anything else is never replaced.
 fn write_once(folder: Path, document: Document) {
+  claim never uses files except [files.read, io.save_new, io.sync_parent]
+  claim if succeeds {
+    (any io.save_new(_, bytes) returned _ { bytes == document.text.bytes })
+      or (io.sync_parent returned _
+        and any io.read(_, _) returned bytes { bytes == document.text.bytes })
+  }
+
   path: Path = "{folder}/{document.name}"
   io.save_new(path, document.text) catch e {
     if e.reason is not :exists or io.read(path) != document.text { fail e }
