@@ -108,6 +108,11 @@ pub spec fn Ledger.adds_just(self, draft: Draft, before: Ledger) -> Bool {
     and @notices[before.notices.size].issued_at == draft.read_at
 }
 
+// All that had been issued `before` is still here, in both its words and its meaning.
+pub spec fn Ledger.keeps(self, before: Ledger) -> Bool {
+  before.notices.is_prefix_of(@notices) and before.sentences.is_prefix_of(@sentences)
+}
+
 // This is the only way in which a ledger changes.
 pub fn Ledger.issue(edit self, draft: Draft) {
   require draft.number == @next_number()

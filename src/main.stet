@@ -42,6 +42,8 @@ fn clock_reading(local: Zone) -> Minute {
 
 // After a failure she can go on working, and the save is tried again.
 fn save_changes(folder: Path, edit state: State) {
+  claim state.app.office.ledger == (old state).app.office.ledger
+
   if state.is_saved() { return }
 
   // A save that fails may still have replaced the file.

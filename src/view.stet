@@ -17,6 +17,10 @@ const help_text: Str = embed "help.txt"
 const function_key_pages: List<Page> = [:help, :list, :summary, :changes, :issued]
 
 pub fn show(edit app: App, now: Minute) {
+  // No key changes a notice that has been exported, or loses a file that's still to be written.
+  claim app.office.ledger.keeps((old app).office.ledger)
+  claim (old app).office.unwritten.is_prefix_of(app.office.unwritten)
+
   match app.page {
     :draft => draft_page.show(edit app, now)
     :help => ui.panel("Help", height: :fill, () => ui.scroll("help", () => ui.text(help_text)))
