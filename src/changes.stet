@@ -83,12 +83,7 @@ pub fn to_one(fishery: Fishery, found: [(Fishery, Change)]) -> Change {
   }
 
   var own = Change { opened: [], closed: [] }
-  for at, each in found {
-    invariant every minute: Minute {
-      includes(own.opened, minute) == marks_opened(found[..at], fishery, minute)
-        and includes(own.closed, minute) == marks_closed(found[..at], fishery, minute)
-    }
-
+  for each in found {
     if each.0 != fishery { continue }
     own.opened.extend(each.1.opened)
     own.closed.extend(each.1.closed)
@@ -150,16 +145,17 @@ pub proof fn only_its_own_hours_matter(
   claim are_made_by(found, issued + notice, issued.size + at)
 
   rest = struck_out(notice, at)
-  prove struck_out(kept + notice, kept.size + at) == kept + rest
-  prove struck_out(issued + notice, issued.size + at) == issued + rest
   prove every fishery: Fishery, minute: Minute {
     is_open_only(kept + notice, kept + rest, fishery, minute)
         == is_open_only(issued + notice, issued + rest, fishery, minute)
       and is_open_only(kept + rest, kept + notice, fishery, minute)
         == is_open_only(issued + rest, issued + notice, fishery, minute)
   } by {
+    // During its hours the two agree, with the sentence and without it.
     stays_alike_under(kept, issued, notice, fishery, minute)
     stays_alike_under(kept, issued, rest, fishery, minute)
+
+    // At any other time it changes neither.
     changes_only_what_it_covers(kept + notice, kept.size + at, fishery, minute)
     changes_only_what_it_covers(issued + notice, issued.size + at, fishery, minute)
   }

@@ -77,12 +77,8 @@ fn read_lines(text: Str, notice: Size, list: Names, now: Minute) -> List<Line> {
 
   var lines = List<Line>(), start = 0, sentence_count = 0
   for typed in text.split('\n') {
-    invariant are_numbered(lines, notice)
     invariant sentence_count == lines.filter_map(line => line.source()).size
     invariant lines.map(line => line.text) + _rest.remaining() == text.parts('\n')
-    invariant every line in lines {
-      if line.source() is some(source) { line.meaning == meaning_of(line.text, source, list, now) }
-    }
 
     source = Source { notice, sentence: sentence_count + 1 }
     line = Line { text: typed, start, meaning: meaning_of(typed, source, list, now) }

@@ -106,6 +106,7 @@ pub spec fn includes(pieces: [Hours], minute: Minute) -> Bool {
 pub fn has_a_minute(pieces: [Hours]) -> Bool {
   claim result == any minute: Minute { includes(pieces, minute) }
 
+  // No piece is empty, since each has its first minute.
   prove if pieces.size > 0 { includes(pieces, pieces[0].from) }
   not pieces.is_empty()
 }

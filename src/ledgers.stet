@@ -131,5 +131,6 @@ pub proof fn a_citation_names_one_sentence(ledger: Ledger, one: Int, other: Int)
   require 0 <= one < other < ledger.sentences.size
   claim ledger.sentences[one].source != ledger.sentences[other].source
 
+  // The ledger's claim only compares neighbors, so that it's quick to check on loading.
   order_leaves_no_two_alike(ledger.sentences, one, other)
 }
