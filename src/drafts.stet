@@ -35,7 +35,7 @@ pub type Draft {
 }
   claim @sentences == @lines.filter_map(line => line.sentence())
   claim are_numbered(@lines, @number)
-  claim every line in @lines { line.is_marked_if_note() }
+  claim every line in @lines { line.looks_its_part() }
   claim every sentence in @sentences { sentence.source.notice == @number }
   claim are_in_order(@sentences)
   claim @contradictions.is_empty() == is_consistent(@sentences)
@@ -69,7 +69,7 @@ pub fn Draft.read(text: Str, number: Size, list: Names, now: Minute) -> Draft {
 
 fn read_lines(text: Str, notice: Size, list: Names, now: Minute) -> List<Line> {
   claim are_numbered(result, notice)
-  claim every line in result { line.is_marked_if_note() }
+  claim every line in result { line.looks_its_part() }
   claim result.map(line => line.text) == text.parts('\n')
   claim every line in result {
     if line.source() is some(source) { line.meaning == meaning_of(line.text, source, list, now) }
@@ -163,7 +163,7 @@ pub fn Draft.numbered_lines(self) -> List<Text> {
 }
 
 fn Line.printed(self) -> Text {
-  proved require @meaning is not :blank and @is_marked_if_note()
+  proved require @meaning is not :blank and @looks_its_part()
   claim number_beside(result) == @source()?.sentence
   claim if @source() is some(source) { result == "{source.sentence}. {unicode.trim(@text)}" }
 
@@ -171,9 +171,13 @@ fn Line.printed(self) -> Text {
   if @source() is some(source) { "{source.sentence}. {content}" } else { copy content }
 }
 
-// So a note can't be taken for a numbered sentence.
-spec fn Line.is_marked_if_note(self) -> Bool {
-  if @meaning is :note { unicode.trim(@text).lower_ascii().starts_with("note:") } else { true }
+// No sentence is passed over as a blank or a note, and no note can be taken for a numbered line.
+spec fn Line.looks_its_part(self) -> Bool {
+  match @meaning {
+    :blank => unicode.trim(@text).is_empty()
+    :note => unicode.trim(@text).lower_ascii().starts_with("note:")
+    :sentence(_) | :unread(..) => true
+  }
 }
 
 proof fn numbering_orders_sentences(lines: [Line], notice: Size) {
