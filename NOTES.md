@@ -1,7 +1,9 @@
 # Notes
 
 ## Open questions
-None.
+- Should a sentence that begins many years ago be refused? Four digits after a date are its year, so
+  "from June 14 0600 through June 17" begins in the year 600, and opens the water at once. The
+  calendar and the preview show that, but nothing warns of it. Today there's no limit.
 
 ## Rules that must always hold
 1. A later notice overrides an earlier one only for the places, gear and hours it covers.
@@ -26,6 +28,8 @@ None.
 - A period includes its start and not its end, so "to 6 pm" and "from 6 pm" don't overlap.
 - "Through June 17" includes the 17th. "To June 17" is refused unless it has a time.
 - "Midnight June 17" is the end of the 17th, and can only end a period. "12 am" is a date's start.
+  Where "midnight" has no date of its own, as in "from midnight to 6 am on June 17" or in daily
+  hours, it can also begin a period, and is then the day's start.
 - Daily hours that pass midnight belong to the date on which they begin. Daily hours say nothing of
   the rest of the day, so they don't close the nights of an earlier opening.
 - Where a sentence's daily hours pass midnight, a date with no clock time in its exception is the

@@ -30,30 +30,61 @@ F1 shows [every sentence pattern and key](src/help.txt). Tab finishes a name, an
 NOTES.md has the rules, and the choices that were made where the brief is silent.
 
 ## What's proved
-These are about sentences once they've been read, and hold for every place, gear and minute:
+These are about sentences once they've been read, and hold for every place, gear and minute. None of
+them says that the program never panics.
 
+**What's open**
 - The last sentence that covers a minute decides it, so a later notice leaves alone whatever it
   doesn't cover.
 - The periods that the summary is written from are exactly the open ones. Each cites a sentence that
-  opens it, and that no later sentence overrides.
+  opens it, and that no later sentence overrides. Putting them into words is only tested.
+- No two issued sentences have the same citation. When a notice is issued, the number that a
+  sentence is cited by is printed beside that sentence's words, and beside no others.
+
+**Contradictions**
+- Every contradiction within a draft is found, with the two sentences that disagree, and there are
+  no false ones. The sentences that a refusal names are at fault. The messages are only tested.
+
+**The calendar**
 - The hours that are found to be opened or closed by a sentence are exactly those that would differ
-  without it.
-- Every contradiction within a draft is found, and there are no false ones. A draft that has one, or
-  has a sentence that wasn't understood, is never issued, and a refused export changes nothing.
-- Issuing a notice leaves the earlier ones as they were.
-- An export's files are written only after the office's records have been saved.
+  without it, counting every issued notice.
+- A cell is open, partly open or closed just as its minutes are, with the draft laid over every
+  issued notice. It has the first highlight that's true of any of its minutes: a contradiction, then
+  the changes that it's given for the caret's sentence, then the whole draft's. Choosing the caret's
+  sentence, putting the cells in rows and drawing them are only tested.
+
+**Exporting**
+- An export is accepted just when the draft has a sentence, has no contradiction and no line that
+  wasn't understood, and the list has no mistake and names all that's open or due to open. Finding
+  the list's mistakes is only tested. A refused export changes nothing.
+- An export adds just the draft to the notices, and its two files are made from the notices as they
+  then stand. Whatever the draft opens is then open, whatever it closes is closed, and the rest is
+  as it was.
+- No key changes the words or the meaning of an exported notice, and nor does saving.
+- An export's files are written only after records that hold it have been saved, and it stays in
+  those records until both files are written. Nothing else writes a file. What a crash leaves on the
+  disk, and loading it again, are only tested.
 
 One step of reading is proved too. When dates with no times or daily hours of their own are excepted
 from hours that pass midnight, the stretch that's worked out has all of each night that begins on
 those dates, and nothing of any other night. An end that has a clock time is that exact moment.
 
+## What's checked at run time
+Records are refused as damaged when they're loaded, if their sentences are out of order, share a
+citation or cite a notice that isn't there. Other edits to office.json may go unnoticed.
+
 ## What's only tested
 - Reading English, including dates and the list of names, and that an exception is given its own
-  sentence's nightly hours. Drawn sentences with an exception are compared with a plain model.
-- Putting the periods into words. The summary's text is read back and compared with a plain model.
-- The calendar's cells, the remarks below it, and the choice of sentences that both are given.
-- The keys, saving, and finishing an export after a crash or a full disk.
-- That a name can't be dropped from the list while it's open.
+  sentence's nightly hours. Drawn sentences of every pattern, with up to three exceptions, are
+  compared with a plain model of their words, which also says which must be refused. They use the
+  example list, times four hours apart, and dates across a month, a leap day and New Year.
+- The summary's words. Drawn notices are exported, and each period is read back and followed to the
+  printed sentence that it cites.
+- The calendar's rows, and the remarks and warnings below it, which are compared with the same model.
+- The keys, and which sentence the caret is in.
+- That a notice saved by an earlier version keeps its meaning.
+- That a crash, a power cut or a full disk loses no notice and leaves none half issued. These are
+  simulated for saving alone, and a sample of them for the whole program.
 
 test/many_notices.py issues 100 notices over 30 places and 8 kinds of gear. With all of them still
 in force, a key takes about a fifth of a second.
