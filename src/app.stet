@@ -4,6 +4,7 @@ import ./calendar_pane { Viewpoint }
 import ./completion { Completion }
 import ./hours { Minute }
 import ./offices { Office }
+import ./text_box
 
 pub type Page = draft | help | list | summary | changes | issued | export
 
@@ -20,9 +21,11 @@ pub data App {
 }
 
 pub fn App.new(take office: Office) -> App {
-  var list_editor = Editor.with_text(office.list_text, [])
+  var list_editor = text_box.editor_for(office.list_text)
   list_editor.set_cursor(0)
-  App { draft_editor: Editor.with_text(office.draft_text, []), list_editor, office }
+  var app = App { draft_editor: text_box.editor_for(office.draft_text), list_editor, office }
+  app.take_in_typing()
+  app
 }
 
 // The editors hold the carets and the undo history, and the office holds what's saved.
@@ -57,7 +60,7 @@ pub fn App.toggle(edit self, page: Page) {
 // If the export is blocked, its page stays up and says why.
 pub fn App.export(edit self, now: Minute) {
   @office.export(now) catch offices.Blocked(_) { return }
-  @draft_editor = Editor.with_text(@office.draft_text, [])
+  @draft_editor = text_box.editor_for(@office.draft_text)
   @exported.clear()
   @page = :draft
 }

@@ -4,6 +4,18 @@ import extra/tui { Editor, Frame, Run, StyledRange }
 
 const margin_width = 4
 
+// An editor starts a new row at each of these, which text from a word processor may have. The draft
+// and the list only end a line at "\n", so they're changed to that on the way in.
+const other_line_breaks = ["\r\n", "\r", "\x0b", "\x0c", "\u{85}", "\u{2028}", "\u{2029}"]
+
+fn with_plain_breaks(text: Str) -> Text {
+  var plain = copy text
+  for line_break in other_line_breaks { plain = plain.replace(line_break, "\n") }
+  plain
+}
+
+pub fn editor_for(text: Str) -> Editor { Editor.with_text(with_plain_breaks(text), []) }
+
 // `marks` has one entry for each line of the text, and `styles` are for its bytes.
 pub fn show(name: Str, edit editor: Editor, marks: [Run] = [], styles: [StyledRange] = []) {
   ui.control(name, width: :fill, height: :fill, has_focus => ui.with_size((columns, _) => {
@@ -23,6 +35,9 @@ pub fn show(name: Str, edit editor: Editor, marks: [Run] = [], styles: [StyledRa
 fn handle(edit editor: Editor, event: tui.Event, text_width: Size) -> Bool {
   match event {
     :key(:enter, :plain) => _ = editor.handle_event(:paste("\n"))
+    :key(:char(typed), :plain) if other_line_breaks.has("{typed}") =>
+      _ = editor.handle_event(:paste("\n"))
+    :paste(text) => _ = editor.handle_event(:paste(with_plain_breaks(text)))
     :key(:up, :plain) => _ = editor.move_by_row(false, text_width)
     :key(:down, :plain) => _ = editor.move_by_row(true, text_width)
     :key(:char('z'), :ctrl) => _ = editor.undo()
