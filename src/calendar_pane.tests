@@ -1,3 +1,6 @@
+import ./app { App }
+import ./names { example_list }
+import ./offices { Office }
 import ./screens { Desk, f6, f7, f8, page_down, up }
 
 const season = "Klickitat River is open to all gear from June 14 through June 17"
@@ -43,4 +46,11 @@ test "a screen of any size can be drawn" {
   var desk = Desk([season], (each(0, 1, 9, 30, 250), each(0, 1, 12, 60)))
   _ = desk.paste("Zone 6 is open to gillnets on December 31, 9999")
   expect desk.press(f7 + f8 + f7) succeeds
+}
+
+test "water that's open doesn't look closed once its gear has been respelled on the list" {
+  var desk = Desk(["Klickitat River is open to dip nets on June 11"])
+  list_text = example_list.replace("dip nets", "dipnets")
+  desk.app = App.new(Office { ..desk.app.office, list_text })
+  expect desk.press("").contains(" dip nets         │····│████│····")
 }
