@@ -3,6 +3,7 @@ import ./drawn_notices { Sitting, Verdict }
 import ./drawn_sentences { all_spots }
 import ./example_office { draft_after, example, ledger_of }
 import ./moments { june }
+import ./names { Kind, example_list }
 import ./remarks { Setting }
 
 fn Cell.letter(self) -> Str {
@@ -79,16 +80,23 @@ test "a grid fits any width that has room for a day" (width: u8, zoom: Zoom) {
   expect Grid.fit(end_of_time - day, zoom, width).days == 1
 }
 
-// Finds a fishery's cells as the manager would. Gear that has no row under its place is closed.
-fn cells_in(shown: [Row], fishery: Fishery) -> List<Cell>? {
-  heading = shown.find_where(row => row.label == fishery.place) else panic("a place has no row")
-  if not shown[heading].cells.is_empty() { return shown[heading].cells }
+// Finds a fishery's cells as the manager would. Gear that has no row under its place is closed, and
+// a place's own cells are for all the gear on the list.
+fn cells_in(shown: [Row], fishery: Fishery, list: Names) -> List<Cell>? {
+  heading = shown.find_where(row => row.label == fishery.place) else {
+    expect not list.singles(:place).has(fishery.place)
+    return none
+  }
+
+  if not shown[heading].cells.is_empty() and list.singles(:gear).has(fishery.gear) {
+    return shown[heading].cells
+  }
 
   var found = List<List<Cell>>()
   for row in shown[heading + 1..] {
     if not row.is_gear { break }
-    entry = example.entries.first_where(each => each.name == row.label) else panic("it's unlisted")
-    if entry.members.has(fishery.gear) { found.push(row.cells) }
+    is_member = list.entries.any(each => each.name == row.label and each.members.has(fishery.gear))
+    if is_member or row.label == fishery.gear { found.push(row.cells) }
   }
 
   expect found.size <= 1
@@ -112,13 +120,36 @@ fn model_cell(halves: [Verdict]) -> Cell {
   Cell { openness, highlight: ranked.first_where(each => each.1)?.0 }
 }
 
-test "the rows show what a model of the drawn words does" (sitting: Sitting, starts_later: Bool) {
+// What may have become of a name on the list since a notice used it.
+data Respelling { position: u8, kind: Kind }
+
+fn list_after(respellings: [Respelling]) -> Names {
+  var text = copy example_list
+  for each in respellings.first_items(3) {
+    singles = example.singles(each.kind)
+    name = singles[each.position % singles.size]
+    text = text.replace(name, "new {name}")
+  }
+
+  Names.parse(text)
+}
+
+test "the rows show what a model of the drawn words does, whatever became of the list" (
+  sitting: Sitting,
+  starts_later: Bool,
+  respellings: [Respelling],
+) {
+  check_against_model(sitting, starts_later, example)
+  check_against_model(sitting, starts_later, list_after(respellings))
+}
+
+fn check_against_model(sitting: Sitting, starts_later: Bool, list: Names) {
   (desktop, occasion) = (sitting.set_out(), sitting.occasion)
   (issued, draft) = (desktop.ledger.sentences, desktop.draft)
   first_date = if starts_later { 2 } else { 0 }
   start = occasion.first_minute(Tick { date: first_date, clock: 0 })
   by_caret = Setting.new(issued, draft, draft.sentences[desktop.caret]).changes
-  shown = rows(issued, draft, by_caret, example, Grid { start, days: 2, cells_per_day: 3 })
+  shown = rows(issued, draft, by_caret, list, Grid { start, days: 2, cells_per_day: 3 })
 
   for spot in all_spots() {
     expected = List.filled_by(6, index => model_cell([0, 1].map(half => {
@@ -126,7 +157,7 @@ test "the rows show what a model of the drawn words does" (sitting: Sitting, sta
       desktop.verdict(spot, tick)
     })))
 
-    expect (cells_in(shown, spot.fishery()) else List.filled(6, Cell { openness: :closed }))
+    expect (cells_in(shown, spot.fishery(), list) else List.filled(6, Cell { openness: :closed }))
       == expected
   }
 }
