@@ -51,7 +51,8 @@
 - Single places on the list are taken not to overlap. A group, "all places" and "all gear" mean what
   was in them when the notice was exported.
 - Nothing is exported while the list has a mistake, or lacks a place or gear that's open or due to
-  open. So a name can be respelled, split or removed only once it's closed.
+  open. So a name can be respelled, split or removed only once it's closed. The calendar shows a name
+  that has left the list on any days when it's open.
 - An export never replaces a different file of the same name. The notice is in force, and its files
   are written once the other has been moved.
 - Only one copy of the program can use a folder at a time.

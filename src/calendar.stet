@@ -5,7 +5,7 @@ import ./drafts { Draft }
 import ./hours { Hours, Minute, day, end_of_time, has_a_minute, includes, intersect, subtract }
 import ./names { Names }
 import ./overlay { in_force, stays_alike_under }
-import ./sentences { Fishery, Sentence }
+import ./sentences { Fishery, Sentence, fisheries_named }
 
 // The days that are shown. A cell is a whole number of minutes.
 pub data Grid { start: Minute, days: Size, cells_per_day: Size }
@@ -78,9 +78,11 @@ pub fn rows(
   grid: Grid,
 ) -> List<Row> {
   scene = Scene.new(issued, draft, caret_changes, grid)
-  list.singles(:place).flat_map(place => {
+  unlisted = scene.unlisted(list)
+  list.singles_and(:place, unlisted.map(fishery => fishery.place)).flat_map(place => {
+    unlisted_here = unlisted.filter(fishery => fishery.place == place)
     var gear_by_cells = Map<List<Cell>, List<Text>>()
-    for gear in list.singles(:gear) {
+    for gear in list.singles_and(:gear, unlisted_here.map(fishery => fishery.gear)) {
       gear_by_cells.get_or_insert(scene.cells(Fishery { place, gear }), []).push(gear)
     }
 
@@ -166,6 +168,14 @@ fn Scene.cells(self, fishery: Fishery) -> List<Cell> {
   List.filled_by(@grid.days * @grid.cells_per_day, index => layers.cell(@grid.cell(index)))
 }
 
+// The fisheries that have something to show, though their place or gear has left the list.
+fn Scene.unlisted(self, list: Names) -> List<Fishery> {
+  (places, gear) = (list.singles(:place), list.singles(:gear))
+  fisheries_named(@after)
+    .filter(fishery => not (places.has(fishery.place) and gear.has(fishery.gear)))
+    .filter(fishery => @cells(fishery).any(cell => not cell.is_blank()))
+}
+
 // One fishery's hours: those that are open, and those that have each highlight.
 data Layers { open: List<Hours>, disputed: List<Hours>, by_caret: Change, by_draft: Change }
 
@@ -229,9 +239,9 @@ fn place_rows(place: Str, gear_by_cells: Map<List<Cell>, List<Text>>, list: Name
   var made: List<Row> = [Row { label: place, is_gear: false, cells: [] }]
   for cells, gear in gear_by_cells {
     if cells.all(cell => cell.is_blank()) { continue }
-    for entry in list.abbreviate(:gear, gear) {
-      made.push(Row { label: entry.name, is_gear: true, cells })
-    }
+    listed = list.abbreviate(:gear, gear).map(entry => entry.name)
+    unlisted = gear.filter(name => not list.singles(:gear).has(name))
+    for label in listed + unlisted { made.push(Row { label, is_gear: true, cells }) }
   }
 
   made

@@ -107,6 +107,11 @@ pub fn Names.singles(self, kind: Kind) -> List<Text> {
   @entries.filter(entry => entry.kind == kind and not entry.is_group).map(entry => entry.name)
 }
 
+// All of those, and then any of `used` that the list lacks.
+pub fn Names.singles_and(self, kind: Kind, used: [Text]) -> List<Text> {
+  Set.of(@singles(kind) + copy used).keys()
+}
+
 // Reads the longest name that comes next, if it's of this kind, and returns its members.
 pub fn Names.accept(self, edit reader: Reader, kind: Kind) -> List<Text>? {
   start = reader.position

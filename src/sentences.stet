@@ -62,3 +62,15 @@ pub fn Sentence.hours_for(self, fishery: Fishery) -> List<Hours> {
   excepted = @exceptions.filter(exception => exception.names(fishery))
   subtract([@scope.hours], excepted.map(exception => exception.hours))
 }
+
+pub fn fisheries_named(sentences: [Sentence]) -> List<Fishery> {
+  claim every sentence in sentences {
+    every fishery: Fishery {
+      if sentence.scope.names(fishery) { result.has(fishery) }
+    }
+  }
+
+  var named = Set<Fishery>()
+  for sentence in sentences { named.extend(sentence.scope.fisheries()) }
+  named.keys()
+}

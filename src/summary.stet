@@ -1,9 +1,9 @@
 // The plain summary of what's open, in which each period names its sentence.
 import ./dates { moment_text }
 import ./hours { Hours, Minute, from_now_on }
-import ./names { Kind, Names }
+import ./names { Names }
 import ./overlay { Period, cites, in_force, open_periods, opened_by }
-import ./sentences { Fishery, Sentence, Source }
+import ./sentences { Fishery, Sentence, Source, fisheries_named }
 import ./when { hours_text }
 import ./words { joined }
 
@@ -35,18 +35,6 @@ pub fn whats_open(issued: [Sentence], range: Hours) -> List<Entry> {
   entries.filter(entry => not entry.periods.is_empty())
 }
 
-fn fisheries_named(issued: [Sentence]) -> List<Fishery> {
-  claim every sentence in issued {
-    every fishery: Fishery {
-      if sentence.scope.names(fishery) { result.has(fishery) }
-    }
-  }
-
-  var named = Set<Fishery>()
-  for sentence in issued { named.extend(sentence.scope.fisheries()) }
-  named.keys()
-}
-
 // `latest` is the number of the last notice in `issued`.
 pub fn summary_text(issued: [Sentence], latest: Size, list: Names, now: Minute) -> Text {
   entries = whats_open(issued, from_now_on(now))
@@ -56,7 +44,7 @@ pub fn summary_text(issued: [Sentence], latest: Size, list: Names, now: Minute) 
     Anything that is not listed is closed.
 
     """
-  for place in in_list_order(list, :place, entries.map(entry => entry.fishery.place)) {
+  for place in list.singles_and(:place, entries.map(entry => entry.fishery.place)) {
     text.add("\n{place}\n")
     text.add(place_text(entries.filter(entry => entry.fishery.place == place), list, now))
   }
@@ -64,17 +52,12 @@ pub fn summary_text(issued: [Sentence], latest: Size, list: Names, now: Minute) 
   text
 }
 
-// All of the list's names, and then any of `used` that it lacks.
-fn in_list_order(list: Names, kind: Kind, used: [Text]) -> List<Text> {
-  Set.of(list.singles(kind) + copy used).keys()
-}
-
 // Gear that has just the same periods shares a heading.
 fn place_text(entries: [Entry], list: Names, now: Minute) -> Text {
   if entries.is_empty() { return "  Closed to all gear.\n" }
 
   var gear_by_periods = Map<Text, List<Text>>()
-  for gear in in_list_order(list, :gear, entries.map(entry => entry.fishery.gear)) {
+  for gear in list.singles_and(:gear, entries.map(entry => entry.fishery.gear)) {
     entry = entries.first_where(each => each.fishery.gear == gear) else continue
     gear_by_periods.get_or_insert(periods_text(entry.periods, now), []).push(gear)
   }
