@@ -1,9 +1,9 @@
 # Notes
 
 ## Open questions
-- Should a sentence that begins many years ago be refused? Four digits after a date are its year, so
-  "from June 14 0600 through June 17" begins in the year 600, and opens the water at once. The
-  calendar and the preview show that, but nothing warns of it. Today there's no limit.
+- Should a year that's far from today always be refused? "From June 14, 2000 until further notice"
+  is read as a year, as it's written, and opens the water at once even if 8 pm was meant. Most
+  24-hour times are refused, as below. Catching this one would take a limit on how far off a date is.
 
 ## Rules that must always hold
 1. A later notice overrides an earlier one only for the places, gear and hours it covers.
@@ -39,6 +39,8 @@
   exception with daily hours of its own goes by those.
 - A date with no year is in this year. It needs one if it's over 31 days ago or over 334 days ahead.
   A weekday is optional, and has to match.
+- Four digits after a date are refused if they could be a 24-hour time, as in "June 14 0600". They're
+  still a year if they're within one of this year, or follow a comma and are in this century.
 - "From now", or "until further notice" with no start, begins when the notice is exported.
 - A sentence may begin in the past, so that notices already in force can be entered. One whose hours
   are all over is refused. The summary begins at the time of export.

@@ -1,7 +1,7 @@
 // Dates and clock times in English, both read and written.
 import time { Date }
 import ./hours { ClockTime, Minute, date_of, day, hour }
-import ./words { Reader }
+import ./words { Reader, Word }
 
 const weekday_names = ["Monday", "Tuesday", "Wednesday", "Thursday", "Friday", "Saturday", "Sunday"]
 
@@ -83,15 +83,18 @@ fn accept_name(edit reader: Reader, names: [Str]) -> Size? {
   found
 }
 
+// `year` is the word that gave the year, if it wasn't left out.
+pub data TypedDate { date: Date, year: Word? }
+
 // Reads a date such as "Monday, June 14, 2027". The weekday and the year can be left out.
-pub fn read_date(edit reader: Reader, now: Minute) -> Date {
+pub fn read_date(edit reader: Reader, now: Minute) -> TypedDate {
   start = reader.position
   weekday = accept_name(edit reader, weekday_names)
   month =
     accept_name(edit reader, time.month_names) else fail reader.expected("a date, as in “June 14”")
   day_number = accept_day_number(edit reader) else fail reader.expected("the day of the month")
   typed_year = accept_year(edit reader)
-  year = typed_year else Int(date_of(now).year)
+  year = typed_year?.key.to_int() else Int(date_of(now).year)
 
   date = Date.of(year, month + 1, day_number)
     else fail reader.mistake_since(start, "There's no such date in {year}.")
@@ -103,7 +106,7 @@ pub fn read_date(edit reader: Reader, now: Minute) -> Date {
     fail reader.mistake_since(start, "Check the weekday: that date is {full_date_text(date)}.")
   }
 
-  date
+  TypedDate { date, year: typed_year }
 }
 
 fn accept_day_number(edit reader: Reader) -> Int? {
@@ -114,10 +117,9 @@ fn accept_day_number(edit reader: Reader) -> Int? {
   number
 }
 
-fn accept_year(edit reader: Reader) -> Int? {
-  key = (try reader.peek()).key
-  if key.size != 4 or not key.bytes.all(byte => byte.is_digit()) { return none }
-  year = try key.to_int()
+fn accept_year(edit reader: Reader) -> Word? {
+  word = copy (try reader.peek())
+  if word.key.size != 4 or not word.key.bytes.all(byte => byte.is_digit()) { return none }
   reader.advance()
-  year
+  word
 }

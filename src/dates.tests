@@ -8,7 +8,7 @@ fn time_in(text: Str) -> TimeInDay? {
 
 fn date_in(text: Str) -> Date {
   var reader = Reader.new(text)
-  read_date(edit reader, test_now())
+  read_date(edit reader, test_now()).date
 }
 
 test "times can be written in the usual ways" {
@@ -28,7 +28,7 @@ test "dates can be written in the usual ways" {
 
 fn date_typed_on(today: Date?, text: Str) -> Date {
   var reader = Reader.new(text)
-  read_date(edit reader, hours.start_of(today else panic("there's no such day")))
+  read_date(edit reader, hours.start_of(today else panic("there's no such day"))).date
 }
 
 test "a date with no year is in this one, even if it has just passed" {

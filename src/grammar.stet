@@ -11,6 +11,7 @@ import ./names { Kind, Names }
 import ./sentences { Effect, Scope, Sentence, Source }
 import ./when { hours_come_next, read_hours }
 import ./words { Reader }
+import ./years
 
 const before_places = ["in", "at"]
 const before_gear = ["to", "for"]
@@ -24,6 +25,7 @@ pub fn read_sentence(line: Str, source: Source, list: Names, now: Minute) -> Sen
 
   hours_start = reader.position
   reading = read_hours(edit reader, now)
+  years.check(reading.dates, now)
   scope = Scope { places, gear, hours: reading.hours }
   if scope.hours.until <= now {
     fail reader.mistake_since(
@@ -122,7 +124,9 @@ fn read_exception(
   }
 
   if hours_come_next(reader) {
-    exception.hours = read_hours(edit reader, now, excepted_from: daily).hours
+    reading = read_hours(edit reader, now, excepted_from: daily)
+    years.check(reading.dates, now)
+    exception.hours = reading.hours
   }
 
   // This is nearly always a slip, such as a wrong date, which would leave the right one uncovered.

@@ -1,11 +1,22 @@
 // Hours in English, both read and written. Whatever is written here reads back as the same hours.
-import ./dates { TimeInDay, accept_time, clock_text, date_text, read_date }
+import ./dates { TimeInDay, TypedDate, accept_time, clock_text, date_text, read_date }
 import ./hours { ClockTime, Hours, Minute, Window, all_day, date_of, day, end_of_time, start_of }
 import ./words { Reader }
 
 // One end of a stretch of time. A whole date takes in the daily hours that begin on that date.
 type Bound = exactly(Minute) | whole_date(Midnight)
 type Midnight = Minute where it % day == 0
+
+// A bound, and the date that it was written with.
+data End { bound: Bound, typed: TypedDate? = none }
+
+fn End.undated(minute: Minute) -> End { End { bound: :exactly(minute) } }
+
+fn End.whole(typed: TypedDate) -> End { End { bound: :whole_date(start_of(typed.date)), typed } }
+
+fn End.at(time: TimeInDay, typed: TypedDate) -> End {
+  End { bound: :exactly(start_of(typed.date) + time), typed }
+}
 
 const daily_words = ["daily", "nightly", "each day"]
 
@@ -14,7 +25,7 @@ pub fn hours_come_next(reader: Reader) -> Bool {
 }
 
 // `daily` is the window as it was written. The hours of a single night don't keep theirs.
-pub data Reading { hours: Hours, daily: Window }
+pub data Reading { hours: Hours, daily: Window, dates: List<TypedDate> }
 
 // For an exception, `excepted_from` is the window that was written in its sentence. An exception
 // may give daily hours with no dates, and they're then on every day.
@@ -23,13 +34,13 @@ pub fn read_hours(edit reader: Reader, now: Minute, excepted_from: Window? = non
   window = if reader.accept_any(daily_words) { read_window(edit reader) } else { all_day }
   has_no_dates =
     excepted_from is not none and not window.is_all_day() and not hours_come_next(reader)
-  (first, last): (Bound, Bound) = if has_no_dates {
-    (:exactly(0), :exactly(end_of_time))
+  (first, last) = if has_no_dates {
+    (End.undated(0), End.undated(end_of_time))
   } else {
     read_bounds(edit reader, now)
   }
 
-  (from, until) = stretch(first, last, window, excepted_from else all_day)
+  (from, until) = stretch(first.bound, last.bound, window, excepted_from else all_day)
   if until > end_of_time {
     fail reader.mistake_since(start, "That's after the year 9999.")
   }
@@ -43,7 +54,7 @@ pub fn read_hours(edit reader: Reader, now: Minute, excepted_from: Window? = non
 
   found = Hours.of(from, until, window)
     else fail reader.mistake_since(start, "Those daily hours don't fall between those times.")
-  Reading { hours: found, daily: window }
+  Reading { hours: found, daily: window, dates: [first, last].filter_map(end => end.typed) }
 }
 
 // Where the bounds begin and end. A whole date goes by its `own` daily hours. If it has none, and
@@ -109,23 +120,23 @@ fn read_window(edit reader: Reader) -> Window {
   window
 }
 
-fn read_bounds(edit reader: Reader, now: Minute) -> (Bound, Bound) {
-  if reader.accept("until further notice") { return (:exactly(now), :exactly(end_of_time)) }
+fn read_bounds(edit reader: Reader, now: Minute) -> (End, End) {
+  if reader.accept("until further notice") { return (End.undated(now), End.undated(end_of_time)) }
   if reader.accept("on") {
-    date_start = start_of(read_date(edit reader, now))
-    return (:whole_date(date_start), :whole_date(date_start))
+    only = End.whole(read_date(edit reader, now))
+    return (only, only)
   }
 
   if not reader.accept("from") {
     fail reader.expected("the hours: “from”, “on”, “daily” or “until further notice”")
   }
 
-  if reader.accept("now") { return (:exactly(now), read_end(edit reader, now)) }
+  if reader.accept("now") { return (End.undated(now), read_end(edit reader, now)) }
 
   start = reader.position
   opens = accept_time(edit reader) else {
-    date_start = start_of(read_date(edit reader, now))
-    return (:whole_date(date_start), read_end(edit reader, now))
+    first = End.whole(read_date(edit reader, now))
+    return (first, read_end(edit reader, now))
   }
 
   if reader.accept_any(["to", "until"]) {
@@ -136,29 +147,29 @@ fn read_bounds(edit reader: Reader, now: Minute) -> (Bound, Bound) {
     fail reader.mistake_since(start, "Which midnight? Write “12 am” for the start of a date.")
   }
 
-  first = read_day_start(edit reader, now) + opens
-  (:exactly(first), read_end(edit reader, now))
+  first = End.at(opens, read_date_after_time(edit reader, now))
+  (first, read_end(edit reader, now))
 }
 
-fn read_day_start(edit reader: Reader, now: Minute) -> Minute {
+fn read_date_after_time(edit reader: Reader, now: Minute) -> TypedDate {
   _ = reader.accept("on")
-  start_of(read_date(edit reader, now))
+  read_date(edit reader, now)
 }
 
 // Reads what follows "from 6 am to", as in "6 pm on June 14".
-fn read_rest_of_one_day(edit reader: Reader, opens: ClockTime, now: Minute) -> (Bound, Bound) {
+fn read_rest_of_one_day(edit reader: Reader, opens: ClockTime, now: Minute) -> (End, End) {
   start = reader.position
   closes = read_time(edit reader)
   if closes <= opens {
     fail reader.mistake_since(start, "This isn't later the same day, so give each time its date.")
   }
 
-  date_start = read_day_start(edit reader, now)
-  (:exactly(date_start + opens), :exactly(date_start + closes))
+  date = read_date_after_time(edit reader, now)
+  (End.at(opens, date), End.at(closes, date))
 }
 
-fn read_end(edit reader: Reader, now: Minute) -> Bound {
-  if reader.accept("until further notice") { return :exactly(end_of_time) }
+fn read_end(edit reader: Reader, now: Minute) -> End {
+  if reader.accept("until further notice") { return End.undated(end_of_time) }
 
   is_inclusive = reader.accept("through")
   if not is_inclusive and not reader.accept_any(["to", "until"]) {
@@ -166,7 +177,7 @@ fn read_end(edit reader: Reader, now: Minute) -> Bound {
   }
 
   if accept_time(edit reader) is some(closes) {
-    return :exactly(read_day_start(edit reader, now) + closes)
+    return End.at(closes, read_date_after_time(edit reader, now))
   }
 
   // Readers disagree about whether "to June 17" takes in the 17th.
@@ -174,7 +185,7 @@ fn read_end(edit reader: Reader, now: Minute) -> Bound {
     fail reader.expected("a time (or use “through” for a whole last day)")
   }
 
-  :whole_date(start_of(read_date(edit reader, now)))
+  End.whole(read_date(edit reader, now))
 }
 
 pub fn hours_text(span: Hours, now: Minute) -> Text {

@@ -40,7 +40,13 @@ test "no time of day is taken for a far year, after any date" (
     date = "June 14{if has_comma { "," } else { "" }} {digits}"
     for ending in date_places {
       said = complaint(ending.replace("DATE", date))
-      expect said.starts_with("[{digits}] Is this a time?") == not is_year
+      is_backward = (ending.starts_with("from now") and digits < "2027")
+        or (ending.ends_with("June 17") and digits > "2027")
+      if is_backward {
+        expect said.contains("This ends before it begins")
+      } else {
+        expect said.starts_with("[{digits}] Is this a time?") == not is_year
+      }
     }
   }
 }
