@@ -55,3 +55,8 @@ test "a year is still read as one" {
   year = each(" 2026", " 2028", ", 2000", ", 2030", ", 2059", " 1998", " 2060", " 2401", " 9999")
   expect complaint("from June 14{year} until further notice") == "none"
 }
+
+test "a year that's written once isn't given to just one of two dates" {
+  expect complaint("from June 14 through June 17, 2028").starts_with("[June 14] Add the year")
+  expect complaint("from June 14, 2026 through June 17").starts_with("[June 17] Add the year")
+}
