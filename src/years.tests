@@ -1,4 +1,6 @@
+import time { Date }
 import ./example_office { draft_after }
+import ./hours { day, start_of }
 import ./ledgers { Ledger }
 
 // The words at fault in an opening that ends this way, and what's said about them.
@@ -59,4 +61,40 @@ test "a year is still read as one" {
 test "a year that's written once isn't given to just one of two dates" {
   expect complaint("from June 14 through June 17, 2028").starts_with("[June 14] Add the year")
   expect complaint("from June 14, 2026 through June 17").starts_with("[June 17] Add the year")
+}
+
+// Any of these can go without its year in the tests' June.
+type Month = Int where 7 <= it <= 9
+type DayOfMonth = Int where 1 <= it <= 3
+type NearYear = Int where 2025 <= it <= 2029
+
+fn date_in(year: Int, drawn: (Month, DayOfMonth)) -> Date {
+  Date.of(year, drawn.0, drawn.1) else panic("every month has these days")
+}
+
+fn written(date: Date, has_year: Bool) -> Text {
+  "{time.month_names[date.month - 1]} {date.day}{if has_year { ", {date.year}" } else { "" }}"
+}
+
+test "where one date of two has a year, the other is read as a fisher would, or is refused" (
+  start: (Month, DayOfMonth),
+  end: (Month, DayOfMonth),
+  year: NearYear,
+  start_has_it: Bool,
+  is_exception: Bool,
+) {
+  // A fisher takes the shortest stretch that the words allow.
+  new_years = if start <= end { 0 } else { 1 }
+  first = date_in(if start_has_it { year } else { year - new_years }, start)
+  last = date_in(first.year + new_years, end)
+  phrase = "from {written(first, start_has_it)} through {written(last, not start_has_it)}"
+  whole = if is_exception { "from June 1, 2020 until further notice, except " } else { "" }
+
+  found = draft_after(Ledger.new(), "Zone 6 is closed {whole}{phrase}").sentences.first()
+  unsaid_year = if start_has_it { last.year } else { first.year }
+  expect (found is not none) == (unsaid_year == 2027)
+
+  sentence = found else return
+  span = if is_exception { sentence.exceptions[0].hours } else { sentence.scope.hours }
+  expect span.from == start_of(first) and span.until == start_of(last) + day
 }
