@@ -38,7 +38,7 @@
 - A date with a clock time is that exact moment, and each end of a stretch is read by itself. An
   exception with daily hours of its own goes by those.
 - A date with no year is in this year. It needs one if it's over 31 days ago or over 334 days ahead.
-  A weekday is optional, and has to match.
+  Both ends of a stretch of a year or more need theirs too. A weekday is optional, and has to match.
 - Four digits after a date are refused if they could be a 24-hour time, as in "June 14 0600". They're
   still a year if they're within one of this year, or follow a comma and are in this century.
 - "From now", or "until further notice" with no start, begins when the notice is exported.

@@ -21,8 +21,15 @@ fn goes_without_year(date: Date, now: Minute) -> Bool {
   date.year == today.year and -31 <= time.days_between(today, date) <= 365 - 31
 }
 
-pub fn date_text(date: Date, now: Minute) -> Text {
-  year = if goes_without_year(date, now) { "" } else { ", {date.year.zero_pad(4)}" }
+// A reader takes "June 14 through June 17, 2028" for four days. So the two ends of a stretch both
+// need their years if they're a year or more apart.
+pub fn both_need_years(first: Date, last: Date) -> Bool {
+  (first.year + 1, first.month, first.day) <= (Int(last.year), last.month, last.day)
+}
+
+pub fn date_text(date: Date, now: Minute, needs_year: Bool = false) -> Text {
+  is_short = goes_without_year(date, now) and not needs_year
+  year = if is_short { "" } else { ", {date.year.zero_pad(4)}" }
   "{weekday_name(date)[..3]} {month_and_day(date)}{year}"
 }
 
@@ -83,8 +90,8 @@ fn accept_name(edit reader: Reader, names: [Str]) -> Size? {
   found
 }
 
-// `year` is the word that gave the year, if it wasn't left out.
-pub data TypedDate { date: Date, year: Word? }
+// `year` is the word that gave the year, if it wasn't left out. `start` and `end` are bytes.
+pub data TypedDate { date: Date, year: Word?, start: Size, end: Size }
 
 // Reads a date such as "Monday, June 14, 2027". The weekday and the year can be left out.
 pub fn read_date(edit reader: Reader, now: Minute) -> TypedDate {
@@ -106,7 +113,8 @@ pub fn read_date(edit reader: Reader, now: Minute) -> TypedDate {
     fail reader.mistake_since(start, "Check the weekday: that date is {full_date_text(date)}.")
   }
 
-  TypedDate { date, year: typed_year }
+  bytes = reader.bytes_since(start)
+  TypedDate { date, year: typed_year, start: bytes.0, end: bytes.1 }
 }
 
 fn accept_day_number(edit reader: Reader) -> Int? {

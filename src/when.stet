@@ -1,5 +1,7 @@
 // Hours in English, both read and written. Whatever is written here reads back as the same hours.
-import ./dates { TimeInDay, TypedDate, accept_time, clock_text, date_text, read_date }
+import ./dates {
+  TimeInDay, TypedDate, accept_time, both_need_years, clock_text, date_text, read_date,
+}
 import ./hours { ClockTime, Hours, Minute, Window, all_day, date_of, day, end_of_time, start_of }
 import ./words { Reader }
 
@@ -203,7 +205,8 @@ fn bounds_text(span: Hours, now: Minute) -> Text {
   begins_with_date = not is_overnight and span.from % day == span.daily.opens
   ends_with_date = not is_overnight and span.until % day == span.daily.closes
   (first_date, last_date) = (date_of(span.from), date_of(span.until - 1))
-  (first, last) = (date_text(first_date, now), date_text(last_date, now))
+  has_years = not span.is_until_further_notice() and both_need_years(first_date, last_date)
+  (first, last) = (date_text(first_date, now, has_years), date_text(last_date, now, has_years))
   (opens, closes) = (clock_text(span.from % day), closing_text(span.until % day))
 
   if first_date == last_date and not span.is_until_further_notice() {

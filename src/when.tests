@@ -67,6 +67,9 @@ test "hours are put in few words" {
     "on Mon Jun 14",
     "from 6 am to noon on Mon Jun 14",
     "from 6:30 pm Mon Jun 14 through Sat Jan 1, 2028",
+    "from Mon Jun 14 through Tue Jun 13, 2028",
+    "from Mon Jun 14, 2027 through Wed Jun 14, 2028",
+    "from Sun Jun 14, 2026 through Thu Jun 17, 2027",
     "from Mon Jun 14 until further notice",
     "daily from 6 am to 6 pm, from Mon Jun 14 through Thu Jun 17",
     "daily from 6 am to 6 pm, from 9 am Mon Jun 14 to noon Thu Jun 17",

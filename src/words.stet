@@ -85,11 +85,17 @@ pub fn Reader.expected(self, wanted: Str) -> Mistake {
   Mistake { message: "In place of “{found}”, write {wanted}.", start: word.start, end: word.end }
 }
 
-// A mistake in the words that have been read since `position`.
-pub fn Reader.mistake_since(self, position: Size, message: Str) -> Mistake {
+// Where the words that have been read since `position` start and end in the line.
+pub fn Reader.bytes_since(self, position: Size) -> (Size, Size) {
   require position < @position
 
-  Mistake { message, start: @words[position].start, end: @words[@position - 1].end }
+  (@words[position].start, @words[@position - 1].end)
+}
+
+// A mistake in those words.
+pub fn Reader.mistake_since(self, position: Size, message: Str) -> Mistake {
+  (start, end) = @bytes_since(position)
+  Mistake { message, start, end }
 }
 
 expect keys_of("  Zone\u{a0}6 is OPEN, at 6 a.m. .")

@@ -1,20 +1,26 @@
 // Refuses dates whose year a reader of the notice could take another way.
-import ./dates { TypedDate }
+import ./dates { TypedDate, both_need_years }
 import ./hours { Minute, date_of }
 import ./words { Mistake }
 
 // `typed` is the dates of one stretch of time.
 pub fn check(typed: [TypedDate], now: Minute) {
-  this_year = Int(date_of(now).year)
-  for each in typed {
-    word = each.year else continue
-    if could_be_a_time(each.date.year, word.follows_comma, this_year) {
-      fail Mistake {
-        message: "Is this a time? Write one as in “6 am June 14”, and a year as in “June 14, {this_year}”.",
-        start: word.start,
-        end: word.end,
-      }
-    }
+  for each in typed { check_digits(each, date_of(now).year) }
+
+  [first, last] = typed else return
+  unsaid = typed.first_where(each => each.year is none) else return
+  if both_need_years(first.date, last.date) {
+    message = "Add the year, since a reader would go by the other date's."
+    fail Mistake { message, start: unsaid.start, end: unsaid.end }
+  }
+}
+
+fn check_digits(typed: TypedDate, this_year: Int) {
+  word = typed.year else return
+  if could_be_a_time(typed.date.year, word.follows_comma, this_year) {
+    message =
+      "Is this a time? Write “6 am June 14” for a time, or “June 14, {this_year}” for a year."
+    fail Mistake { message, start: word.start, end: word.end }
   }
 }
 
