@@ -103,6 +103,12 @@ test "an exception has to take something, and leave something" {
   expect complaint("Zone 6 is closed on June 14, except all gear").contains("leave nothing")
 }
 
+test "a sentence whose exceptions leave only hours that are over is refused" {
+  expect complaint(
+    "Zone 6 is closed from June 8 through June 12, except from June 10 through June 12"
+  ).ends_with("The exceptions leave nothing of this sentence that's still to come.")
+}
+
 const vocabulary = [
   "Zone 6",
   "gillnets",
