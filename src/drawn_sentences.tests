@@ -129,13 +129,12 @@ fn Drawn.allows(self, exception: Exception, occasion: Occasion) -> Bool {
 }
 
 pub fn Drawn.is_understood(self, occasion: Occasion) -> Bool {
-  ticks = all_ticks()
+  to_come = all_ticks().filter(tick => not occasion.is_past(tick))
   not (@is_opening and @subject is :places(_))
     and @hours.is_clear(occasion)
     and @hours.dates is not :unsaid
-    and ticks.any(tick => @has(tick, occasion) and not occasion.is_past(tick))
     and @exceptions.all(exception => @allows(exception, occasion))
-    and all_spots().any(spot => ticks.any(tick => @covers(spot, tick, occasion)))
+    and all_spots().any(spot => to_come.any(tick => @covers(spot, tick, occasion)))
 }
 
 // Most drawn sentences are refused. This is one like it that isn't, with as many of its exceptions

@@ -8,7 +8,7 @@
 //     except PLACES [to GEAR] [HOURS]          except GEAR [in PLACES] [HOURS]          except HOURS
 import ./hours { Minute, Window }
 import ./names { Kind, Names }
-import ./sentences { Effect, Scope, Sentence, Source }
+import ./sentences { Effect, Fishery, Scope, Sentence, Source }
 import ./when { hours_come_next, read_hours }
 import ./words { Reader }
 import ./years
@@ -19,6 +19,9 @@ const before_gear = ["to", "for"]
 // Every word of the line has to be understood. Nothing is skipped or guessed.
 pub fn read_sentence(line: Str, source: Source, list: Names, now: Minute) -> Sentence {
   claim if succeeds { result.source == source }
+  claim if succeeds {
+    any fishery: Fishery, minute: Minute { now <= minute and result.covers(fishery, minute) }
+  }
 
   var reader = Reader.new(line)
   (effect, places, gear) = read_subject(edit reader, list)
