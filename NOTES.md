@@ -46,7 +46,7 @@
   are all over is refused. The summary begins at the time of export.
 - An opening has to name its gear. A closure that names none is of all the gear on the list.
 - An exception that's wholly outside its sentence is refused, and so are exceptions that leave
-  nothing of it.
+  nothing of it that's still to come.
 - Where two openings overlap, the summary cites the later one.
 - A line that begins with "Note:" is exported, and has no effect, whatever it says. A draft needs at
   least one other sentence.

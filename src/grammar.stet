@@ -6,7 +6,7 @@
 // Each can end with any number of exceptions:
 //
 //     except PLACES [to GEAR] [HOURS]          except GEAR [in PLACES] [HOURS]          except HOURS
-import ./hours { Minute, Window }
+import ./hours { Minute, Window, from_now_on }
 import ./names { Kind, Names }
 import ./sentences { Effect, Fishery, Scope, Sentence, Source }
 import ./when { hours_come_next, read_hours }
@@ -47,8 +47,11 @@ pub fn read_sentence(line: Str, source: Source, list: Names, now: Minute) -> Sen
     sentence.exceptions.push(exception)
   }
 
-  if sentence.scope.fisheries().all(fishery => sentence.hours_for(fishery).is_empty()) {
-    fail reader.mistake_since(0, "The exceptions leave nothing of this sentence.")
+  if not sentence.covers_some_of(from_now_on(now)) {
+    fail reader.mistake_since(
+      0,
+      "The exceptions leave nothing of this sentence that's still to come.",
+    )
   }
 
   sentence

@@ -1,6 +1,6 @@
 // What a sentence of a notice means, once its words have been read.
 import json { Json }
-import ./hours { Hours, Minute, includes, subtract }
+import ./hours { Hours, Minute, has_a_minute, includes, intersect, subtract }
 
 // One kind of gear at one place. At any minute it's either open or closed.
 pub data Fishery { place: Text, gear: Text }
@@ -73,4 +73,11 @@ pub fn fisheries_named(sentences: [Sentence]) -> List<Fishery> {
   var named = Set<Fishery>()
   for sentence in sentences { named.extend(sentence.scope.fisheries()) }
   named.keys()
+}
+
+pub fn Sentence.covers_some_of(self, range: Hours) -> Bool {
+  claim result
+    == any fishery: Fishery, minute: Minute { range.has(minute) and @covers(fishery, minute) }
+
+  @scope.fisheries().any(fishery => has_a_minute(intersect(@hours_for(fishery), [range])))
 }
