@@ -1,7 +1,7 @@
 import ./app { App }
 import ./names { example_list }
 import ./offices { Office }
-import ./screens { Desk, f6, f7, f8, page_down, up }
+import ./screens { Desk, f6, f7, f8, page_down, page_up, up }
 
 const season = "Klickitat River is open to all gear from June 14 through June 17"
 
@@ -53,4 +53,21 @@ test "water that's open doesn't look closed once its gear has been respelled on 
   list_text = example_list.replace("dip nets", "dipnets")
   desk.app = App.new(Office { ..desk.app.office, list_text })
   expect desk.press("").contains(" dip nets         │····│████│····")
+}
+
+test "the calendar goes to what a backdated sentence still changes" {
+  var desk = Desk([
+    "Klickitat River is open to all gear from June 8 through July 1, except from June 9 through June 30",
+  ])
+  expect desk.paste("Klickitat River is closed from June 8 until further notice")
+    .contains("Klickitat River   │××××│····")
+}
+
+const long_season = "All places are open to dip nets and set gillnets until further notice"
+
+test "another sentence's change is brought into sight, though it's in the same row" {
+  var desk = Desk([long_season])
+  _ = desk.paste("Klickitat River is closed on June 14")
+  expect not desk.press(page_up).contains("│××××")
+  expect desk.paste("\nKlickitat River is closed on July 14").contains("│××××")
 }

@@ -9,6 +9,7 @@ import ./view
 
 pub const up = "\x1b[A"
 pub const escape = "\x1b"
+pub const page_up = "\x1b[5~"
 pub const page_down = "\x1b[6~"
 pub const export_key = "\x18"
 pub const confirm_key = "\x19"
