@@ -71,3 +71,22 @@ test "another sentence's change is brought into sight, though it's in the same r
   expect not desk.press(page_up).contains("│××××")
   expect desk.paste("\nKlickitat River is closed on July 14").contains("│××××")
 }
+
+type Place = Int where 0 <= it < 2
+const far_apart = ["Bonneville Pool", "Klickitat River"]
+const calendar_keys = [f6, f7, f8, page_up, page_down]
+
+test "wherever she has moved the calendar, a new sentence's change is brought into sight" (
+  first: Place,
+  moves: [u8],
+  second: Place,
+  is_same_day: Bool,
+) {
+  var desk = Desk([long_season])
+  _ = desk.paste("{far_apart[first]} is closed from 12 am to 6 am on June 14")
+  for move in moves.first_items(4) { _ = desk.press(calendar_keys[move % calendar_keys.size]) }
+
+  date = if is_same_day { "June 14" } else { "July 14" }
+  expect desk.paste("\n{far_apart[second]} is closed from noon to midnight on {date}")
+    .contains("××")
+}

@@ -142,3 +142,20 @@ test "the remarks' words say what a model of the drawn words does" (sitting: Sit
     }
   }
 }
+
+test "the focus is the first minute to come that's disputed, or else changed" (sitting: Sitting) {
+  (desktop, occasion) = (sitting.set_out(), sitting.occasion)
+  draft = desktop.draft
+  focus = Setting.new(desktop.ledger.sentences, draft, draft.sentences[desktop.caret]).focus()
+  expect focus >= draft.read_at
+
+  told = all_ticks().filter(tick => not occasion.is_past(tick)).flat_map(tick => {
+    all_spots()
+      .flat_map(spot => model_remarks(desktop, spot, tick, occasion).map(each => (tick, each.0)))
+  })
+
+  first = told.first_where(each => each.1 is :contradiction)
+    else told.first_where(each => each.1 is :opens | :closes)
+    else return
+  expect focus == occasion.first_minute(first.0)
+}
