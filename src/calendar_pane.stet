@@ -4,6 +4,7 @@ import extra/tui { Run, Style }
 import ./calendar { Cell, Grid, Highlight, Openness, Row, Zoom }
 import ./dates { clock_text, date_text, month_and_day, weekday_name }
 import ./hours { Minute, date_of, day, end_of_time, hour }
+import ./sentences { Source }
 import ./styles
 
 // Where the calendar is looking.
@@ -11,15 +12,17 @@ pub type Viewpoint {
   // None means today.
   start: Minute? = none,
   zoom: Zoom = :week,
-  // The day that the caret's sentence last sent it to. She can move on from there by hand.
-  followed: Minute? = none,
+  // The sentence that last sent it to a day, and that day. She can move on from there by hand.
+  followed: (Source, Minute)? = none,
 }
 
 pub fn Viewpoint.new() -> Viewpoint { Viewpoint {} }
 
-pub fn Viewpoint.follow(edit self, minute: Minute) {
-  day_start = minute - minute % day
-  if @followed != day_start { (@followed, @start) = (day_start, day_start) }
+pub fn Viewpoint.follow(edit self, source: Source, minute: Minute) {
+  day_start: Minute = minute - minute % day
+  if @followed == (source, day_start) { return }
+  @followed = (source, day_start)
+  @start = day_start
 }
 
 fn Viewpoint.turn(edit self, grid: Grid, direction: Int) {
@@ -37,7 +40,9 @@ pub fn show(edit viewpoint: Viewpoint, now: Minute, rows_for: fn(Grid) -> List<R
         max(columns - label_width - 1, 0),
       )
       headings(grid, label_width, now)
-      table_rows(rows_for(grid), grid, label_width)
+      rows = rows_for(grid)
+      table_rows(rows, grid, label_width)
+      scroll_to_change(rows, viewpoint)
       legend(grid)
 
       if ui.is_pressed(:function(6)) { viewpoint.turn(grid, -1) }
@@ -80,14 +85,18 @@ fn table_rows(rows: [Row], grid: Grid, label_width: Size) {
   ui.scroll_list("rows", rows.size, takes_focus: false, index => {
     ui.styled_text(row_runs(rows[index], grid, label_width), wraps: false)
   })
+}
 
-  // Bring what the caret's sentence changes into sight, along with the name of its place.
+// Brings what the caret's sentence changes into sight, along with the name of its place. That's
+// done once for each sentence, day and row, so that she can scroll away from it.
+fn scroll_to_change(rows: [Row], viewpoint: Viewpoint) {
+  followed = viewpoint.followed else return
   marked = rows.find_where(
     row => row.cells.any(cell => cell.highlight is some(:disputed | :caret_opens | :caret_closes))
   ) else return
   heading =
     rows[..marked + 1].find_last_where(row => not row.is_gear) else panic("gear has a place")
-  if ui.after("marked {marked} under {heading}", 0s) { ui.scroll_to("rows", heading) }
+  if ui.after("{followed} marks {marked} under {heading}", 0s) { ui.scroll_to("rows", heading) }
 }
 
 fn row_runs(row: Row, grid: Grid, label_width: Size) -> List<Run> {

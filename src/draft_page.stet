@@ -21,7 +21,7 @@ pub fn show(edit app: App, now: Minute) {
   line = draft.lines[caret_line]
   ledger = app.office.ledger
   setting = line.sentence().map(each => Setting.new(ledger.sentences, draft, each))
-  if setting is some(found) { app.viewpoint.follow(found.focus()) }
+  if setting is some(found) { app.viewpoint.follow(found.sentence.source, found.focus()) }
 
   ui.row(height: :fill, () => {
     ui.panel("Draft of notice {draft.number}", width: :weighted(2), height: :fill, () => {

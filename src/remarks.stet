@@ -59,15 +59,18 @@ pub fn Setting.new(issued: [Sentence], draft: Draft, sentence: Sentence) -> Sett
   Setting { sentence, changes: found, draft, laid }
 }
 
-// The minute that she most needs to see: the first that's disputed, or else changed, or else
-// covered.
+// The minute that she most needs to see: of those to come, the first that's disputed, or else
+// changed, or else within the sentence's dates.
 pub fn Setting.focus(self) -> Minute {
   disputes = @draft.contradictions.filter(found => found.involves(@sentence.source))
   changed = @changes.flat_map(((_, change)) => change.opened + change.closed)
-  first = disputes.map(found => found.hours.from).min()
-    else changed.map(span => span.from).min()
-    else @sentence.scope.hours.from
-  max(first, @draft.read_at)
+  @first_to_come(disputes.map(found => found.hours))
+    else @first_to_come(changed)
+    else max(@sentence.scope.hours.from, @draft.read_at)
+}
+
+fn Setting.first_to_come(self, spans: [Hours]) -> Minute? {
+  intersect(spans, [from_now_on(@draft.read_at)]).map(span => span.from).min()
 }
 
 // The ones that need her attention come first.
