@@ -109,6 +109,13 @@ test "a sentence whose exceptions leave only hours that are over is refused" {
   ).ends_with("The exceptions leave nothing of this sentence that's still to come.")
 }
 
+test "a name that begins with “at” can be excepted" {
+  list = Names.parse("Places:\nThe Dam\nAt the Dam\nThe Falls\nGear:\nnets")
+  line = "All places are open to nets on June 14, except At the Dam"
+  sentence = read_sentence(line, Source { notice: 1, sentence: 1 }, list, test_now())
+  expect sentence.exceptions[0].places == ["At the Dam"]
+}
+
 const vocabulary = [
   "Zone 6",
   "gillnets",
