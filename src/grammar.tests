@@ -116,6 +116,34 @@ test "a name that begins with “at” can be excepted" {
   expect sentence.exceptions[0].places == ["At the Dam"]
 }
 
+const name_words = ["at", "to", "for", "in", "the", "on", "will", "all", "6", "June", "open"]
+
+test "any name that the list accepts is read as itself, wherever it stands" (
+  place_words: [u8],
+  gear_words: [u8],
+) {
+  [place, gear] = [(place_words, "Dam"), (gear_words, "nets")].map(((drawn, last)) => {
+    drawn.first_items(2).map(word => "{name_words[word % name_words.size]} ").join("") + last
+  }) else panic("there are two")
+
+  list = Names.parse("Places:\nDam\n{place}\nGear:\nnets\n{gear}")
+  if not list.mistakes.is_empty() { return }
+
+  whole = "All places are closed on June 14, except"
+  lines: List<Text> = [
+    "{place} is open to {gear} on June 14",
+    "{gear} are allowed at {place} on June 14",
+    "{whole} {place} for {gear}",
+    "{whole} in {place} to {gear}",
+    "{whole} {gear} at {place}",
+  ]
+  for line in lines {
+    sentence = read_sentence(line, Source { notice: 1, sentence: 1 }, list, test_now())
+    named = sentence.exceptions.first() else sentence.scope
+    expect named.places == [place] and named.gear == [gear]
+  }
+}
+
 const vocabulary = [
   "Zone 6",
   "gillnets",
