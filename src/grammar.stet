@@ -118,7 +118,12 @@ fn read_exception(
 ) -> Scope {
   start = reader.position
   var exception = copy whole
-  _ = reader.accept_any(before_places) or reader.accept_any(before_gear)
+
+  // A name may begin with one of these words, as "At the Dam" does.
+  if not list.comes_next(reader) {
+    _ = reader.accept_any(before_places) or reader.accept_any(before_gear)
+  }
+
   if accept_names(edit reader, list, :place) is some(places) {
     exception.places = places
     if reader.accept_any(before_gear) { exception.gear = read_names(edit reader, list, :gear) }

@@ -112,6 +112,10 @@ pub fn Names.singles_and(self, kind: Kind, used: [Text]) -> List<Text> {
   Set.of(@singles(kind) + copy used).keys()
 }
 
+pub fn Names.comes_next(self, reader: Reader) -> Bool {
+  @entries.any(entry => reader.is_at(entry.keys))
+}
+
 // Reads the longest name that comes next, if it's of this kind, and returns its members.
 pub fn Names.accept(self, edit reader: Reader, kind: Kind) -> List<Text>? {
   start = reader.position
