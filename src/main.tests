@@ -153,6 +153,18 @@ test "an export that can't be saved is printed at the end, and is still a draft"
   })
 }
 
+test "she's warned not to send out a printed notice that the records may lack" with scenarios {
+  scenarios.run(main, autostart: false, () => {
+    program = start()
+    set_free_bytes(0)
+    program.type_text("{opening}{export_keys}{quit}")
+    expect program.wait_for_exit(5s) == 1
+    expect program.terminal_output().contains("FISHERY NOTICE 1")
+    expect program.terminal_output().contains("may not be in force")
+    expect program.terminal_output().contains("see that F5 lists it")
+  })
+}
+
 // Exports the saved draft, and kills the program. Returns whether it had told her of the export.
 fn try_to_export() -> Bool {
   program = start_command("office", has_terminal: true)
