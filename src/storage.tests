@@ -50,6 +50,26 @@ test "whatever fails, a notice is either still a draft or in force with both of 
   }
 }
 
+test "whatever fails, she's told that a notice is in force only if it is, and else is warned" {
+  io.make_folders("office")
+  var drafted = with_draft()
+  save("office", edit drafted)
+
+  told: Text = simulate(() => {
+    var office = exported()
+    save("office", edit office) catch trouble { return "{trouble.message}" }
+    "the notice is in force"
+  })
+
+  Disk.restart(Sim.below(9))
+  found = load("office") else panic("the records are gone")
+  if told.starts_with("the notice is in force") {
+    expect found.ledger == exported().ledger
+  } else {
+    expect told.contains("may not be in force") and not io.exists("office/notice-001.txt")
+  }
+}
+
 // Its notice was exported when an excepted date ran from midnight to midnight, even in a night.
 const older_records: Str = embed "older_office.json"
 
