@@ -59,3 +59,5 @@
   are written once the other has been moved.
 - Only one copy of the program can use a folder at a time.
 - If the last save fails, the draft and any unwritten export are printed, and the exit code is 1.
+- An export is safe once the screen says "Exported" or that the notice is in force. If its records
+  can't be saved, she's warned that it may not be in force, though the calendar already counts it.

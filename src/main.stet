@@ -84,7 +84,13 @@ fn run(folder: Path) -> ui.Ending {
   if state.app.save_failure is some(failure) {
     for document in state.app.office.unwritten { Console.print(document.text) }
     Console.print(state.app.office.draft_text)
-    fail Trouble { message: "{system.unquoted_line(failure)}. Your work is printed above." }
+    advice: LogLine = if state.app.office.unwritten.is_empty() {
+      "Your work is printed above."
+    } else {
+      "Your work is printed above. Before you send out a notice, start again and see that F5 lists it."
+    }
+
+    fail Trouble { message: "{system.unquoted_line(failure)}. {advice}" }
   }
 
   ending

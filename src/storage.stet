@@ -55,7 +55,16 @@ pub fn save(folder: Path, edit office: Office) {
     office.unwritten.is_empty() and last save_records(_, saved) returned _ and saved == office
   }
 
-  save_records(folder, office)
+  save_records(folder, office) catch e {
+    if office.unwritten.is_empty() {
+      fail Trouble { message: "your latest changes aren't saved: {e}" }
+    }
+
+    fail Trouble {
+      message: "your latest changes aren't saved, so the notice may not be in force: {e}",
+    }
+  }
+
   if office.unwritten.is_empty() { return }
 
   for document in office.unwritten {
@@ -65,7 +74,11 @@ pub fn save(folder: Path, edit office: Office) {
   }
 
   office.unwritten.clear()
-  save_records(folder, office)
+  save_records(folder, office) catch e {
+    fail Trouble {
+      message: "the notice is in force and its files are written, but a save then failed: {e}",
+    }
+  }
 }
 
 fn save_records(folder: Path, office: Office) {
@@ -73,9 +86,7 @@ fn save_records(folder: Path, office: Office) {
     any io.save(_, bytes, _) returned _ { bytes == json.encode(office).bytes }
   }
 
-  io.save("{folder}/{file_name}", json.encode(office)) catch e {
-    fail Trouble { message: "your latest changes aren't saved: {e}" }
-  }
+  io.save("{folder}/{file_name}", json.encode(office))
 }
 
 // The file may be there from before a crash. But one that says anything else is never replaced.
