@@ -108,9 +108,14 @@ pub spec fn Ledger.adds_just(self, draft: Draft, before: Ledger) -> Bool {
     and @notices[before.notices.size].issued_at == draft.read_at
 }
 
-// All that had been issued `before` is still here, in both its words and its meaning.
+// All that had been issued `before` is still here, in both its words and its meaning, and none of
+// those notices has gained a sentence.
 pub spec fn Ledger.keeps(self, before: Ledger) -> Bool {
-  before.notices.is_prefix_of(@notices) and before.sentences.is_prefix_of(@sentences)
+  before.notices.is_prefix_of(@notices)
+    and before.sentences.is_prefix_of(@sentences)
+    and every at in before.sentences.size..@sentences.size {
+      @sentences[at].source.notice > before.notices.size
+    }
 }
 
 // This is the only way in which a ledger changes.

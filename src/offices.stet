@@ -45,6 +45,7 @@ pub fn Office.export(edit self, now: Minute) {
   spec drafted = was.draft(was.list(), now)
   claim succeeds == (was.is_sound(was.list(), now) and is_fit_to_issue(drafted))
   claim if fails { identical(self, was) }
+  claim @ledger.keeps(was.ledger)
   claim if succeeds {
     @ledger.adds_just(drafted, was.ledger) and @ledger.prints(drafted)
   }

@@ -21,6 +21,9 @@ pub fn show(edit app: App, now: Minute) {
   claim app.office.ledger.keeps((old app).office.ledger)
   claim (old app).office.unwritten.is_prefix_of(app.office.unwritten)
 
+  // A notice is only ever issued from the page that previews it.
+  claim if (old app).page is not :export { app.office.ledger == (old app).office.ledger }
+
   match app.page {
     :draft => draft_page.show(edit app, now)
     :help => ui.panel("Help", height: :fill, () => ui.scroll("help", () => ui.text(help_text)))
