@@ -4,6 +4,13 @@
 - Should a year that's far from today always be refused? "From June 14, 2000 until further notice"
   is read as a year, as it's written, and opens the water at once even if 8 pm was meant. Most
   24-hour times are refused, as below. Catching this one would take a limit on how far off a date is.
+- Should the records be sealed against edits? If a closure is deleted from office.json, or a name in
+  it is altered, the file still loads and the water is open again. A checksum would catch that, but
+  nobody could then mend the file by hand.
+- Should a folder that has notice files but no office.json be refused? Today it's a new office with
+  everything closed, and its first export's files, and all later ones, wait behind notice-001.txt.
+- Should Ctrl-Z do nothing outside the draft and the list? There it now suspends the program, as in
+  other terminal programs, and the folder stays locked until the program is resumed and quit.
 
 ## Rules that must always hold
 1. A later notice overrides an earlier one only for the places, gear and hours it covers.
@@ -48,6 +55,7 @@
 - An exception that's wholly outside its sentence is refused, and so are exceptions that leave
   nothing of it that's still to come.
 - Where two openings overlap, the summary cites the later one.
+- Any line break that's pasted ends a line, including a word processor's soft one.
 - A line that begins with "Note:" is exported, and has no effect, whatever it says. A draft needs at
   least one other sentence.
 - Single places on the list are taken not to overlap. A group, "all places" and "all gear" mean what

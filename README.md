@@ -60,31 +60,40 @@ them says that the program never panics.
 - An export adds just the draft to the notices, and its two files are made from the notices as they
   then stand. Whatever the draft opens is then open, whatever it closes is closed, and the rest is
   as it was.
-- No key changes the words or the meaning of an exported notice, and nor does saving.
+- No key changes the words or the meaning of an exported notice, and nor does saving. A notice is
+  only issued from the page that previews it.
 - An export's files are written only after records that hold it have been saved, and it stays in
   those records until both files are written. Nothing else writes a file. What a crash leaves on the
   disk, and loading it again, are only tested.
 
-One step of reading is proved too. When dates with no times or daily hours of their own are excepted
-from hours that pass midnight, the stretch that's worked out has all of each night that begins on
-those dates, and nothing of any other night. An end that has a clock time is that exact moment.
+**Two steps of reading**
+- When dates with no times or daily hours of their own are excepted from hours that pass midnight,
+  the stretch that's worked out has all of each night that begins on those dates, and nothing of any
+  other night. An end that has a clock time is that exact moment.
+- A sentence that's understood covers some minute that's still to come, after its exceptions.
 
 ## What's checked at run time
 Records are refused as damaged when they're loaded, if their sentences are out of order, share a
-citation or cite a notice that isn't there. Other edits to office.json may go unnoticed.
+citation or cite a notice that isn't there. Other edits to office.json may go unnoticed, even one
+that removes a closure.
 
 ## What's only tested
 - Reading English, including dates and the list of names, and that an exception is given its own
   sentence's nightly hours. Drawn sentences of every pattern, with up to three exceptions, are
   compared with a plain model of their words, which also says which must be refused. They use the
   example list, times four hours apart, and dates across a month, a leap day and New Year.
+- That a 24-hour time isn't taken for a year, that a year which is written once for two dates isn't
+  misread, and that names made of the grammar's own words are read as names.
+- That a line of the draft or the list ends where it's shown to.
 - The summary's words. Drawn notices are exported, and each period is read back and followed to the
   printed sentence that it cites.
 - The calendar's rows, and the remarks and warnings below it, which are compared with the same model.
-- The keys, and which sentence the caret is in.
+  The rows are also compared after names on the list are respelled.
+- The keys, which sentence the caret is in, and that the calendar goes to that sentence's change.
 - That a notice saved by an earlier version keeps its meaning.
 - That a crash, a power cut or a full disk loses no notice and leaves none half issued. These are
   simulated for saving alone, and a sample of them for the whole program.
+- That what the manager is told of an export is true when a save fails.
 
 test/many_notices.py issues 100 notices over 30 places and 8 kinds of gear. With all of them still
 in force, a key takes about a fifth of a second.
