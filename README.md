@@ -60,8 +60,8 @@ them says that the program never panics.
 - An export adds just the draft to the notices, and its two files are made from the notices as they
   then stand. Whatever the draft opens is then open, whatever it closes is closed, and the rest is
   as it was.
-- No key changes the words or the meaning of an exported notice, and nor does saving. A notice is
-  only issued from the page that previews it.
+- No key changes the words or the meaning of an exported notice, and nor does saving. A key issues a
+  notice only on the export page. What that page shows is only tested.
 - An export's files are written only after records that hold it have been saved, and it stays in
   those records until both files are written. Nothing else writes a file. What a crash leaves on the
   disk, and loading it again, are only tested.
