@@ -5,6 +5,7 @@ import extra/tui
 import server/scenarios {
   HostProcess, becomes_true, main_host, read_file, run_command, start_command, write_file,
 }
+import ./screens { f5 }
 
 const quit = "\x11"
 const opening = "Zone 6 is open to gillnets until further notice"
@@ -93,6 +94,79 @@ test "damaged records are left alone" with scenarios {
     result = run_command("office")
     expect result.exit_code == 1 and result.stderr.contains("is damaged")
     expect read_file("office/office.json") == "shopping list"
+  })
+}
+
+// Exports a notice and quits.
+fn issue(notice: Str) {
+  program = start()
+  program.type_text("{notice}{export_keys}{quit}")
+  expect program.wait_for_exit(5s) == 0
+}
+
+fn move_away(names: [Str]) {
+  for name in names {
+    main_host().edit_disk(disk => _ = disk.files.swap_remove("office/{name}"))
+  }
+}
+
+fn every_file() -> Map<Text, List<u8>> {
+  var files = Map<Text, List<u8>>()
+  main_host().edit_disk(disk => files = disk.files)
+  files
+}
+
+// Starts the program, which has to stop by itself and change no file. Returns what it said.
+fn refusal() -> Text {
+  before = every_file()
+  program = start_command("office", has_terminal: true)
+  expect program.wait_for_exit(5s) == 1 and every_file() == before
+  program.terminal_output()
+}
+
+const season = "Zone 6 is open to gillnets from June 14 until further notice."
+const day_off = "The Dalles Pool is closed on June 15."
+
+test "older records are refused until the later notice's files are moved away" with scenarios {
+  scenarios.run(main, autostart: false, () => {
+    issue(season)
+    backup = read_file("office/office.json") else panic("there are no records")
+    issue(day_off)
+    write_file("office/office.json", backup)
+    said = refusal()
+    expect said.contains("notice-002.txt") and said.contains("Restore") and said.contains("move")
+
+    move_away(["notice-002.txt"])
+    expect refusal().contains("summary-002.txt")
+    move_away(["summary-002.txt"])
+    expect screen(start()).contains("Draft of notice 2")
+  })
+}
+
+test "a folder that has an export and no records isn't a new office" with scenarios {
+  scenarios.run(main, autostart: false, () => {
+    write_file("office/notice-014.txt", "FISHERY NOTICE 14")
+    expect refusal().contains("notice-014.txt") and read_file("office/office.json") is none
+  })
+}
+
+test "a folder that has only other files is a new office" with scenarios {
+  scenarios.run(main, autostart: false, () => {
+    write_file("office/notice-board.txt", "Potluck on Friday")
+    write_file("office/notice-001.txt.bak", "FISHERY NOTICE 1")
+    expect screen(start()).contains("Draft of notice 1")
+  })
+}
+
+test "exports that have been moved away are still in force" with scenarios {
+  scenarios.run(main, autostart: false, () => {
+    issue(season)
+    issue(day_off)
+    move_away(["notice-001.txt", "summary-001.txt", "notice-002.txt", "summary-002.txt"])
+    program = start()
+    expect screen(program).contains("Draft of notice 3")
+    press(program, f5, "FISHERY NOTICE 2")
+    expect screen(program).contains("FISHERY NOTICE 1")
   })
 }
 
