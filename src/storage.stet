@@ -19,8 +19,25 @@ pub fn lock(folder: Path) -> io.Lock {
   }
 }
 
+// None of these files was exported with a notice that came after the first `issued`.
+spec fn has_no_later_export(names: [Text], issued: Size) -> Bool {
+  every number: Size {
+    if number > issued {
+      not names.has("notice-{number.zero_pad(3)}.txt")
+        and not names.has("summary-{number.zero_pad(3)}.txt")
+    }
+  }
+}
+
 // Returns none for a new office.
 pub fn load(folder: Path) -> Office? {
+  // Old or missing records never pass for the truth while the folder shows that there was more.
+  claim if succeeds {
+    any io.list_names(_) returned names {
+      has_no_later_export(names, result?.ledger.notices.size else 0)
+    }
+  }
+
   bytes = io.read("{folder}/{file_name}") catch e {
     if e.reason is :missing { return none }
     fail Trouble { message: "can't read the office's records: {e}" }

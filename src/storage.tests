@@ -70,6 +70,39 @@ test "whatever fails, she's told that a notice is in force only if it is, and el
   }
 }
 
+type Issued = Int where 0 <= it <= 4
+
+test "records from any earlier day open just if no later export is in the folder" (
+  backed_up: Issued,
+  is_kept: [Bool; 8],
+) {
+  io.make_folders("office")
+  var office = Office.new(), backup: Office? = none, newest_lost: Text? = none
+  for number in 1..=4 {
+    office.draft_text = opening
+    office.export(test_now())
+    names = office.unwritten.map(document => document.name)
+    save("office", edit office)
+    if number == backed_up { backup = office }
+    for at, name in reverse names {
+      if not is_kept[2 * (number - 1) + at] {
+        io.remove("office/{name}")
+      } else if number > backed_up {
+        newest_lost = name
+      }
+    }
+  }
+
+  io.remove("office/office.json")
+  if backup is some(older) { io.save("office/office.json", json.encode(older)) }
+  found = load("office") catch trouble {
+    expect newest_lost is some(name) and "{trouble.message}".contains(name)
+    return
+  }
+
+  expect found == backup and newest_lost is none
+}
+
 // Its notice was exported when an excepted date ran from midnight to midnight, even in a night.
 const older_records: Str = embed "older_office.json"
 
