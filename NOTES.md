@@ -4,11 +4,6 @@
 - Should a year that's far from today always be refused? "From June 14, 2000 until further notice"
   is read as a year, as it's written, and opens the water at once even if 8 pm was meant. Most
   24-hour times are refused, as below. Catching this one would take a limit on how far off a date is.
-- Should the records be sealed against edits? If a closure is deleted from office.json, or a name in
-  it is altered, the file still loads and the water is open again. A checksum would catch that, but
-  nobody could then mend the file by hand.
-- Should a folder that has notice files but no office.json be refused? Today it's a new office with
-  everything closed, and its first export's files, and all later ones, wait behind notice-001.txt.
 - Should Ctrl-Z do nothing outside the draft and the list? There it now suspends the program, as in
   other terminal programs, and the folder stays locked until the program is resumed and quit.
 
@@ -22,6 +17,8 @@
    if a later version of the program would read its words another way.
 6. A crash or a full disk never loses an exported notice, or leaves one half issued.
 7. Excepting a date from nightly hours takes out just the night that begins on that date, all of it.
+8. The program never starts on records that lack a notice whose exported file is in the folder.
+9. No crash, power cut or full disk leaves a folder that the program then refuses.
 
 ## Other rules
 - An exception closes nothing. What's excepted stays as the other sentences and earlier notices have
@@ -65,6 +62,9 @@
   that has left the list on any days when it's open.
 - An export never replaces a different file of the same name. The notice is in force, and its files
   are written once the other has been moved.
+- The folder is compared with the records only at the start, and only by its files' names. One counts
+  if it's written just as an export's is, so notice-2.txt, notice-0002.txt and notice-000.txt don't.
+- The records have no checksum, so that they can be mended by hand.
 - Only one copy of the program can use a folder at a time.
 - If the last save fails, the draft and any unwritten export are printed, and the exit code is 1.
 - An export is safe once the screen says "Exported" or that the notice is in force. If its records

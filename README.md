@@ -9,6 +9,10 @@ changes. Exporting writes the notice and a plain summary of what's open.
 `office` is a folder, which is made if it's missing. It holds your list, draft and notices in
 office.json, saved as you type, and each export, as notice-001.txt, summary-001.txt and so on.
 
+If the folder has such a file with a number that office.json lacks, the records are old or missing.
+The program then names the highest, changes nothing and exits with 1. Restore the latest
+office.json, or move those files away. Moving an export away doesn't take its notice out of force.
+
 ## A first notice
 A new office has an example list of places and gear, and F2 lets you put in your own. With the
 example list, type these, one sentence to a line:
@@ -65,6 +69,11 @@ them says that the program never panics.
 - An export's files are written only after records that hold it have been saved, and it stays in
   those records until both files are written. Nothing else writes a file. What a crash leaves on the
   disk, and loading it again, are only tested.
+
+**Starting**
+- Records are loaded, or a new office is begun, only once a folder has been listed and has no file
+  named as the export of a notice that they lack. That it's the office's own folder, that every other
+  folder opens, and which file a refusal names are only tested.
 
 **Two steps of reading**
 - When dates with no times or daily hours of their own are excepted from hours that pass midnight,

@@ -197,12 +197,12 @@ test "an exported notice is in force the next time" with scenarios {
 
 test "a file that's in an export's way is kept, and the export waits for it to go" with scenarios {
   scenarios.run(main, autostart: false, () => {
-    write_file("office/notice-001.txt", "last year's")
     program = start()
+    write_file("office/notice-001.txt", "last year's")
     press(program, "{opening}{export_keys}", "in force, but its files aren't written")
     expect read_file("office/notice-001.txt") == "last year's"
 
-    main_host().edit_disk(disk => _ = disk.files.swap_remove("office/notice-001.txt"))
+    move_away(["notice-001.txt"])
     press(program, "", "Exported notice-001.txt")
   })
 }

@@ -19,12 +19,16 @@ pub fn lock(folder: Path) -> io.Lock {
   }
 }
 
+spec fn is_export_of(name: Str, number: Size) -> Bool {
+  name.bytes == "notice-".bytes + zero_padded(number, 3) + ".txt".bytes
+    or name.bytes == "summary-".bytes + zero_padded(number, 3) + ".txt".bytes
+}
+
 // None of these files was exported with a notice that came after the first `issued`.
 spec fn has_no_later_export(names: [Text], issued: Size) -> Bool {
-  every number: Size {
-    if number > issued {
-      not names.has("notice-{number.zero_pad(3)}.txt")
-        and not names.has("summary-{number.zero_pad(3)}.txt")
+  every name in names {
+    every number: Size {
+      if is_export_of(name, number) { number <= issued }
     }
   }
 }
@@ -38,6 +42,51 @@ pub fn load(folder: Path) -> Office? {
     }
   }
 
+  office = read_records(folder)
+  names = io.list_names(folder) catch e { fail Trouble { message: "can't list the folder: {e}" } }
+  if newest_export_after(names, office?.ledger.notices.size else 0) is some(name) {
+    fail Trouble {
+      message: "the folder has {name}, but the records don't have that notice. Restore the latest {file_name}, or move away the files of every notice that it lacks.",
+    }
+  }
+
+  office
+}
+
+fn newest_export_after(names: [Text], issued: Size) -> Text? {
+  claim if result is none { has_no_later_export(names, issued) }
+
+  names.filter(name => is_export_after(name, issued)).max_by(name => {
+    digits = export_digits(name) else panic("it's an export's name")
+    (digits.size, digits)
+  })
+}
+
+// A number that's too long for an Int is after any.
+fn is_export_after(name: Str, issued: Size) -> Bool {
+  claim every number: Size {
+    if is_export_of(name, number) { result == (number > issued) }
+  }
+
+  digits = export_digits(name) else return false
+  digits.to_int() is not some(number) or number > issued
+}
+
+// The number in a file's name, if it's written as an export's is.
+fn export_digits(name: Str) -> Str? {
+  claim every number: Size {
+    if is_export_of(name, number) {
+      result is some(found) and found.bytes == zero_padded(number, 3)
+    }
+  }
+
+  stem = try name.strip_suffix(".txt")
+  digits = try (stem.strip_prefix("notice-") else stem.strip_prefix("summary-"))
+  is_padded = digits.size == 3 or (digits.size > 3 and digits[0] != '0')
+  if is_padded and digits.bytes.all(byte => byte.is_digit()) { digits } else { none }
+}
+
+fn read_records(folder: Path) -> Office? {
   bytes = io.read("{folder}/{file_name}") catch e {
     if e.reason is :missing { return none }
     fail Trouble { message: "can't read the office's records: {e}" }

@@ -103,6 +103,34 @@ test "records from any earlier day open just if no later export is in the folder
   expect found == backup and newest_lost is none
 }
 
+test "only a name that's written as an export's counts" {
+  name = each(
+    "notice-2.txt",
+    "notice-0002.txt",
+    "notice-+02.txt",
+    "notice-000.txt",
+    "notice-.txt",
+    "notice-002",
+    "Notice-002.txt",
+    "notice-002 copy.txt",
+    "old-summary-002.txt",
+  )
+  Fs.files["office/{name}"] = []
+  expect load("office") is none
+}
+
+test "the highest number is named, however long it is" {
+  highest = each("notice-1000.txt", "summary-1000.txt", "notice-{"9".repeat(30)}.txt")
+  for name in ["notice-999.txt", "summary-999.txt", highest] { Fs.files["office/{name}"] = [] }
+  expect load("office") fails Trouble(trouble) and "{trouble.message}".contains(highest)
+}
+
+test "a folder that can't be listed isn't taken to be empty" {
+  io.make_folders("office")
+  Fs.list.answer_next(:failed(:denied))
+  expect load("office") fails Trouble { .. }
+}
+
 // Its notice was exported when an excepted date ran from midnight to midnight, even in a night.
 const older_records: Str = embed "older_office.json"
 
