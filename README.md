@@ -100,8 +100,9 @@ that removes a closure.
   The rows are also compared after names on the list are respelled.
 - The keys, which sentence the caret is in, and that the calendar goes to that sentence's change.
 - That a notice saved by an earlier version keeps its meaning.
-- That a crash, a power cut or a full disk loses no notice and leaves none half issued. These are
-  simulated for saving alone, and a sample of them for the whole program.
+- That a crash, a power cut or a full disk loses no notice, leaves none half issued, and leaves a
+  folder that still opens. These are simulated for saving alone, and a sample of them for the whole
+  program.
 - That what the manager is told of an export is true when a save fails.
 
 test/many_notices.py issues 100 notices over 30 places and 8 kinds of gear. With all of them still

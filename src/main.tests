@@ -207,6 +207,16 @@ test "a file that's in an export's way is kept, and the export waits for it to g
   })
 }
 
+test "the folder opens while an export is still waiting behind another file" with scenarios {
+  scenarios.run(main, autostart: false, () => {
+    first = start()
+    write_file("office/notice-001.txt", "last year's")
+    first.type_text("{opening}{export_keys}{quit}")
+    expect first.wait_for_exit(5s) == 1
+    press(start(), "", "in force, but its files aren't written")
+  })
+}
+
 test "an export that can't be saved is printed at the end, and is still a draft" with scenarios {
   scenarios.run(main, autostart: false, () => {
     program = start()

@@ -70,6 +70,43 @@ test "whatever fails, she's told that a notice is in force only if it is, and el
   }
 }
 
+// Exports a notice in the folder, as one run of the program does.
+fn export_another() {
+  _lock = lock("office")
+  var office = load("office") else Office.new()
+  office.draft_text = opening
+  office.export(test_now()) catch blocked { panic("{blocked.reason}") }
+  save("office", edit office)
+}
+
+test "whatever fails in a new office's first two runs, the folder still opens" {
+  simulate(() => {
+    for _ in 0..2 {
+      sim.with_crashes(() => export_another() catch _ {})
+    }
+  })
+
+  Disk.restart(Sim.below(9))
+  io.make_folders("office")
+  expect load("office") succeeds
+}
+
+test "wherever the power is cut in an export, the folder still opens" {
+  io.make_folders("office")
+  if each(false, true) { export_another() }
+  Disk.power_loss_after = each(0..40)
+  export_another() catch _ {}
+  Disk.restart(each(0..10))
+  expect load("office") succeeds
+}
+
+test "wherever the disk fills in an export, the folder still opens" {
+  if each(false, true) { export_another() }
+  Fs.free_bytes = 100 * each(0..50)
+  export_another() catch _ {}
+  expect load("office") succeeds
+}
+
 type Issued = Int where 0 <= it <= 4
 
 test "records from any earlier day open just if no later export is in the folder" (
