@@ -16,6 +16,24 @@ test "a time on the 24-hour clock isn't taken for a year" {
   expect complaint("from now through June 17 2030").starts_with("[2030] Is this a time?")
 }
 
+const far_year = "Write a year from 2026 to 2032."
+
+test "a mistyped year is refused" {
+  year = each(2017, 2000, 2025, 2033)
+  expect complaint("from June 14, {year} until further notice.")
+    .starts_with("[June 14, {year}] {far_year}")
+}
+
+test "last year is allowed, and so is five years on" {
+  expect complaint("from June 14, {each(2026, 2032)} until further notice.") == "none"
+}
+
+test "a mistyped year is refused in an exception" {
+  whole = "from June 14 until further notice, except"
+  expect complaint("{whole} on June 15, 2072.").starts_with("[June 15, 2072] {far_year}")
+  expect complaint("{whole} on June 15, 2028.") == "none"
+}
+
 type HourOfDay = Int where 0 <= it <= 24
 type MinuteOfHour = Int where 0 <= it < 60
 
