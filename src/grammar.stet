@@ -6,7 +6,8 @@
 // Each can end with any number of exceptions:
 //
 //     except PLACES [to GEAR] [HOURS]          except GEAR [in PLACES] [HOURS]          except HOURS
-import ./hours { Minute, Window, from_now_on }
+import ./dates
+import ./hours { Minute, Window, date_of, from_now_on }
 import ./names { Kind, Names }
 import ./sentences { Effect, Fishery, Scope, Sentence, Source }
 import ./when { hours_come_next, read_hours }
@@ -21,6 +22,11 @@ pub fn read_sentence(line: Str, source: Source, list: Names, now: Minute) -> Sen
   claim if succeeds { result.source == source }
   claim if succeeds {
     any fishery: Fishery, minute: Minute { now <= minute and result.covers(fishery, minute) }
+  }
+
+  // Wherever a date stands, its year is from last year to five years after this one.
+  claim if succeeds {
+    every dates.read_date(_, _) returned typed { -1 <= typed.date.year - date_of(now).year <= 5 }
   }
 
   var reader = Reader.new(line)

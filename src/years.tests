@@ -1,12 +1,14 @@
 import time { Date }
-import ./example_office { draft_after }
+import ./drafts { Draft }
+import ./example_office { draft_after, example }
 import ./hours { day, start_of }
 import ./ledgers { Ledger }
+import ./moments { test_now }
 
 // The words at fault in an opening that ends this way, and what's said about them.
-fn complaint(ending: Str) -> Text {
+fn complaint(ending: Str, now: Minute = test_now()) -> Text {
   line = "Zone 6 is open to gillnets {ending}"
-  :unread(_, mistake) = draft_after(Ledger.new(), line).lines[0].meaning else return "none"
+  :unread(_, mistake) = Draft.read(line, 1, example, now).lines[0].meaning else return "none"
   "[{line[mistake.start..mistake.end]}] {mistake.message}"
 }
 
@@ -68,6 +70,45 @@ test "no time of day is taken for a far year, after any date" (
         expect said.starts_with("[{digits}] Is this a time?") == not is_year
       }
     }
+  }
+}
+
+type ThisYear = Int where 2020 <= it <= 2090
+type YearsAhead = Int where -12 <= it <= 12
+
+// A slip in the year may also make the weekday wrong, the hours over or the stretch run backward.
+test "a year is refused at its date just if it's before last year or over five years on" (
+  this_year: ThisYear,
+  is_new_years_eve: Bool,
+  ahead: YearsAhead,
+) {
+  new_year = start_of(Date.of(this_year, 1, 1) else panic("every year has one"))
+  (now, clock_year) = if is_new_years_eve {
+    (new_year - 1, this_year - 1)
+  } else {
+    (new_year, this_year)
+  }
+
+  advice = "Write a year from {clock_year - 1} to {clock_year + 5}."
+  for written_day in ["June 14", "Monday, June 14", "Feb 29"] {
+    date = "{written_day}, {clock_year + ahead}"
+    for ending in date_places {
+      said = complaint(ending.replace("DATE", date), now)
+      if -1 <= ahead <= 5 {
+        expect not said.contains("Write a year")
+      } else {
+        expect said.starts_with("[{date}] {advice}")
+      }
+    }
+  }
+}
+
+type FourDigits = Int where 0 <= it <= 9999
+
+test "no sentence with any other year is understood" (years: [FourDigits], has_comma: Bool) {
+  for year in years.filter(each => each < 2026 or each > 2032) {
+    date = "June 14{if has_comma { "," } else { "" }} {year.zero_pad(4)}"
+    for ending in date_places { expect complaint(ending.replace("DATE", date)) != "none" }
   }
 }
 
