@@ -1,9 +1,6 @@
 # Notes
 
 ## Open questions
-- Should a year that's far from today always be refused? "From June 14, 2000 until further notice"
-  is read as a year, as it's written, and opens the water at once even if 8 pm was meant. Most
-  24-hour times are refused, as below. Catching this one would take a limit on how far off a date is.
 - Should Ctrl-Z do nothing outside the draft and the list? There it now suspends the program, as in
   other terminal programs, and the folder stays locked until the program is resumed and quit.
 
@@ -19,6 +16,7 @@
 7. Excepting a date from nightly hours takes out just the night that begins on that date, all of it.
 8. The program never starts on records that lack a notice whose exported file is in the folder.
 9. No crash, power cut or full disk leaves a folder that the program then refuses.
+10. No new notice has a date outside the allowed years. Those already exported keep their dates.
 
 ## Other rules
 - An exception closes nothing. What's excepted stays as the other sentences and earlier notices have
@@ -45,6 +43,8 @@
   Both ends of a stretch of a year or more need theirs too. A weekday is optional, and has to match.
 - Four digits after a date are refused if they could be a 24-hour time, as in "June 14 0600". They're
   still a year if they're within one of this year, or follow a comma and are in this century.
+- A year that's too far off is reported before its line's other mistakes, except for such a time. The
+  limit is on the dates as they're typed, so a night may run past the last allowed New Year's Eve.
 - "From now", or "until further notice" with no start, begins when the notice is exported.
 - A sentence may begin in the past, so that notices already in force can be entered. One whose hours
   are all over is refused. The summary begins at the time of export.
@@ -53,8 +53,8 @@
   nothing of it that's still to come.
 - Where two openings overlap, the summary cites the later one.
 - Any line break that's pasted ends a line, including a word processor's soft one.
-- A line that begins with "Note:" is exported, and has no effect, whatever it says. A draft needs at
-  least one other sentence.
+- A line that begins with "Note:" is exported, and has no effect, whatever it says. Its dates aren't
+  checked. A draft needs at least one other sentence.
 - Single places on the list are taken not to overlap. A group, "all places" and "all gear" mean what
   was in them when the notice was exported.
 - Nothing is exported while the list has a mistake, or lacks a place or gear that's open or due to

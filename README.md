@@ -30,6 +30,9 @@ The calendar marks with × just the hours that this really closes:
     The Dalles Pool
      gillnets         │██××│××██│███·│····│····
 
+A year that you type has to be from last year to five years after this one, by the office's clock.
+In 2027 that's 2026 to 2032. For anything longer, write "until further notice".
+
 F1 shows [every sentence pattern and key](src/help.txt). Tab finishes a name, and Ctrl-Q quits.
 NOTES.md has the rules, and the choices that were made where the brief is silent.
 
@@ -75,11 +78,13 @@ them says that the program never panics.
   named as the export of a notice that they lack. That it's the office's own folder, that every other
   folder opens, and which file a refusal names are only tested.
 
-**Two steps of reading**
+**Three steps of reading**
 - When dates with no times or daily hours of their own are excepted from hours that pass midnight,
   the stretch that's worked out has all of each night that begins on those dates, and nothing of any
   other night. An end that has a clock time is that exact moment.
 - A sentence that's understood covers some minute that's still to come, after its exceptions.
+- Every date that's read in such a sentence, or in its exceptions, is from last year to five years
+  after this one. That each of those years is accepted, and what a refusal says, are only tested.
 
 ## What's checked at run time
 Records are refused as damaged when they're loaded, if their sentences are out of order, share a

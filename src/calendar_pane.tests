@@ -1,4 +1,5 @@
 import ./app { App }
+import ./hours { day, end_of_time }
 import ./names { example_list }
 import ./offices { Office }
 import ./screens { Desk, f6, f7, f8, page_down, page_up, up }
@@ -44,6 +45,7 @@ test "rows that don't fit can be scrolled to, and a change brings its own into s
 
 test "a screen of any size can be drawn" {
   var desk = Desk([season], (each(0, 1, 9, 30, 250), each(0, 1, 12, 60)))
+  desk.now = end_of_time - 100 * day
   _ = desk.paste("Zone 6 is open to gillnets on December 31, 9999")
   expect desk.press(f7 + f8 + f7) succeeds
 }

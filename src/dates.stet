@@ -90,18 +90,40 @@ fn accept_name(edit reader: Reader, names: [Str]) -> Size? {
   found
 }
 
+// How far a typed year may be from this one.
+const years_back = 1
+const years_ahead = 5
+
+// Every date that has been read is from last year to five years after this one.
+pub spec fn has_read_only_near_years(now: Minute) -> Bool {
+  every read_date(_, _) returned typed { -1 <= typed.date.year - date_of(now).year <= 5 }
+}
+
 // `year` is the word that gave the year, if it wasn't left out. `start` and `end` are bytes.
 pub data TypedDate { date: Date, year: Word?, start: Size, end: Size }
 
 // Reads a date such as "Monday, June 14, 2027". The weekday and the year can be left out.
+// A year that's too far off is still read, and becomes the reader's objection.
 pub fn read_date(edit reader: Reader, now: Minute) -> TypedDate {
+  claim if succeeds and reader.objection is none {
+    (old reader).objection is none and -1 <= result.date.year - date_of(now).year <= 5
+  }
+
   start = reader.position
   weekday = accept_name(edit reader, weekday_names)
   month =
     accept_name(edit reader, time.month_names) else fail reader.expected("a date, as in “June 14”")
   day_number = accept_day_number(edit reader) else fail reader.expected("the day of the month")
   typed_year = accept_year(edit reader)
-  year = typed_year?.key.to_int() else Int(date_of(now).year)
+  this_year = Int(date_of(now).year)
+  year = typed_year?.key.to_int() else this_year
+  (earliest, latest) = (this_year - years_back, this_year + years_ahead)
+  if not (earliest <= year <= latest) {
+    reader.object_since(
+      start,
+      "Write a year from {earliest} to {latest}. If you meant a time, write it as in “8 pm June 14”.",
+    )
+  }
 
   date = Date.of(year, month + 1, day_number)
     else fail reader.mistake_since(start, "There's no such date in {year}.")

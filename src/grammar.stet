@@ -6,13 +6,13 @@
 // Each can end with any number of exceptions:
 //
 //     except PLACES [to GEAR] [HOURS]          except GEAR [in PLACES] [HOURS]          except HOURS
-import ./dates
-import ./hours { Minute, Window, date_of, from_now_on }
+import ./dates { has_read_only_near_years }
+import ./hours { Minute, Window, from_now_on }
 import ./names { Kind, Names }
 import ./sentences { Effect, Fishery, Scope, Sentence, Source }
 import ./when { hours_come_next, read_hours }
-import ./words { Reader }
-import ./years
+import ./words { Mistake, Reader }
+import ./years { PossibleTime }
 
 const before_places = ["in", "at"]
 const before_gear = ["to", "for"]
@@ -24,12 +24,25 @@ pub fn read_sentence(line: Str, source: Source, list: Names, now: Minute) -> Sen
     any fishery: Fishery, minute: Minute { now <= minute and result.covers(fishery, minute) }
   }
 
-  // Wherever a date stands, its year is from last year to five years after this one.
-  claim if succeeds {
-    every dates.read_date(_, _) returned typed { -1 <= typed.date.year - date_of(now).year <= 5 }
+  claim if succeeds { has_read_only_near_years(now) }
+
+  // A far year may be why the hours are over or the weekday is wrong, so she's told of it before
+  // any other mistake, except for a possible time.
+  var reader = Reader.new(line)
+  sentence = read_parts(edit reader, source, list, now) catch e {
+    match e {
+      PossibleTime(found) => fail found.mistake
+      Mistake(mistake) => fail reader.objection else mistake
+    }
   }
 
-  var reader = Reader.new(line)
+  if reader.objection is some(mistake) { fail mistake }
+  sentence
+}
+
+fn read_parts(edit reader: Reader, source: Source, list: Names, now: Minute) -> Sentence {
+  claim if succeeds and reader.objection is none { has_read_only_near_years(now) }
+
   (effect, places, gear) = read_subject(edit reader, list)
 
   hours_start = reader.position
@@ -45,6 +58,8 @@ pub fn read_sentence(line: Str, source: Source, list: Names, now: Minute) -> Sen
 
   var sentence = Sentence { source, effect, scope }
   while not reader.is_done() {
+    invariant if reader.objection is none { has_read_only_near_years(now) }
+
     if not reader.accept_any(["except", "and except"]) {
       fail reader.expected("“except”, or begin a new line for a new sentence")
     }
@@ -122,6 +137,10 @@ fn read_exception(
   list: Names,
   now: Minute,
 ) -> Scope {
+  claim if succeeds and reader.objection is none {
+    (old reader).objection is none and has_read_only_near_years(now)
+  }
+
   start = reader.position
   var exception = copy whole
 

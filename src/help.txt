@@ -8,6 +8,7 @@ SENTENCES  Write one to a line, with names from your list (F2).
   Note: This is printed with the notice, and opens and closes nothing.
 
 HOURS  Any of these can stand for "on June 14". Add the year if it isn't this one.
+A year has to be from last year to five years after this one, in exceptions too.
 
   from 6 am Monday, June 14 to 6:30 pm Thursday, June 17
   from 6 am to noon on June 14

@@ -3,6 +3,7 @@ import extra/term_ui as ui
 import extra/tui { Frame }
 import ./app { App }
 import ./example_office { ledger_of }
+import ./hours { Minute }
 import ./moments { test_now }
 import ./offices { Office }
 import ./view
@@ -22,18 +23,16 @@ pub const f6 = "\x1b[17~"
 pub const f7 = "\x1b[18~"
 pub const f8 = "\x1b[19~"
 
-pub data Desk { app: App, session: ui.Session }
+pub data Desk { app: App, session: ui.Session, now: Minute }
 
 // An office that has issued these notices.
 pub fn Desk.new(notices: [Str] = [], size: (Int, Int) = (80, 24)) -> Desk {
   office = Office { ..Office.new(), ledger: Frozen.of(ledger_of(notices)) }
-  Desk { app: App.new(office), session: ui.Session.new(size) }
+  Desk { app: App.new(office), session: ui.Session.new(size), now: test_now() }
 }
 
 pub fn Desk.render(edit self) -> Frame {
-  @session.render((edit provider) => with ui.View = edit provider {
-    view.show(edit @app, test_now())
-  })
+  @session.render((edit provider) => with ui.View = edit provider { view.show(edit @app, @now) })
 }
 
 // Returns the text on the screen after these keys.

@@ -120,6 +120,11 @@ test "the help says what an excepted date means for nightly hours" {
   expect desk.press(f1).contains("an excepted date is the whole night that begins on it")
 }
 
+test "the help says which years are allowed" {
+  var desk = Desk([], (120, 50))
+  expect desk.press(f1).contains("from last year to five years after this one")
+}
+
 test "Tab finishes a name" {
   var desk = Desk()
   expect desk.press("\rkl").contains("Tab: Klickitat River")

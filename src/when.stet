@@ -1,6 +1,7 @@
 // Hours in English, both read and written. Whatever is written here reads back as the same hours.
 import ./dates {
-  TimeInDay, TypedDate, accept_time, both_need_years, clock_text, date_text, read_date,
+  TimeInDay, TypedDate, accept_time, both_need_years, clock_text, date_text,
+  has_read_only_near_years, read_date,
 }
 import ./hours { ClockTime, Hours, Minute, Window, all_day, date_of, day, end_of_time, start_of }
 import ./words { Reader }
@@ -32,6 +33,10 @@ pub data Reading { hours: Hours, daily: Window, dates: List<TypedDate> }
 // For an exception, `excepted_from` is the window that was written in its sentence. An exception
 // may give daily hours with no dates, and they're then on every day.
 pub fn read_hours(edit reader: Reader, now: Minute, excepted_from: Window? = none) -> Reading {
+  claim if succeeds and reader.objection is none {
+    (old reader).objection is none and has_read_only_near_years(now)
+  }
+
   start = reader.position
   window = if reader.accept_any(daily_words) { read_window(edit reader) } else { all_day }
   has_no_dates =
@@ -123,6 +128,10 @@ fn read_window(edit reader: Reader) -> Window {
 }
 
 fn read_bounds(edit reader: Reader, now: Minute) -> (End, End) {
+  claim if succeeds and reader.objection is none {
+    (old reader).objection is none and has_read_only_near_years(now)
+  }
+
   if reader.accept("until further notice") { return (End.undated(now), End.undated(end_of_time)) }
   if reader.accept("on") {
     only = End.whole(read_date(edit reader, now))

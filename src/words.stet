@@ -34,7 +34,13 @@ pub fn joined(items: [Text]) -> Text {
   "{items[..items.size - 1].join(", ")} and {items[items.size - 1]}"
 }
 
-pub type Reader { line: Str, words: List<Word>, pub readonly position: Size = 0 }
+pub type Reader {
+  line: Str,
+  words: List<Word>,
+  pub readonly position: Size = 0,
+  // The first mistake that the reading went on past.
+  pub readonly objection: Mistake? = none,
+}
 
 pub fn Reader.new(line: Str) -> Reader { Reader { line, words: split(line) } }
 
@@ -96,6 +102,11 @@ pub fn Reader.bytes_since(self, position: Size) -> (Size, Size) {
 pub fn Reader.mistake_since(self, position: Size, message: Str) -> Mistake {
   (start, end) = @bytes_since(position)
   Mistake { message, start, end }
+}
+
+// Notes such a mistake, without stopping the reading.
+pub fn Reader.object_since(edit self, position: Size, message: Str) {
+  if @objection is none { @objection = @mistake_since(position, message) }
 }
 
 expect keys_of("  Zone\u{a0}6 is OPEN, at 6 a.m. .")

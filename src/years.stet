@@ -3,6 +3,9 @@ import ./dates { TypedDate, both_need_years }
 import ./hours { Minute, date_of }
 import ./words { Mistake }
 
+// Four digits after a date that may have been meant as a 24-hour time.
+pub data PossibleTime { mistake: Mistake }
+
 // `typed` is the dates of one stretch of time.
 pub fn check(typed: [TypedDate], now: Minute) {
   for each in typed { check_digits(each, date_of(now).year) }
@@ -20,7 +23,7 @@ fn check_digits(typed: TypedDate, this_year: Int) {
   if could_be_a_time(typed.date.year, word.follows_comma, this_year) {
     message =
       "Is this a time? Write “6 am June 14” for a time, or “June 14, {this_year}” for a year."
-    fail Mistake { message, start: word.start, end: word.end }
+    fail PossibleTime { mistake: Mistake { message, start: word.start, end: word.end } }
   }
 }
 

@@ -32,7 +32,7 @@ test "last year is allowed, and so is five years on" {
 
 test "a mistyped year is refused in an exception" {
   whole = "from June 14 until further notice, except"
-  expect complaint("{whole} on June 15, 2072.").starts_with("[June 15, 2072] {far_year}")
+  expect complaint("{whole} on June 15, 2072.").starts_with("[June 15, 2072.] {far_year}")
   expect complaint("{whole} on June 15, 2028.") == "none"
 }
 
@@ -64,7 +64,9 @@ test "no time of day is taken for a far year, after any date" (
       said = complaint(ending.replace("DATE", date))
       is_backward = (ending.starts_with("from now") and digits < "2027")
         or (ending.ends_with("June 17") and digits > "2027")
-      if is_backward {
+      if is_backward and not ("2026" <= digits <= "2032") {
+        expect said.starts_with("[{date}] {far_year}")
+      } else if is_backward {
         expect said.contains("This ends before it begins")
       } else {
         expect said.starts_with("[{digits}] Is this a time?") == not is_year
@@ -73,7 +75,8 @@ test "no time of day is taken for a far year, after any date" (
   }
 }
 
-type ThisYear = Int where 2020 <= it <= 2090
+// Any later, and a year that's drawn could be 2100, which is refused as a time.
+type ThisYear = Int where 2020 <= it <= 2087
 type YearsAhead = Int where -12 <= it <= 12
 
 // A slip in the year may also make the weekday wrong, the hours over or the stretch run backward.
@@ -113,8 +116,25 @@ test "no sentence with any other year is understood" (years: [FourDigits], has_c
 }
 
 test "a year is still read as one" {
-  year = each(" 2026", " 2028", ", 2000", ", 2030", ", 2059", " 1998", " 2060", " 2401", " 9999")
-  expect complaint("from June 14{year} until further notice") == "none"
+  expect complaint("from June 14{each(" 2026", " 2028", ", 2030")} until further notice") == "none"
+}
+
+test "a far year that can't be a time is refused as a year" {
+  date = "June 14{each(", 2000", ", 2059", " 1998", " 2060", " 2401", " 9999")}"
+  expect complaint("from {date} until further notice").starts_with("[{date}] {far_year}")
+}
+
+test "a possible time keeps its message, even after a far year" {
+  ending = each(
+    "from June 14, 2027 through June 17, 2100",
+    "from June 14, 2000 through June 17, 2100",
+    "from June 14, 2017 until further notice, except on June 15, 2100",
+  )
+  expect complaint(ending).starts_with("[2100] Is this a time?")
+}
+
+test "a far year is pointed at before the other date is asked for its year" {
+  expect complaint("from June 14 through June 17, 2072").starts_with("[June 17, 2072] {far_year}")
 }
 
 test "a year that's written once isn't given to just one of two dates" {
@@ -147,7 +167,7 @@ test "where one date of two has a year, the other is read as a fisher would, or 
   first = date_in(if start_has_it { year } else { year - new_years }, start)
   last = date_in(first.year + new_years, end)
   phrase = "from {written(first, start_has_it)} through {written(last, not start_has_it)}"
-  whole = if is_exception { "from June 1, 2020 until further notice, except " } else { "" }
+  whole = if is_exception { "from January 1, 2026 until further notice, except " } else { "" }
 
   found = draft_after(Ledger.new(), "Zone 6 is closed {whole}{phrase}").sentences.first()
   unsaid_year = if start_has_it { last.year } else { first.year }
