@@ -104,7 +104,7 @@ that removes a closure.
 - The calendar's rows, and the remarks and warnings below it, which are compared with the same model.
   The rows are also compared after names on the list are respelled.
 - The keys, which sentence the caret is in, and that the calendar goes to that sentence's change.
-- That a notice saved by an earlier version keeps its meaning.
+- That a notice saved by an earlier version keeps its meaning, and its dates however far off.
 - That a crash, a power cut or a full disk loses no notice, leaves none half issued, and leaves a
   folder that still opens. These are simulated for saving alone, and a sample of them for the whole
   program.

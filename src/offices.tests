@@ -61,6 +61,14 @@ test "nothing is exported while the list needs mending" {
   expect office.export(test_now()) fails Blocked { .. }
 }
 
+test "a draft's years go by the clock at its export, whenever it was typed" {
+  draft_text = "Zone 6 is open to gillnets from June 14, 2026 until further notice"
+  new_year = june(1) + 214 * hours.day
+  var office = Office { ..Office.new(), draft_text }
+  expect office.export(new_year) fails Blocked { .. }
+  expect office.export(new_year - 1) succeeds
+}
+
 test "an export that's still unwritten stays as it was when another follows it" {
   var office = Office { ..Office.new(), draft_text: opening }
   office.export(test_now())

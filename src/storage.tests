@@ -185,6 +185,21 @@ test "an exported notice keeps its meaning, though its words would now be read a
     """)
 }
 
+// Its notice was exported when any year could be typed.
+const far_records: Str = embed "far_office.json"
+
+test "an exported notice keeps its dates, however far off" {
+  Fs.files["office/office.json"] = copy far_records.bytes
+  Fs.files["office/notice-001.txt"] = []
+  var office = load("office") else panic("the records are gone")
+  office.list_text = names.example_list
+  office.draft_text = "Klickitat River is open to dip nets on June 20."
+  office.export(test_now())
+  period = "from Mon Jun 14, 2027 through Fri Jun 17, 2072 (notice 1, sentence 1)"
+  expect office.unwritten[1].text.count(period) == 4
+    and office.unwritten[1].text.contains("on Sun Jun 20 (notice 2, sentence 1)")
+}
+
 test "records in which a citation names two sentences, or no notice, are taken for damaged" {
   var office = Office { ..Office.new(), draft_text: "{opening}\n{opening}" }
   office.export(test_now())
