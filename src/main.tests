@@ -5,7 +5,7 @@ import extra/tui
 import server/scenarios {
   HostProcess, becomes_true, main_host, read_file, run_command, start_command, write_file,
 }
-import ./screens { f5 }
+import ./screens { confirm_key, export_key, f1, f3, f4, f5, undo }
 
 const quit = "\x11"
 const opening = "Zone 6 is open to gillnets until further notice"
@@ -55,6 +55,32 @@ test "Ctrl-C isn't a success, and the shell's screen is put back" with scenarios
     program = start()
     program.type_text("\x03")
     expect program.wait_for_exit(5s) == 130 and not screen(program).contains("Draft of notice")
+  })
+}
+
+fn has_left_the_screen(program: HostProcess) -> Bool {
+  program.terminal_output().contains("\x1b[?1049l")
+}
+
+test "Ctrl-Z does nothing on a page that has no editor" with scenarios {
+  scenarios.run(main, autostart: false, () => {
+    sentence = "Klickitat River is open to dip nets on June 20."
+    (key, title) = each(
+      (export_key, "Ready to export"),
+      (f1, "Help"),
+      (f3, "Summary"),
+      (f4, "What each sentence changes"),
+      (f5, "Issued notices"),
+    )
+    program = start()
+    press(program, "{sentence}{key}", title)
+    before = screen(program)
+    program.type_text(undo)
+    _ = tasks.sleep(1s)
+    expect not has_left_the_screen(program) and screen(program) == before
+
+    press(program, if key == export_key { confirm_key } else { export_keys }, "Exported")
+    expect read_file("office/notice-001.txt")?.contains("1. {sentence}\n") == true
   })
 }
 

@@ -1,7 +1,5 @@
 import ./example_office { ledger_of }
-import ./screens { Desk, confirm_key, escape, export_key, f1, f2, f3, f4, f5, f7, f8, up }
-
-const undo = "\x1a"
+import ./screens { Desk, confirm_key, escape, export_key, f1, f2, f3, f4, f5, f7, f8, undo, up }
 
 fn screen_after(keys: Str) -> Text {
   var desk = Desk()
