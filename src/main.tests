@@ -5,7 +5,7 @@ import extra/tui
 import server/scenarios {
   HostProcess, becomes_true, main_host, read_file, run_command, start_command, write_file,
 }
-import ./screens { confirm_key, export_key, f1, f3, f4, f5, undo }
+import ./screens { confirm_key, export_key, escape, f1, f2, f3, f4, f5, undo }
 
 const quit = "\x11"
 const opening = "Zone 6 is open to gillnets until further notice"
@@ -81,6 +81,41 @@ test "Ctrl-Z does nothing on a page that has no editor" with scenarios {
 
     press(program, if key == export_key { confirm_key } else { export_keys }, "Exported")
     expect read_file("office/notice-001.txt")?.contains("1. {sentence}\n") == true
+  })
+}
+
+// The last two are clicks, on the left of the screen and on the right.
+const moves = [
+  f1,
+  f2,
+  f3,
+  f4,
+  f5,
+  export_key,
+  confirm_key,
+  escape,
+  opening,
+  "\t",
+  "\x1b[Z",
+  "\x1b[<0;9;3M\x1b[<0;9;3m",
+  "\x1b[<0;60;5M\x1b[<0;60;5m",
+]
+
+test "wherever her keys and clicks have led, Ctrl-Z never takes the screen away" (
+  choices: [u8],
+  is_tiny: Bool,
+) with scenarios {
+  scenarios.run(main, autostart: false, () => {
+    program = start()
+    if is_tiny { program.resize(9, 2) }
+    for choice in choices.first_items(5) {
+      for keys in [moves[choice % moves.size], undo] {
+        program.type_text(keys)
+        _ = tasks.sleep(200ms)
+      }
+    }
+
+    expect not has_left_the_screen(program)
   })
 }
 
