@@ -1,8 +1,7 @@
 # Notes
 
 ## Open questions
-- Should Ctrl-Z do nothing outside the draft and the list? There it now suspends the program, as in
-  other terminal programs, and the folder stays locked until the program is resumed and quit.
+None.
 
 ## Rules that must always hold
 1. A later notice overrides an earlier one only for the places, gear and hours it covers.
@@ -65,6 +64,7 @@
 - The folder is compared with the records only at the start, and only by its files' names. One counts
   if it's written just as an export's is, so notice-2.txt, notice-0002.txt and notice-000.txt don't.
 - The records have no checksum, so that they can be mended by hand.
+- Ctrl-Z is undo in the draft and the list, and does nothing elsewhere. It never suspends the program.
 - Only one copy of the program can use a folder at a time.
 - If the last save fails, the draft and any unwritten export are printed, and the exit code is 1.
 - An export is safe once the screen says "Exported" or that the notice is in force. If its records

@@ -44,6 +44,9 @@ pub fn show(edit app: App, now: Minute) {
   if ui.is_pressed(:char('x'), mods: :ctrl, help: "export") { app.toggle(:export) }
   if ui.is_pressed(:char('q'), mods: :ctrl, help: "quit") { ui.quit() }
 
+  // An editor takes Ctrl-Z first, as undo. If nothing took it, the program would be suspended.
+  _ = ui.is_pressed(:char('z'), mods: :ctrl)
+
   if app.save_failure is some(failure) {
     ui.text("Careful: {failure}", style: styles.alarm)
   } else if not app.exported.is_empty() and app.office.draft_text.is_empty() {

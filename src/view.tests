@@ -1,4 +1,5 @@
 import ./example_office { ledger_of }
+import ./names { example_list }
 import ./screens { Desk, confirm_key, escape, export_key, f1, f2, f3, f4, f5, f7, f8, undo, up }
 
 fn screen_after(keys: Str) -> Text {
@@ -12,6 +13,12 @@ test "Enter starts a line, and the arrows move between lines" {
 }
 
 test "Ctrl-Z undoes typing" { expect not screen_after("oops{undo}").contains("oops") }
+
+test "Ctrl-Z undoes typing in the list too, and leaves the draft alone" {
+  var desk = Desk()
+  _ = desk.press("kept{f2}oops{undo}")
+  expect desk.app.office.list_text == example_list and desk.app.office.draft_text == "kept"
+}
 
 test "a long draft scrolls to the caret" {
   screen = screen_after("first" + "\r".repeat(30) + "last")
