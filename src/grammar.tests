@@ -109,6 +109,14 @@ test "a sentence whose exceptions leave only hours that are over is refused" {
   ).ends_with("The exceptions leave nothing of this sentence that's still to come.")
 }
 
+test "a sentence can end in “p.m.” and a period of its own" {
+  sentence =
+    sentence_in("Zone 6 is open to gillnets on June 14, except daily from 1 p.m. to 3 p.m..")
+  expect sentence.hours_for(Fishery { place: "John Day Pool", gear: "set gillnets" })
+      .sorted_by(piece => piece.from)
+    == [between(june(14), june(14, 13)), between(june(14, 15), june(15))]
+}
+
 test "a name that begins with “at” can be excepted" {
   list = Names.parse("Places:\nThe Dam\nAt the Dam\nThe Falls\nGear:\nnets")
   line = "All places are open to nets on June 14, except At the Dam"
