@@ -79,7 +79,7 @@ pub fn Drawn.words(self, occasion: Occasion) -> Text {
 
   exceptions = @exceptions.map(exception => exception.words(occasion)).join("")
   unfinished = "{subject} {@hours.words(occasion.season)}{exceptions}"
-  if unfinished.ends_with(".") { unfinished } else { "{unfinished}." }
+  if unfinished.ends_with(".") and not @is_wordy { unfinished } else { "{unfinished}." }
 }
 
 fn Drawn.names(self, spot: Spot) -> Bool {

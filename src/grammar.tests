@@ -117,6 +117,21 @@ test "a sentence can end in “p.m.” and a period of its own" {
     == [between(june(14), june(14, 13)), between(june(14, 15), june(15))]
 }
 
+const halves = ["am", "PM", "a.m", "a.m.", "p.m.", "A.M.", "P.M."]
+
+test "however a sentence's last time is written, a period after it changes nothing" (
+  clock: u8,
+  half: u8,
+  has_minutes: Bool,
+  has_space: Bool,
+  has_space_after: Bool,
+) {
+  digits = "{clock % 12 + 1}{if has_minutes { ":30" } else { "" }}"
+  typed = "{digits}{if has_space { " " } else { "" }}{halves[half % halves.size]}"
+  line = "Zone 6 is closed on June 14, except daily from 1:15 a.m. to {typed}"
+  expect sentence_in("{line}.{if has_space_after { " " } else { "" }}") == sentence_in(line)
+}
+
 test "a name that begins with “at” can be excepted" {
   list = Names.parse("Places:\nThe Dam\nAt the Dam\nThe Falls\nGear:\nnets")
   line = "All places are open to nets on June 14, except At the Dam"
