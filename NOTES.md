@@ -31,6 +31,7 @@ None.
 - "Midnight June 17" is the end of the 17th, and can only end a period. "12 am" is a date's start.
   Where "midnight" has no date of its own, as in "from midnight to 6 am on June 17" or in daily
   hours, it can also begin a period, and is then the day's start.
+- A sentence may end in "a.m.." or "p.m..", which is read as if it had one period.
 - Daily hours that pass midnight belong to the date on which they begin. Daily hours say nothing of
   the rest of the day, so they don't close the nights of an earlier opening.
 - Where a sentence's daily hours pass midnight, a date with no clock time in its exception is the

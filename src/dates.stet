@@ -60,9 +60,12 @@ pub fn accept_time(edit reader: Reader) -> TimeInDay? {
   digits_end = key.bytes.find_where(byte => not byte.is_digit() and byte != ':') else key.size
   var half = copy key[digits_end..]
   if half.is_empty() and reader.peek() is some(next) {
-    half = next.key
+    half = copy next.key
     reader.advance()
   }
+
+  // A word has lost one final period, but the sentence's own may have followed that of "p.m.".
+  if reader.is_done() and half is "a.m." | "p.m." { _ = half.pop() }
 
   clock_time(key[..digits_end], half)
     else fail reader.mistake_since(start, "Write a time as in “6 am”, “6:30 pm” or “noon”.")

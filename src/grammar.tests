@@ -112,9 +112,21 @@ test "a sentence whose exceptions leave only hours that are over is refused" {
 test "a sentence can end in “p.m.” and a period of its own" {
   sentence =
     sentence_in("Zone 6 is open to gillnets on June 14, except daily from 1 p.m. to 3 p.m..")
-  expect sentence.hours_for(Fishery { place: "John Day Pool", gear: "set gillnets" })
-      .sorted_by(piece => piece.from)
-    == [between(june(14), june(14, 13)), between(june(14, 15), june(15))]
+  pieces = sentence.hours_for(Fishery { place: "John Day Pool", gear: "set gillnets" })
+  for minute in june(13)..june(16) {
+    expect pieces.any(piece => piece.has(minute))
+      == (june(14) <= minute < june(14, 13) or june(14, 15) <= minute < june(15))
+  }
+}
+
+test "no other run of periods is passed over" {
+  ending = each(
+    "from 1 p.m.. to 3 p.m.",
+    "from 1 p.m. to 3 p.m.. on June 14",
+    "from 1 p.m. to 3 p.m...",
+    "from 1 pm to 3 pm..",
+  )
+  expect complaint("Zone 6 is closed on June 14, except daily {ending}").contains("Write a time")
 }
 
 const halves = ["am", "PM", "a.m", "a.m.", "p.m.", "A.M.", "P.M."]

@@ -54,6 +54,13 @@ test "an export puts the draft in force, and makes its two files" {
   expect office.unwritten[1].text.contains("John Day Pool\n  Closed to all gear.")
 }
 
+test "a notice prints both periods of “p.m..”, as they were typed" {
+  draft_text = "Zone 6 is open to gillnets on June 14, except daily from 1 p.m. to 3 p.m.."
+  var office = Office { ..Office.new(), draft_text }
+  office.export(test_now())
+  expect office.unwritten[0].text.contains("\n1. {draft_text}\n")
+}
+
 test "nothing is exported while the list needs mending" {
   var office =
     office_with([opening], each("Gear:\nspears\nPlaces:\nWind River", "oops\n{names.example_list}"))
