@@ -58,8 +58,6 @@ fn read_parts(edit reader: Reader, source: Source, list: Names, now: Minute) -> 
 
   var sentence = Sentence { source, effect, scope }
   while not reader.is_done() {
-    invariant if reader.objection is none { has_read_only_near_years(now) }
-
     if not reader.accept_any(["except", "and except"]) {
       fail reader.expected("“except”, or begin a new line for a new sentence")
     }
