@@ -64,6 +64,7 @@ None.
   are written once the other has been moved.
 - The folder is compared with the records only at the start, and only by its files' names. One counts
   if it's written just as an export's is, so notice-2.txt, notice-0002.txt and notice-000.txt don't.
+  A folder that can't be listed is refused.
 - The records have no checksum, so that they can be mended by hand.
 - Ctrl-Z is undo in the draft and the list, and does nothing elsewhere. It never suspends the program.
 - Only one copy of the program can use a folder at a time.

@@ -75,8 +75,8 @@ them says that the program never panics.
 
 **Starting**
 - Records are loaded, or a new office is begun, only once a folder has been listed and has no file
-  named as the export of a notice that they lack. That it's the office's own folder, that every other
-  folder opens, and which file a refusal names are only tested.
+  named as the export of a notice that they lack. That it's the office's own folder, that no
+  folder is refused needlessly, and which file a refusal names are only tested.
 
 **Three steps of reading**
 - When dates with no times or daily hours of their own are excepted from hours that pass midnight,
@@ -104,6 +104,7 @@ that removes a closure.
 - The calendar's rows, and the remarks and warnings below it, which are compared with the same model.
   The rows are also compared after names on the list are respelled.
 - The keys, which sentence the caret is in, and that the calendar goes to that sentence's change.
+- That Ctrl-Z never suspends the program, after drawn keys and clicks.
 - That a notice saved by an earlier version keeps its meaning, and its dates however far off.
 - That a crash, a power cut or a full disk loses no notice, leaves none half issued, and leaves a
   folder that still opens. These are simulated for saving alone, and a sample of them for the whole
