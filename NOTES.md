@@ -12,10 +12,14 @@ None.
 5. Once I've exported a notice, its meaning never changes, whatever I later do to my list, and even
    if a later version of the program would read its words another way.
 6. A crash or a full disk never loses an exported notice, or leaves one half issued.
-7. Excepting a date from nightly hours takes out just the night that begins on that date, all of it.
+7. Excepting a date or a weekday from nightly hours takes out just the night that begins on it, all
+   of it.
 8. The program never starts on records that lack a notice whose exported file is in the folder.
 9. No crash, power cut or full disk leaves a folder that the program then refuses.
 10. No new notice has a date outside the allowed years. Those already exported keep their dates.
+11. A sentence with weekdays or weekly hours opens or closes exactly what it would if every week were
+    typed out by date, however far ahead.
+12. The summary's lines say exactly what's open, and each cites a sentence that opens it.
 
 ## Other rules
 - An exception closes nothing. What's excepted stays as the other sentences and earlier notices have
@@ -31,14 +35,24 @@ None.
 - "Midnight June 17" is the end of the 17th, and can only end a period. "12 am" is a date's start.
   Where "midnight" has no date of its own, as in "from midnight to 6 am on June 17" or in daily
   hours, it can also begin a period, and is then the day's start.
+- Weekdays and weekly hours need dates after them, except in an exception, and have to fall within
+  those dates. They say nothing of the rest of the week.
+- A weekday is plural, or is an end of a range with "through", which may cross the weekend. A list
+  may have both. A lone "Sunday" is refused, and so is "Monday through Monday".
+- Weekdays with no times run from midnight to midnight. With times they're daily hours on just those
+  days, and need "daily" or "nightly" only if they pass midnight.
+- A weekly stretch runs until its end next comes round, and is cut off at its dates. "Midnight
+  Thursday" is the end of Thursday, and can't begin one. Its start and end can't be the same moment.
+- Where a name on the list could also be read as weekdays or as "weekly", it's the name. Writing "on"
+  before the weekdays settles it the other way.
 - A sentence may end in "a.m.." or "p.m..", which is read as if it had one period.
-- Daily hours that pass midnight belong to the date on which they begin. Daily hours say nothing of
-  the rest of the day, so they don't close the nights of an earlier opening.
-- Where a sentence's daily hours pass midnight, a date with no clock time in its exception is the
-  whole night that begins on that date, after "on", "from" or "through". In any other sentence it
-  runs from midnight to midnight, even in "from 8 pm June 14 to 4 am June 15".
+- Daily hours that pass midnight belong to the date and weekday on which they begin. Daily hours say
+  nothing of the rest of the day, so they don't close the nights of an earlier opening.
+- Where a sentence's daily hours pass midnight, a weekday or date with no clock time in its exception
+  is the whole night that begins on it, after "on", "from" or "through". In any other sentence it
+  runs from midnight to midnight, even in "from 8 pm June 14 to 4 am June 15" or a weekly stretch.
 - A date with a clock time is that exact moment, and each end of a stretch is read by itself. An
-  exception with daily hours of its own goes by those.
+  exception with daily or weekly times of its own goes by those, and so do its dates.
 - A date with no year is in this year. It needs one if it's over 31 days ago or over 334 days ahead.
   Both ends of a stretch of a year or more need theirs too. A weekday is optional, and has to match.
 - Four digits after a date are refused if they could be a 24-hour time, as in "June 14 0600". They're
@@ -52,6 +66,10 @@ None.
 - An exception that's wholly outside its sentence is refused, and so are exceptions that leave
   nothing of it that's still to come.
 - Where two openings overlap, the summary cites the later one.
+- The summary and the remarks keep a pattern as a pattern, in words that could be typed. A line that
+  repeats has only whole stretches, and at least three. A part of a stretch, or a run of one or two,
+  is given as plain dated lines. Whole days that follow one another are one stretch.
+- A line repeats only if some sentence's hours do. Dates that were typed one by one stay that way.
 - Any line break that's pasted ends a line, including a word processor's soft one.
 - A line that begins with "Note:" is exported, and has no effect, whatever it says. Its dates aren't
   checked. A draft needs at least one other sentence.
