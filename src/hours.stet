@@ -32,6 +32,10 @@ pub const all_day = Window { opens: 0, closes: 0 }
 
 pub fn Window.is_all_day(self) -> Bool { @opens == @closes }
 
+pub fn Window.length(self) -> Int {
+  if @opens < @closes { @closes - @opens } else { @closes - @opens + day }
+}
+
 pub fn Window.has(self, time: Int) -> Bool {
   if @opens < @closes { @opens <= time < @closes } else { time >= @opens or time < @closes }
 }

@@ -1,0 +1,86 @@
+// The patterns that one phrase can name: daily hours on some weekdays, or a weekly stretch.
+import ./hours { Minute, Window, all_day, day }
+import ./patterns { Pattern, Slot, time_of_week, week }
+
+// These count from Monday.
+pub type Weekday = Int where 0 <= it < 7
+pub type Weekdays = [Bool; 7]
+
+pub const all_weekdays: Weekdays = [true; 7]
+
+// Weekdays with no times are daily hours whose window is all day.
+pub type Cycle = daily(Window, Weekdays) | weekly(Slot)
+
+pub const no_break: Cycle = :daily(all_day, all_weekdays)
+
+// Daily hours belong to the weekday on which they begin.
+pub spec fn Cycle.has(self, minute: Minute) -> Bool {
+  time = time_of_week(minute)
+  match self {
+    :daily(window, days) =>
+      window.has(minute % day) and days[(time - window.opens).floor_mod(week) / day]
+    :weekly(slot) =>
+      (time - slot.opens).floor_mod(week) < (slot.closes - slot.opens).floor_mod(week)
+  }
+}
+
+pub fn Cycle.pattern(self) -> Pattern {
+  claim every minute: Minute { result.has(time_of_week(minute)) == @has(minute) }
+
+  match self {
+    :weekly(slot) => Pattern.of([slot])
+    :daily(window, days) => {
+      if not window.is_all_day() { return on_days(window, days, true) }
+      if days == all_weekdays { return :always }
+
+      // Whole days may touch, so they're what is left once the others are taken out.
+      Pattern.always.without(on_days(window, days, false))
+    }
+  }
+}
+
+fn on_days(window: Window, days: Weekdays, wanted: Bool) -> Pattern {
+  claim every minute: Minute {
+    result.has(time_of_week(minute))
+      == (window.has(minute % day)
+        and days[(time_of_week(minute) - window.opens).floor_mod(week) / day] == wanted)
+  }
+
+  var slots = List<Slot>()
+  for weekday in 0..7 {
+    opens = weekday * day + window.opens
+    if days[weekday] == wanted {
+      slots.push(Slot { opens, closes: (opens + window.length()) % week })
+    }
+  }
+
+  Pattern.of(slots)
+}
+
+// The daily window that names this slot, unless it takes a weekly stretch.
+fn window_of(slot: Slot) -> Window? {
+  window = Window { opens: slot.opens % day, closes: slot.closes % day }
+  if slot.length() < day or window == all_day { window } else { none }
+}
+
+// The fewest cycles that make up the pattern, with no slot split between two.
+pub fn making_up(pattern: Pattern) -> List<Cycle> {
+  :only(slots) = pattern else return [no_break]
+  var found = List<Cycle>()
+  for slot in slots.value {
+    window = window_of(slot) else {
+      found.push(:weekly(slot))
+      continue
+    }
+
+    alike = slots.value.filter(other => window_of(other) == window)
+    var days = [false; 7]
+    for weekday in 0..7 {
+      days[weekday] = alike.any(other => other.has(weekday * day + window.opens))
+    }
+
+    found.push_unique(:daily(window, days))
+  }
+
+  found
+}
