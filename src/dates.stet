@@ -3,7 +3,9 @@ import time { Date }
 import ./hours { ClockTime, Minute, date_of, day, hour }
 import ./words { Reader, Word }
 
-const weekday_names = ["Monday", "Tuesday", "Wednesday", "Thursday", "Friday", "Saturday", "Sunday"]
+pub const weekday_names = [
+  "Monday", "Tuesday", "Wednesday", "Thursday", "Friday", "Saturday", "Sunday",
+]
 
 pub fn weekday_name(date: Date) -> Str { weekday_names[date.weekday() - 1] }
 
@@ -39,6 +41,10 @@ pub fn clock_text(clock: ClockTime) -> Text {
   "{(clock / hour + 11) % 12 + 1}{minutes} {if clock < 12 * hour { "am" } else { "pm" }}"
 }
 
+pub fn closing_text(clock: ClockTime) -> Text {
+  if clock == 0 { "midnight" } else { clock_text(clock) }
+}
+
 pub fn moment_text(minute: Minute) -> Text {
   "{clock_text(minute % day)} {full_date_text(date_of(minute))}"
 }
@@ -71,6 +77,10 @@ pub fn accept_time(edit reader: Reader) -> TimeInDay? {
     else fail reader.mistake_since(start, "Write a time as in “6 am”, “6:30 pm” or “noon”.")
 }
 
+pub fn read_time(edit reader: Reader) -> TimeInDay {
+  accept_time(edit reader) else fail reader.expected("a time, as in “6 am”")
+}
+
 fn clock_time(digits: Str, half: Str) -> TimeInDay? {
   (hour_digits, minute_digits) = digits.cut(':')
   if minute_digits is some(typed) and typed.size != 2 { return none }
@@ -85,10 +95,18 @@ fn clock_time(digits: Str, half: Str) -> TimeInDay? {
   }
 }
 
-// Reads one of the names, or its first three letters or more, and returns its position.
+// A name can be cut to its first three letters or more.
+fn find_name(key: Str, names: [Str]) -> Size? {
+  names.find_where(name => key.size >= 3 and name.lower_ascii().starts_with(key))
+}
+
+pub fn weekday_named(key: Str) -> Size? { find_name(key, weekday_names) }
+
+pub fn is_month(key: Str) -> Bool { find_name(key, time.month_names) is not none }
+
+// Reads one of the names, and returns its position.
 fn accept_name(edit reader: Reader, names: [Str]) -> Size? {
-  key = (try reader.peek()).key
-  found = try names.find_where(name => key.size >= 3 and name.lower_ascii().starts_with(key))
+  found = try find_name((try reader.peek()).key, names)
   reader.advance()
   found
 }

@@ -32,6 +32,8 @@ pub const all_day = Window { opens: 0, closes: 0 }
 
 pub fn Window.is_all_day(self) -> Bool { @opens == @closes }
 
+pub fn Window.passes_midnight(self) -> Bool { 0 < @closes < @opens }
+
 pub fn Window.length(self) -> Int {
   if @opens < @closes { @closes - @opens } else { @closes - @opens + day }
 }

@@ -1,7 +1,8 @@
 // Hours in English, both read and written. Whatever is written here reads back as the same hours.
+import ./cycle_words { read_window }
 import ./dates {
-  TimeInDay, TypedDate, accept_time, both_need_years, clock_text, date_text,
-  has_read_only_near_years, read_date,
+  TimeInDay, TypedDate, accept_time, both_need_years, clock_text, closing_text, date_text,
+  has_read_only_near_years, read_date, read_time,
 }
 import ./hours { ClockTime, Hours, Minute, Window, all_day, date_of, day, end_of_time, start_of }
 import ./words { Reader }
@@ -77,7 +78,7 @@ fn stretch(first: Bound, last: Bound, own: Window, excepted_from: Window) -> (In
     }
   }
 
-  window = if own.is_all_day() and passes_midnight(excepted_from) { excepted_from } else { own }
+  window = if own.is_all_day() and excepted_from.passes_midnight() { excepted_from } else { own }
   from = match first {
     :exactly(minute) => Int(minute)
     :whole_date(date_start) => date_start + window.opens
@@ -107,25 +108,6 @@ spec fn is_between(first: Bound, last: Bound, minute: Minute, night_began: Int) 
 }
 
 fn is_within_a_day(window: Window) -> Bool { window.opens < window.closes }
-
-fn passes_midnight(window: Window) -> Bool { 0 < window.closes < window.opens }
-
-fn read_time(edit reader: Reader) -> TimeInDay {
-  accept_time(edit reader) else fail reader.expected("a time, as in “6 am”")
-}
-
-fn read_window(edit reader: Reader) -> Window {
-  start = reader.position
-  _ = reader.accept("from")
-  opens = read_time(edit reader)
-  if not reader.accept("until") { reader.demand("to") }
-  window = Window { opens: opens % day, closes: read_time(edit reader) % day }
-  if window.is_all_day() {
-    fail reader.mistake_since(start, "These two times are the same.")
-  }
-
-  window
-}
 
 fn read_bounds(edit reader: Reader, now: Minute) -> (End, End) {
   claim if succeeds and reader.objection is none {
@@ -204,13 +186,9 @@ pub fn hours_text(span: Hours, now: Minute) -> Text {
   "daily from {clock_text(span.daily.opens)} to {closing_text(span.daily.closes)}, {bounds_text(span, now)}"
 }
 
-fn closing_text(clock: ClockTime) -> Text {
-  if clock == 0 { "midnight" } else { clock_text(clock) }
-}
-
 fn bounds_text(span: Hours, now: Minute) -> Text {
   // Overnight hours always get their times, so that nobody has to guess about the last night.
-  is_overnight = passes_midnight(span.daily)
+  is_overnight = span.daily.passes_midnight()
   begins_with_date = not is_overnight and span.from % day == span.daily.opens
   ends_with_date = not is_overnight and span.until % day == span.daily.closes
   (first_date, last_date) = (date_of(span.from), date_of(span.until - 1))

@@ -46,7 +46,7 @@ pub fn Reader.new(line: Str) -> Reader { Reader { line, words: split(line) } }
 
 pub fn Reader.is_done(self) -> Bool { @position >= @words.size }
 
-pub fn Reader.peek(self) -> read Word? { @words.get(@position) }
+pub fn Reader.peek(self, ahead: Size = 0) -> read Word? { @words.get(@position + ahead) }
 
 pub fn Reader.advance(edit self, count: Size = 1) { @position += count }
 
