@@ -13,6 +13,14 @@ pub type Cycle = daily(Window, Weekdays) | weekly(Slot)
 
 pub const no_break: Cycle = :daily(all_day, all_weekdays)
 
+// The daily hours that a date with no time goes by. A weekly stretch is cut off at midnight.
+pub fn Cycle.window(self) -> Window {
+  match self {
+    :daily(window, _) => window
+    :weekly(_) => all_day
+  }
+}
+
 // Daily hours belong to the weekday on which they begin.
 pub spec fn Cycle.has(self, minute: Minute) -> Bool {
   time = time_of_week(minute)

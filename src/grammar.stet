@@ -165,7 +165,7 @@ fn read_exception(
 
   // This is nearly always a slip, such as a wrong date, which would leave the right one uncovered.
   shares_a_fishery = exception.fisheries().any(fishery => whole.names(fishery))
-  if not shares_a_fishery or exception.hours.overlap(whole.hours).is_empty() {
+  if not shares_a_fishery or exception.hours.overlap(whole.hours) is none {
     fail reader.mistake_since(start, "This exception is outside what the sentence covers.")
   }
 

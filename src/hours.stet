@@ -1,10 +1,12 @@
-// The hours that a sentence speaks of: a stretch of time, or the same hours on each of its days.
+// The hours that a sentence speaks of: a stretch of time, or the same hours in each of its weeks.
 //
 // All times are what the office's clock reads, as they are in a notice, so there are no time zones
-// here and every day has 24 hours. Daily hours are never listed day by day, which lets them run
-// until further notice.
+// here and every day has 24 hours. Hours that repeat are never listed one by one, which lets them
+// run until further notice.
 import json { Json }
 import time { Date }
+import ./cycles { Cycle, all_weekdays }
+import ./patterns { Pattern, time_of_week }
 
 pub const hour = 60
 pub const day = 24 * hour
@@ -42,65 +44,74 @@ pub fn Window.has(self, time: Int) -> Bool {
   if @opens < @closes { @opens <= time < @closes } else { time >= @opens or time < @closes }
 }
 
-// Every claim about hours rests on `has`, so here it is a second way: counting from when the window
-// opens, the time comes before it closes.
+// Every claim about daily hours rests on `has`, so here it is a second way: counting from when the
+// window opens, the time comes before it closes.
 pub proof fn window_runs_from_opening_to_closing(window: Window, time: ClockTime) {
   claim window.has(time)
     == (window.opens == window.closes
       or (time - window.opens).floor_mod(day) < (window.closes - window.opens).floor_mod(day))
 }
 
-// How long it is from one reading of the clock until it next shows another.
-pub fn wait(from: ClockTime, to: ClockTime) -> ClockTime {
-  if from <= to { to - from } else { to - from + day }
+// The minutes from `from` up to `until` that fall in the pattern. There's always at least one.
+pub type Hours {
+  pub readonly from: Minute,
+  pub readonly until: Minute,
+  pub readonly pattern: Pattern,
+} where from < until and pattern.has(time_of_week(from))
+
+pub Hours is Json {
+  version = 2
+  fn upgrade(take old: HoursV1) -> Hours { old.by_the_week() }
 }
 
-// Two windows share up to two parts of the day, and each begins where one of them opens.
-fn Window.overlap(self, other: Window) -> List<Window> {
-  claim every time: ClockTime {
-    result.any(piece => piece.has(time)) == (@has(time) and other.has(time))
-  }
-
-  if @is_all_day() { return [other] }
-  if other.is_all_day() { return [self] }
-
-  var pieces = List<Window>()
-  if other.has(@opens) { pieces.push(@until_closing_of(other)) }
-  if @has(other.opens) and other.opens != @opens { pieces.push(other.until_closing_of(self)) }
-  pieces
-}
-
-fn Window.until_closing_of(self, other: Window) -> Window {
-  if wait(@opens, @closes) <= wait(@opens, other.closes) { return self }
-  Window { opens: @opens, closes: other.closes }
-}
-
-// The minutes from `from` up to `until` that fall in the daily window. There's always at least one.
-pub type Hours { pub readonly from: Minute, pub readonly until: Minute, pub readonly daily: Window }
+// Hours as they were saved when every day had to be alike.
+data HoursV1 { from: Minute, until: Minute, daily: Window }
   where from < until and daily.has(from % day)
 
-pub Hours is Json
+pub HoursV1 is Json
 
-pub fn Hours.has(self, minute: Minute) -> Bool {
-  @from <= minute < @until and @daily.has(minute % day)
-}
-
-// Returns none if there's no such minute. The ends are drawn in to the first and last, and a window
-// that they leave nothing to do is dropped, so that the hours can be put in the fewest words.
-pub fn Hours.of(from: Minute, until: Minute, daily: Window = all_day) -> Hours? {
+fn HoursV1.by_the_week(self) -> Hours {
   claim every minute: Minute {
-    (result is some(hours) and hours.has(minute))
-      == (from <= minute < until and daily.has(minute % day))
+    result.has(minute) == (@from <= minute < @until and @daily.has(minute % day))
   }
 
-  first = if daily.has(from % day) { from } else { from + wait(from % day, daily.opens) }
+  Hours { from: @from, until: @until, pattern: Cycle.daily(@daily, all_weekdays).pattern() }
+}
+
+pub fn Hours.has(self, minute: Minute) -> Bool {
+  @from <= minute < @until and @pattern.has(time_of_week(minute))
+}
+
+// Returns none if there's no such minute. The ends are drawn in to the first and last. The pattern
+// is kept even if they leave it nothing to do, since it may help to put other hours into words.
+pub fn Hours.of(from: Minute, until: Minute, take pattern: Pattern = :always) -> Hours? {
+  claim every minute: Minute {
+    (result is some(hours) and hours.has(minute))
+      == (from <= minute < until and pattern.has(time_of_week(minute)))
+  }
+
+  first = from + try pattern.gap_from(time_of_week(from))
   if first >= until { return none }
 
   // An open end stays where it is, or cutting these hours would leave scraps in the year 9999.
-  keeps_end = until == end_of_time or daily.has((until - 1) % day)
-  end = if keeps_end { until } else { until - wait(daily.closes, until % day) }
-  is_unbroken = daily.is_all_day() or end - first <= wait(first % day, daily.closes)
-  Hours { from: first, until: end, daily: if is_unbroken { all_day } else { daily } }
+  if until == end_of_time { return Hours { from: first, until, pattern } }
+  gap = pattern.gap_back_from(time_of_week(until - 1)) else panic("it has the first minute")
+  Hours { from: first, until: until - gap, pattern }
+}
+
+// From the first minute up to the first break.
+pub fn Hours.first_stretch(self) -> Hours {
+  claim every minute: Minute {
+    if result.has(minute) { @has(minute) }
+  }
+
+  time = time_of_week(@from)
+  slot = @pattern.slot_at(time) else return self
+  Hours {
+    from: @from,
+    until: min(@from + patterns.wait(time, slot.closes), @until),
+    pattern: :always,
+  }
 }
 
 pub fn Hours.is_until_further_notice(self) -> Bool { @until == end_of_time }
@@ -117,39 +128,33 @@ pub fn has_a_minute(pieces: [Hours]) -> Bool {
   not pieces.is_empty()
 }
 
-fn within_both(from: Minute, until: Minute, one: Window, other: Window) -> List<Hours> {
+pub fn Hours.overlap(self, other: Hours) -> Hours? {
   claim every minute: Minute {
-    includes(result, minute)
-      == (from <= minute < until and one.has(minute % day) and other.has(minute % day))
+    (result is some(both) and both.has(minute)) == (@has(minute) and other.has(minute))
   }
 
-  if from >= until { return [] }
-  one.overlap(other).filter_map(daily => Hours.of(from, until, daily))
+  (from, until) = (max(@from, other.from), min(@until, other.until))
+  if from >= until { return none }
+  Hours.of(from, until, @pattern.overlap(other.pattern))
 }
 
-pub fn Hours.overlap(self, other: Hours) -> List<Hours> {
-  claim every minute: Minute {
-    includes(result, minute) == (@has(minute) and other.has(minute))
-  }
-
-  within_both(max(@from, other.from), min(@until, other.until), @daily, other.daily)
-}
-
+// The pieces follow one another. They part only at minutes that were cut, so no stretch is split.
 pub fn Hours.without(self, cut: Hours) -> List<Hours> {
   claim every minute: Minute {
     includes(result, minute) == (@has(minute) and not cut.has(minute))
   }
 
-  if @overlap(cut).is_empty() { return [self] }
+  lost = @overlap(cut) else return [self]
+  from = if cut.from <= @from { @from } else { lost.from }
+  until = if cut.until >= @until { @until } else { lost.until }
 
   var pieces = List<Hours>()
-  if Hours.of(@from, cut.from, @daily) is some(before) { pieces.push(before) }
-  if not cut.daily.is_all_day() {
-    rest_of_day = Window { opens: cut.daily.closes, closes: cut.daily.opens }
-    pieces.append(within_both(max(@from, cut.from), min(@until, cut.until), @daily, rest_of_day))
+  if Hours.of(@from, from, @pattern) is some(before) { pieces.push(before) }
+  if cut.pattern is not :always {
+    if Hours.of(from, until, @pattern.without(cut.pattern)) is some(during) { pieces.push(during) }
   }
 
-  if Hours.of(cut.until, @until, @daily) is some(after) { pieces.push(after) }
+  if Hours.of(until, @until, @pattern) is some(after) { pieces.push(after) }
   pieces
 }
 
@@ -158,7 +163,7 @@ pub fn intersect(pieces: [Hours], others: [Hours]) -> List<Hours> {
     includes(result, minute) == (includes(pieces, minute) and includes(others, minute))
   }
 
-  pieces.flat_map(piece => others.flat_map(other => piece.overlap(other)))
+  pieces.flat_map(piece => others.filter_map(other => piece.overlap(other)))
 }
 
 pub fn subtract(pieces: [Hours], cuts: [Hours]) -> List<Hours> {

@@ -1,6 +1,8 @@
 // Times for tests.
 import time { Date }
-import ./hours { Hours, Minute, hour, start_of }
+import ./cycles { Cycle, all_weekdays }
+import ./hours { Hours, Minute, Window, hour, start_of }
+import ./patterns { Pattern }
 
 // An hour of a day in June 2027, when the 14th is a Monday.
 pub fn june(day_of_month: Int, hour_of_day: Int = 0) -> Minute {
@@ -11,7 +13,9 @@ pub fn june(day_of_month: Int, hour_of_day: Int = 0) -> Minute {
 // The tests are set at 9 am on Thursday, June 10.
 pub fn test_now() -> Minute { june(10, 9) }
 
+pub fn every_day(window: Window) -> Pattern { Cycle.daily(window, all_weekdays).pattern() }
+
 pub fn between(from: Minute, until: Minute, daily: (Int, Int) = (0, 0)) -> Hours {
-  window = hours.Window { opens: daily.0 * hour, closes: daily.1 * hour }
-  Hours.of(from, until, window) else panic("those hours are empty")
+  window = Window { opens: daily.0 * hour, closes: daily.1 * hour }
+  Hours.of(from, until, every_day(window)) else panic("those hours are empty")
 }

@@ -20,6 +20,17 @@ pub spec fn cites(periods: [Period], minute: Minute, source: Source) -> Bool {
   any period in periods { period.hours.has(minute) and period.source == source }
 }
 
+// Each sentence that's cited, once.
+pub fn sources_of(periods: [Period]) -> List<Source> {
+  Set.of(periods.map(period => period.source)).keys()
+}
+
+pub fn opened_under(periods: [Period], source: Source) -> List<Hours> {
+  claim every minute: Minute { includes(result, minute) == cites(periods, minute, source) }
+
+  periods.filter(period => period.source == source).map(period => period.hours)
+}
+
 fn laid_over(periods: [Period], sentence: Sentence, covered: [Hours]) -> List<Period> {
   claim every minute: Minute, source: Source {
     cites(result, minute, source)

@@ -70,6 +70,12 @@ pub fn Pattern.has(self, time: WeekTime) -> Bool {
   slots.value.any(slot => slot.has(time))
 }
 
+// Returns none if the time is in a gap, or if the pattern has no gaps.
+pub fn Pattern.slot_at(self, time: WeekTime) -> Slot? {
+  :only(slots) = self else return none
+  slots.value.first_where(slot => slot.has(time))
+}
+
 pub fn Pattern.overlap(self, other: Pattern) -> Pattern {
   claim every time: WeekTime { result.has(time) == (@has(time) and other.has(time)) }
 

@@ -3,9 +3,10 @@ import ./changes { Change, are_made_by, only_its_own_hours_matter }
 import ./drafts { Draft }
 import ./hours { Hours, Minute, from_now_on, intersect, subtract }
 import ./names { Kind, Names }
-import ./overlay { in_force, open_periods }
+import ./overlay { in_force, open_periods, opened_under, sources_of }
+import ./runs
 import ./sentences { Fishery, Sentence, order_leaves_no_two_alike }
-import ./when { hours_text }
+import ./when { run_text }
 import ./words { joined }
 
 pub table Topic  | mark: Str | lead: Str {
@@ -86,8 +87,8 @@ fn Setting.facts(
   spans: [Hours],
   aside: Str = "",
 ) -> List<Fact> {
-  spans.sorted_by(span => span.from).map(span => {
-    Fact { topic, fishery, detail: "{hours_text(span, @draft.read_at)}{aside}" }
+  runs.of(spans).map(run => {
+    Fact { topic, fishery, detail: "{run_text(run, @draft.read_at)}{aside}" }
   })
 }
 
@@ -101,14 +102,10 @@ fn Setting.effects(self, fishery: Fishery, change: Change) -> List<Fact> {
   changed = subtract(change.opened + change.closed, disputed)
   unchanged = subtract(@sentence.hours_for(fishery), changed + disputed)
 
-  contradictions = disputes.flat_map(found => {
-    aside = if is_opening {
-      " (sentence {found.closing.sentence} closes it)"
-    } else {
-      " (sentence {found.opening.sentence} opens it)"
-    }
-
-    @facts(:contradiction, fishery, [found.hours], aside)
+  by_opponent = disputes.group_by(found => if is_opening { found.closing } else { found.opening })
+  contradictions = by_opponent.entry_list().flat_map(entry => {
+    aside = " (sentence {entry.key.sentence} {if is_opening { "closes" } else { "opens" }} it)"
+    @facts(:contradiction, fishery, entry.value.map(found => found.hours), aside)
   })
 
   contradictions
@@ -121,16 +118,16 @@ fn Setting.effects(self, fishery: Fishery, change: Change) -> List<Fact> {
 fn Setting.surprises(self, fishery: Fishery) -> List<Fact> {
   if not @sentence.exceptions.any(exception => exception.names(fishery)) { return [] }
 
-  to_come = @sentence.scope.hours.overlap(from_now_on(@draft.read_at))
+  to_come = intersect([@sentence.scope.hours], [from_now_on(@draft.read_at)])
   excepted = subtract(to_come, @sentence.hours_for(fishery))
   open = open_periods(@laid, fishery, @sentence.scope.hours)
   match @sentence.effect {
-    :opens => open.flat_map(period => {
+    :opens => sources_of(open).flat_map(source => {
       @facts(
         :still_open,
         fishery,
-        intersect([period.hours], excepted),
-        " ({period.source.citation()})",
+        intersect(opened_under(open, source), excepted),
+        " ({source.citation()})",
       )
     })
     :closes => {

@@ -1,5 +1,6 @@
 // Sentences for generated tests. With two places, two kinds of gear and four days, they often meet.
 import ./hours { Hours, Minute, Window, hour }
+import ./moments { every_day }
 import ./sentences { Effect, Fishery, Scope, Sentence, Source }
 
 // The small world's clock moves in steps of four hours.
@@ -34,7 +35,7 @@ fn SampleScope.scope(self) -> Scope? {
   Scope {
     places: @places.among("Upper", "Lower"),
     gear: @gear.among("nets", "hooks"),
-    hours: try Hours.of(min(@from, @to) * step, (max(@from, @to) + 1) * step, daily),
+    hours: try Hours.of(min(@from, @to) * step, (max(@from, @to) + 1) * step, every_day(daily)),
   }
 }
 
@@ -69,8 +70,13 @@ pub fn telling_minutes() -> List<Minute> {
 
 // What follows is a slow model of the spec, which asks about one minute at a time.
 pub fn model_has(span: Hours, minute: Minute) -> Bool {
-  length = (span.daily.closes - span.daily.opens - 1).floor_mod(1440) + 1
-  span.from <= minute < span.until and (minute - span.daily.opens).floor_mod(1440) < length
+  if not (span.from <= minute < span.until) { return false }
+  :only(slots) = span.pattern else return true
+
+  // Minute 2880 is the start of the first Monday.
+  slots.value.any(slot => {
+    (minute - 2880 - slot.opens).floor_mod(10080) < (slot.closes - slot.opens).floor_mod(10080)
+  })
 }
 
 pub fn model_covers(sentence: Sentence, fishery: Fishery, minute: Minute) -> Bool {

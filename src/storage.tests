@@ -185,6 +185,25 @@ test "an exported notice keeps its meaning, though its words would now be read a
     """)
 }
 
+// Its hours were saved as a daily window, and not as a pattern of the week.
+const daily_records: Str = embed "daily_office.json"
+
+test "daily hours that an earlier version saved are the same, and stay so when they're saved again" {
+  Fs.files["office/office.json"] = copy daily_records.bytes
+  var office = load("office") else panic("the records are gone")
+  office.list_text = names.example_list
+  office.draft_text = "Zone 6 is closed on June 15"
+  office.export(test_now())
+  expect office.unwritten[1].text.ends_with("""
+      Open to dip nets:
+        daily from 8 pm to 1 am, from 8 pm Mon Jun 14 until further notice (notice 1, sentence 1)
+        daily from 2 am to 4 am, from Tue Jun 15 until further notice (notice 1, sentence 1)
+
+    """)
+  save("office", edit office)
+  expect load("office") == office
+}
+
 // Its notice was exported when any year could be typed.
 const far_records: Str = embed "far_office.json"
 

@@ -2,9 +2,10 @@
 import ./dates { moment_text }
 import ./hours { Hours, Minute, from_now_on }
 import ./names { Names }
-import ./overlay { Period, cites, in_force, open_periods, opened_by }
+import ./overlay { Period, cites, in_force, open_periods, opened_by, opened_under, sources_of }
+import ./runs { Run }
 import ./sentences { Fishery, Sentence, Source, fisheries_named }
-import ./when { hours_text }
+import ./when { run_text }
 import ./words { joined }
 
 pub data Entry { fishery: Fishery, periods: List<Period> }
@@ -66,8 +67,15 @@ fn place_text(entries: [Entry], list: Names, now: Minute) -> Text {
 }
 
 fn periods_text(periods: [Period], now: Minute) -> Text {
-  in_order = periods.sorted_by(period => period.hours.from)
-  in_order
-    .map(period => "    {hours_text(period.hours, now)} ({period.source.citation()})\n")
+  lines_for(periods)
+    .map(line => "    {run_text(line.run, now)} ({line.source.citation()})\n")
     .join("")
+}
+
+data Line { run: Run, source: Source }
+
+fn lines_for(periods: [Period]) -> List<Line> {
+  lines = sources_of(periods)
+    .flat_map(source => runs.of(opened_under(periods, source)).map(run => Line { run, source }))
+  lines.sorted_by(line => line.run.from)
 }

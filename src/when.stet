@@ -1,10 +1,12 @@
 // Hours in English, both read and written. Whatever is written here reads back as the same hours.
-import ./cycle_words { read_window }
+import ./cycle_words { cycle_text, read_window }
+import ./cycles { Cycle, all_weekdays, no_break }
 import ./dates {
   TimeInDay, TypedDate, accept_time, both_need_years, clock_text, closing_text, date_text,
   has_read_only_near_years, read_date, read_time,
 }
 import ./hours { ClockTime, Hours, Minute, Window, all_day, date_of, day, end_of_time, start_of }
+import ./runs { Run }
 import ./words { Reader }
 
 // One end of a stretch of time. A whole date takes in the daily hours that begin on that date.
@@ -28,7 +30,7 @@ pub fn hours_come_next(reader: Reader) -> Bool {
   reader.peek() is some(word) and word.key is "from" | "on" | "until" | "daily" | "nightly" | "each"
 }
 
-// `daily` is the window as it was written. The hours of a single night don't keep theirs.
+// `daily` is the window as it was written.
 pub data Reading { hours: Hours, daily: Window, dates: List<TypedDate> }
 
 // For an exception, `excepted_from` is the window that was written in its sentence. An exception
@@ -60,7 +62,7 @@ pub fn read_hours(edit reader: Reader, now: Minute, excepted_from: Window? = non
     )
   }
 
-  found = Hours.of(from, until, window)
+  found = Hours.of(from, until, Cycle.daily(window, all_weekdays).pattern())
     else fail reader.mistake_since(start, "Those daily hours don't fall between those times.")
   Reading { hours: found, daily: window, dates: [first, last].filter_map(end => end.typed) }
 }
@@ -181,27 +183,29 @@ fn read_end(edit reader: Reader, now: Minute) -> End {
   End.whole(read_date(edit reader, now))
 }
 
-pub fn hours_text(span: Hours, now: Minute) -> Text {
-  if span.daily.is_all_day() { return bounds_text(span, now) }
-  "daily from {clock_text(span.daily.opens)} to {closing_text(span.daily.closes)}, {bounds_text(span, now)}"
+pub fn run_text(run: Run, now: Minute) -> Text {
+  if run.cycle == no_break { return bounds_text(run, now) }
+  "{cycle_text(run.cycle)}, {bounds_text(run, now)}"
 }
 
-fn bounds_text(span: Hours, now: Minute) -> Text {
-  // Overnight hours always get their times, so that nobody has to guess about the last night.
-  is_overnight = span.daily.passes_midnight()
-  begins_with_date = not is_overnight and span.from % day == span.daily.opens
-  ends_with_date = not is_overnight and span.until % day == span.daily.closes
-  (first_date, last_date) = (date_of(span.from), date_of(span.until - 1))
-  has_years = not span.is_until_further_notice() and both_need_years(first_date, last_date)
-  (first, last) = (date_text(first_date, now, has_years), date_text(last_date, now, has_years))
-  (opens, closes) = (clock_text(span.from % day), closing_text(span.until % day))
+fn bounds_text(run: Run, now: Minute) -> Text {
+  (window, is_endless) = (run.cycle.window(), run.until == end_of_time)
 
-  if first_date == last_date and not span.is_until_further_notice() {
+  // Overnight hours always get their times, so that nobody has to guess about the last night.
+  is_overnight = window.passes_midnight()
+  begins_with_date = not is_overnight and run.from % day == window.opens
+  ends_with_date = not is_overnight and run.until % day == window.closes
+  (first_date, last_date) = (date_of(run.from), date_of(run.until - 1))
+  has_years = not is_endless and both_need_years(first_date, last_date)
+  (first, last) = (date_text(first_date, now, has_years), date_text(last_date, now, has_years))
+  (opens, closes) = (clock_text(run.from % day), closing_text(run.until % day))
+
+  if first_date == last_date and not is_endless {
     if begins_with_date and ends_with_date { return "on {first}" }
     return "from {opens} to {closes} on {first}"
   }
 
   beginning = if begins_with_date { "from {first}" } else { "from {opens} {first}" }
-  if span.is_until_further_notice() { return "{beginning} until further notice" }
+  if is_endless { return "{beginning} until further notice" }
   if ends_with_date { "{beginning} through {last}" } else { "{beginning} to {closes} {last}" }
 }

@@ -1,6 +1,6 @@
 import ./drawn_hours { Occasion, Phrase, all_ticks }
-import ./hours { hour }
-import ./moments { between, june, test_now }
+import ./hours { hour, subtract }
+import ./moments { between, every_day, june, test_now }
 import ./small_world { model_has }
 
 fn hours_in(phrase: Str) -> Hours {
@@ -8,6 +8,16 @@ fn hours_in(phrase: Str) -> Hours {
   found = read_hours(edit reader, test_now()).hours
   expect reader.is_done()
   found
+}
+
+// Each line of the hours' words.
+fn hours_text(span: Hours, now: Minute) -> Text {
+  runs.of([span]).map(run => run_text(run, now)).join("\n")
+}
+
+fn reads_back(span: Hours) -> Bool {
+  found = hours_text(span, test_now()).lines().map(line => hours_in(line))
+  subtract(found, [span]).is_empty() and subtract([span], found).is_empty()
 }
 
 fn complaint(phrase: Str) -> Text {
@@ -41,7 +51,8 @@ test "midnight ends a date, and 12 am begins one" {
 test "daily hours" {
   expect hours_in("daily from 6 am to 6 pm, from June 14 through June 17")
     == between(june(14, 6), june(17, 18), (6, 18))
-  expect hours_in("daily from 6 pm to midnight on June 14") == between(june(14, 18), june(15))
+  expect hours_in("daily from 6 pm to midnight on June 14")
+    == between(june(14, 18), june(15), (18, 0))
 }
 
 test "a night belongs to the date on which it begins" {
@@ -78,8 +89,8 @@ test "hours are put in few words" {
 }
 
 test "any hours read back as they were" (from: Minute, until: Minute, window: Window) {
-  span = Hours.of(from, until, window) else return
-  expect hours_in(hours_text(span, test_now())) == span
+  span = Hours.of(from, until, every_day(window)) else return
+  expect reads_back(span)
 }
 
 test "hours whose ends meet midnight or their window read back as they were" {
@@ -87,8 +98,8 @@ test "hours whose ends meet midnight or their window read back as they were" {
   window = Window { opens: marks[each(0..4)] * hour, closes: marks[each(0..4)] * hour }
   for first in 0..4 {
     for last in first + 1..12 {
-      span = Hours.of(june(14, first * 6), june(14, last * 6), window) else continue
-      expect hours_in(hours_text(span, test_now())) == span
+      span = Hours.of(june(14, first * 6), june(14, last * 6), every_day(window)) else continue
+      expect reads_back(span)
     }
   }
 }
