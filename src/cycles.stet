@@ -71,6 +71,22 @@ fn window_of(slot: Slot) -> Window? {
   if slot.length() < day or window == all_day { window } else { none }
 }
 
+// The slot has the same hours as the cycle, though it may be on another weekday.
+pub fn Cycle.is_of_a_kind_with(self, slot: Slot) -> Bool {
+  match self {
+    :daily(window, _) => window_of(slot) == window
+    :weekly(own) => own == slot
+  }
+}
+
+// On how many days of the week it begins.
+pub fn Cycle.day_count(self) -> Size {
+  match self {
+    :daily(_, days) => days.count(is_named => is_named)
+    :weekly(_) => 1
+  }
+}
+
 // The fewest cycles that make up the pattern, with no slot split between two.
 pub fn making_up(pattern: Pattern) -> List<Cycle> {
   :only(slots) = pattern else return [no_break]

@@ -102,7 +102,7 @@ pub fn Hours.of(from: Minute, until: Minute, take pattern: Pattern = :always) ->
 // From the first minute up to the first break.
 pub fn Hours.first_stretch(self) -> Hours {
   claim every minute: Minute {
-    if result.has(minute) { @has(minute) }
+    if result.from <= minute < result.until { @has(minute) }
   }
 
   time = time_of_week(@from)
@@ -112,6 +112,17 @@ pub fn Hours.first_stretch(self) -> Hours {
     until: min(@from + patterns.wait(time, slot.closes), @until),
     pattern: :always,
   }
+}
+
+// This lists them one by one, so it's only for short hours.
+pub fn Hours.stretches(self) -> List<Hours> {
+  var found = List<Hours>(), from = @from
+  while Hours.of(from, @until, @pattern)?.first_stretch() is some(stretch) {
+    from = stretch.until
+    found.push(stretch)
+  }
+
+  found
 }
 
 pub fn Hours.is_until_further_notice(self) -> Bool { @until == end_of_time }

@@ -43,6 +43,25 @@ test "the summary shows what's left once a closure is laid over two openings" {
     """
 }
 
+test "a day with a gap in it is two plain lines, and four days are still one" {
+  ledger = ledger_of([
+    """
+      Zone 6 is open to gillnets on June 14, except daily from 1 pm to 3 pm.
+      Zone 6 is open to dip nets daily from 6 am to 6 pm, from June 14 through June 17.
+      """,
+  ])
+  expect summary_text(ledger.sentences, 1, example, test_now()).count("""
+      Open to set gillnets and drift gillnets:
+        from 12 am to 1 pm on Mon Jun 14 (notice 1, sentence 1)
+        from 3 pm to midnight on Mon Jun 14 (notice 1, sentence 1)
+      Open to dip nets:
+        daily from 6 am to 6 pm, from Mon Jun 14 through Thu Jun 17 (notice 1, sentence 2)
+
+
+    """)
+    == 4
+}
+
 test "hours that are over are left out" {
   issued = ledger_of(["Zone 6 is open to dip nets from June 14 through June 15"]).sentences
   expect summary_text(issued, 1, example, june(15, 20))

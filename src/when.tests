@@ -83,9 +83,17 @@ test "hours are put in few words" {
     "from Sun Jun 14, 2026 through Thu Jun 17, 2027",
     "from Mon Jun 14 until further notice",
     "daily from 6 am to 6 pm, from Mon Jun 14 through Thu Jun 17",
-    "daily from 6 am to 6 pm, from 9 am Mon Jun 14 to noon Thu Jun 17",
   )
   expect hours_text(hours_in(phrase), test_now()) == phrase
+}
+
+test "daily hours that begin and end partway through a day say those days by themselves" {
+  span = hours_in("daily from 6 am to 6 pm, from 9 am Mon Jun 14 to noon Fri Jun 18")
+  expect hours_text(span, test_now()).lines() == [
+    "from 9 am to 6 pm on Mon Jun 14",
+    "daily from 6 am to 6 pm, from Tue Jun 15 through Thu Jun 17",
+    "from 6 am to noon on Fri Jun 18",
+  ]
 }
 
 test "any hours read back as they were" (from: Minute, until: Minute, window: Window) {
