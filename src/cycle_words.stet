@@ -40,7 +40,7 @@ fn times_of_weekdays_come_next(edit reader: Reader) -> Bool {
   found
 }
 
-pub fn read_window(edit reader: Reader) -> Window {
+fn read_window(edit reader: Reader) -> Window {
   start = reader.position
   _ = reader.accept("from")
   opens = read_time(edit reader)

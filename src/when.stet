@@ -1,11 +1,12 @@
 // Hours in English, both read and written. Whatever is written here reads back as the same hours.
-import ./cycle_words { cycle_text, read_window }
-import ./cycles { Cycle, all_weekdays, no_break }
+import ./cycle_words { accept_cycle, cycle_text, weekdays_come_next }
+import ./cycles { Cycle, no_break }
 import ./dates {
   TimeInDay, TypedDate, accept_time, both_need_years, clock_text, closing_text, date_text,
   has_read_only_near_years, read_date, read_time,
 }
 import ./hours { ClockTime, Hours, Minute, Window, all_day, date_of, day, end_of_time, start_of }
+import ./patterns { time_of_week }
 import ./runs { Run }
 import ./words { Reader }
 
@@ -24,33 +25,40 @@ fn End.at(time: TimeInDay, typed: TypedDate) -> End {
   End { bound: :exactly(start_of(typed.date) + time), typed }
 }
 
-const daily_words = ["daily", "nightly", "each day"]
-
 pub fn hours_come_next(reader: Reader) -> Bool {
-  reader.peek() is some(word) and word.key is "from" | "on" | "until" | "daily" | "nightly" | "each"
+  word = reader.peek() else return false
+  word.key is "from" | "on" | "until" | "daily" | "nightly" | "each" | "weekly"
+    or weekdays_come_next(reader)
 }
 
 // `daily` is the window as it was written.
 pub data Reading { hours: Hours, daily: Window, dates: List<TypedDate> }
 
 // For an exception, `excepted_from` is the window that was written in its sentence. An exception
-// may give daily hours with no dates, and they're then on every day.
+// may give hours that repeat with no dates, and they then have no start or end.
 pub fn read_hours(edit reader: Reader, now: Minute, excepted_from: Window? = none) -> Reading {
   claim if succeeds and reader.objection is none {
     (old reader).objection is none and has_read_only_near_years(now)
   }
 
   start = reader.position
-  window = if reader.accept_any(daily_words) { read_window(edit reader) } else { all_day }
-  has_no_dates =
-    excepted_from is not none and not window.is_all_day() and not hours_come_next(reader)
-  (first, last) = if has_no_dates {
+  typed = accept_cycle(edit reader)
+  has_no_dates = typed is not none and not hours_come_next(reader)
+  cycle = typed else no_break
+  is_every_day = cycle.day_count() == 7
+  if has_no_dates and excepted_from is none and not is_every_day {
+    fail reader.expected("the dates: “from”, “on” or “until further notice”")
+  }
+
+  (first, last) = if has_no_dates and excepted_from is not none {
     (End.undated(0), End.undated(end_of_time))
   } else {
     read_bounds(edit reader, now)
   }
 
-  (from, until) = stretch(first.bound, last.bound, window, excepted_from else all_day)
+  // A weekly stretch has times of its own, so its sentence's nights don't move its dates.
+  nights = if cycle is :weekly(_) { all_day } else { excepted_from else all_day }
+  (from, until) = stretch(first.bound, last.bound, cycle.window(), nights)
   if until > end_of_time {
     fail reader.mistake_since(start, "That's after the year 9999.")
   }
@@ -62,9 +70,41 @@ pub fn read_hours(edit reader: Reader, now: Minute, excepted_from: Window? = non
     )
   }
 
-  found = Hours.of(from, until, Cycle.daily(window, all_weekdays).pattern())
-    else fail reader.mistake_since(start, "Those daily hours don't fall between those times.")
-  Reading { hours: found, daily: window, dates: [first, last].filter_map(end => end.typed) }
+  meant = if typed is none { cycle } else { by_the_night(cycle, nights) }
+  found = Hours.of(from, until, meant.pattern()) else {
+    if is_every_day {
+      fail reader.mistake_since(start, "Those daily hours don't fall between those times.")
+    }
+
+    fail reader.mistake_since(start, "Those hours never fall within those dates.")
+  }
+
+  dates = [first, last].filter_map(end => end.typed)
+  Reading { hours: found, daily: cycle.window(), dates }
+}
+
+// A weekday with no times that's excepted from hours that pass midnight is the night that begins on
+// it.
+fn by_the_night(cycle: Cycle, excepted_from: Window) -> Cycle {
+  // A night is taken, all of it, just if it begins on one of the weekdays.
+  claim if cycle is :daily(own, days)
+      and own.is_all_day()
+      and 0 < excepted_from.closes < excepted_from.opens {
+    every minute: Minute, night_began: Minute {
+      if night_began % day == excepted_from.opens
+          and night_began
+            <= minute
+            < night_began - excepted_from.opens + day + excepted_from.closes {
+        result.has(minute) == days[time_of_week(night_began) / day]
+      }
+    }
+  }
+
+  if cycle is :daily(own, days) and own.is_all_day() and excepted_from.passes_midnight() {
+    return :daily(excepted_from, days)
+  }
+
+  cycle
 }
 
 // Where the bounds begin and end. A whole date goes by its `own` daily hours. If it has none, and
