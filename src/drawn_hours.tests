@@ -4,6 +4,7 @@
 // season's four, and its clock moves in steps of four hours.
 import time { Date }
 import ./hours { Minute, day, hour, start_of }
+import ./words
 
 pub type Clock = Int where 0 <= it < 6
 pub type Day = Int where 0 <= it < 4
@@ -47,9 +48,9 @@ pub data Tick { date: Int, clock: Clock }
 
 fn Tick.count(self) -> Int { @date * 6 + @clock }
 
-// From before any date that can be drawn until the days after them have begun to repeat.
+// From before any date that can be drawn until a whole week after the last night.
 pub fn all_ticks() -> List<Tick> {
-  List.filled_by(9 * 6, count => Tick { date: count / 6 - 2, clock: count % 6 })
+  List.filled_by(14 * 6, count => Tick { date: count / 6 - 2, clock: count % 6 })
 }
 
 // When the words are typed. None is the day before the season's first.
@@ -84,7 +85,47 @@ pub type Dates =
   | further_notice
   | unsaid
 
-pub data Phrase { daily: (Time, Time)?, dates: Dates, style: Style = :plain }
+// Counts from the weekday of the season's first date.
+pub type Weekday = Int where 0 <= it < 7
+
+// A weekday that isn't plural is refused.
+pub type Item = plural(Weekday) | range(Weekday, Weekday) | singular(Weekday)
+pub type Items = List<Item> where 1 <= it.size <= 3
+
+// `says_daily` is whether times on weekdays have a word such as "daily" before them.
+pub type Week = days(Items, says_daily: Bool) | stretch(Weekday, Time, Weekday, Time)
+
+pub data Phrase { daily: (Time, Time)?, week: Week?, dates: Dates, style: Style = :plain }
+  where daily is none or week is not some(:stretch(..))
+
+const weekday_words = ["Monday", "Tuesday", "Wednesday", "Thursday", "Friday", "Saturday", "Sunday"]
+
+fn Style.weekday(self, season: Season, weekday: Weekday) -> Str {
+  first = weekday_words.find(calendar_page(season, 0).0) else panic("it's a weekday")
+  name = weekday_words[(first + weekday) % 7]
+  if self is :terse { name[..3] } else { name }
+}
+
+fn Item.words(self, style: Style, season: Season) -> Text {
+  ending = if style is :plain { "s" } else { "" }
+  match self {
+    :plural(only) => "{Style.plain.weekday(season, only)}s"
+    :singular(only) => style.weekday(season, only)
+    :range(first, last) =>
+      "{style.weekday(season, first)}{ending} through {style.weekday(season, last)}{ending}"
+  }
+}
+
+fn Item.has(self, date: Int) -> Bool {
+  match self {
+    :plural(only) | :singular(only) => date.floor_mod(7) == only
+    :range(first, last) => if first <= last {
+      first <= date.floor_mod(7) <= last
+    } else {
+      not (last < date.floor_mod(7) < first)
+    }
+  }
+}
 
 fn Style.time(self, typed: Time) -> Str {
   if self is :terse { other_time_words[typed] } else { time_words[typed] }
@@ -132,11 +173,48 @@ pub fn Phrase.words(self, season: Season) -> Text {
     :unsaid => ""
   }
 
-  (opens, closes) = @daily else return dates
-  "{each_day} {@style.time(opens)} {to} {@style.time(closes)}, {dates}".trim_suffix(", ")
+  var parts = List<Text>()
+  if @daily is some((opens, closes)) {
+    lead = if @week is some(:days(_, false)) { "from" } else { each_day }
+    parts.push("{lead} {@style.time(opens)} {to} {@style.time(closes)}")
+  }
+
+  match @week {
+    none => {}
+    some(:days(items, _)) =>
+      parts.push("{on}{words.joined(items.map(item => item.words(@style, season)))}")
+    some(:stretch(first, opens, last, closes)) => {
+      parts.push("weekly from {@style.time(opens)} {on}{@style.weekday(season, first)}")
+      parts.push("{to} {@style.time(closes)} {on}{@style.weekday(season, last)}")
+    }
+  }
+
+  if parts.is_empty() { dates } else { "{parts.join(" ")}, {dates}".trim_suffix(", ") }
 }
 
-pub fn Phrase.is_empty(self) -> Bool { @daily is none and @dates is :unsaid }
+pub fn Phrase.is_empty(self) -> Bool { @daily is none and @week is none and @dates is :unsaid }
+
+fn Phrase.has_a_clear_week(self) -> Bool {
+  match @week {
+    none => true
+    some(:days(items, says_daily)) => {
+      is_overnight = @daily is some((opens, closes)) and 0 < closes % 6 < opens % 6
+      (says_daily or not is_overnight) and items.all(item => match item {
+        :plural(_) => true
+        :range(first, last) => first != last
+        :singular(_) => false
+      })
+    }
+    some(:stretch(first, opens, last, closes)) =>
+      opens != midnight and (first * 6 + opens) % 42 != (last * 6 + closes) % 42
+  }
+}
+
+// Types out the stretch for every week that the ticks can meet.
+fn is_in_stretch(tick: Tick, opens: Int, closes: Int) -> Bool {
+  end = if closes > opens { closes } else { closes + 42 }
+  [-84, -42, 0, 42].any(weeks => opens + weeks <= tick.count() < end + weeks)
+}
 
 fn Phrase.dates_named(self) -> List<Day> {
   match @dates {
@@ -154,6 +232,7 @@ fn Phrase.dates_named(self) -> List<Day> {
 // Words that could be read in two ways are refused.
 pub fn Phrase.is_clear(self, occasion: Occasion) -> Bool {
   if @daily is some((opens, closes)) and opens % 6 == closes % 6 { return false }
+  if not @has_a_clear_week() { return false }
   if @dates is :between(:at(_, typed), _) and typed == midnight { return false }
   if @style is :with_year | :terse { return true }
 
@@ -161,15 +240,25 @@ pub fn Phrase.is_clear(self, occasion: Occasion) -> Bool {
   @dates_named().all(date => calendar_page(occasion.season, date).3 == this_year)
 }
 
-// `daily` is the hours that the phrase's dates go by. Their small hours belong to the date before.
+// `daily` is the hours that the phrase's dates and weekdays go by, unless it's a weekly stretch.
+// Their small hours belong to the date before.
 pub fn Phrase.has(self, tick: Tick, daily: (Time, Time)?, occasion: Occasion) -> Bool {
   if @daily is some((opens, closes))
       and (tick.clock - opens).floor_mod(6) >= (closes - opens).floor_mod(6) {
     return false
   }
 
-  is_small_hours = daily is some((begins, ends)) and tick.clock < ends % 6 < begins % 6
+  if @week is some(:stretch(first, opens, last, closes))
+      and not is_in_stretch(tick, first * 6 + opens, last * 6 + closes) {
+    return false
+  }
+
+  is_small_hours = @week is not some(:stretch(..))
+    and daily is some((begins, ends))
+    and tick.clock < ends % 6 < begins % 6
   own_date = if is_small_hours { tick.date - 1 } else { tick.date }
+  if @week is some(:days(items, _)) and not items.any(item => item.has(own_date)) { return false }
+
   match @dates {
     :on(date) => own_date == date
     :between(start, end) => {

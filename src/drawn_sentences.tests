@@ -104,7 +104,7 @@ fn Exception.takes(self, spot: Spot) -> Bool {
   }
 }
 
-// Its dates go by its own daily hours, or else by its sentence's.
+// Its dates and weekdays go by its own daily hours, or else by its sentence's.
 fn Exception.has(self, tick: Tick, whole: Phrase, occasion: Occasion) -> Bool {
   phrase = @hours else return true
   phrase.has(tick, phrase.daily else whole.daily, occasion)
@@ -147,6 +147,7 @@ pub fn Drawn.mended(self, occasion: Occasion) -> Drawn {
 
   if not mended.is_understood(occasion) { mended.hours.dates = :further_notice }
   if not mended.is_understood(occasion) { mended.hours.daily = none }
+  if not mended.is_understood(occasion) { mended.hours.week = none }
   for exception in @exceptions {
     longer = Drawn { ..mended, exceptions: mended.exceptions + [exception] }
     if longer.is_understood(occasion) { mended = longer }

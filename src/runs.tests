@@ -140,6 +140,9 @@ test "a pattern is never listed week by week, and no minute is said twice" (laye
 test "hours that were never cut take one line, besides a part of a stretch at either end" (
   layer: Layer,
 ) {
+  // "From 8 am to 8 am on Mondays and Fridays" is refused, since it takes two weekly stretches.
+  if layer.repeats is :daily(opens, closes, some(_)) and opens == closes and opens != 0 { return }
+
   span = layer.hours() else return
   count = Hours.of(span.from, min(span.until, span.from + 9 * week), span.pattern)?.stretches().size
   if count is some(stretches) and stretches >= 5 { expect of([span]).size <= 3 }

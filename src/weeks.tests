@@ -1,9 +1,11 @@
 // Weekdays and weekly hours, from the words of a notice to what's open and what's said of it.
 import time { Date }
+import ./dates { clock_text, weekday_names }
 import ./drafts { Draft }
 import ./example_office { example }
-import ./hours { Minute, day, hour, start_of }
+import ./hours { Minute, date_of, day, hour, intersect, start_of, subtract }
 import ./ledgers { Ledger }
+import ./moments { between }
 import ./names { Names, example_list }
 import ./remarks { Setting }
 import ./sentences { Fishery, Scope }
@@ -256,4 +258,55 @@ test "a name on the list is read as itself, though it begins as weekly hours do"
     Draft.read("{zone_open} on Fridays, until further notice, except {name}.", 1, list, today())
   expect list.mistakes.is_empty()
   expect draft.sentences[0].exceptions == [Scope { ..draft.sentences[0].scope, places: [name] }]
+}
+
+type Weekday = Int where 0 <= it < 7
+type Clock = Int where 0 <= it < 24
+type DaysAhead = Int where 1 <= it <= 5 * 365
+type Form = whole_day | daily | weekly
+
+fn typed_moment(minute: Minute) -> Text {
+  date = date_of(minute)
+  "{clock_text(minute % day)} {time.month_names[date.month - 1]} {date.day}, {date.year}"
+}
+
+test "hours that repeat are what they'd be if each week were typed out by date" (
+  form: Form,
+  first: Weekday,
+  opens: Clock,
+  last: Weekday,
+  closes: Clock,
+  ahead: DaysAhead,
+) {
+  (from, to) = (clock_text(opens * hour), clock_text(closes * hour))
+  (typed, begins, length) = match form {
+    :whole_day => ("on {weekday_names[first]}s", 0, 24)
+    :daily => (
+      "daily from {from} to {to} on {weekday_names[first]}s",
+      Int(opens),
+      (closes - opens).floor_mod(24),
+    )
+    :weekly => (
+      "weekly from {from} {weekday_names[first]} to {to} {weekday_names[last]}",
+      Int(opens),
+      ((last - first) * 24 + closes - opens).floor_mod(168),
+    )
+  }
+
+  draft = draft_after(Ledger.new(), "{zone_open} {typed}, until further notice")
+  expect draft.sentences.is_empty() == (length == 0)
+  sentence = draft.sentences.first() else return
+
+  // Three weeks are compared. The week before them is typed out too, since it may run into them.
+  start = at(1, 16) + ahead * day
+  dates = List.filled_by(28, count => start + (count - 7) * day)
+  by_date = dates.filter(date => date_of(date).weekday() == first + 1).map(date => {
+    (opening, closing) = (date + begins * hour, date + (begins + length) * hour)
+    line = "{zone_open} from {typed_moment(opening)} to {typed_moment(closing)}"
+    draft_after(Ledger.new(), line).sentences[0].scope.hours
+  })
+
+  weeks = [between(start, start + 21 * day)]
+  (one, other) = (intersect(sentence.hours_for(dalles), weeks), intersect(by_date, weeks))
+  expect subtract(one, other).is_empty() and subtract(other, one).is_empty()
 }

@@ -1,6 +1,6 @@
 // Compares what drawn sentences are read to mean with a model of their words.
-import ./drawn_hours { Occasion, all_ticks }
-import ./drawn_sentences { Drawn, all_spots }
+import ./drawn_hours { Occasion, Phrase, all_ticks }
+import ./drawn_sentences { Drawn, Exception, all_spots }
 import ./example_office { example }
 import ./drafts { Draft }
 import ./small_world { model_covers }
@@ -29,4 +29,23 @@ test "a sentence covers just what its words name, or is refused" (
 ) {
   check_against_model(drawn, occasion)
   check_against_model(drawn.mended(occasion), occasion)
+}
+
+// Drawn sentences seldom have nightly hours and an exception that falls within them.
+test "any hours that are excepted from nightly ones take out just what their words name" (
+  excepted: Phrase,
+  occasion: Occasion,
+) {
+  nightly = Phrase {
+    daily: (5, 1),
+    week: none,
+    dates: :between(:date(0), :further_notice),
+    style: :with_year,
+  }
+
+  exception = Exception { names: none, hours: excepted }
+  check_against_model(
+    Drawn { is_opening: false, subject: :places(:dalles), hours: nightly, exceptions: [exception] },
+    occasion,
+  )
 }
