@@ -65,18 +65,19 @@ fn on_days(window: Window, days: Weekdays, wanted: Bool) -> Pattern {
   Pattern.of(slots)
 }
 
-// The daily window that names this slot, unless it takes a weekly stretch.
-fn window_of(slot: Slot) -> Window? {
+// The cycle that has just this slot. A day or more takes a weekly stretch, unless it's whole days.
+pub fn of_slot(slot: Slot) -> Cycle {
   window = Window { opens: slot.opens % day, closes: slot.closes % day }
-  if slot.length() < day or window == all_day { window } else { none }
+  if slot.length() >= day and window != all_day { return :weekly(slot) }
+
+  var days = [false; 7]
+  for offset in 0..slot.length().ceil_div(day) { days[(slot.opens / day + offset) % 7] = true }
+  :daily(window, days)
 }
 
-// The slot has the same hours as the cycle, though it may be on another weekday.
-pub fn Cycle.is_of_a_kind_with(self, slot: Slot) -> Bool {
-  match self {
-    :daily(window, _) => window_of(slot) == window
-    :weekly(own) => own == slot
-  }
+// Cycles are of one kind if they differ only in their weekdays.
+pub fn Cycle.kind(self) -> Cycle {
+  if self is :daily(window, _) { :daily(window, all_weekdays) } else { self }
 }
 
 // On how many days of the week it begins.
@@ -92,18 +93,13 @@ pub fn making_up(pattern: Pattern) -> List<Cycle> {
   :only(slots) = pattern else return [no_break]
   var found = List<Cycle>()
   for slot in slots.value {
-    window = window_of(slot) else {
-      found.push(:weekly(slot))
-      continue
+    cycle = of_slot(slot)
+    if cycle is :daily(_, more)
+        and edit found.first_where(other => other.kind() == cycle.kind()) is some(:daily(_, days)) {
+      for weekday in 0..7 { days[weekday] = days[weekday] or more[weekday] }
+    } else {
+      found.push(cycle)
     }
-
-    alike = slots.value.filter(other => window_of(other) == window)
-    var days = [false; 7]
-    for weekday in 0..7 {
-      days[weekday] = alike.any(other => other.has(weekday * day + window.opens))
-    }
-
-    found.push_unique(:daily(window, days))
   }
 
   found

@@ -101,10 +101,6 @@ pub fn Hours.of(from: Minute, until: Minute, take pattern: Pattern = :always) ->
 
 // From the first minute up to the first break.
 pub fn Hours.first_stretch(self) -> Hours {
-  claim every minute: Minute {
-    if result.from <= minute < result.until { @has(minute) }
-  }
-
   time = time_of_week(@from)
   slot = @pattern.slot_at(time) else return self
   Hours {
@@ -114,15 +110,18 @@ pub fn Hours.first_stretch(self) -> Hours {
   }
 }
 
-// This lists them one by one, so it's only for short hours.
-pub fn Hours.stretches(self) -> List<Hours> {
-  var found = List<Hours>(), from = @from
-  while Hours.of(from, @until, @pattern)?.first_stretch() is some(stretch) {
-    from = stretch.until
-    found.push(stretch)
-  }
+// From the last break up to the end. Hours that run until further notice have none.
+pub fn Hours.last_stretch(self) -> Hours? {
+  if @is_until_further_notice() { return none }
+  time = time_of_week(@until - 1)
+  slot = @pattern.slot_at(time) else return self
+  from = max(@until - 1 - patterns.wait(slot.opens, time), @from)
+  Hours { from, until: @until, pattern: :always }
+}
 
-  found
+// What's left of them at this minute.
+pub fn Hours.from_on(self, minute: Minute) -> Hours? {
+  if minute <= @from { self } else { Hours.of(minute, @until, @pattern) }
 }
 
 pub fn Hours.is_until_further_notice(self) -> Bool { @until == end_of_time }
@@ -138,6 +137,8 @@ pub fn has_a_minute(pieces: [Hours]) -> Bool {
   prove if pieces.size > 0 { includes(pieces, pieces[0].from) }
   not pieces.is_empty()
 }
+
+fn Hours.is_apart_from(self, other: Hours) -> Bool { @until <= other.from or other.until <= @from }
 
 pub fn Hours.overlap(self, other: Hours) -> Hours? {
   claim every minute: Minute {
@@ -188,7 +189,15 @@ pub fn subtract(pieces: [Hours], cuts: [Hours]) -> List<Hours> {
       includes(left, minute) == (includes(pieces, minute) and not includes(cuts[..at], minute))
     }
 
-    left = left.flat_map(piece => piece.without(cut))
+    // Most cuts miss most pieces, and those aren't copied.
+    if left.all(piece => piece.is_apart_from(cut)) { continue }
+    var next = List<Hours>()
+    next.reserve(left.size + 2)
+    for piece in take left {
+      if piece.is_apart_from(cut) { next.push(piece) } else { next.append(piece.without(cut)) }
+    }
+
+    left = next
   }
 
   left

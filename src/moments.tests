@@ -19,3 +19,14 @@ pub fn between(from: Minute, until: Minute, daily: (Int, Int) = (0, 0)) -> Hours
   window = Window { opens: daily.0 * hour, closes: daily.1 * hour }
   Hours.of(from, until, every_day(window)) else panic("those hours are empty")
 }
+
+// Where each of the first stretches begins and ends, up to a hundred of them.
+pub fn stretches_of(span: Hours) -> List<(Minute, Minute)> {
+  var found = List<(Minute, Minute)>(), from = span.from
+  while found.size < 100 and span.from_on(from)?.first_stretch() is some(stretch) {
+    from = stretch.until
+    found.push((stretch.from, stretch.until))
+  }
+
+  found
+}

@@ -24,8 +24,6 @@ pub fn Slot.has(self, time: Int) -> Bool {
 
 pub fn Slot.length(self) -> WeekTime { wait(@opens, @closes) }
 
-fn Slot.rest_of_week(self) -> Slot { Slot { opens: @closes, closes: @opens } }
-
 fn Slot.until_closing_of(self, other: Slot) -> Slot {
   if @length() <= wait(@opens, other.closes) { return self }
   Slot { opens: @opens, closes: other.closes }
@@ -51,6 +49,7 @@ fn shared_by(slots: [Slot], others: [Slot]) -> List<Slot> {
   }
 
   var found = List<Slot>()
+  found.reserve(slots.size + others.size)
   for slot in slots {
     for other in others { slot.add_overlap(other, edit found) }
   }
@@ -88,9 +87,24 @@ pub fn Pattern.without(self, cut: Pattern) -> Pattern {
   claim every time: WeekTime { result.has(time) == (@has(time) and not cut.has(time)) }
 
   :only(cuts) = cut else return Pattern.of([])
-  var left = copy self
-  for slot in cuts.value { left = left.overlap(Pattern.of([slot.rest_of_week()])) }
-  left
+  if cuts.value.is_empty() { return self }
+  @overlap(Pattern.of(gaps_between(cuts.value)))
+}
+
+// A gap runs from where a slot closes until the next one opens.
+fn gaps_between(slots: [Slot]) -> List<Slot> {
+  require slots.size > 0
+  claim every time: WeekTime { have(result, time) == not have(slots, time) }
+
+  var gaps = List<Slot>()
+  gaps.reserve(slots.size)
+  for slot in slots {
+    if slots.any(other => other.has(slot.closes)) { continue }
+    next = slots.min_by(other => wait(slot.closes, other.opens)) else panic("there's a slot")
+    gaps.push_unique(Slot { opens: slot.closes, closes: next.opens })
+  }
+
+  gaps
 }
 
 // How many minutes are outside the pattern from this time on, or none if they all are.

@@ -145,13 +145,17 @@ fn in_words(topic: Topic, facts: [Fact], list: Names) -> List<Remark> {
     gear_at.get_or_insert((fact.detail, fact.fishery.place), []).push(fact.fishery.gear)
   }
 
-  var places_with = Map<(Text, Text), List<Text>>()
+  var places_with = Map<(Text, Text), List<Text>>(), gear_names = Map<List<Text>, Text>()
   for (detail, place), gear in gear_at {
-    places_with.get_or_insert((detail, named(list, :gear, gear)), []).push(place)
+    gear_name = gear_names.get_or_insert_by(gear, () => named(list, :gear, gear))
+    places_with.get_or_insert((detail, gear_name), []).push(place)
   }
 
+  // The same few names come up in many remarks, so each is worked out once.
+  var place_names = Map<List<Text>, Text>()
   places_with.map(((detail, gear), places) => {
-    Remark { topic, text: "{topic.lead} {named(list, :place, places)} for {gear} {detail}" }
+    place_name = place_names.get_or_insert_by(places, () => named(list, :place, places))
+    Remark { topic, text: "{topic.lead} {place_name} for {gear} {detail}" }
   })
 }
 

@@ -1,8 +1,8 @@
 // Sorts hours into runs, each of which can be said in one line: a single stretch, or at least three
 // whole stretches of a cycle.
 import ./cycles { Cycle, no_break }
-import ./hours { Hours, Minute, end_of_time, from_now_on, includes, intersect, subtract }
-import ./patterns { Pattern, Slot, time_of_week, week }
+import ./hours { Hours, Minute, end_of_time, from_now_on, includes, subtract }
+import ./patterns { Slot, time_of_week, week }
 
 // Any fewer are plainer as dates.
 const fewest_repeats = 3
@@ -29,94 +29,145 @@ pub spec fn say(runs: [Run], minute: Minute) -> Bool {
 
 // They're in order of their first minutes.
 pub fn of(pieces: [Hours]) -> List<Run> {
-  claim every minute: Minute { say(result, minute) == includes(pieces, minute) }
-
-  if pieces.all(piece => piece.pattern is :always) {
-    return pieces.map(piece => Run.unbroken(piece)).sorted_by(run => run.from)
+  found = if pieces.all(piece => piece.pattern is :always) {
+    pieces.map(piece => Run.unbroken(piece))
+  } else {
+    with_repeats(pieces)
   }
 
-  var left = in_sequence(pieces), found = List<Run>()
-  known = cycles_in(copy pieces + left)
-  while not left.is_empty() {
-    invariant every minute: Minute {
-      (say(found, minute) or includes(left, minute)) == includes(pieces, minute)
-    }
+  found.sorted_by(run => run.from)
+}
 
-    run = first_run(left, known)
-    found.push(run)
-    left = subtract(left, [run.hours()])
+// The search for runs isn't proved, so what's published is compared with the hours themselves.
+pub fn checked(pieces: [Hours]) -> List<Run> {
+  claim every minute: Minute { say(result, minute) == includes(pieces, minute) }
+
+  found = of(pieces)
+  said = found.map(run => run.hours())
+  is_exact = subtract(said, pieces).is_empty() and subtract(pieces, said).is_empty()
+  if not is_exact { panic("the lines don't say just these hours") }
+  found
+}
+
+// Whole stretches of one cycle, or a single stretch that's too long to have one.
+data Part { cycle: Cycle, hours: Hours }
+
+fn with_repeats(pieces: [Hours]) -> List<Run> {
+  sequence = in_sequence(pieces)
+
+  // Only these are tried, so no cycle is made up out of dates that happen to fit one.
+  var known = Set<Cycle>()
+  for piece in sequence { known.extend(cycles.making_up(piece.pattern)) }
+  if sequence != pieces {
+    for piece in pieces { known.extend(cycles.making_up(piece.pattern)) }
+  }
+
+  var found = List<Run>()
+  tried = known.keys()
+  for kind, parts in sequence
+      .flat_map(piece => parts_of(piece))
+      .group_by(part => part.cycle.kind()) {
+    found.append(joined(parts, tried.filter(cycle => cycle.kind() == kind)))
   }
 
   found
 }
 
 // The same minutes, in pieces that follow one another and split no stretch. That's how cuts leave
-// them, so these are all of time with the gaps cut out.
+// them, so any that don't are made again, by cutting their gaps out of all time.
 fn in_sequence(pieces: [Hours]) -> List<Hours> {
-  claim every minute: Minute { includes(result, minute) == includes(pieces, minute) }
-
+  if every at in 1..pieces.size { pieces[at - 1].until < pieces[at].from } { return copy pieces }
   all_time = [from_now_on(0)]
   subtract(all_time, subtract(all_time, pieces))
 }
 
-// Only these are tried, so no cycle is made up out of dates that happen to fit one.
-fn cycles_in(pieces: [Hours]) -> List<(Cycle, Pattern)> {
-  var distinct = List<Pattern>()
-  for piece in pieces { distinct.push_unique(piece.pattern) }
-  found = Set.of(distinct.flat_map(pattern => cycles.making_up(pattern)))
-  found.keys().map(cycle => (cycle, cycle.pattern()))
-}
+// A stretch that an end of the piece cuts short is a part by itself, since it's of another kind.
+fn parts_of(piece: Hours) -> List<Part> {
+  first = piece.first_stretch()
+  if first.until == piece.until { return [Part.single(first)] }
 
-// The run that goes furthest from the first stretch. A tie goes to the one that names more days,
-// since "daily" is plainer than a list of them.
-fn first_run(pieces: [Hours], known: [(Cycle, Pattern)]) -> Run {
-  require pieces.size > 0
-  claim every minute: Minute {
-    if result.has(minute) { includes(pieces, minute) }
+  var parts = List<Part>(), from = piece.from
+  if not is_whole(first, piece) {
+    from = first.until
+    parts.push(Part.single(first))
   }
 
-  first = pieces[0].first_stretch()
-  repeating = known.filter_map(((cycle, pattern)) => repeat(first, cycle, pattern, pieces))
-  if repeating.max_by(run => (run.until, run.cycle.day_count())) is some(run) {
-    // The search isn't proved, so it only proposes.
-    if subtract([run.hours()], pieces).is_empty() { return run }
+  short_end = if piece.last_stretch() is some(last) and not is_whole(last, piece) {
+    last
+  } else {
+    none
   }
 
-  Run.unbroken(first)
-}
-
-// Follows the cycle for as long as its stretches are just those of their kind in the pieces.
-fn repeat(first: Hours, cycle: Cycle, pattern: Pattern, pieces: [Hours]) -> Run? {
-  if try pattern.slot_at(time_of_week(first.from)) != try slot_of(first) { return none }
-
-  var until = first.until, count = 1
-  while Hours.of(until, end_of_time, pattern)?.first_stretch() is some(next) {
-    // The minute after it is looked at too, in case the stretch goes on.
-    ahead = Hours.of(until, min(next.until + 1, end_of_time)) else panic("it has the next stretch")
-    alike = intersect(pieces, [ahead])
-      .flat_map(piece => piece.stretches())
-      .filter(stretch => slot_of(stretch) is some(slot) and cycle.is_of_a_kind_with(slot))
-    if alike != [next] { break }
-    until = next.until
-    count += 1
-
-    // Within one piece, every week is like the one that has just been checked.
-    piece = pieces.first_where(each => each.has(next.from)) else panic("it has that stretch")
-    if max(first.from, piece.from) > until - week { continue }
-    if piece.is_until_further_notice() {
-      return Run { cycle, from: first.from, until: end_of_time }
-    }
-
-    weeks = (piece.until - until) / week
-    until += weeks * week
-    count += weeks
+  until = short_end?.from else piece.until
+  for cycle in cycles.making_up(piece.pattern) {
+    if Hours.of(from, until, cycle.pattern()) is some(hours) { parts.push(Part { cycle, hours }) }
   }
 
-  if count < fewest_repeats { none } else { Run { cycle, from: first.from, until } }
+  if short_end is some(last) { parts.push(Part.single(last)) }
+  parts
 }
 
-// Returns none for a stretch of a week or more, which can't repeat.
+fn Part.single(stretch: Hours) -> Part {
+  Part { cycle: slot_of(stretch).map(slot => cycles.of_slot(slot)) else no_break, hours: stretch }
+}
+
+// Returns none for a stretch of a week or more.
 fn slot_of(stretch: Hours) -> Slot? {
   if stretch.until - stretch.from >= week { return none }
   Slot { opens: time_of_week(stretch.from), closes: time_of_week(stretch.until) }
+}
+
+fn is_whole(stretch: Hours, within: Hours) -> Bool {
+  slot_of(stretch) is some(slot) and within.pattern.slot_at(slot.opens) == slot
+}
+
+// The parts are of one kind, and in order. From each stretch that's still to be said, this takes
+// the run that goes furthest. A tie goes to the one with more days, since "daily" is plainer than a
+// list.
+fn joined(take parts: List<Part>, tried: [Cycle]) -> List<Run> {
+  var left = parts, at = 0, found = List<Run>()
+  while at < left.size {
+    repeating = tried.filter_map(cycle => repeat(cycle, left[at..]))
+    run = repeating.max_by(each => (each.until, each.cycle.day_count()))
+      else Run.unbroken(left[at].hours.first_stretch())
+    found.push(run)
+
+    while at < left.size {
+      rest = left[at].hours.from_on(run.until) else {
+        at += 1
+        continue
+      }
+
+      left[at].hours = rest
+      break
+    }
+  }
+
+  found
+}
+
+// Returns none if the cycle doesn't give the first three stretches.
+fn repeat(cycle: Cycle, parts: [Part]) -> Run? {
+  first = parts[0].hours.first_stretch()
+  onward = try Hours.of(first.from, end_of_time, cycle.pattern())
+  if not is_whole(first, onward) { return none }
+
+  until = agrees_until(cycle, onward, parts)
+  var rest = try Hours.of(first.from, until, onward.pattern)
+  for _ in 1..fewest_repeats { rest = try rest.from_on(rest.first_stretch().until) }
+  Run { cycle, from: first.from, until }
+}
+
+// Where the last stretch ends, of those that the parts and the cycle's hours both begin with.
+fn agrees_until(cycle: Cycle, onward: Hours, parts: [Part]) -> Minute {
+  var until = onward.from
+  for part in parts {
+    // Two cycles that differ do so within a week, so no part is walked through for longer.
+    while part.hours.from_on(until)?.first_stretch() is some(stretch) {
+      if onward.from_on(until)?.first_stretch() != stretch { return until }
+      until = if part.cycle == cycle { part.hours.until } else { stretch.until }
+    }
+  }
+
+  until
 }

@@ -1,7 +1,7 @@
 import ./cycle_words { accept_cycle }
 import ./cycles { Weekdays, all_weekdays }
 import ./hours { Window, hour }
-import ./moments { june, test_now }
+import ./moments { june, stretches_of, test_now }
 import ./small_world { model_has }
 import ./when { run_text }
 import ./words { Reader }
@@ -144,6 +144,5 @@ test "hours that were never cut take one line, besides a part of a stretch at ei
   if layer.repeats is :daily(opens, closes, some(_)) and opens == closes and opens != 0 { return }
 
   span = layer.hours() else return
-  count = Hours.of(span.from, min(span.until, span.from + 9 * week), span.pattern)?.stretches().size
-  if count is some(stretches) and stretches >= 5 { expect of([span]).size <= 3 }
+  if stretches_of(span).size >= 5 { expect of([span]).size <= 3 }
 }

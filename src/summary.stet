@@ -76,6 +76,7 @@ data Line { run: Run, source: Source }
 
 fn lines_for(periods: [Period]) -> List<Line> {
   lines = sources_of(periods)
-    .flat_map(source => runs.of(opened_under(periods, source)).map(run => Line { run, source }))
+    .flat_map(source => runs.checked(opened_under(periods, source))
+      .map(run => Line { run, source }))
   lines.sorted_by(line => line.run.from)
 }

@@ -5,7 +5,7 @@ import ./drafts { Draft }
 import ./example_office { example }
 import ./hours { Minute, date_of, day, hour, intersect, start_of, subtract }
 import ./ledgers { Ledger }
-import ./moments { between }
+import ./moments { between, stretches_of }
 import ./names { Names, example_list }
 import ./remarks { Setting }
 import ./sentences { Fishery, Scope }
@@ -95,7 +95,7 @@ test "a weekly closure until further notice closes just the days that were open"
   ledger = ledger_of([season])
   draft = draft_after(ledger, wednesdays)
   for (fishery, change) in Setting.new(ledger.sentences, draft, draft.sentences[0]).changes {
-    closed = change.closed.flat_map(piece => piece.stretches()).map(each => (each.from, each.until))
+    closed = change.closed.flat_map(piece => stretches_of(piece))
     dates: List<Int> = if fishery.gear.ends_with("gillnets") { [7, 14, 21] } else { [] }
     expect change.opened.is_empty() and closed == dates.map(date => (at(7, date), at(7, date + 1)))
   }
