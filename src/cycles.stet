@@ -32,6 +32,34 @@ pub spec fn Cycle.has(self, minute: Minute) -> Bool {
   }
 }
 
+// The stretch that begins on this date, as its dates and times would be typed, has the minute.
+spec fn Cycle.has_from(self, date_start: Int, minute: Minute) -> Bool {
+  weekday = (date_start / day + 5).floor_mod(7)
+  match self {
+    :daily(window, days) => {
+      last_date = if window.opens < window.closes { date_start } else { date_start + day }
+      days[weekday] and date_start + window.opens <= minute < last_date + window.closes
+    }
+    :weekly(slot) => {
+      monday = date_start - weekday * day
+      last_monday = if slot.opens < slot.closes { monday } else { monday + week }
+      weekday == slot.opens / day and monday + slot.opens <= minute < last_monday + slot.closes
+    }
+  }
+}
+
+// However far ahead, a cycle is just what it would be if every week were typed out by date.
+pub proof fn is_as_if_typed_by_date(cycle: Cycle, minute: Minute) {
+  claim cycle.has(minute) == any date: Int { cycle.has_from(date * day, minute) }
+
+  spec opens = match cycle {
+    :daily(window, _) => minute - (minute - window.opens).floor_mod(day)
+    :weekly(slot) => minute - (time_of_week(minute) - slot.opens).floor_mod(week)
+  }
+
+  prove if cycle.has(minute) { cycle.has_from(opens.floor_div(day) * day, minute) }
+}
+
 pub fn Cycle.pattern(self) -> Pattern {
   claim every minute: Minute { result.has(time_of_week(minute)) == @has(minute) }
 

@@ -178,6 +178,27 @@ pub fn intersect(pieces: [Hours], others: [Hours]) -> List<Hours> {
   pieces.flat_map(piece => others.filter_map(other => piece.overlap(other)))
 }
 
+// Most cuts miss most pieces, and those aren't copied.
+fn cut_from(take pieces: List<Hours>, cut: Hours) -> List<Hours> {
+  claim every minute: Minute {
+    includes(result, minute) == (includes(old pieces, minute) and not cut.has(minute))
+  }
+
+  if pieces.all(piece => piece.is_apart_from(cut)) { return pieces }
+
+  var left = List<Hours>()
+  left.reserve(pieces.size + 2)
+  for at, piece in take pieces {
+    invariant every minute: Minute {
+      includes(left, minute) == (includes((old pieces)[..at], minute) and not cut.has(minute))
+    }
+
+    if piece.is_apart_from(cut) { left.push(piece) } else { left.append(piece.without(cut)) }
+  }
+
+  left
+}
+
 pub fn subtract(pieces: [Hours], cuts: [Hours]) -> List<Hours> {
   claim every minute: Minute {
     includes(result, minute) == (includes(pieces, minute) and not includes(cuts, minute))
@@ -189,15 +210,7 @@ pub fn subtract(pieces: [Hours], cuts: [Hours]) -> List<Hours> {
       includes(left, minute) == (includes(pieces, minute) and not includes(cuts[..at], minute))
     }
 
-    // Most cuts miss most pieces, and those aren't copied.
-    if left.all(piece => piece.is_apart_from(cut)) { continue }
-    var next = List<Hours>()
-    next.reserve(left.size + 2)
-    for piece in take left {
-      if piece.is_apart_from(cut) { next.push(piece) } else { next.append(piece.without(cut)) }
-    }
-
-    left = next
+    left = cut_from(left, cut)
   }
 
   left

@@ -22,6 +22,8 @@ pub spec fn cites(periods: [Period], minute: Minute, source: Source) -> Bool {
 
 // Each sentence that's cited, once.
 pub fn sources_of(periods: [Period]) -> List<Source> {
+  claim every period in periods { result.has(period.source) }
+
   Set.of(periods.map(period => period.source)).keys()
 }
 

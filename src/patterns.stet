@@ -91,20 +91,53 @@ pub fn Pattern.without(self, cut: Pattern) -> Pattern {
   @overlap(Pattern.of(gaps_between(cuts.value)))
 }
 
-// A gap runs from where a slot closes until the next one opens.
+// Nothing opens or is open from one time through another.
+spec fn is_clear(slots: [Slot], from: WeekTime, through: WeekTime) -> Bool {
+  every slot in slots {
+    not slot.has(from) and wait(from, through) < wait(from, slot.opens)
+  }
+}
+
+// Runs from this time until the next slot opens. Returns none if one is open.
+fn gap_after(time: WeekTime, slots: [Slot]) -> Slot? {
+  require slots.size > 0
+  claim every later: WeekTime {
+    (result is some(gap) and gap.has(later)) == is_clear(slots, time, later)
+  }
+
+  if slots.any(slot => slot.has(time)) { return none }
+  next = slots.min_by(slot => wait(time, slot.opens)) else panic("there's a slot")
+  Slot { opens: time, closes: next.opens }
+}
+
 fn gaps_between(slots: [Slot]) -> List<Slot> {
   require slots.size > 0
-  claim every time: WeekTime { have(result, time) == not have(slots, time) }
+  claim every time: WeekTime { have(result, time) == not have(slots, time) } by {
+    every_gap_follows_a_slot(slots, time)
+  }
 
   var gaps = List<Slot>()
   gaps.reserve(slots.size)
-  for slot in slots {
-    if slots.any(other => other.has(slot.closes)) { continue }
-    next = slots.min_by(other => wait(slot.closes, other.opens)) else panic("there's a slot")
-    gaps.push_unique(Slot { opens: slot.closes, closes: next.opens })
+  for at, slot in slots {
+    invariant every time: WeekTime {
+      have(gaps, time) == any done in slots[..at] { is_clear(slots, done.closes, time) }
+    }
+
+    if gap_after(slot.closes, slots) is some(gap) { gaps.push_unique(gap) }
   }
 
   gaps
+}
+
+proof fn every_gap_follows_a_slot(slots: [Slot], time: WeekTime) {
+  require slots.size > 0
+  claim (not have(slots, time)) == any slot in slots { is_clear(slots, slot.closes, time) }
+
+  // It's the one that closed last.
+  prove if not have(slots, time) {
+    slots.min_by(slot => wait(slot.closes, time)) is some(last)
+      and is_clear(slots, last.closes, time)
+  }
 }
 
 // How many minutes are outside the pattern from this time on, or none if they all are.

@@ -74,9 +74,23 @@ fn periods_text(periods: [Period], now: Minute) -> Text {
 
 data Line { run: Run, source: Source }
 
+spec fn tell(lines: [Line], minute: Minute, source: Source) -> Bool {
+  any line in lines { line.run.has(minute) and line.source == source }
+}
+
 fn lines_for(periods: [Period]) -> List<Line> {
-  lines = sources_of(periods)
-    .flat_map(source => runs.checked(opened_under(periods, source))
-      .map(run => Line { run, source }))
+  claim every minute: Minute, source: Source {
+    tell(result, minute, source) == cites(periods, minute, source)
+  }
+
+  lines = sources_of(periods).flat_map(source => lines_citing(source, periods))
   lines.sorted_by(line => line.run.from)
+}
+
+fn lines_citing(source: Source, periods: [Period]) -> List<Line> {
+  claim every minute: Minute, cited: Source {
+    tell(result, minute, cited) == (cited == source and cites(periods, minute, source))
+  }
+
+  runs.checked(opened_under(periods, source)).map(run => Line { run, source })
 }
