@@ -17,6 +17,20 @@ test "the calendar goes to the caret's sentence, and highlights what it changes"
   expect screen.contains("Thu Jul 1") and screen.contains("Bonneville Pool   │++++│····")
 }
 
+test "a weekly closure highlights just its weekday, for as long as that was open" {
+  var desk = Desk(
+    [
+      "Klickitat River is open to all gear weekly from 6 am Monday to 6 pm Thursday, from June 16 through July 27",
+    ],
+    (102, 24),
+  )
+  first = desk.paste("Klickitat River is closed on Wednesdays, from July 1 until further notice")
+  week = "│××××│███·│····│····│····│·███│████"
+  expect first.contains("│We7 │Th8 ") and first.contains(week)
+  expect desk.press(f7).contains(week) and desk.press(f7).contains(week)
+  expect desk.press(f7).contains("Klickitat River        {"│····".repeat(7)}")
+}
+
 test "it stays where she moves it, until the sentence's day changes" {
   var desk = Desk()
   _ = desk.paste(season)

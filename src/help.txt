@@ -19,15 +19,28 @@ A year has to be from last year to five years after this one, in exceptions too.
   daily from 6 am to 6 pm, from June 14 through June 17
   nightly from 8 pm to 4 am, from June 14 until further notice
 
+WEEKDAYS AND WEEKLY HOURS  These need dates after them, in any form above. They say nothing of the rest of the week.
+
+  on Mondays, Wednesdays and Fridays, from June 14 through July 31
+  Friday through Sunday, until further notice
+  from 6 am to 8 pm on Mondays through Saturdays, until further notice
+  nightly from 8 pm to 4 am on Fridays, from June 14 through July 30
+  weekly from 6 am Monday to 6 pm Thursday, from June 16 through July 27
+
+Weekdays with no times run from midnight to midnight. Times that pass midnight need "nightly" or "daily", and a night belongs to the weekday on which it begins. A weekly stretch is cut off at its dates, so a season can begin or end midweek. "Midnight Thursday" is the end of Thursday.
+
 EXCEPTIONS  End a sentence with as many as you need. They neither open nor close: what's excepted stays as it was.
 
   except Spring Creek Sanctuary
   except drift gillnets
   except on June 15
   except nightly from 10 pm to 4 am
+  except Sundays
+  except weekly from 6 pm Friday to 6 am Monday
+  except John Day Pool on Wednesdays, from July 1 through July 31
   except set gillnets in John Day Pool from noon to 6 pm on June 16
 
-If a sentence's daily hours pass midnight, an excepted date is the whole night that begins on it. So with "nightly from 8 pm to 4 am", "except on June 15" takes out 8 pm June 15 to 4 am June 16. Dates after "from" and "through" work the same way. In any other sentence, an excepted date runs from midnight to midnight. A date with a time is that exact moment, and an exception with daily hours of its own goes by those.
+If a sentence's daily hours pass midnight, an excepted date is the whole night that begins on it. So with "nightly from 8 pm to 4 am", "except on June 15" takes out 8 pm June 15 to 4 am June 16. Dates after "from" and "through" work the same way, and so do weekdays. In any other sentence, including a weekly stretch, an excepted date or weekday runs from midnight to midnight. A date with a time is that exact moment, and an exception with daily or weekly times of its own goes by those.
 
 THE CALENDAR  It shows your draft laid over the notices in force. Gear that has no row under a place is closed there on all of those days.
 

@@ -114,15 +114,23 @@ test "every example in the help can be issued" {
     expect ledger_of([line]) succeeds
   }
 
-  for line in paragraphs[3].lines() { expect ledger_of(["Zone 6 is closed {line}"]) succeeds }
+  for line in paragraphs[3].lines() + paragraphs[5].lines() {
+    expect ledger_of(["Zone 6 is closed {line}"]) succeeds
+  }
+
   expect ledger_of([
-    "Zone 6 is closed until further notice {paragraphs[5].replace("\n", ",")}",
+    "Zone 6 is closed until further notice {paragraphs[8].replace("\n", ",")}",
   ]) succeeds
 }
 
 test "the help says what an excepted date means for nightly hours" {
   var desk = Desk([], (120, 50))
   expect desk.press(f1).contains("an excepted date is the whole night that begins on it")
+}
+
+test "the help shows weekly hours" {
+  var desk = Desk([], (120, 50))
+  expect desk.press(f1).contains("weekly from 6 am Monday to 6 pm Thursday, from June 16")
 }
 
 test "the help says which years are allowed" {
