@@ -5,39 +5,14 @@ It's the hard case: all of them are still in force, over a long list. The last s
 with a plain day-by-day model, and the time that a key takes is printed.
 """
 import datetime
-import fcntl
 import os
-import pty
 import random
 import re
-import select
-import struct
-import subprocess
-import termios
-import time
+
+from long_list import GEAR, PLACES, Office
 
 NOTICES = 100
-PLACES = [f"Reach {n}" for n in range(1, 31)]
-GEAR = [f"net {n}" for n in range(1, 9)]
 FIRST_DAY = datetime.date(datetime.date.today().year + 2, 1, 1)
-F2, EXPORT, QUIT = "\x1bOQ", "\x18\x19", "\x11"
-
-keyboard, terminal = pty.openpty()
-fcntl.ioctl(terminal, termios.TIOCSWINSZ, struct.pack("4H", 45, 160, 0, 0))
-program = subprocess.Popen([os.environ["PROGRAM"], "office"], stdin=terminal, stdout=terminal)
-os.close(terminal)
-
-
-def press(keys, expected):
-    os.write(keyboard, keys.encode())
-    drawn = b""
-    while expected.encode() not in drawn:
-        assert select.select([keyboard], [], [], 60)[0], f"it didn't show {expected}"
-        drawn += os.read(keyboard, 65536)
-
-
-def pasted(text):
-    return f"\x1b[200~{text}\x1b[201~"
 
 
 def written(day):
@@ -48,12 +23,9 @@ def day_of(text):
     return (datetime.datetime.strptime(text, "%a %b %d, %Y").date() - FIRST_DAY).days
 
 
-press("", "Draft of notice 1")
-press(F2, "Places and gear")
-press(pasted("\n".join(["Places:", *PLACES, "Gear:", *GEAR, ""])) + F2, "Draft of notice 1")
-
 # The model: for each place, gear and day that's open, the notice and sentence that say so.
 model = {}
+office = Office()
 rng = random.Random(1)
 for notice in range(1, NOTICES + 1):
     lines = []
@@ -70,22 +42,10 @@ for notice in range(1, NOTICES + 1):
         for key in [(p, g, d) for p in mine for g in gear for d in range(first, last + 1)]:
             if (key[0], key[2]) != (mine[0], last):
                 model[key] = (notice, sentence) if opens else None
-    press(pasted("\n".join(lines)) + EXPORT, f"Draft of notice {notice + 1} ")
+    office.issue(notice, lines)
 
-press(pasted("All places are closed until further notice"), "Closes")
-started = time.monotonic()
-for _ in range(5):
-    press("\r", "This line")
-    press("\x7f", "Sentence 1")
-print(f"a key takes {(time.monotonic() - started) * 100:.0f} ms")
-
-os.write(keyboard, QUIT.encode())
-try:
-    while os.read(keyboard, 65536):
-        pass
-except OSError:
-    pass  # On Linux, this is how a read says that the program has closed the terminal.
-assert program.wait() == 0
+office.time_keys_after("All places are closed until further notice")
+office.quit()
 assert len(os.listdir("office")) == 2 * NOTICES + 1
 
 listed = {}
