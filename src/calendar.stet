@@ -165,6 +165,14 @@ fn Scene.cells(self, fishery: Fishery) -> List<Cell> {
   claim every index, cell in result { @is_shown_by(cell, fishery, index) }
 
   layers = @layers(fishery)
+  prove every highlight: Highlight, index: Int {
+    if 0 <= index < @grid.days * @grid.cells_per_day {
+      @has_in_cell(highlight, fishery, index) == any minute: Minute {
+        @grid.cell_has(index, minute) and includes(layers.hours(highlight), minute)
+      }
+    }
+  }
+
   List.filled_by(@grid.days * @grid.cells_per_day, index => layers.cell(@grid.cell(index)))
 }
 
@@ -176,8 +184,14 @@ fn Scene.unlisted(self, list: Names) -> List<Fishery> {
     .filter(fishery => @cells(fishery).any(cell => not cell.is_blank()))
 }
 
-// One fishery's hours: those that are open, and those that have each highlight.
-data Layers { open: List<Hours>, disputed: List<Hours>, by_caret: Change, by_draft: Change }
+// One fishery's hours: those that are open or closed, and those that have each highlight.
+data Layers {
+  open: List<Hours>,
+  closed: List<Hours>,
+  disputed: List<Hours>,
+  by_caret: Change,
+  by_draft: Change,
+}
 
 fn Layers.hours(self, highlight: Highlight) -> [Hours] {
   match highlight {
@@ -193,6 +207,7 @@ fn Scene.layers(self, fishery: Fishery) -> Layers {
   claim every minute: Minute {
     if @grid.has(minute) {
       includes(result.open, minute) == is_open(@issued + @draft.sentences, fishery, minute)
+        and includes(result.closed, minute) != includes(result.open, minute)
     }
   }
 
@@ -202,8 +217,10 @@ fn Scene.layers(self, fishery: Fishery) -> Layers {
     }
   }
 
+  open = open_hours(@after, fishery, @grid.range())
   Layers {
-    open: open_hours(@after, fishery, @grid.range()),
+    closed: subtract([@grid.range()], open),
+    open,
     disputed: @draft.disputed_hours(fishery),
     by_caret: changes.to_one(fishery, @caret_changes),
     by_draft: changes.between(@before, @after, fishery, @grid.range()),
@@ -211,8 +228,12 @@ fn Scene.layers(self, fishery: Fishery) -> Layers {
 }
 
 fn Layers.cell(self, span: Hours) -> Cell {
+  proved require every minute: Minute {
+    if span.has(minute) { includes(@closed, minute) != includes(@open, minute) }
+  }
+
   Cell {
-    openness: openness(span, @open),
+    openness: openness(span, @open, @closed),
     highlight: Highlight.all.first_where(each => touches(@hours(each), span)),
   }
 }
@@ -223,14 +244,18 @@ fn touches(spans: [Hours], cell: Hours) -> Bool {
   has_a_minute(intersect(spans, [cell]))
 }
 
-fn openness(cell: Hours, open: [Hours]) -> Openness {
+fn openness(cell: Hours, open: [Hours], closed: [Hours]) -> Openness {
+  proved require every minute: Minute {
+    if cell.has(minute) { includes(closed, minute) != includes(open, minute) }
+  }
+
   claim (result is not :closed)
     == any minute: Minute { cell.has(minute) and includes(open, minute) }
   claim (result is not :open)
     == any minute: Minute { cell.has(minute) and not includes(open, minute) }
 
   if not touches(open, cell) { return :closed }
-  if has_a_minute(subtract([cell], open)) { :partly_open } else { :open }
+  if touches(closed, cell) { :partly_open } else { :open }
 }
 
 fn place_rows(place: Str, gear_by_cells: Map<List<Cell>, List<Text>>, list: Names) -> List<Row> {
