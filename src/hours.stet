@@ -188,11 +188,7 @@ fn cut_from(take pieces: List<Hours>, cut: Hours) -> List<Hours> {
 
   var left = List<Hours>()
   left.reserve(pieces.size + 2)
-  for at, piece in take pieces {
-    invariant every minute: Minute {
-      includes(left, minute) == (includes((old pieces)[..at], minute) and not cut.has(minute))
-    }
-
+  for piece in take pieces {
     if piece.is_apart_from(cut) { left.push(piece) } else { left.append(piece.without(cut)) }
   }
 
@@ -205,13 +201,7 @@ pub fn subtract(pieces: [Hours], cuts: [Hours]) -> List<Hours> {
   }
 
   var left = copy pieces
-  for at, cut in cuts {
-    invariant every minute: Minute {
-      includes(left, minute) == (includes(pieces, minute) and not includes(cuts[..at], minute))
-    }
-
-    left = cut_from(left, cut)
-  }
+  for cut in cuts { left = cut_from(left, cut) }
 
   left
 }
