@@ -69,7 +69,7 @@ None.
 - The summary and the remarks keep a pattern as a pattern, in words that could be typed. A line that
   repeats has only whole stretches, and at least three. A part of a stretch, or a run of one or two,
   is given as plain dated lines. Whole days that follow one another are one stretch.
-- A line repeats only if some sentence's hours do. Dates that were typed one by one stay that way.
+- A line repeats only where some sentence's hours do, and never because dates happen to fit a pattern.
 - Any line break that's pasted ends a line, including a word processor's soft one.
 - A line that begins with "Note:" is exported, and has no effect, whatever it says. Its dates aren't
   checked. A draft needs at least one other sentence.

@@ -13,6 +13,9 @@ If the folder has such a file with a number that office.json lacks, the records 
 The program then names the highest, changes nothing and exits with 1. Restore the latest
 office.json, or move those files away. Moving an export away doesn't take its notice out of force.
 
+Records from before weekly hours still open. Once this version has saved them, an earlier one
+refuses them, unless they have no notices.
+
 ## A first notice
 A new office has an example list of places and gear, and F2 lets you put in your own. With the
 example list, type these, one sentence to a line:
@@ -30,6 +33,25 @@ The calendar marks with × just the hours that this really closes:
     The Dalles Pool
      gillnets         │██××│××██│███·│····│····
 
+## A weekly season
+One sentence opens a whole season, which can begin and end midweek:
+
+    Zone 6 is open to gillnets weekly from 6 am Monday to 6 pm Thursday, from June 16, 2027 through July 27, 2027, except Spring Creek Sanctuary.
+
+The summary keeps the whole weeks as a pattern, and gives the part weeks at each end by date:
+
+    Bonneville Pool
+      Open to set gillnets and drift gillnets:
+        from Wed Jun 16 to 6 pm Thu Jun 17 (notice 1, sentence 1)
+        weekly from 6 am Monday to 6 pm Thursday, from 6 am Mon Jun 21 to 6 pm Thu Jul 22 (notice 1, sentence 1)
+        from 6 am Mon Jul 26 through Tue Jul 27 (notice 1, sentence 1)
+
+Weekdays work too, in a later notice or in an exception:
+
+    The Dalles Pool is closed on Wednesdays, from July 1, 2027 until further notice.
+    Klickitat River is open to dip nets daily from 6 am to 8 pm, until further notice, except Sundays.
+
+## Dates and keys
 A year that you type has to be from last year to five years after this one, by the office's clock.
 In 2027 that's 2026 to 2032. For anything longer, write "until further notice".
 
@@ -45,6 +67,10 @@ them says that the program never panics.
   doesn't cover.
 - The periods that the summary is written from are exactly the open ones. Each cites a sentence that
   opens it, and that no later sentence overrides. Putting them into words is only tested.
+- Daily hours on some weekdays, and weekly stretches, cover just what they would if every week were
+  typed out by date, however far ahead. Reading their words, finding a date's weekday and cutting
+  them off at their dates are only tested.
+- Daily hours that an earlier version saved are converted to just the same minutes.
 - No two issued sentences have the same citation. When a notice is issued, the number that a
   sentence is cited by is printed beside that sentence's words, and beside no others.
 
@@ -78,10 +104,12 @@ them says that the program never panics.
   named as the export of a notice that they lack. That it's the office's own folder, that no
   folder is refused needlessly, and which file a refusal names are only tested.
 
-**Three steps of reading**
+**Four steps of reading**
 - When dates with no times or daily hours of their own are excepted from hours that pass midnight,
   the stretch that's worked out has all of each night that begins on those dates, and nothing of any
   other night. An end that has a clock time is that exact moment.
+- When weekdays with no times are excepted from such hours, they take in all of each night that
+  begins on one of them, and nothing of any other night.
 - A sentence that's understood covers some minute that's still to come, after its exceptions.
 - Every date that's read in such a sentence, or in its exceptions, is from last year to five years
   after this one. That each of those years is accepted, and what a refusal says, are only tested.
@@ -91,16 +119,23 @@ Records are refused as damaged when they're loaded, if their sentences are out o
 citation or cite a notice that isn't there. Other edits to office.json may go unnoticed, even one
 that removes a closure.
 
+Whenever a summary is made, its lines are compared with the open periods before they're put into
+words. They have to have just the same minutes and citations, or the program panics and exports
+nothing.
+
 ## What's only tested
 - Reading English, including dates and the list of names, and that an exception is given its own
   sentence's nightly hours. Drawn sentences of every pattern, with up to three exceptions, are
   compared with a plain model of their words, which also says which must be refused. They use the
-  example list, times four hours apart, and dates across a month, a leap day and New Year.
+  example list, times four hours apart, and dates across a month, a leap day and New Year. Weekdays
+  and weekly hours are also compared with the same weeks typed by date, up to five years ahead.
 - That a 24-hour time isn't taken for a year, that a year which is written once for two dates isn't
   misread, and that names made of the grammar's own words are read as names.
 - That a line of the draft or the list ends where it's shown to.
 - The summary's words. Drawn notices are exported, and each period is read back and followed to the
   printed sentence that it cites.
+- That a line which repeats has only whole stretches and at least three, and that a pattern isn't
+  listed week by week.
 - The calendar's rows, and the remarks and warnings below it, which are compared with the same model.
   The rows are also compared after names on the list are respelled.
 - The keys, which sentence the caret is in, and that the calendar goes to that sentence's change.
@@ -112,4 +147,5 @@ that removes a closure.
 - That what the manager is told of an export is true when a save fails.
 
 test/many_notices.py issues 100 notices over 30 places and 8 kinds of gear. With all of them still
-in force, a key takes about a fifth of a second.
+in force, a key takes about a tenth of a second. test/weekly_notices.py issues 52 with weekdays and
+weekly hours, half of them until further notice, and a key then takes about a fifth of a second.
