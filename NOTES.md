@@ -1,7 +1,8 @@
 # Notes
 
 ## Open questions
-None.
+- Should a place's old name ever be free for a different place? For now it isn't, once notices have
+  used both names, since the older notices would then seem to speak of the wrong one (rule 5).
 
 ## Rules that must always hold
 1. A later notice overrides an earlier one only for the places, gear and hours it covers.
@@ -20,6 +21,9 @@ None.
 11. A sentence with weekdays or weekly hours opens or closes exactly what it would if every week were
     typed out by date, however far ahead.
 12. The summary's lines say exactly what's open, and each cites a sentence that opens it.
+13. A sentence that uses a new name does just what it would have done under the old one.
+14. Renaming makes no difference to the calendar, notices or summaries of an office that renames
+    nothing.
 
 ## Other rules
 - An exception closes nothing. What's excepted stays as the other sentences and earlier notices have
@@ -76,8 +80,19 @@ None.
 - Single places on the list are taken not to overlap. A group, "all places" and "all gear" mean what
   was in them when the notice was exported.
 - Nothing is exported while the list has a mistake, or lacks a place or gear that's open or due to
-  open. So a name can be respelled, split or removed only once it's closed. The calendar shows a name
-  that has left the list on any days when it's open.
+  open. So a name can be split or removed only once it's closed, and respelled before then only with
+  "formerly". The calendar shows a name that has left the list on any days when it's open.
+- "Formerly" has to follow a comma. Anywhere else it's an ordinary word of a name.
+- A former name is matched whatever its capitals, with or without "the". It needn't be one that a
+  notice has used. It can't also be a name on another line, whether present or former.
+- A name has to stay on its line, as the present name or a former one, while anything is open or due
+  to open by a notice that used it. A notice that names a group uses its members' names of that day.
+- Once a notice has used a new name, the records know it for the same place or gear, whatever becomes
+  of "formerly". Its names can't then be put on two lines (rule 5).
+- "Formerly" can't join two places, or two kinds of gear, that notices have kept apart (rule 5). It
+  can only if every notice for one came before any for the other, and the earlier one is closed, as
+  when a name was respelled without "formerly". The calendar still shows the earlier one's past days
+  on a row of their own.
 - An export never replaces a different file of the same name. The notice is in force, and its files
   are written once the other has been moved.
 - The folder is compared with the records only at the start, and only by its files' names. One counts
