@@ -10,7 +10,20 @@ pub table Kind | heading: Str | everything: Str {
 }
 
 // The members of a single place or kind of gear are just itself.
-pub data Entry { name: Text, keys: List<Text>, kind: Kind, members: List<Text>, is_group: Bool }
+pub data Entry {
+  name: Text,
+  keys: List<Text>,
+  kind: Kind,
+  members: List<Text>,
+  is_group: Bool,
+  former: List<FormerName> = [],
+}
+
+pub data FormerName { name: Text, keys: List<Text> }
+
+fn Entry.was_called(self, keys: [Text]) -> Bool { @former.any(each => each.keys == keys) }
+
+fn Entry.news_of_renaming(self, old_name: Str) -> Text { "“{old_name}” is now called “{@name}”." }
 
 // `line` counts from 0.
 pub data ListMistake { line: Size, message: Text }
@@ -62,13 +75,39 @@ fn name_keys(name: Str) -> List<Text> {
   if keys.first() == "the" { copy keys[1..] } else { keys }
 }
 
+const one_to_a_line = "Give each name its own line."
+const only_for_singles = "“Formerly” isn't for a group. Just change the group's name."
+
 fn Names.read_entry(self, line: Str, section: Kind?) -> Entry {
   kind = section else fail BadLine { message: "Put this below “Places:” or “Gear:”." }
   (before, group) = line.cut('=')
-  name = unicode.trim(before)
+  if name_keys(before).is_empty() { fail BadLine { message: "This line needs a name." } }
+
+  parts = before.split(',').list()
+  name = unicode.trim(parts[0])
+  var former = List<FormerName>()
+  for part in parts[1..] {
+    old_name = after_formerly(part) else fail BadLine { message: one_to_a_line }
+    if group is not none { fail BadLine { message: only_for_singles } }
+    keys = @unused_keys(old_name, "Put the old name after “formerly”.")
+    former.push(FormerName { name: old_name, keys })
+  }
+
+  keys = @unused_keys(name, "This line needs a name.")
+  members: List<Text> = if group is some(listed) { @read_members(listed, kind) } else { [name] }
+  Entry { name, keys, kind, members, is_group: group is not none, former }
+}
+
+fn after_formerly(part: Str) -> Str? {
+  first = try words.split(part).first()
+  if first.key == "formerly" { unicode.trim(part[first.end..]) } else { none }
+}
+
+// The keys of a name, present or former, that can be told from those on the lines above.
+fn Names.unused_keys(self, name: Str, if_missing: Str) -> List<Text> {
   keys = name_keys(name)
-  first = keys.first() else fail BadLine { message: "This line needs a name." }
-  if name.has(',') or name.has(';') { fail BadLine { message: "Give each name its own line." } }
+  first = keys.first() else fail BadLine { message: if_missing }
+  if name.has(';') { fail BadLine { message: one_to_a_line } }
   if reserved_words.has(first) {
     fail BadLine { message: "A name can't begin with “{first}”." }
   }
@@ -78,8 +117,11 @@ fn Names.read_entry(self, line: Str, section: Kind?) -> Entry {
     fail BadLine { message: "“{name}” is already a name." }
   }
 
-  members: List<Text> = if group is some(parts) { @read_members(parts, kind) } else { [name] }
-  Entry { name, keys, kind, members, is_group: group is not none }
+  if @entries.first_where(entry => entry.was_called(keys)) is some(entry) {
+    fail BadLine { message: "“{name}” is already a former name of “{entry.name}”." }
+  }
+
+  keys
 }
 
 fn Names.read_members(self, parts: Str, kind: Kind) -> List<Text> {
@@ -87,11 +129,21 @@ fn Names.read_members(self, parts: Str, kind: Kind) -> List<Text> {
   for part in parts.split(',') {
     keys = name_keys(part)
     entry = @entries.first_where(each => each.keys == keys and each.kind == kind)
-      else fail BadLine { message: "“{part.trim()}” isn't listed above, under “{kind.heading}”" }
+      else fail BadLine { message: @why_not_a_member(part.trim(), kind) }
     for member in entry.members { members.push_unique(member) }
   }
 
   members
+}
+
+fn Names.why_not_a_member(self, name: Str, kind: Kind) -> Text {
+  keys = name_keys(name)
+  if @entries.first_where(each => each.kind == kind and each.was_called(keys)) is some(entry) {
+    return entry.news_of_renaming(name)
+  }
+
+  if after_formerly(name) is not none { return only_for_singles }
+  "“{name}” isn't listed above, under “{kind.heading}”"
 }
 
 pub spec fn Names.has_single(self, kind: Kind, name: Str) -> Bool {
@@ -112,18 +164,32 @@ pub fn Names.singles_and(self, kind: Kind, used: [Text]) -> List<Text> {
   Set.of(@singles(kind) + copy used).keys()
 }
 
-pub fn Names.comes_next(self, reader: Reader) -> Bool {
-  @entries.any(entry => reader.is_at(entry.keys))
+// How many words the longest of its names that comes next has, counting former ones, or else 0.
+fn Entry.words_at(self, reader: Reader) -> Size {
+  var longest = if reader.is_at(@keys) { @keys.size } else { 0 }
+  for each in @former {
+    if reader.is_at(each.keys) { longest = max(longest, each.keys.size) }
+  }
+
+  longest
 }
 
-// Reads the longest name that comes next, if it's of this kind, and returns its members.
+pub fn Names.comes_next(self, reader: Reader) -> Bool {
+  @entries.any(entry => entry.words_at(reader) > 0)
+}
+
+// Reads the longest name that comes next, if it's of this kind, and returns its members. A former
+// name is refused, and is never read as the shorter names that its words might make.
 pub fn Names.accept(self, edit reader: Reader, kind: Kind) -> List<Text>? {
   start = reader.position
   _ = reader.accept("the")
-  matching = @entries.filter(entry => reader.is_at(entry.keys))
-  if matching.max_by(entry => entry.keys.size) is some(entry) and entry.kind == kind {
-    reader.advance(entry.keys.size)
-    return entry.members
+  matching = @entries.filter(entry => entry.words_at(reader) > 0)
+  if matching.max_by(entry => entry.words_at(reader)) is some(entry) and entry.kind == kind {
+    count = entry.words_at(reader)
+    is_present = count == entry.keys.size and reader.is_at(entry.keys)
+    reader.advance(count)
+    if is_present { return entry.members }
+    fail reader.mistake_since(start, entry.news_of_renaming(reader.text_since(start)))
   }
 
   reader.go_back_to(start)

@@ -98,6 +98,11 @@ pub fn Reader.bytes_since(self, position: Size) -> (Size, Size) {
   (@words[position].start, @words[@position - 1].end)
 }
 
+pub fn Reader.text_since(self, position: Size) -> Str {
+  (start, end) = @bytes_since(position)
+  @line[start..end]
+}
+
 // A mistake in those words.
 pub fn Reader.mistake_since(self, position: Size, message: Str) -> Mistake {
   (start, end) = @bytes_since(position)
