@@ -86,7 +86,7 @@ pub fn rows(
       gear_by_cells.get_or_insert(scene.cells(Fishery { place, gear }), []).push(gear)
     }
 
-    place_rows(place, gear_by_cells, list)
+    place_rows(list.label(:place, place), gear_by_cells, list)
   })
 }
 

@@ -3,7 +3,9 @@ import json { Json }
 import ./contradictions { clash, is_consistent, shows }
 import ./dates { moment_text }
 import ./drafts { Draft }
+import ./histories { History }
 import ./hours { Minute }
+import ./names { Kind }
 import ./sentences { Fishery, Sentence, are_in_order, order_leaves_no_two_alike }
 
 // A notice's words. Its number is its position in the ledger, counting from 1.
@@ -39,6 +41,28 @@ pub Ledger is Json
 pub fn Ledger.new() -> Ledger { Ledger {} }
 
 pub fn Ledger.next_number(self) -> Size { @notices.size + 1 }
+
+// Each place and kind of gear that a notice has spoken of.
+pub fn Ledger.histories(self) -> List<History> {
+  var found = Map<(Kind, Text), History>()
+  for sentence in @sentences {
+    notice = sentence.source.notice
+    for kind in Kind.all {
+      for filed in if kind is :place { sentence.scope.places } else { sentence.scope.gear } {
+        edit history = found.get_or_insert_by((kind, filed), () => History {
+          kind,
+          filed_as: filed,
+          first: notice,
+          last: notice,
+        })
+
+        history.last = notice
+      }
+    }
+  }
+
+  found.values()
+}
 
 // `unread` has a sentence's number, and `contradictory` has those of an opening and a closure.
 pub type Refusal = unread(Size) | contradictory(Size, Size) | empty

@@ -1,5 +1,6 @@
 // The manager's own list of places and gear, and of the groups that she puts them in.
 import unicode
+import ./histories { History }
 import ./words { Reader, keys_of }
 
 pub const example_list: Str = embed "example_list.txt"
@@ -9,7 +10,8 @@ pub table Kind | heading: Str | everything: Str {
   gear         | "Gear:"      | "all gear"
 }
 
-// The members of a single place or kind of gear are just itself.
+// `members` are the names that sentences are filed under, which outlast any renaming. A single
+// place or kind of gear has just one.
 pub data Entry {
   name: Text,
   keys: List<Text>,
@@ -20,6 +22,10 @@ pub data Entry {
 }
 
 pub data FormerName { name: Text, keys: List<Text> }
+
+fn Entry.is_filed_as(self, kind: Kind, filed: Str) -> Bool {
+  @kind == kind and not @is_group and @members.has(filed)
+}
 
 fn Entry.was_called(self, keys: [Text]) -> Bool { @former.any(each => each.keys == keys) }
 
@@ -41,7 +47,8 @@ const reserved_words = [
 
 type BadLine { message: Text }
 
-pub fn Names.parse(list: Str) -> Names {
+// `known` is what the office's notices have spoken of.
+pub fn Names.parse(list: Str, known: [History] = []) -> Names {
   var names = Names {}, section: Kind? = none
   for line, text in list.split('\n').list() {
     content = unicode.trim(text)
@@ -51,7 +58,7 @@ pub fn Names.parse(list: Str) -> Names {
       continue
     }
 
-    entry = names.read_entry(content, section) catch bad {
+    entry = names.read_entry(content, section, known) catch bad {
       names.mistakes.push(ListMistake { line, message: bad.message })
       continue
     }
@@ -70,7 +77,7 @@ pub fn Names.parse(list: Str) -> Names {
 }
 
 // "The" is optional before any name, so it's no part of one.
-fn name_keys(name: Str) -> List<Text> {
+pub fn name_keys(name: Str) -> List<Text> {
   keys = keys_of(name)
   if keys.first() == "the" { copy keys[1..] } else { keys }
 }
@@ -78,7 +85,7 @@ fn name_keys(name: Str) -> List<Text> {
 const one_to_a_line = "Give each name its own line."
 const only_for_singles = "“Formerly” isn't for a group. Just change the group's name."
 
-fn Names.read_entry(self, line: Str, section: Kind?) -> Entry {
+fn Names.read_entry(self, line: Str, section: Kind?, known: [History]) -> Entry {
   kind = section else fail BadLine { message: "Put this below “Places:” or “Gear:”." }
   (before, group) = line.cut('=')
   if name_keys(before).is_empty() { fail BadLine { message: "This line needs a name." } }
@@ -94,8 +101,24 @@ fn Names.read_entry(self, line: Str, section: Kind?) -> Entry {
   }
 
   keys = @unused_keys(name, "This line needs a name.")
-  members: List<Text> = if group is some(listed) { @read_members(listed, kind) } else { [name] }
+  members: List<Text> = match group {
+    some(listed) => @read_members(listed, kind)
+    none => [filed_as(name, histories.claimed_by(known, kind, name, former))]
+  }
+
   Entry { name, keys, kind, members, is_group: group is not none, former }
+}
+
+const kept_apart = "“Formerly” can't join what your notices have kept apart."
+
+fn filed_as(name: Str, claimed: [History]) -> Text {
+  if claimed.is_empty() { return name }
+  history = histories.carried_on(claimed) else {
+    listed = words.joined(claimed.map(each => "“{each.filed_as}”"))
+    fail BadLine { message: "{kept_apart} Give {listed} each their own line." }
+  }
+
+  history.filed_as
 }
 
 fn after_formerly(part: Str) -> Str? {
@@ -148,15 +171,32 @@ fn Names.why_not_a_member(self, name: Str, kind: Kind) -> Text {
 
 pub spec fn Names.has_single(self, kind: Kind, name: Str) -> Bool {
   any entry in @entries {
-    entry.name == name and entry.kind == kind and not entry.is_group
+    entry.members.has(name) and entry.kind == kind and not entry.is_group
   }
 }
 
-// The single places or kinds of gear, in the list's order.
+// What the single places or kinds of gear are filed as, in the list's order.
 pub fn Names.singles(self, kind: Kind) -> List<Text> {
   claim every name: Text { result.has(name) == @has_single(kind, name) }
 
-  @entries.filter(entry => entry.kind == kind and not entry.is_group).map(entry => entry.name)
+  @entries
+    .filter(entry => entry.kind == kind and not entry.is_group)
+    .flat_map(entry => entry.members)
+}
+
+pub fn Names.renames_any(self) -> Bool { @entries.any(entry => not entry.former.is_empty()) }
+
+// The present name of what's filed as this.
+pub fn Names.label(self, kind: Kind, filed: Str) -> Text {
+  @entries.first_where(entry => entry.is_filed_as(kind, filed))?.name else filed
+}
+
+// The same, with any former names after it.
+pub fn Names.heading(self, kind: Kind, filed: Str) -> Text {
+  former = @entries.first_where(entry => entry.is_filed_as(kind, filed))?.former else []
+  label = @label(kind, filed)
+  if former.is_empty() { return label }
+  "{label} ({former.map(each => "formerly {each.name}").join(", ")})"
 }
 
 // All of those, and then any of `used` that the list lacks.
@@ -189,7 +229,8 @@ pub fn Names.accept(self, edit reader: Reader, kind: Kind) -> List<Text>? {
     is_present = count == entry.keys.size and reader.is_at(entry.keys)
     reader.advance(count)
     if is_present { return entry.members }
-    fail reader.mistake_since(start, entry.news_of_renaming(reader.text_since(start)))
+    typed = reader.text_since(start).trim_suffix(".")
+    fail reader.mistake_since(start, entry.news_of_renaming(typed))
   }
 
   reader.go_back_to(start)

@@ -28,7 +28,11 @@ pub fn Office.new() -> Office {
   Office { list_text: names.example_list, draft_text: "", ledger: Frozen.of(Ledger.new()) }
 }
 
-pub fn Office.list(self) -> Names { Names.parse(@list_text) }
+pub fn Office.list(self) -> Names {
+  // This is read at every key, so the notices are only gone through if something is renamed.
+  list = Names.parse(@list_text)
+  if list.renames_any() { Names.parse(@list_text, @ledger.histories()) } else { list }
+}
 
 pub fn Office.draft(self, list: Names, now: Minute) -> Draft {
   claim result.number == @ledger.notices.size + 1 and result.read_at == now

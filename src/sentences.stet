@@ -6,7 +6,8 @@ import ./hours { Hours, Minute, has_a_minute, includes, intersect, subtract }
 pub data Fishery { place: Text, gear: Text }
 
 // These are the names of single places and kinds of gear, and never of groups, so that changing a
-// group can't change what an issued notice means.
+// group can't change what an issued notice means. They're the names that each is filed under (see
+// histories.stet), so renaming can't either.
 pub data Scope { places: List<Text>, gear: List<Text>, hours: Hours }
 
 pub fn Scope.names(self, fishery: Fishery) -> Bool {

@@ -46,7 +46,7 @@ pub fn summary_text(issued: [Sentence], latest: Size, list: Names, now: Minute) 
 
     """
   for place in list.singles_and(:place, entries.map(entry => entry.fishery.place)) {
-    text.add("\n{place}\n")
+    text.add("\n{list.heading(:place, place)}\n")
     text.add(place_text(entries.filter(entry => entry.fishery.place == place), list, now))
   }
 
@@ -60,7 +60,8 @@ fn place_text(entries: [Entry], list: Names, now: Minute) -> Text {
   var gear_by_periods = Map<Text, List<Text>>()
   for gear in list.singles_and(:gear, entries.map(entry => entry.fishery.gear)) {
     entry = entries.first_where(each => each.fishery.gear == gear) else continue
-    gear_by_periods.get_or_insert(periods_text(entry.periods, now), []).push(gear)
+    gear_by_periods.get_or_insert(periods_text(entry.periods, now), [])
+      .push(list.heading(:gear, gear))
   }
 
   gear_by_periods.map((periods, gear) => "  Open to {joined(gear)}:\n{periods}").join("")

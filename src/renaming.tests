@@ -1,0 +1,220 @@
+// Renaming with "formerly", from the words of the list to the screen and the exported files.
+import time { Date }
+import extra/term_ui as ui
+import ./app { App }
+import ./calendar { Grid, Row }
+import ./hours { Minute, hour, start_of }
+import ./moments { june }
+import ./names { example_list }
+import ./offices { Blocked, Office }
+import ./remarks { Setting }
+import ./screens { Desk, export_key, f2, f3 }
+import ./summary { summary_text }
+
+fn today() -> Minute {
+  start_of(Date.of(2027, 1, 9) else panic("there's no such date")) + 9 * hour
+}
+
+const first_notice = """
+  Zone 6 is open to platform gear until further notice.
+  Zone 6 is open to gillnets weekly from 6 am Monday to 6 pm Thursday, from June 14 through July 29, except Spring Creek Sanctuary.
+  """
+
+// Puts `line` in place of the line for `name`, and uses its new name in the groups.
+fn with_line(list: Str, name: Str, line: Str) -> Text {
+  list.lines()
+    .map(each => {
+      if each == name { copy line } else { each.replace(name, line.cut(',').0) }
+    })
+    .join("\n")
+}
+
+fn pool_as(line: Str) -> Text { with_line(example_list, "John Day Pool", line) }
+
+const lake = "Lake Umatilla, formerly John Day Pool"
+const lake_heading = "Lake Umatilla (formerly John Day Pool)"
+const lake_closure = "Lake Umatilla is closed to gillnets on June 22."
+
+fn Office.issue(edit self, text: Str) {
+  @draft_text = text
+  @export(today())
+}
+
+// An office that exported these with the example list, and then changed it.
+fn office_with(list_text: Str, notices: [Str] = [first_notice]) -> Office {
+  var office = Office.new()
+  for text in notices { office.issue(text) }
+  office.list_text = list_text
+  office
+}
+
+fn Office.problems(self) -> List<Text> { @list_problems(@list(), today()) }
+
+fn Office.summary(self) -> Text {
+  summary_text(@ledger.sentences, @ledger.notices.size, @list(), today())
+}
+
+// The lines under one of a summary's headings.
+fn under(heading: Str, summary: Str) -> Text {
+  (_, some(rest)) = summary.cut_text("\n\n{heading}\n") else panic("{summary} lacks {heading}")
+  rest.cut_text("\n\n").0.trim_end()
+}
+
+// June 21 to 23, with the caret in the draft's sentence if it has one.
+fn Office.rows(self) -> List<Row> {
+  list = @list()
+  draft = @draft(list, today())
+  by_caret = draft.sentences.flat_map(each => Setting.new(@ledger.sentences, draft, each).changes)
+  grid = Grid { start: june(21), days: 3, cells_per_day: 4 }
+  calendar.rows(@ledger.sentences, draft, by_caret, list, grid)
+}
+
+fn Office.desk(self) -> Desk {
+  Desk { app: App.new(self), session: ui.Session.new((140, 60)), now: today() }
+}
+
+test "a renamed place keeps its cells, its lines and its position" {
+  office = office_with(pool_as(lake))
+  expect office.problems().is_empty()
+  expect office.rows() == office_with(example_list).rows().map(row => {
+    Row { ..row, label: row.label.replace("John Day Pool", "Lake Umatilla") }
+  })
+
+  expect under(lake_heading, office.summary()) == under("The Dalles Pool", office.summary())
+
+  var desk = office.desk()
+  screen = desk.press("")
+  expect screen.contains("Lake Umatilla") and not screen.contains("John Day Pool")
+  expect not desk.press(f2).contains("To mend")
+  expect desk.press(f3).contains(lake_heading)
+}
+
+test "a renamed place is shown wherever its line is moved to" {
+  office = office_with("Places:\n{lake}\n{pool_as(lake).replace("\n{lake}\n", "\n")}")
+  expect office.problems().is_empty() and office.rows()[0].label == "Lake Umatilla"
+  expect office.summary().contains("is closed.\n\n{lake_heading}\n  Open to")
+}
+
+test "a closure under the new name overrides an opening under the old one" {
+  var office = office_with(pool_as(lake))
+  var desk = office.desk()
+  screen = desk.paste(lake_closure)
+  expect screen.contains("Closes Lake Umatilla for gillnets on Tue Jun 22")
+  expect screen.lines().count(line => line.contains(" gillnets              │××××│████│")) == 1
+
+  office.issue(lake_closure)
+  expect under(lake_heading, office.unwritten[3].text).contains("""
+        from 6 am to midnight on Mon Jun 21 (notice 1, sentence 2)
+        from Wed Jun 23 to 6 pm Thu Jun 24 (notice 1, sentence 2)
+    """)
+  expect office.summary() == office.unwritten[3].text
+}
+
+test "the old name is refused, and Tab gives the new one" {
+  news = "“John Day Pool” is now called “Lake Umatilla”."
+  var desk = office_with(pool_as(lake)).desk()
+  expect desk.paste(
+    each(
+      "John Day Pool is closed on June 22.",
+      "The Dalles Pool and John Day Pool are closed on June 22.",
+      "Dip nets are prohibited in John Day Pool on June 22.",
+      "Zone 6 is closed on June 22, except John Day Pool.",
+    )
+  ).contains(news)
+  expect desk.press(export_key).contains("Sentence 1 isn't understood")
+
+  _ = desk.press("{export_key}\rLake U\t")
+  expect desk.app.office.draft_text.ends_with("\nLake Umatilla")
+
+  [problem] = office_with(example_list.replace("\nJohn Day Pool\n", "\n{lake}\n")).problems()
+    else panic("there isn't just one problem")
+  expect problem.starts_with("Line ") and problem.ends_with(news)
+}
+
+test "gear is renamed in the same way" {
+  var office = office_with(with_line(example_list, "hoop nets", "bag nets, formerly hoop nets"))
+  expect office.summary()
+      .count("\n  Open to dip nets, bag nets (formerly hoop nets) and hook and line:\n")
+    == 4
+
+  office.issue("Bag nets are prohibited in all places on June 22.")
+  expect office.summary().count("""
+      Open to dip nets and hook and line:
+        from 9 am Sat Jan 9 until further notice (notice 1, sentence 1)
+      Open to bag nets (formerly hoop nets):
+        from 9 am Sat Jan 9 through Mon Jun 21 (notice 1, sentence 1)
+        from Wed Jun 23 until further notice (notice 1, sentence 1)
+    """)
+    == 4
+  expect office.rows().count(row => row.label == "bag nets") == 4
+}
+
+test "a name can change again" {
+  var office = office_with(pool_as(lake))
+  office.issue(lake_closure)
+  office.list_text = pool_as("Umatilla Pool, formerly {lake}")
+  expect office.problems().is_empty()
+  expect under("Umatilla Pool (formerly {lake})", office.summary())
+    == under(lake_heading, office.unwritten[3].text)
+}
+
+test "a change of capitals alone lets a sentence use either" {
+  office = office_with(example_list.replace("\ndip nets\n", "\nDip Nets, formerly dip nets\n"))
+  expect office.problems().is_empty()
+  var desk = office.desk()
+  expect desk.paste("Zone 6 is closed to {each("dip nets", "Dip Nets")} on June 22.")
+    .contains("Closes Zone 6 for Dip Nets on Tue Jun 22")
+}
+
+test "a former name is found whatever its capitals, but a present one isn't" {
+  expect office_with(pool_as("Lake Umatilla, formerly the john day pool")).problems().is_empty()
+  expect office_with(pool_as("John Day POOL")).problems().size == 1
+}
+
+test "“formerly” with no name, or on a group's line, is a mistake" {
+  (line, mistaken) = each(
+    ("\nKlickitat River\n", "\nKlickitat River, formerly\n"),
+    ("\ngillnets =", "\nnets, formerly gillnets ="),
+  )
+  expect office_with(example_list.replace(line, mistaken)).list().mistakes.size == 1
+}
+
+test "a misspelled former name leaves the place off the list" {
+  var office = office_with(pool_as("Lake Umatilla, formerly John Day Pol"))
+  expect office.issue(lake_closure) fails Blocked { .. }
+  expect office.problems()
+    == ["Put “John Day Pool” back on a line of its own. Notice 1 still has it open."]
+}
+
+// The list has lost the line for `gone`, which is now given as a former name of `kept`.
+fn joining(kept: Str, gone: Str) -> Text {
+  example_list
+    .replace("\n{gone}\n", "\n")
+    .replace(gone, kept)
+    .replace("\n{kept}\n", "\n{kept}, formerly {gone}\n")
+}
+
+test "“formerly” can't join two that notices have kept apart" {
+  (kept, gone) = each(
+    ("The Dalles Pool", "John Day Pool"),
+    ("Bonneville Pool", "Spring Creek Sanctuary"),
+    ("dip nets", "set gillnets"),
+  )
+  var office = office_with(joining(kept, gone))
+  expect office.issue("Klickitat River is closed on June 22.") fails Blocked { .. }
+  expect office.problems()[0].contains("can't join what your notices have kept apart")
+  for place in ["Bonneville Pool", "Spring Creek Sanctuary", "The Dalles Pool", "John Day Pool"] {
+    expect under(place, office.summary()).count("(notice 1, sentence 2)")
+      == under(place, office.unwritten[1].text).count("(notice 1, sentence 2)")
+  }
+}
+
+test "a name can go back to one that was given up before there was “formerly”" {
+  var office =
+    office_with(pool_as("Jon Day Pool"), [first_notice, "Zone 6 is closed until further notice"])
+  office.issue("Jon Day Pool is open to dip nets on June 22")
+  office.list_text = pool_as("John Day Pool, formerly Jon Day Pool")
+  expect office.problems().is_empty()
+  expect under("John Day Pool (formerly Jon Day Pool)", office.summary())
+    == "  Open to dip nets:\n    on Tue Jun 22 (notice 3, sentence 1)"
+}
