@@ -265,7 +265,8 @@ fn place_rows(place: Str, gear_by_cells: Map<List<Cell>, List<Text>>, list: Name
   for cells, gear in gear_by_cells {
     if cells.all(cell => cell.is_blank()) { continue }
     listed = list.abbreviate(:gear, gear).map(entry => entry.name)
-    unlisted = gear.filter(name => not list.singles(:gear).has(name))
+    unlisted =
+      gear.filter(name => not list.singles(:gear).has(name)).map(name => list.label(:gear, name))
     for label in listed + unlisted { made.push(Row { label, is_gear: true, cells }) }
   }
 

@@ -3,13 +3,18 @@ import json { Json }
 import ./contradictions { clash, is_consistent, shows }
 import ./dates { moment_text }
 import ./drafts { Draft }
-import ./histories { History }
+import ./histories { Alias, History }
 import ./hours { Minute }
 import ./names { Kind }
 import ./sentences { Fishery, Sentence, are_in_order, order_leaves_no_two_alike }
 
 // A notice's words. Its number is its position in the ledger, counting from 1.
-pub data Notice { issued_at: Minute, lines: List<Text> }
+pub data Notice { issued_at: Minute, lines: List<Text>, aliases: List<Alias> = [] }
+
+// What this notice calls the place or gear that's filed as this.
+pub fn Notice.name_for(self, kind: Kind, filed: Str) -> Str {
+  @aliases.first_where(alias => alias.kind == kind and alias.filed_as == filed)?.name else filed
+}
 
 pub fn Notice.text(self, number: Size) -> Text {
   claim result.starts_with("FISHERY NOTICE {number}\n")
@@ -52,11 +57,12 @@ pub fn Ledger.histories(self) -> List<History> {
         edit history = found.get_or_insert_by((kind, filed), () => History {
           kind,
           filed_as: filed,
+          names: [],
           first: notice,
           last: notice,
         })
 
-        history.last = notice
+        history.add(notice, @notices[notice - 1].name_for(kind, filed))
       }
     }
   }
@@ -143,7 +149,7 @@ pub spec fn Ledger.keeps(self, before: Ledger) -> Bool {
 }
 
 // This is the only way in which a ledger changes.
-pub fn Ledger.issue(edit self, draft: Draft) {
+pub fn Ledger.issue(edit self, draft: Draft, take aliases: List<Alias> = []) {
   require draft.number == @next_number()
   claim succeeds == is_fit_to_issue(draft)
   claim if fails { identical(self, old self) }
@@ -151,7 +157,7 @@ pub fn Ledger.issue(edit self, draft: Draft) {
   claim if succeeds { @notices[draft.number - 1].lines == draft.numbered_lines() }
 
   if refusal(draft) is some(reason) { fail reason }
-  @notices.push(Notice { issued_at: draft.read_at, lines: draft.numbered_lines() })
+  @notices.push(Notice { issued_at: draft.read_at, lines: draft.numbered_lines(), aliases })
   @sentences.extend(draft.sentences)
 }
 

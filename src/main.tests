@@ -1,4 +1,5 @@
 // These tests run the real main on a simulated machine, so waiting takes no time.
+import json
 import sim
 import tasks
 import extra/tui
@@ -201,6 +202,35 @@ test "older records are refused until the later notice's files are moved away" w
     expect refusal().contains("summary-002.txt")
     move_away(["summary-002.txt"])
     expect screen(start()).contains("Draft of notice 2")
+  })
+}
+
+// Changes the list in the records, while the program isn't running.
+fn change_list(from: Str, to: Str) {
+  saved = read_file("office/office.json") else panic("there are no records")
+  var office = json.decode_saved<Office>(saved)
+  office.list_text = office.list_text.replace(from, to)
+  write_file("office/office.json", json.encode(office))
+}
+
+test "a new name is still known after a restart, even without “formerly”" with scenarios {
+  scenarios.run(main, autostart: false, () => {
+    issue(season)
+    change_list("John Day Pool", "Lake Umatilla")
+    change_list("\nLake Umatilla\n", "\nLake Umatilla, formerly John Day Pool\n")
+    issue("Lake Umatilla is closed until further notice.")
+    closed = "Lake Umatilla (formerly John Day Pool)\n  Closed to all gear."
+    expect read_file("office/summary-002.txt")?.contains(closed) == true
+
+    program = start()
+    press(program, f3, "Lake Umatilla (formerly John Day Pool)")
+    program.type_text(quit)
+    expect program.wait_for_exit(5s) == 0
+
+    change_list(", formerly John Day Pool", "")
+    issue(day_off)
+    summary = read_file("office/summary-003.txt") else panic("it wasn't exported")
+    expect summary.contains("Lake Umatilla\n  Closed") and not summary.contains("John Day Pool")
   })
 }
 

@@ -1,6 +1,6 @@
 // The manager's own list of places and gear, and of the groups that she puts them in.
 import unicode
-import ./histories { History }
+import ./histories { Alias, History }
 import ./words { Reader, keys_of }
 
 pub const example_list: Str = embed "example_list.txt"
@@ -38,6 +38,7 @@ pub data ListMistake { line: Size, message: Text }
 pub type Names {
   pub readonly entries: List<Entry> = [],
   pub readonly mistakes: List<ListMistake> = [],
+  known: List<History> = [],
 }
 
 // A name that began with one of these could be taken for the next part of a sentence.
@@ -48,8 +49,8 @@ const reserved_words = [
 type BadLine { message: Text }
 
 // `known` is what the office's notices have spoken of.
-pub fn Names.parse(list: Str, known: [History] = []) -> Names {
-  var names = Names {}, section: Kind? = none
+pub fn Names.parse(list: Str, take known: List<History> = []) -> Names {
+  var names = Names { known }, section: Kind? = none
   for line, text in list.split('\n').list() {
     content = unicode.trim(text)
     if content.is_empty() or content.starts_with("#") { continue }
@@ -58,7 +59,7 @@ pub fn Names.parse(list: Str, known: [History] = []) -> Names {
       continue
     }
 
-    entry = names.read_entry(content, section, known) catch bad {
+    entry = names.read_entry(content, section) catch bad {
       names.mistakes.push(ListMistake { line, message: bad.message })
       continue
     }
@@ -85,7 +86,7 @@ pub fn name_keys(name: Str) -> List<Text> {
 const one_to_a_line = "Give each name its own line."
 const only_for_singles = "“Formerly” isn't for a group. Just change the group's name."
 
-fn Names.read_entry(self, line: Str, section: Kind?, known: [History]) -> Entry {
+fn Names.read_entry(self, line: Str, section: Kind?) -> Entry {
   kind = section else fail BadLine { message: "Put this below “Places:” or “Gear:”." }
   (before, group) = line.cut('=')
   if name_keys(before).is_empty() { fail BadLine { message: "This line needs a name." } }
@@ -103,7 +104,7 @@ fn Names.read_entry(self, line: Str, section: Kind?, known: [History]) -> Entry 
   keys = @unused_keys(name, "This line needs a name.")
   members: List<Text> = match group {
     some(listed) => @read_members(listed, kind)
-    none => [filed_as(name, histories.claimed_by(known, kind, name, former))]
+    none => [@filing_name(kind, name, former)]
   }
 
   Entry { name, keys, kind, members, is_group: group is not none, former }
@@ -111,11 +112,19 @@ fn Names.read_entry(self, line: Str, section: Kind?, known: [History]) -> Entry 
 
 const kept_apart = "“Formerly” can't join what your notices have kept apart."
 
-fn filed_as(name: Str, claimed: [History]) -> Text {
+// No line takes in two places that notices have spoken of, and no place has two lines.
+fn Names.filing_name(self, kind: Kind, name: Str, former: [FormerName]) -> Text {
+  claimed = histories.claimed_by(@known, kind, name, former)
   if claimed.is_empty() { return name }
   history = histories.carried_on(claimed) else {
-    listed = words.joined(claimed.map(each => "“{each.filed_as}”"))
+    listed = words.joined(claimed.map(each => "“{each.latest_name()}”"))
     fail BadLine { message: "{kept_apart} Give {listed} each their own line." }
+  }
+
+  if @entries.first_where(entry => entry.is_filed_as(kind, history.filed_as)) is some(entry) {
+    fail BadLine {
+      message: "Your notices have “{name}” and “{entry.name}” as the same {kind.name}, so give them one line, with “formerly”.",
+    }
   }
 
   history.filed_as
@@ -186,9 +195,17 @@ pub fn Names.singles(self, kind: Kind) -> List<Text> {
 
 pub fn Names.renames_any(self) -> Bool { @entries.any(entry => not entry.former.is_empty()) }
 
-// The present name of what's filed as this.
+pub fn Names.aliases(self) -> List<Alias> {
+  @entries
+    .filter(entry => not entry.is_group and entry.members[0] != entry.name)
+    .map(entry => Alias { kind: entry.kind, filed_as: entry.members[0], name: entry.name })
+}
+
+// The present name of what's filed as this, or its last one if it has left the list.
 pub fn Names.label(self, kind: Kind, filed: Str) -> Text {
-  @entries.first_where(entry => entry.is_filed_as(kind, filed))?.name else filed
+  @entries.first_where(entry => entry.is_filed_as(kind, filed))?.name
+    else @known.first_where(each => each.kind == kind and each.filed_as == filed)?.latest_name()
+    else filed
 }
 
 // The same, with any former names after it.

@@ -31,7 +31,8 @@ pub fn Office.new() -> Office {
 pub fn Office.list(self) -> Names {
   // This is read at every key, so the notices are only gone through if something is renamed.
   list = Names.parse(@list_text)
-  if list.renames_any() { Names.parse(@list_text, @ledger.histories()) } else { list }
+  is_renamed = list.renames_any() or @ledger.notices.any(notice => not notice.aliases.is_empty())
+  if is_renamed { Names.parse(@list_text, @ledger.histories()) } else { list }
 }
 
 pub fn Office.draft(self, list: Names, now: Minute) -> Draft {
@@ -91,7 +92,7 @@ pub fn Office.export(edit self, now: Minute) {
 
   draft = @draft(list, now)
   var ledger = copy @ledger.value
-  ledger.issue(draft) catch refusal { fail Blocked { reason: refusal.message() } }
+  ledger.issue(draft, list.aliases()) catch refusal { fail Blocked { reason: refusal.message() } }
 
   prove every fishery: Fishery, minute: Minute {
     obeys(ledger.sentences, @ledger.sentences, draft.sentences, fishery, minute)

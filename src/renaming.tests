@@ -218,3 +218,51 @@ test "a name can go back to one that was given up before there was “formerly�
   expect under("John Day Pool (formerly Jon Day Pool)", office.summary())
     == "  Open to dip nets:\n    on Tue Jun 22 (notice 3, sentence 1)"
 }
+
+const lake_opening = "Lake Umatilla is open to set gillnets on August 3."
+
+// An office that renamed the pool, exported these, and then changed its list again.
+fn after_renaming(notices: [Str], list_text: Str) -> Office {
+  var office = office_with(pool_as(lake))
+  for text in notices { office.issue(text) }
+  office.list_text = list_text
+  office
+}
+
+test "a closure under the new name stands, whatever then becomes of the line" {
+  (line, heading) = each(
+    ("John Day Pool", "John Day Pool"),
+    ("Umatilla Pool, formerly John Day Pool", "Umatilla Pool (formerly John Day Pool)"),
+    ("John Day Pool, formerly Lake Umatilla", "John Day Pool (formerly Lake Umatilla)"),
+  )
+  office = after_renaming([lake_closure], pool_as(line))
+  expect office.problems().is_empty()
+  expect under(heading, office.summary()) == under(lake_heading, office.unwritten[3].text)
+}
+
+test "“formerly” can go once the old name's notices are closed, and they stay closed" {
+  office = after_renaming(
+    ["Lake Umatilla is closed until further notice.", lake_opening],
+    pool_as("Lake Umatilla"),
+  )
+  expect office.problems().is_empty() and not office.summary().contains("John Day")
+  expect under("Lake Umatilla", office.summary())
+    == "  Open to set gillnets:\n    on Tue Aug 3 (notice 3, sentence 1)"
+}
+
+test "the names of one place can't be put on two lines" {
+  second = each("John Day Pool", "Wind River, formerly John Day Pool")
+  var office = after_renaming([lake_opening], pool_as("Lake Umatilla") + "\nPlaces:\n{second}")
+  expect office.issue(lake_closure) fails Blocked { .. }
+  expect office.problems()[0].contains("and “Lake Umatilla” as the same place")
+  expect under("Lake Umatilla", office.summary()) == under(lake_heading, office.unwritten[3].text)
+}
+
+test "what has left the list is shown by the last name that a notice gave it" {
+  var office = office_with(with_line(pool_as(lake), "hoop nets", "bag nets, formerly hoop nets"))
+  office.issue("Lake Umatilla is open to bag nets on June 22")
+  office.list_text = with_line(pool_as("Wind River"), "hoop nets", "spears")
+  labels = office.rows().map(row => row.label)
+  expect labels.has("Lake Umatilla") and labels.has("bag nets")
+  expect not labels.has("John Day Pool") and not labels.has("hoop nets")
+}
