@@ -29,6 +29,12 @@ fn Entry.is_filed_as(self, kind: Kind, filed: Str) -> Bool {
 
 fn Entry.was_called(self, keys: [Text]) -> Bool { @former.any(each => each.keys == keys) }
 
+fn Entry.answers_to(self, name: Str) -> Bool {
+  if @name == name { return true }
+  keys = name_keys(name)
+  @keys == keys or @was_called(keys)
+}
+
 fn Entry.news_of_renaming(self, old_name: Str) -> Text { "“{old_name}” is now called “{@name}”." }
 
 // `line` counts from 0.
@@ -110,7 +116,7 @@ fn Names.read_entry(self, line: Str, section: Kind?) -> Entry {
   Entry { name, keys, kind, members, is_group: group is not none, former }
 }
 
-const kept_apart = "“Formerly” can't join what your notices have kept apart."
+pub const kept_apart = "“Formerly” can't join what your notices have kept apart."
 
 // No line takes in two places that notices have spoken of, and no place has two lines.
 fn Names.filing_name(self, kind: Kind, name: Str, former: [FormerName]) -> Text {
@@ -194,6 +200,20 @@ pub fn Names.singles(self, kind: Kind) -> List<Text> {
 }
 
 pub fn Names.renames_any(self) -> Bool { @entries.any(entry => not entry.former.is_empty()) }
+
+// What's filed as this has a line, and `name` is its present name or a former one.
+pub fn Names.shows(self, kind: Kind, filed: Str, name: Str) -> Bool {
+  claim if result { @has_single(kind, filed) }
+
+  @entries.any(entry => entry.is_filed_as(kind, filed) and entry.answers_to(name))
+}
+
+// The name is on a line that has "formerly".
+pub fn Names.is_part_of_renaming(self, kind: Kind, name: Str) -> Bool {
+  @entries.any(
+    entry => entry.kind == kind and not entry.former.is_empty() and entry.answers_to(name)
+  )
+}
 
 pub fn Names.aliases(self) -> List<Alias> {
   @entries

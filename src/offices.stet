@@ -3,10 +3,10 @@ import json { Json }
 import ./contradictions { a_consistent_notice_is_obeyed, obeys }
 import ./drafts { Draft }
 import ./hours { Minute, end_of_time, from_now_on }
-import ./ledgers { Ledger, is_fit_to_issue }
-import ./names { Names }
+import ./ledgers { Ledger, Notice, is_fit_to_issue }
+import ./names { Kind, Names }
 import ./overlay { cites, opened_by }
-import ./sentences { Fishery, Sentence }
+import ./sentences { Fishery, Source }
 import ./summary { Entry, lists }
 
 // A file for the office to send out.
@@ -115,21 +115,25 @@ pub fn Office.export(edit self, now: Minute) {
   @draft_text.clear()
 }
 
-// The list has no mistakes, and a sentence could name whatever is open or due to open.
+// The list has no mistakes, a sentence could name whatever is open or due to open, and the summary
+// could head it with the name that it has in the notice that's cited.
 pub spec fn Office.is_sound(self, list: Names, now: Minute) -> Bool {
-  list.mistakes.is_empty() and names_all_that_is_open(list, @ledger.sentences, now)
+  list.mistakes.is_empty() and names_all_that_is_open(list, @ledger, now)
 }
 
-spec fn names_all_that_is_open(list: Names, issued: [Sentence], now: Minute) -> Bool {
-  every fishery: Fishery, minute: Minute {
-    if now <= minute < end_of_time and opened_by(issued, fishery, minute) is not none {
-      is_on(list, fishery)
+spec fn names_all_that_is_open(list: Names, ledger: Ledger, now: Minute) -> Bool {
+  every fishery: Fishery, minute: Minute, source: Source {
+    if now <= minute < end_of_time and opened_by(ledger.sentences, fishery, minute) == source {
+      is_on(list, fishery, ledger.notices[source.notice - 1])
     }
   }
 }
 
-spec fn is_on(list: Names, fishery: Fishery) -> Bool {
-  list.has_single(:place, fishery.place) and list.has_single(:gear, fishery.gear)
+spec fn is_on(list: Names, fishery: Fishery, notice: Notice) -> Bool {
+  list.has_single(:place, fishery.place)
+    and list.has_single(:gear, fishery.gear)
+    and list.shows(:place, fishery.place, notice.name_for(:place, fishery.place))
+    and list.shows(:gear, fishery.gear, notice.name_for(:gear, fishery.gear))
 }
 
 // What has to be mended in the list before a notice can be exported.
@@ -137,29 +141,31 @@ pub fn Office.list_problems(self, list: Names, now: Minute) -> List<Text> {
   claim result.is_empty() == @is_sound(list, now)
 
   mistakes = list.mistakes.map(mistake => "Line {mistake.line + 1}: {mistake.message}")
-  mistakes + @dropped_names(list, now).map(
-    (name, notice) => "Put “{name}” back on a line of its own. Notice {notice} still has it open."
-  )
+  mistakes + @dropped_names(list, now).map(((kind, name), notice) => {
+    advice = if list.is_part_of_renaming(kind, name) {
+      names.kept_apart
+    } else {
+      "If it has a new name, write “NEW NAME, formerly {name}”."
+    }
+
+    "Put “{name}” back on a line of its own. Notice {notice} still has it open. {advice}"
+  })
 }
 
 // No sentence can name what isn't on the list, so if that were open, even a closure of all places
 // and all gear would miss it. Each name comes with the number of a notice that opens it.
-fn Office.dropped_names(self, list: Names, now: Minute) -> Map<Text, Size> {
-  claim result.is_empty() == names_all_that_is_open(list, @ledger.sentences, now)
+fn Office.dropped_names(self, list: Names, now: Minute) -> Map<(Kind, Text), Size> {
+  claim result.is_empty() == names_all_that_is_open(list, @ledger, now)
 
-  (places, gear) = (Set.of(list.singles(:place)), Set.of(list.singles(:gear)))
-  var dropped = Map<Text, Size>()
+  var dropped = Map<(Kind, Text), Size>()
   entries = summary.whats_open(@ledger.sentences, from_now_on(now))
-  for at, entry in entries {
-    invariant dropped.is_empty() == every each in entries[..at] { is_on(list, each.fishery) }
-
-    for index, period in entry.periods {
-      invariant dropped.is_empty()
-        == ((every each in entries[..at] { is_on(list, each.fishery) })
-          and (index == 0 or is_on(list, entry.fishery)))
-
-      if not places.has(entry.fishery.place) { dropped[entry.fishery.place] = period.source.notice }
-      if not gear.has(entry.fishery.gear) { dropped[entry.fishery.gear] = period.source.notice }
+  for entry in entries {
+    for period in entry.periods {
+      number = period.source.notice
+      for (kind, filed) in [(Kind.place, entry.fishery.place), (Kind.gear, entry.fishery.gear)] {
+        name = @ledger.notices[number - 1].name_for(kind, filed)
+        if not list.shows(kind, filed, name) { dropped[(kind, name)] = number }
+      }
     }
   }
 

@@ -12,8 +12,9 @@ fn problems(office: Office, now: Minute) -> List<Text> { office.list_problems(of
 test "a name can't leave the list until it's closed or its hours are over" {
   renamed = names.example_list.replace("John Day Pool", "Lake Umatilla")
   office = office_with([opening], renamed)
-  expect problems(office, test_now())
-    == ["Put “John Day Pool” back on a line of its own. Notice 1 still has it open."]
+  expect problems(office, test_now()) == [
+    "Put “John Day Pool” back on a line of its own. Notice 1 still has it open. If it has a new name, write “NEW NAME, formerly John Day Pool”.",
+  ]
   expect problems(office, june(18)).is_empty()
 
   closed = office_with([opening, "John Day Pool is closed until further notice"], renamed)
@@ -23,8 +24,9 @@ test "a name can't leave the list until it's closed or its hours are over" {
 test "gear that's open can't become a group" {
   split =
     names.example_list.replace("\nset gillnets\n", "\nsmall\nlarge\nset gillnets = small, large\n")
-  expect problems(office_with([opening], split), test_now())
-    == ["Put “set gillnets” back on a line of its own. Notice 1 still has it open."]
+  expect problems(office_with([opening], split), test_now()) == [
+    "Put “set gillnets” back on a line of its own. Notice 1 still has it open. If it has a new name, write “NEW NAME, formerly set gillnets”.",
+  ]
 }
 
 test "adding to a group opens nothing" {

@@ -179,11 +179,14 @@ test "“formerly” with no name, or on a group's line, is a mistake" {
   expect office_with(example_list.replace(line, mistaken)).list().mistakes.size == 1
 }
 
+fn put_back(name: Str, notice: Size) -> Text {
+  "Put “{name}” back on a line of its own. Notice {notice} still has it open. If it has a new name, write “NEW NAME, formerly {name}”."
+}
+
 test "a misspelled former name leaves the place off the list" {
   var office = office_with(pool_as("Lake Umatilla, formerly John Day Pol"))
   expect office.issue(lake_closure) fails Blocked { .. }
-  expect office.problems()
-    == ["Put “John Day Pool” back on a line of its own. Notice 1 still has it open."]
+  expect office.problems() == [put_back("John Day Pool", 1)]
 }
 
 // The list has lost the line for `gone`, which is now given as a former name of `kept`.
@@ -265,4 +268,25 @@ test "what has left the list is shown by the last name that a notice gave it" {
   labels = office.rows().map(row => row.label)
   expect labels.has("Lake Umatilla") and labels.has("bag nets")
   expect not labels.has("John Day Pool") and not labels.has("hoop nets")
+}
+
+test "a name stays on its line while a notice that used it has something open" {
+  (line, name, notice) = each(
+    ("Lake Umatilla", "John Day Pool", 1),
+    ("Umatilla Pool, formerly Lake Umatilla", "John Day Pool", 1),
+    ("John Day Pool", "Lake Umatilla", 2),
+    ("Umatilla Pool, formerly John Day Pool", "Lake Umatilla", 2),
+  )
+  var office = after_renaming([lake_opening], pool_as(line))
+  expect office.problems() == [put_back(name, notice)]
+  expect office.issue("Zone 6 is closed on June 22") fails Blocked { .. }
+}
+
+test "“formerly” can't join a place that's open to one that came later" {
+  (kept, gone) = each(("Klickitat River", "John Day Pool"), ("John Day Pool", "Klickitat River"))
+  closure = "Klickitat River is closed until further notice"
+  office = office_with(joining(kept, gone), [first_notice, closure])
+  expect office.problems() == [
+    "Put “John Day Pool” back on a line of its own. Notice 1 still has it open. {names.kept_apart}",
+  ]
 }
