@@ -13,11 +13,33 @@ pub data History { kind: Kind, filed_as: Text, names: List<Text>, first: Size, l
 
 pub fn History.latest_name(self) -> Str { @names.last() else panic("a notice has named it") }
 
-pub fn History.add(edit self, notice: Size, name: Str) {
-  @last = notice
-  if @names.last() == name { return }
-  @names.retain(each => each != name)
-  @names.push(name)
+// Notes what a notice called the one that's filed as this. If the name had a history of its own,
+// which had ended, this one takes over its names. So a name never leads to two.
+pub fn note(
+  edit known: Map<(Kind, Text), History>,
+  kind: Kind,
+  filed: Str,
+  name: Str,
+  notice: Size,
+) {
+  if edit known.get((kind, filed)) is some(history) and history.latest_name() == name {
+    history.last = notice
+    return
+  }
+
+  var joined = History { kind, filed_as: filed, names: [], first: notice, last: notice }
+  for earlier in known.values() {
+    if earlier.kind != kind or (earlier.filed_as != filed and not earlier.names.has(name)) {
+      continue
+    }
+
+    joined.names.extend(earlier.names.filter(each => each != name))
+    if earlier.filed_as == filed { joined.first = earlier.first }
+    _ = known.swap_remove((kind, earlier.filed_as))
+  }
+
+  joined.names.push(name)
+  known[(kind, filed)] = joined
 }
 
 // The histories that a line of the list lays claim to. Its present name has to be spelled just as
@@ -34,7 +56,7 @@ pub fn claimed_by(known: [History], kind: Kind, name: Str, former: [FormerName])
 }
 
 fn spelled(known: [History], kind: Kind, name: Str) -> History? {
-  known.filter(each => each.kind == kind and each.names.has(name)).max_by(each => each.last)
+  known.first_where(each => each.kind == kind and each.names.has(name))
 }
 
 fn spelled_like(known: [History], kind: Kind, keys: [Text]) -> History? {

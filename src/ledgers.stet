@@ -54,15 +54,7 @@ pub fn Ledger.histories(self) -> List<History> {
     notice = sentence.source.notice
     for kind in Kind.all {
       for filed in if kind is :place { sentence.scope.places } else { sentence.scope.gear } {
-        edit history = found.get_or_insert_by((kind, filed), () => History {
-          kind,
-          filed_as: filed,
-          names: [],
-          first: notice,
-          last: notice,
-        })
-
-        history.add(notice, @notices[notice - 1].name_for(kind, filed))
+        histories.note(edit found, kind, filed, @notices[notice - 1].name_for(kind, filed), notice)
       }
     }
   }

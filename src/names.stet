@@ -19,6 +19,8 @@ pub data Entry {
   members: List<Text>,
   is_group: Bool,
   former: List<FormerName> = [],
+  // What the notices have spoken of under any of its names.
+  claimed: List<History> = [],
 }
 
 pub data FormerName { name: Text, keys: List<Text> }
@@ -108,29 +110,29 @@ fn Names.read_entry(self, line: Str, section: Kind?) -> Entry {
   }
 
   keys = @unused_keys(name, "This line needs a name.")
-  members: List<Text> = match group {
-    some(listed) => @read_members(listed, kind)
-    none => [@filing_name(kind, name, former)]
+  if group is some(listed) {
+    return Entry { name, keys, kind, members: @read_members(listed, kind), is_group: true }
   }
 
-  Entry { name, keys, kind, members, is_group: group is not none, former }
+  claimed = histories.claimed_by(@known, kind, name, former)
+  members: List<Text> = [@filing_name(name, claimed)]
+  Entry { name, keys, kind, members, is_group: false, former, claimed }
 }
 
 pub const kept_apart = "“Formerly” can't join what your notices have kept apart."
 
-// No line takes in two places that notices have spoken of, and no place has two lines.
-fn Names.filing_name(self, kind: Kind, name: Str, former: [FormerName]) -> Text {
-  claimed = histories.claimed_by(@known, kind, name, former)
+// No place has two lines, and no line takes in two places.
+fn Names.filing_name(self, name: Str, claimed: [History]) -> Text {
   if claimed.is_empty() { return name }
+  if @entries.first_where(entry => entry.claimed.any(each => claimed.has(each))) is some(entry) {
+    fail BadLine {
+      message: "By your notices, this is the same {entry.kind.name} as “{entry.name}”. Give it one line, with “formerly”.",
+    }
+  }
+
   history = histories.carried_on(claimed) else {
     listed = words.joined(claimed.map(each => "“{each.latest_name()}”"))
     fail BadLine { message: "{kept_apart} Give {listed} each their own line." }
-  }
-
-  if @entries.first_where(entry => entry.is_filed_as(kind, history.filed_as)) is some(entry) {
-    fail BadLine {
-      message: "Your notices have “{name}” and “{entry.name}” as the same {kind.name}, so give them one line, with “formerly”.",
-    }
   }
 
   history.filed_as

@@ -257,7 +257,7 @@ test "the names of one place can't be put on two lines" {
   second = each("John Day Pool", "Wind River, formerly John Day Pool")
   var office = after_renaming([lake_opening], pool_as("Lake Umatilla") + "\nPlaces:\n{second}")
   expect office.issue(lake_closure) fails Blocked { .. }
-  expect office.problems()[0].contains("and “Lake Umatilla” as the same place")
+  expect office.problems()[0].contains("this is the same place as “Lake Umatilla”")
   expect under("Lake Umatilla", office.summary()) == under(lake_heading, office.unwritten[3].text)
 }
 
@@ -289,4 +289,33 @@ test "“formerly” can't join a place that's open to one that came later" {
   expect office.problems() == [
     "Put “John Day Pool” back on a line of its own. Notice 1 still has it open. {names.kept_apart}",
   ]
+}
+
+test "a later place can't take a former name of one that's still on the list" {
+  var office = after_renaming([lake_closure], pool_as(lake))
+  office.issue("Klickitat River is closed on June 22")
+  office.list_text = pool_as("Lake Umatilla")
+    .replace("\nKlickitat River\n", "\nKlickitat River, formerly John Day Pool\n")
+  expect office.problems()[0].contains("this is the same place as “Lake Umatilla”")
+}
+
+test "a place that takes over a given-up name takes over that one's other names too" {
+  var office = Office.new()
+  for line in ["Cedar", "Ash, formerly Cedar", "Birch", "Ash, formerly Birch"] {
+    office.list_text = "Gear:\nnets\nPlaces:\n{line}"
+    office.issue("All places are closed until further notice")
+  }
+
+  office.list_text = "Gear:\nnets\nPlaces:\nBirch\nCedar"
+  expect office.problems()[0].contains("this is the same place as “Birch”")
+}
+
+test "a list that goes back to the first of three spellings is still sound after an export" {
+  var office = Office.new()
+  for line in ["Fir", "Birch", "Cedar", "Fir, formerly Cedar, formerly Birch"] {
+    office.list_text = "Gear:\nnets\nPlaces:\n{line}"
+    office.issue("All places are closed until further notice")
+  }
+
+  expect office.problems().is_empty()
 }

@@ -1,0 +1,151 @@
+// Drawn renamings, beside an office that renames nothing, and drawn lists that may make no sense.
+import ./calendar { Grid, Row }
+import ./drawn_hours { Occasion, Tick }
+import ./drawn_sentences { Drawn }
+import ./hours { Minute }
+import ./moments { test_now }
+import ./names { example_list }
+import ./offices { Blocked, Office }
+import ./remarks { Setting }
+import ./summary { summary_text }
+
+// The single names that drawn sentences spell out, less any "the".
+table Renamed | original: Str     | line: Str {
+  dalles      | "Dalles Pool"     | "The Dalles Pool"
+  john_day    | "John Day Pool"   | "John Day Pool"
+  klickitat   | "Klickitat River" | "Klickitat River"
+  set         | "set gillnets"    | "set gillnets"
+  hook        | "hook and line"   | "hook and line"
+}
+
+// After two changes The Dalles Pool is "Mark2 dalles".
+fn Renamed.name_after(self, changes: Size) -> Text {
+  if changes == 0 { @original } else { "Mark{changes} {@name}" }
+}
+
+// Its former names, the latest first.
+fn Renamed.formerly(self, changes: Size) -> List<Text> {
+  List.filled_by(changes, at => "formerly {@name_after(at)}").reversed()
+}
+
+fn in_new_names(text: Str, done: [Renamed]) -> Text {
+  var changed = copy text
+  for which in Set.of(done) {
+    name = which.name_after(done.count(each => each == which))
+    changed = changed.replace(which.line, name).replace(which.original, name)
+  }
+
+  changed
+}
+
+// Also gives the former names, as the list does, or else as the summary does.
+fn with_former_names(text: Str, done: [Renamed], is_list: Bool) -> Text {
+  var changed = in_new_names(text, done)
+  for which in Set.of(done) {
+    changes = done.count(each => each == which)
+    (name, former) = (which.name_after(changes), which.formerly(changes).join(", "))
+    changed = if is_list {
+      changed.replace("\n{name}\n", "\n{name}, {former}\n")
+    } else {
+      changed.replace(name, "{name} ({former})")
+    }
+  }
+
+  changed
+}
+
+// The calendar and the remarks, with the caret in the draft's one sentence.
+fn Office.shown(self, start: Minute, now: Minute) -> (List<Row>, List<Text>) {
+  list = @list()
+  draft = @draft(list, now)
+  setting = Setting.new(@ledger.sentences, draft, draft.sentences[0])
+  grid = Grid { start, days: 4, cells_per_day: 6 }
+  rows = calendar.rows(@ledger.sentences, draft, setting.changes, list, grid)
+  (rows, setting.remarks(list).map(remark => remark.text))
+}
+
+data Turn { renamed: Renamed?, drawn: Drawn }
+type Turns = List<Turn> where it.size <= 4
+
+test "a sentence under new names does just what it would have under the old ones" (
+  occasion: Occasion,
+  turns: Turns,
+) {
+  now = occasion.first_minute(occasion.now())
+  start = occasion.first_minute(Tick { date: 0, clock: 0 })
+  var plain = Office.new(), renaming = Office.new(), done = List<Renamed>()
+  for turn in turns {
+    if turn.renamed is some(which) { done.push(which) }
+    renaming.list_text = with_former_names(example_list, done, is_list: true)
+    plain.draft_text = turn.drawn.mended(occasion).words(occasion)
+    renaming.draft_text = in_new_names(plain.draft_text, done)
+
+    (rows, remarks) = plain.shown(start, now)
+    expect renaming.shown(start, now)
+      == (
+        rows.map(row => Row { ..row, label: in_new_names(row.label, done) }),
+        remarks.map(text => in_new_names(text, done)),
+      )
+
+    plain.export(now)
+    renaming.export(now)
+    last = plain.unwritten.size - 1
+    expect renaming.unwritten[last].text
+      == with_former_names(plain.unwritten[last].text, done, is_list: false)
+  }
+}
+
+type Place = ash | birch | cedar | fir
+type Few = List<Place> where it.size <= 2
+data Line { present: Place, former: Few }
+type Lines = List<Line> where it.size <= 2
+
+// She writes a new list, and then opens or closes its first or last place, if she can.
+data Step { first: Line, rest: Lines, is_opening: Bool, names_last: Bool }
+
+fn Line.names(self) -> List<Text> { ([@present] + @former).map(place => place.name) }
+
+fn Office.summary(self) -> Text {
+  summary_text(@ledger.sentences, @ledger.notices.size, @list(), test_now())
+}
+
+fn periods_in(summary: Str) -> List<Text> {
+  summary.lines().filter(line => line.starts_with("    ")).map(line => copy line).sorted()
+}
+
+// The notice that the summary cites under this line's heading, if the place is open.
+fn cited_under(line: Line, summary: Str) -> Int? {
+  [part] = summary.split_text("\n\n").filter(each => each.starts_with(line.present.name))
+    else panic("{summary} hasn't just one heading for {line.present}")
+  (try part.cut_text("(notice ").1).cut(',').0.to_int()
+}
+
+test "whatever is done to the list, nothing opens or closes but by a notice that names it" (
+  steps: [Step],
+) {
+  var office = Office.new(), issued = List<(Place, Bool)>()
+  for step in steps.first_items(30) {
+    before = periods_in(office.summary())
+    lines = [step.first] + step.rest
+    typed = lines.map(line => line.names().join(", formerly ")).join("\n")
+    office.list_text = "Gear:\nnets\nPlaces:\n{typed}"
+    expect periods_in(office.summary()) == before
+
+    chosen = if step.names_last { lines[lines.size - 1] } else { step.first }
+    state = if step.is_opening { "open" } else { "closed" }
+    office.draft_text = "{chosen.present.name} is {state} to nets until further notice"
+    office.export(test_now()) catch Blocked(_) { continue }
+    issued.push((chosen.present, step.is_opening))
+
+    summary = office.summary()
+    expect (cited_under(chosen, summary) == issued.size) == step.is_opening
+    expect lines.count(line => cited_under(line, summary) is not none) == periods_in(summary).size
+
+    // What's open is open by the last notice that used any of the names in its heading.
+    for line in lines {
+      notice = cited_under(line, summary) else continue
+      expect issued.find_last_where(each => line.names().has(each.0.name)) == notice - 1
+      expect issued[notice - 1].1
+    }
+  }
+}
