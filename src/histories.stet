@@ -68,5 +68,14 @@ fn spelled_like(known: [History], kind: Kind, keys: [Text]) -> History? {
 // The one that the line carries on. There's none if notices spoke of it alongside another, for then
 // they're two places, and an opening or closure of one must never pass for the other's.
 pub fn carried_on(claimed: [History]) -> History? {
+  claim if result is some(found) { claimed.has(found) and found.follows_the_rest(claimed) }
+  claim if result is none {
+    not any each in claimed { each.follows_the_rest(claimed) }
+  }
+
   claimed.first_where(one => claimed.all(other => other == one or other.last < one.first))
+}
+
+spec fn History.follows_the_rest(self, claimed: [History]) -> Bool {
+  every other in claimed { other == self or other.last < @first }
 }

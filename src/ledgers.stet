@@ -147,6 +147,7 @@ pub fn Ledger.issue(edit self, draft: Draft, take aliases: List<Alias> = []) {
   claim if fails { identical(self, old self) }
   claim if succeeds { @adds_just(draft, old self) and @prints(draft) }
   claim if succeeds { @notices[draft.number - 1].lines == draft.numbered_lines() }
+  claim if succeeds { @notices[draft.number - 1].aliases == old aliases }
 
   if refusal(draft) is some(reason) { fail reason }
   @notices.push(Notice { issued_at: draft.read_at, lines: draft.numbered_lines(), aliases })

@@ -3,9 +3,9 @@ import json { Json }
 import ./contradictions { a_consistent_notice_is_obeyed, obeys }
 import ./drafts { Draft }
 import ./hours { Minute, end_of_time, from_now_on }
-import ./ledgers { Ledger, Notice, is_fit_to_issue }
+import ./ledgers { Ledger, is_fit_to_issue }
 import ./names { Kind, Names }
-import ./overlay { cites, opened_by }
+import ./overlay { Period, cites, opened_by }
 import ./sentences { Fishery, Source }
 import ./summary { Entry, lists }
 
@@ -57,6 +57,10 @@ pub fn Office.export(edit self, now: Minute) {
 
   claim if succeeds {
     @ledger.notices[drafted.number - 1].lines == drafted.numbered_lines()
+  }
+
+  claim if succeeds {
+    @ledger.notices[drafted.number - 1].aliases == was.list().aliases()
   }
 
   claim if succeeds { @draft_text.is_empty() and @list_text == was.list_text }
@@ -124,12 +128,13 @@ pub spec fn Office.is_sound(self, list: Names, now: Minute) -> Bool {
 spec fn names_all_that_is_open(list: Names, ledger: Ledger, now: Minute) -> Bool {
   every fishery: Fishery, minute: Minute, source: Source {
     if now <= minute < end_of_time and opened_by(ledger.sentences, fishery, minute) == source {
-      is_on(list, fishery, ledger.notices[source.notice - 1])
+      is_on(list, fishery, source, ledger)
     }
   }
 }
 
-spec fn is_on(list: Names, fishery: Fishery, notice: Notice) -> Bool {
+spec fn is_on(list: Names, fishery: Fishery, source: Source, ledger: Ledger) -> Bool {
+  notice = ledger.notices.get(source.notice - 1) else return false
   list.has_single(:place, fishery.place)
     and list.has_single(:gear, fishery.gear)
     and list.shows(:place, fishery.place, notice.name_for(:place, fishery.place))
@@ -159,19 +164,32 @@ fn Office.dropped_names(self, list: Names, now: Minute) -> Map<(Kind, Text), Siz
 
   var dropped = Map<(Kind, Text), Size>()
   entries = summary.whats_open(@ledger.sentences, from_now_on(now))
-  for entry in entries {
-    for period in entry.periods {
-      number = period.source.notice
-      for (kind, filed) in [(Kind.place, entry.fishery.place), (Kind.gear, entry.fishery.gear)] {
-        name = @ledger.notices[number - 1].name_for(kind, filed)
-        if not list.shows(kind, filed, name) { dropped[(kind, name)] = number }
-      }
+  for at, entry in entries {
+    invariant dropped.is_empty()
+      == every each in entries[..at] { are_on(list, each.fishery, each.periods, @ledger) }
+
+    for index, period in entry.periods {
+      invariant dropped.is_empty()
+        == ((every each in entries[..at] { are_on(list, each.fishery, each.periods, @ledger) })
+          and are_on(list, entry.fishery, entry.periods[..index], @ledger))
+
+      (fishery, number) = (entry.fishery, period.source.notice)
+      place = @ledger.notices[number - 1].name_for(:place, fishery.place)
+      gear = @ledger.notices[number - 1].name_for(:gear, fishery.gear)
+      if not list.shows(:place, fishery.place, place) { dropped[(:place, place)] = number }
+      if not list.shows(:gear, fishery.gear, gear) { dropped[(:gear, gear)] = number }
     }
   }
 
   prove every entry in entries {
-    lists(entries, entry.fishery, entry.periods[0].hours.from, entry.periods[0].source)
+    every period in entry.periods {
+      lists(entries, entry.fishery, period.hours.from, period.source)
+    }
   }
 
   dropped
+}
+
+spec fn are_on(list: Names, fishery: Fishery, periods: [Period], ledger: Ledger) -> Bool {
+  every period in periods { is_on(list, fishery, period.source, ledger) }
 }
