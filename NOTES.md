@@ -88,7 +88,7 @@
 - A name has to stay on its line, as the present name or a former one, while anything is open or due
   to open by a notice that used it. A notice that names a group uses its members' names of that day.
 - Once a notice has used a new name, the records know it for the same place or gear, whatever becomes
-  of "formerly". Its names can't then be put on two lines (rule 5).
+  of "formerly". The names that notices have given it can't then be put on two lines (rule 5).
 - "Formerly" can't join two places, or two kinds of gear, that notices have kept apart (rule 5). It
   can only if every notice for one came before any for the other, and the earlier one is closed, as
   when a name was respelled without "formerly". The calendar still shows the earlier one's past days

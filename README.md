@@ -14,7 +14,8 @@ The program then names the highest, changes nothing and exits with 1. Restore th
 office.json, or move those files away. Moving an export away doesn't take its notice out of force.
 
 Records from before weekly hours still open. Once this version has saved them, an earlier one
-refuses them, unless they have no notices.
+refuses them, unless they have no notices. Don't go back to a version from before renaming once a
+notice has used a new name, since it doesn't know which names belong together.
 
 ## A first notice
 A new office has an example list of places and gear, and F2 lets you put in your own. With the
@@ -51,6 +52,22 @@ Weekdays work too, in a later notice or in an exception:
     The Dalles Pool is closed on Wednesdays, from July 1, 2027 until further notice.
     Klickitat River is open to dip nets daily from 6 am to 8 pm, until further notice, except Sundays.
 
+## Renaming a place or gear
+To rename a single place or kind of gear, even while it's open, say so on its own line of the list,
+and put the new name in your groups:
+
+    Lake Umatilla, formerly John Day Pool
+
+It's the same place, so there's nothing to close or issue. The calendar, the remarks and Tab use the
+new name, and the old one is refused in groups and sentences. The summary's heading is "Lake Umatilla
+(formerly John Day Pool)", so that a fisher can follow a citation to an older notice. A change of
+capitals works in the same way, and a name can change again:
+
+    Umatilla Pool, formerly Lake Umatilla, formerly John Day Pool
+
+Keep a former name for as long as a notice that used it has something open. "Formerly" can't join two
+places that your notices have kept apart. A group doesn't need it: just change the group's name.
+
 ## Dates and keys
 A year that you type has to be from last year to five years after this one, by the office's clock.
 In 2027 that's 2026 to 2032. For anything longer, write "until further notice".
@@ -60,7 +77,8 @@ NOTES.md has the rules, and the choices that were made where the brief is silent
 
 ## What's proved
 These are about sentences once they've been read, and hold for every place, gear and minute. None of
-them says that the program never panics.
+them says that the program never panics. Which place or gear a line of the list stands for, and the
+name that's shown for it, are only tested.
 
 **What's open**
 - The last sentence that covers a minute decides it, so a later notice leaves alone whatever it
@@ -88,8 +106,9 @@ them says that the program never panics.
 
 **Exporting**
 - An export is accepted just when the draft has a sentence, has no contradiction and no line that
-  wasn't understood, and the list has no mistake and names all that's open or due to open. Finding
-  the list's mistakes is only tested. A refused export changes nothing.
+  wasn't understood, and the list has no mistake and has a line for all that's open or due to open.
+  Finding the list's mistakes is only tested, and so is matching that line's names with the one in
+  the cited notice. A refused export changes nothing.
 - An export adds just the draft to the notices, and its two files are made from the notices as they
   then stand. Whatever the draft opens is then open, whatever it closes is closed, and the rest is
   as it was.
@@ -131,6 +150,9 @@ nothing.
   and weekly hours are also compared with the same weeks typed by date, up to five years ahead.
 - That a 24-hour time isn't taken for a year, that a year which is written once for two dates isn't
   misread, and that names made of the grammar's own words are read as names.
+- Renaming. Drawn notices are issued under changing names and under the first ones, and the calendars,
+  remarks and summaries have to differ only by the names. Drawn lists, which may join, split or swap
+  names, must never open or close anything.
 - That a line of the draft or the list ends where it's shown to.
 - The summary's words. Drawn notices are exported, and each period is read back and followed to the
   printed sentence that it cites.

@@ -1,6 +1,9 @@
 # This list is an example. Put in your own places and gear, one to a line.
 # Places mustn't overlap, so give a sanctuary or a river mouth its own line.
 # A line with = names a group of things that are listed above it.
+# To rename a place or gear, even while it's open, make its line read:
+#   NEW NAME, formerly OLD NAME
+# Then use the new name in your groups and sentences.
 
 Places:
 Bonneville Pool

@@ -49,6 +49,13 @@ THE CALENDAR  It shows your draft laid over the notices in force. Gear that has 
   █ -     The rest of the draft opens it (green) or closes it (red)
   !       Two sentences of the draft contradict each other
 
+RENAMING  To rename a single place or kind of gear, even while it's open, say so on its own line of the list (F2).
+
+  Lake Umatilla, formerly John Day Pool
+  Umatilla Pool, formerly Lake Umatilla, formerly John Day Pool
+
+It's the same place, so there's nothing to close or issue. Use the new name in your groups and sentences, since the old one is refused there. The summary gives both, so that a fisher can follow a citation to an older notice. Keep a former name for as long as a notice that used it has something open. A group needs no "formerly": just change its name.
+
 KEYS  Everything is saved as you type.
 
   Tab              Finish a name from your list

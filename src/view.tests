@@ -138,6 +138,12 @@ test "the help says which years are allowed" {
   expect desk.press(f1).contains("from last year to five years after this one")
 }
 
+test "the help and a new office's list explain “formerly”" {
+  var desk = Desk([], (120, 100))
+  expect desk.press(f1).contains("Lake Umatilla, formerly John Day Pool")
+  expect desk.press(f2).contains("NEW NAME, formerly OLD NAME")
+}
+
 test "Tab finishes a name" {
   var desk = Desk()
   expect desk.press("\rkl").contains("Tab: Klickitat River")
