@@ -18,14 +18,16 @@ def pasted(text):
 
 
 class Office:
-    def __init__(self):
+    def __init__(self, is_new=True):
         self.keyboard, terminal = pty.openpty()
         fcntl.ioctl(terminal, termios.TIOCSWINSZ, struct.pack("4H", 45, 160, 0, 0))
         command = [os.environ["PROGRAM"], "office"]
         self.program = subprocess.Popen(command, stdin=terminal, stdout=terminal)
         os.close(terminal)
 
-        self.press("", "Draft of notice 1")
+        self.press("", "Draft of notice ")
+        if not is_new:
+            return
         self.press(F2, "Places and gear")
         names = "\n".join(["Places:", *PLACES, "Gear:", *GEAR, ""])
         self.press(pasted(names) + F2, "Draft of notice 1")
