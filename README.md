@@ -13,9 +13,8 @@ If the folder has such a file with a number that office.json lacks, the records 
 The program then names the highest, changes nothing and exits with 1. Restore the latest
 office.json, or move those files away. Moving an export away doesn't take its notice out of force.
 
-Records from before weekly hours still open. Once this version has saved them, an earlier one
-refuses them, unless they have no notices. Don't go back to a version from before renaming once a
-notice has used a new name, since it doesn't know which names belong together.
+Records from before weekly hours or renaming still open. Once this version has saved them, an earlier
+one refuses them, unless they have no notices.
 
 ## A first notice
 A new office has an example list of places and gear, and F2 lets you put in your own. With the
