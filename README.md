@@ -75,15 +75,19 @@ F1 shows [every sentence pattern and key](src/help.txt). Tab finishes a name, an
 NOTES.md has the rules, and the choices that were made where the brief is silent.
 
 ## What's proved
-These are about sentences once they've been read, and hold for every place, gear and minute. None of
-them says that the program never panics. Which place or gear a line of the list stands for, and the
-name that's shown for it, are only tested.
+These hold for every place, gear and minute. None of them says that the program never panics, and two
+jobs that they rely on are only tested:
+- Reading your words, apart from the four steps at the end. The proofs go by what a sentence was taken
+  to mean, so check the calendar before you export.
+- Matching the names on your list with those in earlier notices, as after a renaming. So it isn't
+  proved that an opening is shown under the right name.
 
 **What's open**
 - The last sentence that covers a minute decides it, so a later notice leaves alone whatever it
   doesn't cover.
 - The periods that the summary is written from are exactly the open ones. Each cites a sentence that
-  opens it, and that no later sentence overrides. Putting them into words is only tested.
+  opens it, and that no later sentence overrides. That each is then printed, in the right words and
+  under the right heading, is only tested.
 - Daily hours on some weekdays, and weekly stretches, cover just what they would if every week were
   typed out by date, however far ahead. Reading their words, finding a date's weekday and cutting
   them off at their dates are only tested.
@@ -99,35 +103,36 @@ name that's shown for it, are only tested.
 - The hours that are found to be opened or closed by a sentence are exactly those that would differ
   without it, counting every issued notice.
 - A cell is open, partly open or closed just as its minutes are, with the draft laid over every
-  issued notice. It has the first highlight that's true of any of its minutes: a contradiction, then
-  the changes that it's given for the caret's sentence, then the whole draft's. Choosing the caret's
+  issued notice.
+- A cell is highlighted if even one of its minutes is contradicted or changed. A contradiction comes
+  first, then a change by the caret's sentence, then one by the whole draft. Picking out the caret's
   sentence, putting the cells in rows and drawing them are only tested.
 
 **Exporting**
-- An export is accepted just when the draft has a sentence, has no contradiction and no line that
-  wasn't understood, and the list has no mistake and has a line for all that's open or due to open.
-  Finding the list's mistakes is only tested, and so is matching that line's names with the one in
-  the cited notice. A refused export changes nothing.
+- An export is accepted just when the draft and the list are both ready. A refused one changes nothing.
+  - The draft needs a sentence, no contradiction, and no line that wasn't understood.
+  - The list can't have a mistake. Whatever is open or due to open has to be on it, with the name that
+    its notice used as a present or former name. Finding the list's mistakes is only tested.
 - An export adds just the draft to the notices, and its two files are made from the notices as they
   then stand. Whatever the draft opens is then open, whatever it closes is closed, and the rest is
   as it was.
-- No key changes the words or the meaning of an exported notice, and nor does saving. A key issues a
-  notice only on the export page. What that page shows is only tested.
-- An export's files are written only after records that hold it have been saved, and it stays in
-  those records until both files are written. Nothing else writes a file. What a crash leaves on the
-  disk, and loading it again, are only tested.
+- No key changes an exported notice's words, or the places, gear and hours that were recorded for it,
+  and nor does saving.
+- A key issues a notice only on the export page. What that page shows is only tested.
+- An export is saved in the records before its two files are written, and their text is kept there
+  until both have been. Only saving writes files. That a save follows each change, where the files
+  go, what a crash leaves on the disk, and loading it again are only tested.
 
 **Starting**
-- Records are loaded, or a new office is begun, only once a folder has been listed and has no file
-  named as the export of a notice that they lack. That it's the office's own folder, that no
-  folder is refused needlessly, and which file a refusal names are only tested.
+- An office isn't loaded or begun if the folder has a notice or summary file whose number the records
+  lack. That it looks in the right folder, that no folder is refused needlessly, and which file a
+  refusal names are only tested.
 
 **Four steps of reading**
-- When dates with no times or daily hours of their own are excepted from hours that pass midnight,
-  the stretch that's worked out has all of each night that begins on those dates, and nothing of any
-  other night. An end that has a clock time is that exact moment.
-- When weekdays with no times are excepted from such hours, they take in all of each night that
-  begins on one of them, and nothing of any other night.
+- Where a sentence's daily hours pass midnight, an excepted date with no times stands for the whole
+  night that begins on it, and no part of another. A date with a clock time is that exact moment.
+- An excepted weekday with no times also stands for just the night that begins on it. That these two
+  steps are applied to each exception, with its own sentence's hours, is only tested.
 - A sentence that's understood covers some minute that's still to come, after its exceptions.
 - Every date that's read in such a sentence, or in its exceptions, is from last year to five years
   after this one. That each of those years is accepted, and what a refusal says, are only tested.
