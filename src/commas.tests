@@ -1,0 +1,97 @@
+// Commas and semicolons among a sentence's exceptions, which could part two or sit inside one.
+import ./example_office { draft_after, example, ledger_of }
+import ./ledgers { Ledger }
+import ./moments { test_now }
+import ./offices { Blocked, Office }
+import ./summary { summary_text }
+
+const season = "Zone 6 is open to gillnets from June 14 through July 31"
+
+// What's at fault in the season with this ending, and what's said about it.
+fn complaint(ending: Str) -> Text {
+  line = "{season}, {ending}"
+  :unread(_, mistake) = draft_after(Ledger.new(), line).lines[0].meaning else return "none"
+  "[{line[mistake.start..mistake.end]}] {mistake.message}"
+}
+
+fn advice(mark: Str) -> Text {
+  name = if mark == ";" { "semicolon" } else { "comma" }
+  "[{mark}] Write “except” again if you mean two exceptions, or take out the {name} if you mean one."
+}
+
+// The summary's lines for one place, once the season has been issued with this ending.
+fn periods(ending: Str, place: Str) -> List<Text> {
+  text = summary_text(ledger_of(["{season}, {ending}"]).sentences, 1, example, test_now())
+  [part] = text.split_text("\n\n").filter(each => each.starts_with(place))
+    else panic("{text} hasn't just one heading for {place}")
+  part.lines().filter_map(line => line.strip_prefix("    ")).map(line => copy line.cut_text(" (").0)
+}
+
+test "what could be two exceptions is refused, and blocks the export" {
+  (ending, mark) = each(
+    ("except Spring Creek Sanctuary, Saturdays, and Sundays.", ","),
+    ("except Spring Creek Sanctuary; John Day Pool on Wednesdays.", ";"),
+    ("except in Spring Creek Sanctuary, and John Day Pool on Wednesdays.", ","),
+    ("except Spring Creek Sanctuary, nightly from 10 pm to 4 am.", ","),
+    ("except drift gillnets, in Spring Creek Sanctuary.", ","),
+    ("except on Sundays; from July 1 through July 5.", ";"),
+    ("except Sundays, on July 4.", ","),
+    ("except nightly from 10 pm to 4 am, Saturdays, and Sundays.", ","),
+  )
+  expect complaint(ending) == advice(mark)
+
+  var office = Office { ..Office.new(), draft_text: "{season}, {ending}" }
+  expect office.export(test_now()) fails Blocked { .. }
+}
+
+test "she's told of the mark, and not of what went wrong by reading past it" {
+  ending = each(
+    "except Sundays, on July 5.",
+    "except Sundays, nightly from 10 pm to 4 am.",
+    "except Sundays, Spring Creek Sanctuary.",
+    "except Spring Creek Sanctuary, and drift gillnets.",
+    "except Spring Creek Sanctuary, and Sundays.",
+    "except Klickitat River, on Sundays.",
+  )
+  expect complaint(ending) == advice(",")
+}
+
+test "a comma that's allowed isn't blamed for another mistake, and a far year comes first" {
+  expect complaint("except The Dalles Pool, Jon Day Pool.").starts_with("[Jon]")
+  expect complaint("except on Monday, July 5, 2028.").contains("Check the weekday")
+  expect complaint("except Sundays; on July 4, 2072.").contains("Write a year")
+}
+
+test "a second “except” begins a second exception" {
+  ending = "except Spring Creek Sanctuary; except Saturdays, and Sundays."
+  expect periods(ending, each("Bonneville Pool", "The Dalles Pool", "John Day Pool"))
+    == ["on Mondays through Fridays, from Mon Jun 14 through Fri Jul 30"]
+  expect periods(ending, "Spring Creek Sanctuary").is_empty()
+}
+
+test "an exception that's just a list may have commas" {
+  ending = "except Spring Creek Sanctuary, The Dalles Pool, and John Day Pool."
+  expect example.singles(:place).filter(place => not periods(ending, place).is_empty())
+    == ["Bonneville Pool"]
+}
+
+test "a comma may come before the dates that limit weekdays" {
+  ending = "except John Day Pool on Wednesdays, from July 1 through July 31."
+  expect periods(ending, "John Day Pool") == [
+    "from Mon Jun 14 through Tue Jul 6",
+    "on Thursdays through Tuesdays, from Thu Jul 8 through Tue Jul 27",
+    "from Thu Jul 29 through Sat Jul 31",
+  ]
+}
+
+test "a stretch may have commas" {
+  ending = "except from 6 am Monday, July 5, 2027 to 6 pm Thursday, July 8, 2027."
+  expect periods(ending, "John Day Pool")
+    == ["from Mon Jun 14 to 6 am Mon Jul 5", "from 6 pm Thu Jul 8 through Sat Jul 31"]
+}
+
+test "places that are joined by “and” share their weekdays" {
+  ending = "except The Dalles Pool and John Day Pool on Wednesdays."
+  expect periods(ending, each("The Dalles Pool", "John Day Pool"))
+    == periods("except Wednesdays.", "Bonneville Pool")
+}
