@@ -1,7 +1,9 @@
 // Commas and semicolons among a sentence's exceptions, which could part two or sit inside one.
+import ./drafts { Draft, Meaning }
 import ./example_office { draft_after, example, ledger_of }
 import ./ledgers { Ledger }
 import ./moments { test_now }
+import ./names { Names }
 import ./offices { Blocked, Office }
 import ./summary { summary_text }
 
@@ -94,4 +96,77 @@ test "places that are joined by “and” share their weekdays" {
   ending = "except The Dalles Pool and John Day Pool on Wednesdays."
   expect periods(ending, each("The Dalles Pool", "John Day Pool"))
     == periods("except Wednesdays.", "Bonneville Pool")
+}
+
+// What follows puts an exception together in every way, and tries each mark between each two of its
+// words. They're parted by ~ where a comma may stand, and joined by _ within a fixed phrase.
+const short_list = Names.parse("Places:\nAsh\nBirch\nCedar\nGear:\nnets\nhooks\nspears")
+
+const plain_lists = ["Ash", "in~Ash~and~Birch", "nets~and~hooks"]
+const narrowed_lists = ["Ash and Birch to nets and hooks", "for nets in Ash and Birch"]
+
+const repeats = [
+  "Sundays",
+  "on~Mondays~and~Friday~through~Sunday",
+  "nightly from~10~pm~to~4~am",
+  "each_day from~noon~until~4pm Saturdays~and~Sundays",
+  "from~6am~to~noon on~Sundays",
+  "weekly from~6pm~Friday~to~6am~on~Monday",
+]
+
+const date_forms = [
+  "on~Sunday~July~4~2027",
+  "from~July~1~through~July~5~2027",
+  "from~6am~to~11pm~on~July~4",
+  "from~6am~Thursday~July~1~until_further_notice",
+  "until_further_notice",
+]
+
+fn exception_of(named: Str, repeat: Str, dates: Str) -> Text {
+  if repeat.is_empty() and dates.is_empty() { return named }
+  gap = if repeat.is_empty() or dates.starts_with("on") { " " } else { "~" }
+  when = if dates.is_empty() { copy repeat } else { "{repeat}{gap}{dates}" }
+  "{named.replace("~", " ")} {when.trim()}".trim()
+}
+
+fn meaning_with(exceptions: Str) -> Meaning {
+  plain = exceptions.replace("~", " ").replace("_", " ")
+  line = "All places are open to all gear from June 14 through July 31, except{plain}"
+  Draft.read(line, 1, short_list, test_now()).lines[0].meaning
+}
+
+fn check_every_gap(exception: Str) {
+  typed = " {exception} "
+  meant = meaning_with(typed)
+  expect meant is :sentence(..)
+  for at, byte in typed.bytes {
+    if byte is not ' ' | '~' { continue }
+    for mark in [",", ";", ",;"] {
+      found = meaning_with("{typed[..at]}{mark}{typed[at..]}")
+      if byte == '~' and mark == "," {
+        expect found == meant
+      } else {
+        expect found is :unread(_, mistake)
+          and advice(mark.last_bytes(1)).ends_with(mistake.message)
+      }
+    }
+  }
+
+  both = meaning_with("{typed}except Cedar")
+  expect both is :sentence(..)
+  for parting in [", except", "; except", ", and except", "; and except"] {
+    expect meaning_with("{typed}{parting} Cedar") == both
+  }
+}
+
+test "wherever a mark is put among exceptions, it's refused unless it's allowed there" {
+  named = each([""] + copy plain_lists[..] + copy narrowed_lists[..])
+  for repeat in [""] + copy repeats[..] {
+    for dates in [""] + copy date_forms[..] {
+      exception = exception_of(named, repeat, dates)
+
+      // The first would except nothing, and the second everything.
+      if exception is not "" | "until_further_notice" { check_every_gap(exception) }
+    }
+  }
 }

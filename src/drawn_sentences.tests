@@ -37,8 +37,15 @@ pub fn Spot.fishery(self) -> Fishery {
 pub type Subject = places(Places) | places_to(Places, Gear) | gear_in(Gear, Places)
 pub type Narrowing = places(Places) | gear(Gear) | places_to(Places, Gear) | gear_in(Gear, Places)
 
-// `is_wordy` chooses the other way to say whatever can be said in two.
-pub data Exception { names: Narrowing?, hours: Phrase?, is_wordy: Bool = false }
+// `is_wordy` chooses the other way to say whatever can be said in two. `is_careless` keeps commas
+// that are only allowed before the first "except".
+pub data Exception {
+  names: Narrowing?,
+  hours: Phrase?,
+  is_wordy: Bool = false,
+  is_careless: Bool = false,
+}
+
 pub type Exceptions = List<Exception> where it.size <= 3
 
 pub data Drawn {
@@ -64,7 +71,21 @@ fn Exception.words(self, occasion: Occasion) -> Text {
   }
 
   when = if @hours is some(phrase) { " {phrase.words(occasion.season)}" } else { "" }
-  "{if @is_wordy { " and" } else { "," }} except{named}{when}"
+  lead = "{if @is_wordy { " and" } else { "," }} except"
+  if @is_careless or @is_just_a_list() { return "{lead}{named}{when}" }
+  "{lead}{named.replace(", and", " and").replace(",", " and")}{when.replace(", on ", " on ")}"
+}
+
+fn Exception.is_just_a_list(self) -> Bool {
+  @names is some(:places(_) | :gear(_)) and @hours?.is_empty() != false
+}
+
+fn Exception.has_a_stray_comma(self) -> Bool {
+  has_series = @names is some(:places(:series) | :places_to(:series, _) | :gear_in(_, :series))
+  repeats_on_a_date = @hours is some(phrase)
+    and phrase.dates is :on(_)
+    and (phrase.daily is not none or phrase.week is not none)
+  @is_careless and (repeats_on_a_date or (has_series and not @is_just_a_list()))
 }
 
 pub fn Drawn.words(self, occasion: Occasion) -> Text {
@@ -123,6 +144,7 @@ pub fn Drawn.excepts(self, spot: Spot, tick: Tick, occasion: Occasion) -> Bool {
 fn Drawn.allows(self, exception: Exception, occasion: Occasion) -> Bool {
   says_something = exception.names is not none or exception.hours?.is_empty() == false
   says_something
+    and not exception.has_a_stray_comma()
     and exception.hours?.is_clear(occasion) != false
     and all_spots().any(spot => @names(spot) and exception.takes(spot))
     and all_ticks().any(tick => @has(tick, occasion) and exception.has(tick, @hours, occasion))
@@ -149,7 +171,8 @@ pub fn Drawn.mended(self, occasion: Occasion) -> Drawn {
   if not mended.is_understood(occasion) { mended.hours.daily = none }
   if not mended.is_understood(occasion) { mended.hours.week = none }
   for exception in @exceptions {
-    longer = Drawn { ..mended, exceptions: mended.exceptions + [exception] }
+    careful = Exception { ..exception, is_careless: false }
+    longer = Drawn { ..mended, exceptions: mended.exceptions + [careful] }
     if longer.is_understood(occasion) { mended = longer }
   }
 

@@ -130,7 +130,8 @@ fn Phrase.words(self) -> Text {
 fn Drawn.words(self) -> Text {
   effect = if @is_opening { "open" } else { "closed" }
   place = if @excepts_one_place { dalles } else { "" }
-  "Zone 6 is {effect} to gillnets {@hours.words()}, except {place} {@excepted.words()}."
+  excepted = @excepted.words().replace(", on ", " on ")
+  "Zone 6 is {effect} to gillnets {@hours.words()}, except {place} {excepted}."
 }
 
 // `daily` is the hours that the phrase's dates go by. Their small hours belong to the date before.
