@@ -69,6 +69,8 @@
 - An opening has to name its gear. A closure that names none is of all the gear on the list.
 - An exception that's wholly outside its sentence is refused, and so are exceptions that leave
   nothing of it that's still to come.
+- A comma just after "except", or at the end of a line that has an exception, is refused. So is one
+  just after an exception's "daily", "nightly", "each day" or "weekly".
 - Where two openings overlap, the summary cites the later one.
 - The summary and the remarks keep a pattern as a pattern, in words that could be typed. A line that
   repeats has only whole stretches, and at least three. A part of a stretch, or a run of one or two,

@@ -51,6 +51,20 @@ Weekdays work too, in a later notice or in an exception:
     The Dalles Pool is closed on Wednesdays, from July 1, 2027 until further notice.
     Klickitat River is open to dip nets daily from 6 am to 8 pm, until further notice, except Sundays.
 
+## Several exceptions
+Begin each exception with "except" or "and except", which a comma or semicolon may come before:
+
+    Zone 6 is open to gillnets from June 14, 2027 through July 31, 2027, except Spring Creek Sanctuary; except Saturdays and Sundays.
+
+After the first "except", any other semicolon is refused, and any other comma is allowed only:
+- in an exception that's just a list of places, or of gear;
+- within a date, a stretch or a list of weekdays;
+- before the "from" or "until" dates that limit weekdays or repeating hours.
+
+So "except Spring Creek Sanctuary, Saturdays, and Sundays" is refused. Write "except" again if you mean
+two exceptions, or take out the mark if you mean one. "Except The Dalles Pool and John Day Pool on
+Wednesdays" gives both the Wednesdays.
+
 ## Renaming a place or gear
 To rename a single place or kind of gear, even while it's open, say so on its own line of the list,
 and put the new name in your groups:
@@ -152,6 +166,8 @@ nothing.
   compared with a plain model of their words, which also says which must be refused. They use the
   example list, times four hours apart, and dates across a month, a leap day and New Year. Weekdays
   and weekly hours are also compared with the same weeks typed by date, up to five years ahead.
+- Which commas and semicolons are refused. Each is tried between each two words of an exception, in
+  every combination of a few forms of its names, repeating hours and dates.
 - That a 24-hour time isn't taken for a year, that a year which is written once for two dates isn't
   misread, and that names made of the grammar's own words are read as names.
 - Renaming. Drawn notices are issued under changing names and under the first ones, and the calendars,

@@ -100,7 +100,7 @@ test "places that are joined by “and” share their weekdays" {
 
 // What follows puts an exception together in every way, and tries each mark between each two of its
 // words. They're parted by ~ where a comma may stand, and joined by _ within a fixed phrase.
-const short_list = Names.parse("Places:\nAsh\nBirch\nCedar\nGear:\nnets\nhooks\nspears")
+const short_list = Names.parse("Places:\nAsh\nBirch\nCedar\nFir\nGear:\nnets\nhooks\nspears")
 
 const plain_lists = ["Ash", "in~Ash~and~Birch", "nets~and~hooks"]
 const narrowed_lists = ["Ash and Birch to nets and hooks", "for nets in Ash and Birch"]

@@ -12,8 +12,13 @@ const daily_words = ["daily", "nightly", "each day"]
 
 // Returns none, and reads nothing, if no hours that repeat come next.
 pub fn accept_cycle(edit reader: Reader) -> Cycle? {
-  if reader.accept("weekly") { return :weekly(read_slot(edit reader)) }
+  if reader.accept("weekly") {
+    reader.note_joint(reader.position)
+    return :weekly(read_slot(edit reader))
+  }
+
   if reader.accept_any(daily_words) {
+    reader.note_joint(reader.position)
     window = read_window(edit reader)
     return :daily(window, accept_weekdays(edit reader) else all_weekdays)
   }
@@ -102,6 +107,7 @@ pub fn weekdays_come_next(reader: Reader) -> Bool {
 fn accept_weekdays(edit reader: Reader) -> Weekdays? {
   var days = [false; 7], end = reader.position
   _ = reader.accept("on")
+  if weekdays_come_next(reader) { reader.note_joint(end) }
   while weekdays_come_next(reader) {
     (first, count) = read_range(edit reader)
     for offset in 0..count { days[(first + offset) % 7] = true }

@@ -6,16 +6,19 @@
 // Each can end with any number of exceptions:
 //
 //     except PLACES [to GEAR] [HOURS]          except GEAR [in PLACES] [HOURS]          except HOURS
+//
+// Only "except" begins another, so a comma or semicolon that might seem to is refused.
 import ./dates { has_read_only_near_years }
 import ./hours { Minute, Window, from_now_on }
 import ./names { Kind, Names }
 import ./sentences { Effect, Fishery, Scope, Sentence, Source }
 import ./when { hours_come_next, read_hours }
-import ./words { Mistake, Reader }
+import ./words { Mistake, Reader, keys_of }
 import ./years { PossibleTime }
 
 const before_places = ["in", "at"]
 const before_gear = ["to", "for"]
+const before_exception = ["except", "and except"]
 
 // Every word of the line has to be understood. Nothing is skipped or guessed.
 pub fn read_sentence(line: Str, source: Source, list: Names, now: Minute) -> Sentence {
@@ -58,11 +61,23 @@ fn read_parts(edit reader: Reader, source: Source, list: Names, now: Minute) -> 
 
   var sentence = Sentence { source, effect, scope }
   while not reader.is_done() {
-    if not reader.accept_any(["except", "and except"]) {
+    if not reader.accept_any(before_exception) {
       fail reader.expected("“except”, or begin a new line for a new sentence")
     }
 
-    exception = read_exception(edit reader, sentence.scope, reading.daily, list, now)
+    // Reading past a stray mark may be what led to the mistake.
+    start = reader.position
+    exception = read_exception(
+      edit reader,
+      sentence.scope,
+      reading.daily,
+      list,
+      now,
+    ) catch Mistake(mistake) {
+      fail stray_mark(reader, start) else mistake
+    }
+
+    if stray_mark(reader, start) is some(mistake) { fail mistake }
     sentence.exceptions.push(exception)
   }
 
@@ -140,7 +155,8 @@ fn read_exception(
   }
 
   start = reader.position
-  var exception = copy whole
+  reader.note_joint(start)
+  var exception = copy whole, list_end = start
 
   // A name may begin with one of these words, as "At the Dam" does.
   if not list.comes_next(reader) {
@@ -149,12 +165,20 @@ fn read_exception(
 
   if accept_names(edit reader, list, :place) is some(places) {
     exception.places = places
+    list_end = reader.position
     if reader.accept_any(before_gear) { exception.gear = read_names(edit reader, list, :gear) }
   } else if accept_names(edit reader, list, :gear) is some(gear) {
     exception.gear = gear
+    list_end = reader.position
     if reader.accept_any(before_places) { exception.places = read_names(edit reader, list, :place) }
   } else if not hours_come_next(reader) {
     fail reader.expected("a place or gear from your list, or hours")
+  }
+
+  // In "except A, B on Wednesdays", nobody could tell whether the Wednesdays are A's too.
+  is_just_a_list = reader.position == list_end and not hours_come_next(reader)
+  if not is_just_a_list {
+    for position in start..=reader.position { reader.note_joint(position) }
   }
 
   if hours_come_next(reader) {
@@ -163,6 +187,8 @@ fn read_exception(
     exception.hours = reading.hours
   }
 
+  if not (is_just_a_list and may_be_misspelled(reader, list)) { reader.note_joint(reader.position) }
+
   // This is nearly always a slip, such as a wrong date, which would leave the right one uncovered.
   shares_a_fishery = exception.fisheries().any(fishery => whole.names(fishery))
   if not shares_a_fishery or exception.hours.overlap(whole.hours) is none {
@@ -170,4 +196,31 @@ fn read_exception(
   }
 
   exception
+}
+
+// What comes next could be one more name of a list, so it's at fault, and not a comma before it.
+fn may_be_misspelled(take reader: Reader, list: Names) -> Bool {
+  _ = reader.accept("and")
+  _ = reader.accept("the")
+  not (reader.is_done() or list.comes_next(reader) or hours_come_next(reader))
+}
+
+// The first mark that isn't allowed, in or just after the exception that's been read from `start`.
+fn stray_mark(reader: Reader, start: Size) -> Mistake? {
+  another_follows = before_exception.any(phrase => reader.is_at(keys_of(phrase)))
+  last = if another_follows { reader.position - 1 } else { reader.position }
+  for position in start..=last {
+    if reader.find_mark(';', position) is some(at) { return two_or_one(at, "semicolon") }
+    if reader.has_joint(position) and reader.find_mark(',', position) is some(at) {
+      return two_or_one(at, "comma")
+    }
+  }
+
+  none
+}
+
+fn two_or_one(at: Size, mark: Str) -> Mistake {
+  message =
+    "Write “except” again if you mean two exceptions, or take out the {mark} if you mean one."
+  Mistake { message, start: at, end: at + 1 }
 }

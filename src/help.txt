@@ -42,6 +42,8 @@ EXCEPTIONS  End a sentence with as many as you need. They neither open nor close
 
 If a sentence's daily hours pass midnight, an excepted date is the whole night that begins on it. So with "nightly from 8 pm to 4 am", "except on June 15" takes out 8 pm June 15 to 4 am June 16. Dates after "from" and "through" work the same way, and so do weekdays. In any other sentence, including a weekly stretch, an excepted date or weekday runs from midnight to midnight. A date with a time is that exact moment, and an exception with daily or weekly times of its own goes by those.
 
+Begin each exception with "except" or "and except", which a comma or semicolon may come before. After the first "except", any other semicolon is refused. Any other comma is allowed only in an exception that's just a list of places or of gear; within a date, a stretch or a list of weekdays; or before the "from" or "until" dates that limit weekdays or repeating hours. "Except The Dalles Pool and John Day Pool on Wednesdays" gives both the Wednesdays.
+
 THE CALENDAR  It shows your draft laid over the notices in force. Gear that has no row under a place is closed there on all of those days.
 
   █ ▒ ·   Open, open for part of the time, closed

@@ -219,6 +219,23 @@ test "an exported notice keeps its dates, however far off" {
     and office.unwritten[1].text.contains("on Sun Jun 20 (notice 2, sentence 1)")
 }
 
+// Its notice was exported when a comma could stand anywhere in an exception.
+const run_together_records: Str = embed "run_together_office.json"
+
+test "an exported notice keeps its meaning, though its commas would now be refused" {
+  Fs.files["office/office.json"] = copy run_together_records.bytes
+  var office = load("office") else panic("the records are gone")
+  office.list_text = names.example_list
+  office.draft_text = "Klickitat River is closed on June 15"
+  office.export(test_now())
+  expect office.unwritten[1].text.contains("""
+    Spring Creek Sanctuary
+      Open to set gillnets and drift gillnets:
+        on Mondays through Fridays, from Mon Jun 14 through Fri Jul 30 (notice 1, sentence 1)
+
+    """)
+}
+
 test "records in which a citation names two sentences, or no notice, are taken for damaged" {
   var office = Office { ..Office.new(), draft_text: "{opening}\n{opening}" }
   office.export(test_now())

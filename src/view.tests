@@ -128,6 +128,11 @@ test "the help says what an excepted date means for nightly hours" {
   expect desk.press(f1).contains("an excepted date is the whole night that begins on it")
 }
 
+test "the help says where commas may stand among exceptions" {
+  var desk = Desk([], (120, 60))
+  expect desk.press(f1).contains(`Begin each exception with "except"`)
+}
+
 test "the help shows weekly hours" {
   var desk = Desk([], (120, 50))
   expect desk.press(f1).contains("weekly from 6 am Monday to 6 pm Thursday, from June 16")

@@ -43,6 +43,7 @@ pub fn read_hours(edit reader: Reader, now: Minute, excepted_from: Window? = non
 
   start = reader.position
   typed = accept_cycle(edit reader)
+  if reader.peek()?.key is not some("from" | "until") { reader.note_joint(reader.position) }
   has_no_dates = typed is not none and not hours_come_next(reader)
   cycle = typed else no_break
   is_every_day = cycle.day_count() == 7
