@@ -319,3 +319,43 @@ test "a list that goes back to the first of three spellings is still sound after
 
   expect office.problems().is_empty()
 }
+
+fn Office.has_a_joined_line(self) -> Bool {
+  @list().mistakes.any(mistake => mistake.message.starts_with(names.kept_apart))
+}
+
+test "“formerly” can't open a closed place by joining it to one that came later" {
+  notices = [
+    "The Dalles Pool is closed until further notice.",
+    "John Day Pool is open to dip nets until further notice.",
+  ]
+  present = each("The Dalles Pool", "the dalles pool", "Dalles Pool")
+  list_text = joining("The Dalles Pool", "John Day Pool").replace("The Dalles Pool", present)
+  var office = office_with(list_text, notices)
+  expect office.has_a_joined_line()
+  expect office.issue("Klickitat River is closed on June 22") fails Blocked { .. }
+  expect under("John Day Pool", office.summary()).starts_with("  Open to dip nets:")
+  expect office.summary().count("Open to") == 1
+
+  office.list_text = example_list
+  expect office.problems().is_empty()
+  expect under("John Day Pool", office.summary()).starts_with("  Open to dip nets:")
+  expect under("The Dalles Pool", office.summary()) == "  Closed to all gear."
+}
+
+test "“formerly” can't join two places to a third that took their place" {
+  upper =
+    pool_as("Upper Pools").replace("\nThe Dalles Pool\n", "\n").replace("The Dalles Pool, ", "")
+  var office =
+    office_with(upper, ["The Dalles Pool and John Day Pool are closed until further notice."])
+  office.issue("Upper Pools is open to dip nets until further notice.")
+  office.list_text =
+    with_line(upper, "Upper Pools", "Upper Pools, formerly The Dalles Pool, formerly John Day Pool")
+  expect office.has_a_joined_line()
+}
+
+test "a name that a notice has only excepted can't be joined to another either" {
+  notice = "Zone 6 is open to set gillnets on June 14, except all gear in John Day Pool and Klickitat River."
+  (kept, gone) = each(("Klickitat River", "The Dalles Pool"), ("set gillnets", "dip nets"))
+  expect office_with(joining(kept, gone), [notice]).has_a_joined_line()
+}
