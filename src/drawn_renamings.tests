@@ -149,3 +149,49 @@ test "whatever is done to the list, nothing opens or closes but by a notice that
     }
   }
 }
+
+// A sentence reads all of these as one name.
+type Spelling = plain | capitals | with_the
+
+data Spelled { place: Place, spelling: Spelling }
+type FormerNames = List<Spelled> where it.size <= 2
+
+// She puts this line in place of the last, and uses its name in a notice if she can.
+data Respelling { present: Spelled, former: FormerNames, only_excepts: Bool }
+
+fn Spelled.text(self) -> Text {
+  match @spelling {
+    :plain => @place.name
+    :capitals => @place.name.upper_ascii()
+    :with_the => "The {@place.name}"
+  }
+}
+
+test "names that notices have used for separate places never share a line, and others can" (
+  steps: [Respelling],
+  is_plain: Bool,
+) {
+  // For each name that's been used, the step at which its place was first spoken of.
+  var office = Office.new(), place_of = Map<Place, Size>()
+  for at, step in steps.first_items(30) {
+    line = ([step.present] + step.former).map(name => {
+      if is_plain { Spelled { ..name, spelling: :plain } } else { name }
+    })
+
+    typed = line.map(name => name.text()).join(", formerly ")
+    office.list_text = "Gear:\nnets\nPlaces:\nWeir\n{typed}"
+    places = Set.of(line.filter_map(name => place_of.get(name.place))).keys()
+    is_refused = not office.list().mistakes.is_empty()
+    if places.size > 1 or is_plain { expect is_refused == (places.size > 1) }
+    if is_refused { continue }
+
+    office.draft_text = if step.only_excepts {
+      "Weir is closed until further notice, except Weir and {line[0].text()} on June 20"
+    } else {
+      "{line[0].text()} is closed until further notice"
+    }
+
+    office.export(test_now())
+    place_of[step.present.place] = places.first() else at
+  }
+}
