@@ -1,6 +1,10 @@
 # Notes
 
 ## Open questions
+- What should become of two places that an earlier version let "formerly" join, once a notice has
+  been exported under the joined name? For now they stay one place, and their line isn't a mistake.
+  That notice is filed under the other's name, so parting them would change what it means, and rule 5
+  outranks rule 16.
 - Should a place's old name ever be free for a different place? For now it isn't, once notices have
   used both names, since the older notices would then seem to speak of the wrong one (rule 5).
 
@@ -24,6 +28,9 @@
 13. A sentence that uses a new name does just what it would have done under the old one.
 14. Renaming makes no difference to the calendar, notices or summaries of an office that renames
     nothing.
+15. No change to my list opens or closes anything.
+16. Names that notices have used for separate places or gear never share a line, whatever the notices'
+    order, and even if one is closed.
 
 ## Other rules
 - An exception closes nothing. What's excepted stays as the other sentences and earlier notices have
@@ -91,10 +98,10 @@
   to open by a notice that used it. A notice that names a group uses its members' names of that day.
 - Once a notice has used a new name, the records know it for the same place or gear, whatever becomes
   of "formerly". The names that notices have given it can't then be put on two lines (rule 5).
-- "Formerly" can't join two places, or two kinds of gear, that notices have kept apart (rule 5). It
-  can only if every notice for one came before any for the other, and the earlier one is closed, as
-  when a name was respelled without "formerly". The calendar still shows the earlier one's past days
-  on a row of their own.
+- A notice uses a name even if it only excepts it.
+- A name whose capitals alone were changed without "formerly" can be joined to its earlier spelling,
+  if every notice for that one came first and it's closed. The calendar still shows the earlier one's
+  past days on a row of their own. Adding or dropping "the" is more than a change of capitals.
 - An export never replaces a different file of the same name. The notice is in force, and its files
   are written once the other has been moved.
 - The folder is compared with the records only at the start, and only by its files' names. One counts

@@ -78,8 +78,10 @@ capitals works in the same way, and a name can change again:
 
     Umatilla Pool, formerly Lake Umatilla, formerly John Day Pool
 
-Keep a former name for as long as a notice that used it has something open. "Formerly" can't join two
-places that your notices have kept apart. A group doesn't need it: just change the group's name.
+Keep a former name for as long as a notice that used it has something open. "Formerly" can't join names
+that your notices have used for separate places or gear, even if one is closed. That includes a name
+that you respelled without it, unless only its capitals changed. A group doesn't need it: just change
+the group's name.
 
 ## Dates and keys
 A year that you type has to be from last year to five years after this one, by the office's clock.
@@ -172,7 +174,8 @@ nothing.
   misread, and that names made of the grammar's own words are read as names.
 - Renaming. Drawn notices are issued under changing names and under the first ones, and the calendars,
   remarks and summaries have to differ only by the names. Drawn lists, which may join, split or swap
-  names, must never open or close anything.
+  names, must never open or close anything. Drawn lines are compared with a model of which names the
+  notices have used for separate places.
 - That a line of the draft or the list ends where it's shown to.
 - The summary's words. Drawn notices are exported, and each period is read back and followed to the
   printed sentence that it cites.

@@ -2,6 +2,7 @@
 //
 // Sentences are filed under the name that it had when a notice first spoke of it. So renaming only
 // changes what's shown, and no issued sentence is ever rewritten or read another way.
+import unicode
 import ./names { FormerName, Kind, name_keys }
 
 // What a notice called a place or gear, where that isn't the name that it's filed under.
@@ -14,7 +15,8 @@ pub data History { kind: Kind, filed_as: Text, names: List<Text>, first: Size, l
 pub fn History.latest_name(self) -> Str { @names.last() else panic("a notice has named it") }
 
 // Notes what a notice called the one that's filed as this. If the name had a history of its own,
-// which had ended, this one takes over its names. So a name never leads to two.
+// which had ended, this one takes over its names. So a name never leads to two, and places that an
+// earlier version joined in a notice stay joined.
 pub fn note(
   edit known: Map<(Kind, Text), History>,
   kind: Kind,
@@ -42,14 +44,34 @@ pub fn note(
   known[(kind, filed)] = joined
 }
 
-// The histories that a line of the list lays claim to. Its present name has to be spelled just as
-// it was, since it takes "formerly" to respell one.
+// Notes a name that a notice has used only in an exception. Earlier versions took no notice of
+// those, and may have filed the name as something else since. So these come after all the others,
+// and never take a name from another history.
+pub fn note_excepted(
+  edit known: Map<(Kind, Text), History>,
+  kind: Kind,
+  filed: Str,
+  name: Str,
+  notice: Size,
+) {
+  if known.any((_, each) => each.kind == kind and each.names.has(name)) { return }
+  if edit known.get((kind, filed)) is some(history) and notice < history.last {
+    history.names.insert(0, name)
+  } else {
+    note(edit known, kind, filed, name, notice)
+  }
+}
+
+// The histories that a line of the list lays claim to. A name that stands alone has to be spelled
+// just as it was, since it takes "formerly" to respell one.
 pub fn claimed_by(known: [History], kind: Kind, name: Str, former: [FormerName]) -> List<History> {
   var claimed = List<History>()
-  if spelled(known, kind, name) is some(found) { claimed.push(found) }
-  for each in former {
-    found = spelled(known, kind, each.name) else spelled_like(known, kind, each.keys) else continue
-    claimed.push_unique(found)
+  for each in [copy name] + former.map(earlier => earlier.name) {
+    if spelled(known, kind, each) is some(found) {
+      claimed.push_unique(found)
+    } else if not former.is_empty() and spelled_like(known, kind, name_keys(each)) is some(found) {
+      claimed.push_unique(found)
+    }
   }
 
   claimed
@@ -65,17 +87,27 @@ fn spelled_like(known: [History], kind: Kind, keys: [Text]) -> History? {
     .max_by(each => each.last)
 }
 
-// The one that the line carries on. There's none if notices spoke of it alongside another, for then
-// they're two places, and an opening or closure of one must never pass for the other's.
+// The one that the line carries on. There's none if notices used its names for separate places,
+// since an opening or closure of one must never pass for the other's.
 pub fn carried_on(claimed: [History]) -> History? {
   claim if result is some(found) { claimed.has(found) and found.follows_the_rest(claimed) }
   claim if result is none {
     not any each in claimed { each.follows_the_rest(claimed) }
   }
 
-  claimed.first_where(one => claimed.all(other => other == one or other.last < one.first))
+  claimed.first_where(one => claimed.all(other => {
+    other == one or (other.last < one.first and claimed.any(next => other.goes_on_as(next)))
+  }))
 }
 
+// Each of the others ended before this one began, and only by a change of its name's capitals.
 spec fn History.follows_the_rest(self, claimed: [History]) -> Bool {
-  every other in claimed { other == self or other.last < @first }
+  every other in claimed {
+    other == self or (other.last < @first and any next in claimed { other.goes_on_as(next) })
+  }
+}
+
+// Changing a name's capitals without "formerly" begins another history.
+fn History.goes_on_as(self, next: History) -> Bool {
+  @last < next.first and unicode.name_key(@latest_name()) == unicode.name_key(next.filed_as)
 }

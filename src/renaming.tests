@@ -1,8 +1,10 @@
 // Renaming with "formerly", from the words of the list to the screen and the exported files.
+import json
 import time { Date }
 import extra/term_ui as ui
 import ./app { App }
 import ./calendar { Grid, Row }
+import ./histories { Alias }
 import ./hours { Minute, hour, start_of }
 import ./moments { june }
 import ./names { example_list }
@@ -212,14 +214,20 @@ test "“formerly” can't join two that notices have kept apart" {
   }
 }
 
-test "a name can go back to one that was given up before there was “formerly”" {
-  var office =
-    office_with(pool_as("Jon Day Pool"), [first_notice, "Zone 6 is closed until further notice"])
-  office.issue("Jon Day Pool is open to dip nets on June 22")
-  office.list_text = pool_as("John Day Pool, formerly Jon Day Pool")
+// The pool was closed, respelled without "formerly" and opened, and now has its first name back.
+fn respelled_and_back(name: Str) -> Office {
+  var office = office_with(pool_as(name), [first_notice, "Zone 6 is closed until further notice"])
+  office.issue("{name} is open to dip nets on June 22")
+  office.list_text = pool_as("John Day Pool, formerly {name}")
+  office
+}
+
+test "a name that was respelled without “formerly” can be joined only if just its capitals changed" {
+  office = respelled_and_back("John Day POOL")
   expect office.problems().is_empty()
-  expect under("John Day Pool (formerly Jon Day Pool)", office.summary())
+  expect under("John Day Pool (formerly John Day POOL)", office.summary())
     == "  Open to dip nets:\n    on Tue Jun 22 (notice 3, sentence 1)"
+  expect respelled_and_back(each("Jon Day Pool", "The John Day Pool")).has_a_joined_line()
 }
 
 const lake_opening = "Lake Umatilla is open to set gillnets on August 3."
@@ -286,9 +294,7 @@ test "“formerly” can't join a place that's open to one that came later" {
   (kept, gone) = each(("Klickitat River", "John Day Pool"), ("John Day Pool", "Klickitat River"))
   closure = "Klickitat River is closed until further notice"
   office = office_with(joining(kept, gone), [first_notice, closure])
-  expect office.problems() == [
-    "Put “John Day Pool” back on a line of its own. Notice 1 still has it open. {names.kept_apart}",
-  ]
+  expect office.has_a_joined_line() and office.problems().has(put_back("John Day Pool", 1))
 }
 
 test "a later place can't take a former name of one that's still on the list" {
@@ -301,10 +307,17 @@ test "a later place can't take a former name of one that's still on the list" {
 
 test "a place that takes over a given-up name takes over that one's other names too" {
   var office = Office.new()
-  for line in ["Cedar", "Ash, formerly Cedar", "Birch", "Ash, formerly Birch"] {
+  for line in ["Cedar", "Ash, formerly Cedar", "Birch"] {
     office.list_text = "Gear:\nnets\nPlaces:\n{line}"
     office.issue("All places are closed until further notice")
   }
+
+  // An earlier version would issue this with "Ash, formerly Birch".
+  office.draft_text = "All places are closed until further notice"
+  var ledger = copy office.ledger.value
+  alias = Alias { kind: :place, filed_as: "Birch", name: "Ash" }
+  ledger.issue(office.draft(office.list(), today()), [alias])
+  office.ledger = Frozen.of(ledger)
 
   office.list_text = "Gear:\nnets\nPlaces:\nBirch\nCedar"
   expect office.problems()[0].contains("this is the same place as “Birch”")
@@ -312,7 +325,7 @@ test "a place that takes over a given-up name takes over that one's other names 
 
 test "a list that goes back to the first of three spellings is still sound after an export" {
   var office = Office.new()
-  for line in ["Fir", "Birch", "Cedar", "Fir, formerly Cedar, formerly Birch"] {
+  for line in ["Fir", "fir", "FIR", "Fir, formerly FIR, formerly fir"] {
     office.list_text = "Gear:\nnets\nPlaces:\n{line}"
     office.issue("All places are closed until further notice")
   }
@@ -358,4 +371,20 @@ test "a name that a notice has only excepted can't be joined to another either" 
   notice = "Zone 6 is open to set gillnets on June 14, except all gear in John Day Pool and Klickitat River."
   (kept, gone) = each(("Klickitat River", "The Dalles Pool"), ("set gillnets", "dip nets"))
   expect office_with(joining(kept, gone), [notice]).has_a_joined_line()
+}
+
+// Its third notice was exported with "The Dalles Pool, formerly John Day Pool", after one for each.
+const joined_records: Str = embed "joined_office.json"
+
+test "two places that an earlier version joined in a notice stay one, and can still be closed" {
+  var office = json.decode_saved<Office>(joined_records)
+  heading = "The Dalles Pool (formerly John Day Pool)"
+  expect under(heading, office.summary()) == """
+      Open to dip nets:
+        from 9 am Sat Jan 9 through Mon Jun 14 (notice 2, sentence 1)
+        from Wed Jun 16 until further notice (notice 2, sentence 1)
+    """
+
+  office.issue("The Dalles Pool is closed until further notice")
+  expect not office.summary().contains("Open to")
 }
