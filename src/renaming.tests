@@ -388,3 +388,23 @@ test "two places that an earlier version joined in a notice stay one, and can st
   office.issue("The Dalles Pool is closed until further notice")
   expect not office.summary().contains("Open to")
 }
+
+const dip_nets_in = "is open to dip nets until further notice."
+
+// Notices have opened the pool under both of its names, and its line now has just the new one.
+fn lake_alone() -> Office {
+  var office = office_with(pool_as(lake), ["John Day Pool {dip_nets_in}"])
+  office.issue("Lake Umatilla {dip_nets_in}")
+  office.list_text = pool_as("Lake Umatilla")
+  office
+}
+
+test "an old name can't come to mean other water" {
+  var office = lake_alone()
+  expect office.problems().is_empty()
+
+  added = each("John Day pool", "The John Day Pool", "John Day Pool = Klickitat River")
+  office.list_text = office.list_text.replace("\nZone 6 =", "\n{added}\nZone 6 =")
+  expect office.list().mistakes.map(mistake => office.list_text.lines()[mistake.line]) == [added]
+  expect office.issue("Zone 6 is closed until further notice.") fails Blocked { .. }
+}
