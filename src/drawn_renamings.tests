@@ -4,7 +4,7 @@ import ./drawn_hours { Occasion, Tick }
 import ./drawn_sentences { Drawn }
 import ./hours { Minute }
 import ./moments { test_now }
-import ./names { example_list }
+import ./names { Kind, example_list }
 import ./offices { Blocked, Office }
 import ./remarks { Setting }
 import ./summary { summary_text }
@@ -193,5 +193,54 @@ test "names that notices have used for separate places never share a line, and o
 
     office.export(test_now())
     place_of[step.present.place] = places.first() else at
+  }
+}
+
+const chain: List<Place> = [:ash, :birch, :cedar]
+
+// The lines of a list, each below its own heading, after a place and gear that never change.
+fn list_of(lines: [(Kind, Text)]) -> Text {
+  "Places:\nWeir\nGear:\nnets\n{lines.map(((kind, line)) => "{kind.heading}\n{line}\n").join("")}"
+}
+
+// Notices have used each name of the chain in turn, for one place or kind of gear.
+fn renamed_twice(kind: Kind) -> Office {
+  var office = Office.new()
+  for line in ["ash", "birch, formerly ash", "cedar, formerly birch"] {
+    office.list_text = list_of([(kind, line)])
+    office.draft_text = "All places are closed until further notice"
+    office.export(test_now())
+  }
+
+  office
+}
+
+test "however a renamed one's name is put on a line, it's refused or means the same as ever" {
+  (kind, section) = (each(Kind.all), each(Kind.all))
+  var office = renamed_twice(kind)
+  member = if section is :place { "Weir" } else { "nets" }
+  for place in chain {
+    for spelling in Spelling.all {
+      name = Spelled { place, spelling }.text()
+      for line in [name, "{name} = {member}", "fir, formerly {name}"] {
+        // While it's on the list, no other line can have any of its names.
+        for own in chain {
+          lines: List<(Kind, Text)> = [(kind, own.name), (section, line)]
+          for ordered in [lines, lines.reversed()] {
+            office.list_text = list_of(ordered)
+            expect office.list().mistakes.size == 1
+          }
+        }
+
+        // Once it has left, just its last name is free, as when a closed place is split in two.
+        office.list_text = list_of([(section, line)])
+        list = office.list()
+        if section == kind and list.mistakes.is_empty() and not line.contains("=") {
+          expect list.singles(kind).has("ash")
+        } else {
+          expect list.mistakes.is_empty() == (place is :cedar)
+        }
+      }
+    }
   }
 }
