@@ -5,8 +5,6 @@
   been exported under the joined name? For now they stay one place, and their line isn't a mistake.
   That notice is filed under the other's name, so parting them would change what it means, and rule 5
   outranks rule 16.
-- Should a place's old name ever be free for a different place? For now it isn't, once notices have
-  used both names, since the older notices would then seem to speak of the wrong one (rule 5).
 
 ## Rules that must always hold
 1. A later notice overrides an earlier one only for the places, gear and hours it covers.
@@ -31,6 +29,8 @@
 15. No change to my list opens or closes anything.
 16. Names that notices have used for separate places or gear never share a line, whatever the notices'
     order, and even if one is closed.
+17. Once notices have used both of its names, the old name of a place or gear is never free for another
+    place, gear or group, whatever its capitals, and with or without "the".
 
 ## Other rules
 - An exception closes nothing. What's excepted stays as the other sentences and earlier notices have
@@ -98,6 +98,10 @@
   to open by a notice that used it. A notice that names a group uses its members' names of that day.
 - Once a notice has used a new name, the records know it for the same place or gear, whatever becomes
   of "formerly". The names that notices have given it can't then be put on two lines (rule 5).
+- The latest name of a renamed place or gear stays its own, whatever its capitals, with or without
+  "the". Once it has left the list, that name alone is free for a group or the other section.
+- If an earlier version let another place or gear take an old name, its line is now a mistake. It can
+  be renamed with "formerly", and keeps what its notices opened.
 - A notice uses a name even if it only excepts it.
 - A name whose capitals alone were changed without "formerly" can be joined to its earlier spelling,
   if every notice for that one came first and it's closed. The calendar still shows the earlier one's

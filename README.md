@@ -81,7 +81,8 @@ capitals works in the same way, and a name can change again:
 Keep a former name for as long as a notice that used it has something open. "Formerly" can't join names
 that your notices have used for separate places or gear, even if one is closed. That includes a name
 that you respelled without it, unless only its capitals changed. A group doesn't need it: just change
-the group's name.
+the group's name. Once notices have used both names, the old one is never free for another place, gear
+or group.
 
 ## Dates and keys
 A year that you type has to be from last year to five years after this one, by the office's clock.
@@ -175,7 +176,7 @@ nothing.
 - Renaming. Drawn notices are issued under changing names and under the first ones, and the calendars,
   remarks and summaries have to differ only by the names. Drawn lists, which may join, split or swap
   names, must never open or close anything. Drawn lines are compared with a model of which names the
-  notices have used for separate places.
+  notices have used for separate places. A renamed one's names are tried on every kind of line.
 - That a line of the draft or the list ends where it's shown to.
 - The summary's words. Drawn notices are exported, and each period is read back and followed to the
   printed sentence that it cites.

@@ -56,7 +56,7 @@ RENAMING  To rename a single place or kind of gear, even while it's open, say so
   Lake Umatilla, formerly John Day Pool
   Umatilla Pool, formerly Lake Umatilla, formerly John Day Pool
 
-It's the same place, so there's nothing to close or issue. Use the new name in your groups and sentences, since the old one is refused there. The summary gives both, so that a fisher can follow a citation to an older notice. Keep a former name for as long as a notice that used it has something open. "Formerly" can't join names that your notices have used for separate places or gear. A group needs no "formerly": just change its name.
+It's the same place, so there's nothing to close or issue. Use the new name in your groups and sentences, since the old one is refused there. The summary gives both, so that a fisher can follow a citation to an older notice. Keep a former name for as long as a notice that used it has something open. "Formerly" can't join names that your notices have used for separate places or gear. Once notices have used both names, the old one is never free for another place, gear or group. A group needs no "formerly": just change its name.
 
 KEYS  Everything is saved as you type.
 

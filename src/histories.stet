@@ -14,6 +14,12 @@ pub data History { kind: Kind, filed_as: Text, names: List<Text>, first: Size, l
 
 pub fn History.latest_name(self) -> Str { @names.last() else panic("a notice has named it") }
 
+pub fn History.is_last_called(self, keys: [Text]) -> Bool { name_keys(@latest_name()) == keys }
+
+fn History.was_renamed_to(self, keys: [Text]) -> Bool {
+  @is_last_called(keys) and @names.any(name => name_keys(name) != keys)
+}
+
 // Notes what a notice called the one that's filed as this. If the name had a history of its own,
 // which had ended, this one takes over its names. So a name never leads to two, and places that an
 // earlier version joined in a notice stay joined.
@@ -62,29 +68,37 @@ pub fn note_excepted(
   }
 }
 
-// The histories that a line of the list lays claim to. A name that stands alone has to be spelled
-// just as it was, since it takes "formerly" to respell one.
-pub fn claimed_by(known: [History], kind: Kind, name: Str, former: [FormerName]) -> List<History> {
-  var claimed = List<History>()
-  for each in [copy name] + former.map(earlier => earlier.name) {
-    if spelled(known, kind, each) is some(found) {
-      claimed.push_unique(found)
-    } else if not former.is_empty() and spelled_like(known, kind, name_keys(each)) is some(found) {
-      claimed.push_unique(found)
+// The histories that have each name, by its keys.
+pub type ByName = Map<List<Text>, List<History>>
+
+pub fn by_name(known: [History]) -> ByName {
+  var found = Map<List<Text>, List<History>>()
+  for history in known {
+    for name in history.names {
+      found.get_or_insert(name_keys(name), []).push_unique(history)
     }
   }
 
+  found
+}
+
+// The histories that a line of the list lays claim to. A name that stands alone has to be spelled
+// just as it was, since it takes "formerly" to respell one. The latest name of one that's been
+// renamed needn't, or respelling it would part the place from its old names.
+pub fn claimed_by(known: ByName, kind: Kind, name: Str, former: [FormerName]) -> List<History> {
+  var claimed = List<History>()
+  for spelled in [copy name] + former.map(earlier => earlier.name) {
+    keys = name_keys(spelled)
+    alike = (known.get(keys) else continue).filter(each => each.kind == kind)
+    found = alike.first_where(each => each.names.has(spelled))
+      else alike
+        .filter(each => not former.is_empty() or each.was_renamed_to(keys))
+        .max_by(each => each.last)
+      else continue
+    claimed.push_unique(found)
+  }
+
   claimed
-}
-
-fn spelled(known: [History], kind: Kind, name: Str) -> History? {
-  known.first_where(each => each.kind == kind and each.names.has(name))
-}
-
-fn spelled_like(known: [History], kind: Kind, keys: [Text]) -> History? {
-  known
-    .filter(each => each.kind == kind and each.names.any(name => name_keys(name) == keys))
-    .max_by(each => each.last)
 }
 
 // The one that the line carries on. There's none if notices used its names for separate places,

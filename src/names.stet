@@ -1,6 +1,6 @@
 // The manager's own list of places and gear, and of the groups that she puts them in.
 import unicode
-import ./histories { Alias, History }
+import ./histories { Alias, ByName, History }
 import ./words { Reader, keys_of }
 
 pub const example_list: Str = embed "example_list.txt"
@@ -47,6 +47,7 @@ pub type Names {
   pub readonly entries: List<Entry> = [],
   pub readonly mistakes: List<ListMistake> = [],
   known: List<History> = [],
+  known_by_name: ByName = Map(),
 }
 
 // A name that began with one of these could be taken for the next part of a sentence.
@@ -58,7 +59,7 @@ type BadLine { message: Text }
 
 // `known` is what the office's notices have spoken of.
 pub fn Names.parse(list: Str, take known: List<History> = []) -> Names {
-  var names = Names { known }, section: Kind? = none
+  var names = Names { known_by_name: histories.by_name(known), known }, section: Kind? = none
   for line, text in list.split('\n').list() {
     content = unicode.trim(text)
     if content.is_empty() or content.starts_with("#") { continue }
@@ -110,13 +111,57 @@ fn Names.read_entry(self, line: Str, section: Kind?) -> Entry {
   }
 
   keys = @unused_keys(name, "This line needs a name.")
-  if group is some(listed) {
-    return Entry { name, keys, kind, members: @read_members(listed, kind), is_group: true }
+  entry = if group is some(listed) {
+    Entry { name, keys, kind, members: @read_members(listed, kind), is_group: true }
+  } else {
+    claimed = histories.claimed_by(@known_by_name, kind, name, former)
+    members: List<Text> = [@filing_name(name, claimed)]
+    Entry { name, keys, kind, members, is_group: false, former, claimed }
   }
 
-  claimed = histories.claimed_by(@known, kind, name, former)
-  members: List<Text> = [@filing_name(name, claimed)]
-  Entry { name, keys, kind, members, is_group: false, former, claimed }
+  @refuse_taken_names(entry)
+  entry
+}
+
+// A renamed place or gear keeps its old names for good, and its latest while it's on the list.
+fn Names.refuse_taken_names(self, entry: Entry) {
+  for (name, keys, owner) in @names_of_others(entry) {
+    if not owner.is_last_called(keys) {
+      fail BadLine {
+        message: "“{name}” is an old name of “{owner.latest_name()}” in your notices, so it can't name anything else.",
+      }
+    }
+
+    if @entries.first_where(above => above.claimed.has(owner)) is some(above) {
+      fail name_is_taken(name, above)
+    }
+  }
+
+  if entry.claimed.is_empty() { return }
+  for above in @entries {
+    for (name, _, owner) in @names_of_others(above) {
+      if entry.claimed.has(owner) { fail name_is_taken(name, entry) }
+    }
+  }
+}
+
+fn name_is_taken(name: Str, owner: Entry) -> BadLine {
+  BadLine { message: "“{name}” is “{owner.name}” in your notices, so it can't name anything else." }
+}
+
+// The line's names that notices have used for something else, and what for. A former name that
+// they've used for this one too is left out, so that a misuse that's been exported can be renamed.
+fn Names.names_of_others(self, entry: Entry) -> List<(Text, List<Text>, History)> {
+  var found = List<(Text, List<Text>, History)>()
+  for at, each in [FormerName { name: entry.name, keys: entry.keys }] + entry.former {
+    owners = @known_by_name.get(each.keys) else continue
+    if at > 0 and owners.any(owner => entry.claimed.has(owner)) { continue }
+    for owner in owners {
+      if not entry.claimed.has(owner) { found.push((each.name, each.keys, owner)) }
+    }
+  }
+
+  found
 }
 
 pub const kept_apart = "“Formerly” can't join what your notices have kept apart."

@@ -408,3 +408,28 @@ test "an old name can't come to mean other water" {
   expect office.list().mistakes.map(mistake => office.list_text.lines()[mistake.line]) == [added]
   expect office.issue("Zone 6 is closed until further notice.") fails Blocked { .. }
 }
+
+test "respelling a renamed place's latest name doesn't part it from its old one" {
+  var office = lake_alone()
+  office.list_text = pool_as("Lake UMATILLA")
+  office.issue("Lake Umatilla is closed until further notice.")
+  expect not office.summary().contains("Open to")
+
+  office.list_text.add("\nPlaces:\nJohn Day Pool")
+  expect office.problems()[0].contains("this is the same place as “Lake UMATILLA”")
+}
+
+// Its third notice opened "John Day pool", as another place than the lake that had been called so.
+const misnamed_records: Str = embed "misnamed_office.json"
+
+test "a place that an earlier version let take an old name stays open, and can be renamed" {
+  var office = json.decode_saved<Office>(misnamed_records)
+  open = "  Open to dip nets:\n    on Tue Jun 15 (notice 3, sentence 1)"
+  expect under("John Day pool", office.summary()) == open
+  expect office.problems()[0].contains("“John Day pool” is an old name of “Lake Umatilla”")
+
+  office.list_text = office.list_text.replace("John Day pool", "Wind River, formerly John Day pool")
+  office.issue(lake_closure.replace("gillnets", "dip nets"))
+  expect under("Wind River (formerly John Day pool)", office.summary()) == open
+  expect office.problems().is_empty()
+}
