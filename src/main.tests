@@ -205,6 +205,90 @@ test "older records are refused until the later notice's files are moved away" w
   })
 }
 
+fn records() -> Text {
+  read_file("office/office.json") else panic("there are no records")
+}
+
+const zone_closure = "Zone 6 is closed until further notice."
+const start_again = "quit and start again"
+
+// Leaves an office that has issued the season, and returns newer records whose notice 2 closes it.
+fn newer_records() -> Text {
+  issue(season)
+  older = records()
+  issue(zone_closure)
+  newer = records()
+  move_away(["notice-002.txt", "summary-002.txt"])
+  write_file("office/office.json", older)
+  newer
+}
+
+test "records that are copied in are left alone, and she's told to start again" with scenarios {
+  scenarios.run(main, autostart: false, () => {
+    newer = newer_records()
+    program = start()
+    write_file("office/office.json", newer)
+    press(program, "Z", start_again)
+    press(program, "one 6 is closed on June 15{export_keys}", "can't be exported")
+    press(program, escape, "Draft of notice 2")
+    program.type_text(quit)
+    expect program.wait_for_exit(5s) == 1
+    expect screen(program).contains("Zone 6 is closed on June 15")
+      and not program.terminal_output().contains("FISHERY NOTICE")
+    expect records() == newer and read_file("office/notice-002.txt") is none
+
+    press(start(), f5, "1. {zone_closure}")
+  })
+}
+
+test "a notice that's being previewed isn't issued once records are copied in" with scenarios {
+  scenarios.run(main, autostart: false, () => {
+    newer = newer_records()
+    program = start()
+    press(program, "{day_off}{export_key}", "Ready to export")
+    _ = tasks.sleep(2 * save_interval)
+    write_file("office/office.json", newer)
+    press(program, confirm_key, start_again)
+    press(program, escape, "Draft of notice 2")
+  })
+}
+
+test "quitting fails if records were copied in, even with nothing to save" with scenarios {
+  scenarios.run(main, autostart: false, () => {
+    newer = newer_records()
+    program = start()
+    write_file("office/office.json", newer)
+    program.type_text(quit)
+    expect program.wait_for_exit(5s) == 1 and records() == newer
+  })
+}
+
+test "records that are the same, missing or put back are saved over as usual" with scenarios {
+  scenarios.run(main, autostart: false, () => {
+    newer = newer_records()
+
+    // It's compared with the bytes that were loaded, and not with how they would be written.
+    loaded = "{records()}\n"
+    write_file("office/office.json", loaded)
+    program = start()
+    if each(false, true) {
+      write_file("office/office.json", newer)
+      press(program, f1, start_again)
+      press(program, f1, "Draft of notice")
+    }
+
+    if each(false, true) {
+      move_away(["office.json"])
+    } else {
+      write_file("office/office.json", loaded)
+    }
+
+    press(program, "{day_off}{export_keys}", "Exported notice-002.txt")
+    program.type_text(quit)
+    expect program.wait_for_exit(5s) == 0 and records().contains(day_off)
+  })
+}
+
 // Changes the list in the records, while the program isn't running.
 fn change_list(from: Str, to: Str) {
   saved = read_file("office/office.json") else panic("there are no records")
