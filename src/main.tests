@@ -289,6 +289,48 @@ test "records that are the same, missing or put back are saved over as usual" wi
   })
 }
 
+type Event = types | exports | waits | copies_in | removes | fills_disk | frees_disk
+
+test "whatever comes before or after, records that it hasn't read are never saved over" (
+  events: [Event],
+  is_new: Bool,
+) with scenarios {
+  scenarios.run(main, autostart: false, () => {
+    if not is_new { issue(season) }
+    program = start()
+
+    // The folder as it was when records were last copied in, unless they've been removed since.
+    var kept: Map<Text, List<u8>>? = none
+    for at, event in events.first_items(8) {
+      match event {
+        :types => program.type_text("\r")
+        :exports => program.type_text("\x1b[200~\n{day_off}\x1b[201~{export_keys}")
+        :waits => _ = tasks.sleep(idle_interval)
+        :copies_in => {
+          copied = json.encode(Office { ..Office.new(), draft_text: "Note: copy {at}" })
+          main_host().edit_disk(disk => disk.files["office/office.json"] = copy copied.bytes)
+          kept = every_file()
+        }
+        :removes => {
+          move_away(["office.json"])
+          kept = none
+        }
+        :fills_disk => set_free_bytes(0)
+        :frees_disk => set_free_bytes(1_000_000)
+      }
+
+      _ = tasks.sleep(save_interval * 3 / 5)
+      expect kept is none or every_file() == kept
+    }
+
+    // Nor does it take its own records for another's.
+    set_free_bytes(1_000_000)
+    program.type_text(quit)
+    expect program.wait_for_exit(5s) == if kept is none { 0 } else { 1 }
+    expect kept is none or every_file() == kept
+  })
+}
+
 // Changes the list in the records, while the program isn't running.
 fn change_list(from: Str, to: Str) {
   saved = read_file("office/office.json") else panic("there are no records")

@@ -1,4 +1,5 @@
 // The office's folder. Everything is in one file, so that each save is all or nothing.
+import file_changes
 import io
 import json
 import ./offices { Document, Office }
@@ -148,6 +149,7 @@ pub fn save(folder: Path, edit office: Office) {
 }
 
 fn save_records(folder: Path, office: Office) {
+  claim never uses files except [files.read, file_changes.Snapshot.replace_if_unchanged]
   claim if succeeds {
     any io.save(_, bytes, _) returned _ { bytes == json.encode(office).bytes }
   }
