@@ -31,6 +31,7 @@
     order, and even if one is closed.
 17. Once notices have used both of its names, the old name of a place or gear is never free for another
     place, gear or group, whatever its capitals, and with or without "the".
+18. The program never saves over records that it hasn't read.
 
 ## Other rules
 - An exception closes nothing. What's excepted stays as the other sentences and earlier notices have
@@ -114,6 +115,8 @@
 - The records have no checksum, so that they can be mended by hand.
 - Ctrl-Z is undo in the draft and the list, and does nothing elsewhere. It never suspends the program.
 - Only one copy of the program can use a folder at a time.
+- office.json is compared byte for byte, at every key and save, and every 15 seconds. Saving and
+  exporting go on if it's put back as it was, or removed. While it can't be read, saves fail.
 - If the last save fails, the draft and any unwritten export are printed, and the exit code is 1.
 - An export is safe once the screen says "Exported" or that the notice is in force. If its records
   can't be saved, she's warned that it may not be in force, though the calendar already counts it.

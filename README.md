@@ -13,6 +13,12 @@ If the folder has such a file with a number that office.json lacks, the records 
 The program then names the highest, changes nothing and exits with 1. Restore the latest
 office.json, or move those files away. Moving an export away doesn't take its notice out of force.
 
+Quit before you copy in another office.json. While it differs from what the running program last
+loaded or saved, it's left alone, nothing is exported, and you're told to quit and start again.
+Quitting then prints your draft and exits with 1, and unsaved changes to your list are lost. A missing
+office.json is written again at the next save. There's one limit: a copy that's made at the very moment
+of a save, between its last look at the file and replacing it, can still be lost without a word.
+
 Records from before weekly hours or renaming still open. Once this version has saved them, an earlier
 one refuses them, unless they have no notices.
 
@@ -139,6 +145,9 @@ jobs that they rely on are only tested:
 - An export is saved in the records before its two files are written, and their text is kept there
   until both have been. Only saving writes files. That a save follows each change, where the files
   go, what a crash leaves on the disk, and loading it again are only tested.
+- A save replaces office.json only after finding it missing, or holding bytes that this run loaded or
+  tried to save. No key issues a notice once it's been found to hold others. That it's looked at before
+  each key, and again just before it's replaced, is only tested.
 
 **Starting**
 - An office isn't loaded or begun if the folder has a notice or summary file whose number the records
@@ -190,6 +199,8 @@ nothing.
 - That a crash, a power cut or a full disk loses no notice, leaves none half issued, and leaves a
   folder that still opens. These are simulated for saving alone, and a sample of them for the whole
   program.
+- That records which are copied in are kept, among drawn keys, exports, removals and full disks, and at
+  each step of a save but its last few. The program's own failed save isn't taken for a copy.
 - That what the manager is told of an export is true when a save fails.
 
 test/many_notices.py issues 100 notices over 30 places and 8 kinds of gear. With all of them still

@@ -11,7 +11,7 @@ import extra/term_ui as ui
 import ./app { App }
 import ./hours { Minute }
 import ./offices { Office }
-import ./storage { Trouble }
+import ./storage { Seen, Trouble }
 import ./view
 
 // Nothing is written in any way that storage's claims don't cover.
@@ -31,13 +31,19 @@ const idle_interval = 15s
 const time_to_stop = 5s
 
 // `saved` is what the folder is known to hold.
-type State { app: App, saved: Office? }
+type State { app: App, saved: Office?, seen: Seen }
 
 fn State.is_saved(self) -> Bool { @saved == @app.office and @app.office.unwritten.is_empty() }
 
 fn clock_reading(local: Zone) -> Minute {
   now = local.to_local(Clock.now())
   hours.start_of(now.date) + now.time.hour * hours.hour + now.time.minute
+}
+
+// Records that can't be read change nothing here. A save reads them too, and reports that.
+fn look_at_records(folder: Path, edit state: State) {
+  state.app.is_replaced = storage.is_replaced(folder, state.seen) catch io.Error(_) { return }
+  if state.app.is_replaced { state.saved = none }
 }
 
 // After a failure she can go on working, and the save is tried again.
@@ -49,7 +55,7 @@ fn save_changes(folder: Path, edit state: State) {
   // A save that fails may still have replaced the file.
   state.saved = none
   exports = state.app.office.unwritten.map(document => document.name)
-  storage.save(folder, edit state.app.office) catch trouble {
+  storage.save(folder, edit state.app.office, edit state.seen) catch trouble {
     state.app.save_failure = "{trouble.message}"
     return
   }
@@ -62,10 +68,13 @@ fn save_changes(folder: Path, edit state: State) {
 fn run(folder: Path) -> ui.Ending {
   local = zone.local(system.time_zone()) catch e { fail Trouble { message: "{e}" } }
   _lock = storage.lock(folder)
-  saved = storage.load(folder)
-  var state = State { app: App.new(saved else Office.new()), saved }
+  var seen = Seen.nothing()
+  saved = storage.load(folder, edit seen)
+  var state = State { app: App.new(saved else Office.new()), saved, seen }
   (ending, received) = terminal.full_screen(time_to_stop, screen => with ScreenIo = screen.io() {
     ui.run(edit state, (edit current, edit provider) => with ui.View = edit provider {
+      // This comes before each key, since the key could issue a notice.
+      look_at_records(folder, edit current)
       view.show(edit current.app, clock_reading(local))
       if current.is_saved() {
         _ = ui.every("clock", idle_interval)
@@ -80,6 +89,7 @@ fn run(folder: Path) -> ui.Ending {
   // If a signal stopped the program, it exits by that signal once main has returned.
   if received is some(signal) { Signals.exit_with_signal(signal) }
 
+  look_at_records(folder, edit state)
   save_changes(folder, edit state)
   if state.app.save_failure is some(failure) {
     for document in state.app.office.unwritten { Console.print(document.text) }

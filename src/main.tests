@@ -504,3 +504,31 @@ test "whatever fails during an export, no notice is lost or half issued" with sc
     }
   })
 }
+
+test "a copy is lost only if it comes at the very moment of a save" with scenarios {
+  scenarios.run(main, autostart: false, () => {
+    copied = json.encode(Office { ..Office.new(), draft_text: "Note: a copy" })
+    issue(season)
+    before = records()
+    var lost = List<Int>()
+    for operation in 1..=100 {
+      write_file("office/office.json", before)
+      program = start()
+      (_, copying) = sim.pause_at_file_operation(
+        operation,
+        1m,
+        () => {
+          program.type_text("Z{quit}")
+          program.wait_for_exit(5s)
+        },
+        _ => write_file("office/office.json", copied),
+      )
+      if copying is none { break }
+      expect operation < 100
+      if records() != copied { lost.push(operation) }
+    }
+
+    // These are the steps from the save's last look at the file to its rename.
+    expect lost.all(operation => operation - lost[0] < 5)
+  })
+}

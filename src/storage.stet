@@ -8,6 +8,22 @@ const file_name = "office.json"
 
 pub data Trouble { message: LogLine }
 
+// What this run may save over. `latest` is what it last loaded or saved, and `tried` is what a save
+// that then failed may have left. They're frozen since the interface copies its state at every key.
+pub type Seen { latest: Frozen<List<u8>>? = none, tried: Frozen<List<u8>>? = none }
+
+pub fn Seen.nothing() -> Seen { Seen {} }
+
+fn Seen.has(self, bytes: [u8]) -> Bool {
+  (@latest is some(latest) and latest.value == bytes)
+    or (@tried is some(tried) and tried.value == bytes)
+}
+
+// Whether the folder now has records that this run didn't load or save.
+pub fn is_replaced(folder: Path, seen: Seen) -> Bool {
+  file_changes.snapshot("{folder}/{file_name}").bytes is some(bytes) and not seen.has(bytes)
+}
+
 // Two copies of the program would each issue the same notice number, so only one may run.
 pub fn lock(folder: Path) -> io.Lock {
   io.make_folders(folder) catch e { fail Trouble { message: "can't make the folder: {e}" } }
@@ -35,7 +51,7 @@ spec fn has_no_later_export(names: [Text], issued: Size) -> Bool {
 }
 
 // Returns none for a new office.
-pub fn load(folder: Path) -> Office? {
+pub fn load(folder: Path, edit seen: Seen) -> Office? {
   // Old or missing records never pass for the truth while the folder shows that there was more.
   claim if succeeds {
     any io.list_names(_) returned names {
@@ -43,7 +59,14 @@ pub fn load(folder: Path) -> Office? {
     }
   }
 
-  office = read_records(folder)
+  // Only the bytes that it reads come to count as seen.
+  claim every bytes: List<u8> {
+    if seen.has(bytes) {
+      (old seen).has(bytes) or any io.read(_, _) returned found { found == bytes }
+    }
+  }
+
+  office = read_records(folder, edit seen)
   names = io.list_names(folder) catch e { fail Trouble { message: "can't list the folder: {e}" } }
   if newest_export_after(names, office?.ledger.notices.size else 0) is some(name) {
     fail Trouble {
@@ -87,29 +110,34 @@ fn export_digits(name: Str) -> Str? {
   if is_padded and digits.bytes.all(byte => byte.is_digit()) { digits } else { none }
 }
 
-fn read_records(folder: Path) -> Office? {
+fn read_records(folder: Path, edit seen: Seen) -> Office? {
   bytes = io.read("{folder}/{file_name}") catch e {
     if e.reason is :missing { return none }
     fail Trouble { message: "can't read the office's records: {e}" }
   }
 
-  json.decode_saved<Office>(bytes) catch e {
+  office = json.decode_saved<Office>(bytes) catch e {
     fail Trouble { message: "{file_name} is damaged, and has been left as it is: {e}" }
   }
+
+  seen = Seen { latest: Frozen.of(bytes) }
+  office
 }
 
 // Saves the office, and then writes out its exports.
-pub fn save(folder: Path, edit office: Office) {
+pub fn save(folder: Path, edit office: Office, edit seen: Seen) {
   claim never uses files except [save_records, write_once]
 
   // No file announces a notice that the records might lose.
-  claim before io.save_new(_, _) { io.save returned _ }
+  claim before io.save_new(_, _) { file_changes.Snapshot.replace_if_unchanged returned _ }
   claim before write_once(_, document) {
-    last save_records(_, saved) returned _ and saved == old office and saved.unwritten.has(document)
+    last save_records(_, saved, _) returned _
+      and saved == old office
+      and saved.unwritten.has(document)
   }
 
   // Saving loses nothing, and an export stays in the records until its files have been written.
-  claim before save_records(_, saved) {
+  claim before save_records(_, saved, _) {
     saved == old office
       or (saved == Office { ..old office, unwritten: [] }
         and every document in (old office).unwritten { write_once(_, document) returned _ })
@@ -119,10 +147,11 @@ pub fn save(folder: Path, edit office: Office) {
     or (office == Office { ..old office, unwritten: [] }
       and every document in (old office).unwritten { write_once(_, document) returned _ })
   claim if succeeds {
-    office.unwritten.is_empty() and last save_records(_, saved) returned _ and saved == office
+    office.unwritten.is_empty() and last save_records(_, saved, _) returned _ and saved == office
   }
 
-  save_records(folder, office) catch e {
+  save_records(folder, office, edit seen) catch e {
+    if e.reason is :changed { fail replaced() }
     if office.unwritten.is_empty() {
       fail Trouble { message: "your latest changes aren't saved: {e}" }
     }
@@ -141,20 +170,48 @@ pub fn save(folder: Path, edit office: Office) {
   }
 
   office.unwritten.clear()
-  save_records(folder, office) catch e {
+  save_records(folder, office, edit seen) catch e {
+    if e.reason is :changed { fail replaced() }
     fail Trouble {
       message: "the notice is in force and its files are written, but a save then failed: {e}",
     }
   }
 }
 
-fn save_records(folder: Path, office: Office) {
+fn replaced() -> Trouble {
+  Trouble {
+    message: "office.json was changed by something else, and has been left as it is, so your latest changes aren't saved",
+  }
+}
+
+fn save_records(folder: Path, office: Office, edit seen: Seen) {
   claim never uses files except [files.read, file_changes.Snapshot.replace_if_unchanged]
   claim if succeeds {
-    any io.save(_, bytes, _) returned _ { bytes == json.encode(office).bytes }
+    any file_changes.Snapshot.replace_if_unchanged(_, _, bytes, _) returned _ {
+      bytes == json.encode(office).bytes
+    }
   }
 
-  io.save("{folder}/{file_name}", json.encode(office))
+  // It never saves over records that this run hasn't loaded or written, or counts those as seen.
+  claim before file_changes.Snapshot.replace_if_unchanged(found, _, _, _) {
+    if found.bytes is some(bytes) { (old seen).has(bytes) }
+  }
+
+  claim every bytes: List<u8> {
+    if seen.has(bytes) { (old seen).has(bytes) or bytes == json.encode(office).bytes }
+  }
+
+  path: Path = "{folder}/{file_name}"
+  found = file_changes.snapshot(path)
+  if found.bytes is some(bytes) {
+    if not seen.has(bytes) { fail io.error(path, :changed) }
+    seen.latest = Frozen.of(bytes)
+  }
+
+  records = Frozen.of(json.encode(office).into_bytes())
+  seen.tried = records
+  found.replace_if_unchanged(path, records.value)
+  seen = Seen { latest: records }
 }
 
 // The file may be there from before a crash. But one that says anything else is never replaced.

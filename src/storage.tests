@@ -15,30 +15,44 @@ fn exported() -> Office {
   office
 }
 
+fn reload() -> Office? {
+  var seen = Seen.nothing()
+  load("office", edit seen)
+}
+
+// Saves as a run does that has just loaded the folder.
+fn save_over(edit office: Office) {
+  var seen = Seen.nothing()
+  _ = load("office", edit seen)
+  save("office", edit office, edit seen)
+}
+
 test "an office reads back as it was saved" {
   io.make_folders("office")
   var office = exported()
-  save("office", edit office)
-  expect load("office") == office and office.unwritten.is_empty()
+  save_over(edit office)
+  expect reload() == office and office.unwritten.is_empty()
 }
 
 test "whatever fails, a notice is either still a draft or in force with both of its files" {
   io.make_folders("office")
   var drafted = with_draft()
-  save("office", edit drafted)
+  save_over(edit drafted)
 
   is_confirmed = simulate(() => sim.with_crashes(() => {
-    var office = (load("office") catch _ { return false }) else panic("the records are gone")
+    var seen = Seen.nothing()
+    var office =
+      (load("office", edit seen) catch _ { return false }) else panic("the records are gone")
     if office.ledger.notices.is_empty() { office = exported() }
-    save("office", edit office) catch _ { return false }
+    save("office", edit office, edit seen) catch _ { return false }
     true
   }))
 
   Disk.restart(Sim.below(9))
 
   // The next run finishes the job.
-  var found = load("office") else panic("the records are gone")
-  save("office", edit found)
+  var found = reload() else panic("the records are gone")
+  save_over(edit found)
   expect found == Office { ..exported(), unwritten: [] } or (found == drafted and not is_confirmed)
   for document in exported().unwritten {
     path: Path = "office/{document.name}"
@@ -52,17 +66,17 @@ test "whatever fails, a notice is either still a draft or in force with both of 
 
 test "whatever fails, she's told that a notice is in force only if it is, and else is warned" {
   io.make_folders("office")
-  var drafted = with_draft()
-  save("office", edit drafted)
+  var drafted = with_draft(), seen = Seen.nothing()
+  save("office", edit drafted, edit seen)
 
   told: Text = simulate(() => {
-    var office = exported()
-    save("office", edit office) catch trouble { return "{trouble.message}" }
+    var office = exported(), known = copy seen
+    save("office", edit office, edit known) catch trouble { return "{trouble.message}" }
     "the notice is in force"
   })
 
   Disk.restart(Sim.below(9))
-  found = load("office") else panic("the records are gone")
+  found = reload() else panic("the records are gone")
   if told.starts_with("the notice is in force") {
     expect found.ledger == exported().ledger
   } else {
@@ -70,13 +84,28 @@ test "whatever fails, she's told that a notice is in force only if it is, and el
   }
 }
 
+test "a save that failed isn't taken for another's, and trying it again makes it last" {
+  io.make_folders("office")
+  var drafted = with_draft(), seen = Seen.nothing()
+  save("office", edit drafted, edit seen)
+
+  var office = if each(false, true) { exported() } else { Office.new() }
+  simulate(() => save("office", edit office, edit seen) catch _ {})
+  expect not is_replaced("office", seen)
+  save("office", edit office, edit seen)
+
+  Disk.restart(Sim.below(9))
+  expect reload() == office
+}
+
 // Exports a notice in the folder, as one run of the program does.
 fn export_another() {
   _lock = lock("office")
-  var office = load("office") else Office.new()
+  var seen = Seen.nothing()
+  var office = load("office", edit seen) else Office.new()
   office.draft_text = opening
   office.export(test_now()) catch blocked { panic("{blocked.reason}") }
-  save("office", edit office)
+  save("office", edit office, edit seen)
 }
 
 test "whatever fails in a new office's first two runs, the folder still opens" {
@@ -88,7 +117,7 @@ test "whatever fails in a new office's first two runs, the folder still opens" {
 
   Disk.restart(Sim.below(9))
   io.make_folders("office")
-  expect load("office") succeeds
+  expect reload() succeeds
 }
 
 test "wherever the power is cut in an export, the folder still opens" {
@@ -97,14 +126,14 @@ test "wherever the power is cut in an export, the folder still opens" {
   Disk.power_loss_after = each(0..40)
   export_another() catch _ {}
   Disk.restart(each(0..10))
-  expect load("office") succeeds
+  expect reload() succeeds
 }
 
 test "wherever the disk fills in an export, the folder still opens" {
   if each(false, true) { export_another() }
   Fs.free_bytes = 100 * each(0..50)
   export_another() catch _ {}
-  expect load("office") succeeds
+  expect reload() succeeds
 }
 
 type Issued = Int where 0 <= it <= 4
@@ -119,7 +148,7 @@ test "records from any earlier day open just if no later export is in the folder
     office.draft_text = opening
     office.export(test_now())
     names = office.unwritten.map(document => document.name)
-    save("office", edit office)
+    save_over(edit office)
     if number == backed_up { backup = office }
     for at, name in reverse names {
       if not is_kept[2 * (number - 1) + at] {
@@ -132,7 +161,7 @@ test "records from any earlier day open just if no later export is in the folder
 
   io.remove("office/office.json")
   if backup is some(older) { io.save("office/office.json", json.encode(older)) }
-  found = load("office") catch trouble {
+  found = reload() catch trouble {
     expect newest_lost is some(name) and "{trouble.message}".contains(name)
     return
   }
@@ -153,19 +182,19 @@ test "only a name that's written as an export's counts" {
     "old-summary-002.txt",
   )
   Fs.files["office/{name}"] = []
-  expect load("office") is none
+  expect reload() is none
 }
 
 test "the highest number is named, however long it is" {
   highest = each("notice-1000.txt", "summary-1000.txt", "notice-{"9".repeat(30)}.txt")
   for name in ["notice-999.txt", "summary-999.txt", highest] { Fs.files["office/{name}"] = [] }
-  expect load("office") fails Trouble(trouble) and "{trouble.message}".contains(highest)
+  expect reload() fails Trouble(trouble) and "{trouble.message}".contains(highest)
 }
 
 test "a folder that can't be listed isn't taken to be empty" {
   io.make_folders("office")
   Fs.list.answer_next(:failed(:denied))
-  expect load("office") fails Trouble { .. }
+  expect reload() fails Trouble { .. }
 }
 
 // Its notice was exported when an excepted date ran from midnight to midnight, even in a night.
@@ -174,7 +203,7 @@ const older_records: Str = embed "older_office.json"
 test "an exported notice keeps its meaning, though its words would now be read another way" {
   io.make_folders("office")
   io.save("office/office.json", older_records)
-  var office = load("office") else panic("the records are gone")
+  var office = reload() else panic("the records are gone")
   office.list_text = names.example_list
   office.draft_text = "Klickitat River is closed on June 15"
   office.export(test_now())
@@ -190,7 +219,7 @@ const daily_records: Str = embed "daily_office.json"
 
 test "daily hours that an earlier version saved are the same, and stay so when they're saved again" {
   Fs.files["office/office.json"] = copy daily_records.bytes
-  var office = load("office") else panic("the records are gone")
+  var office = reload() else panic("the records are gone")
   office.list_text = names.example_list
   office.draft_text = "Zone 6 is closed on June 15"
   office.export(test_now())
@@ -200,8 +229,8 @@ test "daily hours that an earlier version saved are the same, and stay so when t
         daily from 2 am to 4 am, from Tue Jun 15 until further notice (notice 1, sentence 1)
 
     """)
-  save("office", edit office)
-  expect load("office") == office
+  save_over(edit office)
+  expect reload() == office
 }
 
 // Its notice was exported when any year could be typed.
@@ -210,7 +239,7 @@ const far_records: Str = embed "far_office.json"
 test "an exported notice keeps its dates, however far off" {
   Fs.files["office/office.json"] = copy far_records.bytes
   Fs.files["office/notice-001.txt"] = []
-  var office = load("office") else panic("the records are gone")
+  var office = reload() else panic("the records are gone")
   office.list_text = names.example_list
   office.draft_text = "Klickitat River is open to dip nets on June 20."
   office.export(test_now())
@@ -224,7 +253,7 @@ const run_together_records: Str = embed "run_together_office.json"
 
 test "an exported notice keeps its meaning, though its commas would now be refused" {
   Fs.files["office/office.json"] = copy run_together_records.bytes
-  var office = load("office") else panic("the records are gone")
+  var office = reload() else panic("the records are gone")
   office.list_text = names.example_list
   office.draft_text = "Klickitat River is closed on June 15"
   office.export(test_now())
@@ -243,8 +272,8 @@ test "records in which a citation names two sentences, or no notice, are taken f
     each((`"sentence":2`, `"sentence":1`), (`"notice":1,"sentence":2`, `"notice":2,"sentence":2`))
   io.make_folders("office")
   io.save("office/office.json", json.encode(office))
-  expect load("office") == office
+  expect reload() == office
 
   io.save("office/office.json", json.encode(office).replace(sound, damaged))
-  expect load("office") fails Trouble { .. }
+  expect reload() fails Trouble { .. }
 }

@@ -13,6 +13,8 @@ import ./words
 
 const help_text: Str = embed "help.txt"
 
+const start_again = "office.json was changed by something else, so quit and start again. Until then, nothing is saved or exported."
+
 // F1 leads to the first of these, F2 to the second, and so on.
 const function_key_pages: List<Page> = [:help, :list, :summary, :changes, :issued]
 
@@ -23,6 +25,9 @@ pub fn show(edit app: App, now: Minute) {
 
   // A notice is only ever issued from the page that previews it.
   claim if (old app).page is not :export { app.office.ledger == (old app).office.ledger }
+
+  // Nor is one issued on top of records that have been replaced.
+  claim if (old app).is_replaced { app.office.ledger == (old app).office.ledger }
 
   match app.page {
     :draft => draft_page.show(edit app, now)
@@ -47,7 +52,9 @@ pub fn show(edit app: App, now: Minute) {
   // An editor takes Ctrl-Z first, as undo. If nothing took it, the program would be suspended.
   _ = ui.is_pressed(:char('z'), mods: :ctrl)
 
-  if app.save_failure is some(failure) {
+  if app.is_replaced {
+    ui.text("Careful: {start_again}", style: styles.alarm)
+  } else if app.save_failure is some(failure) {
     ui.text("Careful: {failure}", style: styles.alarm)
   } else if not app.exported.is_empty() and app.office.draft_text.is_empty() {
     ui.text("Exported {words.joined(app.exported)} to the office's folder.", style: styles.opened)
@@ -136,15 +143,10 @@ fn issued_page(app: App) {
 
 // Shows just what an export would write, by trying it on a copy of the office.
 fn export_page(edit app: App, now: Minute) {
+  if app.is_replaced { return blocked_page(start_again) }
+
   var trial = copy app.office
-  trial.export(now) catch blocked {
-    ui.panel(
-      "This can't be exported yet",
-      height: :fill,
-      () => ui.text(blocked.reason, style: styles.warning),
-    )
-    return
-  }
+  trial.export(now) catch blocked { return blocked_page(blocked.reason) }
 
   ui.panel("Ready to export", height: :fill, () => ui.scroll("preview", () => {
     warnings(app, now)
@@ -157,6 +159,14 @@ fn export_page(edit app: App, now: Minute) {
   // It takes Ctrl, so that no stray typing can issue a notice.
   ui.text("Press Ctrl-Y to put this notice in force. That can't be undone.", style: styles.heading)
   if ui.is_pressed(:char('y'), mods: :ctrl) { app.export(now) }
+}
+
+fn blocked_page(reason: Str) {
+  ui.panel(
+    "This can't be exported yet",
+    height: :fill,
+    () => ui.text(reason, style: styles.warning),
+  )
 }
 
 fn warnings(app: App, now: Minute) {
