@@ -55,6 +55,48 @@ test "there's a warning if nothing opens what a closure excepts" {
     == "Excepted, but closed anyway: Zone 6 for dip nets on Tue Jun 15"
 }
 
+// The warnings about a sentence after one notice, which don't stop it from being issued.
+fn warnings_on(notice: Str, text: Str) -> List<Text> {
+  expect ledger_of([notice, text]) succeeds
+  remarks_on([notice], text).filter(remark => remark.starts_with("Excepted"))
+}
+
+fn open_anyway(what: Str) -> List<Text> {
+  ["Excepted, but open anyway: {what} (notice 1, sentence 1)"]
+}
+
+test "there's a warning for an excepted place that's outside its sentence" {
+  river = "Klickitat River is open to gillnets until further notice."
+  ending = "to gillnets on June 14, except Spring Creek Sanctuary and Klickitat River."
+  expect warnings_on(river, "Zone 6 is open {ending}")
+    == open_anyway("Klickitat River for gillnets on Mon Jun 14")
+  expect warnings_on(season, "Zone 6 is closed {ending}")
+    == ["Excepted, but closed anyway: Klickitat River for gillnets on Mon Jun 14"]
+}
+
+test "there's a warning for excepted gear that's outside its sentence, if it's named" {
+  dip_nets = "Zone 6 is open to dip nets until further notice."
+  opening = "Zone 6 is open to gillnets on June 14, except"
+  expect warnings_on(dip_nets, "{opening} all gear in Spring Creek Sanctuary.")
+    == open_anyway("Spring Creek Sanctuary for dip nets on Mon Jun 14")
+  expect warnings_on(dip_nets, "{opening} Spring Creek Sanctuary.").is_empty()
+}
+
+test "there's one warning for excepted dates, though they run outside their sentence" {
+  draft = "{season}, except John Day Pool from June 16 through June 20."
+  expect warnings_on("John Day Pool is open to gillnets from June 18 until further notice.", draft)
+    == open_anyway("John Day Pool for gillnets from Fri Jun 18 through Sun Jun 20")
+  expect warnings_on("John Day Pool is open to gillnets until further notice.", draft)
+    == open_anyway("John Day Pool for gillnets from Wed Jun 16 through Sun Jun 20")
+}
+
+test "excepted weekdays with no dates are warned of within their sentence's dates" {
+  draft = "Zone 6 is open to gillnets daily from 6 am to noon on Mondays through Fridays, from June 14 through June 19, except Mondays and Saturdays."
+  expect warnings_on("John Day Pool is open to gillnets until further notice.", draft)
+    == open_anyway("John Day Pool for gillnets on Mon Jun 14")
+      + open_anyway("John Day Pool for gillnets on Sat Jun 19")
+}
+
 test "a sentence is set among every notice that reaches its hours, if only by a minute" {
   earlier = [
     "John Day Pool is open to dip nets from June 11 to 12:01 am June 14",
