@@ -137,8 +137,25 @@ pub fn Drawn.covers(self, spot: Spot, tick: Tick, occasion: Occasion) -> Bool {
     and not @exceptions.any(each => each.takes(spot) and each.has(tick, @hours, occasion))
 }
 
+// An exception names this, even outside its sentence. The places, gear or dates that it doesn't
+// name are the sentence's.
 pub fn Drawn.excepts(self, spot: Spot, tick: Tick, occasion: Occasion) -> Bool {
-  @names(spot) and @has(tick, occasion) and not @covers(spot, tick, occasion)
+  own_spots = all_spots().filter(each => @names(each))
+  dates = Phrase { ..@hours, daily: none, week: none }
+  @exceptions.any(exception => {
+    names_places = exception.names is some(:places(_) | :places_to(..) | :gear_in(..))
+    names_gear = exception.names is some(:gear(_) | :places_to(..) | :gear_in(..))
+    is_then = match exception.hours {
+      some(phrase) if not phrase.is_empty() => exception.has(tick, @hours, occasion)
+        and (phrase.dates is not :unsaid or dates.has(tick, @hours.daily, occasion))
+      else => @has(tick, occasion)
+    }
+
+    is_then
+      and exception.takes(spot)
+      and (names_places or own_spots.any(each => each.place == spot.place))
+      and (names_gear or own_spots.any(each => each.gear == spot.gear))
+  })
 }
 
 fn Drawn.allows(self, exception: Exception, occasion: Occasion) -> Bool {
