@@ -38,6 +38,9 @@
   it, and the editor warns whenever something that an opening excepts is open anyway.
 - It also warns if something that a closure excepts is closed anyway, unless the draft closes it.
   Neither warning is given for hours that are over, and neither stops an export.
+- Both warnings cover all that an exception names, even outside its sentence. The places, gear or dates
+  that it doesn't name are its sentence's, and so are its hours if it names no time at all. Those dates
+  count in full, even if the sentence has only some weekdays or hours of them.
 - An opening with a narrower closure in the same notice is a contradiction. Neither the later nor
   the narrower sentence wins, and the manager settles it, usually with "except".
 - An export puts a notice in force for good. A mistake is mended by a later notice.

@@ -1,14 +1,14 @@
 // A notice that's being written: one sentence or note to a line.
 import unicode
 import ./contradictions { Charge, Contradiction, clash, is_consistent, shows }
-import ./grammar
+import ./grammar { Understood }
 import ./hours { Hours, Minute, includes }
 import ./names { Names }
-import ./sentences { Fishery, Sentence, Source, are_in_order }
+import ./sentences { Fishery, Scope, Sentence, Source, are_in_order }
 import ./words { Mistake }
 
 // A note is printed with the notice, and neither opens nor closes anything.
-pub type Meaning = blank | note | sentence(Sentence) | unread(Source, Mistake)
+pub type Meaning = blank | note | sentence(Understood) | unread(Source, Mistake)
 
 // `start` is the byte of the draft at which the line begins.
 pub data Line { text: Text, start: Size, meaning: Meaning }
@@ -16,13 +16,13 @@ pub data Line { text: Text, start: Size, meaning: Meaning }
 pub fn Line.source(self) -> Source? {
   match @meaning {
     :blank | :note => none
-    :sentence(sentence) => sentence.source
+    :sentence(understood) => understood.sentence.source
     :unread(source, _) => source
   }
 }
 
 pub fn Line.sentence(self) -> Sentence? {
-  if @meaning is :sentence(sentence) { sentence } else { none }
+  if @meaning is :sentence(understood) { understood.sentence } else { none }
 }
 
 pub type Draft {
@@ -94,18 +94,25 @@ fn meaning_of(line: Str, source: Source, list: Names, now: Minute) -> Meaning {
   claim match result {
     :blank => unicode.trim(line).is_empty()
     :note => unicode.trim(line).lower_ascii().starts_with("note:")
-    :sentence(sentence) => sentence.source == source
+    :sentence(understood) => understood.sentence.source == source
     :unread(named, _) => named == source
   }
 
   content = unicode.trim(line)
   if content.is_empty() { return :blank }
   if content.lower_ascii().starts_with("note:") { return :note }
-  sentence = grammar.read_sentence(line, source, list, now) catch mistake {
+  understood = grammar.read_sentence(line, source, list, now) catch mistake {
     return :unread(source, mistake)
   }
 
-  :sentence(sentence)
+  :sentence(understood)
+}
+
+// All that the exceptions of one of its sentences name.
+pub fn Draft.excepted_by(self, source: Source) -> List<Scope> {
+  some(:sentence(understood)) =
+    @lines.first_where(line => line.source() == source)?.meaning else panic("it's in the draft")
+  understood.excepted
 }
 
 // The hours in which one sentence opens the fishery and another closes it.

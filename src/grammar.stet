@@ -9,10 +9,10 @@
 //
 // Only "except" begins another, so a comma or semicolon that might seem to is refused.
 import ./dates { has_read_only_near_years }
-import ./hours { Minute, Window, from_now_on }
+import ./hours { Hours, Minute, from_now_on }
 import ./names { Kind, Names }
 import ./sentences { Effect, Fishery, Scope, Sentence, Source }
-import ./when { hours_come_next, read_hours }
+import ./when { Reading, hours_come_next, read_hours }
 import ./words { Mistake, Reader, keys_of }
 import ./years { PossibleTime }
 
@@ -20,11 +20,16 @@ const before_places = ["in", "at"]
 const before_gear = ["to", "for"]
 const before_exception = ["except", "and except"]
 
+// `excepted` is all that a reader finds named by each exception, even outside the sentence.
+pub data Understood { sentence: Sentence, excepted: List<Scope> }
+
 // Every word of the line has to be understood. Nothing is skipped or guessed.
-pub fn read_sentence(line: Str, source: Source, list: Names, now: Minute) -> Sentence {
-  claim if succeeds { result.source == source }
+pub fn read_sentence(line: Str, source: Source, list: Names, now: Minute) -> Understood {
+  claim if succeeds { result.sentence.source == source }
   claim if succeeds {
-    any fishery: Fishery, minute: Minute { now <= minute and result.covers(fishery, minute) }
+    any fishery: Fishery, minute: Minute {
+      now <= minute and result.sentence.covers(fishery, minute)
+    }
   }
 
   claim if succeeds { has_read_only_near_years(now) }
@@ -32,7 +37,7 @@ pub fn read_sentence(line: Str, source: Source, list: Names, now: Minute) -> Sen
   // A far year may be why the hours are over or the weekday is wrong, so she's told of it before
   // any other mistake, except for a possible time.
   var reader = Reader.new(line)
-  sentence = read_parts(edit reader, source, list, now) catch e {
+  understood = read_parts(edit reader, source, list, now) catch e {
     match e {
       PossibleTime(found) => fail found.mistake
       Mistake(mistake) => fail reader.objection else mistake
@@ -40,10 +45,10 @@ pub fn read_sentence(line: Str, source: Source, list: Names, now: Minute) -> Sen
   }
 
   if reader.objection is some(mistake) { fail mistake }
-  sentence
+  understood
 }
 
-fn read_parts(edit reader: Reader, source: Source, list: Names, now: Minute) -> Sentence {
+fn read_parts(edit reader: Reader, source: Source, list: Names, now: Minute) -> Understood {
   claim if succeeds and reader.objection is none { has_read_only_near_years(now) }
 
   (effect, places, gear) = read_subject(edit reader, list)
@@ -59,7 +64,7 @@ fn read_parts(edit reader: Reader, source: Source, list: Names, now: Minute) -> 
     )
   }
 
-  var sentence = Sentence { source, effect, scope }
+  var sentence = Sentence { source, effect, scope }, excepted = List<Scope>()
   while not reader.is_done() {
     if not reader.accept_any(before_exception) {
       fail reader.expected("“except”, or begin a new line for a new sentence")
@@ -67,18 +72,13 @@ fn read_parts(edit reader: Reader, source: Source, list: Names, now: Minute) -> 
 
     // Reading past a stray mark may be what led to the mistake.
     start = reader.position
-    exception = read_exception(
-      edit reader,
-      sentence.scope,
-      reading.daily,
-      list,
-      now,
-    ) catch Mistake(mistake) {
-      fail stray_mark(reader, start) else mistake
+    (exception, named) = read_exception(edit reader, scope, reading, list, now) catch Mistake(e) {
+      fail stray_mark(reader, start) else e
     }
 
     if stray_mark(reader, start) is some(mistake) { fail mistake }
     sentence.exceptions.push(exception)
+    excepted.push(named)
   }
 
   if not sentence.covers_some_of(from_now_on(now)) {
@@ -88,7 +88,7 @@ fn read_parts(edit reader: Reader, source: Source, list: Names, now: Minute) -> 
     )
   }
 
-  sentence
+  Understood { sentence, excepted }
 }
 
 // Reads everything up to the hours, and returns the effect, the places and the gear.
@@ -141,15 +141,16 @@ fn read_names(edit reader: Reader, list: Names, kind: Kind) -> List<Text> {
   accept_names(edit reader, list, kind) else fail reader.expected(wanted)
 }
 
-// What an exception leaves unsaid is the same as in its sentence, whose daily hours were written
-// as `daily`.
+// What an exception leaves unsaid is the same as in its sentence, whose hours were read as
+// `written`. Returns it as it's filed, and as a reader takes it. They differ if it repeats and has
+// no dates, since it's then filed with no start or end.
 fn read_exception(
   edit reader: Reader,
   whole: Scope,
-  daily: Window,
+  written: Reading,
   list: Names,
   now: Minute,
-) -> Scope {
+) -> (Scope, Scope) {
   claim if succeeds and reader.objection is none {
     (old reader).objection is none and has_read_only_near_years(now)
   }
@@ -181,10 +182,12 @@ fn read_exception(
     for position in start..=reader.position { reader.note_joint(position) }
   }
 
+  var is_undated = false
   if hours_come_next(reader) {
-    reading = read_hours(edit reader, now, excepted_from: daily)
+    reading = read_hours(edit reader, now, excepted_from: written.daily)
     years.check(reading.dates, now)
     exception.hours = reading.hours
+    is_undated = reading.span is none
   }
 
   if not (is_just_a_list and may_be_misspelled(reader, list)) { reader.note_joint(reader.position) }
@@ -195,7 +198,10 @@ fn read_exception(
     fail reader.mistake_since(start, "This exception is outside what the sentence covers.")
   }
 
-  exception
+  if not is_undated { return (exception, exception) }
+  (from, until) = written.span else panic("a sentence has dates")
+  dated = Hours.of(from, until, exception.hours.pattern) else panic("it overlaps the sentence")
+  (exception, Scope { ..exception, hours: dated })
 }
 
 // What comes next could be one more name of a list, so it's at fault, and not a comma before it.

@@ -13,7 +13,7 @@ const gillnets: List<Text> = ["set gillnets", "drift gillnets"]
 const example = Names.parse(names.example_list)
 
 fn sentence_in(line: Str) -> Sentence {
-  read_sentence(line, Source { notice: 1, sentence: 1 }, example, test_now())
+  read_sentence(line, Source { notice: 1, sentence: 1 }, example, test_now()).sentence
 }
 
 // The words at fault, and what's said about them.
@@ -147,7 +147,7 @@ test "however a sentence's last time is written, a period after it changes nothi
 test "a name that begins with “at” can be excepted" {
   list = Names.parse("Places:\nThe Dam\nAt the Dam\nThe Falls\nGear:\nnets")
   line = "All places are open to nets on June 14, except At the Dam"
-  sentence = read_sentence(line, Source { notice: 1, sentence: 1 }, list, test_now())
+  sentence = read_sentence(line, Source { notice: 1, sentence: 1 }, list, test_now()).sentence
   expect sentence.exceptions[0].places == ["At the Dam"]
 }
 
@@ -173,7 +173,7 @@ test "any name that the list accepts is read as itself, wherever it stands" (
     "{whole} {gear} at {place}",
   ]
   for line in lines {
-    sentence = read_sentence(line, Source { notice: 1, sentence: 1 }, list, test_now())
+    sentence = read_sentence(line, Source { notice: 1, sentence: 1 }, list, test_now()).sentence
     named = sentence.exceptions.first() else sentence.scope
     expect named.places == [place] and named.gear == [gear]
   }

@@ -3,7 +3,7 @@ import ./changes { Change, are_made_by, only_its_own_hours_matter }
 import ./drafts { Draft }
 import ./hours { Hours, Minute, from_now_on, intersect, subtract }
 import ./names { Kind, Names }
-import ./overlay { in_force, open_periods, opened_under, sources_of }
+import ./overlay { Period, in_force, open_periods, opened_under, sources_of }
 import ./runs
 import ./sentences { Fishery, Sentence, order_leaves_no_two_alike }
 import ./when { run_text }
@@ -31,8 +31,7 @@ pub type Setting {
   pub readonly sentence: Sentence,
   pub readonly changes: List<(Fishery, Change)>,
   draft: read Draft,
-  // The issued sentences that are in force during this one, and then the whole draft.
-  laid: List<Sentence>,
+  issued: [Sentence],
 }
 
 pub fn Setting.new(issued: [Sentence], draft: Draft, sentence: Sentence) -> Setting {
@@ -57,7 +56,7 @@ pub fn Setting.new(issued: [Sentence], draft: Draft, sentence: Sentence) -> Sett
     only_its_own_hours_matter(found, kept, issued, draft.sentences, at)
   }
 
-  Setting { sentence, changes: found, draft, laid }
+  Setting { sentence, changes: found, draft, issued }
 }
 
 // The minute that she most needs to see: of those to come, the first that's disputed, or else
@@ -76,7 +75,7 @@ fn Setting.first_to_come(self, spans: [Hours]) -> Minute? {
 
 // The ones that need her attention come first.
 pub fn Setting.remarks(self, list: Names) -> List<Remark> {
-  facts = @changes.flat_map(((fishery, change)) => @effects(fishery, change) + @surprises(fishery))
+  facts = @changes.flat_map(((fishery, change)) => @effects(fishery, change)) + @surprises()
   Topic.all.flat_map(topic => in_words(topic, facts.filter(fact => fact.topic == topic), list))
 }
 
@@ -113,14 +112,30 @@ fn Setting.effects(self, fishery: Fishery, change: Change) -> List<Fact> {
     + @facts(if is_opening { :already_open } else { :already_closed }, fishery, unchanged)
 }
 
+// These cover all that the exceptions name, even outside the sentence, unless it's over.
+fn Setting.surprises(self) -> List<Fact> {
+  excepted = @draft.excepted_by(@sentence.source)
+  from = excepted.map(each => each.hours.from).min() else return []
+  until = excepted.map(each => each.hours.until).max() else return []
+  range = Hours.of(max(from, @draft.read_at), until) else return []
+  laid = in_force(@issued, range) + @draft.sentences
+
+  // The sentence's own places and gear come first, in its order.
+  var fisheries = Set.of(@sentence.scope.fisheries())
+  for each in excepted { fisheries.extend(each.fisheries()) }
+  fisheries.keys().flat_map(fishery => {
+    named = excepted.filter(each => each.names(fishery)).map(each => each.hours)
+    if named.is_empty() { return [] }
+
+    // Exceptions may overlap, so they're put together by cutting out their gaps.
+    spans = subtract([range], subtract([range], named))
+    @surprises_in(fishery, spans, open_periods(laid, fishery, range))
+  })
+}
+
 // An exception only leaves things as they were, but a reader expects the opposite of its sentence.
 // So she's warned whatever keeps an opening's exception open, even another sentence of the draft.
-fn Setting.surprises(self, fishery: Fishery) -> List<Fact> {
-  if not @sentence.exceptions.any(exception => exception.names(fishery)) { return [] }
-
-  to_come = intersect([@sentence.scope.hours], [from_now_on(@draft.read_at)])
-  excepted = subtract(to_come, @sentence.hours_for(fishery))
-  open = open_periods(@laid, fishery, @sentence.scope.hours)
+fn Setting.surprises_in(self, fishery: Fishery, excepted: [Hours], open: [Period]) -> List<Fact> {
   match @sentence.effect {
     :opens => sources_of(open).flat_map(source => {
       @facts(

@@ -116,7 +116,7 @@ fn changes_page(app: App, now: Minute) {
       line = lines[index]
       ui.text("{index + 1}. {line.text}", style: styles.heading)
       if line.meaning is :unread(_, mistake) { ui.text(mistake.message, style: styles.warning) }
-      if line.meaning is :sentence(sentence) {
+      if line.sentence() is some(sentence) {
         setting = Setting.new(app.office.ledger.sentences, draft, sentence)
         for remark in setting.remarks(list) { draft_page.show_remark(remark) }
       }

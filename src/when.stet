@@ -31,8 +31,9 @@ pub fn hours_come_next(reader: Reader) -> Bool {
     or weekdays_come_next(reader)
 }
 
-// `daily` is the window as it was written.
-pub data Reading { hours: Hours, daily: Window, dates: List<TypedDate> }
+// `daily` is the window as it was written. `span` is where the dates begin and end, whatever
+// repeats within them, and is none if there are none.
+pub data Reading { hours: Hours, daily: Window, dates: List<TypedDate>, span: (Int, Int)? }
 
 // For an exception, `excepted_from` is the window that was written in its sentence. An exception
 // may give hours that repeat with no dates, and they then have no start or end.
@@ -51,7 +52,8 @@ pub fn read_hours(edit reader: Reader, now: Minute, excepted_from: Window? = non
     fail reader.expected("the dates: “from”, “on” or “until further notice”")
   }
 
-  (first, last) = if has_no_dates and excepted_from is not none {
+  is_undated = has_no_dates and excepted_from is not none
+  (first, last) = if is_undated {
     (End.undated(0), End.undated(end_of_time))
   } else {
     read_bounds(edit reader, now)
@@ -81,7 +83,14 @@ pub fn read_hours(edit reader: Reader, now: Minute, excepted_from: Window? = non
   }
 
   dates = [first, last].filter_map(end => end.typed)
-  Reading { hours: found, daily: cycle.window(), dates }
+  span = if is_undated { none } else { whole_span(first.bound, last.bound, cycle.window()) }
+  Reading { hours: found, daily: cycle.window(), dates, span }
+}
+
+// Each whole date counts in full, and the small hours of a night belong to the date before.
+fn whole_span(first: Bound, last: Bound, daily: Window) -> (Int, Int) {
+  turn = if daily.passes_midnight() { daily.closes } else { 0 }
+  stretch(first, last, Window { opens: turn, closes: turn }, all_day)
 }
 
 // A weekday with no times that's excepted from hours that pass midnight is the night that begins on
