@@ -156,6 +156,33 @@ fn read_exception(
   }
 
   start = reader.position
+  var exception = read_excepted_names(edit reader, whole, list), is_undated = false
+  if hours_come_next(reader) {
+    reading = read_hours(edit reader, now, excepted_from: written.daily)
+    years.check(reading.dates, now)
+    reader.note_joint(reader.position)
+    exception.hours = reading.hours
+    is_undated = reading.span is none
+  }
+
+  // This is nearly always a slip, such as a wrong date, which would leave the right one uncovered.
+  shares_a_fishery = exception.fisheries().any(fishery => whole.names(fishery))
+  if not shares_a_fishery or exception.hours.overlap(whole.hours) is none {
+    fail reader.mistake_since(start, "This exception is outside what the sentence covers.")
+  }
+
+  (exception, if is_undated { within_dates(exception, written) } else { exception })
+}
+
+fn within_dates(exception: Scope, written: Reading) -> Scope {
+  (from, until) = written.span else panic("a sentence has dates")
+  dated = Hours.of(from, until, exception.hours.pattern) else panic("it overlaps the sentence")
+  Scope { ..exception, hours: dated }
+}
+
+// Reads all of an exception that comes before its hours.
+fn read_excepted_names(edit reader: Reader, whole: Scope, list: Names) -> Scope {
+  start = reader.position
   reader.note_joint(start)
   var exception = copy whole, list_end = start
 
@@ -180,28 +207,11 @@ fn read_exception(
   is_just_a_list = reader.position == list_end and not hours_come_next(reader)
   if not is_just_a_list {
     for position in start..=reader.position { reader.note_joint(position) }
+  } else if not may_be_misspelled(reader, list) {
+    reader.note_joint(reader.position)
   }
 
-  var is_undated = false
-  if hours_come_next(reader) {
-    reading = read_hours(edit reader, now, excepted_from: written.daily)
-    years.check(reading.dates, now)
-    exception.hours = reading.hours
-    is_undated = reading.span is none
-  }
-
-  if not (is_just_a_list and may_be_misspelled(reader, list)) { reader.note_joint(reader.position) }
-
-  // This is nearly always a slip, such as a wrong date, which would leave the right one uncovered.
-  shares_a_fishery = exception.fisheries().any(fishery => whole.names(fishery))
-  if not shares_a_fishery or exception.hours.overlap(whole.hours) is none {
-    fail reader.mistake_since(start, "This exception is outside what the sentence covers.")
-  }
-
-  if not is_undated { return (exception, exception) }
-  (from, until) = written.span else panic("a sentence has dates")
-  dated = Hours.of(from, until, exception.hours.pattern) else panic("it overlaps the sentence")
-  (exception, Scope { ..exception, hours: dated })
+  exception
 }
 
 // What comes next could be one more name of a list, so it's at fault, and not a comma before it.
