@@ -146,8 +146,8 @@ jobs that they rely on are only tested:
   until both have been. Only saving writes files. That a save follows each change, where the files
   go, what a crash leaves on the disk, and loading it again are only tested.
 - A save replaces office.json only after finding it missing, or holding bytes that this run loaded or
-  tried to save. No key issues a notice once it's been found to hold others. That it's looked at before
-  each key, and again just before it's replaced, is only tested.
+  tried to save. No key issues a notice while it's known to hold others. That the run keeps track of
+  those bytes from one save to the next, and looks at the file before each key, is only tested.
 
 **Starting**
 - An office isn't loaded or begun if the folder has a notice or summary file whose number the records

@@ -12,7 +12,11 @@ pub data Trouble { message: LogLine }
 // that then failed may have left. They're frozen since the interface copies its state at every key.
 pub type Seen { latest: Frozen<List<u8>>? = none, tried: Frozen<List<u8>>? = none }
 
-pub fn Seen.nothing() -> Seen { Seen {} }
+pub fn Seen.nothing() -> Seen {
+  claim every bytes: List<u8> { not result.has(bytes) }
+
+  Seen {}
+}
 
 fn Seen.has(self, bytes: [u8]) -> Bool {
   (@latest is some(latest) and latest.value == bytes)
