@@ -279,3 +279,13 @@ pub fn Phrase.has(self, tick: Tick, daily: (Time, Time)?, occasion: Occasion) ->
     :unsaid => true
   }
 }
+
+// Where a phrase with no times of its own is excepted from nightly hours, its weekdays are just their
+// nights, and its first date begins with that date's night. `has` counts the day before each too.
+pub fn Phrase.skips_the_day(self, tick: Tick, nightly: (Time, Time)?) -> Bool {
+  (begins, ends) = nightly else return false
+  is_daytime = 0 < ends % 6 <= tick.clock < begins % 6
+  if not is_daytime or @daily is not none { return false }
+  if @week is some(week) { return week is :days(..) }
+  @dates is :on(date) | :between(:date(date), _) and tick.date == date
+}

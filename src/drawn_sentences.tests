@@ -147,6 +147,7 @@ pub fn Drawn.excepts(self, spot: Spot, tick: Tick, occasion: Occasion) -> Bool {
     names_gear = exception.names is some(:gear(_) | :places_to(..) | :gear_in(..))
     is_then = match exception.hours {
       some(phrase) if not phrase.is_empty() => exception.has(tick, @hours, occasion)
+        and not phrase.skips_the_day(tick, @hours.daily)
         and (phrase.dates is not :unsaid or dates.has(tick, @hours.daily, occasion))
       else => @has(tick, occasion)
     }

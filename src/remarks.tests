@@ -97,6 +97,13 @@ test "excepted weekdays with no dates are warned of within their sentence's date
       + open_anyway("John Day Pool for gillnets on Sat Jun 19")
 }
 
+test "a weekday or date that's excepted from nightly hours is warned of for just its night" {
+  nightly = "Zone 6 is open to gillnets nightly from 8 pm to 4 am, from June 14 through June 17"
+  draft = "{nightly}, except {each("Tuesdays", "on June 15")}."
+  expect warnings_on("John Day Pool is open to gillnets until further notice.", draft)
+    == open_anyway("John Day Pool for gillnets from 8 pm Tue Jun 15 to 4 am Wed Jun 16")
+}
+
 test "a sentence is set among every notice that reaches its hours, if only by a minute" {
   earlier = [
     "John Day Pool is open to dip nets from June 11 to 12:01 am June 14",
