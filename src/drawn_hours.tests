@@ -280,8 +280,9 @@ pub fn Phrase.has(self, tick: Tick, daily: (Time, Time)?, occasion: Occasion) ->
   }
 }
 
-// Where a phrase with no times of its own is excepted from nightly hours, its weekdays are just their
-// nights, and its first date begins with that date's night. `has` counts the day before each too.
+// Where a phrase with no times of its own is excepted from nightly hours, its weekdays are just
+// their nights, and its first date begins with that date's night. `has` counts the day before each
+// too.
 pub fn Phrase.skips_the_day(self, tick: Tick, nightly: (Time, Time)?) -> Bool {
   (begins, ends) = nightly else return false
   is_daytime = 0 < ends % 6 <= tick.clock < begins % 6
