@@ -5,6 +5,7 @@ import ./ledgers { Ledger }
 import ./moments { test_now }
 import ./names { Names }
 import ./offices { Blocked, Office }
+import ./remarks { Setting }
 import ./summary { summary_text }
 
 const season = "Zone 6 is open to gillnets from June 14 through July 31"
@@ -62,6 +63,13 @@ test "a comma that's allowed isn't blamed for another mistake, and a far year co
   expect complaint("except The Dalles Pool, Jon Day Pool.").starts_with("[Jon]")
   expect complaint("except on Monday, July 5, 2028.").contains("Check the weekday")
   expect complaint("except Sundays; on July 4, 2072.").contains("Write a year")
+}
+
+test "before any “except”, commas and semicolons are free" {
+  line = "Zone 6; Klickitat River are open to gillnets; on Mondays; from June 14 through July 31."
+  draft = draft_after(Ledger.new(), line)
+  expect Setting.new([], draft, draft.sentences[0]).remarks(example).map(each => each.text)
+    == ["Opens all places for gillnets on Mondays, from Mon Jun 14 through Mon Jul 26"]
 }
 
 test "a second “except” begins a second exception" {

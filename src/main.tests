@@ -241,6 +241,21 @@ test "records that are copied in are left alone, and she's told to start again" 
   })
 }
 
+test "quitting after records were copied in prints the draft, and says why" with scenarios {
+  scenarios.run(main, autostart: false, () => {
+    newer = newer_records()
+    program = start()
+    write_file("office/office.json", newer)
+    program.type_text("{day_off}{quit}")
+    expect program.wait_for_exit(5s) == 1
+    expect program.terminal_output().replace("\r\n", "\n").ends_with("""
+      {day_off}
+      notices: office.json was changed by something else, and has been left as it is, so your latest changes aren't saved. Your work is printed above.
+
+      """)
+  })
+}
+
 test "a notice that's being previewed isn't issued once records are copied in" with scenarios {
   scenarios.run(main, autostart: false, () => {
     newer = newer_records()

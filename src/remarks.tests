@@ -104,6 +104,17 @@ test "a weekday or date that's excepted from nightly hours is warned of for just
     == open_anyway("John Day Pool for gillnets from 8 pm Tue Jun 15 to 4 am Wed Jun 16")
 }
 
+test "excepted daily hours are warned of from the end of the night before to that of the last" {
+  draft = "Zone 6 is open to gillnets nightly from 8 pm to 4 am, from June 14 through June 16, except John Day Pool daily from 2 am to 6 am."
+  expect warnings_on("Zone 6 is open to gillnets until further notice.", draft)
+    == [
+      "from 4 am to 6 am on Mon Jun 14",
+      "from 2 am to 6 am on Tue Jun 15",
+      "from 2 am to 6 am on Wed Jun 16",
+      "from 2 am to 4 am on Thu Jun 17",
+    ].flat_map(when => open_anyway("John Day Pool for gillnets {when}"))
+}
+
 test "a sentence is set among every notice that reaches its hours, if only by a minute" {
   earlier = [
     "John Day Pool is open to dip nets from June 11 to 12:01 am June 14",

@@ -133,6 +133,16 @@ test "the old name is refused, and Tab gives the new one" {
   expect problem.starts_with("Line ") and problem.ends_with(news)
 }
 
+test "a warning gives the new name, below the draft and in the preview" {
+  var desk = office_with(pool_as(lake), ["John Day Pool {dip_nets_in}"]).desk()
+  warning =
+    "Excepted, but open anyway: Lake Umatilla for dip nets on Mon Jun 14 (notice 1, sentence 1)"
+  expect desk.paste("Zone 6 is open to dip nets on June 14, except Lake Umatilla.")
+    .contains(warning)
+  preview = desk.press(export_key)
+  expect preview.contains("Ready to export") and preview.contains("Sentence 1: {warning}")
+}
+
 test "gear is renamed in the same way" {
   var office = office_with(with_line(example_list, "hoop nets", "bag nets, formerly hoop nets"))
   expect office.summary()
@@ -407,6 +417,19 @@ test "an old name can't come to mean other water" {
   office.list_text = office.list_text.replace("\nZone 6 =", "\n{added}\nZone 6 =")
   expect office.list().mistakes.map(mistake => office.list_text.lines()[mistake.line]) == [added]
   expect office.issue("Zone 6 is closed until further notice.") fails Blocked { .. }
+}
+
+test "a group can't take a place's latest name, and the lower of their lines has the mistake" {
+  var office = lake_alone()
+  (pool, group) = ("John Day Pool", "Lake Umatilla = Klickitat River")
+  (upper, lower) = each((pool, group), (group, pool))
+  office.list_text = example_list
+    .replace(", {pool}", "")
+    .replace("\n{pool}\nKlickitat River\n", "\nKlickitat River\n{upper}\n{lower}\n")
+  [mistake] = office.list().mistakes else panic("there isn't just one mistake")
+  expect office.list_text.lines()[mistake.line] == lower
+  expect mistake.message
+    == "“Lake Umatilla” is “John Day Pool” in your notices, so it can't name anything else."
 }
 
 test "respelling a renamed place's latest name doesn't part it from its old one" {

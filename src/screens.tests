@@ -15,6 +15,7 @@ pub const page_down = "\x1b[6~"
 pub const export_key = "\x18"
 pub const confirm_key = "\x19"
 pub const undo = "\x1a"
+pub const redo = "\x12"
 pub const f1 = "\x1bOP"
 pub const f2 = "\x1bOQ"
 pub const f3 = "\x1bOR"

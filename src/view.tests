@@ -1,6 +1,8 @@
 import ./example_office { ledger_of }
 import ./names { example_list }
-import ./screens { Desk, confirm_key, escape, export_key, f1, f2, f3, f4, f5, f7, f8, undo, up }
+import ./screens {
+  Desk, confirm_key, escape, export_key, f1, f2, f3, f4, f5, f7, f8, redo, undo, up,
+}
 
 fn screen_after(keys: Str) -> Text {
   var desk = Desk()
@@ -18,6 +20,15 @@ test "Ctrl-Z undoes typing in the list too, and leaves the draft alone" {
   var desk = Desk()
   _ = desk.press("kept{f2}oops{undo}")
   expect desk.app.office.list_text == example_list and desk.app.office.draft_text == "kept"
+}
+
+test "Ctrl-Z takes out what was pasted, and Ctrl-R puts it back" {
+  var desk = Desk()
+  _ = desk.paste("Zone 6")
+  _ = desk.press(undo)
+  expect desk.app.office.draft_text.is_empty()
+  _ = desk.press(redo)
+  expect desk.app.office.draft_text == "Zone 6"
 }
 
 test "a long draft scrolls to the caret" {
@@ -76,6 +87,25 @@ test "a warning about an exception is repeated before export" {
   var desk = Desk(["John Day Pool is open to dip nets until further notice"])
   _ = desk.paste("Zone 6 is open to dip nets on June 14, except John Day Pool")
   expect desk.press(export_key).contains("Sentence 1: Excepted, but open anyway: John Day Pool")
+}
+
+test "so is a warning about what a closure excepts" {
+  var desk = Desk([], (120, 24))
+  _ = desk.paste("Zone 6 is closed on June 14, except John Day Pool to dip nets.")
+  preview = desk.press(export_key)
+  expect preview.contains("Ready to export")
+  expect preview.contains(
+    "Sentence 1: Excepted, but closed anyway: John Day Pool for dip nets on Mon Jun 14"
+  )
+}
+
+test "a note by itself is no notice, on any page" {
+  var desk = Desk()
+  expect desk.paste("Note: The run is low.")
+    .contains("A note is printed with the notice. It opens and closes nothing.")
+  expect desk.press(export_key).contains("The draft doesn't open or close anything.")
+  expect desk.press(f3).contains("Summary, without the draft")
+  expect desk.press(f5).contains("No notice has been exported yet.")
 }
 
 test "the summary counts the draft only once it could be exported" {
@@ -154,6 +184,12 @@ test "Tab finishes a name" {
   expect desk.press("\rkl").contains("Tab: Klickitat River")
   _ = desk.press("\t is open to \tdr\t")
   expect desk.app.office.draft_text == "\nKlickitat River is open to drift gillnets"
+}
+
+test "Tab's offer has the other names that fit" {
+  var desk = Desk()
+  expect desk.paste("Zone 6 is open to gillnets on June 14, except d")
+    .contains("Tab: The Dalles Pool (or type on for drift gillnets, dip nets)")
 }
 
 const phrases = [
