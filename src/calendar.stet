@@ -3,6 +3,7 @@ import ./changes { Change, is_open, is_open_only, marks_closed, marks_opened, op
 import ./contradictions { clash }
 import ./drafts { Draft }
 import ./hours { Hours, Minute, day, end_of_time, has_a_minute, includes, intersect, subtract }
+import ./labels
 import ./names { Names }
 import ./overlay { in_force, stays_alike_under }
 import ./sentences { Fishery, Sentence, fisheries_named }
@@ -79,14 +80,14 @@ pub fn rows(
 ) -> List<Row> {
   scene = Scene.new(issued, draft, caret_changes, grid)
   unlisted = scene.unlisted(list)
-  list.singles_and(:place, unlisted.map(fishery => fishery.place)).flat_map(place => {
+  labels.in_order(list, :place, unlisted.map(fishery => fishery.place)).flat_map(place => {
     unlisted_here = unlisted.filter(fishery => fishery.place == place)
     var gear_by_cells = Map<List<Cell>, List<Text>>()
-    for gear in list.singles_and(:gear, unlisted_here.map(fishery => fishery.gear)) {
+    for gear in labels.in_order(list, :gear, unlisted_here.map(fishery => fishery.gear)) {
       gear_by_cells.get_or_insert(scene.cells(Fishery { place, gear }), []).push(gear)
     }
 
-    place_rows(list.label(:place, place), gear_by_cells, list)
+    place_rows(labels.of(list, :place, place), gear_by_cells, list)
   })
 }
 
@@ -264,9 +265,10 @@ fn place_rows(place: Str, gear_by_cells: Map<List<Cell>, List<Text>>, list: Name
   var made: List<Row> = [Row { label: place, is_gear: false, cells: [] }]
   for cells, gear in gear_by_cells {
     if cells.all(cell => cell.is_blank()) { continue }
-    listed = list.abbreviate(:gear, gear).map(entry => entry.name)
-    unlisted =
-      gear.filter(name => not list.singles(:gear).has(name)).map(name => list.label(:gear, name))
+    listed = labels.abbreviated(list, :gear, gear)
+    unlisted = gear
+      .filter(name => not list.singles(:gear).has(name))
+      .map(name => labels.of(list, :gear, name))
     for label in listed + unlisted { made.push(Row { label, is_gear: true, cells }) }
   }
 

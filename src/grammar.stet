@@ -10,7 +10,8 @@
 // Only "except" begins another, so a comma or semicolon that might seem to is refused.
 import ./dates { has_read_only_near_years }
 import ./hours { Hours, Minute, from_now_on }
-import ./names { Kind, Names }
+import ./name_words { accept_names, name_comes_next, read_names }
+import ./names { Names }
 import ./sentences { Effect, Fishery, Scope, Sentence, Source }
 import ./when { Reading, hours_come_next, read_hours }
 import ./words { Mistake, Reader, keys_of }
@@ -121,26 +122,6 @@ fn read_verb(edit reader: Reader, opening: Str, closing: Str) -> Effect {
   fail reader.expected("“{opening}” or “{closing}”")
 }
 
-// Reads names that are joined by commas or "and", and returns all of their members.
-fn accept_names(edit reader: Reader, list: Names, kind: Kind) -> List<Text>? {
-  var members = try list.accept(edit reader, kind)
-  loop {
-    end = reader.position
-    is_joined = reader.accept("and") or reader.peek()?.follows_comma == true
-    if is_joined and list.accept(edit reader, kind) is some(more) {
-      for member in more { members.push_unique(member) }
-    } else {
-      reader.go_back_to(end)
-      return members
-    }
-  }
-}
-
-fn read_names(edit reader: Reader, list: Names, kind: Kind) -> List<Text> {
-  wanted = if kind is :place { "a place from your list" } else { "gear from your list" }
-  accept_names(edit reader, list, kind) else fail reader.expected(wanted)
-}
-
 // What an exception leaves unsaid is the same as in its sentence, whose hours were read as
 // `written`. Returns it as it's filed, and as a reader takes it. They differ if it repeats and has
 // no dates, since it's then filed with no start or end.
@@ -187,7 +168,7 @@ fn read_excepted_names(edit reader: Reader, whole: Scope, list: Names) -> Scope 
   var exception = copy whole, list_end = start
 
   // A name may begin with one of these words, as "At the Dam" does.
-  if not list.comes_next(reader) {
+  if not name_comes_next(reader, list) {
     _ = reader.accept_any(before_places) or reader.accept_any(before_gear)
   }
 
@@ -218,7 +199,7 @@ fn read_excepted_names(edit reader: Reader, whole: Scope, list: Names) -> Scope 
 fn may_be_misspelled(take reader: Reader, list: Names) -> Bool {
   _ = reader.accept("and")
   _ = reader.accept("the")
-  not (reader.is_done() or list.comes_next(reader) or hours_come_next(reader))
+  not (reader.is_done() or name_comes_next(reader, list) or hours_come_next(reader))
 }
 
 // The first mark that isn't allowed, in or just after the exception that's been read from `start`.

@@ -151,14 +151,14 @@ test "a name that begins with “at” can be excepted" {
   expect sentence.exceptions[0].places == ["At the Dam"]
 }
 
-const name_words = ["at", "to", "for", "in", "the", "on", "will", "all", "6", "June", "open"]
+const awkward_words = ["at", "to", "for", "in", "the", "on", "will", "all", "6", "June", "open"]
 
 test "any name that the list accepts is read as itself, wherever it stands" (
   place_words: [u8],
   gear_words: [u8],
 ) {
   [place, gear] = [(place_words, "Dam"), (gear_words, "nets")].map(((drawn, last)) => {
-    drawn.first_items(2).map(word => "{name_words[word % name_words.size]} ").join("") + last
+    drawn.first_items(2).map(word => "{awkward_words[word % awkward_words.size]} ").join("") + last
   }) else panic("there are two")
 
   list = Names.parse("Places:\nDam\n{place}\nGear:\nnets\n{gear}")

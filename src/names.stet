@@ -1,7 +1,7 @@
 // The manager's own list of places and gear, and of the groups that she puts them in.
 import unicode
 import ./histories { Alias, ByName, History }
-import ./words { Reader, keys_of }
+import ./words { keys_of }
 
 pub const example_list: Str = embed "example_list.txt"
 
@@ -37,7 +37,9 @@ fn Entry.answers_to(self, name: Str) -> Bool {
   @keys == keys or @was_called(keys)
 }
 
-fn Entry.news_of_renaming(self, old_name: Str) -> Text { "“{old_name}” is now called “{@name}”." }
+pub fn Entry.news_of_renaming(self, old_name: Str) -> Text {
+  "“{old_name}” is now called “{@name}”."
+}
 
 // `line` counts from 0.
 pub data ListMistake { line: Size, message: Text }
@@ -46,7 +48,7 @@ pub data ListMistake { line: Size, message: Text }
 pub type Names {
   pub readonly entries: List<Entry> = [],
   pub readonly mistakes: List<ListMistake> = [],
-  known: List<History> = [],
+  pub readonly known: List<History> = [],
   known_by_name: ByName = Map(),
 }
 
@@ -246,6 +248,11 @@ pub fn Names.singles(self, kind: Kind) -> List<Text> {
     .flat_map(entry => entry.members)
 }
 
+// The single place or kind of gear that's filed as this, if it's on the list.
+pub fn Names.filed_as(self, kind: Kind, filed: Str) -> read Entry? {
+  @entries.first_where(entry => entry.is_filed_as(kind, filed))
+}
+
 pub fn Names.renames_any(self) -> Bool { @entries.any(entry => not entry.former.is_empty()) }
 
 // What's filed as this has a line, and `name` is its present name or a former one.
@@ -266,70 +273,4 @@ pub fn Names.aliases(self) -> List<Alias> {
   @entries
     .filter(entry => not entry.is_group and entry.members[0] != entry.name)
     .map(entry => Alias { kind: entry.kind, filed_as: entry.members[0], name: entry.name })
-}
-
-// The present name of what's filed as this, or its last one if it has left the list.
-pub fn Names.label(self, kind: Kind, filed: Str) -> Text {
-  @entries.first_where(entry => entry.is_filed_as(kind, filed))?.name
-    else @known.first_where(each => each.kind == kind and each.filed_as == filed)?.latest_name()
-    else filed
-}
-
-// The same, with any former names after it.
-pub fn Names.heading(self, kind: Kind, filed: Str) -> Text {
-  former = @entries.first_where(entry => entry.is_filed_as(kind, filed))?.former else []
-  label = @label(kind, filed)
-  if former.is_empty() { return label }
-  "{label} ({former.map(each => "formerly {each.name}").join(", ")})"
-}
-
-// All of those, and then any of `used` that the list lacks.
-pub fn Names.singles_and(self, kind: Kind, used: [Text]) -> List<Text> {
-  Set.of(@singles(kind) + copy used).keys()
-}
-
-// How many words the longest of its names that comes next has, counting former ones, or else 0.
-fn Entry.words_at(self, reader: Reader) -> Size {
-  var longest = if reader.is_at(@keys) { @keys.size } else { 0 }
-  for each in @former {
-    if reader.is_at(each.keys) { longest = max(longest, each.keys.size) }
-  }
-
-  longest
-}
-
-pub fn Names.comes_next(self, reader: Reader) -> Bool {
-  @entries.any(entry => entry.words_at(reader) > 0)
-}
-
-// Reads the longest name that comes next, if it's of this kind, and returns its members. A former
-// name is refused, and is never read as the shorter names that its words might make.
-pub fn Names.accept(self, edit reader: Reader, kind: Kind) -> List<Text>? {
-  start = reader.position
-  _ = reader.accept("the")
-  matching = @entries.filter(entry => entry.words_at(reader) > 0)
-  if matching.max_by(entry => entry.words_at(reader)) is some(entry) and entry.kind == kind {
-    count = entry.words_at(reader)
-    is_present = count == entry.keys.size and reader.is_at(entry.keys)
-    reader.advance(count)
-    if is_present { return entry.members }
-    typed = reader.text_since(start).trim_suffix(".")
-    fail reader.mistake_since(start, entry.news_of_renaming(typed))
-  }
-
-  reader.go_back_to(start)
-  none
-}
-
-// Names exactly these members in few words, by using the largest groups that fit.
-pub fn Names.abbreviate(self, kind: Kind, members: [Text]) -> List<Entry> {
-  var left = Set.of(members), chosen = List<Entry>()
-  candidates = @entries.filter(entry => entry.kind == kind)
-  for entry in candidates.sorted_by(each => -each.members.size) {
-    if not entry.members.all(member => left.has(member)) { continue }
-    for member in entry.members { _ = left.swap_remove(member) }
-    chosen.push(entry)
-  }
-
-  chosen.sorted_by(entry => members.find(entry.members[0]) else panic("it's one of the members"))
 }

@@ -1,6 +1,9 @@
+import ./name_words { accept_name }
+import ./words { Reader }
+
 fn members(list: Str, phrase: Str, kind: Kind) -> List<Text>? {
   var reader = Reader.new(phrase)
-  Names.parse(list).accept(edit reader, kind)
+  accept_name(edit reader, Names.parse(list), kind)
 }
 
 fn mistakes(list: Str) -> List<(Size, Text)> {
@@ -46,14 +49,6 @@ test "whatever is typed, a group holds only single names of its own kind" (lines
     expect not entry.members.is_empty()
       and entry.members.all(member => names.singles(entry.kind).has(member))
   }
-}
-
-test "a group's name is used only if all of it is meant" {
-  list = Names.parse(example_list)
-  expect list.abbreviate(:gear, ["set gillnets", "drift gillnets", "dip nets"])
-      .map(each => each.name)
-    == ["gillnets", "dip nets"]
-  expect list.abbreviate(:gear, list.singles(:gear)).map(each => each.name) == ["all gear"]
 }
 
 test "a line may give former names, and “formerly” needs its comma" {

@@ -2,7 +2,8 @@
 import ./changes { Change, are_made_by, only_its_own_hours_matter }
 import ./drafts { Draft }
 import ./hours { Hours, Minute, from_now_on, intersect, subtract }
-import ./names { Kind, Names }
+import ./labels
+import ./names { Names }
 import ./overlay { Period, in_force, open_periods, opened_under, sources_of }
 import ./runs
 import ./sentences { Fishery, Sentence, order_leaves_no_two_alike }
@@ -162,18 +163,16 @@ fn in_words(topic: Topic, facts: [Fact], list: Names) -> List<Remark> {
 
   var places_with = Map<(Text, Text), List<Text>>(), gear_names = Map<List<Text>, Text>()
   for (detail, place), gear in gear_at {
-    gear_name = gear_names.get_or_insert_by(gear, () => named(list, :gear, gear))
+    gear_name =
+      gear_names.get_or_insert_by(gear, () => joined(labels.abbreviated(list, :gear, gear)))
     places_with.get_or_insert((detail, gear_name), []).push(place)
   }
 
   // The same few names come up in many remarks, so each is worked out once.
   var place_names = Map<List<Text>, Text>()
   places_with.map(((detail, gear), places) => {
-    place_name = place_names.get_or_insert_by(places, () => named(list, :place, places))
+    place_name =
+      place_names.get_or_insert_by(places, () => joined(labels.abbreviated(list, :place, places)))
     Remark { topic, text: "{topic.lead} {place_name} for {gear} {detail}" }
   })
-}
-
-fn named(list: Names, kind: Kind, members: [Text]) -> Text {
-  joined(list.abbreviate(kind, members).map(entry => entry.name))
 }

@@ -2,6 +2,8 @@ import ./drawn_hours { Occasion, Tick, all_ticks }
 import ./drawn_notices { Desktop, Sitting, opener }
 import ./drawn_sentences { Spot, all_spots }
 import ./example_office { draft_after, example, ledger_of }
+import ./name_words { accept_name }
+import ./names { Kind }
 import ./sentences { Scope }
 import ./small_world { model_has }
 import ./words { Reader }
@@ -131,7 +133,7 @@ data Heard { topic: Topic, scope: Scope, aside: Text }
 
 fn names_in(edit reader: Reader, kind: Kind) -> List<Text> {
   var members = List<Text>()
-  while example.accept(edit reader, kind) is some(more) {
+  while accept_name(edit reader, example, kind) is some(more) {
     members.extend(more)
     _ = reader.accept("and")
   }

@@ -1,6 +1,7 @@
 // The plain summary of what's open, in which each period names its sentence.
 import ./dates { moment_text }
 import ./hours { Hours, Minute, from_now_on }
+import ./labels
 import ./names { Names }
 import ./overlay { Period, cites, in_force, open_periods, opened_by, opened_under, sources_of }
 import ./runs { Run }
@@ -45,8 +46,8 @@ pub fn summary_text(issued: [Sentence], latest: Size, list: Names, now: Minute) 
     Anything that is not listed is closed.
 
     """
-  for place in list.singles_and(:place, entries.map(entry => entry.fishery.place)) {
-    text.add("\n{list.heading(:place, place)}\n")
+  for place in labels.in_order(list, :place, entries.map(entry => entry.fishery.place)) {
+    text.add("\n{labels.heading(list, :place, place)}\n")
     text.add(place_text(entries.filter(entry => entry.fishery.place == place), list, now))
   }
 
@@ -58,10 +59,10 @@ fn place_text(entries: [Entry], list: Names, now: Minute) -> Text {
   if entries.is_empty() { return "  Closed to all gear.\n" }
 
   var gear_by_periods = Map<Text, List<Text>>()
-  for gear in list.singles_and(:gear, entries.map(entry => entry.fishery.gear)) {
+  for gear in labels.in_order(list, :gear, entries.map(entry => entry.fishery.gear)) {
     entry = entries.first_where(each => each.fishery.gear == gear) else continue
     gear_by_periods.get_or_insert(periods_text(entry.periods, now), [])
-      .push(list.heading(:gear, gear))
+      .push(labels.heading(list, :gear, gear))
   }
 
   gear_by_periods.map((periods, gear) => "  Open to {joined(gear)}:\n{periods}").join("")
