@@ -2,22 +2,24 @@
 //
 // Sentences are filed under the name that it had when a notice first spoke of it. So renaming only
 // changes what's shown, and no issued sentence is ever rewritten or read another way.
-import unicode
-import ./names { FormerName, Kind, name_keys }
+import ./names { Kind }
+import ./spelling { Name }
 
 // What a notice called a place or gear, where that isn't the name that it's filed under.
 pub data Alias { kind: Kind, filed_as: Text, name: Text }
 
 // One place or kind of gear, and the first and last notices that speak of it. `names` is all that
 // they've called it, ending with the latest.
-pub data History { kind: Kind, filed_as: Text, names: List<Text>, first: Size, last: Size }
+pub data History { kind: Kind, filed_as: Text, names: List<Name>, first: Size, last: Size }
 
-pub fn History.latest_name(self) -> Str { @names.last() else panic("a notice has named it") }
+pub fn History.latest_name(self) -> read Name { @names.last() else panic("a notice has named it") }
 
-pub fn History.is_last_called(self, keys: [Text]) -> Bool { name_keys(@latest_name()) == keys }
+pub fn History.is_last_called(self, name: Name) -> Bool { @latest_name().reads_as(name) }
 
-fn History.was_renamed_to(self, keys: [Text]) -> Bool {
-  @is_last_called(keys) and @names.any(name => name_keys(name) != keys)
+fn History.has_exactly(self, text: Str) -> Bool { @names.any(name => name.is_exactly(text)) }
+
+fn History.was_renamed_to(self, name: Name) -> Bool {
+  @is_last_called(name) and @names.any(each => not each.reads_as(name))
 }
 
 // Notes what a notice called the one that's filed as this. If the name had a history of its own,
@@ -30,23 +32,23 @@ pub fn note(
   name: Str,
   notice: Size,
 ) {
-  if edit known.get((kind, filed)) is some(history) and history.latest_name() == name {
+  if edit known.get((kind, filed)) is some(history) and history.latest_name().is_exactly(name) {
     history.last = notice
     return
   }
 
   var joined = History { kind, filed_as: filed, names: [], first: notice, last: notice }
   for earlier in known.values() {
-    if earlier.kind != kind or (earlier.filed_as != filed and not earlier.names.has(name)) {
+    if earlier.kind != kind or (earlier.filed_as != filed and not earlier.has_exactly(name)) {
       continue
     }
 
-    joined.names.extend(earlier.names.filter(each => each != name))
+    joined.names.extend(earlier.names.filter(each => not each.is_exactly(name)))
     if earlier.filed_as == filed { joined.first = earlier.first }
     _ = known.swap_remove((kind, earlier.filed_as))
   }
 
-  joined.names.push(name)
+  joined.names.push(Name(name))
   known[(kind, filed)] = joined
 }
 
@@ -60,9 +62,9 @@ pub fn note_excepted(
   name: Str,
   notice: Size,
 ) {
-  if known.any((_, each) => each.kind == kind and each.names.has(name)) { return }
+  if known.any((_, each) => each.kind == kind and each.has_exactly(name)) { return }
   if edit known.get((kind, filed)) is some(history) and notice < history.last {
-    history.names.insert(0, name)
+    history.names.insert(0, Name(name))
   } else {
     note(edit known, kind, filed, name, notice)
   }
@@ -74,9 +76,7 @@ pub type ByName = Map<List<Text>, List<History>>
 pub fn by_name(known: [History]) -> ByName {
   var found = Map<List<Text>, List<History>>()
   for history in known {
-    for name in history.names {
-      found.get_or_insert(name_keys(name), []).push_unique(history)
-    }
+    for name in history.names { found.get_or_insert(name.keys, []).push_unique(history) }
   }
 
   found
@@ -85,14 +85,13 @@ pub fn by_name(known: [History]) -> ByName {
 // The histories that a line of the list lays claim to. A name that stands alone has to be spelled
 // just as it was, since it takes "formerly" to respell one. The latest name of one that's been
 // renamed needn't, or respelling it would part the place from its old names.
-pub fn claimed_by(known: ByName, kind: Kind, name: Str, former: [FormerName]) -> List<History> {
+pub fn claimed_by(known: ByName, kind: Kind, name: Name, former: [Name]) -> List<History> {
   var claimed = List<History>()
-  for spelled in [copy name] + former.map(earlier => earlier.name) {
-    keys = name_keys(spelled)
-    alike = (known.get(keys) else continue).filter(each => each.kind == kind)
-    found = alike.first_where(each => each.names.has(spelled))
+  for spelled in [name] + copy former {
+    alike = (known.get(spelled.keys) else continue).filter(each => each.kind == kind)
+    found = alike.first_where(each => each.has_exactly(spelled.text))
       else alike
-        .filter(each => not former.is_empty() or each.was_renamed_to(keys))
+        .filter(each => not former.is_empty() or each.was_renamed_to(spelled))
         .max_by(each => each.last)
       else continue
     claimed.push_unique(found)
@@ -123,5 +122,5 @@ spec fn History.follows_the_rest(self, claimed: [History]) -> Bool {
 
 // Changing a name's capitals without "formerly" begins another history.
 fn History.goes_on_as(self, next: History) -> Bool {
-  @last < next.first and unicode.name_key(@latest_name()) == unicode.name_key(next.filed_as)
+  @last < next.first and @latest_name().is_but_for_capitals(next.filed_as)
 }

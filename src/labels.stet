@@ -9,8 +9,10 @@ pub fn in_order(list: Names, kind: Kind, used: [Text]) -> List<Text> {
 
 // Its present name, or its last one if it has left the list.
 pub fn of(list: Names, kind: Kind, filed: Str) -> Text {
-  list.filed_as(kind, filed)?.name
-    else list.known.first_where(each => each.kind == kind and each.filed_as == filed)?.latest_name()
+  list.filed_as(kind, filed)?.name.text
+    else list.known
+      .first_where(each => each.kind == kind and each.filed_as == filed)
+      ?.latest_name().text
     else filed
 }
 
@@ -19,7 +21,7 @@ pub fn heading(list: Names, kind: Kind, filed: Str) -> Text {
   former = list.filed_as(kind, filed)?.former else []
   label = of(list, kind, filed)
   if former.is_empty() { return label }
-  "{label} ({former.map(each => "formerly {each.name}").join(", ")})"
+  "{label} ({former.map(each => "formerly {each.text}").join(", ")})"
 }
 
 // Names exactly these members in few words, by using the largest groups that fit.
@@ -30,7 +32,7 @@ pub fn abbreviated(list: Names, kind: Kind, members: [Text]) -> List<Text> {
     if not entry.members.all(member => left.has(member)) { continue }
     for member in entry.members { _ = left.swap_remove(member) }
     position = members.find(entry.members[0]) else panic("it's one of the members")
-    chosen.push((position, entry.name))
+    chosen.push((position, entry.name.text))
   }
 
   chosen.sorted().map(((_, name)) => name)

@@ -15,7 +15,7 @@ pub fn accept_name(edit reader: Reader, list: Names, kind: Kind) -> List<Text>? 
   if matching.max_by(entry => longest_name_at(reader, entry)) is some(entry)
       and entry.kind == kind {
     count = longest_name_at(reader, entry)
-    is_present = count == entry.keys.size and reader.is_at(entry.keys)
+    is_present = count == entry.name.keys.size and reader.is_at(entry.name.keys)
     reader.advance(count)
     if is_present { return entry.members }
     typed = reader.text_since(start).trim_suffix(".")
@@ -28,7 +28,7 @@ pub fn accept_name(edit reader: Reader, list: Names, kind: Kind) -> List<Text>? 
 
 // How many words the longest of its names that comes next has, counting former ones, or else 0.
 fn longest_name_at(reader: Reader, entry: Entry) -> Size {
-  var longest = if reader.is_at(entry.keys) { entry.keys.size } else { 0 }
+  var longest = if reader.is_at(entry.name.keys) { entry.name.keys.size } else { 0 }
   for each in entry.former {
     if reader.is_at(each.keys) { longest = max(longest, each.keys.size) }
   }

@@ -1,6 +1,7 @@
 // The manager's own list of places and gear, and of the groups that she puts them in.
 import unicode
 import ./histories { Alias, ByName, History }
+import ./spelling { Name }
 import ./words { keys_of }
 
 pub const example_list: Str = embed "example_list.txt"
@@ -13,32 +14,30 @@ pub table Kind | heading: Str | everything: Str {
 // `members` are the names that sentences are filed under, which outlast any renaming. A single
 // place or kind of gear has just one.
 pub data Entry {
-  name: Text,
-  keys: List<Text>,
+  name: Name,
   kind: Kind,
   members: List<Text>,
   is_group: Bool,
-  former: List<FormerName> = [],
+  former: List<Name> = [],
   // What the notices have spoken of under any of its names.
   claimed: List<History> = [],
 }
-
-pub data FormerName { name: Text, keys: List<Text> }
 
 fn Entry.is_filed_as(self, kind: Kind, filed: Str) -> Bool {
   @kind == kind and not @is_group and @members.has(filed)
 }
 
-fn Entry.was_called(self, keys: [Text]) -> Bool { @former.any(each => each.keys == keys) }
+fn Entry.was_called(self, name: Name) -> Bool { @former.any(each => each.reads_as(name)) }
 
-fn Entry.answers_to(self, name: Str) -> Bool {
-  if @name == name { return true }
-  keys = name_keys(name)
-  @keys == keys or @was_called(keys)
+fn Entry.answers_to(self, text: Str) -> Bool {
+  // This is the usual case, and it saves working out the keys.
+  if @name.is_exactly(text) { return true }
+  name = Name(text)
+  @name.reads_as(name) or @was_called(name)
 }
 
 pub fn Entry.news_of_renaming(self, old_name: Str) -> Text {
-  "“{old_name}” is now called “{@name}”."
+  "“{old_name}” is now called “{@name.text}”."
 }
 
 // `line` counts from 0.
@@ -81,17 +80,10 @@ pub fn Names.parse(list: Str, take known: List<History> = []) -> Names {
   for kind in Kind.all {
     members = names.singles(kind)
     if members.is_empty() { continue }
-    name = kind.everything
-    names.entries.push(Entry { name, keys: name_keys(name), kind, members, is_group: true })
+    names.entries.push(Entry { name: Name(kind.everything), kind, members, is_group: true })
   }
 
   names
-}
-
-// "The" is optional before any name, so it's no part of one.
-pub fn name_keys(name: Str) -> List<Text> {
-  keys = keys_of(name)
-  if keys.first() == "the" { copy keys[1..] } else { keys }
 }
 
 const one_to_a_line = "Give each name its own line."
@@ -100,25 +92,23 @@ const only_for_singles = "“Formerly” isn't for a group. Just change the grou
 fn Names.read_entry(self, line: Str, section: Kind?) -> Entry {
   kind = section else fail BadLine { message: "Put this below “Places:” or “Gear:”." }
   (before, group) = line.cut('=')
-  if name_keys(before).is_empty() { fail BadLine { message: "This line needs a name." } }
+  if Name(before).keys.is_empty() { fail BadLine { message: "This line needs a name." } }
 
   parts = before.split(',').list()
-  name = unicode.trim(parts[0])
-  var former = List<FormerName>()
+  var former = List<Name>()
   for part in parts[1..] {
     old_name = after_formerly(part) else fail BadLine { message: one_to_a_line }
     if group is not none { fail BadLine { message: only_for_singles } }
-    keys = @unused_keys(old_name, "Put the old name after “formerly”.")
-    former.push(FormerName { name: old_name, keys })
+    former.push(@unused_name(old_name, "Put the old name after “formerly”."))
   }
 
-  keys = @unused_keys(name, "This line needs a name.")
+  name = @unused_name(unicode.trim(parts[0]), "This line needs a name.")
   entry = if group is some(listed) {
-    Entry { name, keys, kind, members: @read_members(listed, kind), is_group: true }
+    Entry { name, kind, members: @read_members(listed, kind), is_group: true }
   } else {
     claimed = histories.claimed_by(@known_by_name, kind, name, former)
-    members: List<Text> = [@filing_name(name, claimed)]
-    Entry { name, keys, kind, members, is_group: false, former, claimed }
+    members: List<Text> = [@filing_name(name.text, claimed)]
+    Entry { name, kind, members, is_group: false, former, claimed }
   }
 
   @refuse_taken_names(entry)
@@ -127,10 +117,10 @@ fn Names.read_entry(self, line: Str, section: Kind?) -> Entry {
 
 // A renamed place or gear keeps its old names for good, and its latest while it's on the list.
 fn Names.refuse_taken_names(self, entry: Entry) {
-  for (name, keys, owner) in @names_of_others(entry) {
-    if not owner.is_last_called(keys) {
+  for (name, owner) in @names_of_others(entry) {
+    if not owner.is_last_called(name) {
       fail BadLine {
-        message: "“{name}” is an old name of “{owner.latest_name()}” in your notices, so it can't name anything else.",
+        message: "“{name.text}” is an old name of “{owner.latest_name().text}” in your notices, so it can't name anything else.",
       }
     }
 
@@ -141,25 +131,27 @@ fn Names.refuse_taken_names(self, entry: Entry) {
 
   if entry.claimed.is_empty() { return }
   for above in @entries {
-    for (name, _, owner) in @names_of_others(above) {
+    for (name, owner) in @names_of_others(above) {
       if entry.claimed.has(owner) { fail name_is_taken(name, entry) }
     }
   }
 }
 
-fn name_is_taken(name: Str, owner: Entry) -> BadLine {
-  BadLine { message: "“{name}” is “{owner.name}” in your notices, so it can't name anything else." }
+fn name_is_taken(name: Name, owner: Entry) -> BadLine {
+  BadLine {
+    message: "“{name.text}” is “{owner.name.text}” in your notices, so it can't name anything else.",
+  }
 }
 
 // The line's names that notices have used for something else, and what for. A former name that
 // they've used for this one too is left out, so that a misuse that's been exported can be renamed.
-fn Names.names_of_others(self, entry: Entry) -> List<(Text, List<Text>, History)> {
-  var found = List<(Text, List<Text>, History)>()
-  for at, each in [FormerName { name: entry.name, keys: entry.keys }] + entry.former {
+fn Names.names_of_others(self, entry: Entry) -> List<(Name, History)> {
+  var found = List<(Name, History)>()
+  for at, each in [entry.name] + entry.former {
     owners = @known_by_name.get(each.keys) else continue
     if at > 0 and owners.any(owner => entry.claimed.has(owner)) { continue }
     for owner in owners {
-      if not entry.claimed.has(owner) { found.push((each.name, each.keys, owner)) }
+      if not entry.claimed.has(owner) { found.push((each, owner)) }
     }
   }
 
@@ -173,12 +165,12 @@ fn Names.filing_name(self, name: Str, claimed: [History]) -> Text {
   if claimed.is_empty() { return name }
   if @entries.first_where(entry => entry.claimed.any(each => claimed.has(each))) is some(entry) {
     fail BadLine {
-      message: "By your notices, this is the same {entry.kind.name} as “{entry.name}”. Give it one line, with “formerly”.",
+      message: "By your notices, this is the same {entry.kind.name} as “{entry.name.text}”. Give it one line, with “formerly”.",
     }
   }
 
   history = histories.carried_on(claimed) else {
-    listed = words.joined(claimed.map(each => "“{each.latest_name()}”"))
+    listed = words.joined(claimed.map(each => "“{each.latest_name().text}”"))
     fail BadLine { message: "{kept_apart} Give {listed} each their own line." }
   }
 
@@ -190,32 +182,32 @@ fn after_formerly(part: Str) -> Str? {
   if first.key == "formerly" { unicode.trim(part[first.end..]) } else { none }
 }
 
-// The keys of a name, present or former, that can be told from those on the lines above.
-fn Names.unused_keys(self, name: Str, if_missing: Str) -> List<Text> {
-  keys = name_keys(name)
-  first = keys.first() else fail BadLine { message: if_missing }
-  if name.has(';') { fail BadLine { message: one_to_a_line } }
+// A name, present or former, that can be told from those on the lines above.
+fn Names.unused_name(self, text: Str, if_missing: Str) -> Name {
+  name = Name(text)
+  first = name.keys.first() else fail BadLine { message: if_missing }
+  if text.has(';') { fail BadLine { message: one_to_a_line } }
   if reserved_words.has(first) {
     fail BadLine { message: "A name can't begin with “{first}”." }
   }
 
-  is_built_in = Kind.all.any(each => name_keys(each.everything) == keys)
-  if is_built_in or @entries.any(entry => entry.keys == keys) {
-    fail BadLine { message: "“{name}” is already a name." }
+  is_built_in = Kind.all.any(each => Name(each.everything).reads_as(name))
+  if is_built_in or @entries.any(entry => entry.name.reads_as(name)) {
+    fail BadLine { message: "“{text}” is already a name." }
   }
 
-  if @entries.first_where(entry => entry.was_called(keys)) is some(entry) {
-    fail BadLine { message: "“{name}” is already a former name of “{entry.name}”." }
+  if @entries.first_where(entry => entry.was_called(name)) is some(entry) {
+    fail BadLine { message: "“{text}” is already a former name of “{entry.name.text}”." }
   }
 
-  keys
+  name
 }
 
 fn Names.read_members(self, parts: Str, kind: Kind) -> List<Text> {
   var members = List<Text>()
   for part in parts.split(',') {
-    keys = name_keys(part)
-    entry = @entries.first_where(each => each.keys == keys and each.kind == kind)
+    name = Name(part)
+    entry = @entries.first_where(each => each.name.reads_as(name) and each.kind == kind)
       else fail BadLine { message: @why_not_a_member(part.trim(), kind) }
     for member in entry.members { members.push_unique(member) }
   }
@@ -223,14 +215,14 @@ fn Names.read_members(self, parts: Str, kind: Kind) -> List<Text> {
   members
 }
 
-fn Names.why_not_a_member(self, name: Str, kind: Kind) -> Text {
-  keys = name_keys(name)
-  if @entries.first_where(each => each.kind == kind and each.was_called(keys)) is some(entry) {
-    return entry.news_of_renaming(name)
+fn Names.why_not_a_member(self, text: Str, kind: Kind) -> Text {
+  name = Name(text)
+  if @entries.first_where(each => each.kind == kind and each.was_called(name)) is some(entry) {
+    return entry.news_of_renaming(text)
   }
 
-  if after_formerly(name) is not none { return only_for_singles }
-  "“{name}” isn't listed above, under “{kind.heading}”"
+  if after_formerly(text) is not none { return only_for_singles }
+  "“{text}” isn't listed above, under “{kind.heading}”"
 }
 
 pub spec fn Names.has_single(self, kind: Kind, name: Str) -> Bool {
@@ -271,6 +263,6 @@ pub fn Names.is_part_of_renaming(self, kind: Kind, name: Str) -> Bool {
 
 pub fn Names.aliases(self) -> List<Alias> {
   @entries
-    .filter(entry => not entry.is_group and entry.members[0] != entry.name)
-    .map(entry => Alias { kind: entry.kind, filed_as: entry.members[0], name: entry.name })
+    .filter(entry => not entry.is_group and not entry.name.is_exactly(entry.members[0]))
+    .map(entry => Alias { kind: entry.kind, filed_as: entry.members[0], name: entry.name.text })
 }

@@ -56,7 +56,7 @@ test "a line may give former names, and “formerly” needs its comma" {
     Names.parse("Places:\nC ,  Formerly\u{a0}the B,formerly A\nD formerly E\nFormerly Dry Creek")
   expect list.mistakes.is_empty()
   expect list.singles(:place) == ["C", "D formerly E", "Formerly Dry Creek"]
-  expect list.entries[0].former.map(each => each.name) == ["the B", "A"]
+  expect list.entries[0].former.map(each => each.text) == ["the B", "A"]
 }
 
 test "“formerly” needs a name on each side" {
