@@ -2,7 +2,9 @@
 //
 // Sentences are filed under the name that it had when a notice first spoke of it. So renaming only
 // changes what's shown, and no issued sentence is ever rewritten or read another way.
+import ./ledgers { Ledger }
 import ./names { Kind }
+import ./sentences { Scope, Sentence }
 import ./spelling { Name }
 
 // What a notice called a place or gear, where that isn't the name that it's filed under.
@@ -22,73 +24,119 @@ fn History.was_renamed_to(self, name: Name) -> Bool {
   @is_last_called(name) and @names.any(each => not each.reads_as(name))
 }
 
-// Notes what a notice called the one that's filed as this. If the name had a history of its own,
-// which had ended, this one takes over its names. So a name never leads to two, and places that an
-// earlier version joined in a notice stay joined.
-pub fn note(
-  edit known: Map<(Kind, Text), History>,
-  kind: Kind,
-  filed: Str,
-  name: Str,
-  notice: Size,
-) {
-  if edit known.get((kind, filed)) is some(history) and history.latest_name().is_exactly(name) {
+// Each place and kind of gear that a notice has spoken of. `positions` finds them by a name's keys.
+pub type Histories { all: List<History> = [], positions: Map<List<Text>, List<Size>> = Map() }
+
+pub fn Histories.empty() -> Histories { Histories {} }
+
+pub fn Histories.of(ledger: Ledger) -> Histories {
+  var notes = Notes {}
+  notes.add_subjects(ledger)
+  notes.add_exceptions(ledger)
+
+  var known = Histories { all: notes.by_filing.values() }
+  for position, history in known.all {
+    for name in history.names {
+      known.positions.get_or_insert(name.keys, []).push_unique(position)
+    }
+  }
+
+  known
+}
+
+pub fn Histories.filed_as(self, kind: Kind, filed: Str) -> read History? {
+  @all.first_where(each => each.kind == kind and each.filed_as == filed)
+}
+
+// Those, of either kind, that have had a name which reads as this one.
+pub fn Histories.called(self, name: Name) -> List<read History> {
+  var found = List<read History>()
+  for position in @positions.get(name.keys) else return found { found.push(@all[position]) }
+  found
+}
+
+// The histories so far, while the notices are being gone through.
+type Notes { by_filing: Map<(Kind, Text), History> = Map() }
+
+fn Notes.add_subjects(edit self, ledger: Ledger) {
+  for sentence in ledger.sentences {
+    notice = sentence.source.notice
+    for kind in Kind.all {
+      for filed in members(sentence.scope, kind) {
+        @add(kind, filed, ledger.notices[notice - 1].name_for(kind, filed), notice)
+      }
+    }
+  }
+}
+
+// Notes what a notice called the one that's filed as this. A name never leads to two histories, so
+// if another has just this name, this one takes over all of that one's names.
+fn Notes.add(edit self, kind: Kind, filed: Str, name: Str, notice: Size) {
+  if edit @by_filing.get((kind, filed)) is some(history)
+      and history.latest_name().is_exactly(name) {
     history.last = notice
     return
   }
 
-  var joined = History { kind, filed_as: filed, names: [], first: notice, last: notice }
-  for earlier in known.values() {
-    if earlier.kind != kind or (earlier.filed_as != filed and not earlier.has_exactly(name)) {
-      continue
+  var renamed = History { kind, filed_as: filed, names: [], first: notice, last: notice }
+  replaced = @by_filing.filter_map((_, each) => {
+    if each.kind == kind and (each.filed_as == filed or each.has_exactly(name)) {
+      each
+    } else {
+      none
     }
+  })
 
-    joined.names.extend(earlier.names.filter(each => not each.is_exactly(name)))
-    if earlier.filed_as == filed { joined.first = earlier.first }
-    _ = known.swap_remove((kind, earlier.filed_as))
+  for earlier in replaced {
+    renamed.names.extend(earlier.names.filter(each => not each.is_exactly(name)))
+    if earlier.filed_as == filed { renamed.first = earlier.first }
+    _ = @by_filing.swap_remove((kind, earlier.filed_as))
   }
 
-  joined.names.push(Name(name))
-  known[(kind, filed)] = joined
+  renamed.names.push(Name(name))
+  @by_filing[(kind, filed)] = renamed
 }
 
-// Notes a name that a notice has used only in an exception. Earlier versions took no notice of
-// those, and may have filed the name as something else since. So these come after all the others,
-// and never take a name from another history.
-pub fn note_excepted(
-  edit known: Map<(Kind, Text), History>,
-  kind: Kind,
-  filed: Str,
-  name: Str,
-  notice: Size,
-) {
-  if known.any((_, each) => each.kind == kind and each.has_exactly(name)) { return }
-  if edit known.get((kind, filed)) is some(history) and notice < history.last {
+// A notice also uses the names that it only excepts.
+fn Notes.add_exceptions(edit self, ledger: Ledger) {
+  for sentence in ledger.sentences {
+    notice = sentence.source.notice
+    for kind in Kind.all {
+      for filed in only_excepted(sentence, kind) {
+        @add_excepted(kind, filed, ledger.notices[notice - 1].name_for(kind, filed), notice)
+      }
+    }
+  }
+}
+
+// This is `add`, with an allowance for old records. Earlier versions didn't count an excepted name,
+// and may have filed it as something else since. So such names are noted after all the others, and
+// never take a name from another history, or the place of a later one.
+fn Notes.add_excepted(edit self, kind: Kind, filed: Str, name: Str, notice: Size) {
+  if @by_filing.any((_, each) => each.kind == kind and each.has_exactly(name)) { return }
+  if edit @by_filing.get((kind, filed)) is some(history) and notice < history.last {
     history.names.insert(0, Name(name))
   } else {
-    note(edit known, kind, filed, name, notice)
+    @add(kind, filed, name, notice)
   }
 }
 
-// The histories that have each name, by its keys.
-pub type ByName = Map<List<Text>, List<History>>
+fn members(scope: Scope, kind: Kind) -> [Text] {
+  if kind is :place { scope.places } else { scope.gear }
+}
 
-pub fn by_name(known: [History]) -> ByName {
-  var found = Map<List<Text>, List<History>>()
-  for history in known {
-    for name in history.names { found.get_or_insert(name.keys, []).push_unique(history) }
-  }
-
-  found
+fn only_excepted(sentence: Sentence, kind: Kind) -> List<Text> {
+  own = members(sentence.scope, kind)
+  sentence.exceptions.flat_map(each => members(each, kind).filter(filed => not own.has(filed)))
 }
 
 // The histories that a line of the list lays claim to. A name that stands alone has to be spelled
 // just as it was, since it takes "formerly" to respell one. The latest name of one that's been
 // renamed needn't, or respelling it would part the place from its old names.
-pub fn claimed_by(known: ByName, kind: Kind, name: Name, former: [Name]) -> List<History> {
+pub fn claimed_by(known: Histories, kind: Kind, name: Name, former: [Name]) -> List<History> {
   var claimed = List<History>()
   for spelled in [name] + copy former {
-    alike = (known.get(spelled.keys) else continue).filter(each => each.kind == kind)
+    alike = known.called(spelled).filter(each => each.kind == kind)
     found = alike.first_where(each => each.has_exactly(spelled.text))
       else alike
         .filter(each => not former.is_empty() or each.was_renamed_to(spelled))

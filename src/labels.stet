@@ -10,9 +10,7 @@ pub fn in_order(list: Names, kind: Kind, used: [Text]) -> List<Text> {
 // Its present name, or its last one if it has left the list.
 pub fn of(list: Names, kind: Kind, filed: Str) -> Text {
   list.filed_as(kind, filed)?.name.text
-    else list.known
-      .first_where(each => each.kind == kind and each.filed_as == filed)
-      ?.latest_name().text
+    else list.known.filed_as(kind, filed)?.latest_name().text
     else filed
 }
 

@@ -3,10 +3,10 @@ import json { Json }
 import ./contradictions { clash, is_consistent, shows }
 import ./dates { moment_text }
 import ./drafts { Draft }
-import ./histories { Alias, History }
+import ./histories { Alias }
 import ./hours { Minute }
 import ./names { Kind }
-import ./sentences { Fishery, Scope, Sentence, are_in_order, order_leaves_no_two_alike }
+import ./sentences { Fishery, Sentence, are_in_order, order_leaves_no_two_alike }
 
 // A notice's words. Its number is its position in the ledger, counting from 1.
 pub data Notice { issued_at: Minute, lines: List<Text>, aliases: List<Alias> = [] }
@@ -46,40 +46,6 @@ pub Ledger is Json
 pub fn Ledger.new() -> Ledger { Ledger {} }
 
 pub fn Ledger.next_number(self) -> Size { @notices.size + 1 }
-
-// Each place and kind of gear that a notice has spoken of.
-pub fn Ledger.histories(self) -> List<History> {
-  var found = Map<(Kind, Text), History>()
-  for sentence in @sentences {
-    notice = sentence.source.notice
-    for kind in Kind.all {
-      for filed in members(sentence.scope, kind) {
-        histories.note(edit found, kind, filed, @notices[notice - 1].name_for(kind, filed), notice)
-      }
-    }
-  }
-
-  for sentence in @sentences {
-    notice = sentence.source.notice
-    for kind in Kind.all {
-      for filed in only_excepted(sentence, kind) {
-        name = @notices[notice - 1].name_for(kind, filed)
-        histories.note_excepted(edit found, kind, filed, name, notice)
-      }
-    }
-  }
-
-  found.values()
-}
-
-fn members(scope: Scope, kind: Kind) -> [Text] {
-  if kind is :place { scope.places } else { scope.gear }
-}
-
-fn only_excepted(sentence: Sentence, kind: Kind) -> List<Text> {
-  own = members(sentence.scope, kind)
-  sentence.exceptions.flat_map(each => members(each, kind).filter(filed => not own.has(filed)))
-}
 
 // `unread` has a sentence's number, and `contradictory` has those of an opening and a closure.
 pub type Refusal = unread(Size) | contradictory(Size, Size) | empty

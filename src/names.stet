@@ -1,6 +1,6 @@
 // The manager's own list of places and gear, and of the groups that she puts them in.
 import unicode
-import ./histories { Alias, ByName, History }
+import ./histories { Alias, Histories, History }
 import ./spelling { Name }
 import ./words { keys_of }
 
@@ -47,8 +47,7 @@ pub data ListMistake { line: Size, message: Text }
 pub type Names {
   pub readonly entries: List<Entry> = [],
   pub readonly mistakes: List<ListMistake> = [],
-  pub readonly known: List<History> = [],
-  known_by_name: ByName = Map(),
+  pub readonly known: Histories,
 }
 
 // A name that began with one of these could be taken for the next part of a sentence.
@@ -59,8 +58,8 @@ const reserved_words = [
 type BadLine { message: Text }
 
 // `known` is what the office's notices have spoken of.
-pub fn Names.parse(list: Str, take known: List<History> = []) -> Names {
-  var names = Names { known_by_name: histories.by_name(known), known }, section: Kind? = none
+pub fn Names.parse(list: Str, take known: Histories = Histories.empty()) -> Names {
+  var names = Names { known }, section: Kind? = none
   for line, text in list.split('\n').list() {
     content = unicode.trim(text)
     if content.is_empty() or content.starts_with("#") { continue }
@@ -106,7 +105,7 @@ fn Names.read_entry(self, line: Str, section: Kind?) -> Entry {
   entry = if group is some(listed) {
     Entry { name, kind, members: @read_members(listed, kind), is_group: true }
   } else {
-    claimed = histories.claimed_by(@known_by_name, kind, name, former)
+    claimed = histories.claimed_by(@known, kind, name, former)
     members: List<Text> = [@filing_name(name.text, claimed)]
     Entry { name, kind, members, is_group: false, former, claimed }
   }
@@ -148,7 +147,7 @@ fn name_is_taken(name: Name, owner: Entry) -> BadLine {
 fn Names.names_of_others(self, entry: Entry) -> List<(Name, History)> {
   var found = List<(Name, History)>()
   for at, each in [entry.name] + entry.former {
-    owners = @known_by_name.get(each.keys) else continue
+    owners = @known.called(each)
     if at > 0 and owners.any(owner => entry.claimed.has(owner)) { continue }
     for owner in owners {
       if not entry.claimed.has(owner) { found.push((each, owner)) }

@@ -2,6 +2,7 @@
 import json { Json }
 import ./contradictions { a_consistent_notice_is_obeyed, obeys }
 import ./drafts { Draft }
+import ./histories { Histories }
 import ./hours { Minute, end_of_time, from_now_on }
 import ./ledgers { Ledger, is_fit_to_issue }
 import ./names { Kind, Names }
@@ -32,7 +33,7 @@ pub fn Office.list(self) -> Names {
   // This is read at every key, so the notices are only gone through if something is renamed.
   list = Names.parse(@list_text)
   is_renamed = list.renames_any() or @ledger.notices.any(notice => not notice.aliases.is_empty())
-  if is_renamed { Names.parse(@list_text, @ledger.histories()) } else { list }
+  if is_renamed { Names.parse(@list_text, Histories.of(@ledger)) } else { list }
 }
 
 pub fn Office.draft(self, list: Names, now: Minute) -> Draft {
