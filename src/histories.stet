@@ -18,10 +18,22 @@ pub fn History.latest_name(self) -> read Name { @names.last() else panic("a noti
 
 pub fn History.is_last_called(self, name: Name) -> Bool { @latest_name().reads_as(name) }
 
-fn History.has_exactly(self, text: Str) -> Bool { @names.any(name => name.is_exactly(text)) }
+pub fn History.has_exactly(self, text: Str) -> Bool { @names.any(name => name.is_exactly(text)) }
 
-fn History.was_renamed_to(self, name: Name) -> Bool {
+pub fn History.was_renamed_to(self, name: Name) -> Bool {
   @is_last_called(name) and @names.any(each => not each.reads_as(name))
+}
+
+// Changing a name's capitals without "formerly" begins another history.
+pub fn History.goes_on_as(self, next: History) -> Bool {
+  @last < next.first and @latest_name().is_but_for_capitals(next.filed_as)
+}
+
+// Each of the others ended before this one began, and only by a change of its name's capitals.
+pub spec fn History.follows_the_rest(self, claimed: [History]) -> Bool {
+  every other in claimed {
+    other == self or (other.last < @first and any next in claimed { other.goes_on_as(next) })
+  }
 }
 
 // Each place and kind of gear that a notice has spoken of. `positions` finds them by a name's keys.
@@ -128,47 +140,4 @@ fn members(scope: Scope, kind: Kind) -> [Text] {
 fn only_excepted(sentence: Sentence, kind: Kind) -> List<Text> {
   own = members(sentence.scope, kind)
   sentence.exceptions.flat_map(each => members(each, kind).filter(filed => not own.has(filed)))
-}
-
-// The histories that a line of the list lays claim to. A name that stands alone has to be spelled
-// just as it was, since it takes "formerly" to respell one. The latest name of one that's been
-// renamed needn't, or respelling it would part the place from its old names.
-pub fn claimed_by(known: Histories, kind: Kind, name: Name, former: [Name]) -> List<History> {
-  var claimed = List<History>()
-  for spelled in [name] + copy former {
-    alike = known.called(spelled).filter(each => each.kind == kind)
-    found = alike.first_where(each => each.has_exactly(spelled.text))
-      else alike
-        .filter(each => not former.is_empty() or each.was_renamed_to(spelled))
-        .max_by(each => each.last)
-      else continue
-    claimed.push_unique(found)
-  }
-
-  claimed
-}
-
-// The one that the line carries on. There's none if notices used its names for separate places,
-// since an opening or closure of one must never pass for the other's.
-pub fn carried_on(claimed: [History]) -> History? {
-  claim if result is some(found) { claimed.has(found) and found.follows_the_rest(claimed) }
-  claim if result is none {
-    not any each in claimed { each.follows_the_rest(claimed) }
-  }
-
-  claimed.first_where(one => claimed.all(other => {
-    other == one or (other.last < one.first and claimed.any(next => other.goes_on_as(next)))
-  }))
-}
-
-// Each of the others ended before this one began, and only by a change of its name's capitals.
-spec fn History.follows_the_rest(self, claimed: [History]) -> Bool {
-  every other in claimed {
-    other == self or (other.last < @first and any next in claimed { other.goes_on_as(next) })
-  }
-}
-
-// Changing a name's capitals without "formerly" begins another history.
-fn History.goes_on_as(self, next: History) -> Bool {
-  @last < next.first and @latest_name().is_but_for_capitals(next.filed_as)
 }

@@ -1,6 +1,8 @@
 // The manager's own list of places and gear, and of the groups that she puts them in.
+// name_rules.stet says who may use a name.
 import unicode
 import ./histories { Alias, Histories, History }
+import ./name_rules
 import ./spelling { Name }
 import ./words { keys_of }
 
@@ -19,15 +21,19 @@ pub data Entry {
   members: List<Text>,
   is_group: Bool,
   former: List<Name> = [],
-  // What the notices have spoken of under any of its names.
-  claimed: List<History> = [],
+  // What the notices have spoken of under any of its names, by the names that those are filed as.
+  claimed: List<Text> = [],
+}
+
+pub fn Entry.claims(self, history: History) -> Bool {
+  @kind == history.kind and @claimed.has(history.filed_as)
 }
 
 fn Entry.is_filed_as(self, kind: Kind, filed: Str) -> Bool {
   @kind == kind and not @is_group and @members.has(filed)
 }
 
-fn Entry.was_called(self, name: Name) -> Bool { @former.any(each => each.reads_as(name)) }
+pub fn Entry.was_called(self, name: Name) -> Bool { @former.any(each => each.reads_as(name)) }
 
 fn Entry.answers_to(self, text: Str) -> Bool {
   // This is the usual case, and it saves working out the keys.
@@ -55,7 +61,7 @@ const reserved_words = [
   "and", "daily", "each", "except", "from", "in", "is", "are", "nightly", "note:", "on", "until",
 ]
 
-type BadLine { message: Text }
+pub data BadLine { message: Text }
 
 // `known` is what the office's notices have spoken of.
 pub fn Names.parse(list: Str, take known: Histories = Histories.empty()) -> Names {
@@ -98,82 +104,18 @@ fn Names.read_entry(self, line: Str, section: Kind?) -> Entry {
   for part in parts[1..] {
     old_name = after_formerly(part) else fail BadLine { message: one_to_a_line }
     if group is not none { fail BadLine { message: only_for_singles } }
-    former.push(@unused_name(old_name, "Put the old name after “formerly”."))
+    former.push(@read_name(old_name, "Put the old name after “formerly”."))
   }
 
-  name = @unused_name(unicode.trim(parts[0]), "This line needs a name.")
+  name = @read_name(unicode.trim(parts[0]), "This line needs a name.")
   entry = if group is some(listed) {
     Entry { name, kind, members: @read_members(listed, kind), is_group: true }
   } else {
-    claimed = histories.claimed_by(@known, kind, name, former)
-    members: List<Text> = [@filing_name(name.text, claimed)]
-    Entry { name, kind, members, is_group: false, former, claimed }
+    name_rules.identify(kind, name, former, self)
   }
 
-  @refuse_taken_names(entry)
+  name_rules.refuse_names_of_others(entry, self)
   entry
-}
-
-// A renamed place or gear keeps its old names for good, and its latest while it's on the list.
-fn Names.refuse_taken_names(self, entry: Entry) {
-  for (name, owner) in @names_of_others(entry) {
-    if not owner.is_last_called(name) {
-      fail BadLine {
-        message: "“{name.text}” is an old name of “{owner.latest_name().text}” in your notices, so it can't name anything else.",
-      }
-    }
-
-    if @entries.first_where(above => above.claimed.has(owner)) is some(above) {
-      fail name_is_taken(name, above)
-    }
-  }
-
-  if entry.claimed.is_empty() { return }
-  for above in @entries {
-    for (name, owner) in @names_of_others(above) {
-      if entry.claimed.has(owner) { fail name_is_taken(name, entry) }
-    }
-  }
-}
-
-fn name_is_taken(name: Name, owner: Entry) -> BadLine {
-  BadLine {
-    message: "“{name.text}” is “{owner.name.text}” in your notices, so it can't name anything else.",
-  }
-}
-
-// The line's names that notices have used for something else, and what for. A former name that
-// they've used for this one too is left out, so that a misuse that's been exported can be renamed.
-fn Names.names_of_others(self, entry: Entry) -> List<(Name, History)> {
-  var found = List<(Name, History)>()
-  for at, each in [entry.name] + entry.former {
-    owners = @known.called(each)
-    if at > 0 and owners.any(owner => entry.claimed.has(owner)) { continue }
-    for owner in owners {
-      if not entry.claimed.has(owner) { found.push((each, owner)) }
-    }
-  }
-
-  found
-}
-
-pub const kept_apart = "“Formerly” can't join what your notices have kept apart."
-
-// No place has two lines, and no line takes in two places.
-fn Names.filing_name(self, name: Str, claimed: [History]) -> Text {
-  if claimed.is_empty() { return name }
-  if @entries.first_where(entry => entry.claimed.any(each => claimed.has(each))) is some(entry) {
-    fail BadLine {
-      message: "By your notices, this is the same {entry.kind.name} as “{entry.name.text}”. Give it one line, with “formerly”.",
-    }
-  }
-
-  history = histories.carried_on(claimed) else {
-    listed = words.joined(claimed.map(each => "“{each.latest_name().text}”"))
-    fail BadLine { message: "{kept_apart} Give {listed} each their own line." }
-  }
-
-  history.filed_as
 }
 
 fn after_formerly(part: Str) -> Str? {
@@ -181,8 +123,7 @@ fn after_formerly(part: Str) -> Str? {
   if first.key == "formerly" { unicode.trim(part[first.end..]) } else { none }
 }
 
-// A name, present or former, that can be told from those on the lines above.
-fn Names.unused_name(self, text: Str, if_missing: Str) -> Name {
+fn Names.read_name(self, text: Str, if_missing: Str) -> Name {
   name = Name(text)
   first = name.keys.first() else fail BadLine { message: if_missing }
   if text.has(';') { fail BadLine { message: one_to_a_line } }
@@ -190,15 +131,7 @@ fn Names.unused_name(self, text: Str, if_missing: Str) -> Name {
     fail BadLine { message: "A name can't begin with “{first}”." }
   }
 
-  is_built_in = Kind.all.any(each => Name(each.everything).reads_as(name))
-  if is_built_in or @entries.any(entry => entry.name.reads_as(name)) {
-    fail BadLine { message: "“{text}” is already a name." }
-  }
-
-  if @entries.first_where(entry => entry.was_called(name)) is some(entry) {
-    fail BadLine { message: "“{text}” is already a former name of “{entry.name.text}”." }
-  }
-
+  name_rules.refuse_repeated_name(name, self)
   name
 }
 

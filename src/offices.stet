@@ -5,6 +5,7 @@ import ./drafts { Draft }
 import ./histories { Histories }
 import ./hours { Minute, end_of_time, from_now_on }
 import ./ledgers { Ledger, is_fit_to_issue }
+import ./name_rules
 import ./names { Kind, Names }
 import ./overlay { Period, cites, opened_by }
 import ./sentences { Fishery, Source }
@@ -149,7 +150,7 @@ pub fn Office.list_problems(self, list: Names, now: Minute) -> List<Text> {
   mistakes = list.mistakes.map(mistake => "Line {mistake.line + 1}: {mistake.message}")
   mistakes + @dropped_names(list, now).map(((kind, name), notice) => {
     advice = if list.is_part_of_renaming(kind, name) {
-      names.kept_apart
+      name_rules.kept_apart
     } else {
       "If it has a new name, write “NEW NAME, formerly {name}”."
     }

@@ -7,6 +7,7 @@ import ./calendar { Grid, Row }
 import ./histories { Alias }
 import ./hours { Minute, hour, start_of }
 import ./moments { june }
+import ./name_rules
 import ./names { example_list }
 import ./offices { Blocked, Office }
 import ./remarks { Setting }
@@ -344,7 +345,7 @@ test "a list that goes back to the first of three spellings is still sound after
 }
 
 fn Office.has_a_joined_line(self) -> Bool {
-  @list().mistakes.any(mistake => mistake.message.starts_with(names.kept_apart))
+  @list().mistakes.any(mistake => mistake.message.starts_with(name_rules.kept_apart))
 }
 
 test "“formerly” can't open a closed place by joining it to one that came later" {
