@@ -8,12 +8,14 @@
 //     except PLACES [to GEAR] [HOURS]          except GEAR [in PLACES] [HOURS]          except HOURS
 //
 // Only "except" begins another, so a comma or semicolon that might seem to is refused.
+import ./cycle_words { accept_cycle }
 import ./dates { has_read_only_near_years }
 import ./hours { Hours, Minute, from_now_on }
 import ./name_words { accept_names, name_comes_next, read_names }
 import ./names { Names }
+import ./nights
 import ./sentences { Effect, Fishery, Scope, Sentence, Source }
-import ./when { Reading, hours_come_next, read_hours }
+import ./when { TypedHours, hours_come_next, read_ends, read_hours }
 import ./words { Mistake, Reader, keys_of }
 import ./years { PossibleTime }
 
@@ -56,7 +58,7 @@ fn read_parts(edit reader: Reader, source: Source, list: Names, now: Minute) -> 
 
   hours_start = reader.position
   reading = read_hours(edit reader, now)
-  years.check(reading.dates, now)
+  years.check(reading.typed.dates(), now)
   scope = Scope { places, gear, hours: reading.hours }
   if scope.hours.until <= now {
     fail reader.mistake_since(
@@ -73,7 +75,13 @@ fn read_parts(edit reader: Reader, source: Source, list: Names, now: Minute) -> 
 
     // Reading past a stray mark may be what led to the mistake.
     start = reader.position
-    (exception, named) = read_exception(edit reader, scope, reading, list, now) catch Mistake(e) {
+    (exception, named) = read_exception(
+      edit reader,
+      scope,
+      reading.typed,
+      list,
+      now,
+    ) catch Mistake(e) {
       fail stray_mark(reader, start) else e
     }
 
@@ -128,7 +136,7 @@ fn read_verb(edit reader: Reader, opening: Str, closing: Str) -> Effect {
 fn read_exception(
   edit reader: Reader,
   whole: Scope,
-  written: Reading,
+  written: TypedHours,
   list: Names,
   now: Minute,
 ) -> (Scope, Scope) {
@@ -139,11 +147,20 @@ fn read_exception(
   start = reader.position
   var exception = read_excepted_names(edit reader, whole, list), is_undated = false
   if hours_come_next(reader) {
-    reading = read_hours(edit reader, now, excepted_from: written.daily)
-    years.check(reading.dates, now)
+    hours_start = reader.position
+    cycle = accept_cycle(edit reader)
+    if reader.peek()?.key is not some("from" | "until") { reader.note_joint(reader.position) }
+    typed = if cycle is some(found) and not hours_come_next(reader) {
+      is_undated = true
+      TypedHours.undated(found)
+    } else {
+      (first, last) = read_ends(edit reader, now)
+      TypedHours { cycle, first, last }
+    }
+
+    exception.hours = nights.excepted_extent(typed, written.window()).checked(reader, hours_start)
+    years.check(typed.dates(), now)
     reader.note_joint(reader.position)
-    exception.hours = reading.hours
-    is_undated = reading.span is none
   }
 
   // This is nearly always a slip, such as a wrong date, which would leave the right one uncovered.
@@ -155,8 +172,8 @@ fn read_exception(
   (exception, if is_undated { within_dates(exception, written) } else { exception })
 }
 
-fn within_dates(exception: Scope, written: Reading) -> Scope {
-  (from, until) = written.span else panic("a sentence has dates")
+fn within_dates(exception: Scope, written: TypedHours) -> Scope {
+  (from, until) = written.whole_span()
   dated = Hours.of(from, until, exception.hours.pattern) else panic("it overlaps the sentence")
   Scope { ..exception, hours: dated }
 }

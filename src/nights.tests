@@ -1,6 +1,5 @@
 // What a date means in an exception, from the words of a notice to the hours that are open.
 import ./example_office { draft_after, ledger_of, example }
-import ./hours { Minute }
 import ./ledgers { Ledger }
 import ./moments { june, test_now }
 import ./sentences { Fishery }

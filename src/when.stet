@@ -6,16 +6,15 @@ import ./dates {
   has_read_only_near_years, read_date, read_time,
 }
 import ./hours { ClockTime, Hours, Minute, Window, all_day, date_of, day, end_of_time, start_of }
-import ./patterns { time_of_week }
 import ./runs { Run }
 import ./words { Reader }
 
 // One end of a stretch of time. A whole date takes in the daily hours that begin on that date.
-type Bound = exactly(Minute) | whole_date(Midnight)
-type Midnight = Minute where it % day == 0
+pub type Bound = exactly(Minute) | whole_date(Midnight)
+pub type Midnight = Minute where it % day == 0
 
 // A bound, and the date that it was written with.
-data End { bound: Bound, typed: TypedDate? = none }
+pub data End { bound: Bound, typed: TypedDate? = none }
 
 fn End.undated(minute: Minute) -> End { End { bound: :exactly(minute) } }
 
@@ -31,137 +30,92 @@ pub fn hours_come_next(reader: Reader) -> Bool {
     or weekdays_come_next(reader)
 }
 
-// `daily` is the window as it was written. `span` is where the dates begin and end, whatever
-// repeats within them, and is none if there are none.
-pub data Reading { hours: Hours, daily: Window, dates: List<TypedDate>, span: (Int, Int)? }
+// Hours as they were typed: what repeats, if anything does, and the two ends of their dates.
+pub data TypedHours { cycle: Cycle?, first: End, last: End }
 
-// For an exception, `excepted_from` is the window that was written in its sentence. An exception
-// may give hours that repeat with no dates, and they then have no start or end.
-pub fn read_hours(edit reader: Reader, now: Minute, excepted_from: Window? = none) -> Reading {
-  claim if succeeds and reader.objection is none {
-    (old reader).objection is none and has_read_only_near_years(now)
+// Only an exception may give hours that repeat with no dates. They then have no start or end.
+pub fn TypedHours.undated(cycle: Cycle) -> TypedHours {
+  TypedHours { cycle, first: End.undated(0), last: End.undated(end_of_time) }
+}
+
+pub fn TypedHours.dates(self) -> List<TypedDate> { [@first, @last].filter_map(end => end.typed) }
+
+// The daily hours that a whole date goes by.
+pub fn TypedHours.window(self) -> Window { @cycle?.window() else all_day }
+
+// Where the dates begin and end if each counts in full, whatever repeats within them. A date is
+// then 24 hours long. It begins once the night before is over, since those small hours belong to
+// that.
+pub fn TypedHours.whole_span(self) -> (Int, Int) {
+  begins = if @window().passes_midnight() { @window().closes } else { 0 }
+  span_of(@first.bound, @last.bound, begins, day)
+}
+
+// Where the bounds begin and end, if a whole date is `length` minutes from the time `begins` on it.
+pub fn span_of(first: Bound, last: Bound, begins: ClockTime, length: Int) -> (Int, Int) {
+  from = match first {
+    :exactly(minute) => Int(minute)
+    :whole_date(date_start) => date_start + begins
   }
 
-  start = reader.position
-  typed = accept_cycle(edit reader)
-  if reader.peek()?.key is not some("from" | "until") { reader.note_joint(reader.position) }
-  has_no_dates = typed is not none and not hours_come_next(reader)
-  cycle = typed else no_break
-  is_every_day = cycle.day_count() == 7
-  if has_no_dates and excepted_from is none and not is_every_day {
-    fail reader.expected("the dates: “from”, “on” or “until further notice”")
+  until = match last {
+    :exactly(minute) => Int(minute)
+    :whole_date(date_start) => date_start + begins + length
   }
 
-  is_undated = has_no_dates and excepted_from is not none
-  (first, last) = if is_undated {
-    (End.undated(0), End.undated(end_of_time))
-  } else {
-    read_bounds(edit reader, now)
-  }
+  (from, until)
+}
 
-  // A weekly stretch has times of its own, so its sentence's nights don't move its dates.
-  nights = if cycle is :weekly(_) { all_day } else { excepted_from else all_day }
-  (from, until) = stretch(first.bound, last.bound, cycle.window(), nights)
-  if until > end_of_time {
+// What typed hours come to, before it's known whether they have any minutes.
+pub data Extent { cycle: Cycle, from: Int, until: Int }
+
+fn TypedHours.extent(self) -> Extent {
+  (from, until) = span_of(@first.bound, @last.bound, @window().opens, @window().length())
+  Extent { cycle: @cycle else no_break, from, until }
+}
+
+// A mistake is put down to the words that have been read since `start`.
+pub fn Extent.checked(self, reader: Reader, start: Size) -> Hours {
+  if @until > end_of_time {
     fail reader.mistake_since(start, "That's after the year 9999.")
   }
 
-  if until <= from {
+  if @until <= @from {
     fail reader.mistake_since(
       start,
       "This ends before it begins. A date with no year is in this year.",
     )
   }
 
-  meant = if typed is none { cycle } else { by_the_night(cycle, nights) }
-  found = Hours.of(from, until, meant.pattern()) else {
-    if is_every_day {
+  Hours.of(@from, @until, @cycle.pattern()) else {
+    if @cycle.day_count() == 7 {
       fail reader.mistake_since(start, "Those daily hours don't fall between those times.")
     }
 
     fail reader.mistake_since(start, "Those hours never fall within those dates.")
   }
-
-  dates = [first, last].filter_map(end => end.typed)
-  span = if is_undated { none } else { whole_span(first.bound, last.bound, cycle.window()) }
-  Reading { hours: found, daily: cycle.window(), dates, span }
 }
 
-// Each whole date counts in full, and the small hours of a night belong to the date before.
-fn whole_span(first: Bound, last: Bound, daily: Window) -> (Int, Int) {
-  turn = if daily.passes_midnight() { daily.closes } else { 0 }
-  stretch(first, last, Window { opens: turn, closes: turn }, all_day)
+pub data Reading { hours: Hours, typed: TypedHours }
+
+// Reads a sentence's own hours, which always have dates.
+pub fn read_hours(edit reader: Reader, now: Minute) -> Reading {
+  claim if succeeds and reader.objection is none {
+    (old reader).objection is none and has_read_only_near_years(now)
+  }
+
+  start = reader.position
+  cycle = accept_cycle(edit reader)
+  if cycle is some(found) and found.day_count() < 7 and not hours_come_next(reader) {
+    fail reader.expected("the dates: “from”, “on” or “until further notice”")
+  }
+
+  (first, last) = read_ends(edit reader, now)
+  typed = TypedHours { cycle, first, last }
+  Reading { hours: typed.extent().checked(reader, start), typed }
 }
 
-// A weekday with no times that's excepted from hours that pass midnight is the night that begins on
-// it.
-fn by_the_night(cycle: Cycle, excepted_from: Window) -> Cycle {
-  // A night is taken, all of it, just if it begins on one of the weekdays.
-  claim if cycle is :daily(own, days)
-      and own.is_all_day()
-      and 0 < excepted_from.closes < excepted_from.opens {
-    every minute: Minute, night_began: Minute {
-      if night_began % day == excepted_from.opens
-          and night_began
-            <= minute
-            < night_began - excepted_from.opens + day + excepted_from.closes {
-        result.has(minute) == days[time_of_week(night_began) / day]
-      }
-    }
-  }
-
-  if cycle is :daily(own, days) and own.is_all_day() and excepted_from.passes_midnight() {
-    return :daily(excepted_from, days)
-  }
-
-  cycle
-}
-
-// Where the bounds begin and end. A whole date goes by its `own` daily hours. If it has none, and
-// is excepted from hours that pass midnight, it's the night that begins on that date.
-fn stretch(first: Bound, last: Bound, own: Window, excepted_from: Window) -> (Int, Int) {
-  // A night is in the stretch, all of it, just if it begins within the dates.
-  claim if own.is_all_day() and 0 < excepted_from.closes < excepted_from.opens {
-    every minute: Minute {
-      if excepted_from.has(minute % day) {
-        (result.0 <= minute < result.1)
-          == is_between(first, last, minute, minute - (minute - excepted_from.opens).floor_mod(day))
-      }
-    }
-  }
-
-  window = if own.is_all_day() and excepted_from.passes_midnight() { excepted_from } else { own }
-  from = match first {
-    :exactly(minute) => Int(minute)
-    :whole_date(date_start) => date_start + window.opens
-  }
-
-  until = match last {
-    :exactly(minute) => Int(minute)
-    :whole_date(date_start) => date_start
-      + window.closes
-      + if is_within_a_day(window) { 0 } else { day }
-  }
-
-  (from, until)
-}
-
-// An exact bound goes by the minute itself, and a whole date by when the minute's night began.
-spec fn is_between(first: Bound, last: Bound, minute: Minute, night_began: Int) -> Bool {
-  has_begun = match first {
-    :exactly(from) => from <= minute
-    :whole_date(date_start) => date_start <= night_began
-  }
-
-  has_begun and match last {
-    :exactly(until) => minute < until
-    :whole_date(date_start) => night_began < date_start + day
-  }
-}
-
-fn is_within_a_day(window: Window) -> Bool { window.opens < window.closes }
-
-fn read_bounds(edit reader: Reader, now: Minute) -> (End, End) {
+pub fn read_ends(edit reader: Reader, now: Minute) -> (End, End) {
   claim if succeeds and reader.objection is none {
     (old reader).objection is none and has_read_only_near_years(now)
   }
