@@ -3,7 +3,6 @@ import ./drafts { Draft, Meaning }
 import ./example_office { draft_after, example, ledger_of }
 import ./ledgers { Ledger }
 import ./moments { test_now }
-import ./names { Names }
 import ./offices { Blocked, Office }
 import ./remarks { Setting }
 import ./summary { summary_text }

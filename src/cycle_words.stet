@@ -8,28 +8,40 @@ import ./hours { Window, all_day, day }
 import ./patterns { Slot, week }
 import ./words { Reader, joined }
 
-const daily_words = ["daily", "nightly", "each day"]
-
 // Returns none, and reads nothing, if no hours that repeat come next.
 pub fn accept_cycle(edit reader: Reader) -> Cycle? {
-  if reader.accept("weekly") {
-    reader.note_joint(reader.position)
-    return :weekly(read_slot(edit reader))
-  }
+  lead = read_lead(edit reader)
+  times = read_times(edit reader, lead)
+  read_weekdays_after(edit reader, times)
+}
 
-  if reader.accept_any(daily_words) {
-    reader.note_joint(reader.position)
-    window = read_window(edit reader)
-    return :daily(window, accept_weekdays(edit reader) else all_weekdays)
-  }
+// The word that comes before the times of a cycle.
+pub type Lead = weekly | daily | unsaid
+
+pub fn read_lead(edit reader: Reader) -> Lead {
+  if reader.accept("weekly") { return :weekly }
+  if reader.accept_any(["daily", "nightly", "each day"]) { :daily } else { :unsaid }
+}
+
+// Returns the cycle that the times make by themselves, or none if there are no times.
+pub fn read_times(edit reader: Reader, lead: Lead) -> Cycle? {
+  if lead is :weekly { return :weekly(read_slot(edit reader)) }
+  if lead is :unsaid and not times_of_weekdays_come_next(edit reader) { return none }
 
   start = reader.position
-  window = if times_of_weekdays_come_next(edit reader) { read_window(edit reader) } else { all_day }
-  if window.passes_midnight() {
+  window = read_window(edit reader)
+  if lead is :unsaid and window.passes_midnight() {
     fail reader.mistake_since(start, "These hours pass midnight, so begin them with “nightly”.")
   }
 
-  :daily(window, try accept_weekdays(edit reader))
+  :daily(window, all_weekdays)
+}
+
+// Narrows those times to any weekdays that come next. A weekly stretch has named its own.
+pub fn read_weekdays_after(edit reader: Reader, times: Cycle?) -> Cycle? {
+  if times is some(:weekly(_)) { return times }
+  days = accept_weekdays(edit reader) else return times
+  :daily(times?.window() else all_day, days)
 }
 
 // Only its end tells "from 6 am to 8 pm on Mondays" from "from 6 am to 8 pm on Monday, June 14".
@@ -107,7 +119,6 @@ pub fn weekdays_come_next(reader: Reader) -> Bool {
 fn accept_weekdays(edit reader: Reader) -> Weekdays? {
   var days = [false; 7], end = reader.position
   _ = reader.accept("on")
-  if weekdays_come_next(reader) { reader.note_joint(end) }
   while weekdays_come_next(reader) {
     (first, count) = read_range(edit reader)
     for offset in 0..count { days[(first + offset) % 7] = true }

@@ -1,6 +1,5 @@
 import ./hours { end_of_time }
 import ./moments { between, june, test_now }
-import ./words { Mistake }
 
 const zone_6: List<Text> = [
   "Bonneville Pool",

@@ -2,6 +2,9 @@
 import ./names { Entry, Kind, Names }
 import ./words { Reader }
 
+pub const before_places = ["in", "at"]
+pub const before_gear = ["to", "for"]
+
 pub fn name_comes_next(reader: Reader, list: Names) -> Bool {
   list.entries.any(entry => longest_name_at(reader, entry) > 0)
 }

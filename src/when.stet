@@ -31,11 +31,11 @@ pub fn hours_come_next(reader: Reader) -> Bool {
 }
 
 // Hours as they were typed: what repeats, if anything does, and the two ends of their dates.
-pub data TypedHours { cycle: Cycle?, first: End, last: End }
+pub data TypedHours { cycle: Cycle?, first: End, last: End, is_undated: Bool = false }
 
 // Only an exception may give hours that repeat with no dates. They then have no start or end.
 pub fn TypedHours.undated(cycle: Cycle) -> TypedHours {
-  TypedHours { cycle, first: End.undated(0), last: End.undated(end_of_time) }
+  TypedHours { cycle, first: End.undated(0), last: End.undated(end_of_time), is_undated: true }
 }
 
 pub fn TypedHours.dates(self) -> List<TypedDate> { [@first, @last].filter_map(end => end.typed) }

@@ -40,24 +40,19 @@ pub type Reader {
   pub readonly position: Size = 0,
   // The first mistake that the reading went on past.
   pub readonly objection: Mistake? = none,
-  // The positions at which one part of a sentence has ended, such as its places or its weekdays.
-  joints: Set<Size> = Set(),
 }
 
 pub fn Reader.new(line: Str) -> Reader { Reader { line, words: split(line) } }
 
 pub fn Reader.is_done(self) -> Bool { @position >= @words.size }
 
-pub fn Reader.peek(self, ahead: Size = 0) -> read Word? { @words.get(@position + ahead) }
+pub fn Reader.word_at(self, position: Size) -> read Word? { @words.get(position) }
+
+pub fn Reader.peek(self, ahead: Size = 0) -> read Word? { @word_at(@position + ahead) }
 
 pub fn Reader.advance(edit self, count: Size = 1) { @position += count }
 
 pub fn Reader.go_back_to(edit self, position: Size) { @position = position }
-
-// In an exception, a comma before this position could be taken to begin another.
-pub fn Reader.note_joint(edit self, position: Size) { _ = @joints.add(position) }
-
-pub fn Reader.has_joint(self, position: Size) -> Bool { @joints.has(position) }
 
 // The byte at which the mark stands, between the word before this position and the next or the end.
 pub fn Reader.find_mark(self, mark: u8, position: Size) -> Size? {
