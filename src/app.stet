@@ -16,10 +16,6 @@ pub data App {
   viewpoint: Viewpoint = Viewpoint.new(),
   // The files that were last written.
   exported: List<Text> = [],
-  // Why the last save failed, if it did.
-  save_failure: Text? = none,
-  // Whether the folder has records that this run didn't load or save.
-  is_replaced: Bool = false,
 }
 
 pub fn App.new(take office: Office) -> App {

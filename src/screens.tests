@@ -34,7 +34,9 @@ pub fn Desk.new(notices: [Str] = [], size: (Int, Int) = (80, 24)) -> Desk {
 }
 
 pub fn Desk.render(edit self) -> Frame {
-  @session.render((edit provider) => with ui.View = edit provider { view.show(edit @app, @now) })
+  @session.render((edit provider) => with ui.View = edit provider {
+    view.show(edit @app, :safe, @now)
+  })
 }
 
 // Returns the text on the screen after these keys.

@@ -2,9 +2,10 @@
 import file_changes
 import io
 import json
+import system
 import ./offices { Document, Office }
 
-const file_name = "office.json"
+pub const file_name = "office.json"
 
 pub data Trouble { message: LogLine }
 
@@ -184,7 +185,7 @@ pub fn save(folder: Path, edit office: Office, edit seen: Seen) {
 
 fn replaced() -> Trouble {
   Trouble {
-    message: "office.json was changed by something else, and has been left as it is, so your latest changes aren't saved",
+    message: "{system.unquoted_line(file_name)} was changed by something else, and has been left as it is, so your latest changes aren't saved",
   }
 }
 

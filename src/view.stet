@@ -6,6 +6,8 @@ import ./draft_page
 import ./hours { Minute }
 import ./ledgers
 import ./remarks { Setting }
+import ./saving { Safety }
+import ./storage
 import ./styles
 import ./summary
 import ./text_box
@@ -13,12 +15,12 @@ import ./words
 
 const help_text: Str = embed "help.txt"
 
-const start_again = "office.json was changed by something else, so quit and start again. Until then, nothing is saved or exported."
+const start_again = "{storage.file_name} was changed by something else, so quit and start again. Until then, nothing is saved or exported."
 
 // F1 leads to the first of these, F2 to the second, and so on.
 const function_key_pages: List<Page> = [:help, :list, :summary, :changes, :issued]
 
-pub fn show(edit app: App, now: Minute) {
+pub fn show(edit app: App, safety: Safety, now: Minute) {
   // No key changes a notice that has been exported, or loses a file that's still to be written.
   claim app.office.ledger.keeps((old app).office.ledger)
   claim (old app).office.unwritten.is_prefix_of(app.office.unwritten)
@@ -27,7 +29,7 @@ pub fn show(edit app: App, now: Minute) {
   claim if (old app).page is not :export { app.office.ledger == (old app).office.ledger }
 
   // Nor is one issued on top of records that have been replaced.
-  claim if (old app).is_replaced { app.office.ledger == (old app).office.ledger }
+  claim if safety is :replaced { app.office.ledger == (old app).office.ledger }
 
   match app.page {
     :draft => draft_page.show(edit app, now)
@@ -36,7 +38,7 @@ pub fn show(edit app: App, now: Minute) {
     :summary => summary_page(app, now)
     :changes => changes_page(app, now)
     :issued => issued_page(app)
-    :export => export_page(edit app, now)
+    :export => export_page(edit app, safety, now)
   }
 
   app.take_in_typing()
@@ -52,15 +54,18 @@ pub fn show(edit app: App, now: Minute) {
   // An editor takes Ctrl-Z first, as undo. If nothing took it, the program would be suspended.
   _ = ui.is_pressed(:char('z'), mods: :ctrl)
 
-  if app.is_replaced {
-    ui.text("Careful: {start_again}", style: styles.alarm)
-  } else if app.save_failure is some(failure) {
-    ui.text("Careful: {failure}", style: styles.alarm)
-  } else if not app.exported.is_empty() and app.office.draft_text.is_empty() {
-    ui.text("Exported {words.joined(app.exported)} to the office's folder.", style: styles.opened)
-  }
-
+  status_line(app, safety)
   ui.key_help()
+}
+
+fn status_line(app: App, safety: Safety) {
+  match safety {
+    :replaced => ui.text("Careful: {start_again}", style: styles.alarm)
+    :save_failed(reason) => ui.text("Careful: {reason}", style: styles.alarm)
+    :safe => if not app.exported.is_empty() and app.office.draft_text.is_empty() {
+      ui.text("Exported {words.joined(app.exported)} to the office's folder.", style: styles.opened)
+    }
+  }
 }
 
 fn list_page(edit app: App, now: Minute) {
@@ -142,8 +147,8 @@ fn issued_page(app: App) {
 }
 
 // Shows just what an export would write, by trying it on a copy of the office.
-fn export_page(edit app: App, now: Minute) {
-  if app.is_replaced { return blocked_page(start_again) }
+fn export_page(edit app: App, safety: Safety, now: Minute) {
+  if safety is :replaced { return blocked_page(start_again) }
 
   var trial = copy app.office
   trial.export(now) catch blocked { return blocked_page(blocked.reason) }
