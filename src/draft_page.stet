@@ -8,6 +8,7 @@ import ./completion { Completion }
 import ./drafts { Draft, Line }
 import ./hours { Minute }
 import ./names { Names }
+import ./outlooks { Outlook }
 import ./remarks { Remark, Setting, Topic }
 import ./styles
 import ./text_box
@@ -15,12 +16,11 @@ import ./text_box
 const remarks_height = 8
 
 pub fn show(edit app: App, now: Minute) {
-  list = app.office.list()
-  draft = app.office.draft(list, now)
+  outlook = Outlook.of(app.office, now)
+  Outlook { list, draft, ledger } = outlook
   caret_line = app.caret_line()
   line = draft.lines[caret_line]
-  ledger = app.office.ledger
-  setting = line.sentence().map(each => Setting.new(ledger.sentences, draft, each))
+  setting = line.sentence().map(each => outlook.setting(each))
   if setting is some(found) { app.viewpoint.follow(found.sentence.source, found.focus()) }
 
   ui.row(height: :fill, () => {

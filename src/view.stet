@@ -5,7 +5,7 @@ import ./app { App, Page }
 import ./draft_page
 import ./hours { Minute }
 import ./ledgers
-import ./remarks { Setting }
+import ./outlooks { Outlook }
 import ./saving { Safety }
 import ./storage
 import ./styles
@@ -35,8 +35,8 @@ pub fn show(edit app: App, safety: Safety, now: Minute) {
     :draft => draft_page.show(edit app, now)
     :help => ui.panel("Help", height: :fill, () => ui.scroll("help", () => ui.text(help_text)))
     :list => list_page(edit app, now)
-    :summary => summary_page(app, now)
-    :changes => changes_page(app, now)
+    :summary => summary_page(Outlook.of(app.office, now))
+    :changes => changes_page(Outlook.of(app.office, now))
     :issued => issued_page(app)
     :export => export_page(edit app, safety, now)
   }
@@ -87,18 +87,16 @@ fn list_page(edit app: App, now: Minute) {
   })
 }
 
-fn summary_page(app: App, now: Minute) {
-  list = app.office.list()
-  draft = app.office.draft(list, now)
+fn summary_page(outlook: Outlook) {
+  Outlook { list, draft, ledger } = outlook
   is_blank = draft.lines.all(line => line.source() is none)
   refusal = ledgers.refusal(draft)
 
   // A draft that contradicts itself has no one meaning, so it's left out rather than guessed at.
-  ledger = app.office.ledger
   text = if refusal is none {
-    summary.summary_text(ledger.sentences + draft.sentences, draft.number, list, now)
+    summary.summary_text(ledger.sentences + draft.sentences, draft.number, list, draft.read_at)
   } else {
-    summary.summary_text(ledger.sentences, ledger.notices.size, list, now)
+    summary.summary_text(ledger.sentences, ledger.notices.size, list, draft.read_at)
   }
 
   title = if refusal is none { "Summary, with the draft" } else { "Summary, without the draft" }
@@ -110,10 +108,8 @@ fn summary_page(app: App, now: Minute) {
 }
 
 // The draft page has room for only the first few remarks on a sentence.
-fn changes_page(app: App, now: Minute) {
-  list = app.office.list()
-  draft = app.office.draft(list, now)
-  lines = draft.lines.filter(line => line.source() is not none)
+fn changes_page(outlook: Outlook) {
+  lines = outlook.draft.lines.filter(line => line.source() is not none)
   ui.panel(
     "What each sentence changes",
     height: :fill,
@@ -122,8 +118,7 @@ fn changes_page(app: App, now: Minute) {
       ui.text("{index + 1}. {line.text}", style: styles.heading)
       if line.meaning is :unread(_, mistake) { ui.text(mistake.message, style: styles.warning) }
       if line.sentence() is some(sentence) {
-        setting = Setting.new(app.office.ledger.sentences, draft, sentence)
-        for remark in setting.remarks(list) { draft_page.show_remark(remark) }
+        for remark in outlook.remarks(sentence) { draft_page.show_remark(remark) }
       }
 
       ui.label("")
@@ -154,7 +149,10 @@ fn export_page(edit app: App, safety: Safety, now: Minute) {
   trial.export(now) catch blocked { return blocked_page(blocked.reason) }
 
   ui.panel("Ready to export", height: :fill, () => ui.scroll("preview", () => {
-    warnings(app, now)
+    for warning in Outlook.of(app.office, now).warnings() {
+      ui.text("{warning}\n", style: styles.warning)
+    }
+
     for document in trial.unwritten[app.office.unwritten.size..] {
       ui.label(document.name, style: styles.muted)
       ui.text(document.text)
@@ -172,15 +170,4 @@ fn blocked_page(reason: Str) {
     height: :fill,
     () => ui.text(reason, style: styles.warning),
   )
-}
-
-fn warnings(app: App, now: Minute) {
-  list = app.office.list()
-  draft = app.office.draft(list, now)
-  for sentence in draft.sentences {
-    found = Setting.new(app.office.ledger.sentences, draft, sentence).remarks(list)
-    for remark in found.filter(each => each.topic.is_warning()) {
-      ui.text("Sentence {sentence.source.sentence}: {remark.text}\n", style: styles.warning)
-    }
-  }
 }
