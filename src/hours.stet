@@ -206,6 +206,17 @@ pub fn subtract(pieces: [Hours], cuts: [Hours]) -> List<Hours> {
   left
 }
 
+// Their minutes within the range, in pieces that follow one another and split no stretch. That's
+// how cuts leave hours, so these are made again, by cutting their gaps out of the range.
+pub fn merge(pieces: [Hours], range: Hours) -> List<Hours> {
+  claim every minute: Minute {
+    includes(result, minute) == (range.has(minute) and includes(pieces, minute))
+  }
+
+  gaps = subtract([range], pieces)
+  subtract([range], gaps)
+}
+
 pub fn from_now_on(now: Minute) -> Hours {
   claim every minute: Minute { result.has(minute) == (now <= minute < end_of_time) }
 

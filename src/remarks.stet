@@ -1,7 +1,7 @@
 // Tells the manager in words what a sentence of her draft does, once it's laid over the others.
 import ./changes { Change, are_made_by, only_its_own_hours_matter }
 import ./drafts { Draft }
-import ./hours { Hours, Minute, from_now_on, intersect, subtract }
+import ./hours { Hours, Minute, from_now_on, intersect, merge, subtract }
 import ./labels
 import ./names { Names }
 import ./overlay { Period, in_force, open_periods, opened_under, sources_of }
@@ -128,9 +128,8 @@ fn Setting.surprises(self) -> List<Fact> {
     named = excepted.filter(each => each.names(fishery)).map(each => each.hours)
     if named.is_empty() { return [] }
 
-    // Exceptions may overlap, so they're put together by cutting out their gaps.
-    spans = subtract([range], subtract([range], named))
-    @surprises_in(fishery, spans, open_periods(laid, fishery, range))
+    // Exceptions may overlap, and no minute is warned of twice.
+    @surprises_in(fishery, merge(named, range), open_periods(laid, fishery, range))
   })
 }
 

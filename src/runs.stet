@@ -1,7 +1,7 @@
 // Sorts hours into runs, each of which can be said in one line: a single stretch, or at least three
 // whole stretches of a cycle.
 import ./cycles { Cycle, no_break }
-import ./hours { Hours, Minute, end_of_time, from_now_on, includes, subtract }
+import ./hours { Hours, Minute, end_of_time, from_now_on, includes, merge, subtract }
 import ./patterns { Slot, time_of_week, week }
 
 // Any fewer are plainer as dates.
@@ -73,12 +73,10 @@ fn with_repeats(pieces: [Hours]) -> List<Run> {
   found
 }
 
-// The same minutes, in pieces that follow one another and split no stretch. That's how cuts leave
-// them, so any that don't are made again, by cutting their gaps out of all time.
+// The same minutes, in pieces that follow one another and split no stretch. Most already do.
 fn in_sequence(pieces: [Hours]) -> List<Hours> {
   if every at in 1..pieces.size { pieces[at - 1].until < pieces[at].from } { return copy pieces }
-  all_time = [from_now_on(0)]
-  subtract(all_time, subtract(all_time, pieces))
+  merge(pieces, from_now_on(0))
 }
 
 // A stretch that an end of the piece cuts short is a part by itself, since it's of another kind.
