@@ -40,7 +40,7 @@ spec fn Grid.cell_has(self, index: Int, minute: Minute) -> Bool {
 pub fn Grid.range(self) -> Hours {
   claim every minute: Minute { result.has(minute) == @has(minute) }
 
-  stretch(@start, @days * day)
+  hours_from(@start, @days * day)
 }
 
 fn Grid.cell(self, index: Int) -> Hours {
@@ -50,10 +50,10 @@ fn Grid.cell(self, index: Int) -> Hours {
     if result.has(minute) { @has(minute) }
   }
 
-  stretch(@start + index * @cell_minutes(), @cell_minutes())
+  hours_from(@start + index * @cell_minutes(), @cell_minutes())
 }
 
-fn stretch(from: Minute, length: Int) -> Hours {
+fn hours_from(from: Minute, length: Int) -> Hours {
   Hours.of(from, from + length) else panic("a grid and its cells are never empty")
 }
 

@@ -96,7 +96,7 @@ fn cells_in(shown: [Row], fishery: Fishery, list: Names) -> List<Cell>? {
   for row in shown[heading + 1..] {
     if not row.is_gear { break }
     is_member =
-      list.entries.any(each => each.name.text == row.label and each.members.has(fishery.gear))
+      list.listings.any(each => each.name.text == row.label and each.members.has(fishery.gear))
     if is_member or row.label == fishery.gear { found.push(row.cells) }
   }
 

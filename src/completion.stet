@@ -11,8 +11,9 @@ pub data Completion { start: Size, names: List<Text> } where names.size > 0
 pub fn complete(typed: Str, list: Names) -> Completion? {
   for word in words.split(typed) {
     tail = unicode.lower(typed[word.start..])
-    matches =
-      list.entries.filter(entry => continues(entry.name.text, tail)).map(entry => entry.name.text)
+    matches = list.listings
+      .filter(listing => continues(listing.name.text, tail))
+      .map(listing => listing.name.text)
     if not matches.is_empty() { return Completion { start: word.start, names: matches } }
   }
 

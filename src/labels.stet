@@ -25,12 +25,12 @@ pub fn heading(list: Names, kind: Kind, filed: Str) -> Text {
 // Names exactly these members in few words, by using the largest groups that fit.
 pub fn abbreviated(list: Names, kind: Kind, members: [Text]) -> List<Text> {
   var left = Set.of(members), chosen = List<(Size, Text)>()
-  candidates = list.entries.filter(entry => entry.kind == kind)
-  for entry in candidates.sorted_by(each => -each.members.size) {
-    if not entry.members.all(member => left.has(member)) { continue }
-    for member in entry.members { _ = left.swap_remove(member) }
-    position = members.find(entry.members[0]) else panic("it's one of the members")
-    chosen.push((position, entry.name.text))
+  candidates = list.listings.filter(listing => listing.kind == kind)
+  for listing in candidates.sorted_by(each => -each.members.size) {
+    if not listing.members.all(member => left.has(member)) { continue }
+    for member in listing.members { _ = left.swap_remove(member) }
+    position = members.find(listing.members[0]) else panic("it's one of the members")
+    chosen.push((position, listing.name.text))
   }
 
   chosen.sorted().map(((_, name)) => name)

@@ -1,24 +1,24 @@
 // Who may use a name. A line of the list is judged by the lines above it, which are all that `list`
 // has so far, and by what the notices have called things.
 import ./histories { Histories, History }
-import ./names { BadLine, Entry, Kind, Names }
+import ./names { BadLine, Listing, Kind, Names }
 import ./spelling { Name }
 import ./words
 
 // No two lines have names, present or former, that a sentence couldn't tell apart.
 pub fn refuse_repeated_name(name: Name, list: Names) {
   is_built_in = Kind.all.any(kind => Name(kind.everything).reads_as(name))
-  if is_built_in or list.entries.any(above => above.name.reads_as(name)) {
+  if is_built_in or list.listings.any(above => above.name.reads_as(name)) {
     fail BadLine { message: "“{name.text}” is already a name." }
   }
 
-  if list.entries.first_where(above => above.was_called(name)) is some(above) {
+  if list.listings.first_where(above => above.was_called(name)) is some(above) {
     fail BadLine { message: "“{name.text}” is already a former name of “{above.name.text}”." }
   }
 }
 
 // Works out which place or gear a line with these names is. It's a new one if it claims no history.
-pub fn identify(kind: Kind, name: Name, former: [Name], list: Names) -> Entry {
+pub fn identify(kind: Kind, name: Name, former: [Name], list: Names) -> Listing {
   var claimed = List<History>()
   for each in [name] + copy former {
     found = history_meant_by(each, kind, list.known, has_formerly: not former.is_empty())
@@ -27,7 +27,7 @@ pub fn identify(kind: Kind, name: Name, former: [Name], list: Names) -> Entry {
 
   refuse_second_line(claimed, list)
   filed = if claimed.is_empty() { name.text } else { the_one_place(claimed).filed_as }
-  Entry {
+  Listing {
     name,
     kind,
     members: [filed],
@@ -48,7 +48,8 @@ fn history_meant_by(name: Name, kind: Kind, known: Histories, has_formerly: Bool
 
 // No place has two lines.
 fn refuse_second_line(claimed: [History], list: Names) {
-  above = list.entries.first_where(entry => claimed.any(each => entry.claims(each))) else return
+  above =
+    list.listings.first_where(listing => claimed.any(each => listing.claims(each))) else return
   fail BadLine {
     message: "By your notices, this is the same {above.kind.name} as “{above.name.text}”. Give it one line, with “formerly”.",
   }
@@ -77,17 +78,17 @@ fn carried_on(claimed: [History]) -> History? {
 }
 
 // Two rules limit a name that notices have used for something else, which is its owner.
-pub fn refuse_names_of_others(entry: Entry, list: Names) {
-  for (name, owner) in names_of_others(entry, list.known) {
+pub fn refuse_names_of_others(listing: Listing, list: Names) {
+  for (name, owner) in names_of_others(listing, list.known) {
     refuse_old_name(name, owner)
-    for above in list.entries { refuse_if_owner_is(above, name, owner) }
+    for above in list.listings { refuse_if_owner_is(above, name, owner) }
   }
 
   // If the owner's line is the lower of the two, it's the one that has the mistake.
-  if entry.claimed.is_empty() { return }
-  for above in list.entries {
+  if listing.claimed.is_empty() { return }
+  for above in list.listings {
     for (name, owner) in names_of_others(above, list.known) {
-      refuse_if_owner_is(entry, name, owner)
+      refuse_if_owner_is(listing, name, owner)
     }
   }
 }
@@ -101,7 +102,7 @@ fn refuse_old_name(name: Name, owner: History) {
 }
 
 // It keeps its latest name for as long as it has a line.
-fn refuse_if_owner_is(line: Entry, name: Name, owner: History) {
+fn refuse_if_owner_is(line: Listing, name: Name, owner: History) {
   if not line.claims(owner) { return }
   fail BadLine {
     message: "“{name.text}” is “{line.name.text}” in your notices, so it can't name anything else.",
@@ -109,11 +110,12 @@ fn refuse_if_owner_is(line: Entry, name: Name, owner: History) {
 }
 
 // The line's names that notices have used for something else, each with its owner.
-fn names_of_others(entry: Entry, known: Histories) -> List<(Name, History)> {
+fn names_of_others(listing: Listing, known: Histories) -> List<(Name, History)> {
   var found = List<(Name, History)>()
-  for name in [entry.name] + entry.former.filter(each => not is_giving_up(entry, each, known)) {
+  for name in [listing.name]
+      + listing.former.filter(each => not is_giving_up(listing, each, known)) {
     for owner in known.called(name) {
-      if not entry.claims(owner) { found.push((name, owner)) }
+      if not listing.claims(owner) { found.push((name, owner)) }
     }
   }
 
@@ -122,6 +124,6 @@ fn names_of_others(entry: Entry, known: Histories) -> List<(Name, History)> {
 
 // An allowance for old records, in which a place may have been exported under another's old name.
 // The way out is to rename it, so a former name that notices have used for this line isn't refused.
-fn is_giving_up(entry: Entry, former: Name, known: Histories) -> Bool {
-  known.called(former).any(history => entry.claims(history))
+fn is_giving_up(listing: Listing, former: Name, known: Histories) -> Bool {
+  known.called(former).any(history => listing.claims(history))
 }

@@ -1,12 +1,12 @@
 // Reads the names of places and gear in a sentence.
-import ./names { Entry, Kind, Names }
+import ./names { Listing, Kind, Names }
 import ./words { Reader }
 
 pub const before_places = ["in", "at"]
 pub const before_gear = ["to", "for"]
 
 pub fn name_comes_next(reader: Reader, list: Names) -> Bool {
-  list.entries.any(entry => longest_name_at(reader, entry) > 0)
+  list.listings.any(listing => longest_name_at(reader, listing) > 0)
 }
 
 // Reads the longest name that comes next, if it's of this kind, and returns its members. A former
@@ -14,15 +14,15 @@ pub fn name_comes_next(reader: Reader, list: Names) -> Bool {
 pub fn accept_name(edit reader: Reader, list: Names, kind: Kind) -> List<Text>? {
   start = reader.position
   _ = reader.accept("the")
-  matching = list.entries.filter(entry => longest_name_at(reader, entry) > 0)
-  if matching.max_by(entry => longest_name_at(reader, entry)) is some(entry)
-      and entry.kind == kind {
-    count = longest_name_at(reader, entry)
-    is_present = count == entry.name.keys.size and reader.is_at(entry.name.keys)
+  matching = list.listings.filter(listing => longest_name_at(reader, listing) > 0)
+  if matching.max_by(listing => longest_name_at(reader, listing)) is some(listing)
+      and listing.kind == kind {
+    count = longest_name_at(reader, listing)
+    is_present = count == listing.name.keys.size and reader.is_at(listing.name.keys)
     reader.advance(count)
-    if is_present { return entry.members }
+    if is_present { return listing.members }
     typed = reader.text_since(start).trim_suffix(".")
-    fail reader.mistake_since(start, entry.news_of_renaming(typed))
+    fail reader.mistake_since(start, listing.news_of_renaming(typed))
   }
 
   reader.go_back_to(start)
@@ -30,9 +30,9 @@ pub fn accept_name(edit reader: Reader, list: Names, kind: Kind) -> List<Text>? 
 }
 
 // How many words the longest of its names that comes next has, counting former ones, or else 0.
-fn longest_name_at(reader: Reader, entry: Entry) -> Size {
-  var longest = if reader.is_at(entry.name.keys) { entry.name.keys.size } else { 0 }
-  for each in entry.former {
+fn longest_name_at(reader: Reader, listing: Listing) -> Size {
+  var longest = if reader.is_at(listing.name.keys) { listing.name.keys.size } else { 0 }
+  for each in listing.former {
     if reader.is_at(each.keys) { longest = max(longest, each.keys.size) }
   }
 

@@ -15,7 +15,7 @@ pub table Kind | heading: Str | everything: Str {
 
 // `members` are the names that sentences are filed under, which outlast any renaming. A single
 // place or kind of gear has just one.
-pub data Entry {
+pub data Listing {
   name: Name,
   kind: Kind,
   members: List<Text>,
@@ -25,33 +25,33 @@ pub data Entry {
   claimed: List<Text> = [],
 }
 
-pub fn Entry.claims(self, history: History) -> Bool {
+pub fn Listing.claims(self, history: History) -> Bool {
   @kind == history.kind and @claimed.has(history.filed_as)
 }
 
-fn Entry.is_filed_as(self, kind: Kind, filed: Str) -> Bool {
+fn Listing.is_filed_as(self, kind: Kind, filed: Str) -> Bool {
   @kind == kind and not @is_group and @members.has(filed)
 }
 
-pub fn Entry.was_called(self, name: Name) -> Bool { @former.any(each => each.reads_as(name)) }
+pub fn Listing.was_called(self, name: Name) -> Bool { @former.any(each => each.reads_as(name)) }
 
-fn Entry.answers_to(self, text: Str) -> Bool {
+fn Listing.answers_to(self, text: Str) -> Bool {
   // This is the usual case, and it saves working out the keys.
   if @name.is_exactly(text) { return true }
   name = Name(text)
   @name.reads_as(name) or @was_called(name)
 }
 
-pub fn Entry.news_of_renaming(self, old_name: Str) -> Text {
+pub fn Listing.news_of_renaming(self, old_name: Str) -> Text {
   "“{old_name}” is now called “{@name.text}”."
 }
 
 // `line` counts from 0.
 pub data ListMistake { line: Size, message: Text }
 
-// A line that has a mistake is left out of `entries`.
+// A line that has a mistake is left out of `listings`.
 pub type Names {
-  pub readonly entries: List<Entry> = [],
+  pub readonly listings: List<Listing> = [],
   pub readonly mistakes: List<ListMistake> = [],
   pub readonly known: Histories,
 }
@@ -74,18 +74,18 @@ pub fn Names.parse(list: Str, take known: Histories = Histories.empty()) -> Name
       continue
     }
 
-    entry = names.read_entry(content, section) catch bad {
+    listing = names.read_listing(content, section) catch bad {
       names.mistakes.push(ListMistake { line, message: bad.message })
       continue
     }
 
-    names.entries.push(entry)
+    names.listings.push(listing)
   }
 
   for kind in Kind.all {
     members = names.singles(kind)
     if members.is_empty() { continue }
-    names.entries.push(Entry { name: Name(kind.everything), kind, members, is_group: true })
+    names.listings.push(Listing { name: Name(kind.everything), kind, members, is_group: true })
   }
 
   names
@@ -94,7 +94,7 @@ pub fn Names.parse(list: Str, take known: Histories = Histories.empty()) -> Name
 const one_to_a_line = "Give each name its own line."
 const only_for_singles = "“Formerly” isn't for a group. Just change the group's name."
 
-fn Names.read_entry(self, line: Str, section: Kind?) -> Entry {
+fn Names.read_listing(self, line: Str, section: Kind?) -> Listing {
   kind = section else fail BadLine { message: "Put this below “Places:” or “Gear:”." }
   (before, group) = line.cut('=')
   if Name(before).keys.is_empty() { fail BadLine { message: "This line needs a name." } }
@@ -108,14 +108,14 @@ fn Names.read_entry(self, line: Str, section: Kind?) -> Entry {
   }
 
   name = @read_name(unicode.trim(parts[0]), "This line needs a name.")
-  entry = if group is some(listed) {
-    Entry { name, kind, members: @read_members(listed, kind), is_group: true }
+  listing = if group is some(listed) {
+    Listing { name, kind, members: @read_members(listed, kind), is_group: true }
   } else {
     name_rules.identify(kind, name, former, self)
   }
 
-  name_rules.refuse_names_of_others(entry, self)
-  entry
+  name_rules.refuse_names_of_others(listing, self)
+  listing
 }
 
 fn after_formerly(part: Str) -> Str? {
@@ -139,9 +139,9 @@ fn Names.read_members(self, parts: Str, kind: Kind) -> List<Text> {
   var members = List<Text>()
   for part in parts.split(',') {
     name = Name(part)
-    entry = @entries.first_where(each => each.name.reads_as(name) and each.kind == kind)
+    listing = @listings.first_where(each => each.name.reads_as(name) and each.kind == kind)
       else fail BadLine { message: @why_not_a_member(part.trim(), kind) }
-    for member in entry.members { members.push_unique(member) }
+    for member in listing.members { members.push_unique(member) }
   }
 
   members
@@ -149,8 +149,8 @@ fn Names.read_members(self, parts: Str, kind: Kind) -> List<Text> {
 
 fn Names.why_not_a_member(self, text: Str, kind: Kind) -> Text {
   name = Name(text)
-  if @entries.first_where(each => each.kind == kind and each.was_called(name)) is some(entry) {
-    return entry.news_of_renaming(text)
+  if @listings.first_where(each => each.kind == kind and each.was_called(name)) is some(listing) {
+    return listing.news_of_renaming(text)
   }
 
   if after_formerly(text) is not none { return only_for_singles }
@@ -158,8 +158,8 @@ fn Names.why_not_a_member(self, text: Str, kind: Kind) -> Text {
 }
 
 pub spec fn Names.has_single(self, kind: Kind, name: Str) -> Bool {
-  any entry in @entries {
-    entry.members.has(name) and entry.kind == kind and not entry.is_group
+  any listing in @listings {
+    listing.members.has(name) and listing.kind == kind and not listing.is_group
   }
 }
 
@@ -167,34 +167,38 @@ pub spec fn Names.has_single(self, kind: Kind, name: Str) -> Bool {
 pub fn Names.singles(self, kind: Kind) -> List<Text> {
   claim every name: Text { result.has(name) == @has_single(kind, name) }
 
-  @entries
-    .filter(entry => entry.kind == kind and not entry.is_group)
-    .flat_map(entry => entry.members)
+  @listings
+    .filter(listing => listing.kind == kind and not listing.is_group)
+    .flat_map(listing => listing.members)
 }
 
 // The single place or kind of gear that's filed as this, if it's on the list.
-pub fn Names.filed_as(self, kind: Kind, filed: Str) -> read Entry? {
-  @entries.first_where(entry => entry.is_filed_as(kind, filed))
+pub fn Names.filed_as(self, kind: Kind, filed: Str) -> read Listing? {
+  @listings.first_where(listing => listing.is_filed_as(kind, filed))
 }
 
-pub fn Names.renames_any(self) -> Bool { @entries.any(entry => not entry.former.is_empty()) }
+pub fn Names.renames_any(self) -> Bool { @listings.any(listing => not listing.former.is_empty()) }
 
 // What's filed as this has a line, and `name` is its present name or a former one.
 pub fn Names.shows(self, kind: Kind, filed: Str, name: Str) -> Bool {
   claim if result { @has_single(kind, filed) }
 
-  @entries.any(entry => entry.is_filed_as(kind, filed) and entry.answers_to(name))
+  @listings.any(listing => listing.is_filed_as(kind, filed) and listing.answers_to(name))
 }
 
 // The name is on a line that has "formerly".
 pub fn Names.is_part_of_renaming(self, kind: Kind, name: Str) -> Bool {
-  @entries.any(
-    entry => entry.kind == kind and not entry.former.is_empty() and entry.answers_to(name)
+  @listings.any(
+    listing => listing.kind == kind and not listing.former.is_empty() and listing.answers_to(name)
   )
 }
 
 pub fn Names.aliases(self) -> List<Alias> {
-  @entries
-    .filter(entry => not entry.is_group and not entry.name.is_exactly(entry.members[0]))
-    .map(entry => Alias { kind: entry.kind, filed_as: entry.members[0], name: entry.name.text })
+  @listings
+    .filter(listing => not listing.is_group and not listing.name.is_exactly(listing.members[0]))
+    .map(listing => Alias {
+      kind: listing.kind,
+      filed_as: listing.members[0],
+      name: listing.name.text,
+    })
 }

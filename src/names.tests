@@ -45,9 +45,9 @@ test "a bad line is reported, and left out" {
 
 test "whatever is typed, a group holds only single names of its own kind" (lines: [Str]) {
   names = Names.parse("{example_list}{lines.join("\n")}")
-  for entry in names.entries {
-    expect not entry.members.is_empty()
-      and entry.members.all(member => names.singles(entry.kind).has(member))
+  for listing in names.listings {
+    expect not listing.members.is_empty()
+      and listing.members.all(member => names.singles(listing.kind).has(member))
   }
 }
 
@@ -56,7 +56,7 @@ test "a line may give former names, and “formerly” needs its comma" {
     Names.parse("Places:\nC ,  Formerly\u{a0}the B,formerly A\nD formerly E\nFormerly Dry Creek")
   expect list.mistakes.is_empty()
   expect list.singles(:place) == ["C", "D formerly E", "Formerly Dry Creek"]
-  expect list.entries[0].former.map(each => each.text) == ["the B", "A"]
+  expect list.listings[0].former.map(each => each.text) == ["the B", "A"]
 }
 
 test "“formerly” needs a name on each side" {

@@ -74,13 +74,13 @@ fn periods_text(periods: [Period], now: Minute) -> Text {
     .join("")
 }
 
-data Line { run: Run, source: Source }
+data SummaryLine { run: Run, source: Source }
 
-spec fn tell(lines: [Line], minute: Minute, source: Source) -> Bool {
+spec fn tell(lines: [SummaryLine], minute: Minute, source: Source) -> Bool {
   any line in lines { line.run.has(minute) and line.source == source }
 }
 
-fn lines_for(periods: [Period]) -> List<Line> {
+fn lines_for(periods: [Period]) -> List<SummaryLine> {
   claim every minute: Minute, source: Source {
     tell(result, minute, source) == cites(periods, minute, source)
   }
@@ -89,10 +89,10 @@ fn lines_for(periods: [Period]) -> List<Line> {
   lines.sorted_by(line => line.run.from)
 }
 
-fn lines_citing(source: Source, periods: [Period]) -> List<Line> {
+fn lines_citing(source: Source, periods: [Period]) -> List<SummaryLine> {
   claim every minute: Minute, cited: Source {
     tell(result, minute, cited) == (cited == source and cites(periods, minute, source))
   }
 
-  runs.checked(opened_under(periods, source)).map(run => Line { run, source })
+  runs.checked(opened_under(periods, source)).map(run => SummaryLine { run, source })
 }
