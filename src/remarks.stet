@@ -5,9 +5,9 @@ import ./hours { Hours, Minute, from_now_on, intersect, merge, subtract }
 import ./labels
 import ./names { Names }
 import ./overlay { Period, in_force, open_periods, opened_under, sources_of }
-import ./runs
+import ./schedules
 import ./sentences { Fishery, Sentence, order_leaves_no_two_alike }
-import ./when { run_text }
+import ./when { schedule_text }
 import ./words { joined }
 
 pub table Topic  | mark: Str | lead: Str {
@@ -87,8 +87,8 @@ fn Setting.facts(
   spans: [Hours],
   aside: Str = "",
 ) -> List<Fact> {
-  runs.of(spans).map(run => {
-    Fact { topic, fishery, detail: "{run_text(run, @draft.read_at)}{aside}" }
+  schedules.of(spans).map(schedule => {
+    Fact { topic, fishery, detail: "{schedule_text(schedule, @draft.read_at)}{aside}" }
   })
 }
 

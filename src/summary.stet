@@ -4,9 +4,9 @@ import ./hours { Hours, Minute, from_now_on }
 import ./labels
 import ./names { Names }
 import ./overlay { Period, cites, in_force, open_periods, opened_by, opened_under, sources_of }
-import ./runs { Run }
+import ./schedules { Schedule }
 import ./sentences { Fishery, Sentence, Source, fisheries_named }
-import ./when { run_text }
+import ./when { schedule_text }
 import ./words { joined }
 
 pub data Entry { fishery: Fishery, periods: List<Period> }
@@ -70,14 +70,14 @@ fn place_text(entries: [Entry], list: Names, now: Minute) -> Text {
 
 fn periods_text(periods: [Period], now: Minute) -> Text {
   lines_for(periods)
-    .map(line => "    {run_text(line.run, now)} ({line.source.citation()})\n")
+    .map(line => "    {schedule_text(line.schedule, now)} ({line.source.citation()})\n")
     .join("")
 }
 
-data SummaryLine { run: Run, source: Source }
+data SummaryLine { schedule: Schedule, source: Source }
 
 spec fn tell(lines: [SummaryLine], minute: Minute, source: Source) -> Bool {
-  any line in lines { line.run.has(minute) and line.source == source }
+  any line in lines { line.schedule.has(minute) and line.source == source }
 }
 
 fn lines_for(periods: [Period]) -> List<SummaryLine> {
@@ -86,7 +86,7 @@ fn lines_for(periods: [Period]) -> List<SummaryLine> {
   }
 
   lines = sources_of(periods).flat_map(source => lines_citing(source, periods))
-  lines.sorted_by(line => line.run.from)
+  lines.sorted_by(line => line.schedule.from)
 }
 
 fn lines_citing(source: Source, periods: [Period]) -> List<SummaryLine> {
@@ -94,5 +94,5 @@ fn lines_citing(source: Source, periods: [Period]) -> List<SummaryLine> {
     tell(result, minute, cited) == (cited == source and cites(periods, minute, source))
   }
 
-  runs.checked(opened_under(periods, source)).map(run => SummaryLine { run, source })
+  schedules.checked(opened_under(periods, source)).map(schedule => SummaryLine { schedule, source })
 }

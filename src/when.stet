@@ -6,7 +6,7 @@ import ./dates {
   has_read_only_near_years, read_date, read_time,
 }
 import ./hours { ClockTime, Hours, Minute, Window, all_day, date_of, day, end_of_time, start_of }
-import ./runs { Run }
+import ./schedules { Schedule }
 import ./words { Reader }
 
 // One end of a stretch of time. A whole date takes in the daily hours that begin on that date.
@@ -187,22 +187,22 @@ fn read_end(edit reader: Reader, now: Minute) -> End {
   End.whole(read_date(edit reader, now))
 }
 
-pub fn run_text(run: Run, now: Minute) -> Text {
-  if run.cycle == no_break { return bounds_text(run, now) }
-  "{cycle_text(run.cycle)}, {bounds_text(run, now)}"
+pub fn schedule_text(schedule: Schedule, now: Minute) -> Text {
+  if schedule.cycle == no_break { return bounds_text(schedule, now) }
+  "{cycle_text(schedule.cycle)}, {bounds_text(schedule, now)}"
 }
 
-fn bounds_text(run: Run, now: Minute) -> Text {
-  (window, is_endless) = (run.cycle.window(), run.until == end_of_time)
+fn bounds_text(schedule: Schedule, now: Minute) -> Text {
+  (window, is_endless) = (schedule.cycle.window(), schedule.until == end_of_time)
 
   // Overnight hours always get their times, so that nobody has to guess about the last night.
   is_overnight = window.passes_midnight()
-  begins_with_date = not is_overnight and run.from % day == window.opens
-  ends_with_date = not is_overnight and run.until % day == window.closes
-  (first_date, last_date) = (date_of(run.from), date_of(run.until - 1))
+  begins_with_date = not is_overnight and schedule.from % day == window.opens
+  ends_with_date = not is_overnight and schedule.until % day == window.closes
+  (first_date, last_date) = (date_of(schedule.from), date_of(schedule.until - 1))
   has_years = not is_endless and both_need_years(first_date, last_date)
   (first, last) = (date_text(first_date, now, has_years), date_text(last_date, now, has_years))
-  (opens, closes) = (clock_text(run.from % day), closing_text(run.until % day))
+  (opens, closes) = (clock_text(schedule.from % day), closing_text(schedule.until % day))
 
   if first_date == last_date and not is_endless {
     if begins_with_date and ends_with_date { return "on {first}" }

@@ -12,7 +12,7 @@ fn hours_in(phrase: Str) -> Hours {
 
 // Each line of the hours' words.
 fn hours_text(span: Hours, now: Minute) -> Text {
-  runs.of([span]).map(run => run_text(run, now)).join("\n")
+  schedules.of([span]).map(schedule => schedule_text(schedule, now)).join("\n")
 }
 
 fn reads_back(span: Hours) -> Bool {

@@ -3,7 +3,7 @@ import ./cycles { Weekdays, all_weekdays }
 import ./hours { Window, hour }
 import ./moments { june, stretches_of, test_now }
 import ./small_world { model_has }
-import ./when { run_text }
+import ./when { schedule_text }
 import ./words { Reader }
 
 // From the start of one day of June up to the start of another, which may be far past its end.
@@ -14,9 +14,11 @@ fn hours_of(phrase: Str, from: Int, until: Int) -> Hours {
     else panic("those hours are empty")
 }
 
-fn lines(pieces: [Hours]) -> List<Text> { of(pieces).map(run => run_text(run, test_now())) }
+fn lines(pieces: [Hours]) -> List<Text> {
+  of(pieces).map(schedule => schedule_text(schedule, test_now()))
+}
 
-test "a run of one or two is given as dates" {
+test "one or two stretches are given as dates" {
   expect lines([hours_of("daily from 6 am to 6 pm", 14, 16)])
     == ["from 6 am to 6 pm on Mon Jun 14", "from 6 am to 6 pm on Tue Jun 15"]
   expect lines([hours_of("daily from 6 am to 6 pm", 14, 17)])
@@ -39,13 +41,13 @@ test "whole days that follow one another are one stretch" {
     == ["on Mondays, Tuesdays and Fridays, from Mon Jun 14 through Tue Jun 22"]
 }
 
-test "a run takes in the stretches on either side of a cut that fit it" {
+test "a schedule takes in the stretches on either side of a cut that fit it" {
   days = hours_of("daily from 6 am to 8 pm", 10, 41)
   expect lines(days.without(hours_of("Sundays", 10, 41)))
     == ["from 6 am to 8 pm on Mondays through Saturdays, from Thu Jun 10 through Sat Jul 10"]
 }
 
-test "a run ends where its hours begin to fall on other days too" {
+test "a schedule ends where its hours begin to fall on other days too" {
   days = hours_of("daily from 6 am to 8 pm", 10, 61)
   expect lines(days.without(hours_of("Sundays", 20, 41))) == [
     "daily from 6 am to 8 pm, from Thu Jun 10 through Sat Jun 19",
@@ -102,8 +104,8 @@ fn pieces_of(layers: [Layer]) -> List<Hours> {
 
 test "a line that repeats has only whole stretches, and at least three" (layers: [Layer]) {
   pieces = pieces_of(layers)
-  for run in of(pieces).filter(each => each.cycle != no_break) {
-    (span, pattern) = (run.hours(), run.cycle.pattern())
+  for schedule in of(pieces).filter(each => each.cycle != no_break) {
+    (span, pattern) = (schedule.hours(), schedule.cycle.pattern())
     var count = 0
     for at in 0..12 * 21 {
       minute = minute_at(at)
@@ -124,16 +126,16 @@ test "a pattern is never listed week by week, and no minute is said twice" (laye
   pieces = pieces_of(layers)
   if pieces.all(piece => piece.pattern is :always) { return }
   found = of(pieces)
-  spans = found.map(run => run.hours())
+  spans = found.map(schedule => schedule.hours())
   for at in 0..12 * 21 {
     expect spans.count(span => model_has(span, minute_at(at)))
       == if pieces.any(piece => model_has(piece, minute_at(at))) { 1 } else { 0 }
   }
 
   // Nothing changes after the sixth week, so no line needs to begin or end much later.
-  for run in found {
-    expect run.from < minute_at(8 * 21)
-      and (run.until <= minute_at(8 * 21) or run.until == end_of_time)
+  for schedule in found {
+    expect schedule.from < minute_at(8 * 21)
+      and (schedule.until <= minute_at(8 * 21) or schedule.until == end_of_time)
   }
 }
 

@@ -1,5 +1,5 @@
-// Sorts hours into runs, each of which can be said in one line: a single stretch, or at least three
-// whole stretches of a cycle.
+// Sorts hours into schedules, each of which can be said in one line: a single stretch, or at least
+// three whole stretches of a cycle.
 import ./cycles { Cycle, no_break }
 import ./hours { Hours, Minute, end_of_time, from_now_on, includes, merge, subtract }
 import ./patterns { Slot, time_of_week, week }
@@ -7,43 +7,43 @@ import ./patterns { Slot, time_of_week, week }
 // Any fewer are plainer as dates.
 const fewest_repeats = 3
 
-pub data Run { cycle: Cycle, from: Minute, until: Minute }
+pub data Schedule { cycle: Cycle, from: Minute, until: Minute }
 
-pub spec fn Run.has(self, minute: Minute) -> Bool {
+pub spec fn Schedule.has(self, minute: Minute) -> Bool {
   @from <= minute < @until and @cycle.has(minute)
 }
 
-fn Run.hours(self) -> Hours {
+fn Schedule.hours(self) -> Hours {
   claim every minute: Minute { result.has(minute) == @has(minute) }
 
-  Hours.of(@from, @until, @cycle.pattern()) else panic("a run has a stretch")
+  Hours.of(@from, @until, @cycle.pattern()) else panic("a schedule has a stretch")
 }
 
-fn Run.unbroken(stretch: Hours) -> Run {
-  Run { cycle: no_break, from: stretch.from, until: stretch.until }
+fn Schedule.unbroken(stretch: Hours) -> Schedule {
+  Schedule { cycle: no_break, from: stretch.from, until: stretch.until }
 }
 
-pub spec fn say(runs: [Run], minute: Minute) -> Bool {
-  any run in runs { run.has(minute) }
+pub spec fn say(schedules: [Schedule], minute: Minute) -> Bool {
+  any schedule in schedules { schedule.has(minute) }
 }
 
 // They're in order of their first minutes.
-pub fn of(pieces: [Hours]) -> List<Run> {
+pub fn of(pieces: [Hours]) -> List<Schedule> {
   found = if pieces.all(piece => piece.pattern is :always) {
-    pieces.map(piece => Run.unbroken(piece))
+    pieces.map(piece => Schedule.unbroken(piece))
   } else {
     with_repeats(pieces)
   }
 
-  found.sorted_by(run => run.from)
+  found.sorted_by(schedule => schedule.from)
 }
 
-// The search for runs isn't proved, so what's published is compared with the hours themselves.
-pub fn checked(pieces: [Hours]) -> List<Run> {
+// The search for schedules isn't proved, so what's published is compared with the hours themselves.
+pub fn checked(pieces: [Hours]) -> List<Schedule> {
   claim every minute: Minute { say(result, minute) == includes(pieces, minute) }
 
   found = of(pieces)
-  said = found.map(run => run.hours())
+  said = found.map(schedule => schedule.hours())
   is_exact = subtract(said, pieces).is_empty() and subtract(pieces, said).is_empty()
   if not is_exact { panic("the lines don't say just these hours") }
   found
@@ -52,7 +52,7 @@ pub fn checked(pieces: [Hours]) -> List<Run> {
 // Whole stretches of one cycle, or a single stretch that's too long to have one.
 data Part { cycle: Cycle, hours: Hours }
 
-fn with_repeats(pieces: [Hours]) -> List<Run> {
+fn with_repeats(pieces: [Hours]) -> List<Schedule> {
   sequence = in_sequence(pieces)
 
   // Only these are tried, so no cycle is made up out of dates that happen to fit one.
@@ -62,12 +62,12 @@ fn with_repeats(pieces: [Hours]) -> List<Run> {
     for piece in pieces { known.extend(cycles.making_up(piece.pattern)) }
   }
 
-  var found = List<Run>()
+  var found = List<Schedule>()
   tried = known.keys()
   for kind, parts in sequence
       .flat_map(piece => parts_of(piece))
       .group_by(part => part.cycle.kind()) {
-    found.append(joined(parts, tried.filter(cycle => cycle.kind() == kind)))
+    found.append(longest_schedules(parts, tried.filter(cycle => cycle.kind() == kind)))
   }
 
   found
@@ -120,18 +120,18 @@ fn is_whole(stretch: Hours, within: Hours) -> Bool {
 }
 
 // The parts are of one kind, and in order. From each stretch that's still to be said, this takes
-// the run that goes furthest. A tie goes to the one with more days, since "daily" is plainer than a
-// list.
-fn joined(take parts: List<Part>, tried: [Cycle]) -> List<Run> {
-  var left = parts, at = 0, found = List<Run>()
+// the schedule that goes furthest. A tie goes to the one with more days, since "daily" is plainer
+// than a list.
+fn longest_schedules(take parts: List<Part>, tried: [Cycle]) -> List<Schedule> {
+  var left = parts, at = 0, found = List<Schedule>()
   while at < left.size {
     repeating = tried.filter_map(cycle => repeat(cycle, left[at..]))
-    run = repeating.max_by(each => (each.until, each.cycle.day_count()))
-      else Run.unbroken(left[at].hours.first_stretch())
-    found.push(run)
+    schedule = repeating.max_by(each => (each.until, each.cycle.day_count()))
+      else Schedule.unbroken(left[at].hours.first_stretch())
+    found.push(schedule)
 
     while at < left.size {
-      rest = left[at].hours.from_on(run.until) else {
+      rest = left[at].hours.from_on(schedule.until) else {
         at += 1
         continue
       }
@@ -145,7 +145,7 @@ fn joined(take parts: List<Part>, tried: [Cycle]) -> List<Run> {
 }
 
 // Returns none if the cycle doesn't give the first three stretches.
-fn repeat(cycle: Cycle, parts: [Part]) -> Run? {
+fn repeat(cycle: Cycle, parts: [Part]) -> Schedule? {
   first = parts[0].hours.first_stretch()
   onward = try Hours.of(first.from, end_of_time, cycle.pattern())
   if not is_whole(first, onward) { return none }
@@ -153,7 +153,7 @@ fn repeat(cycle: Cycle, parts: [Part]) -> Run? {
   until = agrees_until(cycle, onward, parts)
   var rest = try Hours.of(first.from, until, onward.pattern)
   for _ in 1..fewest_repeats { rest = try rest.from_on(rest.first_stretch().until) }
-  Run { cycle, from: first.from, until }
+  Schedule { cycle, from: first.from, until }
 }
 
 // Where the last stretch ends, of those that the parts and the cycle's hours both begin with.
