@@ -1,4 +1,5 @@
 // Commas and semicolons among a sentence's exceptions, which could part two or sit inside one.
+import ./complaints { complaint }
 import ./drafts { Draft, Meaning }
 import ./example_office { draft_after, example, ledger_of }
 import ./ledgers { Ledger }
@@ -8,13 +9,6 @@ import ./remarks { Setting }
 import ./summary { summary_text }
 
 const season = "Zone 6 is open to gillnets from June 14 through July 31"
-
-// What's at fault in the season with this ending, and what's said about it.
-fn complaint(ending: Str) -> Text {
-  line = "{season}, {ending}"
-  :unread(_, mistake) = draft_after(Ledger.new(), line).lines[0].meaning else return "none"
-  "[{line[mistake.start..mistake.end]}] {mistake.message}"
-}
 
 fn advice(mark: Str) -> Text {
   name = if mark == ";" { "semicolon" } else { "comma" }
@@ -40,7 +34,7 @@ test "what could be two exceptions is refused, and blocks the export" {
     ("except Sundays, on July 4.", ","),
     ("except nightly from 10 pm to 4 am, Saturdays, and Sundays.", ","),
   )
-  expect complaint(ending) == advice(mark)
+  expect complaint("{season}, {ending}") == advice(mark)
 
   var office = Office { ..Office.new(), draft_text: "{season}, {ending}" }
   expect office.export(test_now()) fails Blocked { .. }
@@ -55,13 +49,13 @@ test "she's told of the mark, and not of what went wrong by reading past it" {
     "except Spring Creek Sanctuary, and Sundays.",
     "except Klickitat River, on Sundays.",
   )
-  expect complaint(ending) == advice(",")
+  expect complaint("{season}, {ending}") == advice(",")
 }
 
 test "a comma that's allowed isn't blamed for another mistake, and a far year comes first" {
-  expect complaint("except The Dalles Pool, Jon Day Pool.").starts_with("[Jon]")
-  expect complaint("except on Monday, July 5, 2028.").contains("Check the weekday")
-  expect complaint("except Sundays; on July 4, 2072.").contains("Write a year")
+  expect complaint("{season}, except The Dalles Pool, Jon Day Pool.").starts_with("[Jon]")
+  expect complaint("{season}, except on Monday, July 5, 2028.").contains("Check the weekday")
+  expect complaint("{season}, except Sundays; on July 4, 2072.").contains("Write a year")
 }
 
 test "before any “except”, commas and semicolons are free" {

@@ -1,3 +1,4 @@
+import ./complaints { complaint_from }
 import ./hours { hour }
 import ./patterns { WeekTime }
 
@@ -6,15 +7,6 @@ fn cycle_in(phrase: Str) -> Cycle {
   found = accept_cycle(edit reader) else panic("it has no cycle")
   expect reader.is_done()
   found
-}
-
-// The words at fault, and what's said about them.
-fn complaint(phrase: Str) -> Text {
-  _ = cycle_in(phrase) catch mistake {
-    return "[{phrase[mistake.start..mistake.end]}] {mistake.message}"
-  }
-
-  "none"
 }
 
 // Has a dot for each day that's left out, as in "M.W.F..".
@@ -41,15 +33,17 @@ test "times on weekdays need “daily” or “nightly” only if they pass midn
     == :daily(Window { opens: 20 * hour, closes: 0 }, days("....F.."))
   expect cycle_in("nightly from 8 pm to 4 am Fridays")
     == :daily(Window { opens: 20 * hour, closes: 4 * hour }, days("....F.."))
-  expect complaint("from 8 pm to 4 am on Fridays")
+  expect complaint_from(cycle_in, "from 8 pm to 4 am on Fridays")
     == "[from 8 pm to 4 am] These hours pass midnight, so begin them with “nightly”."
 }
 
 test "a lone weekday is refused" {
-  expect complaint(
-    each("on Sunday", "Sunday, from June 14", "from 6 am to noon on Sunday", "Fridays and Sunday")
+  expect complaint_from(
+    cycle_in,
+    each("on Sunday", "Sunday, from June 14", "from 6 am to noon on Sunday", "Fridays and Sunday"),
   ) == "[Sunday] Add a date, or write “Sundays” for every week."
-  expect complaint("Monday through Monday").ends_with("These two weekdays are the same.")
+  expect complaint_from(cycle_in, "Monday through Monday")
+    .ends_with("These two weekdays are the same.")
 }
 
 test "a date's weekday is left for the date" {
@@ -60,13 +54,13 @@ test "a date's weekday is left for the date" {
 test "midnight ends a weekday, and can't begin a stretch" {
   expect cycle_in("weekly from 12 am Monday to midnight Thursday")
     == :weekly(Slot { opens: 0, closes: 4 * day })
-  expect complaint("weekly from midnight Thursday to 6 am Monday")
+  expect complaint_from(cycle_in, "weekly from midnight Thursday to 6 am Monday")
     .starts_with("[midnight] Which midnight?")
 }
 
 test "a stretch can't end at the moment when it begins" {
   ends = each("6 am Monday to 6 am Monday", "12 am Monday to midnight Sunday")
-  expect complaint("weekly from {ends}")
+  expect complaint_from(cycle_in, "weekly from {ends}")
     == "[{ends}] This begins and ends at the same moment of the week."
 }
 

@@ -1,3 +1,4 @@
+import ./complaints { complaint }
 import ./hours { end_of_time }
 import ./moments { between, june, test_now }
 
@@ -13,15 +14,6 @@ const example = Names.parse(names.example_list)
 
 fn sentence_in(line: Str) -> Sentence {
   read_sentence(line, Source { notice: 1, sentence: 1 }, example, test_now()).sentence
-}
-
-// The words at fault, and what's said about them.
-fn complaint(line: Str) -> Text {
-  _ = sentence_in(line) catch Mistake(mistake) {
-    return "[{line[mistake.start..mistake.end]}] {mistake.message}"
-  }
-
-  "none"
 }
 
 fn exceptions_in(ending: Str) -> List<Scope> {

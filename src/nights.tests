@@ -1,4 +1,5 @@
 // What a date means in an exception, from the words of a notice to the hours that are open.
+import ./complaints { complaint }
 import ./example_office { draft_after, ledger_of, example }
 import ./ledgers { Ledger }
 import ./moments { june, test_now }
@@ -28,11 +29,6 @@ fn open_at(place: Str, ledger: Ledger) -> List<(Minute, Minute)> {
 
 fn opened_by(notice: Str) -> List<(Minute, Minute)> { open_at(dalles, ledger_of([notice])) }
 
-fn complaint(line: Str) -> Text {
-  :unread(_, mistake) = draft_after(Ledger.new(), line).lines[0].meaning else return "none"
-  mistake.message
-}
-
 test "a place that's excepted from one night stays closed all night" {
   ledger = ledger_of([one_night])
   expect summary_text(ledger.sentences, 1, example, test_now())
@@ -60,14 +56,14 @@ test "a nightly closure spares the whole nights of its excepted dates" {
 
 test "a date on which no night begins can't be excepted" {
   expect complaint("{nightly}, from June 14 through June 16, except on June 17.")
-    == "This exception is outside what the sentence covers."
+    == "[on June 17.] This exception is outside what the sentence covers."
 }
 
 test "an exception that leaves no night, or falls between two, is refused" {
   expect complaint("{nightly} on June 15, except on June 15.").contains("leave nothing")
   expect complaint("{nightly} on June 15, except on June 16.").contains("outside")
   expect complaint("{nightly}, from June 14 through June 16, except from June 15 to 6 pm June 15.")
-    .starts_with("This ends before it begins")
+    .starts_with("[from June 15 to 6 pm June 15.] This ends before it begins")
 }
 
 test "each end of an excepted stretch is read by itself" {

@@ -1,5 +1,6 @@
 // Weekdays and weekly hours, from the words of a notice to what's open and what's said of it.
 import time { Date }
+import ./complaints { complaint }
 import ./dates { clock_text, weekday_names }
 import ./drafts { Draft }
 import ./example_office { example }
@@ -69,11 +70,6 @@ fn lines_for(place: Str, ledger: Ledger) -> List<Text> {
 fn remarks_on(ledger: Ledger, text: Str) -> List<Text> {
   draft = draft_after(ledger, text)
   Setting.new(ledger.sentences, draft, draft.sentences[0]).remarks(example).map(each => each.text)
-}
-
-fn complaint(line: Str) -> Text {
-  :unread(_, mistake) = draft_after(Ledger.new(), line).lines[0].meaning else return "none"
-  mistake.message
 }
 
 const season = "Zone 6 is open to gillnets weekly from 6 am Monday to 6 pm Thursday, from June 16 through July 27, except Spring Creek Sanctuary."
@@ -164,8 +160,8 @@ test "a night belongs to the weekday and the date on which it begins" {
   expect nights.size == 6 and nights[0].0 == at(6, 25, 20) and nights[5].1 == at(7, 31, 4)
   expect stretches(ledger_of(["{fridays}, except on July 2."]))
     == nights.filter(night => night != (at(7, 2, 20), at(7, 3, 4)))
-  expect complaint("{fridays}, except on July 3.")
-    == "This exception is outside what the sentence covers."
+  expect complaint("{fridays}, except on July 3.", today())
+    == "[on July 3.] This exception is outside what the sentence covers."
 }
 
 test "an exception's own times aren't moved by its sentence's nights" {
@@ -248,7 +244,7 @@ test "weekdays and weekly hours that are unclear or empty are refused" {
     ("on Sundays, from January 1 through January 8.", "These hours are over"),
     ("on Sundays, from June 14, 2027 through June 14, 2072.", "Write a year from"),
   )
-  expect complaint("{zone_open} {typed}").starts_with(message)
+  expect complaint("{zone_open} {typed}", today()).contains("] {message}")
 }
 
 test "a name on the list is read as itself, though it begins as weekly hours do" {

@@ -1,3 +1,4 @@
+import ./complaints { complaint_from }
 import ./drawn_hours { Occasion, Phrase, all_ticks }
 import ./hours { hour, subtract }
 import ./moments { between, every_day, june, test_now }
@@ -20,11 +21,6 @@ fn reads_back(span: Hours) -> Bool {
   subtract(found, [span]).is_empty() and subtract([span], found).is_empty()
 }
 
-fn complaint(phrase: Str) -> Text {
-  _ = hours_in(phrase) catch mistake { return mistake.message }
-  "none"
-}
-
 test "a stretch of time" {
   expect hours_in("from 6 am Monday, June 14 to 6 pm Thursday, June 17")
     == between(june(14, 6), june(17, 18))
@@ -45,7 +41,8 @@ test "until further notice" {
 test "midnight ends a date, and 12 am begins one" {
   expect hours_in("from 12 am June 14 to midnight June 15") == between(june(14), june(16))
   expect hours_in("from midnight to midnight on June 14") == between(june(14), june(15))
-  expect complaint("from midnight June 14 through June 15").starts_with("Which midnight?")
+  expect complaint_from(hours_in, "from midnight June 14 through June 15")
+    .starts_with("[midnight] Which midnight?")
 }
 
 test "daily hours" {
@@ -63,14 +60,20 @@ test "a night belongs to the date on which it begins" {
 }
 
 test "hours that are unclear or empty are refused" {
-  expect complaint("from June 14 to June 17").contains("“through”")
-  expect complaint("from June 17 through June 14").starts_with("This ends before it begins")
-  expect complaint("from 6 am June 14 to 6 am June 14").starts_with("This ends before it begins")
-  expect complaint("from 6 pm to 6 am on June 14").contains("give each time its date")
-  expect complaint("daily from 6 am to 6 am on June 14") == "These two times are the same."
-  expect complaint("daily from 6 am to 6 pm").starts_with("Go on with the hours")
-  expect complaint("daily from 6 am to 8 am, from 9 am to noon on June 14").contains("don't fall")
-  expect complaint("daily from 6 pm to 6 am on December 31, 9999") == "That's after the year 9999."
+  expect complaint_from(hours_in, "from June 14 to June 17").contains("“through”")
+  expect complaint_from(hours_in, "from June 17 through June 14")
+    .starts_with("[from June 17 through June 14] This ends before it begins")
+  expect complaint_from(hours_in, "from 6 am June 14 to 6 am June 14")
+    .starts_with("[from 6 am June 14 to 6 am June 14] This ends before it begins")
+  expect complaint_from(hours_in, "from 6 pm to 6 am on June 14")
+    .contains("give each time its date")
+  expect complaint_from(hours_in, "daily from 6 am to 6 am on June 14")
+    == "[from 6 am to 6 am] These two times are the same."
+  expect complaint_from(hours_in, "daily from 6 am to 6 pm").starts_with("[] Go on with the hours")
+  expect complaint_from(hours_in, "daily from 6 am to 8 am, from 9 am to noon on June 14")
+    .contains("don't fall")
+  expect complaint_from(hours_in, "daily from 6 pm to 6 am on December 31, 9999")
+    == "[daily from 6 pm to 6 am on December 31, 9999] That's after the year 9999."
 }
 
 test "hours are put in few words" {

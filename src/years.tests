@@ -1,39 +1,35 @@
 import time { Date }
-import ./drafts { Draft }
-import ./example_office { draft_after, example }
+import ./complaints { complaint }
+import ./example_office { draft_after }
 import ./hours { day, start_of }
 import ./ledgers { Ledger }
-import ./moments { test_now }
 
-// The words at fault in an opening that ends this way, and what's said about them.
-fn complaint(ending: Str, now: Minute = test_now()) -> Text {
-  line = "Zone 6 is open to gillnets {ending}"
-  :unread(_, mistake) = Draft.read(line, 1, example, now).lines[0].meaning else return "none"
-  "[{line[mistake.start..mistake.end]}] {mistake.message}"
-}
+const opening = "Zone 6 is open to gillnets"
 
 test "a time on the 24-hour clock isn't taken for a year" {
-  expect complaint("from June 14 0600 through June 17").starts_with("[0600] Is this a time?")
-  expect complaint("from June 14, 1800 until further notice").starts_with("[1800] Is this a time?")
-  expect complaint("from now through June 17 2030").starts_with("[2030] Is this a time?")
+  expect complaint("{opening} from June 14 0600 through June 17")
+    .starts_with("[0600] Is this a time?")
+  expect complaint("{opening} from June 14, 1800 until further notice")
+    .starts_with("[1800] Is this a time?")
+  expect complaint("{opening} from now through June 17 2030").starts_with("[2030] Is this a time?")
 }
 
 const far_year = "Write a year from 2026 to 2032."
 
 test "a mistyped year is refused" {
   year = each(2017, 2000, 2025, 2033)
-  expect complaint("from June 14, {year} until further notice.")
+  expect complaint("{opening} from June 14, {year} until further notice.")
     .starts_with("[June 14, {year}] {far_year}")
 }
 
 test "last year is allowed, and so is five years on" {
-  expect complaint("from June 14, {each(2026, 2032)} until further notice.") == "none"
+  expect complaint("{opening} from June 14, {each(2026, 2032)} until further notice.") == "none"
 }
 
 test "a mistyped year is refused in an exception" {
   whole = "from June 14 until further notice, except"
-  expect complaint("{whole} on June 15, 2072.").starts_with("[June 15, 2072.] {far_year}")
-  expect complaint("{whole} on June 15, 2028.") == "none"
+  expect complaint("{opening} {whole} on June 15, 2072.").starts_with("[June 15, 2072.] {far_year}")
+  expect complaint("{opening} {whole} on June 15, 2028.") == "none"
 }
 
 type HourOfDay = Int where 0 <= it <= 24
@@ -61,7 +57,7 @@ test "no time of day is taken for a far year, after any date" (
     is_year = ["2026", "2027", "2028"].has(digits) or (has_comma and hour_of_day == 20)
     date = "June 14{if has_comma { "," } else { "" }} {digits}"
     for ending in date_places {
-      said = complaint(ending.replace("DATE", date))
+      said = complaint("{opening} {ending.replace("DATE", date)}")
       is_backward = (ending.starts_with("from now") and digits < "2027")
         or (ending.ends_with("June 17") and digits > "2027")
       if is_backward and not ("2026" <= digits <= "2032") {
@@ -96,7 +92,7 @@ test "a year is refused at its date just if it's before last year or over five y
   for written_day in ["June 14", "Monday, June 14", "Feb 29"] {
     date = "{written_day}, {clock_year + ahead}"
     for ending in date_places {
-      said = complaint(ending.replace("DATE", date), now)
+      said = complaint("{opening} {ending.replace("DATE", date)}", now)
       if -1 <= ahead <= 5 {
         expect not said.contains("Write a year")
       } else {
@@ -111,17 +107,20 @@ type FourDigits = Int where 0 <= it <= 9999
 test "no sentence with any other year is understood" (years: [FourDigits], has_comma: Bool) {
   for year in years.filter(each => each < 2026 or each > 2032) {
     date = "June 14{if has_comma { "," } else { "" }} {year.zero_pad(4)}"
-    for ending in date_places { expect complaint(ending.replace("DATE", date)) != "none" }
+    for ending in date_places {
+      expect complaint("{opening} {ending.replace("DATE", date)}") != "none"
+    }
   }
 }
 
 test "a year is still read as one" {
-  expect complaint("from June 14{each(" 2026", " 2028", ", 2030")} until further notice") == "none"
+  expect complaint("{opening} from June 14{each(" 2026", " 2028", ", 2030")} until further notice")
+    == "none"
 }
 
 test "a far year that can't be a time is refused as a year" {
   date = "June 14{each(", 2000", ", 2059", " 1998", " 2060", " 2401", " 9999")}"
-  expect complaint("from {date} until further notice").starts_with("[{date}] {far_year}")
+  expect complaint("{opening} from {date} until further notice").starts_with("[{date}] {far_year}")
 }
 
 test "a possible time keeps its message, even after a far year" {
@@ -130,16 +129,19 @@ test "a possible time keeps its message, even after a far year" {
     "from June 14, 2000 through June 17, 2100",
     "from June 14, 2017 until further notice, except on June 15, 2100",
   )
-  expect complaint(ending).starts_with("[2100] Is this a time?")
+  expect complaint("{opening} {ending}").starts_with("[2100] Is this a time?")
 }
 
 test "a far year is pointed at before the other date is asked for its year" {
-  expect complaint("from June 14 through June 17, 2072").starts_with("[June 17, 2072] {far_year}")
+  expect complaint("{opening} from June 14 through June 17, 2072")
+    .starts_with("[June 17, 2072] {far_year}")
 }
 
 test "a year that's written once isn't given to just one of two dates" {
-  expect complaint("from June 14 through June 17, 2028").starts_with("[June 14] Add the year")
-  expect complaint("from June 14, 2026 through June 17").starts_with("[June 17] Add the year")
+  expect complaint("{opening} from June 14 through June 17, 2028")
+    .starts_with("[June 14] Add the year")
+  expect complaint("{opening} from June 14, 2026 through June 17")
+    .starts_with("[June 17] Add the year")
 }
 
 // Any of these can go without its year in the tests' June.
