@@ -1,11 +1,9 @@
 // Commas and semicolons among a sentence's exceptions, which could part two or sit inside one.
 import ./complaints { complaint }
 import ./drafts { Draft, Meaning }
-import ./example_office { draft_after, example, ledger_of }
-import ./ledgers { Ledger }
-import ./moments { test_now }
+import ./example_office { example, ledger_of, remarks_on }
+import ./moments { january_9, test_now }
 import ./offices { Blocked, Office }
-import ./remarks { Setting }
 import ./summary { summary_text }
 
 const season = "Zone 6 is open to gillnets from June 14 through July 31"
@@ -60,8 +58,7 @@ test "a comma that's allowed isn't blamed for another mistake, and a far year co
 
 test "before any “except”, commas and semicolons are free" {
   line = "Zone 6; Klickitat River are open to gillnets; on Mondays; from June 14 through July 31."
-  draft = draft_after(Ledger.new(), line)
-  expect Setting.new([], draft, draft.sentences[0]).remarks(example).map(each => each.text)
+  expect remarks_on([], line, january_9())
     == ["Opens all places for gillnets on Mondays, from Mon Jun 14 through Mon Jul 26"]
 }
 

@@ -7,7 +7,7 @@ import ./moments { test_now }
 import ./names { Kind, example_list }
 import ./offices { Blocked, Office }
 import ./remarks { Setting }
-import ./summary { summary_text }
+import ./test_offices { summary_of }
 
 // The single names that drawn sentences spell out, less any "the".
 table Renamed | original: Str     | line: Str {
@@ -105,10 +105,6 @@ data Step { first: Line, rest: Lines, is_opening: Bool, names_last: Bool }
 
 fn Line.names(self) -> List<Text> { ([@present] + @former).map(place => place.name) }
 
-fn Office.summary(self) -> Text {
-  summary_text(@ledger.sentences, @ledger.notices.size, @list(), test_now())
-}
-
 fn periods_in(summary: Str) -> List<Text> {
   summary.lines().filter(line => line.starts_with("    ")).map(line => copy line).sorted()
 }
@@ -125,11 +121,11 @@ test "whatever is done to the list, nothing opens or closes but by a notice that
 ) {
   var office = Office.new(), issued = List<(Place, Bool)>()
   for step in steps.first_items(30) {
-    before = periods_in(office.summary())
+    before = periods_in(summary_of(office, test_now()))
     lines = [step.first] + step.rest
     typed = lines.map(line => line.names().join(", formerly ")).join("\n")
     office.list_text = "Gear:\nnets\nPlaces:\n{typed}"
-    expect periods_in(office.summary()) == before
+    expect periods_in(summary_of(office, test_now())) == before
 
     chosen = if step.names_last { lines[lines.size - 1] } else { step.first }
     state = if step.is_opening { "open" } else { "closed" }
@@ -137,7 +133,7 @@ test "whatever is done to the list, nothing opens or closes but by a notice that
     office.export(test_now()) catch Blocked(_) { continue }
     issued.push((chosen.present, step.is_opening))
 
-    summary = office.summary()
+    summary = summary_of(office, test_now())
     expect (cited_under(chosen, summary) == issued.size) == step.is_opening
     expect lines.count(line => cited_under(line, summary) is not none) == periods_in(summary).size
 

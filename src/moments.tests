@@ -4,14 +4,21 @@ import ./cycles { Cycle, all_weekdays }
 import ./hours { Hours, Minute, Window, hour, start_of }
 import ./patterns { Pattern }
 
-// An hour of a day in June 2027, when the 14th is a Monday.
-pub fn june(day_of_month: Int, hour_of_day: Int = 0) -> Minute {
-  date = Date.of(2027, 6, day_of_month) else panic("June has no such day")
+pub fn moment(month: Int, day_of_month: Int, hour_of_day: Int = 0, year: Int = 2027) -> Minute {
+  date = Date.of(year, month, day_of_month) else panic("there's no such date")
   start_of(date) + hour_of_day * hour
 }
 
-// The tests are set at 9 am on Thursday, June 10.
+// An hour of a day in June 2027, when the 14th is a Monday.
+pub fn june(day_of_month: Int, hour_of_day: Int = 0) -> Minute {
+  moment(6, day_of_month, hour_of_day)
+}
+
+// Most tests are set at 9 am on Thursday, June 10.
 pub fn test_now() -> Minute { june(10, 9) }
+
+// Others are set before the season, at 9 am on a Saturday.
+pub fn january_9() -> Minute { moment(1, 9, 9) }
 
 pub fn every_day(window: Window) -> Pattern { Cycle.daily(window, all_weekdays).pattern() }
 

@@ -1,43 +1,41 @@
-import ./example_office { ledger_of }
 import ./moments { june, test_now }
+import ./test_offices { office_with, problems_of, summary_of }
 
 const opening = "Zone 6 is open to gillnets from June 14 through June 17"
 
-fn office_with(notices: [Str], list_text: Str) -> Office {
-  Office { ..Office.new(), list_text, ledger: Frozen.of(ledger_of(notices)) }
-}
-
-fn problems(office: Office, now: Minute) -> List<Text> { office.list_problems(office.list(), now) }
-
 test "a name can't leave the list until it's closed or its hours are over" {
   renamed = names.example_list.replace("John Day Pool", "Lake Umatilla")
-  office = office_with([opening], renamed)
-  expect problems(office, test_now()) == [
+  office = office_with(renamed, [opening], test_now())
+  expect problems_of(office, test_now()) == [
     "Put “John Day Pool” back on a line of its own. Notice 1 still has it open. If it has a new name, write “NEW NAME, formerly John Day Pool”.",
   ]
-  expect problems(office, june(18)).is_empty()
+  expect problems_of(office, june(18)).is_empty()
 
-  closed = office_with([opening, "John Day Pool is closed until further notice"], renamed)
-  expect problems(closed, test_now()).is_empty()
+  closed =
+    office_with(renamed, [opening, "John Day Pool is closed until further notice"], test_now())
+  expect problems_of(closed, test_now()).is_empty()
 }
 
 test "gear that's open can't become a group" {
   split =
     names.example_list.replace("\nset gillnets\n", "\nsmall\nlarge\nset gillnets = small, large\n")
-  expect problems(office_with([opening], split), test_now()) == [
+  expect problems_of(office_with(split, [opening], test_now()), test_now()) == [
     "Put “set gillnets” back on a line of its own. Notice 1 still has it open. If it has a new name, write “NEW NAME, formerly set gillnets”.",
   ]
 }
 
 test "adding to a group opens nothing" {
-  office =
-    office_with([opening], names.example_list.replace("Zone 6 =", "Zone 6 = Klickitat River,"))
-  expect summary.summary_text(office.ledger.sentences, 1, office.list(), test_now())
-    .contains("Klickitat River\n  Closed to all gear.")
+  office = office_with(
+    names.example_list.replace("Zone 6 =", "Zone 6 = Klickitat River,"),
+    [opening],
+    test_now(),
+  )
+  expect summary_of(office, test_now()).contains("Klickitat River\n  Closed to all gear.")
 }
 
 test "an export puts the draft in force, and makes its two files" {
-  var office = office_with([opening], names.example_list)
+  var office = office_with(names.example_list, [opening], test_now())
+  office.unwritten.clear()
   office.draft_text =
     "John Day Pool is closed from now until further notice.\n\nNote: The run is low."
   office.export(test_now())
@@ -64,8 +62,11 @@ test "a notice prints both periods of “p.m..”, as they were typed" {
 }
 
 test "nothing is exported while the list needs mending" {
-  var office =
-    office_with([opening], each("Gear:\nspears\nPlaces:\nWind River", "oops\n{names.example_list}"))
+  var office = office_with(
+    each("Gear:\nspears\nPlaces:\nWind River", "oops\n{names.example_list}"),
+    [opening],
+    test_now(),
+  )
   office.draft_text = "All places are closed until further notice"
   expect office.export(test_now()) fails Blocked { .. }
 }

@@ -1,19 +1,12 @@
 import ./drawn_hours { Occasion, Tick, all_ticks }
 import ./drawn_notices { Desktop, Sitting, opener }
 import ./drawn_sentences { Spot, all_spots }
-import ./example_office { draft_after, example, ledger_of }
+import ./example_office { example, ledger_of, remarks_on }
 import ./name_words { accept_name }
 import ./names { Kind }
 import ./sentences { Scope }
 import ./small_world { model_has }
 import ./words { Reader }
-
-// The remarks on the first sentence of the draft.
-fn remarks_on(notices: [Str], text: Str) -> List<Text> {
-  ledger = ledger_of(notices)
-  draft = draft_after(ledger, text)
-  Setting.new(ledger.sentences, draft, draft.sentences[0]).remarks(example).map(each => each.text)
-}
 
 const season = "Zone 6 is open to gillnets from June 14 through June 17"
 

@@ -1,22 +1,16 @@
 // Renaming with "formerly", from the words of the list to the screen and the exported files.
 import json
-import time { Date }
 import extra/term_ui as ui
 import ./app { App }
 import ./calendar { Grid, Row }
 import ./histories { Alias }
-import ./hours { Minute, hour, start_of }
-import ./moments { june }
+import ./moments { january_9, june }
 import ./name_rules
 import ./names { example_list }
 import ./offices { Blocked, Office }
 import ./remarks { Setting }
 import ./screens { Desk, export_key, f2, f3 }
-import ./summary { summary_text }
-
-fn today() -> Minute {
-  start_of(Date.of(2027, 1, 9) else panic("there's no such date")) + 9 * hour
-}
+import ./test_offices { issue, office_with, problems_of, summary_of }
 
 const first_notice = """
   Zone 6 is open to platform gear until further notice.
@@ -38,25 +32,6 @@ const lake = "Lake Umatilla, formerly John Day Pool"
 const lake_heading = "Lake Umatilla (formerly John Day Pool)"
 const lake_closure = "Lake Umatilla is closed to gillnets on June 22."
 
-fn Office.issue(edit self, text: Str) {
-  @draft_text = text
-  @export(today())
-}
-
-// An office that exported these with the example list, and then changed it.
-fn office_with(list_text: Str, notices: [Str] = [first_notice]) -> Office {
-  var office = Office.new()
-  for text in notices { office.issue(text) }
-  office.list_text = list_text
-  office
-}
-
-fn Office.problems(self) -> List<Text> { @list_problems(@list(), today()) }
-
-fn Office.summary(self) -> Text {
-  summary_text(@ledger.sentences, @ledger.notices.size, @list(), today())
-}
-
 // The lines under one of a summary's headings.
 fn under(heading: Str, summary: Str) -> Text {
   (_, some(rest)) = summary.cut_text("\n\n{heading}\n") else panic("{summary} lacks {heading}")
@@ -66,24 +41,24 @@ fn under(heading: Str, summary: Str) -> Text {
 // June 21 to 23, with the caret in the draft's sentence if it has one.
 fn Office.rows(self) -> List<Row> {
   list = @list()
-  draft = @draft(list, today())
+  draft = @draft(list, january_9())
   by_caret = draft.sentences.flat_map(each => Setting.new(@ledger.sentences, draft, each).changes)
   grid = Grid { start: june(21), days: 3, cells_per_day: 4 }
   calendar.rows(@ledger.sentences, draft, by_caret, list, grid)
 }
 
 fn Office.desk(self) -> Desk {
-  Desk { app: App.new(self), session: ui.Session.new((140, 60)), now: today() }
+  Desk { app: App.new(self), session: ui.Session.new((140, 60)), now: january_9() }
 }
 
 test "a renamed place keeps its cells, its lines and its position" {
-  office = office_with(pool_as(lake))
-  expect office.problems().is_empty()
-  expect office.rows() == office_with(example_list).rows().map(row => {
+  office = office_with(pool_as(lake), [first_notice])
+  expect problems_of(office).is_empty()
+  expect office.rows() == office_with(example_list, [first_notice]).rows().map(row => {
     Row { ..row, label: row.label.replace("John Day Pool", "Lake Umatilla") }
   })
 
-  expect under(lake_heading, office.summary()) == under("The Dalles Pool", office.summary())
+  expect under(lake_heading, summary_of(office)) == under("The Dalles Pool", summary_of(office))
 
   var desk = office.desk()
   screen = desk.press("")
@@ -93,29 +68,30 @@ test "a renamed place keeps its cells, its lines and its position" {
 }
 
 test "a renamed place is shown wherever its line is moved to" {
-  office = office_with("Places:\n{lake}\n{pool_as(lake).replace("\n{lake}\n", "\n")}")
-  expect office.problems().is_empty() and office.rows()[0].label == "Lake Umatilla"
-  expect office.summary().contains("is closed.\n\n{lake_heading}\n  Open to")
+  office =
+    office_with("Places:\n{lake}\n{pool_as(lake).replace("\n{lake}\n", "\n")}", [first_notice])
+  expect problems_of(office).is_empty() and office.rows()[0].label == "Lake Umatilla"
+  expect summary_of(office).contains("is closed.\n\n{lake_heading}\n  Open to")
 }
 
 test "a closure under the new name overrides an opening under the old one" {
-  var office = office_with(pool_as(lake))
+  var office = office_with(pool_as(lake), [first_notice])
   var desk = office.desk()
   screen = desk.paste(lake_closure)
   expect screen.contains("Closes Lake Umatilla for gillnets on Tue Jun 22")
   expect screen.lines().count(line => line.contains(" gillnets              │××××│████│")) == 1
 
-  office.issue(lake_closure)
+  issue(edit office, lake_closure)
   expect under(lake_heading, office.unwritten[3].text).contains("""
         from 6 am to midnight on Mon Jun 21 (notice 1, sentence 2)
         from Wed Jun 23 to 6 pm Thu Jun 24 (notice 1, sentence 2)
     """)
-  expect office.summary() == office.unwritten[3].text
+  expect summary_of(office) == office.unwritten[3].text
 }
 
 test "the old name is refused, and Tab gives the new one" {
   news = "“John Day Pool” is now called “Lake Umatilla”."
-  var desk = office_with(pool_as(lake)).desk()
+  var desk = office_with(pool_as(lake), [first_notice]).desk()
   expect desk.paste(
     each(
       "John Day Pool is closed on June 22.",
@@ -129,8 +105,9 @@ test "the old name is refused, and Tab gives the new one" {
   _ = desk.press("{export_key}\rLake U\t")
   expect desk.app.office.draft_text.ends_with("\nLake Umatilla")
 
-  [problem] = office_with(example_list.replace("\nJohn Day Pool\n", "\n{lake}\n")).problems()
-    else panic("there isn't just one problem")
+  [problem] = problems_of(office_with(example_list.replace("\nJohn Day Pool\n", "\n{lake}\n"), [
+    first_notice,
+  ])) else panic("there isn't just one problem")
   expect problem.starts_with("Line ") and problem.ends_with(news)
 }
 
@@ -145,13 +122,15 @@ test "a warning gives the new name, below the draft and in the preview" {
 }
 
 test "gear is renamed in the same way" {
-  var office = office_with(with_line(example_list, "hoop nets", "bag nets, formerly hoop nets"))
-  expect office.summary()
+  var office = office_with(with_line(example_list, "hoop nets", "bag nets, formerly hoop nets"), [
+    first_notice,
+  ])
+  expect summary_of(office)
       .count("\n  Open to dip nets, bag nets (formerly hoop nets) and hook and line:\n")
     == 4
 
-  office.issue("Bag nets are prohibited in all places on June 22.")
-  expect office.summary().count("""
+  issue(edit office, "Bag nets are prohibited in all places on June 22.")
+  expect summary_of(office).count("""
       Open to dip nets and hook and line:
         from 9 am Sat Jan 9 until further notice (notice 1, sentence 1)
       Open to bag nets (formerly hoop nets):
@@ -163,25 +142,29 @@ test "gear is renamed in the same way" {
 }
 
 test "a name can change again" {
-  var office = office_with(pool_as(lake))
-  office.issue(lake_closure)
+  var office = office_with(pool_as(lake), [first_notice])
+  issue(edit office, lake_closure)
   office.list_text = pool_as("Umatilla Pool, formerly {lake}")
-  expect office.problems().is_empty()
-  expect under("Umatilla Pool (formerly {lake})", office.summary())
+  expect problems_of(office).is_empty()
+  expect under("Umatilla Pool (formerly {lake})", summary_of(office))
     == under(lake_heading, office.unwritten[3].text)
 }
 
 test "a change of capitals alone lets a sentence use either" {
-  office = office_with(example_list.replace("\ndip nets\n", "\nDip Nets, formerly dip nets\n"))
-  expect office.problems().is_empty()
+  office = office_with(example_list.replace("\ndip nets\n", "\nDip Nets, formerly dip nets\n"), [
+    first_notice,
+  ])
+  expect problems_of(office).is_empty()
   var desk = office.desk()
   expect desk.paste("Zone 6 is closed to {each("dip nets", "Dip Nets")} on June 22.")
     .contains("Closes Zone 6 for Dip Nets on Tue Jun 22")
 }
 
 test "a former name is found whatever its capitals, but a present one isn't" {
-  expect office_with(pool_as("Lake Umatilla, formerly the john day pool")).problems().is_empty()
-  expect office_with(pool_as("John Day POOL")).problems().size == 1
+  expect problems_of(office_with(pool_as("Lake Umatilla, formerly the john day pool"), [
+    first_notice,
+  ])).is_empty()
+  expect problems_of(office_with(pool_as("John Day POOL"), [first_notice])).size == 1
 }
 
 test "“formerly” with no name, or on a group's line, is a mistake" {
@@ -189,7 +172,7 @@ test "“formerly” with no name, or on a group's line, is a mistake" {
     ("\nKlickitat River\n", "\nKlickitat River, formerly\n"),
     ("\ngillnets =", "\nnets, formerly gillnets ="),
   )
-  expect office_with(example_list.replace(line, mistaken)).list().mistakes.size == 1
+  expect office_with(example_list.replace(line, mistaken), [first_notice]).list().mistakes.size == 1
 }
 
 fn put_back(name: Str, notice: Size) -> Text {
@@ -197,9 +180,9 @@ fn put_back(name: Str, notice: Size) -> Text {
 }
 
 test "a misspelled former name leaves the place off the list" {
-  var office = office_with(pool_as("Lake Umatilla, formerly John Day Pol"))
-  expect office.issue(lake_closure) fails Blocked { .. }
-  expect office.problems() == [put_back("John Day Pool", 1)]
+  var office = office_with(pool_as("Lake Umatilla, formerly John Day Pol"), [first_notice])
+  expect issue(edit office, lake_closure) fails Blocked { .. }
+  expect problems_of(office) == [put_back("John Day Pool", 1)]
 }
 
 // The list has lost the line for `gone`, which is now given as a former name of `kept`.
@@ -216,11 +199,11 @@ test "“formerly” can't join two that notices have kept apart" {
     ("Bonneville Pool", "Spring Creek Sanctuary"),
     ("dip nets", "set gillnets"),
   )
-  var office = office_with(joining(kept, gone))
-  expect office.issue("Klickitat River is closed on June 22.") fails Blocked { .. }
-  expect office.problems()[0].contains("can't join what your notices have kept apart")
+  var office = office_with(joining(kept, gone), [first_notice])
+  expect issue(edit office, "Klickitat River is closed on June 22.") fails Blocked { .. }
+  expect problems_of(office)[0].contains("can't join what your notices have kept apart")
   for place in ["Bonneville Pool", "Spring Creek Sanctuary", "The Dalles Pool", "John Day Pool"] {
-    expect under(place, office.summary()).count("(notice 1, sentence 2)")
+    expect under(place, summary_of(office)).count("(notice 1, sentence 2)")
       == under(place, office.unwritten[1].text).count("(notice 1, sentence 2)")
   }
 }
@@ -228,15 +211,15 @@ test "“formerly” can't join two that notices have kept apart" {
 // The pool was closed, respelled without "formerly" and opened, and now has its first name back.
 fn respelled_and_back(name: Str) -> Office {
   var office = office_with(pool_as(name), [first_notice, "Zone 6 is closed until further notice"])
-  office.issue("{name} is open to dip nets on June 22")
+  issue(edit office, "{name} is open to dip nets on June 22")
   office.list_text = pool_as("John Day Pool, formerly {name}")
   office
 }
 
 test "a name that was respelled without “formerly” can be joined only if just its capitals changed" {
   office = respelled_and_back("John Day POOL")
-  expect office.problems().is_empty()
-  expect under("John Day Pool (formerly John Day POOL)", office.summary())
+  expect problems_of(office).is_empty()
+  expect under("John Day Pool (formerly John Day POOL)", summary_of(office))
     == "  Open to dip nets:\n    on Tue Jun 22 (notice 3, sentence 1)"
   expect respelled_and_back(each("Jon Day Pool", "The John Day Pool")).has_a_joined_line()
 }
@@ -245,8 +228,8 @@ const lake_opening = "Lake Umatilla is open to set gillnets on August 3."
 
 // An office that renamed the pool, exported these, and then changed its list again.
 fn after_renaming(notices: [Str], list_text: Str) -> Office {
-  var office = office_with(pool_as(lake))
-  for text in notices { office.issue(text) }
+  var office = office_with(pool_as(lake), [first_notice])
+  for text in notices { issue(edit office, text) }
   office.list_text = list_text
   office
 }
@@ -258,8 +241,8 @@ test "a closure under the new name stands, whatever then becomes of the line" {
     ("John Day Pool, formerly Lake Umatilla", "John Day Pool (formerly Lake Umatilla)"),
   )
   office = after_renaming([lake_closure], pool_as(line))
-  expect office.problems().is_empty()
-  expect under(heading, office.summary()) == under(lake_heading, office.unwritten[3].text)
+  expect problems_of(office).is_empty()
+  expect under(heading, summary_of(office)) == under(lake_heading, office.unwritten[3].text)
 }
 
 test "“formerly” can go once the old name's notices are closed, and they stay closed" {
@@ -267,22 +250,24 @@ test "“formerly” can go once the old name's notices are closed, and they sta
     ["Lake Umatilla is closed until further notice.", lake_opening],
     pool_as("Lake Umatilla"),
   )
-  expect office.problems().is_empty() and not office.summary().contains("John Day")
-  expect under("Lake Umatilla", office.summary())
+  expect problems_of(office).is_empty() and not summary_of(office).contains("John Day")
+  expect under("Lake Umatilla", summary_of(office))
     == "  Open to set gillnets:\n    on Tue Aug 3 (notice 3, sentence 1)"
 }
 
 test "the names of one place can't be put on two lines" {
   second = each("John Day Pool", "Wind River, formerly John Day Pool")
   var office = after_renaming([lake_opening], pool_as("Lake Umatilla") + "\nPlaces:\n{second}")
-  expect office.issue(lake_closure) fails Blocked { .. }
-  expect office.problems()[0].contains("this is the same place as “Lake Umatilla”")
-  expect under("Lake Umatilla", office.summary()) == under(lake_heading, office.unwritten[3].text)
+  expect issue(edit office, lake_closure) fails Blocked { .. }
+  expect problems_of(office)[0].contains("this is the same place as “Lake Umatilla”")
+  expect under("Lake Umatilla", summary_of(office)) == under(lake_heading, office.unwritten[3].text)
 }
 
 test "what has left the list is shown by the last name that a notice gave it" {
-  var office = office_with(with_line(pool_as(lake), "hoop nets", "bag nets, formerly hoop nets"))
-  office.issue("Lake Umatilla is open to bag nets on June 22")
+  var office = office_with(with_line(pool_as(lake), "hoop nets", "bag nets, formerly hoop nets"), [
+    first_notice,
+  ])
+  issue(edit office, "Lake Umatilla is open to bag nets on June 22")
   office.list_text = with_line(pool_as("Wind River"), "hoop nets", "spears")
   labels = office.rows().map(row => row.label)
   expect labels.has("Lake Umatilla") and labels.has("bag nets")
@@ -297,51 +282,51 @@ test "a name stays on its line while a notice that used it has something open" {
     ("Umatilla Pool, formerly John Day Pool", "Lake Umatilla", 2),
   )
   var office = after_renaming([lake_opening], pool_as(line))
-  expect office.problems() == [put_back(name, notice)]
-  expect office.issue("Zone 6 is closed on June 22") fails Blocked { .. }
+  expect problems_of(office) == [put_back(name, notice)]
+  expect issue(edit office, "Zone 6 is closed on June 22") fails Blocked { .. }
 }
 
 test "“formerly” can't join a place that's open to one that came later" {
   (kept, gone) = each(("Klickitat River", "John Day Pool"), ("John Day Pool", "Klickitat River"))
   closure = "Klickitat River is closed until further notice"
   office = office_with(joining(kept, gone), [first_notice, closure])
-  expect office.has_a_joined_line() and office.problems().has(put_back("John Day Pool", 1))
+  expect office.has_a_joined_line() and problems_of(office).has(put_back("John Day Pool", 1))
 }
 
 test "a later place can't take a former name of one that's still on the list" {
   var office = after_renaming([lake_closure], pool_as(lake))
-  office.issue("Klickitat River is closed on June 22")
+  issue(edit office, "Klickitat River is closed on June 22")
   office.list_text = pool_as("Lake Umatilla")
     .replace("\nKlickitat River\n", "\nKlickitat River, formerly John Day Pool\n")
-  expect office.problems()[0].contains("this is the same place as “Lake Umatilla”")
+  expect problems_of(office)[0].contains("this is the same place as “Lake Umatilla”")
 }
 
 test "a place that takes over a given-up name takes over that one's other names too" {
   var office = Office.new()
   for line in ["Cedar", "Ash, formerly Cedar", "Birch"] {
     office.list_text = "Gear:\nnets\nPlaces:\n{line}"
-    office.issue("All places are closed until further notice")
+    issue(edit office, "All places are closed until further notice")
   }
 
   // An earlier version would issue this with "Ash, formerly Birch".
   office.draft_text = "All places are closed until further notice"
   var ledger = copy office.ledger.value
   alias = Alias { kind: :place, filed_as: "Birch", name: "Ash" }
-  ledger.issue(office.draft(office.list(), today()), [alias])
+  ledger.issue(office.draft(office.list(), january_9()), [alias])
   office.ledger = Frozen.of(ledger)
 
   office.list_text = "Gear:\nnets\nPlaces:\nBirch\nCedar"
-  expect office.problems()[0].contains("this is the same place as “Birch”")
+  expect problems_of(office)[0].contains("this is the same place as “Birch”")
 }
 
 test "a list that goes back to the first of three spellings is still sound after an export" {
   var office = Office.new()
   for line in ["Fir", "fir", "FIR", "Fir, formerly FIR, formerly fir"] {
     office.list_text = "Gear:\nnets\nPlaces:\n{line}"
-    office.issue("All places are closed until further notice")
+    issue(edit office, "All places are closed until further notice")
   }
 
-  expect office.problems().is_empty()
+  expect problems_of(office).is_empty()
 }
 
 fn Office.has_a_joined_line(self) -> Bool {
@@ -357,14 +342,14 @@ test "“formerly” can't open a closed place by joining it to one that came la
   list_text = joining("The Dalles Pool", "John Day Pool").replace("The Dalles Pool", present)
   var office = office_with(list_text, notices)
   expect office.has_a_joined_line()
-  expect office.issue("Klickitat River is closed on June 22") fails Blocked { .. }
-  expect under("John Day Pool", office.summary()).starts_with("  Open to dip nets:")
-  expect office.summary().count("Open to") == 1
+  expect issue(edit office, "Klickitat River is closed on June 22") fails Blocked { .. }
+  expect under("John Day Pool", summary_of(office)).starts_with("  Open to dip nets:")
+  expect summary_of(office).count("Open to") == 1
 
   office.list_text = example_list
-  expect office.problems().is_empty()
-  expect under("John Day Pool", office.summary()).starts_with("  Open to dip nets:")
-  expect under("The Dalles Pool", office.summary()) == "  Closed to all gear."
+  expect problems_of(office).is_empty()
+  expect under("John Day Pool", summary_of(office)).starts_with("  Open to dip nets:")
+  expect under("The Dalles Pool", summary_of(office)) == "  Closed to all gear."
 }
 
 test "“formerly” can't join two places to a third that took their place" {
@@ -372,7 +357,7 @@ test "“formerly” can't join two places to a third that took their place" {
     pool_as("Upper Pools").replace("\nThe Dalles Pool\n", "\n").replace("The Dalles Pool, ", "")
   var office =
     office_with(upper, ["The Dalles Pool and John Day Pool are closed until further notice."])
-  office.issue("Upper Pools is open to dip nets until further notice.")
+  issue(edit office, "Upper Pools is open to dip nets until further notice.")
   office.list_text =
     with_line(upper, "Upper Pools", "Upper Pools, formerly The Dalles Pool, formerly John Day Pool")
   expect office.has_a_joined_line()
@@ -390,14 +375,14 @@ const joined_records: Str = embed "joined_office.json"
 test "two places that an earlier version joined in a notice stay one, and can still be closed" {
   var office = json.decode_saved<Office>(joined_records)
   heading = "The Dalles Pool (formerly John Day Pool)"
-  expect under(heading, office.summary()) == """
+  expect under(heading, summary_of(office)) == """
       Open to dip nets:
         from 9 am Sat Jan 9 through Mon Jun 14 (notice 2, sentence 1)
         from Wed Jun 16 until further notice (notice 2, sentence 1)
     """
 
-  office.issue("The Dalles Pool is closed until further notice")
-  expect not office.summary().contains("Open to")
+  issue(edit office, "The Dalles Pool is closed until further notice")
+  expect not summary_of(office).contains("Open to")
 }
 
 const dip_nets_in = "is open to dip nets until further notice."
@@ -405,19 +390,19 @@ const dip_nets_in = "is open to dip nets until further notice."
 // Notices have opened the pool under both of its names, and its line now has just the new one.
 fn lake_alone() -> Office {
   var office = office_with(pool_as(lake), ["John Day Pool {dip_nets_in}"])
-  office.issue("Lake Umatilla {dip_nets_in}")
+  issue(edit office, "Lake Umatilla {dip_nets_in}")
   office.list_text = pool_as("Lake Umatilla")
   office
 }
 
 test "an old name can't come to mean other water" {
   var office = lake_alone()
-  expect office.problems().is_empty()
+  expect problems_of(office).is_empty()
 
   added = each("John Day pool", "The John Day Pool", "John Day Pool = Klickitat River")
   office.list_text = office.list_text.replace("\nZone 6 =", "\n{added}\nZone 6 =")
   expect office.list().mistakes.map(mistake => office.list_text.lines()[mistake.line]) == [added]
-  expect office.issue("Zone 6 is closed until further notice.") fails Blocked { .. }
+  expect issue(edit office, "Zone 6 is closed until further notice.") fails Blocked { .. }
 }
 
 test "a group can't take a place's latest name, and the lower of their lines has the mistake" {
@@ -436,11 +421,11 @@ test "a group can't take a place's latest name, and the lower of their lines has
 test "respelling a renamed place's latest name doesn't part it from its old one" {
   var office = lake_alone()
   office.list_text = pool_as("Lake UMATILLA")
-  office.issue("Lake Umatilla is closed until further notice.")
-  expect not office.summary().contains("Open to")
+  issue(edit office, "Lake Umatilla is closed until further notice.")
+  expect not summary_of(office).contains("Open to")
 
   office.list_text.add("\nPlaces:\nJohn Day Pool")
-  expect office.problems()[0].contains("this is the same place as “Lake UMATILLA”")
+  expect problems_of(office)[0].contains("this is the same place as “Lake UMATILLA”")
 }
 
 // Its third notice opened "John Day pool", as another place than the lake that had been called so.
@@ -449,11 +434,11 @@ const misnamed_records: Str = embed "misnamed_office.json"
 test "a place that an earlier version let take an old name stays open, and can be renamed" {
   var office = json.decode_saved<Office>(misnamed_records)
   open = "  Open to dip nets:\n    on Tue Jun 15 (notice 3, sentence 1)"
-  expect under("John Day pool", office.summary()) == open
-  expect office.problems()[0].contains("“John Day pool” is an old name of “Lake Umatilla”")
+  expect under("John Day pool", summary_of(office)) == open
+  expect problems_of(office)[0].contains("“John Day pool” is an old name of “Lake Umatilla”")
 
   office.list_text = office.list_text.replace("John Day pool", "Wind River, formerly John Day pool")
-  office.issue(lake_closure.replace("gillnets", "dip nets"))
-  expect under("Wind River (formerly John Day pool)", office.summary()) == open
-  expect office.problems().is_empty()
+  issue(edit office, lake_closure.replace("gillnets", "dip nets"))
+  expect under("Wind River (formerly John Day pool)", summary_of(office)) == open
+  expect problems_of(office).is_empty()
 }

@@ -1,37 +1,17 @@
 // Weekdays and weekly hours, from the words of a notice to what's open and what's said of it.
-import time { Date }
+import time
 import ./complaints { complaint }
 import ./dates { clock_text, weekday_names }
 import ./drafts { Draft }
-import ./example_office { example }
-import ./hours { Minute, date_of, day, hour, intersect, start_of, subtract }
+import ./example_office { draft_after, example, ledger_of, remarks_on }
+import ./hours { Minute, date_of, day, hour, intersect, subtract }
 import ./ledgers { Ledger }
-import ./moments { between, stretches_of }
+import ./moments { between, january_9, moment, stretches_of }
 import ./names { Names, example_list }
 import ./remarks { Setting }
 import ./sentences { Fishery, Scope }
 import ./small_world { model_opener }
 import ./summary { summary_text }
-
-fn at(month: Int, day_of_month: Int, hour_of_day: Int = 0, year: Int = 2027) -> Minute {
-  start_of(Date.of(year, month, day_of_month) else panic("there's no such date"))
-    + hour_of_day * hour
-}
-
-fn today() -> Minute { at(1, 9, 9) }
-
-fn draft_after(ledger: Ledger, text: Str) -> Draft {
-  Draft.read(text, ledger.next_number(), example, today())
-}
-
-fn ledger_of(notices: [Str]) -> Ledger {
-  var ledger = Ledger.new()
-  for text in notices {
-    ledger.issue(draft_after(ledger, text)) catch refusal { panic("it was refused: {refusal}") }
-  }
-
-  ledger
-}
 
 const dalles = Fishery { place: "The Dalles Pool", gear: "set gillnets" }
 const pools = ["Bonneville Pool", "The Dalles Pool", "John Day Pool"]
@@ -44,7 +24,7 @@ fn is_open(ledger: Ledger, minute: Minute) -> Bool {
 // Each unbroken stretch from March to September in which it's open, to the hour.
 fn stretches(ledger: Ledger, fishery: Fishery = dalles) -> List<(Minute, Minute)> {
   var found = List<(Minute, Minute)>()
-  for minute in at(3, 1)..at(9, 1) by hour {
+  for minute in moment(3, 1)..moment(9, 1) by hour {
     if model_opener(ledger.sentences, fishery, minute) is none { continue }
     if found.last()?.1 == minute {
       found[found.size - 1].1 += hour
@@ -58,7 +38,7 @@ fn stretches(ledger: Ledger, fishery: Fishery = dalles) -> List<(Minute, Minute)
 
 // The summary's lines for one place, without its headings.
 fn lines_for(place: Str, ledger: Ledger) -> List<Text> {
-  text = summary_text(ledger.sentences, ledger.notices.size, example, today())
+  text = summary_text(ledger.sentences, ledger.notices.size, example, january_9())
   section = text.cut_text("\n{place}\n").1 else panic("it isn't listed")
   section.cut_text("\n\n").0
     .lines()
@@ -66,17 +46,11 @@ fn lines_for(place: Str, ledger: Ledger) -> List<Text> {
     .map(line => copy line)
 }
 
-// The remarks on the first sentence of the draft.
-fn remarks_on(ledger: Ledger, text: Str) -> List<Text> {
-  draft = draft_after(ledger, text)
-  Setting.new(ledger.sentences, draft, draft.sentences[0]).remarks(example).map(each => each.text)
-}
-
 const season = "Zone 6 is open to gillnets weekly from 6 am Monday to 6 pm Thursday, from June 16 through July 27, except Spring Creek Sanctuary."
 const wednesdays = "The Dalles Pool is closed on Wednesdays, from July 1 until further notice."
 
 test "a weekly season that begins and ends midweek is three lines" {
-  ledger = ledger_of([season])
+  ledger = ledger_of([season], january_9())
   expect lines_for("Spring Creek Sanctuary", ledger).is_empty()
   for pool in pools {
     expect lines_for(pool, ledger) == [
@@ -88,15 +62,16 @@ test "a weekly season that begins and ends midweek is three lines" {
 }
 
 test "a weekly closure until further notice closes just the days that were open" {
-  ledger = ledger_of([season])
-  draft = draft_after(ledger, wednesdays)
+  ledger = ledger_of([season], january_9())
+  draft = draft_after(ledger, wednesdays, january_9())
   for (fishery, change) in Setting.new(ledger.sentences, draft, draft.sentences[0]).changes {
     closed = change.closed.flat_map(piece => stretches_of(piece))
     dates: List<Int> = if fishery.gear.ends_with("gillnets") { [7, 14, 21] } else { [] }
-    expect change.opened.is_empty() and closed == dates.map(date => (at(7, date), at(7, date + 1)))
+    expect change.opened.is_empty()
+      and closed == dates.map(date => (moment(7, date), moment(7, date + 1)))
   }
 
-  expect remarks_on(ledger, wednesdays) == [
+  expect remarks_on([season], wednesdays, january_9()) == [
     "Closes The Dalles Pool for gillnets on Wednesdays, from Wed Jul 7 through Wed Jul 21",
     "Already closed: The Dalles Pool for gillnets on Wednesdays, from Wed Jul 28 until further notice",
     "Already closed: The Dalles Pool for platform gear on Wednesdays, from Wed Jul 7 until further notice",
@@ -104,7 +79,7 @@ test "a weekly closure until further notice closes just the days that were open"
 }
 
 test "what such a closure leaves of a season is still patterns" {
-  expect lines_for("The Dalles Pool", ledger_of([season, wednesdays]))
+  expect lines_for("The Dalles Pool", ledger_of([season, wednesdays], january_9()))
       .map(line => copy line.cut('(').0.trim())
     == [
       "from Wed Jun 16 to 6 pm Thu Jun 17",
@@ -117,12 +92,12 @@ test "what such a closure leaves of a season is still patterns" {
 
 test "weekly hours say nothing of the rest of the week" {
   shorter = "John Day Pool is open to gillnets weekly from 6 am Monday to 6 pm Tuesday, from June 21 through July 27."
-  expect remarks_on(ledger_of([season]), shorter) == [
+  expect remarks_on([season], shorter, january_9()) == [
     "Already open: John Day Pool for gillnets weekly from 6 am Monday to 6 pm Tuesday, from 6 am Mon Jun 21 to 6 pm Tue Jul 27",
   ]
   john_day = Fishery { ..dalles, place: "John Day Pool" }
-  expect stretches(ledger_of([season, shorter]), john_day)
-    == stretches(ledger_of([season]), john_day)
+  expect stretches(ledger_of([season, shorter], january_9()), john_day)
+    == stretches(ledger_of([season], january_9()), john_day)
 }
 
 test "daily hours less Sundays are Monday through Saturday, in one line" {
@@ -131,7 +106,7 @@ test "daily hours less Sundays are Monday through Saturday, in one line" {
     "daily from 6 am to 8 pm, from April 1 through July 31, except on Sundays from April 1 through July 31",
     "from 6 am to 8 pm Monday through Saturday, from April 1 through July 31",
   )
-  ledger = ledger_of(["Klickitat River is open to dip nets {hours_typed}."])
+  ledger = ledger_of(["Klickitat River is open to dip nets {hours_typed}."], january_9())
   expect lines_for("Klickitat River", ledger) == [
     "from 6 am to 8 pm on Mondays through Saturdays, from Thu Apr 1 through Sat Jul 31 (notice 1, sentence 1)",
   ]
@@ -139,28 +114,30 @@ test "daily hours less Sundays are Monday through Saturday, in one line" {
   // April 4 is a Sunday.
   dates = List.filled_by(122, count => count).filter(count => count % 7 != 3)
   expect dates.size == 105
-  expect stretches(ledger, Fishery { place: "Klickitat River", gear: "dip nets" })
-    == dates.map(count => (Minute(at(4, 1, 6) + count * day), Minute(at(4, 1, 20) + count * day)))
+  expect stretches(ledger, Fishery { place: "Klickitat River", gear: "dip nets" }) == dates.map(
+    count => (Minute(moment(4, 1, 6) + count * day), Minute(moment(4, 1, 20) + count * day))
+  )
 }
 
 test "a weekday that's excepted from nightly hours is the night that begins on it" {
-  ledger = ledger_of([
-    "{zone_open} nightly from 8 pm to 4 am, from June 14 through June 27, except on Sundays.",
-  ])
-  expect is_open(ledger, at(6, 20, 2))
-  expect not is_open(ledger, at(6, 20, 21)) and not is_open(ledger, at(6, 21, 2))
-  expect stretches(ledger).last() == (at(6, 26, 20), at(6, 27, 4))
+  ledger = ledger_of(
+    ["{zone_open} nightly from 8 pm to 4 am, from June 14 through June 27, except on Sundays."],
+    january_9(),
+  )
+  expect is_open(ledger, moment(6, 20, 2))
+  expect not is_open(ledger, moment(6, 20, 21)) and not is_open(ledger, moment(6, 21, 2))
+  expect stretches(ledger).last() == (moment(6, 26, 20), moment(6, 27, 4))
 }
 
 const fridays =
   "Zone 6 is open to gillnets nightly from 8 pm to 4 am on Fridays, from June 19 through July 30"
 
 test "a night belongs to the weekday and the date on which it begins" {
-  nights = stretches(ledger_of(["{fridays}."]))
-  expect nights.size == 6 and nights[0].0 == at(6, 25, 20) and nights[5].1 == at(7, 31, 4)
-  expect stretches(ledger_of(["{fridays}, except on July 2."]))
-    == nights.filter(night => night != (at(7, 2, 20), at(7, 3, 4)))
-  expect complaint("{fridays}, except on July 3.", today())
+  nights = stretches(ledger_of(["{fridays}."], january_9()))
+  expect nights.size == 6 and nights[0].0 == moment(6, 25, 20) and nights[5].1 == moment(7, 31, 4)
+  expect stretches(ledger_of(["{fridays}, except on July 2."], january_9()))
+    == nights.filter(night => night != (moment(7, 2, 20), moment(7, 3, 4)))
+  expect complaint("{fridays}, except on July 3.", january_9())
     == "[on July 3.] This exception is outside what the sentence covers."
 }
 
@@ -170,46 +147,52 @@ test "an exception's own times aren't moved by its sentence's nights" {
     "from 12 am to 4 am on Tuesdays",
     "weekly from 6 pm Monday to 6 am Tuesday, from June 15 through June 30",
   )
-  expect stretches(ledger_of(["{nightly}, except {exception}."]))
-    == [(at(6, 14, 20), at(6, 15)), (at(6, 15, 20), at(6, 16, 4))]
+  expect stretches(ledger_of(["{nightly}, except {exception}."], january_9()))
+    == [(moment(6, 14, 20), moment(6, 15)), (moment(6, 15, 20), moment(6, 16, 4))]
 }
 
 test "a weekly stretch crosses the weekend, and a day that's excepted from it ends at midnight" {
   weekends = "{zone_open} weekly from 6 pm Friday to 6 am Monday, from June 14 until further notice"
-  ledger = ledger_of(["{weekends}, except on July 4."])
+  ledger = ledger_of(["{weekends}, except on July 4."], january_9())
   open = stretches(ledger)
-  expect open[0] == (at(6, 14), at(6, 14, 6))
-  expect open[3..5] == [(at(7, 2, 18), at(7, 4)), (at(7, 5), at(7, 5, 6))]
-  expect is_open(ledger, at(6, 15, 12, 2030))
+  expect open[0] == (moment(6, 14), moment(6, 14, 6))
+  expect open[3..5] == [(moment(7, 2, 18), moment(7, 4)), (moment(7, 5), moment(7, 5, 6))]
+  expect is_open(ledger, moment(6, 15, 12, 2030))
   for pool in pools {
     expect lines_for(pool, ledger).last()
       == "weekly from 6 pm Friday to 6 am Monday, from 6 pm Fri Jul 9 until further notice (notice 1, sentence 1)"
   }
 
-  expect stretches(ledger_of(["{weekends}, except Sundays."]))[1..3]
-    == [(at(6, 18, 18), at(6, 20)), (at(6, 21), at(6, 21, 6))]
+  expect stretches(ledger_of(["{weekends}, except Sundays."], january_9()))[1..3]
+    == [(moment(6, 18, 18), moment(6, 20)), (moment(6, 21), moment(6, 21, 6))]
 }
 
 const endless = "Zone 6 is open to gillnets weekly from 6 am Monday to 6 pm Thursday, from June 14 until further notice."
 
 test "two sentences contradict each other just when they share a minute, however far off" {
   for closed in ["Friday through Sunday, until further notice", "on June 14, 2030"] {
-    expect ledgers.refusal(draft_after(Ledger.new(), "{endless}\nZone 6 is closed {closed}."))
-      is none
+    expect ledgers.refusal(
+      draft_after(Ledger.new(), "{endless}\nZone 6 is closed {closed}.", january_9())
+    ) is none
   }
 
   clashing = "{endless}\nZone 6 is closed on June 13, 2030."
-  expect ledgers.refusal(draft_after(Ledger.new(), clashing)) == :contradictory(1, 2)
-  expect remarks_on(Ledger.new(), clashing)[0]
+  expect ledgers.refusal(draft_after(Ledger.new(), clashing, january_9())) == :contradictory(1, 2)
+  expect remarks_on([], clashing, january_9())[0]
     == "Contradiction over Zone 6 for gillnets from 12 am to 6 pm on Thu Jun 13, 2030 (sentence 2 closes it)"
 }
 
 test "a contradiction or a warning that repeats is one remark" {
-  expect remarks_on(Ledger.new(), "{endless}\nZone 6 is closed on Mondays, until further notice")[0]
+  expect remarks_on(
+    [],
+    "{endless}\nZone 6 is closed on Mondays, until further notice",
+    january_9(),
+  )[0]
     == "Contradiction over Zone 6 for gillnets from 6 am to midnight on Mondays, from Mon Jun 14 until further notice (sentence 2 closes it)"
   expect remarks_on(
-    ledger_of([endless]),
+    [endless],
     "{zone_open} from July 1 through July 31, except Tuesdays",
+    january_9(),
   )[0]
     == "Excepted, but open anyway: Zone 6 for gillnets on Tuesdays, from Tue Jul 6 through Tue Jul 27 (notice 1, sentence 1)"
 }
@@ -217,8 +200,9 @@ test "a contradiction or a warning that repeats is one remark" {
 test "a weekly closure is one remark, though each week was opened by its own sentence" {
   weeks = [7, 14, 21].map(date => "{zone_open} from 6 am June {date} to 6 pm June {date + 3}")
   expect remarks_on(
-    ledger_of([weeks.join("\n")]),
+    [weeks.join("\n")],
     "Zone 6 is closed on Wednesdays, from June 1 through June 30",
+    january_9(),
   )[0] == "Closes Zone 6 for gillnets on Wednesdays, from Wed Jun 9 through Wed Jun 23"
 }
 
@@ -244,14 +228,14 @@ test "weekdays and weekly hours that are unclear or empty are refused" {
     ("on Sundays, from January 1 through January 8.", "These hours are over"),
     ("on Sundays, from June 14, 2027 through June 14, 2072.", "Write a year from"),
   )
-  expect complaint("{zone_open} {typed}", today()).contains("] {message}")
+  expect complaint("{zone_open} {typed}", january_9()).contains("] {message}")
 }
 
 test "a name on the list is read as itself, though it begins as weekly hours do" {
   name = each("Friday Harbor", "Sundays", "Weekly Creek", "Monday through Friday")
   list = Names.parse(example_list.replace("Zone 6 =", "{name}\nZone 6 = {name},"))
   draft =
-    Draft.read("{zone_open} on Fridays, until further notice, except {name}.", 1, list, today())
+    Draft.read("{zone_open} on Fridays, until further notice, except {name}.", 1, list, january_9())
   expect list.mistakes.is_empty()
   expect draft.sentences[0].exceptions == [Scope { ..draft.sentences[0].scope, places: [name] }]
 }
@@ -289,17 +273,17 @@ test "hours that repeat are what they'd be if each week were typed out by date" 
     )
   }
 
-  draft = draft_after(Ledger.new(), "{zone_open} {typed}, until further notice")
+  draft = draft_after(Ledger.new(), "{zone_open} {typed}, until further notice", january_9())
   expect draft.sentences.is_empty() == (length == 0)
   sentence = draft.sentences.first() else return
 
   // Three weeks are compared. The week before them is typed out too, since it may run into them.
-  start = at(1, 16) + ahead * day
+  start = moment(1, 16) + ahead * day
   dates = List.filled_by(28, count => start + (count - 7) * day)
   by_date = dates.filter(date => date_of(date).weekday() == first + 1).map(date => {
     (opening, closing) = (date + begins * hour, date + (begins + length) * hour)
     line = "{zone_open} from {typed_moment(opening)} to {typed_moment(closing)}"
-    draft_after(Ledger.new(), line).sentences[0].scope.hours
+    draft_after(Ledger.new(), line, january_9()).sentences[0].scope.hours
   })
 
   weeks = [between(start, start + 21 * day)]
