@@ -1,24 +1,16 @@
 // Commas and semicolons among a sentence's exceptions, which could part two or sit inside one.
 import ./complaints { complaint }
 import ./drafts { Draft, Meaning }
-import ./example_office { example, ledger_of, remarks_on }
+import ./example_office { example, periods_at, remarks_on }
 import ./moments { january_9, test_now }
 import ./offices { Blocked, Office }
-import ./summary { summary_text }
+import ./sections { uncited }
 
 const season = "Zone 6 is open to gillnets from June 14 through July 31"
 
 fn advice(mark: Str) -> Text {
   name = if mark == ";" { "semicolon" } else { "comma" }
   "[{mark}] Write “except” again if you mean two exceptions, or take out the {name} if you mean one."
-}
-
-// The summary's lines for one place, once the season has been issued with this ending.
-fn periods(ending: Str, place: Str) -> List<Text> {
-  text = summary_text(ledger_of(["{season}, {ending}"]).sentences, 1, example, test_now())
-  [part] = text.split_text("\n\n").filter(each => each.starts_with(place))
-    else panic("{text} hasn't just one heading for {place}")
-  part.lines().filter_map(line => line.strip_prefix("    ")).map(line => copy line.cut_text(" (").0)
 }
 
 test "what could be two exceptions is refused, and blocks the export" {
@@ -63,21 +55,21 @@ test "before any “except”, commas and semicolons are free" {
 }
 
 test "a second “except” begins a second exception" {
-  ending = "except Spring Creek Sanctuary; except Saturdays, and Sundays."
-  expect periods(ending, each("Bonneville Pool", "The Dalles Pool", "John Day Pool"))
+  notice = "{season}, except Spring Creek Sanctuary; except Saturdays, and Sundays."
+  expect uncited(periods_at(each("Bonneville Pool", "The Dalles Pool", "John Day Pool"), [notice]))
     == ["on Mondays through Fridays, from Mon Jun 14 through Fri Jul 30"]
-  expect periods(ending, "Spring Creek Sanctuary").is_empty()
+  expect periods_at("Spring Creek Sanctuary", [notice]).is_empty()
 }
 
 test "an exception that's just a list may have commas" {
-  ending = "except Spring Creek Sanctuary, The Dalles Pool, and John Day Pool."
-  expect example.singles(:place).filter(place => not periods(ending, place).is_empty())
+  notice = "{season}, except Spring Creek Sanctuary, The Dalles Pool, and John Day Pool."
+  expect example.singles(:place).filter(place => not periods_at(place, [notice]).is_empty())
     == ["Bonneville Pool"]
 }
 
 test "a comma may come before the dates that limit weekdays" {
-  ending = "except John Day Pool on Wednesdays, from July 1 through July 31."
-  expect periods(ending, "John Day Pool") == [
+  notice = "{season}, except John Day Pool on Wednesdays, from July 1 through July 31."
+  expect uncited(periods_at("John Day Pool", [notice])) == [
     "from Mon Jun 14 through Tue Jul 6",
     "on Thursdays through Tuesdays, from Thu Jul 8 through Tue Jul 27",
     "from Thu Jul 29 through Sat Jul 31",
@@ -85,15 +77,15 @@ test "a comma may come before the dates that limit weekdays" {
 }
 
 test "a stretch may have commas" {
-  ending = "except from 6 am Monday, July 5, 2027 to 6 pm Thursday, July 8, 2027."
-  expect periods(ending, "John Day Pool")
+  notice = "{season}, except from 6 am Monday, July 5, 2027 to 6 pm Thursday, July 8, 2027."
+  expect uncited(periods_at("John Day Pool", [notice]))
     == ["from Mon Jun 14 to 6 am Mon Jul 5", "from 6 pm Thu Jul 8 through Sat Jul 31"]
 }
 
 test "places that are joined by “and” share their weekdays" {
-  ending = "except The Dalles Pool and John Day Pool on Wednesdays."
-  expect periods(ending, each("The Dalles Pool", "John Day Pool"))
-    == periods("except Wednesdays.", "Bonneville Pool")
+  notice = "{season}, except The Dalles Pool and John Day Pool on Wednesdays."
+  expect uncited(periods_at(each("The Dalles Pool", "John Day Pool"), [notice]))
+    == uncited(periods_at("Bonneville Pool", ["{season}, except Wednesdays."]))
 }
 
 // What follows puts an exception together in every way, and tries each mark between each two of its

@@ -7,6 +7,7 @@ import ./moments { test_now }
 import ./names { Kind, example_list }
 import ./offices { Blocked, Office }
 import ./remarks { Setting }
+import ./sections { periods_in, under }
 import ./test_offices { summary_of }
 
 // The single names that drawn sentences spell out, less any "the".
@@ -97,23 +98,19 @@ test "a sentence under new names does just what it would have under the old ones
 
 type Place = ash | birch | cedar | fir
 type Few = List<Place> where it.size <= 2
-data Line { present: Place, former: Few }
-type Lines = List<Line> where it.size <= 2
+data ListLine { present: Place, former: Few }
+type ListLines = List<ListLine> where it.size <= 2
 
 // She writes a new list, and then opens or closes its first or last place, if she can.
-data Step { first: Line, rest: Lines, is_opening: Bool, names_last: Bool }
+data Step { first: ListLine, rest: ListLines, is_opening: Bool, names_last: Bool }
 
-fn Line.names(self) -> List<Text> { ([@present] + @former).map(place => place.name) }
+fn ListLine.names(self) -> List<Text> { ([@present] + @former).map(place => place.name) }
 
-fn periods_in(summary: Str) -> List<Text> {
-  summary.lines().filter(line => line.starts_with("    ")).map(line => copy line).sorted()
-}
-
-// The notice that the summary cites under this line's heading, if the place is open.
-fn cited_under(line: Line, summary: Str) -> Int? {
-  [part] = summary.split_text("\n\n").filter(each => each.starts_with(line.present.name))
-    else panic("{summary} hasn't just one heading for {line.present}")
-  (try part.cut_text("(notice ").1).cut(',').0.to_int()
+// The notice that the summary cites for this line's place, if it's open.
+fn ListLine.opened_by(self, summary: Str) -> Int? {
+  former = @former.map(place => "formerly {place.name}").join(", ")
+  heading = if former.is_empty() { copy @present.name } else { "{@present.name} ({former})" }
+  (try under(heading, summary).cut_text("(notice ").1).cut(',').0.to_int()
 }
 
 test "whatever is done to the list, nothing opens or closes but by a notice that names it" (
@@ -121,11 +118,11 @@ test "whatever is done to the list, nothing opens or closes but by a notice that
 ) {
   var office = Office.new(), issued = List<(Place, Bool)>()
   for step in steps.first_items(30) {
-    before = periods_in(summary_of(office, test_now()))
+    before = periods_in(summary_of(office, test_now())).sorted()
     lines = [step.first] + step.rest
     typed = lines.map(line => line.names().join(", formerly ")).join("\n")
     office.list_text = "Gear:\nnets\nPlaces:\n{typed}"
-    expect periods_in(summary_of(office, test_now())) == before
+    expect periods_in(summary_of(office, test_now())).sorted() == before
 
     chosen = if step.names_last { lines[lines.size - 1] } else { step.first }
     state = if step.is_opening { "open" } else { "closed" }
@@ -134,12 +131,12 @@ test "whatever is done to the list, nothing opens or closes but by a notice that
     issued.push((chosen.present, step.is_opening))
 
     summary = summary_of(office, test_now())
-    expect (cited_under(chosen, summary) == issued.size) == step.is_opening
-    expect lines.count(line => cited_under(line, summary) is not none) == periods_in(summary).size
+    expect (chosen.opened_by(summary) == issued.size) == step.is_opening
+    expect lines.count(line => line.opened_by(summary) is not none) == periods_in(summary).size
 
     // What's open is open by the last notice that used any of the names in its heading.
     for line in lines {
-      notice = cited_under(line, summary) else continue
+      notice = line.opened_by(summary) else continue
       expect issued.find_last_where(each => line.names().has(each.0.name)) == notice - 1
       expect issued[notice - 1].1
     }

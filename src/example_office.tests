@@ -5,6 +5,8 @@ import ./ledgers { Ledger }
 import ./moments { test_now }
 import ./names { Names }
 import ./remarks { Setting }
+import ./sections { periods_in, under }
+import ./summary { summary_text }
 
 pub const example = Names.parse(names.example_list)
 
@@ -21,6 +23,12 @@ pub fn ledger_of(notices: [Str], now: Minute = test_now()) -> Ledger {
   }
 
   ledger
+}
+
+// The summary's open periods for one place, once these notices have been issued.
+pub fn periods_at(place: Str, notices: [Str], now: Minute = test_now()) -> List<Text> {
+  text = summary_text(ledger_of(notices, now).sentences, notices.size, example, now)
+  periods_in(under(place, text))
 }
 
 // The remarks on the first sentence of a draft that follows these notices.

@@ -2,55 +2,43 @@
 import ./complaints { complaint }
 import ./example_office { draft_after, ledger_of, example }
 import ./ledgers { Ledger }
-import ./moments { june, test_now }
+import ./moments { between, june, test_now }
 import ./sentences { Fishery }
-import ./small_world { model_covers, model_opener }
+import ./small_world { model_covers, model_stretches }
 import ./summary { summary_text }
 
 const dalles = "The Dalles Pool"
 const nightly = "The Dalles Pool is open to gillnets nightly from 8 pm to 4 am"
 const one_night = "Zone 6 is open to gillnets nightly from 8 pm to 4 am on June 15, except Spring Creek Sanctuary on June 15."
 
-// Each unbroken stretch from June 10 to June 24 in which the place is open to set gillnets.
-fn open_at(place: Str, ledger: Ledger) -> List<(Minute, Minute)> {
+// When the place is open to set gillnets after these notices, from June 10 to June 24.
+fn opened_by(notices: [Str], place: Str = dalles) -> List<(Minute, Minute)> {
   fishery = Fishery { place, gear: "set gillnets" }
-  var stretches = List<(Minute, Minute)>()
-  for minute in june(10)..june(25) {
-    if model_opener(ledger.sentences, fishery, minute) is none { continue }
-    if stretches.last()?.1 == minute {
-      stretches[stretches.size - 1].1 += 1
-    } else {
-      stretches.push((minute, minute + 1))
-    }
-  }
-
-  stretches
+  model_stretches(ledger_of(notices).sentences, fishery, between(june(10), june(25)))
 }
-
-fn opened_by(notice: Str) -> List<(Minute, Minute)> { open_at(dalles, ledger_of([notice])) }
 
 test "a place that's excepted from one night stays closed all night" {
   ledger = ledger_of([one_night])
   expect summary_text(ledger.sentences, 1, example, test_now())
     .contains("Spring Creek Sanctuary\n  Closed to all gear.")
   for place in ["Bonneville Pool", dalles, "John Day Pool"] {
-    expect open_at(place, ledger) == [(june(15, 20), june(16, 4))]
+    expect opened_by([one_night], place) == [(june(15, 20), june(16, 4))]
   }
 }
 
 test "a date that's excepted from a run of nights leaves the others whole, and can be closed" {
   opening = "{nightly}, from June 14 through June 16, except on June 15."
   closure = "The Dalles Pool is closed to gillnets nightly from 8 pm to 4 am on June 15."
-  expect opened_by(each(opening, "{opening}\n{closure}"))
+  expect opened_by([each(opening, "{opening}\n{closure}")])
     == [(june(14, 20), june(15, 4)), (june(16, 20), june(17, 4))]
 }
 
 test "a nightly closure spares the whole nights of its excepted dates" {
-  ledger = ledger_of([
+  notices = [
     "The Dalles Pool is open to gillnets from June 14 through June 20.",
     "The Dalles Pool is closed to gillnets nightly from 10 pm to 4 am, from June 14 through June 17, except from June 15 through June 16.",
-  ])
-  expect open_at(dalles, ledger)
+  ]
+  expect opened_by(notices)
     == [(june(14), june(14, 22)), (june(15, 4), june(17, 22)), (june(18, 4), june(21))]
 }
 
@@ -67,26 +55,27 @@ test "an exception that leaves no night, or falls between two, is refused" {
 }
 
 test "each end of an excepted stretch is read by itself" {
-  expect opened_by("{nightly}, from June 14 through June 16, except from June 15 to 2 am June 17.")
-    == [(june(14, 20), june(15, 4)), (june(17, 2), june(17, 4))]
-  expect opened_by(
-    "{nightly}, from June 14 through June 16, except from 2 am June 15 through June 15."
-  ) == [(june(14, 20), june(15, 2)), (june(16, 20), june(17, 4))]
+  expect opened_by([
+    "{nightly}, from June 14 through June 16, except from June 15 to 2 am June 17.",
+  ]) == [(june(14, 20), june(15, 4)), (june(17, 2), june(17, 4))]
+  expect opened_by([
+    "{nightly}, from June 14 through June 16, except from 2 am June 15 through June 15.",
+  ]) == [(june(14, 20), june(15, 2)), (june(16, 20), june(17, 4))]
 }
 
 test "an exception with daily hours of its own goes by those" {
-  expect opened_by(
-    "{nightly}, from June 14 through June 15, except daily from 1 am to 2 am on June 15."
-  ) == [(june(14, 20), june(15, 1)), (june(15, 2), june(15, 4)), (june(15, 20), june(16, 4))]
+  expect opened_by([
+    "{nightly}, from June 14 through June 15, except daily from 1 am to 2 am on June 15.",
+  ]) == [(june(14, 20), june(15, 1)), (june(15, 2), june(15, 4)), (june(15, 20), june(16, 4))]
 }
 
 test "without daily hours, an excepted date runs from midnight to midnight" {
   opening = "The Dalles Pool is open to gillnets from 8 pm June 14"
-  expect opened_by("{opening} to 4 am June 17, except on June 15.")
+  expect opened_by(["{opening} to 4 am June 17, except on June 15."])
     == [(june(14, 20), june(15)), (june(16), june(17, 4))]
 
   // These are the same hours as one night's, but they aren't written as a night.
-  expect opened_by("{opening} to 4 am June 15, except on June 15.") == [(june(14, 20), june(15))]
+  expect opened_by(["{opening} to 4 am June 15, except on June 15."]) == [(june(14, 20), june(15))]
 }
 
 // What follows draws the hours of a sentence and of one exception, and reads them by a slow model.

@@ -10,6 +10,7 @@ import ./names { example_list }
 import ./offices { Blocked, Office }
 import ./remarks { Setting }
 import ./screens { Desk, export_key, f2, f3 }
+import ./sections { under }
 import ./test_offices { issue, office_with, problems_of, summary_of }
 
 const first_notice = """
@@ -31,12 +32,6 @@ fn pool_as(line: Str) -> Text { with_line(example_list, "John Day Pool", line) }
 const lake = "Lake Umatilla, formerly John Day Pool"
 const lake_heading = "Lake Umatilla (formerly John Day Pool)"
 const lake_closure = "Lake Umatilla is closed to gillnets on June 22."
-
-// The lines under one of a summary's headings.
-fn under(heading: Str, summary: Str) -> Text {
-  (_, some(rest)) = summary.cut_text("\n\n{heading}\n") else panic("{summary} lacks {heading}")
-  rest.cut_text("\n\n").0.trim_end()
-}
 
 // June 21 to 23, with the caret in the draft's sentence if it has one.
 fn Office.rows(self) -> List<Row> {

@@ -94,3 +94,23 @@ pub fn model_opener(issued: [Sentence], fishery: Fishery, minute: Minute) -> Sou
   last = try issued.last_where(sentence => model_covers(sentence, fishery, minute))
   if last.effect is :opens { last.source } else { none }
 }
+
+// Each unbroken stretch in which the fishery is open, found by looking every `interval` minutes.
+pub fn model_stretches(
+  issued: [Sentence],
+  fishery: Fishery,
+  range: Hours,
+  interval: Int = 1,
+) -> List<(Minute, Minute)> {
+  var found = List<(Minute, Minute)>()
+  for minute in range.from..range.until by interval {
+    if model_opener(issued, fishery, minute) is none { continue }
+    if found.last()?.1 == minute {
+      found[found.size - 1].1 += interval
+    } else {
+      found.push((minute, minute + interval))
+    }
+  }
+
+  found
+}

@@ -3,15 +3,15 @@ import time
 import ./complaints { complaint }
 import ./dates { clock_text, weekday_names }
 import ./drafts { Draft }
-import ./example_office { draft_after, example, ledger_of, remarks_on }
+import ./example_office { draft_after, example, ledger_of, periods_at, remarks_on }
 import ./hours { Minute, date_of, day, hour, intersect, subtract }
 import ./ledgers { Ledger }
 import ./moments { between, january_9, moment, stretches_of }
 import ./names { Names, example_list }
 import ./remarks { Setting }
+import ./sections { uncited }
 import ./sentences { Fishery, Scope }
-import ./small_world { model_opener }
-import ./summary { summary_text }
+import ./small_world { model_opener, model_stretches }
 
 const dalles = Fishery { place: "The Dalles Pool", gear: "set gillnets" }
 const pools = ["Bonneville Pool", "The Dalles Pool", "John Day Pool"]
@@ -21,39 +21,19 @@ fn is_open(ledger: Ledger, minute: Minute) -> Bool {
   model_opener(ledger.sentences, dalles, minute) is not none
 }
 
-// Each unbroken stretch from March to September in which it's open, to the hour.
-fn stretches(ledger: Ledger, fishery: Fishery = dalles) -> List<(Minute, Minute)> {
-  var found = List<(Minute, Minute)>()
-  for minute in moment(3, 1)..moment(9, 1) by hour {
-    if model_opener(ledger.sentences, fishery, minute) is none { continue }
-    if found.last()?.1 == minute {
-      found[found.size - 1].1 += hour
-    } else {
-      found.push((minute, minute + hour))
-    }
-  }
-
-  found
-}
-
-// The summary's lines for one place, without its headings.
-fn lines_for(place: Str, ledger: Ledger) -> List<Text> {
-  text = summary_text(ledger.sentences, ledger.notices.size, example, january_9())
-  section = text.cut_text("\n{place}\n").1 else panic("it isn't listed")
-  section.cut_text("\n\n").0
-    .lines()
-    .filter_map(line => line.strip_prefix("    "))
-    .map(line => copy line)
+// When it's open after these notices, from March to September and to the hour.
+fn stretches(notices: [Str], fishery: Fishery = dalles) -> List<(Minute, Minute)> {
+  issued = ledger_of(notices, january_9()).sentences
+  model_stretches(issued, fishery, between(moment(3, 1), moment(9, 1)), interval: hour)
 }
 
 const season = "Zone 6 is open to gillnets weekly from 6 am Monday to 6 pm Thursday, from June 16 through July 27, except Spring Creek Sanctuary."
 const wednesdays = "The Dalles Pool is closed on Wednesdays, from July 1 until further notice."
 
 test "a weekly season that begins and ends midweek is three lines" {
-  ledger = ledger_of([season], january_9())
-  expect lines_for("Spring Creek Sanctuary", ledger).is_empty()
+  expect periods_at("Spring Creek Sanctuary", [season], january_9()).is_empty()
   for pool in pools {
-    expect lines_for(pool, ledger) == [
+    expect periods_at(pool, [season], january_9()) == [
       "from Wed Jun 16 to 6 pm Thu Jun 17 (notice 1, sentence 1)",
       "weekly from 6 am Monday to 6 pm Thursday, from 6 am Mon Jun 21 to 6 pm Thu Jul 22 (notice 1, sentence 1)",
       "from 6 am Mon Jul 26 through Tue Jul 27 (notice 1, sentence 1)",
@@ -79,15 +59,13 @@ test "a weekly closure until further notice closes just the days that were open"
 }
 
 test "what such a closure leaves of a season is still patterns" {
-  expect lines_for("The Dalles Pool", ledger_of([season, wednesdays], january_9()))
-      .map(line => copy line.cut('(').0.trim())
-    == [
-      "from Wed Jun 16 to 6 pm Thu Jun 17",
-      "from 6 am Mon Jun 21 to 6 pm Thu Jun 24",
-      "from 6 am Mon Jun 28 to 6 pm Thu Jul 1",
-      "weekly from 6 am Monday to midnight Tuesday, from 6 am Mon Jul 5 through Tue Jul 27",
-      "from 12 am to 6 pm on Thursdays, from Thu Jul 8 through Thu Jul 22",
-    ]
+  expect uncited(periods_at("The Dalles Pool", [season, wednesdays], january_9())) == [
+    "from Wed Jun 16 to 6 pm Thu Jun 17",
+    "from 6 am Mon Jun 21 to 6 pm Thu Jun 24",
+    "from 6 am Mon Jun 28 to 6 pm Thu Jul 1",
+    "weekly from 6 am Monday to midnight Tuesday, from 6 am Mon Jul 5 through Tue Jul 27",
+    "from 12 am to 6 pm on Thursdays, from Thu Jul 8 through Thu Jul 22",
+  ]
 }
 
 test "weekly hours say nothing of the rest of the week" {
@@ -96,8 +74,7 @@ test "weekly hours say nothing of the rest of the week" {
     "Already open: John Day Pool for gillnets weekly from 6 am Monday to 6 pm Tuesday, from 6 am Mon Jun 21 to 6 pm Tue Jul 27",
   ]
   john_day = Fishery { ..dalles, place: "John Day Pool" }
-  expect stretches(ledger_of([season, shorter], january_9()), john_day)
-    == stretches(ledger_of([season], january_9()), john_day)
+  expect stretches([season, shorter], john_day) == stretches([season], john_day)
 }
 
 test "daily hours less Sundays are Monday through Saturday, in one line" {
@@ -106,36 +83,34 @@ test "daily hours less Sundays are Monday through Saturday, in one line" {
     "daily from 6 am to 8 pm, from April 1 through July 31, except on Sundays from April 1 through July 31",
     "from 6 am to 8 pm Monday through Saturday, from April 1 through July 31",
   )
-  ledger = ledger_of(["Klickitat River is open to dip nets {hours_typed}."], january_9())
-  expect lines_for("Klickitat River", ledger) == [
+  notice = "Klickitat River is open to dip nets {hours_typed}."
+  expect periods_at("Klickitat River", [notice], january_9()) == [
     "from 6 am to 8 pm on Mondays through Saturdays, from Thu Apr 1 through Sat Jul 31 (notice 1, sentence 1)",
   ]
 
   // April 4 is a Sunday.
   dates = List.filled_by(122, count => count).filter(count => count % 7 != 3)
   expect dates.size == 105
-  expect stretches(ledger, Fishery { place: "Klickitat River", gear: "dip nets" }) == dates.map(
+  expect stretches([notice], Fishery { place: "Klickitat River", gear: "dip nets" }) == dates.map(
     count => (Minute(moment(4, 1, 6) + count * day), Minute(moment(4, 1, 20) + count * day))
   )
 }
 
 test "a weekday that's excepted from nightly hours is the night that begins on it" {
-  ledger = ledger_of(
-    ["{zone_open} nightly from 8 pm to 4 am, from June 14 through June 27, except on Sundays."],
-    january_9(),
-  )
+  notice = "{zone_open} nightly from 8 pm to 4 am, from June 14 through June 27, except on Sundays."
+  ledger = ledger_of([notice], january_9())
   expect is_open(ledger, moment(6, 20, 2))
   expect not is_open(ledger, moment(6, 20, 21)) and not is_open(ledger, moment(6, 21, 2))
-  expect stretches(ledger).last() == (moment(6, 26, 20), moment(6, 27, 4))
+  expect stretches([notice]).last() == (moment(6, 26, 20), moment(6, 27, 4))
 }
 
 const fridays =
   "Zone 6 is open to gillnets nightly from 8 pm to 4 am on Fridays, from June 19 through July 30"
 
 test "a night belongs to the weekday and the date on which it begins" {
-  nights = stretches(ledger_of(["{fridays}."], january_9()))
+  nights = stretches(["{fridays}."])
   expect nights.size == 6 and nights[0].0 == moment(6, 25, 20) and nights[5].1 == moment(7, 31, 4)
-  expect stretches(ledger_of(["{fridays}, except on July 2."], january_9()))
+  expect stretches(["{fridays}, except on July 2."])
     == nights.filter(night => night != (moment(7, 2, 20), moment(7, 3, 4)))
   expect complaint("{fridays}, except on July 3.", january_9())
     == "[on July 3.] This exception is outside what the sentence covers."
@@ -147,23 +122,24 @@ test "an exception's own times aren't moved by its sentence's nights" {
     "from 12 am to 4 am on Tuesdays",
     "weekly from 6 pm Monday to 6 am Tuesday, from June 15 through June 30",
   )
-  expect stretches(ledger_of(["{nightly}, except {exception}."], january_9()))
+  expect stretches(["{nightly}, except {exception}."])
     == [(moment(6, 14, 20), moment(6, 15)), (moment(6, 15, 20), moment(6, 16, 4))]
 }
 
 test "a weekly stretch crosses the weekend, and a day that's excepted from it ends at midnight" {
   weekends = "{zone_open} weekly from 6 pm Friday to 6 am Monday, from June 14 until further notice"
-  ledger = ledger_of(["{weekends}, except on July 4."], january_9())
-  open = stretches(ledger)
+  notice = "{weekends}, except on July 4."
+  ledger = ledger_of([notice], january_9())
+  open = stretches([notice])
   expect open[0] == (moment(6, 14), moment(6, 14, 6))
   expect open[3..5] == [(moment(7, 2, 18), moment(7, 4)), (moment(7, 5), moment(7, 5, 6))]
   expect is_open(ledger, moment(6, 15, 12, 2030))
   for pool in pools {
-    expect lines_for(pool, ledger).last()
+    expect periods_at(pool, [notice], january_9()).last()
       == "weekly from 6 pm Friday to 6 am Monday, from 6 pm Fri Jul 9 until further notice (notice 1, sentence 1)"
   }
 
-  expect stretches(ledger_of(["{weekends}, except Sundays."], january_9()))[1..3]
+  expect stretches(["{weekends}, except Sundays."])[1..3]
     == [(moment(6, 18, 18), moment(6, 20)), (moment(6, 21), moment(6, 21, 6))]
 }
 
