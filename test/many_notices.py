@@ -9,14 +9,9 @@ import os
 import random
 import re
 
-from long_list import GEAR, PLACES, Office
+from driver import FIRST_DAY, GEAR, PLACES, Office, written
 
 NOTICES = 100
-FIRST_DAY = datetime.date(datetime.date.today().year + 2, 1, 1)
-
-
-def written(day):
-    return (FIRST_DAY + datetime.timedelta(day)).strftime("%B %d, %Y")
 
 
 def day_of(text):

@@ -4,20 +4,14 @@
 The last summary has to be that of an office that renamed nothing, but for its headings. The time
 that a key takes is printed for each.
 """
-import datetime
 import json
 import os
 import random
 import re
 
-from long_list import GEAR, PLACES, Office
+from driver import GEAR, PLACES, Office, written
 
 ROUNDS, NOTICES_EACH = 5, 20
-FIRST_DAY = datetime.date(datetime.date.today().year + 2, 1, 1)
-
-
-def written(day):
-    return (FIRST_DAY + datetime.timedelta(day)).strftime("%B %d, %Y")
 
 
 def called(name, changes):

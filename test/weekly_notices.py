@@ -8,10 +8,9 @@ import datetime
 import random
 import re
 
-from long_list import GEAR, PLACES, Office
+from driver import FIRST_DAY, GEAR, PLACES, Office, written
 
 NOTICES = 52
-FIRST_DAY = datetime.date(datetime.date.today().year + 2, 1, 1)
 WEEKDAYS = ["Monday", "Tuesday", "Wednesday", "Thursday", "Friday", "Saturday", "Sunday"]
 TIMES = ["12 am", *(f"{n} am" for n in range(1, 12)), "noon", *(f"{n} pm" for n in range(1, 12))]
 TIMES.append("midnight")
@@ -51,10 +50,6 @@ def stretches_in(words):
     opens, closes = (TIMES.index(daily[1]), TIMES.index(daily[2])) if daily else (0, 24)
     length = (closes - opens) % 24 or 24
     return typed_out(weekdays, opens, length), opens, opens + length
-
-
-def written(day):
-    return (FIRST_DAY + datetime.timedelta(day)).strftime("%B %d, %Y")
 
 
 def hour_of(words, unsaid):

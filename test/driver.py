@@ -1,4 +1,7 @@
-"""Runs the built program, $PROGRAM, on a pseudo-terminal, for an office that has a long list."""
+"""What the scripts share. It drives the built program, $PROGRAM, on a pseudo-terminal, for an
+office that has a long list.
+"""
+import datetime
 import fcntl
 import os
 import pty
@@ -10,7 +13,13 @@ import time
 
 PLACES = [f"Reach {n}" for n in range(1, 31)]
 GEAR = [f"net {n}" for n in range(1, 9)]
+FIRST_DAY = datetime.date(datetime.date.today().year + 2, 1, 1)
 F2, EXPORT, QUIT = "\x1bOQ", "\x18\x19", "\x11"
+
+
+def written(day):
+    """The date that's this many days after FIRST_DAY, as a sentence gives it."""
+    return (FIRST_DAY + datetime.timedelta(day)).strftime("%B %d, %Y")
 
 
 def pasted(text):
