@@ -1,5 +1,4 @@
 // Renaming with "formerly", from the words of the list to the screen and the exported files.
-import json
 import extra/term_ui as ui
 import ./app { App }
 import ./calendar { Grid, Row }
@@ -364,22 +363,6 @@ test "a name that a notice has only excepted can't be joined to another either" 
   expect office_with(joining(kept, gone), [notice]).has_a_joined_line()
 }
 
-// Its third notice was exported with "The Dalles Pool, formerly John Day Pool", after one for each.
-const joined_records: Str = embed "joined_office.json"
-
-test "two places that an earlier version joined in a notice stay one, and can still be closed" {
-  var office = json.decode_saved<Office>(joined_records)
-  heading = "The Dalles Pool (formerly John Day Pool)"
-  expect under(heading, summary_of(office)) == """
-      Open to dip nets:
-        from 9 am Sat Jan 9 through Mon Jun 14 (notice 2, sentence 1)
-        from Wed Jun 16 until further notice (notice 2, sentence 1)
-    """
-
-  issue(edit office, "The Dalles Pool is closed until further notice")
-  expect not summary_of(office).contains("Open to")
-}
-
 const dip_nets_in = "is open to dip nets until further notice."
 
 // Notices have opened the pool under both of its names, and its line now has just the new one.
@@ -421,19 +404,4 @@ test "respelling a renamed place's latest name doesn't part it from its old one"
 
   office.list_text.add("\nPlaces:\nJohn Day Pool")
   expect problems_of(office)[0].contains("this is the same place as “Lake UMATILLA”")
-}
-
-// Its third notice opened "John Day pool", as another place than the lake that had been called so.
-const misnamed_records: Str = embed "misnamed_office.json"
-
-test "a place that an earlier version let take an old name stays open, and can be renamed" {
-  var office = json.decode_saved<Office>(misnamed_records)
-  open = "  Open to dip nets:\n    on Tue Jun 15 (notice 3, sentence 1)"
-  expect under("John Day pool", summary_of(office)) == open
-  expect problems_of(office)[0].contains("“John Day pool” is an old name of “Lake Umatilla”")
-
-  office.list_text = office.list_text.replace("John Day pool", "Wind River, formerly John Day pool")
-  issue(edit office, lake_closure.replace("gillnets", "dip nets"))
-  expect under("Wind River (formerly John Day pool)", summary_of(office)) == open
-  expect problems_of(office).is_empty()
 }

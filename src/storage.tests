@@ -1,7 +1,6 @@
 import sim
 import system { FakeDisk }
 import ./moments { test_now }
-import ./names
 
 with Fs, Disk, FileInfo, FileControl = FakeDisk.new()
 
@@ -15,13 +14,13 @@ fn exported() -> Office {
   office
 }
 
-fn reload() -> Office? {
+pub fn reload() -> Office? {
   var seen = Seen.nothing()
   load("office", edit seen)
 }
 
 // Saves as a run does that has just loaded the folder.
-fn save_over(edit office: Office) {
+pub fn save_over(edit office: Office) {
   var seen = Seen.nothing()
   _ = load("office", edit seen)
   save("office", edit office, edit seen)
@@ -195,74 +194,6 @@ test "a folder that can't be listed isn't taken to be empty" {
   io.make_folders("office")
   Fs.list.answer_next(:failed(:denied))
   expect reload() fails Trouble { .. }
-}
-
-// Its notice was exported when an excepted date ran from midnight to midnight, even in a night.
-const older_records: Str = embed "older_office.json"
-
-test "an exported notice keeps its meaning, though its words would now be read another way" {
-  io.make_folders("office")
-  io.save("office/office.json", older_records)
-  var office = reload() else panic("the records are gone")
-  office.list_text = names.example_list
-  office.draft_text = "Klickitat River is closed on June 15"
-  office.export(test_now())
-  expect office.unwritten[1].text.contains("""
-    Spring Creek Sanctuary
-      Open to set gillnets and drift gillnets:
-        from 12 am to 4 am on Wed Jun 16 (notice 1, sentence 1)
-    """)
-}
-
-// Its hours were saved as a daily window, and not as a pattern of the week.
-const daily_records: Str = embed "daily_office.json"
-
-test "daily hours that an earlier version saved are the same, and stay so when they're saved again" {
-  Fs.files["office/office.json"] = copy daily_records.bytes
-  var office = reload() else panic("the records are gone")
-  office.list_text = names.example_list
-  office.draft_text = "Zone 6 is closed on June 15"
-  office.export(test_now())
-  expect office.unwritten[1].text.ends_with("""
-      Open to dip nets:
-        daily from 8 pm to 1 am, from 8 pm Mon Jun 14 until further notice (notice 1, sentence 1)
-        daily from 2 am to 4 am, from Tue Jun 15 until further notice (notice 1, sentence 1)
-
-    """)
-  save_over(edit office)
-  expect reload() == office
-}
-
-// Its notice was exported when any year could be typed.
-const far_records: Str = embed "far_office.json"
-
-test "an exported notice keeps its dates, however far off" {
-  Fs.files["office/office.json"] = copy far_records.bytes
-  Fs.files["office/notice-001.txt"] = []
-  var office = reload() else panic("the records are gone")
-  office.list_text = names.example_list
-  office.draft_text = "Klickitat River is open to dip nets on June 20."
-  office.export(test_now())
-  period = "from Mon Jun 14, 2027 through Fri Jun 17, 2072 (notice 1, sentence 1)"
-  expect office.unwritten[1].text.count(period) == 4
-    and office.unwritten[1].text.contains("on Sun Jun 20 (notice 2, sentence 1)")
-}
-
-// Its notice was exported when a comma could stand anywhere in an exception.
-const run_together_records: Str = embed "run_together_office.json"
-
-test "an exported notice keeps its meaning, though its commas would now be refused" {
-  Fs.files["office/office.json"] = copy run_together_records.bytes
-  var office = reload() else panic("the records are gone")
-  office.list_text = names.example_list
-  office.draft_text = "Klickitat River is closed on June 15"
-  office.export(test_now())
-  expect office.unwritten[1].text.contains("""
-    Spring Creek Sanctuary
-      Open to set gillnets and drift gillnets:
-        on Mondays through Fridays, from Mon Jun 14 through Fri Jul 30 (notice 1, sentence 1)
-
-    """)
 }
 
 test "records in which a citation names two sentences, or no notice, are taken for damaged" {
