@@ -23,10 +23,10 @@ data Options { folder: cli.File }
 
 Options is cli.Cli { folder as "FOLDER" }
 
-const save_interval = 500ms
+pub const save_interval = 500ms
 
 // With nothing to save, the screen is only redrawn to keep up with the clock.
-const idle_interval = 15s
+pub const idle_interval = 15s
 
 // How long the program has to finish after a signal such as SIGTERM.
 const time_to_stop = 5s
