@@ -13,7 +13,7 @@ import ./summary
 import ./text_box
 import ./words
 
-const help_text: Str = embed "help.txt"
+pub const help_text: Str = embed "help.txt"
 
 const start_again = "{storage.file_name} was changed by something else, so quit and start again. Until then, nothing is saved or exported."
 

@@ -1,4 +1,3 @@
-import ./example_office { ledger_of }
 import ./names { example_list }
 import ./screens {
   Desk, confirm_key, escape, export_key, f1, f2, f3, f4, f5, f7, f8, redo, undo, up,
@@ -58,6 +57,10 @@ test "a name that's added to the list can be used at once" {
   expect desk.paste("Wind River\n").contains("Line 1: Put this below")
   expect not desk.press("{up}Places:\r").contains("To mend")
   expect desk.press(escape).contains("1. Wind")
+}
+
+test "a new office's list explains “formerly”" {
+  expect screen_after(f2).contains("NEW NAME, formerly OLD NAME")
 }
 
 test "the remarks follow the caret" {
@@ -133,50 +136,6 @@ test "one page has what every sentence changes" {
 test "a citation can be looked up among the issued notices" {
   var desk = Desk(["Zone 6 is open to dip nets on June 14", "Zone 6 is closed on June 15"])
   expect desk.press(f5).contains("1. Zone 6 is open to dip nets on June 14")
-}
-
-test "every example in the help can be issued" {
-  var desk = Desk()
-  expect desk.press(f1).contains("SENTENCES")
-
-  paragraphs = help_text.split_text("\n\n").list()
-  for line in paragraphs[1].lines().filter(each => not each.contains("Note:")) {
-    expect ledger_of([line]) succeeds
-  }
-
-  for line in paragraphs[3].lines() + paragraphs[5].lines() {
-    expect ledger_of(["Zone 6 is closed {line}"]) succeeds
-  }
-
-  expect ledger_of([
-    "Zone 6 is closed until further notice {paragraphs[8].replace("\n", ",")}",
-  ]) succeeds
-}
-
-test "the help says what an excepted date means for nightly hours" {
-  var desk = Desk([], (120, 50))
-  expect desk.press(f1).contains("an excepted date is the whole night that begins on it")
-}
-
-test "the help says where commas may stand among exceptions" {
-  var desk = Desk([], (120, 60))
-  expect desk.press(f1).contains(`Begin each exception with "except"`)
-}
-
-test "the help shows weekly hours" {
-  var desk = Desk([], (120, 50))
-  expect desk.press(f1).contains("weekly from 6 am Monday to 6 pm Thursday, from June 16")
-}
-
-test "the help says which years are allowed" {
-  var desk = Desk([], (120, 50))
-  expect desk.press(f1).contains("from last year to five years after this one")
-}
-
-test "the help and a new office's list explain “formerly”" {
-  var desk = Desk([], (120, 100))
-  expect desk.press(f1).contains("Lake Umatilla, formerly John Day Pool")
-  expect desk.press(f2).contains("NEW NAME, formerly OLD NAME")
 }
 
 test "Tab finishes a name" {
