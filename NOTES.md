@@ -42,8 +42,7 @@
   are all over is refused.
 - An opening with a narrower closure in the same notice is a contradiction. Neither the later nor
   the narrower sentence wins, and the manager settles it, usually with "except".
-- A line that begins with "Note:" is exported, and has no effect. A draft needs at least one other
-  sentence.
+- A note opens and closes nothing, so a draft needs at least one other sentence.
 - Any line break that's pasted ends a line, including a word processor's soft one.
 - A sentence may end in "a.m.." or "p.m..", which is read as if it had one period.
 - Where a name on the list could also be read as weekdays or as "weekly", it's the name. Writing "on"
@@ -114,8 +113,9 @@
 
 ### Renaming
 - "Formerly" has to follow a comma. Anywhere else it's an ordinary word of a name.
-- A former name is matched whatever its capitals, with or without "the". It needn't be one that a
-  notice has used. It can't also be a name on another line, whether present or former.
+- A former name is matched whatever its capitals, with or without "the", apart from one limit in
+  README.md. It needn't be one that a notice has used. It can't also be a name on another line, whether
+  present or former.
 - Once a notice has used a new name, the records know it for the same place or gear, whatever becomes
   of "formerly". The names that notices have given it can't then be put on two lines (rule 5).
 - The latest name of a renamed place or gear stays its own, whatever its capitals, with or without
