@@ -162,8 +162,8 @@ tested.
   as it was.
 - No key changes an exported notice's words, or the places, gear and hours that were recorded for it,
   and nor does saving.
-- A key issues a notice only on the export page, and never once that page has been told that
-  office.json was replaced.
+- A key issues a notice only on the export page, and never while office.json is known to have been
+  replaced.
 
 **Saving and starting**
 - Only saving writes files. An export is saved in the records before its two files are written, and

@@ -22,6 +22,8 @@ pub fn load(folder: Path) -> (Office, Saver) {
 }
 
 pub fn Saver.safety(self) -> Safety {
+  claim (result is :replaced) == @is_replaced
+
   if @is_replaced { return :replaced }
   if @failure() is some(reason) { :save_failed(reason) } else { :safe }
 }
