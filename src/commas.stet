@@ -9,8 +9,8 @@ import ./words { Mistake, Reader, keys_of }
 // The positions at which an exception starts and its parts end, as far as it could be read. A part
 // that's left out ends where the one before it does.
 //
-//     except | John Day Pool | nightly | from 8 pm to 4 am | on Fridays | until further notice |
-//            start           names     lead                times        weekdays               hours
+//     except | Zone 6 | nightly | from 8 pm to 4 am | on Fridays | until further notice |
+//          start    names     lead                times       weekdays                hours
 pub data Outline {
   start: Size,
   names_end: Size? = none,
@@ -24,6 +24,7 @@ pub data Outline {
 
 // The first mark that isn't allowed, in or just after what has been read of the exception.
 pub fn Outline.stray_mark(self, reader: Reader, list: Names) -> Mistake? {
+  // Either mark may come before the next "except".
   another_follows = before_exception.any(phrase => reader.is_at(keys_of(phrase)))
   last = if another_follows { reader.position - 1 } else { reader.position }
   for position in @start..=last {
@@ -49,6 +50,7 @@ fn Outline.allows_comma(self, position: Size, reader: Reader, list: Names) -> Bo
     return @is_just_a_list and may_be_misspelled(reader, position, list)
   }
 
+  // None can follow a word such as "nightly", or end the exception.
   if position == @lead_end or position == @hours_end { return false }
 
   // Only the dates that limit them may be set off from hours that repeat.

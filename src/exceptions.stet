@@ -21,8 +21,8 @@ pub const before_exception = ["except", "and except"]
 // a reader of the notice gives it the dates of its sentence.
 pub data Excepted { as_filed: Scope, as_read: Scope }
 
-// Reads what follows "except", in a sentence that covers `whole`, and whose hours were `written`
-// so.
+// Reads what follows "except". `whole` is what its sentence covers, and `written` is that
+// sentence's hours as they were typed.
 pub fn read_exception(
   edit reader: Reader,
   whole: Scope,

@@ -1,7 +1,7 @@
 // Who may use a name. A line of the list is judged by the lines above it, which are all that `list`
 // has so far, and by what the notices have called things.
 import ./histories { Histories, History }
-import ./names { BadLine, Listing, Kind, Names }
+import ./names { BadLine, Kind, Listing, Names }
 import ./spelling { Name }
 import ./words
 

@@ -1,5 +1,5 @@
 // Reads the names of places and gear in a sentence.
-import ./names { Listing, Kind, Names }
+import ./names { Kind, Listing, Names }
 import ./words { Reader }
 
 pub const before_places = ["in", "at"]

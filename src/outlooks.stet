@@ -1,5 +1,4 @@
-// What the pages show the draft from: the list, the draft as it reads now, and the notices below
-// it.
+// What the pages work from: the list, the draft as it reads now, and the notices below it.
 import ./drafts { Draft }
 import ./hours { Minute }
 import ./ledgers { Ledger }

@@ -44,8 +44,8 @@ pub fn TypedHours.dates(self) -> List<TypedDate> { [@first, @last].filter_map(en
 pub fn TypedHours.window(self) -> Window { @cycle?.window() else all_day }
 
 // Where the dates begin and end if each counts in full, whatever repeats within them. A date is
-// then 24 hours long. It begins once the night before is over, since those small hours belong to
-// that.
+// then 24 hours long. Under nightly hours it begins when the night before ends, since those small
+// hours belong to the earlier date.
 pub fn TypedHours.whole_span(self) -> (Int, Int) {
   begins = if @window().passes_midnight() { @window().closes } else { 0 }
   span_of(@first.bound, @last.bound, begins, day)
